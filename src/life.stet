@@ -1,0 +1,74 @@
+// How long an item may sit unused, and how a rescue lengthens that.
+import json { Json }
+
+// A century is as good as forever, and keeps every date printable.
+pub const max_days = 36_500
+
+pub type Days = Int where 1 <= it <= max_days, "has to be from 1 to 36500 days"
+type EarnedDays = Int where 0 <= it <= max_days
+
+pub fn length_of(days: Days) -> Duration {
+  claim result.ms() == days * 86_400_000
+
+  24h * days
+}
+
+// What the caretaker has chosen for a shared folder.
+pub data Policy {
+  idle_days: Days = 180,   // how long an item that was never rescued may sit unused
+  notice_days: Days = 30,  // how long a notice gives people
+}
+
+pub type Life {
+  pub readonly last_used: Moment,
+  pub readonly earned_days: EarnedDays,  // the lifetime that rescues have earned, or 0
+  pub readonly spared_until: Moment,     // it isn't idle before this, whatever its lifetime
+}
+  // Nothing that happens to an item takes away time that it had.
+  claim every method {
+    @last_used >= old @last_used
+      and @earned_days >= old @earned_days
+      and @spared_until >= old @spared_until
+  }
+
+pub Life is Json
+
+pub fn Life.new(last_used: Moment) -> Life {
+  Life { last_used, earned_days: 0, spared_until: last_used }
+}
+
+pub fn Life.days(self, policy: Policy) -> Days { max(policy.idle_days, @earned_days) }
+
+pub fn Life.idle_from(self, policy: Policy) -> Moment {
+  max(@last_used + length_of(@days(policy)), @spared_until)
+}
+
+pub fn Life.is_idle(self, policy: Policy, now: Moment) -> Bool {
+  claim result
+    == (now >= @spared_until
+      and now >= @last_used + length_of(policy.idle_days)
+      and now >= @last_used + 24h * @earned_days)
+
+  now >= @idle_from(policy)
+}
+
+pub fn Life.record_use(edit self, now: Moment) { @last_used = max(@last_used, now) }
+
+pub fn Life.spare_until(edit self, until: Moment) { @spared_until = max(@spared_until, until) }
+
+// Gives this item twice the lifetime of the one that was rescued, counted from now. That's usually
+// the same item, but may be one that was dragged into this folder.
+pub fn Life.reward_rescue(edit self, rescued: Life, policy: Policy, now: Moment) {
+  claim @days(policy) >= min(2 * rescued.days(policy), max_days)
+  claim @last_used >= now
+
+  // Neither item goes idle sooner than it would have, even if the policy changes later.
+  claim every later: Policy {
+    @idle_from(later) >= rescued.idle_from(later)
+      and @idle_from(later) >= (old self).idle_from(later)
+  }
+
+  @earned_days = max(@earned_days, min(2 * rescued.days(policy), max_days))
+  @record_use(max(now, rescued.last_used))
+  @spare_until(rescued.spared_until)
+}
