@@ -1,0 +1,115 @@
+// Looks through an item, which is a file or a whole folder, without changing it or following links.
+import file_details
+import file_trees
+import io
+import system
+import unix
+import xxh
+import ./names
+
+pub data Survey {
+  identity: u64,  // survives a rename, a move and most edits
+  // A hash of the names, sizes and modification times of what matters in the item. It leaves out
+  // all that a move changes: the item's own name, change times, and the times of folders.
+  stamp: u64,
+  newest: Moment,    // when its newest file was modified
+  marks: List<u64>,  // one for each thing in it, by which to recognize that thing somewhere else
+}
+
+// Why an item has to be left where it is.
+pub type Obstacle = unreadable(io.Error) | other_disk | own_records
+
+pub Obstacle is Shown {
+  fn text(self) -> LogLine {
+    match self {
+      :unreadable(error) => "{error}"
+      :other_disk => "another disk is mounted in it"
+      :own_records => "it has a Leaving Soon folder of its own"
+    }
+  }
+}
+
+// A file, a folder or a link in an item. `path` begins with the item's name.
+data Entry { path: Str, metadata: unix.Metadata }
+
+fn Entry.is_litter(self) -> Bool {
+  @metadata.kind is :file and @path.cut_last('/').1 is some(name) and names.is_litter(name)
+}
+
+// Visits the item and all that's in it, always in the same order.
+fn each_entry(parent: io.Folder, name: Str, visit: fn(Entry) fails io.Error) {
+  {
+    device = file_details.metadata_of(parent).device
+    top = file_details.metadata_in(parent, name) else fail parent.error(name, :missing)
+    if top.kind is :folder and top.device != device { fail Obstacle.other_disk }
+    visit(Entry { path: name, metadata: top })
+    if top.kind is not :folder { return }
+
+    file_trees.walk_in(parent.subfolder(name), found => {
+      if found.event is :failed(reason) { fail file_trees.error_at(found, reason) }
+      if found.event is :leaving(..) { return :enter }
+      metadata = file_trees.metadata_of(found) else return :skip
+      if metadata.kind is :folder and metadata.device != device { fail Obstacle.other_disk }
+      if found.name == names.private_folder.bytes { fail Obstacle.own_records }
+      path = "{name}/{system.decode_file_name(found.relative_path)}"
+      visit(Entry { path, metadata })
+      :enter
+    })
+  } catch io.Error(error) {
+    fail Obstacle.unreadable(error)
+  }
+}
+
+fn hash_of(numbers: [Int]) -> u64 {
+  var hash = xxh.Xxh64.new()
+  for number in numbers { hash.add(u64.wrap(number).le_bytes()) }
+  hash.digest()
+}
+
+// Inode numbers are reused at once, so this adds the time of birth where the disk keeps one.
+fn identity_of(parent: io.Folder, entry: Entry) -> u64 {
+  handle = match entry.metadata.kind {
+    :folder => parent.subfolder(entry.path).into_handle()
+    :file => parent.open(entry.path).into_handle()
+    else => fail parent.error(entry.path, :not_file)
+  }
+
+  match unix.FileInfo.id_of(handle) {
+    :ok(id) => hash_of([entry.metadata.inode, id.created else 0])
+    :unsupported => hash_of([entry.metadata.inode, 0])
+    :failed(reason) => fail parent.error(entry.path, reason)
+  }
+}
+
+pub fn survey(parent: io.Folder, name: Str) -> Survey {
+  var identity: u64 = 0, stamp = xxh.Xxh64.new(), marks = List<u64>()
+  var newest_file: Moment? = none, newest_folder: Moment? = none
+  each_entry(parent, name, entry => {
+    if entry.path == name { identity = identity_of(parent, entry) }
+    if entry.is_litter() { return }
+
+    unix.Metadata { kind, size, inode, modified, .. } = entry.metadata
+    marks.push(hash_of([inode, modified.seconds, modified.subsecond_nanos]))
+    stamp.add(entry.path.bytes[name.size..])
+    stamp.add("\0{kind.name}\0")
+    when = modified.moment()
+    if kind is :folder {
+      newest_folder = max(newest_folder else when, when)
+    } else {
+      stamp.add(hash_of([size, modified.seconds, modified.subsecond_nanos]).le_bytes())
+      newest_file = max(newest_file else when, when)
+    }
+  })
+
+  // Litter changes a folder's own time, so that only counts if there's no file to go by.
+  newest =
+    newest_file else newest_folder else fail Obstacle.unreadable(parent.error(name, :changed))
+  Survey { identity, stamp: stamp.digest(), newest, marks }
+}
+
+// Returns the names of the files and folders to judge. Links, pipes and devices are left alone.
+pub fn item_names(folder: io.Folder) -> List<Text> {
+  folder.list()
+    .filter(entry => entry.stat.kind is :file | :folder and names.is_item(entry.name))
+    .map(entry => entry.name)
+}

@@ -1,0 +1,90 @@
+import system { FakeDisk, FileTime }
+
+with Fs, Disk, FileInfo, FileControl = FakeDisk.new()
+
+fn year(number: Int) -> Moment { Moment.epoch() + 8760h * number }
+
+fn put(path: Path, text: Str, modified: Moment) {
+  io.save(path, text)
+  file_details.set_times(path, FileTime.of(modified), FileTime.of(modified))
+}
+
+fn hall() -> io.Folder {
+  io.make_folders("hall/Fete/stalls")
+  put("hall/Fete/poster", "roll up", year(40))
+  put("hall/Fete/stalls/cakes", "Ann", year(45))
+  io.Folder.open_to_edit("hall")
+}
+
+test "a folder is as new as its newest file, however deep, and litter doesn't count" {
+  top = hall()
+  before = survey(top, "Fete")
+  put("hall/Fete/Thumbs.db", "", year(50))
+  put("hall/Fete/stalls/.~lock.cakes#", "", year(50))
+  after = survey(top, "Fete")
+  expect after.newest == year(45) and after.stamp == before.stamp
+}
+
+test "a move keeps an item's stamp and identity" {
+  top = hall()
+  put("hall/rota", "Bob", year(41))
+  name = each("Fete", "rota")
+  before = survey(top, name)
+  top.make_folders("elsewhere")
+  top.rename_new(name, "elsewhere/renamed")
+  expect survey(top.subfolder("elsewhere"), "renamed") == before
+}
+
+type Change = edit_text | touch | add_old_file | remove | rename | add_folder | add_hidden_file
+
+test "each kind of change gives a new stamp" {
+  top = hall()
+  before = survey(top, "Fete")
+  match each(Change.all) {
+    :edit_text => put("hall/Fete/poster", "roll up!", year(40))
+    :touch => put("hall/Fete/poster", "roll up", year(40) + 1us)
+    :add_old_file => put("hall/Fete/map", "", year(1))
+    :remove => io.remove("hall/Fete/poster")
+    :rename => io.rename("hall/Fete/poster", "hall/Fete/stalls/poster")
+    :add_folder => io.make_folders("hall/Fete/games")
+    :add_hidden_file => put("hall/Fete/.notes", "", year(1))
+  }
+
+  expect survey(top, "Fete").stamp != before.stamp
+}
+
+test "a folder with no files goes by its own time" {
+  top = hall()
+  io.make_folders("hall/Empty")
+  file_details.set_times("hall/Empty", FileTime.of(year(30)), FileTime.of(year(30)))
+  expect survey(top, "Empty").newest == year(30)
+}
+
+test "links aren't followed, and aren't items" {
+  top = hall()
+  put("outside", "", year(40))
+  file_details.make_symlink("../../outside", "hall/Fete/link")
+  file_details.make_symlink("Fete", "hall/Shortcut")
+  before = survey(top, "Fete")
+  put("outside", "changed", year(50))
+  expect survey(top, "Fete") == before
+  expect item_names(top) == ["Fete"]
+}
+
+test "an item that can't be seen whole isn't judged" {
+  top = hall()
+  file_details.chmod("hall/Fete/stalls", 0)
+  expect survey(top, "Fete") fails :unreadable(io.Error { reason: :denied, .. })
+}
+
+test "an item with another disk in it isn't judged" {
+  top = hall()
+  Fs.mount(each("hall/Fete", "hall/Fete/stalls"))
+  expect survey(top, "Fete") fails :other_disk
+}
+
+test "a folder that's tidied separately isn't judged" {
+  top = hall()
+  io.make_folders("hall/Fete/.leaving-soon")
+  expect survey(top, "Fete") fails :own_records
+}
