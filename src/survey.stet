@@ -113,3 +113,18 @@ pub fn item_names(folder: io.Folder) -> List<Text> {
     .filter(entry => entry.stat.kind is :file | :folder and names.is_item(entry.name))
     .map(entry => entry.name)
 }
+
+// What was in the shared folder or the waiting area, by name.
+pub data Look { found: Map<Text, Survey> = Map(), blocked: Map<Text, Obstacle> = Map() }
+
+pub fn look_at(folder: io.Folder) -> Look {
+  var look = Look {}
+  for name in item_names(folder) {
+    look.found[name] = survey(folder, name) catch obstacle {
+      look.blocked[name] = obstacle
+      continue
+    }
+  }
+
+  look
+}

@@ -1,0 +1,34 @@
+// A simulated hall computer, whose shared folder is "hall". Its clock starts on 1 March 2027.
+import file_details
+import io
+import system { FileTime }
+import server/scenarios { main_host, run_command, wait }
+
+// Does something on the hall's computer, as a person would.
+pub fn by_hand(action: fn() fails io.Error) {
+  main_host().run_function(() => action() catch e { panic("couldn't do it by hand: {e}") })
+}
+
+// Writes a file in the shared folder, with a date that's `days_old` days ago.
+pub fn put(path: Str, days_old: Int = 0, text: Str = "words") {
+  by_hand(() => {
+    top = io.Folder.open_or_create("hall")
+    if path.cut_last('/') is (folder, some(_)) { top.make_folders(folder) }
+    top.save(path, text)
+    file_details.set_metadata(top, path, modified: FileTime.of(Clock.now() - 24h * days_old))
+    top.sync(path)
+  })
+}
+
+pub fn drag(from: Str, to: Str) {
+  by_hand(() => io.Folder.open_to_edit("hall").rename_new(from, to))
+}
+
+pub fn pass_days(days: Int) { wait(24h * days, jumps: 1) }
+
+// Runs a command on the shared folder, which has to succeed, and returns what it prints.
+pub fn caretaker(command: Str) -> Text {
+  result = run_command("{command} hall")
+  expect (result.exit_code, result.stderr) == (0, "")
+  result.stdout
+}

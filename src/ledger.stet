@@ -1,0 +1,62 @@
+// All that the program remembers about a shared folder, and how it learns from each look at it.
+import json { Json }
+import ./life { Life, Policy }
+import ./survey { Look, Survey }
+
+pub data Item { identity: u64, stamp: u64, life: Life }
+
+// Takes in a new survey of this item.
+pub fn Item.observe(edit self, seen: Survey, now: Moment) {
+  claim if seen.stamp == old @stamp { @life == old @life } else { @life.last_used >= now }
+
+  // A change is dated when it's noticed, since a file that's copied in may bring an old date.
+  if seen.stamp != @stamp { @life.record_use(now) }
+  @stamp = seen.stamp
+  @identity = seen.identity
+}
+
+pub data Ledger {
+  policy: Policy = Policy {},
+  has_looked: Bool = false,
+  home: Map<Text, Item> = Map(),  // the items at the top of the shared folder
+}
+
+pub Ledger is Json { is_saved = true }
+
+// Brings the records up to date with what's at the top of the shared folder.
+pub fn Ledger.observe_home(edit self, look: Look, now: Moment) {
+  var home = Map<Text, Item>()
+  former_names = Map.of_pairs(@home.map((name, item) => (item.identity, copy name)))
+  for name, seen in look.found {
+    var item = if @home.get(name) is some(known) {
+      known
+    } else if former_names.get(seen.identity) is some(former_name) {
+      renamed(@home[former_name], now)
+    } else {
+      @newcomer(seen, now)
+    }
+
+    item.observe(seen, now)
+    home[name] = item
+  }
+
+  for name, _ in look.blocked {
+    if @home.get(name) is some(known) { home[name] = known }
+  }
+
+  @home = home
+  @has_looked = true
+}
+
+// Someone who renames an item is using it, and it keeps what it has earned.
+fn renamed(take item: Item, now: Moment) -> Item {
+  item.life.record_use(now)
+  item
+}
+
+// At the first look there are only the files' dates to go by, and one that's in the future mustn't
+// keep an item for ever. After that, anything new has just been put there.
+fn Ledger.newcomer(self, seen: Survey, now: Moment) -> Item {
+  last_used = if @has_looked { now } else { min(seen.newest, now) }
+  Item { identity: seen.identity, stamp: seen.stamp, life: Life.new(last_used) }
+}

@@ -1,0 +1,31 @@
+// Says where each item stands, and changes nothing.
+import zone { Zone }
+import ./life { Life, Policy }
+import ./share { Share }
+import ./survey
+import ./words { date, shown }
+
+pub fn report(share: Share, local: Zone, now: Moment) -> Text {
+  var ledger = share.load()
+  home = survey.look_at(share.top)
+  ledger.observe_home(home, now)
+
+  var lines = List<Text>()
+  for name, _ in home.found {
+    lines.push("{shown(name)}: {outlook(ledger.home[name].life, ledger.policy, local, now)}")
+  }
+
+  for name, obstacle in home.blocked { lines.push("{shown(name)}: left alone, as {obstacle}") }
+  section("In the shared folder", lines)
+}
+
+fn outlook(life: Life, policy: Policy, local: Zone, now: Moment) -> Text {
+  used = "last used {date(local, life.last_used)}"
+  if life.is_idle(policy, now) { return "{used}, idle, moves at the next tidy" }
+  "{used}, stays until {date(local, life.idle_from(policy))}"
+}
+
+fn section(title: Str, lines: [Text]) -> Text {
+  if lines.is_empty() { return "{title}: nothing\n" }
+  "{title}:\n" + lines.map(line => "  {line}\n").join("")
+}

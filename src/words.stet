@@ -1,0 +1,11 @@
+// Names and dates as people read them.
+import printf
+import zone { Zone }
+
+// A name is anybody's to choose, so it mustn't be able to start a line or steer a terminal.
+pub fn shown(name: Str) -> Text { printf.replace_control_chars(name) }
+
+pub fn date(local: Zone, moment: Moment) -> Text { local.format("%-d %B %Y", moment) }
+
+expect shown("a\nb") == "a\u{fffd}b"
+expect date(Zone.new_utc(), Moment.epoch()) == "1 January 1970"
