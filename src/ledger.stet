@@ -15,10 +15,17 @@ pub fn Item.observe(edit self, seen: Survey, now: Moment) {
   @identity = seen.identity
 }
 
+pub type Stage =
+  | moving    // saved before the move, so that after a crash the move isn't taken for a person's
+  | unlisted  // in the waiting area, but not yet on a notice
+
+pub data Waiting { item: Item, stage: Stage }
+
 pub data Ledger {
   policy: Policy = Policy {},
   has_looked: Bool = false,
   home: Map<Text, Item> = Map(),  // the items at the top of the shared folder
+  waiting: Map<Text, Waiting> = Map(),
 }
 
 pub Ledger is Json { is_saved = true }
@@ -59,4 +66,26 @@ fn renamed(take item: Item, now: Moment) -> Item {
 fn Ledger.newcomer(self, seen: Survey, now: Moment) -> Item {
   last_used = if @has_looked { now } else { min(seen.newest, now) }
   Item { identity: seen.identity, stamp: seen.stamp, life: Life.new(last_used) }
+}
+
+pub fn Ledger.begin_move(edit self, name: Str) {
+  item = @home.swap_remove(name) else panic("only an item at home is moved")
+  @waiting[name] = Waiting { item, stage: :moving }
+}
+
+// Records where a move ended up. Either way, the item is just as it was.
+pub fn Ledger.end_move(edit self, name: Str, has_arrived: Bool) {
+  require @waiting.has(name)
+  claim has_arrived or @home.get(name) == (old @waiting)[name].item
+  claim if has_arrived { @waiting.get(name)?.item == (old @waiting)[name].item }
+
+  if has_arrived {
+    @waiting[name].stage = :unlisted
+  } else if @waiting.swap_remove(name) is some(record) {
+    @home[name] = record.item
+  }
+}
+
+pub fn Ledger.moving(self) -> List<Text> {
+  @waiting.filter_map((name, record) => if record.stage is :moving { copy name } else { none })
 }

@@ -1,4 +1,4 @@
-// leaving-soon setup|status FOLDER
+// leaving-soon setup|tidy|status FOLDER
 import cli
 import io
 import system
@@ -6,11 +6,13 @@ import zone
 import ./life { Days }
 import ./share { Share }
 import ./status
+import ./tidy
 
 // Clears a shared folder by moving idle items into plain view before deleting them.
 type Command =
   | setup(folder: cli.File, Setup)  // start looking after a folder, or change its periods
-  | status(folder: cli.File)        // show where each item stands, and change nothing
+  | tidy(folder: cli.File)          // move idle items to Leaving Soon
+  | status(folder: cli.File)        // show where each item stands
 
 Command is cli.Cli
 
@@ -34,6 +36,7 @@ fn run(command: Command) -> u8 {
   local = zone.local(system.time_zone())
   match command {
     :setup(folder, options) => set_up(Share.create(folder.path()), options)
+    :tidy(folder) => if not tidy.run(Share.open(folder.path()), Clock.now()) { return 1 }
     :status(folder) => io.write_stdout(status.report(Share.open(folder.path()), local, Clock.now()))
   }
 

@@ -1,7 +1,8 @@
 // These tests run the real main on a simulated machine.
 import file_details
+import io
 import server/scenarios { CommandResult, read_file, run_command, write_file }
-import ./hall { by_hand, caretaker, put }
+import ./hall { by_hand, caretaker, drag, listing, pass_days, put }
 
 // Posters is idle, and Rota is in use.
 fn in_hall(story: fn()) {
@@ -26,6 +27,7 @@ test "status judges each item by its newest file" with scenarios {
         Posters: last used 25 January 2026, idle, moves at the next tidy
         Rota: last used 19 February 2027, stays until 18 August 2027
         clock was wrong.jpg: last used 1 March 2027, stays until 28 August 2027
+      In Leaving Soon: nothing
 
       """
   })
@@ -62,5 +64,90 @@ test "records that belong to someone else are refused" with scenarios {
     by_hand(() => file_details.chown("hall/.leaving-soon", 1234, none))
     expect run_command("status hall")
       == refusal(`"hall/.leaving-soon" belongs to another user, so run this as that user`)
+  })
+}
+
+test "tidy moves what's idle, once" with scenarios {
+  in_hall(() => {
+    put("form.doc", days_old: 181)
+    put(".hidden", days_old: 999)
+    expect caretaker("tidy") == "Moved to Leaving Soon: Posters\nMoved to Leaving Soon: form.doc\n"
+    expect caretaker("tidy") == ""
+    expect listing() == "Rota" and listing("Leaving Soon") == "Posters, form.doc"
+    expect read_file("hall/Leaving Soon/Posters/jumble.pdf") == "words"
+    expect read_file("hall/.hidden") == "words"
+    expect caretaker("status").contains("In Leaving Soon:\n  Posters: not on a notice yet\n")
+  })
+}
+
+type Use = save_file | copy_in_old_file | remove_file | rename_folder
+
+test "any use starts an item's lifetime again, and litter doesn't" with scenarios {
+  in_hall(() => {
+    _ = caretaker("tidy")
+    pass_days(100)
+    var name = "Rota"
+    match each(Use.all) {
+      :save_file => put("Rota/spring.ods")
+      :copy_in_old_file => put("Rota/ancient.ods", days_old: 5000)
+      :remove_file => by_hand(() => io.remove("hall/Rota/old.ods"))
+      :rename_folder => {
+        name = "Rotas"
+        drag("Rota", name)
+      }
+    }
+
+    _ = caretaker("tidy")
+    pass_days(179)
+    put("{name}/Thumbs.db")
+    expect caretaker("tidy") == ""
+    pass_days(1)
+    expect caretaker("tidy") == "Moved to Leaving Soon: {name}\n"
+  })
+}
+
+test "an old file that's put there after the first tidy is new" with scenarios {
+  in_hall(() => {
+    _ = caretaker("tidy")
+    put("1977.jpg", days_old: 18_000)
+    expect caretaker("tidy") == ""
+  })
+}
+
+test "an item that can't be read is reported, and holds up no other" with scenarios {
+  in_hall(() => {
+    put("Accounts/private/2019.ods", days_old: 999)
+    by_hand(() => file_details.chmod("hall/Accounts/private", 0))
+    result = run_command("tidy hall")
+    expect result.exit_code == 1 and result.stderr.contains("couldn't look through Accounts")
+    expect listing() == "Accounts, Rota"
+  })
+}
+
+test "the waiting area is open to the same people as the shared folder" with scenarios {
+  in_hall(() => {
+    by_hand(() => {
+      io.remove_tree("hall/Leaving Soon")
+      file_details.chown("hall", none, 77)
+      file_details.chmod("hall", 0o2770)
+    })
+
+    _ = caretaker("tidy")
+    by_hand(() => {
+      area = file_details.metadata("hall/Leaving Soon", false) else panic("it's made again")
+      expect (area.mode, area.group) == (0o2770, 77)
+    })
+  })
+}
+
+test "a link in place of the waiting area isn't followed" with scenarios {
+  in_hall(() => {
+    by_hand(() => {
+      io.remove_tree("hall/Leaving Soon")
+      file_details.make_symlink("Rota", "hall/Leaving Soon")
+    })
+
+    expect run_command("tidy hall").exit_code == 1
+    expect listing() == "Posters, Rota" and listing("Rota") == "old.ods, spring.ods"
   })
 }

@@ -11,7 +11,12 @@ import ./names
 const records_file = "records.json"
 
 // A shared folder, which this run has to itself until the value is dropped.
-pub type Share { pub readonly top: io.Folder, private: io.Folder, lock: io.Lock }
+pub type Share {
+  pub readonly top: io.Folder,
+  pub readonly area: io.Folder,  // the waiting area
+  private: io.Folder,
+  lock: io.Lock,
+}
 
 pub fn Share.open(path: Path) -> Share {
   top = io.Folder.open_to_edit(path)
@@ -25,7 +30,23 @@ pub fn Share.open(path: Path) -> Share {
   }
 
   lock = private.lock()
-  Share { top, private, lock }
+  if not top.exists(names.waiting_area) { make_area(top, private) }
+  area = top.subfolder(names.waiting_area)
+  Share { top, area, private, lock }
+}
+
+// Whoever can use the shared folder has to be able to drag things out of the waiting area, so it
+// only appears once it has the same permissions.
+fn make_area(top: io.Folder, private: io.Folder) {
+  private.make_folders("new area")
+  area = private.subfolder("new area")
+  if not file_details.copy_permissions(top, area) {
+    fail error.other("the waiting area needs the group of {top.name}, which this user isn't in")
+  }
+
+  file_details.set_metadata(area, mode: file_details.metadata_of(top).mode)
+  area.sync()
+  private.rename_new("new area", names.waiting_area, into: top)
 }
 
 // Like `open`, but first makes the program's private folder and empty records if there are none.
@@ -45,9 +66,26 @@ pub fn Share.load(self) -> Ledger {
     fail not_set_up(@top)
   }
 
-  json.decode_saved<Ledger>(saved) catch e {
+  var ledger = json.decode_saved<Ledger>(saved) catch e {
     fail error.other("{@private.name_of(records_file)} is damaged: {e}")
   }
+
+  @settle_moves(edit ledger)
+  ledger
 }
 
 pub fn Share.save(self, ledger: Ledger) { @private.save(records_file, json.encode(ledger)) }
+
+pub fn Share.move_to_area(self, name: Str) { @top.rename_new(name, name, into: @area) }
+
+// Finds out from the disk which moves were made, since one that failed or was cut short may have
+// been made all the same.
+pub fn Share.settle_moves(self, edit ledger: Ledger) {
+  moving = ledger.moving()
+  if moving.is_empty() { return }
+  @area.sync()
+  @top.sync()
+  for name in moving {
+    ledger.end_move(name, @area.exists(name) and not @top.exists(name))
+  }
+}

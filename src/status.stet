@@ -1,4 +1,4 @@
-// Says where each item stands, and changes nothing.
+// Says where each item stands. It saves nothing, so it never affects a later tidy.
 import zone { Zone }
 import ./life { Life, Policy }
 import ./share { Share }
@@ -16,7 +16,8 @@ pub fn report(share: Share, local: Zone, now: Moment) -> Text {
   }
 
   for name, obstacle in home.blocked { lines.push("{shown(name)}: left alone, as {obstacle}") }
-  section("In the shared folder", lines)
+  waiting = ledger.waiting.keys().sorted().map(name => "{shown(name)}: not on a notice yet")
+  section("In the shared folder", lines) + section("In Leaving Soon", waiting)
 }
 
 fn outlook(life: Life, policy: Policy, local: Zone, now: Moment) -> Text {

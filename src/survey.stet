@@ -17,7 +17,7 @@ pub data Survey {
 }
 
 // Why an item has to be left where it is.
-pub type Obstacle = unreadable(io.Error) | other_disk | own_records
+pub type Obstacle = unreadable(io.Error) | other_disk | own_records | open_for_writing
 
 pub Obstacle is Shown {
   fn text(self) -> LogLine {
@@ -25,6 +25,7 @@ pub Obstacle is Shown {
       :unreadable(error) => "{error}"
       :other_disk => "another disk is mounted in it"
       :own_records => "it has a Leaving Soon folder of its own"
+      :open_for_writing => "a program has it open for writing"
     }
   }
 }
@@ -105,6 +106,19 @@ pub fn survey(parent: io.Folder, name: Str) -> Survey {
   newest =
     newest_file else newest_folder else fail Obstacle.unreadable(parent.error(name, :changed))
   Survey { identity, stamp: stamp.digest(), newest, marks }
+}
+
+// Fails if Linux says that some program could write to a file in the item at any moment. It only
+// tells a file's owner, or root.
+pub fn check_closed(parent: io.Folder, name: Str) {
+  var is_open = false
+  each_entry(parent, name, entry => {
+    if entry.metadata.kind is :file and parent.is_open_for_writing(entry.path) == true {
+      is_open = true
+    }
+  })
+
+  if is_open { fail Obstacle.open_for_writing }
 }
 
 // Returns the names of the files and folders to judge. Links, pipes and devices are left alone.

@@ -18,3 +18,9 @@ touch -d 2020-05-04 hall/Posters/jumble.pdf
 
 expect 'after 180 days unused' setup
 expect 'Posters: last used 4 May 2020, idle' status
+
+# A file that's open for writing isn't moved from under its program.
+exec 3>> hall/Posters/jumble.pdf
+expect 'Left for now, as a program has it open for writing: Posters' tidy
+exec 3>&-
+expect 'Moved to Leaving Soon: Posters' tidy
