@@ -2,6 +2,7 @@
 import json { Json }
 import ./life { Life, Policy }
 import ./survey { Look, Survey }
+import ./tracer { Tracer }
 
 pub data Item { identity: u64, stamp: u64, life: Life }
 
@@ -18,8 +19,20 @@ pub fn Item.observe(edit self, seen: Survey, now: Moment) {
 pub type Stage =
   | moving    // saved before the move, so that after a crash the move isn't taken for a person's
   | unlisted  // in the waiting area, but not yet on a notice
+  | claimed   // someone has changed it or taken it, so it will never be deleted from here
 
-pub data Waiting { item: Item, stage: Stage }
+pub data Waiting { item: Item, stage: Stage, marks: List<u64> }
+
+pub fn Waiting.mark_claimed(edit self) { @stage = :claimed }
+
+// Takes in what now has this item's name in the waiting area.
+fn Waiting.observe(edit self, seen: Survey?) {
+  // Gone or changed means claimed, and a claim is never undone.
+  claim (@stage is :claimed) == (old @stage is :claimed or seen?.stamp != old @item.stamp)
+
+  if seen?.stamp != @item.stamp { @mark_claimed() }
+  if seen is some(present) { @item.identity = present.identity }
+}
 
 pub data Ledger {
   policy: Policy = Policy {},
@@ -30,10 +43,25 @@ pub data Ledger {
 
 pub Ledger is Json { is_saved = true }
 
-// Brings the records up to date with what's at the top of the shared folder.
-pub fn Ledger.observe_home(edit self, look: Look, now: Moment) {
-  var home = Map<Text, Item>()
+// Brings the records up to date with what's in the waiting area.
+pub fn Ledger.observe_area(edit self, area: Look) {
+  for name in @waiting.keys() {
+    if not area.blocked.has(name) { @waiting[name].observe(area.found.get(name)) }
+  }
+}
+
+// Whether what has this name in the waiting area should go back. That includes all that the program
+// didn't put there, such as a copy that someone saved beside the original.
+pub fn Ledger.should_put_back(self, name: Str) -> Bool {
+  @waiting.get(name)?.stage is none | some(:claimed)
+}
+
+// Brings the records up to date with what's at the top of the shared folder. Returns the names of
+// the items there that have earned a longer life.
+pub fn Ledger.observe_home(edit self, look: Look, now: Moment) -> List<Text> {
+  var home = Map<Text, Item>(), rescued = List<Text>()
   former_names = Map.of_pairs(@home.map((name, item) => (item.identity, copy name)))
+  tracer = Tracer.new(@waiting)
   for name, seen in look.found {
     var item = if @home.get(name) is some(known) {
       known
@@ -41,6 +69,13 @@ pub fn Ledger.observe_home(edit self, look: Look, now: Moment) {
       renamed(@home[former_name], now)
     } else {
       @newcomer(seen, now)
+    }
+
+    is_new = not @home.has(name)
+    if is_new or seen.stamp != item.stamp {
+      origins = tracer.origins(name, seen, is_new)
+      for origin in origins { item.life.reward_rescue(origin, @policy, now) }
+      if not origins.is_empty() { rescued.push(name) }
     }
 
     item.observe(seen, now)
@@ -53,6 +88,19 @@ pub fn Ledger.observe_home(edit self, look: Look, now: Moment) {
 
   @home = home
   @has_looked = true
+  rescued
+}
+
+// Drops the records of claimed items that have left the waiting area. Call it after `observe_home`,
+// which passes their lives on.
+pub fn Ledger.forget_departed(edit self, area: Look, home: Look) {
+  identities = Set.of(area.found.map((_, seen) => seen.identity))
+  @waiting.retain((name, record) => {
+    record.stage is not :claimed
+      or identities.has(record.item.identity)
+      or area.blocked.has(name)
+      or home.blocked.has(name)
+  })
 }
 
 // Someone who renames an item is using it, and it keeps what it has earned.
@@ -68,9 +116,9 @@ fn Ledger.newcomer(self, seen: Survey, now: Moment) -> Item {
   Item { identity: seen.identity, stamp: seen.stamp, life: Life.new(last_used) }
 }
 
-pub fn Ledger.begin_move(edit self, name: Str) {
+pub fn Ledger.begin_move(edit self, name: Str, marks: [u64]) {
   item = @home.swap_remove(name) else panic("only an item at home is moved")
-  @waiting[name] = Waiting { item, stage: :moving }
+  @waiting[name] = Waiting { item, stage: :moving, marks }
 }
 
 // Records where a move ended up. Either way, the item is just as it was.

@@ -151,3 +151,107 @@ test "a link in place of the waiting area isn't followed" with scenarios {
     expect listing() == "Posters, Rota" and listing("Rota") == "old.ods, spring.ods"
   })
 }
+
+// Posters has been in Leaving Soon for five days.
+fn with_posters_waiting(story: fn()) {
+  in_hall(() => {
+    put("Posters/quiz.pdf", days_old: 500)
+    _ = caretaker("tidy")
+    pass_days(5)
+    story()
+  })
+}
+
+fn rescued(name: Str, days: Int = 360) -> Text {
+  "Rescued, and may now sit unused for {days} days: {name}\n"
+}
+
+test "each time that an item is dragged back, it earns twice the life" with scenarios {
+  with_posters_waiting(() => {
+    by_hand(() => io.remove_tree("hall/Rota"))
+    for days in [360, 720] {
+      drag("Leaving Soon/Posters", "Posters")
+      expect caretaker("status").contains("(earned {days} days)")
+      expect caretaker("tidy") == rescued("Posters", days)
+      pass_days(days - 1)
+      expect caretaker("tidy") == ""
+      pass_days(1)
+      expect caretaker("tidy") == "Moved to Leaving Soon: Posters\n"
+    }
+  })
+}
+
+test "an item that's dragged anywhere in the shared folder earns it for that place" with scenarios {
+  with_posters_waiting(() => {
+    (to, item) = each(("Keep these", "Keep these"), ("Rota/Posters", "Rota"))
+    drag("Leaving Soon/Posters", to)
+    expect caretaker("tidy") == rescued(item)
+    expect caretaker("tidy") == ""
+  })
+}
+
+test "dragging one file out of a folder rescues both" with scenarios {
+  with_posters_waiting(() => {
+    drag("Leaving Soon/Posters/quiz.pdf", "quiz.pdf")
+    expect caretaker("tidy")
+      == "Put back in the shared folder: Posters\n" + rescued("Posters") + rescued("quiz.pdf")
+  })
+}
+
+test "a copy that's dragged back earns a longer life, and the original waits on" with scenarios {
+  with_posters_waiting(() => {
+    put("Posters/jumble.pdf")
+    expect caretaker("tidy") == rescued("Posters")
+    put("Posters/jumble.pdf", text: "more")
+    expect caretaker("tidy") == "" and listing("Leaving Soon") == "Posters"
+  })
+}
+
+test "editing a waiting item rescues it, and looking at it doesn't" with scenarios {
+  with_posters_waiting(() => {
+    put("Leaving Soon/Posters/.DS_Store")
+    expect caretaker("tidy") == ""
+    put("Leaving Soon/Posters/quiz.pdf", text: "new date")
+    expect caretaker("status").contains("Posters: goes back at the next tidy")
+    expect caretaker("tidy") == "Put back in the shared folder: Posters\n" + rescued("Posters")
+    expect read_file("hall/Posters/quiz.pdf") == "new date"
+  })
+}
+
+test "renaming a waiting item, or the waiting area, rescues it" with scenarios {
+  with_posters_waiting(() => {
+    (from, to, item) =
+      each(("Leaving Soon/Posters", "Leaving Soon/KEEP", "KEEP"), ("Leaving Soon", "Old", "Old"))
+    drag(from, to)
+    expect caretaker("tidy").ends_with(rescued(item))
+    expect listing() == "{item}, Rota"
+  })
+}
+
+test "an item that's put back never replaces another" with scenarios {
+  with_posters_waiting(() => {
+    put("Posters/new.pdf")
+    put("Posters (rescued)", text: "mine")
+    put("Leaving Soon/Posters/quiz.pdf")
+    expect caretaker("tidy").contains(rescued("Posters (rescued 2)"))
+    expect listing("Posters") == "new.pdf" and read_file("hall/Posters (rescued)") == "mine"
+    expect listing("Posters (rescued 2)") == "jumble.pdf, quiz.pdf"
+  })
+}
+
+test "what someone saves in the waiting area is put in the shared folder" with scenarios {
+  with_posters_waiting(() => {
+    put("Leaving Soon/minutes.odt", days_old: 999)
+    expect caretaker("tidy") == "Put back in the shared folder: minutes.odt\n"
+    expect listing() == "Rota, minutes.odt"
+  })
+}
+
+test "an item that someone deletes is forgotten" with scenarios {
+  with_posters_waiting(() => {
+    by_hand(() => io.remove_tree("hall/Leaving Soon/Posters"))
+    expect caretaker("tidy") == ""
+    put("Posters/new.pdf")
+    expect caretaker("tidy") == ""
+  })
+}

@@ -30,3 +30,23 @@ pub fn is_item(name: Str) -> Bool {
 expect ["Thumbs.db", ".DS_Store", "._rota.doc", "~$rota.docx", ".~lock.rota.odt#"].all(is_litter)
 expect not ["thumbs.jpg", "rota~", ".notes", "$100 prize", ".~lock.smith"].any(is_litter)
 expect is_item("Posters") and not [".git", "Leaving Soon", "lost+found", "Thumbs.db"].any(is_item)
+
+const max_name_bytes = 255  // This is Linux's limit.
+
+// Returns another name for an item whose own is taken, such as "rota (rescued 2).ods". A file keeps
+// its extension, so that it still opens.
+pub fn alternative(name: Str, attempt: Int) -> Text {
+  label = if attempt == 1 { " (rescued)" } else { " (rescued {attempt})" }
+  (stem, ending) = match name.cut_last('.') {
+    (before, some(extension)) if is_extension(extension) => (before, "{label}.{extension}")
+    else => (name, label)
+  }
+
+  stem.first_bytes(max_name_bytes - ending.size) + ending
+}
+
+fn is_extension(text: Str) -> Bool { 1 <= text.size <= 10 and not text.has(' ') }
+
+expect alternative("rota.ods", 1) == "rota (rescued).ods"
+expect alternative("St. Mary's", 2) == "St. Mary's (rescued 2)"
+expect alternative("é".repeat(125) + ".ods", 1) == "é".repeat(120) + " (rescued).ods"

@@ -78,6 +78,20 @@ pub fn Share.save(self, ledger: Ledger) { @private.save(records_file, json.encod
 
 pub fn Share.move_to_area(self, name: Str) { @top.rename_new(name, name, into: @area) }
 
+// Moves an item out of the waiting area without replacing anything, and returns its new name.
+pub fn Share.put_back(self, name: Str) -> Text {
+  var new_name = copy name, attempt = 0
+  loop {
+    @area.rename_new(name, new_name, into: @top) catch io.Error { reason: :exists, .. } {
+      attempt += 1
+      new_name = names.alternative(name, attempt)
+      continue
+    }
+
+    return new_name
+  }
+}
+
 // Finds out from the disk which moves were made, since one that failed or was cut short may have
 // been made all the same.
 pub fn Share.settle_moves(self, edit ledger: Ledger) {

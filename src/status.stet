@@ -1,32 +1,44 @@
 // Says where each item stands. It saves nothing, so it never affects a later tidy.
 import zone { Zone }
+import ./ledger { Stage }
 import ./life { Life, Policy }
 import ./share { Share }
-import ./survey
+import ./survey { Look }
 import ./words { date, shown }
 
 pub fn report(share: Share, local: Zone, now: Moment) -> Text {
   var ledger = share.load()
+  area = survey.look_at(share.area)
   home = survey.look_at(share.top)
-  ledger.observe_home(home, now)
+  ledger.observe_area(area)
+  _ = ledger.observe_home(home, now)
 
-  var lines = List<Text>()
-  for name, _ in home.found {
-    lines.push("{shown(name)}: {outlook(ledger.home[name].life, ledger.policy, local, now)}")
+  section("In the shared folder", home, name => {
+    outlook(ledger.home[name].life, ledger.policy, local, now)
+  }) + section("In Leaving Soon", area, name => fate(ledger.waiting.get(name)?.stage))
+}
+
+fn fate(stage: Stage?) -> Text {
+  match stage {
+    none | some(:claimed) => "goes back at the next tidy"
+    some(:moving | :unlisted) => "not on a notice yet"
   }
-
-  for name, obstacle in home.blocked { lines.push("{shown(name)}: left alone, as {obstacle}") }
-  waiting = ledger.waiting.keys().sorted().map(name => "{shown(name)}: not on a notice yet")
-  section("In the shared folder", lines) + section("In Leaving Soon", waiting)
 }
 
 fn outlook(life: Life, policy: Policy, local: Zone, now: Moment) -> Text {
   used = "last used {date(local, life.last_used)}"
   if life.is_idle(policy, now) { return "{used}, idle, moves at the next tidy" }
-  "{used}, stays until {date(local, life.idle_from(policy))}"
+  earned = if life.earned_days > policy.idle_days {
+    " (earned {life.earned_days} days)"
+  } else {
+    ""
+  }
+
+  "{used}, stays until {date(local, life.idle_from(policy))}{earned}"
 }
 
-fn section(title: Str, lines: [Text]) -> Text {
-  if lines.is_empty() { return "{title}: nothing\n" }
-  "{title}:\n" + lines.map(line => "  {line}\n").join("")
+fn section(title: Str, look: Look, describe: fn(Str) -> Text) -> Text {
+  lines = look.found.map((name, _) => "  {shown(name)}: {describe(name)}\n")
+    + look.blocked.map((name, obstacle) => "  {shown(name)}: left alone, as {obstacle}\n")
+  if lines.is_empty() { "{title}: nothing\n" } else { "{title}:\n" + lines.join("") }
 }

@@ -11,7 +11,13 @@ type Round { share: Share, ledger: Ledger, now: Moment, had_trouble: Bool = fals
 pub fn run(take share: Share, now: Moment) -> Bool {
   ledger = share.load()
   var round = Round { share, ledger, now }
-  home = round.look_at_home()
+  var area = survey.look_at(round.share.area)
+  round.report_obstacles(area)
+  round.ledger.observe_area(area)
+  round.put_back(edit area)
+  home = survey.look_at(round.share.top)
+  round.report_obstacles(home)
+  round.reward_rescues(area, home)
   round.move_idle(home)
   not round.had_trouble
 }
@@ -30,15 +36,44 @@ fn Round.report_obstacle(edit self, name: Str, obstacle: Obstacle) {
   }
 }
 
-fn Round.look_at_home(edit self) -> Look {
-  home = survey.look_at(@share.top)
-  for name, obstacle in home.blocked { @report_obstacle(name, obstacle) }
-  @ledger.observe_home(home, @now)
-  home
+fn Round.report_obstacles(edit self, look: Look) {
+  for name, obstacle in look.blocked { @report_obstacle(name, obstacle) }
+}
+
+// Returns what's wanted to the shared folder, and takes it out of `area`.
+fn Round.put_back(edit self, edit area: Look) {
+  wanted = area.found.keys().filter(name => @ledger.should_put_back(name))
+  if wanted.is_empty() { return }
+
+  // From here on, each looks just like something that was dragged back, even after a crash.
+  @share.save(@ledger)
+  for name in wanted {
+    survey.check_closed(@share.area, name) catch obstacle {
+      @report_obstacle(name, obstacle)
+      continue
+    }
+
+    new_name = @share.put_back(name) catch cause {
+      @report_trouble("put back", name, cause)
+      continue
+    }
+
+    area.found.swap_remove(name)
+    say("Put back in the shared folder", new_name)
+  }
+}
+
+fn Round.reward_rescues(edit self, area: Look, home: Look) {
+  for name in @ledger.observe_home(home, @now) {
+    days = @ledger.home[name].life.days(@ledger.policy)
+    say("Rescued, and may now sit unused for {days} days", name)
+  }
+
+  @ledger.forget_departed(area, home)
 }
 
 fn Round.move_idle(edit self, home: Look) {
-  for name, _ in home.found {
+  for name, seen in home.found {
     if not @ledger.home[name].life.is_idle(@ledger.policy, @now) { continue }
 
     // An earlier item of this name has to go, one way or the other, before this one can wait.
@@ -48,7 +83,7 @@ fn Round.move_idle(edit self, home: Look) {
       continue
     }
 
-    @ledger.begin_move(name)
+    @ledger.begin_move(name, seen.marks)
   }
 
   @share.save(@ledger)

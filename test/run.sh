@@ -24,3 +24,9 @@ exec 3>> hall/Posters/jumble.pdf
 expect 'Left for now, as a program has it open for writing: Posters' tidy
 exec 3>&-
 expect 'Moved to Leaving Soon: Posters' tidy
+
+# The system says which folder this is, under any name.
+mv 'hall/Leaving Soon/Posters' 'hall/Our posters'
+echo more >> 'hall/Our posters/jumble.pdf'
+echo quiz > 'hall/Our posters/quiz.pdf'
+expect 'may now sit unused for 360 days: Our posters' tidy
