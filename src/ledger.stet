@@ -1,6 +1,7 @@
 // All that the program remembers about a shared folder, and how it learns from each look at it.
 import json { Json }
 import ./life { Life, Policy }
+import ./notice { Notice }
 import ./survey { Look, Survey }
 import ./tracer { Tracer }
 
@@ -19,11 +20,18 @@ pub fn Item.observe(edit self, seen: Survey, now: Moment) {
 pub type Stage =
   | moving    // saved before the move, so that after a crash the move isn't taken for a person's
   | unlisted  // in the waiting area, but not yet on a notice
-  | claimed   // someone has changed it or taken it, so it will never be deleted from here
+  | listed(Notice)
+  | claimed  // someone has changed it or taken it, so it will never be deleted from here
 
 pub data Waiting { item: Item, stage: Stage, marks: List<u64> }
 
-pub fn Waiting.mark_claimed(edit self) { @stage = :claimed }
+pub fn Waiting.mark_claimed(edit self) {
+  // Whoever rescues an item has it for at least as long as its notice had promised.
+  claim if old @stage is :listed(notice) { @item.life.spared_until >= notice.ends }
+
+  if @stage is :listed(notice) { @item.life.spare_until(notice.ends) }
+  @stage = :claimed
+}
 
 // Takes in what now has this item's name in the waiting area.
 fn Waiting.observe(edit self, seen: Survey?) {
@@ -47,6 +55,14 @@ pub Ledger is Json { is_saved = true }
 pub fn Ledger.observe_area(edit self, area: Look) {
   for name in @waiting.keys() {
     if not area.blocked.has(name) { @waiting[name].observe(area.found.get(name)) }
+  }
+}
+
+// Records that a notice has gone out. Items that were on an earlier one keep their dates.
+pub fn Ledger.list_waiting(edit self, issued: Moment, printed_end: Moment) {
+  notice = Notice.new(issued, @policy.notice_days, printed_end)
+  for name in @waiting.keys() {
+    if @waiting[name].stage is :unlisted { @waiting[name].stage = :listed(notice) }
   }
 }
 

@@ -1,9 +1,11 @@
-// leaving-soon setup|tidy|status FOLDER
+// leaving-soon setup|tidy|notice|status FOLDER
 import cli
 import io
 import system
 import zone
+import ./board
 import ./life { Days }
+import ./names
 import ./share { Share }
 import ./status
 import ./tidy
@@ -12,6 +14,7 @@ import ./tidy
 type Command =
   | setup(folder: cli.File, Setup)  // start looking after a folder, or change its periods
   | tidy(folder: cli.File)          // move idle items to Leaving Soon
+  | notice(folder: cli.File)        // print the notice for the board, and start its period
   | status(folder: cli.File)        // show where each item stands
 
 Command is cli.Cli
@@ -37,6 +40,11 @@ fn run(command: Command) -> u8 {
   match command {
     :setup(folder, options) => set_up(Share.create(folder.path()), options)
     :tidy(folder) => if not tidy.run(Share.open(folder.path()), Clock.now()) { return 1 }
+    :notice(folder) => {
+      share = Share.open(folder.path())
+      place = "{io.real_path(folder.path())}/{names.waiting_area}"
+      board.issue_notice(share, place, local, Clock.now())
+    }
     :status(folder) => io.write_stdout(status.report(Share.open(folder.path()), local, Clock.now()))
   }
 

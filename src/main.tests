@@ -1,7 +1,7 @@
 // These tests run the real main on a simulated machine.
 import file_details
 import io
-import server/scenarios { CommandResult, read_file, run_command, write_file }
+import server/scenarios { CommandResult, read_file, run_command, start_command, write_file }
 import ./hall { by_hand, caretaker, drag, listing, pass_days, put }
 
 // Posters is idle, and Rota is in use.
@@ -253,5 +253,72 @@ test "an item that someone deletes is forgotten" with scenarios {
     expect caretaker("tidy") == ""
     put("Posters/new.pdf")
     expect caretaker("tidy") == ""
+  })
+}
+
+test "a later notice adds new items, and keeps the earlier dates" with scenarios {
+  with_posters_waiting(() => {
+    _ = caretaker("setup --notice-days 200")
+    _ = caretaker("notice")
+    _ = caretaker("setup --notice-days 14")
+    pass_days(170)
+    _ = caretaker("tidy")
+    expect caretaker("notice") == """
+      LEAVING SOON
+      Notice of 23 August 2027
+
+      Nobody has used these for a long time, so they have been moved to
+      /here/hall/Leaving Soon
+
+      TO KEEP ONE, drag it back out of Leaving Soon, or edit it where it is.
+      It will then be left alone for twice as long as before.
+
+      To be deleted after Monday 6 September 2027:
+        Rota (last used February 2027)
+
+      To be deleted after Wednesday 22 September 2027:
+        Posters (last used January 2026)
+
+      """
+    expect caretaker("status").contains("Rota: to be deleted after Monday 6 September 2027")
+  })
+}
+
+test "a notice leaves out what has been rescued since the last tidy" with scenarios {
+  with_posters_waiting(() => {
+    if each(true, false) {
+      drag("Leaving Soon/Posters", "Posters")
+    } else {
+      put("Leaving Soon/Posters/a")
+    }
+
+    expect caretaker("notice").ends_with("Nothing is waiting to be deleted.\n")
+    expect caretaker("tidy").ends_with(rescued("Posters"))
+  })
+}
+
+test "a notice that couldn't be printed starts nothing" with scenarios {
+  with_posters_waiting(() => {
+    process = start_command("notice hall")
+    process.close_output()
+    expect process.wait_for_exit(1m) == 1
+    expect caretaker("status").contains("Posters: not on a notice yet")
+  })
+}
+
+test "a notice gives the local date" with scenarios {
+  with_posters_waiting(() => {
+    expect caretaker("TZ=HST10 notice").contains("after Sunday 4 April 2027")
+    expect caretaker("status").contains("after Monday 5 April 2027")
+  })
+}
+
+test "a rescued item stays at least until its notice would have ended" with scenarios {
+  with_posters_waiting(() => {
+    _ = caretaker("setup --idle-days 1 --notice-days 60")
+    expect caretaker("notice").contains("after Wednesday 5 May 2027")
+    drag("Leaving Soon/Posters", "Posters")
+    _ = caretaker("tidy")
+    expect caretaker("status").contains("Posters: last used 6 March 2027, stays until 6 May 2027")
   })
 }

@@ -4,7 +4,7 @@ import ./ledger { Stage }
 import ./life { Life, Policy }
 import ./share { Share }
 import ./survey { Look }
-import ./words { date, shown }
+import ./words { date, last_day, shown }
 
 pub fn report(share: Share, local: Zone, now: Moment) -> Text {
   var ledger = share.load()
@@ -15,13 +15,14 @@ pub fn report(share: Share, local: Zone, now: Moment) -> Text {
 
   section("In the shared folder", home, name => {
     outlook(ledger.home[name].life, ledger.policy, local, now)
-  }) + section("In Leaving Soon", area, name => fate(ledger.waiting.get(name)?.stage))
+  }) + section("In Leaving Soon", area, name => fate(ledger.waiting.get(name)?.stage, local))
 }
 
-fn fate(stage: Stage?) -> Text {
+fn fate(stage: Stage?, local: Zone) -> Text {
   match stage {
     none | some(:claimed) => "goes back at the next tidy"
     some(:moving | :unlisted) => "not on a notice yet"
+    some(:listed(notice)) => "to be deleted after {last_day(local, notice.ends)}"
   }
 }
 

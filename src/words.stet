@@ -7,5 +7,9 @@ pub fn shown(name: Str) -> Text { printf.replace_control_chars(name) }
 
 pub fn date(local: Zone, moment: Moment) -> Text { local.format("%-d %B %Y", moment) }
 
+// Names the last day of a period that runs up to `end`.
+pub fn last_day(local: Zone, end: Moment) -> Text { local.format("%A %-d %B %Y", end - 1us) }
+
 expect shown("a\nb") == "a\u{fffd}b"
 expect date(Zone.new_utc(), Moment.epoch()) == "1 January 1970"
+expect last_day(Zone.new_utc(), Moment.epoch() + 24h) == "Thursday 1 January 1970"

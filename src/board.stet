@@ -1,0 +1,66 @@
+// Prints the notice for the board, which is what starts an item's notice period.
+import io
+import zone { Zone }
+import ./ledger { Ledger }
+import ./life
+import ./share { Share }
+import ./survey
+import ./words { date, last_day, shown }
+
+pub fn issue_notice(share: Share, place: Str, local: Zone, now: Moment) {
+  var ledger = share.load()
+  ledger.observe_area(survey.look_at(share.area))
+  new_end = end_of_day(local, now + life.length_of(ledger.policy.notice_days))
+  io.write_stdout(text(ledger, place, local, now, new_end))
+
+  // The period starts only once the notice is out. A crash here just means printing it again.
+  ledger.list_waiting(Clock.now(), new_end)
+  share.save(ledger)
+}
+
+fn end_of_day(local: Zone, moment: Moment) -> Moment {
+  next_day = local.to_local(moment).date.plus_days(1) else panic("the year is before 9999")
+  local.start_of_day(next_day)
+}
+
+data Line { ends: Moment, name: Text, last_used: Moment }
+
+// Items from earlier notices keep their dates, and the others are given `new_end`.
+fn lines(ledger: Ledger, new_end: Moment) -> List<Line> {
+  ledger.waiting
+    .filter_map((name, record) => {
+      ends = match record.stage {
+        :listed(notice) => notice.ends
+        :unlisted => new_end
+        :moving | :claimed => return none
+      }
+
+      Line { ends, name, last_used: record.item.life.last_used }
+    })
+    .sorted_by(line => (line.ends, line.name.lower_ascii()))
+}
+
+fn text(ledger: Ledger, place: Str, local: Zone, now: Moment, new_end: Moment) -> Text {
+  var page = "LEAVING SOON\nNotice of {date(local, now)}\n\n"
+  listed = lines(ledger, new_end)
+  if listed.is_empty() { return page + "Nothing is waiting to be deleted.\n" }
+
+  page.add("""
+    Nobody has used these for a long time, so they have been moved to
+    {shown(place)}
+
+    TO KEEP ONE, drag it back out of Leaving Soon, or edit it where it is.
+    It will then be left alone for twice as long as before.
+
+    """)
+
+  var heading = ""
+  for line in listed {
+    day = last_day(local, line.ends)
+    if day != heading { page.add("\nTo be deleted after {day}:\n") }
+    heading = day
+    page.add("  {shown(line.name)} (last used {local.format("%B %Y", line.last_used)})\n")
+  }
+
+  page
+}
