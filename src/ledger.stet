@@ -23,7 +23,11 @@ pub type Stage =
   | listed(Notice)
   | claimed  // someone has changed it or taken it, so it will never be deleted from here
 
-pub data Waiting { item: Item, stage: Stage, marks: List<u64> }
+pub data Waiting { item: Item, stage: Stage, marks: List<u64>, contents: u64 }
+
+pub fn Waiting.is_due(self, now: Moment) -> Bool {
+  @stage is :listed(notice) and now >= notice.ends
+}
 
 pub fn Waiting.mark_claimed(edit self) {
   // Whoever rescues an item has it for at least as long as its notice had promised.
@@ -132,9 +136,9 @@ fn Ledger.newcomer(self, seen: Survey, now: Moment) -> Item {
   Item { identity: seen.identity, stamp: seen.stamp, life: Life.new(last_used) }
 }
 
-pub fn Ledger.begin_move(edit self, name: Str, marks: [u64]) {
+pub fn Ledger.begin_move(edit self, name: Str, marks: [u64], contents: u64) {
   item = @home.swap_remove(name) else panic("only an item at home is moved")
-  @waiting[name] = Waiting { item, stage: :moving, marks }
+  @waiting[name] = Waiting { item, stage: :moving, marks, contents }
 }
 
 // Records where a move ended up. Either way, the item is just as it was.

@@ -13,7 +13,7 @@ import ./tidy
 // Clears a shared folder by moving idle items into plain view before deleting them.
 type Command =
   | setup(folder: cli.File, Setup)  // start looking after a folder, or change its periods
-  | tidy(folder: cli.File)          // move idle items to Leaving Soon
+  | tidy(folder: cli.File)          // rescue, delete and move whatever is ready for it
   | notice(folder: cli.File)        // print the notice for the board, and start its period
   | status(folder: cli.File)        // show where each item stands
 

@@ -1,7 +1,7 @@
 // These tests run the real main on a simulated machine.
 import file_details
 import io
-import server/scenarios { CommandResult, read_file, run_command, start_command, write_file }
+import server/scenarios { CommandResult, read_file, run_command, start_command, wait, write_file }
 import ./hall { by_hand, caretaker, drag, listing, pass_days, put }
 
 // Posters is idle, and Rota is in use.
@@ -320,5 +320,99 @@ test "a rescued item stays at least until its notice would have ended" with scen
     drag("Leaving Soon/Posters", "Posters")
     _ = caretaker("tidy")
     expect caretaker("status").contains("Posters: last used 6 March 2027, stays until 6 May 2027")
+  })
+}
+
+// Posters is on a notice that was issued at 9 in the morning, and has 30 days to run.
+fn with_posters_listed(story: fn()) {
+  with_posters_waiting(() => {
+    expect caretaker("notice").contains("after Monday 5 April 2027")
+    story()
+  })
+}
+
+test "an item is deleted once the notice's last day is over, and not a minute sooner"
+    with scenarios {
+  with_posters_listed(() => {
+    _ = caretaker("setup --notice-days 1")
+    pass_days(30)
+    wait(14h + 59m)
+    _ = caretaker("notice")
+    expect caretaker("tidy") == ""
+    wait(1m)
+    expect caretaker("tidy") == "Deleted: Posters\n"
+    expect listing("Leaving Soon") == "" and listing() == "Rota"
+    expect listing(".leaving-soon/checking") + listing(".leaving-soon/deleting") == ""
+  })
+}
+
+test "time in the waiting area doesn't count until there's a notice" with scenarios {
+  with_posters_waiting(() => {
+    pass_days(100)
+    expect caretaker("tidy") == ""
+    _ = caretaker("notice")
+    pass_days(30)
+    expect caretaker("tidy") == ""
+    pass_days(1)
+    expect caretaker("tidy") == "Deleted: Posters\n"
+  })
+}
+
+test "an item that waits a second time needs a second notice" with scenarios {
+  with_posters_listed(() => {
+    drag("Leaving Soon/Posters", "Posters")
+    for _ in 0..4 {
+      expect not caretaker("tidy").contains("Deleted")
+      pass_days(200)
+    }
+
+    expect listing("Leaving Soon") == "Posters, Rota"
+  })
+}
+
+test "an edit rescues an item even after its date" with scenarios {
+  with_posters_listed(() => {
+    pass_days(40)
+    put("Leaving Soon/Posters/quiz.pdf")
+    expect caretaker("tidy") == "Put back in the shared folder: Posters\n" + rescued("Posters")
+  })
+}
+
+test "an edit that keeps a file's size and date still rescues it" with scenarios {
+  with_posters_listed(() => {
+    by_hand(() => {
+      path: Path = "hall/Leaving Soon/Posters/quiz.pdf"
+      before = io.stat(path) else panic("it's waiting")
+      io.save(path, "WORDS")
+      file_details.set_times(path, before.modified, before.modified)
+    })
+
+    pass_days(31)
+    expect caretaker("tidy") == "Put back in the shared folder: Posters\n" + rescued("Posters")
+    expect read_file("hall/Posters/quiz.pdf") == "WORDS"
+  })
+}
+
+test "an item that can't be read through isn't deleted, and stays in view" with scenarios {
+  with_posters_listed(() => {
+    by_hand(() => file_details.chmod("hall/Leaving Soon/Posters/quiz.pdf", 0))
+    pass_days(31)
+    expect run_command("tidy hall").exit_code == 1
+    expect listing("Leaving Soon/Posters") == "jumble.pdf, quiz.pdf"
+  })
+}
+
+test "a folder with a read-only folder in it is deleted" with scenarios {
+  in_hall(() => {
+    put("Posters/CD/2009/fete.jpg", days_old: 6000)
+    by_hand(() => {
+      file_details.chmod("hall/Posters/CD/2009", 0o555)
+      file_details.chmod("hall/Posters/CD", 0o555)
+    })
+
+    _ = caretaker("tidy")
+    _ = caretaker("notice")
+    pass_days(31)
+    expect caretaker("tidy") == "Deleted: Posters\n" and listing(".leaving-soon/deleting") == ""
   })
 }

@@ -13,7 +13,10 @@ const records_file = "records.json"
 // A shared folder, which this run has to itself until the value is dropped.
 pub type Share {
   pub readonly top: io.Folder,
-  pub readonly area: io.Folder,  // the waiting area
+  pub readonly area: io.Folder,    // the waiting area
+  pub readonly hidden: io.Folder,  // where an item has its last check
+  // What's here has passed that check, and may be partly deleted already, so it never comes back.
+  bin: io.Folder,
   private: io.Folder,
   lock: io.Lock,
 }
@@ -32,14 +35,22 @@ pub fn Share.open(path: Path) -> Share {
   lock = private.lock()
   if not top.exists(names.waiting_area) { make_area(top, private) }
   area = top.subfolder(names.waiting_area)
-  Share { top, area, private, lock }
+  hidden = own_folder(private, "checking")
+  bin = own_folder(private, "deleting")
+  share = Share { top, area, hidden, bin, private, lock }
+  share.return_hidden()  // A run may have been cut short.
+  share
+}
+
+fn own_folder(private: io.Folder, name: Str) -> io.Folder {
+  private.make_folders(name)
+  private.subfolder(name)
 }
 
 // Whoever can use the shared folder has to be able to drag things out of the waiting area, so it
 // only appears once it has the same permissions.
 fn make_area(top: io.Folder, private: io.Folder) {
-  private.make_folders("new area")
-  area = private.subfolder("new area")
+  area = own_folder(private, "new area")
   if not file_details.copy_permissions(top, area) {
     fail error.other("the waiting area needs the group of {top.name}, which this user isn't in")
   }
@@ -78,11 +89,40 @@ pub fn Share.save(self, ledger: Ledger) { @private.save(records_file, json.encod
 
 pub fn Share.move_to_area(self, name: Str) { @top.rename_new(name, name, into: @area) }
 
-// Moves an item out of the waiting area without replacing anything, and returns its new name.
-pub fn Share.put_back(self, name: Str) -> Text {
+// Returns the name that it has in the shared folder.
+pub fn Share.put_back(self, name: Str) -> Text { move_to_free_name(@area, name, @top) }
+
+pub fn Share.hide(self, name: Str) { @area.rename_new(name, name, into: @hidden) }
+
+pub fn Share.return_hidden(self) {
+  for name in @hidden.list_names() { _ = move_to_free_name(@hidden, name, @area) }
+}
+
+pub fn Share.discard(self, name: Str) { _ = move_to_free_name(@hidden, name, @bin) }
+
+pub fn Share.discarded(self) -> List<Text> { @bin.list_names() }
+
+// Deletes something that has been discarded.
+pub fn Share.erase(self, name: Str) {
+  // A power cut mustn't undo the discarding, and bring back half of the item.
+  @bin.sync()
+  @hidden.sync()
+  @bin.remove_tree(name) catch io.Error { reason: :denied, .. } {
+    // Folders that were copied from a CD are often read-only.
+    _ = @bin.walk(name, enter: below => {
+      file_details.set_metadata(@bin, "{name}/{below}", mode: 0o700)
+      true
+    })
+
+    @bin.remove_tree(name)
+  }
+}
+
+// Moves an item without replacing anything, and returns its new name.
+fn move_to_free_name(from: io.Folder, name: Str, to: io.Folder) -> Text {
   var new_name = copy name, attempt = 0
   loop {
-    @area.rename_new(name, new_name, into: @top) catch io.Error { reason: :exists, .. } {
+    from.rename_new(name, new_name, into: to) catch io.Error { reason: :exists, .. } {
       attempt += 1
       new_name = names.alternative(name, attempt)
       continue

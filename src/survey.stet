@@ -108,6 +108,19 @@ pub fn survey(parent: io.Folder, name: Str) -> Survey {
   Survey { identity, stamp: stamp.digest(), newest, marks }
 }
 
+// Hashes every file that matters, to catch an edit that keeps the file's size and its date, as some
+// photo and music taggers do.
+pub fn contents(parent: io.Folder, name: Str) -> u64 {
+  var hash = xxh.Xxh64.new()
+  each_entry(parent, name, entry => {
+    if entry.metadata.kind is :file and not entry.is_litter() {
+      parent.open(entry.path).read_with(chunk => hash.add(chunk))
+    }
+  })
+
+  hash.digest()
+}
+
 // Fails if Linux says that some program could write to a file in the item at any moment. It only
 // tells a file's owner, or root.
 pub fn check_closed(parent: io.Folder, name: Str) {

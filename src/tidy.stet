@@ -1,5 +1,6 @@
 // One round of tidying. Trouble with one item is reported, and doesn't stop the others.
 import io
+import ./deletion
 import ./ledger { Ledger }
 import ./share { Share }
 import ./survey { Look, Obstacle }
@@ -14,6 +15,8 @@ pub fn run(take share: Share, now: Moment) -> Bool {
   var area = survey.look_at(round.share.area)
   round.report_obstacles(area)
   round.ledger.observe_area(area)
+  round.delete_unclaimed(edit area)
+  round.empty_bin()
   round.put_back(edit area)
   home = survey.look_at(round.share.top)
   round.report_obstacles(home)
@@ -38,6 +41,42 @@ fn Round.report_obstacle(edit self, name: Str, obstacle: Obstacle) {
 
 fn Round.report_obstacles(edit self, look: Look) {
   for name, obstacle in look.blocked { @report_obstacle(name, obstacle) }
+}
+
+// Deletes what nobody has claimed in time, and takes it out of `area`.
+fn Round.delete_unclaimed(edit self, edit area: Look) {
+  for name in area.found.keys() {
+    record = @ledger.waiting.get(name) else continue
+    outcome = deletion.discard_if_unclaimed(@share, name, record, @now) catch failure {
+      @share.return_hidden()
+      match failure {
+        Obstacle(obstacle) => @report_obstacle(name, obstacle)
+        io.Error(cause) => @report_trouble("delete", name, cause)
+      }
+
+      continue
+    }
+
+    match outcome {
+      :not_due => {}
+      :changed => {
+        @share.return_hidden()
+        @ledger.waiting[name].mark_claimed()
+      }
+      :discarded => {
+        @ledger.waiting.swap_remove(name)
+        area.found.swap_remove(name)
+        say("Deleted", name)
+      }
+    }
+  }
+}
+
+// This includes whatever an earlier run didn't finish deleting.
+fn Round.empty_bin(edit self) {
+  for name in @share.discarded() {
+    @share.erase(name) catch cause { @report_trouble("finish deleting", name, cause) }
+  }
 }
 
 // Returns what's wanted to the shared folder, and takes it out of `area`.
@@ -78,12 +117,15 @@ fn Round.move_idle(edit self, home: Look) {
 
     // An earlier item of this name has to go, one way or the other, before this one can wait.
     if @ledger.waiting.has(name) or @share.area.exists(name) { continue }
-    survey.check_closed(@share.top, name) catch obstacle {
+    contents = {
+      survey.check_closed(@share.top, name)
+      survey.contents(@share.top, name)
+    } catch obstacle {
       @report_obstacle(name, obstacle)
       continue
     }
 
-    @ledger.begin_move(name, seen.marks)
+    @ledger.begin_move(name, seen.marks, contents)
   }
 
   @share.save(@ledger)

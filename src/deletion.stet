@@ -1,0 +1,42 @@
+// The one way that anything is deleted.
+import ./ledger { Waiting }
+import ./share { Share }
+import ./survey
+
+pub type Outcome = not_due | changed | discarded
+
+// Discards a waiting item if its notice has run out and it's just as it was. The last check is made
+// out of everyone's reach, so that nobody can save a change between that and the deletion. Whatever
+// this leaves there has to be returned, with `Share.return_hidden`.
+pub fn discard_if_unclaimed(share: Share, name: Str, record: Waiting, now: Moment) -> Outcome {
+  // The item was on a notice, and both its full period and its printed date have passed.
+  claim before Share.discard(_, gone) {
+    gone == name
+      and record.stage is :listed(notice)
+      and now >= notice.issued + 24h * notice.days
+      and now >= notice.ends
+  }
+
+  // After it was hidden, it had the same stamp and contents as when it was moved.
+  claim before Share.discard(_, _) {
+    Share.hide(_, name) returned _
+      and after Share.hide(_, _) returned _ {
+        survey.contents(_, name) returned record.contents
+          and survey.check_closed(_, name) returned _
+          and any survey.survey(_, checked) returned seen {
+            checked == name and seen.stamp == record.item.stamp
+          }
+      }
+  }
+
+  if not record.is_due(now) { return :not_due }
+  survey.check_closed(share.area, name)
+  share.hide(name)
+  if survey.contents(share.hidden, name) != record.contents { return :changed }
+
+  // Reading it all takes a while, and a program that was already inside the folder can still write.
+  survey.check_closed(share.hidden, name)
+  if survey.survey(share.hidden, name).stamp != record.item.stamp { return :changed }
+  share.discard(name)
+  :discarded
+}
