@@ -2,6 +2,7 @@
 import json { Json }
 import ./life { Life, Policy }
 import ./notice { Notice }
+import ./seasons
 import ./survey { Look, Survey }
 import ./tracer { Tracer }
 
@@ -12,7 +13,11 @@ pub fn Item.observe(edit self, seen: Survey, now: Moment) {
   claim if seen.stamp == old @stamp { @life == old @life } else { @life.last_used >= now }
 
   // A change is dated when it's noticed, since a file that's copied in may bring an old date.
-  if seen.stamp != @stamp { @life.record_use(now) }
+  if seen.stamp != @stamp {
+    @life.record_use(now)
+    @life.record_months(seen.months_up_to(now) + [seasons.month_of(now)])
+  }
+
   @stamp = seen.stamp
   @identity = seen.identity
 }
@@ -129,11 +134,13 @@ fn renamed(take item: Item, now: Moment) -> Item {
   item
 }
 
-// At the first look there are only the files' dates to go by, and one that's in the future mustn't
-// keep an item for ever. After that, anything new has just been put there.
+// At the first look there are only the files' dates to go by, and after that anything new has just
+// been put there. A date in the future mustn't keep an item for ever, and some disks can hold one
+// that's too far back to be written in the records.
 fn Ledger.newcomer(self, seen: Survey, now: Moment) -> Item {
-  last_used = if @has_looked { now } else { min(seen.newest, now) }
-  Item { identity: seen.identity, stamp: seen.stamp, life: Life.new(last_used) }
+  var life = Life.new(if @has_looked { now } else { min(max(seen.newest, Moment.epoch()), now) })
+  life.record_months(seen.months_up_to(now))
+  Item { identity: seen.identity, stamp: seen.stamp, life }
 }
 
 pub fn Ledger.begin_move(edit self, name: Str, marks: [u64], contents: u64) {

@@ -1,5 +1,6 @@
-// How long an item may sit unused, and how a rescue lengthens that.
+// How long an item may sit unused, and how a rescue or a season lengthens that.
 import json { Json }
+import ./seasons { Month }
 
 // A century is as good as forever, and keeps every date printable.
 pub const max_days = 36_500
@@ -23,6 +24,8 @@ pub type Life {
   pub readonly last_used: Moment,
   pub readonly earned_days: EarnedDays,  // the lifetime that rescues have earned, or 0
   pub readonly spared_until: Moment,     // it isn't idle before this, whatever its lifetime
+  // These are remembered, since last year's poster is often saved over, and its date with it.
+  pub readonly months_used: Set<Month>,
 }
   // Nothing that happens to an item takes away time that it had.
   claim every method {
@@ -34,7 +37,7 @@ pub type Life {
 pub Life is Json
 
 pub fn Life.new(last_used: Moment) -> Life {
-  Life { last_used, earned_days: 0, spared_until: last_used }
+  Life { last_used, earned_days: 0, spared_until: last_used, months_used: Set() }
 }
 
 pub fn Life.days(self, policy: Policy) -> Days { max(policy.idle_days, @earned_days) }
@@ -56,6 +59,18 @@ pub fn Life.record_use(edit self, now: Moment) { @last_used = max(@last_used, no
 
 pub fn Life.spare_until(edit self, until: Moment) { @spared_until = max(@spared_until, until) }
 
+// Notes months in which the item was used, and spares it until its next season if it has one.
+pub fn Life.record_months(edit self, months: [Month]) {
+  claim if seasons.latest_season(@months_used) is some(season) {
+    @spared_until >= seasons.end_of_next(season)
+  }
+
+  @months_used.extend(months)
+  if seasons.latest_season(@months_used) is some(season) {
+    @spare_until(seasons.end_of_next(season))
+  }
+}
+
 // Gives this item twice the lifetime of the one that was rescued, counted from now. That's usually
 // the same item, but may be one that was dragged into this folder.
 pub fn Life.reward_rescue(edit self, rescued: Life, policy: Policy, now: Moment) {
@@ -71,4 +86,5 @@ pub fn Life.reward_rescue(edit self, rescued: Life, policy: Policy, now: Moment)
   @earned_days = max(@earned_days, min(2 * rescued.days(policy), max_days))
   @record_use(max(now, rescued.last_used))
   @spare_until(rescued.spared_until)
+  @record_months(rescued.months_used.keys())
 }

@@ -416,3 +416,47 @@ test "a folder with a read-only folder in it is deleted" with scenarios {
     expect caretaker("tidy") == "Deleted: Posters\n" and listing(".leaving-soon/deleting") == ""
   })
 }
+
+test "a folder that's used each December is spared until it misses one" with scenarios {
+  in_hall(() => {
+    put("Panto/2024.pdf", days_old: 810)
+    put("Panto/2025.pdf", days_old: 445)
+    put("Carols/2025.pdf", days_old: 445)
+    put("Carols/2026.pdf", days_old: 80)
+    expect caretaker("status")
+      .contains("stays until 1 February 2028 (used around December each year)")
+    _ = caretaker("tidy")
+    expect listing() == "Carols, Rota"
+    pass_days(336)
+    _ = caretaker("tidy")
+    expect listing() == "Carols"
+    pass_days(1)
+    expect caretaker("tidy") == "Moved to Leaving Soon: Carols\n"
+  })
+}
+
+test "a season is learned from a file that's saved over, even across a rescue" with scenarios {
+  in_hall(() => {
+    put("Fete/poster.pdf")
+    _ = caretaker("tidy")
+    pass_days(200)
+    _ = caretaker("tidy")
+    pass_days(170)
+    put("Leaving Soon/Fete/poster.pdf")
+    _ = caretaker("tidy")
+    expect caretaker("status").contains("stays until 1 May 2029 (used around March each year)")
+  })
+}
+
+test "impossible dates neither spare an item nor spoil the records" with scenarios {
+  in_hall(() => {
+    put("Camera/1.jpg", days_old: -3650)
+    put("Camera/2.jpg", days_old: -4015)
+    put("Camera/3.jpg", days_old: -5_000_000)
+    put("ancient", days_old: 5_000_000)
+    _ = caretaker("tidy")
+    pass_days(180)
+    _ = caretaker("tidy")
+    expect listing("Leaving Soon") == "Camera, Posters, Rota, ancient"
+  })
+}

@@ -2,6 +2,7 @@
 import zone { Zone }
 import ./ledger { Stage }
 import ./life { Life, Policy }
+import ./seasons
 import ./share { Share }
 import ./survey { Look }
 import ./words { date, last_day, shown }
@@ -29,13 +30,16 @@ fn fate(stage: Stage?, local: Zone) -> Text {
 fn outlook(life: Life, policy: Policy, local: Zone, now: Moment) -> Text {
   used = "last used {date(local, life.last_used)}"
   if life.is_idle(policy, now) { return "{used}, idle, moves at the next tidy" }
-  earned = if life.earned_days > policy.idle_days {
-    " (earned {life.earned_days} days)"
-  } else {
-    ""
+  "{used}, stays until {date(local, life.idle_from(policy))}{reason_to_stay(life, policy)}"
+}
+
+fn reason_to_stay(life: Life, policy: Policy) -> Text {
+  if seasons.latest_season(life.months_used) is some(season)
+      and seasons.end_of_next(season) == life.idle_from(policy) {
+    return " (used around {seasons.name_of(season)} each year)"
   }
 
-  "{used}, stays until {date(local, life.idle_from(policy))}{earned}"
+  if life.earned_days > policy.idle_days { " (earned {life.earned_days} days)" } else { "" }
 }
 
 fn section(title: Str, look: Look, describe: fn(Str) -> Text) -> Text {

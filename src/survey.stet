@@ -6,14 +6,21 @@ import system
 import unix
 import xxh
 import ./names
+import ./seasons { Month }
 
 pub data Survey {
   identity: u64,  // survives a rename, a move and most edits
   // A hash of the names, sizes and modification times of what matters in the item. It leaves out
   // all that a move changes: the item's own name, change times, and the times of folders.
   stamp: u64,
-  newest: Moment,    // when its newest file was modified
-  marks: List<u64>,  // one for each thing in it, by which to recognize that thing somewhere else
+  newest: Moment,      // when its newest file was modified
+  months: Set<Month>,  // when any of its files were
+  marks: List<u64>,    // one for each thing in it, by which to recognize that thing somewhere else
+}
+
+// A date in the future comes from a wrong clock, and says nothing about seasons.
+pub fn Survey.months_up_to(self, now: Moment) -> List<Month> {
+  @months.keys().filter(month => month <= seasons.month_of(now))
 }
 
 // Why an item has to be left where it is.
@@ -83,7 +90,7 @@ fn identity_of(parent: io.Folder, entry: Entry) -> u64 {
 }
 
 pub fn survey(parent: io.Folder, name: Str) -> Survey {
-  var identity: u64 = 0, stamp = xxh.Xxh64.new(), marks = List<u64>()
+  var identity: u64 = 0, stamp = xxh.Xxh64.new(), marks = List<u64>(), months = Set<Month>()
   var newest_file: Moment? = none, newest_folder: Moment? = none
   each_entry(parent, name, entry => {
     if entry.path == name { identity = identity_of(parent, entry) }
@@ -99,13 +106,14 @@ pub fn survey(parent: io.Folder, name: Str) -> Survey {
     } else {
       stamp.add(hash_of([size, modified.seconds, modified.subsecond_nanos]).le_bytes())
       newest_file = max(newest_file else when, when)
+      months.add(seasons.month_of(when))
     }
   })
 
   // Litter changes a folder's own time, so that only counts if there's no file to go by.
   newest =
     newest_file else newest_folder else fail Obstacle.unreadable(parent.error(name, :changed))
-  Survey { identity, stamp: stamp.digest(), newest, marks }
+  Survey { identity, stamp: stamp.digest(), newest, months, marks }
 }
 
 // Hashes every file that matters, to catch an edit that keeps the file's size and its date, as some

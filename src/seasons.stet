@@ -1,0 +1,38 @@
+// Finds a yearly pattern in the months in which an item was used.
+import time
+
+// Months are counted from January of the year 0, in UTC.
+pub type Month = Int where 0 <= it < 120_000
+
+pub fn month_of(moment: Moment) -> Month {
+  date = time.date(moment)
+  date.year * 12 + date.month - 1
+}
+
+pub fn name_of(month: Month) -> Str { time.month_names[month % 12] }
+
+// Whether use in this month was a return: it was also used a year earlier, give or take a month as
+// Easter needs, and in between it lay unused for two whole months. Without that rest it's just in
+// steady use, and has no season to wait for.
+fn is_return(used: Set<Month>, month: Month) -> Bool {
+  for earlier in max(month - 13, 0)..=month - 11 {
+    if not used.has(earlier) { continue }
+    for rest in earlier + 1..month - 1 {
+      if not used.has(rest) and not used.has(rest + 1) { return true }
+    }
+  }
+
+  false
+}
+
+// Returns the latest month in which the item came back into season.
+pub fn latest_season(used: Set<Month>) -> Month? {
+  used.keys().filter(month => is_return(used, month)).max()
+}
+
+// When the next season after this one has passed, even if it comes a month late.
+pub fn end_of_next(season: Month) -> Moment {
+  month = season + 14
+  first_day = time.Date.of(month / 12, month % 12 + 1, 1) else panic("the year is before 9998")
+  first_day.start_of_day()
+}
