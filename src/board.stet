@@ -1,14 +1,17 @@
 // Prints the notice for the board, which is what starts an item's notice period.
 import io
 import zone { Zone }
+import ./clock_check { Reading }
 import ./ledger { Ledger }
 import ./life
 import ./share { Share }
 import ./survey
 import ./words { date, last_day, shown }
 
-pub fn issue_notice(share: Share, place: Str, local: Zone, now: Moment) {
+pub fn issue_notice(share: Share, place: Str, local: Zone, clock: Reading) {
+  now = clock.now
   var ledger = share.load()
+  ledger.begin_run(clock)
   ledger.observe_area(survey.look_at(share.area))
   new_end = end_of_day(local, now + life.length_of(ledger.policy.notice_days))
   io.write_stdout(text(ledger, place, local, now, new_end))
@@ -25,16 +28,10 @@ fn end_of_day(local: Zone, moment: Moment) -> Moment {
 
 data Line { ends: Moment, name: Text, last_used: Moment }
 
-// Items from earlier notices keep their dates, and the others are given `new_end`.
 fn lines(ledger: Ledger, new_end: Moment) -> List<Line> {
   ledger.waiting
     .filter_map((name, record) => {
-      ends = match record.stage {
-        :listed(notice) => notice.ends
-        :unlisted => new_end
-        :moving | :claimed => return none
-      }
-
+      ends = try record.notice_end(new_end)
       Line { ends, name, last_used: record.item.life.last_used }
     })
     .sorted_by(line => (line.ends, line.name.lower_ascii()))

@@ -2,7 +2,7 @@
 import file_details
 import io
 import system { FileTime }
-import server/scenarios { main_host, run_command, wait }
+import server/scenarios { main_host, run_command, wait, write_file }
 
 // Does something on the hall's computer, as a person would.
 pub fn by_hand(action: fn() fails io.Error) {
@@ -23,6 +23,9 @@ pub fn put(path: Str, days_old: Int = 0, text: Str = "words") {
 pub fn drag(from: Str, to: Str) {
   by_hand(() => io.Folder.open_to_edit("hall").rename_new(from, to))
 }
+
+// Gives the computer a new boot ID, as Linux does each time that it starts.
+pub fn boot(id: Str) { write_file("/proc/sys/kernel/random/boot_id", "{id}\n") }
 
 pub fn pass_days(days: Int) { wait(24h * days, jumps: 1) }
 

@@ -1,6 +1,7 @@
 // All that the program remembers about a shared folder, and how it learns from each look at it.
 import json { Json }
-import ./life { Life, Policy }
+import ./clock_check { Reading }
+import ./life { Days, Life, Policy }
 import ./notice { Notice }
 import ./seasons
 import ./survey { Look, Survey }
@@ -34,11 +35,43 @@ pub fn Waiting.is_due(self, now: Moment) -> Bool {
   @stage is :listed(notice) and now >= notice.ends
 }
 
+// The date that was printed still stands, as the earliest that the item can go.
+fn Waiting.withdraw_notice(edit self) {
+  :listed(notice) = @stage else return
+  @item.life.spare_until(notice.ends)
+  @stage = :unlisted
+}
+
+// When the item's notice ends, or would if it went on one that ends at `new_end`.
+pub fn Waiting.notice_end(self, new_end: Moment) -> Moment? {
+  match @stage {
+    :listed(notice) => notice.ends
+    :unlisted => max(new_end, @item.life.spared_until)
+    :moving | :claimed => none
+  }
+}
+
+fn Waiting.list(edit self, issued: Moment, days: Days, new_end: Moment) {
+  claim if old @stage is not :unlisted { @stage == old @stage }
+  claim if old @stage is :unlisted {
+    @stage is :listed(notice) and notice.issued == issued and notice.days == days
+  }
+
+  // It ends no sooner than the date that was printed for it.
+  claim if (old self).notice_end(new_end) is some(printed) {
+    @stage is :listed(notice) and notice.ends >= printed
+  }
+
+  if @stage is :unlisted and @notice_end(new_end) is some(printed_end) {
+    @stage = :listed(Notice.new(issued, days, printed_end))
+  }
+}
+
 pub fn Waiting.mark_claimed(edit self) {
   // Whoever rescues an item has it for at least as long as its notice had promised.
   claim if old @stage is :listed(notice) { @item.life.spared_until >= notice.ends }
 
-  if @stage is :listed(notice) { @item.life.spare_until(notice.ends) }
+  @withdraw_notice()
   @stage = :claimed
 }
 
@@ -53,12 +86,26 @@ fn Waiting.observe(edit self, seen: Survey?) {
 
 pub data Ledger {
   policy: Policy = Policy {},
+  last_run: Reading? = none,
   has_looked: Bool = false,
   home: Map<Text, Item> = Map(),  // the items at the top of the shared folder
   waiting: Map<Text, Waiting> = Map(),
 }
 
 pub Ledger is Json { is_saved = true }
+
+// Fails if there's reason to think that the clock is wrong, or was at the last run.
+pub fn Ledger.begin_run(edit self, clock: Reading) {
+  if @last_run is some(last) and clock_check.doubt(last, clock) is some(doubt) { fail doubt }
+  @last_run = clock
+}
+
+// Accepts the clock as it is. That leaves no way to tell how long a notice has been up, so every
+// waiting item needs a new one.
+pub fn Ledger.trust_clock(edit self, clock: Reading) {
+  for name in @waiting.keys() { @waiting[name].withdraw_notice() }
+  @last_run = clock
+}
 
 // Brings the records up to date with what's in the waiting area.
 pub fn Ledger.observe_area(edit self, area: Look) {
@@ -68,11 +115,8 @@ pub fn Ledger.observe_area(edit self, area: Look) {
 }
 
 // Records that a notice has gone out. Items that were on an earlier one keep their dates.
-pub fn Ledger.list_waiting(edit self, issued: Moment, printed_end: Moment) {
-  notice = Notice.new(issued, @policy.notice_days, printed_end)
-  for name in @waiting.keys() {
-    if @waiting[name].stage is :unlisted { @waiting[name].stage = :listed(notice) }
-  }
+pub fn Ledger.list_waiting(edit self, issued: Moment, new_end: Moment) {
+  for name in @waiting.keys() { @waiting[name].list(issued, @policy.notice_days, new_end) }
 }
 
 // Whether what has this name in the waiting area should go back. That includes all that the program

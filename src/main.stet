@@ -4,6 +4,7 @@ import io
 import system
 import zone
 import ./board
+import ./clock_check
 import ./life { Days }
 import ./names
 import ./share { Share }
@@ -22,28 +23,37 @@ Command is cli.Cli
 data Setup {
   idle_days: Days?,    // how long an item may sit unused (180 at first)
   notice_days: Days?,  // how long a notice gives people (30 at first)
+  trust_clock: Bool,   // accept the date as right, and start every notice again
 }
 
 fn set_up(share: Share, options: Setup) {
   var ledger = share.load()
   if options.idle_days is some(days) { ledger.policy.idle_days = days }
   if options.notice_days is some(days) { ledger.policy.notice_days = days }
+  if options.trust_clock or ledger.last_run is none { ledger.trust_clock(clock_check.read()) }
   share.save(ledger)
 
   idle = ledger.policy.idle_days.with_noun("day", "days")
   notice = ledger.policy.notice_days.with_noun("day", "days")
   Console.print("Items move to Leaving Soon after {idle} unused, and a notice lasts {notice}.")
+  if options.trust_clock {
+    Console.print("Nothing will be deleted until you print a new notice.")
+  }
 }
 
+// The clock is read after the folder is opened, since that may wait for another run to end.
 fn run(command: Command) -> u8 {
   local = zone.local(system.time_zone())
   match command {
     :setup(folder, options) => set_up(Share.create(folder.path()), options)
-    :tidy(folder) => if not tidy.run(Share.open(folder.path()), Clock.now()) { return 1 }
+    :tidy(folder) => {
+      share = Share.open(folder.path())
+      if not tidy.run(share, clock_check.read()) { return 1 }
+    }
     :notice(folder) => {
       share = Share.open(folder.path())
       place = "{io.real_path(folder.path())}/{names.waiting_area}"
-      board.issue_notice(share, place, local, Clock.now())
+      board.issue_notice(share, place, local, clock_check.read())
     }
     :status(folder) => io.write_stdout(status.report(Share.open(folder.path()), local, Clock.now()))
   }

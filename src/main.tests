@@ -1,12 +1,15 @@
 // These tests run the real main on a simulated machine.
 import file_details
 import io
-import server/scenarios { CommandResult, read_file, run_command, start_command, wait, write_file }
-import ./hall { by_hand, caretaker, drag, listing, pass_days, put }
+import server/scenarios {
+  CommandResult, move_clock, read_file, run_command, start_command, wait, write_file,
+}
+import ./hall { boot, by_hand, caretaker, drag, listing, pass_days, put }
 
 // Posters is idle, and Rota is in use.
 fn in_hall(story: fn()) {
   scenarios.run(main, autostart: false, () => {
+    boot("first")
     put("Posters/jumble.pdf", days_old: 400)
     put("Rota/old.ods", days_old: 900)
     put("Rota/spring.ods", days_old: 10)
@@ -458,5 +461,32 @@ test "impossible dates neither spare an item nor spoil the records" with scenari
     pass_days(180)
     _ = caretaker("tidy")
     expect listing("Leaving Soon") == "Camera, Posters, Rota, ancient"
+  })
+}
+
+test "a clock that jumps deletes nothing, and all is well once it's put right" with scenarios {
+  with_posters_listed(() => {
+    (days, boot_id) = each((40, "first"), (365, "second"), (-9000, "second"))
+    boot(boot_id)
+    move_clock(24h * days)
+    result = run_command("{each("tidy", "notice")} hall")
+    expect result.exit_code == 1 and result.stdout == "" and result.stderr.contains("the clock")
+    move_clock(24h * -days)
+    expect caretaker("tidy") == ""
+    pass_days(31)
+    expect caretaker("tidy") == "Deleted: Posters\n"
+  })
+}
+
+test "trusting the clock takes a new notice, which keeps the old one's promise" with scenarios {
+  with_posters_listed(() => {
+    move_clock(48h)
+    _ = caretaker("setup --trust-clock --notice-days 3")
+    expect caretaker("status").contains("Posters: not on a notice yet")
+    expect caretaker("notice").contains("after Monday 5 April 2027")
+    pass_days(28)
+    expect caretaker("tidy") == ""
+    pass_days(1)
+    expect caretaker("tidy") == "Deleted: Posters\n"
   })
 }

@@ -1,5 +1,6 @@
 // One round of tidying. Trouble with one item is reported, and doesn't stop the others.
 import io
+import ./clock_check { Reading }
 import ./deletion
 import ./ledger { Ledger }
 import ./share { Share }
@@ -9,9 +10,10 @@ import ./words { shown }
 type Round { share: Share, ledger: Ledger, now: Moment, had_trouble: Bool = false }
 
 // Returns false if there was trouble with some item.
-pub fn run(take share: Share, now: Moment) -> Bool {
-  ledger = share.load()
-  var round = Round { share, ledger, now }
+pub fn run(take share: Share, clock: Reading) -> Bool {
+  var ledger = share.load()
+  ledger.begin_run(clock)
+  var round = Round { share, ledger, now: clock.now }
   var area = survey.look_at(round.share.area)
   round.report_obstacles(area)
   round.ledger.observe_area(area)

@@ -1,0 +1,52 @@
+// Catches a wrong clock, which would cut a notice period short. An old computer with a flat battery
+// can wake up in any year.
+import io
+import json { Json }
+import unix
+
+// Linux's count of the time since it started can't be set, and runs on while the machine sleeps.
+pub data Uptime { boot_id: Text, seconds: Size }
+pub data Reading { now: Moment, uptime: Uptime? }
+
+pub Reading is Json
+
+pub fn read() -> Reading {
+  boot_id = io.read_text(
+    "/proc/sys/kernel/random/boot_id"
+  ) catch io.Error { reason: :missing, .. } {
+    return Reading { now: Clock.now(), uptime: none }
+  }
+
+  seconds = unix.Process.read_clock(:since_boot) / 1_000_000_000
+  Reading { now: Clock.now(), uptime: Uptime { boot_id: boot_id.trim(), seconds } }
+}
+
+pub table Doubt | reason: LogLine {
+  went_back     | "the clock is earlier than it was at the last run"
+  jumped        | "the clock has been put forward since the last run"
+  long_gap      | "the clock says that the last run was a year or more ago"
+}
+
+pub Doubt is Shown {
+  fn text(self) -> LogLine {
+    "{@reason}. Check the date, and if it's right, run `leaving-soon setup` with --trust-clock"
+  }
+}
+
+pub fn doubt(last: Reading, current: Reading) -> Doubt? {
+  claim if current.now < last.now { result is not none }
+
+  passed = current.now - last.now
+  if passed < 0s { return :went_back }
+  if last.uptime is some(then) and current.uptime is some(up) and then.boot_id == up.boot_id {
+    // The hour lets a clock that has drifted be corrected.
+    return if passed > Duration.from_seconds(up.seconds - then.seconds) + 1h {
+      :jumped
+    } else {
+      none
+    }
+  }
+
+  // There's no telling how long the computer was off, but a wrong year stands out.
+  if passed >= 24h * 365 { :long_gap } else { none }
+}
