@@ -1,4 +1,6 @@
 // Prints the notice for the board, which is what starts an item's notice period.
+import error
+import exec
 import io
 import zone { Zone }
 import ./clock_check { Reading }
@@ -8,17 +10,35 @@ import ./share { Share }
 import ./survey
 import ./words { date, last_day, shown }
 
-pub fn issue_notice(share: Share, place: Str, local: Zone, clock: Reading) {
+pub type Output = standard_output | printer
+
+pub fn issue_notice(share: Share, place: Str, output: Output, local: Zone, clock: Reading) {
+  // No period starts unless the notice is out, and it's counted from a time that's read after that.
+  claim before Ledger.list_waiting(_, issued, _) {
+    print returned _ and after print(_, _) returned _ { Clock.now returned issued }
+  }
+
   now = clock.now
   var ledger = share.load()
   ledger.begin_run(clock)
   ledger.observe_area(survey.look_at(share.area))
   new_end = end_of_day(local, now + life.length_of(ledger.policy.notice_days))
-  io.write_stdout(text(ledger, place, local, now, new_end))
+  print(text(ledger, place, local, now, new_end), output)
 
-  // The period starts only once the notice is out. A crash here just means printing it again.
+  // A crash here just means printing it again.
   ledger.list_waiting(Clock.now(), new_end)
   share.save(ledger)
+}
+
+fn print(page: Str, output: Output) {
+  match output {
+    :standard_output => io.write_stdout(page)
+    :printer => {
+      options = exec.Start { output: :inherit, error: :inherit, input_permit: exec.any_input() }
+      job = exec.run("lp", options, timeout: 5m, input: page.bytes)
+      if job.status is not :exited(0) { fail error.other("lp didn't accept the notice") }
+    }
+  }
 }
 
 fn end_of_day(local: Zone, moment: Moment) -> Moment {

@@ -36,12 +36,13 @@ pub fn caretaker(command: Str) -> Text {
   result.stdout
 }
 
-// Returns the names that a person sees in a folder, which is the shared one unless you say.
+// Lists the people's own things in a folder, which is the shared one unless you say.
 pub fn listing(folder: Str = "") -> Text {
   var visible = ""
   by_hand(() => {
     all = io.Folder.open_to_read("hall").list_names(folder)
-    visible = all.filter(name => not name.starts_with(".") and name != "Leaving Soon").join(", ")
+    visible =
+      all.filter(name => not name.starts_with(".") and not name.contains("Leaving Soon")).join(", ")
   })
 
   visible

@@ -13,10 +13,10 @@ import ./tidy
 
 // Clears a shared folder by moving idle items into plain view before deleting them.
 type Command =
-  | setup(folder: cli.File, Setup)  // start looking after a folder, or change its periods
-  | tidy(folder: cli.File)          // rescue, delete and move whatever is ready for it
-  | notice(folder: cli.File)        // print the notice for the board, and start its period
-  | status(folder: cli.File)        // show where each item stands
+  | setup(folder: cli.File, Setup)      // start looking after a folder, or change its periods
+  | tidy(folder: cli.File)              // rescue, delete and move whatever is ready for it
+  | notice(folder: cli.File, Printing)  // print the notice for the board, and start its period
+  | status(folder: cli.File)            // show where each item stands
 
 Command is cli.Cli
 
@@ -24,6 +24,10 @@ data Setup {
   idle_days: Days?,    // how long an item may sit unused (180 at first)
   notice_days: Days?,  // how long a notice gives people (30 at first)
   trust_clock: Bool,   // accept the date as right, and start every notice again
+}
+
+data Printing {
+  print: Bool,  // send it to the default printer with lp, and not to standard output
 }
 
 fn set_up(share: Share, options: Setup) {
@@ -50,10 +54,11 @@ fn run(command: Command) -> u8 {
       share = Share.open(folder.path())
       if not tidy.run(share, clock_check.read()) { return 1 }
     }
-    :notice(folder) => {
+    :notice(folder, options) => {
       share = Share.open(folder.path())
       place = "{io.real_path(folder.path())}/{names.waiting_area}"
-      board.issue_notice(share, place, local, clock_check.read())
+      output: board.Output = if options.print { :printer } else { :standard_output }
+      board.issue_notice(share, place, output, local, clock_check.read())
     }
     :status(folder) => io.write_stdout(status.report(Share.open(folder.path()), local, Clock.now()))
   }

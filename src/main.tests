@@ -1,4 +1,5 @@
 // These tests run the real main on a simulated machine.
+import exec { Script }
 import file_details
 import io
 import server/scenarios {
@@ -488,5 +489,24 @@ test "trusting the clock takes a new notice, which keeps the old one's promise" 
     expect caretaker("tidy") == ""
     pass_days(1)
     expect caretaker("tidy") == "Deleted: Posters\n"
+  })
+}
+
+test "a notice for the printer starts only once lp has accepted it" with scenarios {
+  with_posters_waiting(() => {
+    Exec.register("lp", each(Script { steps: [:read_to_end], code: 1 }, Script { runnable: false }))
+    expect run_command("notice --print hall").exit_code == 1
+    expect caretaker("status").contains("Posters: not on a notice yet")
+    Exec.register("lp", Script { steps: [:read_to_end] })
+    expect caretaker("notice --print") == ""
+    expect caretaker("status").contains("Posters: to be deleted after Monday 5 April 2027")
+  })
+}
+
+test "the waiting area has a sign, which isn't an item" with scenarios {
+  with_posters_waiting(() => {
+    expect caretaker("tidy") == "" and not caretaker("notice").contains("About")
+    expect read_file("hall/Leaving Soon/About Leaving Soon.txt") is some(sign)
+      and sign.contains("drag it back")
   })
 }

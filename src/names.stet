@@ -1,6 +1,7 @@
 // The names that the program keeps for itself, and the ones that it pays no attention to.
 
 pub const waiting_area = "Leaving Soon"
+pub const sign = "About Leaving Soon.txt"
 pub const private_folder = ".leaving-soon"
 
 const litter_names: List<Text> = [
@@ -24,6 +25,7 @@ pub fn is_item(name: Str) -> Bool {
   not (name.starts_with(".")
     or is_litter(name)
     or name == waiting_area
+    or name == sign
     or system_names.any(reserved => name == reserved))
 }
 

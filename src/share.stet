@@ -10,6 +10,15 @@ import ./names
 
 const records_file = "records.json"
 
+const sign_text = """
+  Nobody has used the things in this folder for a long time. They will be
+  deleted after the dates given on the notice board.
+
+  TO KEEP ONE, drag it back out of Leaving Soon, or edit it where it is.
+  It will then be left alone for twice as long as before.
+
+  """
+
 // A shared folder, which this run has to itself until the value is dropped.
 pub type Share {
   pub readonly top: io.Folder,
@@ -56,6 +65,7 @@ fn make_area(top: io.Folder, private: io.Folder) {
   }
 
   file_details.set_metadata(area, mode: file_details.metadata_of(top).mode)
+  area.save(names.sign, sign_text)
   area.sync()
   private.rename_new("new area", names.waiting_area, into: top)
 }
