@@ -110,13 +110,16 @@ pub fn Share.return_hidden(self) {
 
 pub fn Share.discard(self, name: Str) { _ = move_to_free_name(@hidden, name, @bin) }
 
-pub fn Share.discarded(self) -> List<Text> { @bin.list_names() }
+// Lists what's in the bin. An earlier run may have stopped before its syncs, and a power cut
+// mustn't bring back what that run erased, or return half of an item to the waiting area.
+pub fn Share.discarded(self) -> List<Text> {
+  @bin.sync()
+  @hidden.sync()
+  @bin.list_names()
+}
 
 // Deletes something that has been discarded.
 pub fn Share.erase(self, name: Str) {
-  // A power cut mustn't undo the discarding, and bring back half of the item.
-  @bin.sync()
-  @hidden.sync()
   @bin.remove_tree(name) catch io.Error { reason: :denied, .. } {
     // Folders that were copied from a CD are often read-only.
     _ = @bin.walk(name, enter: below => {

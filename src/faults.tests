@@ -1,0 +1,113 @@
+// Crashes, failing disks, overlapping runs, and people who act in the middle of a tidy.
+import io
+import sim
+import server/scenarios { check_concurrent, read_file, run_command }
+import ./hall { boot, by_hand, caretaker, drag, listing, pass_days, put }
+import ./main
+
+// The next tidy has one of each job: to delete Due, put back Edited, reward Dragged and move Idle.
+fn before_busy_tidy(story: fn()) {
+  scenarios.run(main.main, autostart: false, () => {
+    boot("first")
+    for path in ["Due/a", "Due/b", "Edited/a", "Dragged/a"] { put(path, days_old: 400) }
+    put("Idle/a", days_old: 170)
+    for command in ["setup", "tidy", "notice"] { _ = caretaker(command) }
+    pass_days(31)
+    put("Leaving Soon/Edited/a", text: "edited")
+    drag("Leaving Soon/Dragged", "Dragged")
+    story()
+  })
+}
+
+const after_busy_tidy = """
+  In the shared folder:
+    Dragged: last used 1 April 2027, stays until 26 March 2028 (earned 360 days)
+    Edited: last used 1 April 2027, stays until 26 March 2028 (earned 360 days)
+  In Leaving Soon:
+    Idle: not on a notice yet
+
+  """
+
+test "whatever fails in a tidy, the next one ends in the same place" with scenarios {
+  before_busy_tidy(() => {
+    _ = simulate(() => run_command("tidy hall"))
+    _ = caretaker("tidy")
+    expect caretaker("status") == after_busy_tidy
+    expect read_file("hall/Edited/a") == "edited" and read_file("hall/Dragged/a") == "words"
+    expect read_file("hall/Leaving Soon/Idle/a") == "words"
+    expect listing(".leaving-soon/checking") + listing(".leaving-soon/deleting") == ""
+  })
+}
+
+test "whatever fails in a notice, no period starts unless it was printed" with scenarios {
+  before_busy_tidy(() => {
+    _ = caretaker("tidy")
+    result = simulate(() => run_command("notice hall"))
+    has_started = caretaker("status").contains("Idle: to be deleted")
+    expect not has_started or result.stdout.contains("  Idle (last used")
+    expect has_started or result.exit_code != 0
+  })
+}
+
+test "whatever fails in the first setup, a second one finishes it" with scenarios {
+  scenarios.run(main.main, autostart: false, () => {
+    put("Idle/a", days_old: 400)
+    _ = simulate(() => run_command("setup hall"))
+    _ = caretaker("setup")
+    expect caretaker("tidy") == "Moved to Leaving Soon: Idle\n"
+  })
+}
+
+table Other | arguments: Str {
+  tidy      | "tidy hall"
+  notice    | "notice hall"
+  setup     | "setup hall --idle-days 300"
+  status    | "status hall"
+}
+
+test "a command during a tidy acts as if it came before or after" with scenarios {
+  set_time_limit(120s)
+  other = each(Other.all)
+  before_busy_tidy(() => check_concurrent("tidy hall", other.arguments, reads: ["status hall"]))
+}
+
+type Rescue = drag_back | edit_in_place
+
+// Returns false if Due wasn't there any more.
+fn rescue_due(how: Rescue) -> Bool {
+  var was_there = false
+  by_hand(() => {
+    was_there = io.exists("hall/Leaving Soon/Due")
+    if not was_there { return }
+    match how {
+      :drag_back => io.rename_new("hall/Leaving Soon/Due", "hall/Due")
+      :edit_in_place => io.save("hall/Leaving Soon/Due/a", "mine!")
+    }
+  })
+
+  was_there
+}
+
+test "a rescue at any point in the tidy that would delete it succeeds" with scenarios {
+  how = each(Rescue.all)
+  operation = each(1..=120)
+  before_busy_tidy(() => {
+    (_, was_there) = sim.pause_at_file_operation(
+      operation,
+      1m,
+      () => run_command("tidy hall"),
+      _ => rescue_due(how),
+    )
+    if operation == 1 { expect was_there == true }
+    if operation == 120 { expect was_there == false }  // So no point was left out.
+
+    _ = caretaker("tidy")
+    if was_there == true {
+      expect listing("Due") == "a, b"
+      expect read_file("hall/Due/a") == if how is :drag_back { "words" } else { "mine!" }
+      expect caretaker("status").contains("Due: last used 1 April 2027, stays until 26 March 2028")
+    } else {
+      expect caretaker("status") == after_busy_tidy
+    }
+  })
+}
