@@ -3,18 +3,39 @@
 set -eu
 export TZ=UTC
 
+fail() { echo "$*"; exit 1; }
+
 # Runs a command on the shared folder, and checks that it prints the given text.
 expect() {
   text=$1
   shift
   "$PROGRAM" "$@" hall > out
-  grep -qF -- "$text" out || { echo "$*: expected '$text', but got: $(cat out)"; exit 1; }
+  grep -qF -- "$text" out || fail "$*: expected '$text', but got: $(cat out)"
 }
 
-mkdir -p hall/Posters hall/Rota
+# Moves every time in the records back by some days, as if the clock had gone forward.
+age_records() {
+  python3 - "$1" <<'PYTHON'
+import datetime, pathlib, re, sys
+path = pathlib.Path("hall/.leaving-soon/records.json")
+days = datetime.timedelta(days=int(sys.argv[1]))
+earlier = lambda found: str(datetime.date.fromisoformat(found[0]) - days)
+path.write_text(re.sub(r"\d{4}-\d\d-\d\d(?=T)", earlier, path.read_text()))
+PYTHON
+}
+
+reboot_records() { sed -i 's/"boot_id":"/&earlier-/' hall/.leaving-soon/records.json; }
+
+odd_name=$(printf 'caf\351\n\033[2J')
+mkdir -p hall/Posters hall/Rota hall/Forms "hall/$odd_name" outside
 echo jumble > hall/Posters/jumble.pdf
 echo spring > hall/Rota/spring.ods
-touch -d 2020-05-04 hall/Posters/jumble.pdf
+echo hire > hall/Forms/hire.doc
+echo menu > "hall/$odd_name/$odd_name"
+echo precious > outside/file
+ln -s ../../outside hall/Forms/link
+mkfifo hall/Forms/pipe
+touch -h -d 2020-05-04 hall/Posters/* hall/Forms/* "hall/$odd_name/$odd_name"
 
 expect 'after 180 days unused' setup
 expect 'Posters: last used 4 May 2020, idle' status
@@ -30,3 +51,30 @@ mv 'hall/Leaving Soon/Posters' 'hall/Our posters'
 echo more >> 'hall/Our posters/jumble.pdf'
 echo quiz > 'hall/Our posters/quiz.pdf'
 expect 'may now sit unused for 360 days: Our posters' tidy
+
+# A notice that goes nowhere starts nothing.
+if "$PROGRAM" notice hall > /dev/full 2> err; then fail 'a lost notice went unreported'; fi
+expect 'Forms: not on a notice yet' status
+
+mkdir printer
+printf '#!/bin/sh\ncat > "%s/paper"\n' "$PWD" > printer/lp
+chmod +x printer/lp
+PATH="$PWD/printer:$PATH" "$PROGRAM" notice --print hall
+grep -qF '  Forms (last used May 2020)' paper || fail "the printer got: $(cat paper)"
+if grep -q "$(printf '\033')" paper; then fail 'a name steered the printer'; fi
+
+# Linux knows that 31 days haven't passed since it started.
+age_records 31
+if "$PROGRAM" tidy hall 2> err; then fail 'a jump of the clock went unnoticed'; fi
+grep -qF 'put forward' err || fail "$(cat err)"
+reboot_records
+
+exec 3>> 'hall/Leaving Soon/Forms/hire.doc'
+expect 'open for writing: Forms' tidy
+exec 3>&-
+expect 'Deleted: Forms' tidy
+
+[ "$(ls -A 'hall/Leaving Soon')" = 'About Leaving Soon.txt' ] || fail 'something is still waiting'
+[ -z "$(ls -A hall/.leaving-soon/deleting)" ] || fail 'something is still in the bin'
+[ "$(cat outside/file)" = precious ] || fail 'a link was followed'
+[ -f hall/Rota/spring.ods ] && [ -f 'hall/Our posters/jumble.pdf' ] || fail 'something was lost'

@@ -1,0 +1,109 @@
+// Compares the program with a plain account of the spec, in whole days, over random histories.
+// These are too short for seasons, which seasons.tests covers.
+import server/scenarios { read_file }
+import ./hall { boot, caretaker, drag, listing, pass_days, put }
+import ./main
+
+table Name | file: Str {
+  folder   | "folder/a"
+  loose    | "loose"
+}
+
+type FewDays = Int where 1 <= it <= 9
+type Action = nothing | save(Name) | browse | drag_back(Name) | set_notice_days(FewDays)
+data Turn { action: Action, tidies: Bool, prints_notice: Bool, days_after: FewDays }
+type Turns = List<Turn> where it.size <= 25
+
+type Place = home | waiting | deleted
+
+data Thing {
+  place: Place = :home,
+  lifetime: Int = 4,
+  last_used: Int = -20,
+  last_day_of_notice: Int? = none,
+  promised: Int = -20,  // the last day that any notice has given it
+  was_saved: Bool = false,
+  was_dragged: Bool = false,
+  text: Text = "words",
+}
+
+fn Thing.path(self, name: Name) -> Text {
+  if @place is :waiting { "Leaving Soon/{name.file}" } else { copy name.file }
+}
+
+fn Thing.tidy(edit self, today: Int) {
+  if @was_dragged or (@was_saved and @place is :waiting) {
+    @place = :home
+    @lifetime *= 2
+    @last_day_of_notice = none
+  }
+
+  if @was_dragged or @was_saved { @last_used = today }
+  (@was_dragged, @was_saved) = (false, false)
+  if @last_day_of_notice is some(last) and today > last { @place = :deleted }
+  if @place is :home and today >= @last_used + @lifetime and today > @promised { @place = :waiting }
+}
+
+fn Thing.notice(edit self, last_day: Int) {
+  if @place is :waiting and not @was_saved and @last_day_of_notice is none {
+    @last_day_of_notice = last_day
+    @promised = last_day
+  }
+}
+
+fn names_in(things: Map<Name, Thing>, place: Place) -> Text {
+  Name.all.filter(name => things[name].place == place).map(name => name.name).join(", ")
+}
+
+test "everything is where a plain model says" (turns: Turns) with scenarios {
+  set_time_limit(120s)
+  scenarios.run(main.main, autostart: false, () => {
+    boot("first")
+    for name in Name.all { put(name.file, days_old: 20) }
+    _ = caretaker("setup --idle-days 4 --notice-days 5")
+    _ = caretaker("tidy")
+    var things = Map.of(Name.all, name => (name, Thing { place: :waiting }))
+    var today = 0, notice_days = 5
+    for number, turn in turns {
+      match turn.action {
+        :nothing => {}
+        :save(name) => if things[name].place is not :deleted {
+          things[name].text = "version {number}"
+          things[name].was_saved = true
+          put(things[name].path(name), text: things[name].text)
+        }
+        :browse => if things[:folder].place is not :deleted {
+          put(things[:folder].path(:folder).replace("/a", "/Thumbs.db"))
+        }
+        :drag_back(name) => if things[name].place is :waiting {
+          drag("Leaving Soon/{name.name}", name.name)
+          things[name].place = :home
+          things[name].was_dragged = true
+        }
+        :set_notice_days(days) => {
+          _ = caretaker("setup --notice-days {days}")
+          notice_days = days
+        }
+      }
+
+      if turn.tidies {
+        _ = caretaker("tidy")
+        for name in Name.all { things[name].tidy(today) }
+      }
+
+      if turn.prints_notice {
+        _ = caretaker("notice")
+        for name in Name.all { things[name].notice(today + notice_days) }
+      }
+
+      expect listing() == names_in(things, :home)
+      expect listing("Leaving Soon") == names_in(things, :waiting)
+      for name, thing in things {
+        expect thing.place is :deleted or read_file("hall/{thing.path(name)}") == thing.text
+      }
+
+      pass_days(turn.days_after)
+      today += turn.days_after
+    }
+  })
+}
