@@ -111,3 +111,26 @@ test "a rescue at any point in the tidy that would delete it succeeds" with scen
     }
   })
 }
+
+test "an item that's used while it's being moved isn't left waiting" with scenarios {
+  operation = each(1..=250)
+  before_busy_tidy(() => {
+    (_, had_moved) = sim.pause_at_file_operation(
+      operation,
+      1m,
+      () => run_command("tidy hall"),
+      _ => {
+        has_moved = listing("Leaving Soon").contains("Idle")
+        if has_moved { drag("Leaving Soon/Idle", "Idle") } else { put("Idle/b") }
+        has_moved
+      },
+    )
+
+    if operation == 250 { expect had_moved is none }  // So no point was left out.
+    _ = caretaker("tidy")
+    if had_moved is not none { expect listing() == "Dragged, Edited, Idle" }
+    if had_moved == true {
+      expect caretaker("status").contains("Idle: last used 1 April 2027, stays until 26 March 2028")
+    }
+  })
+}

@@ -3,7 +3,7 @@ import exec { Script }
 import file_details
 import io
 import server/scenarios {
-  CommandResult, move_clock, read_file, run_command, start_command, wait, write_file,
+  CommandResult, main_host, move_clock, read_file, run_command, start_command, wait, write_file,
 }
 import ./hall { boot, by_hand, caretaker, drag, listing, pass_days, put }
 
@@ -508,5 +508,20 @@ test "the waiting area has a sign, which isn't an item" with scenarios {
     expect caretaker("tidy") == "" and not caretaker("notice").contains("About")
     expect read_file("hall/Leaving Soon/About Leaving Soon.txt") is some(sign)
       and sign.contains("drag it back")
+  })
+}
+
+test "it works on a disk with no modes, links or case, such as a memory stick" with scenarios {
+  scenarios.run(main, autostart: false, () => {
+    main_host().edit_disk(disk => {
+      disk.fixed_mode = 0o755
+      disk.supports_links = false
+      disk.ignores_case = true
+    })
+
+    put("Posters/jumble.pdf", days_old: 400)
+    for command in ["setup", "tidy", "notice"] { _ = caretaker(command) }
+    pass_days(31)
+    expect caretaker("tidy") == "Deleted: Posters\n"
   })
 }

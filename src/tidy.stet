@@ -119,10 +119,7 @@ fn Round.move_idle(edit self, home: Look) {
 
     // An earlier item of this name has to go, one way or the other, before this one can wait.
     if @ledger.waiting.has(name) or @share.area.exists(name) { continue }
-    contents = {
-      survey.check_closed(@share.top, name)
-      survey.contents(@share.top, name)
-    } catch obstacle {
+    contents = survey.contents(@share.top, name) catch obstacle {
       @report_obstacle(name, obstacle)
       continue
     }
@@ -132,14 +129,23 @@ fn Round.move_idle(edit self, home: Look) {
 
   @share.save(@ledger)
   for name in @ledger.moving() {
-    @share.move_to_area(name) catch cause {
-      @report_trouble("move", name, cause)
-      continue
+    @move_if_still_idle(name, home.found[name].stamp) catch failure {
+      match failure {
+        Obstacle(obstacle) => @report_obstacle(name, obstacle)
+        io.Error(cause) => @report_trouble("move", name, cause)
+      }
     }
-
-    say("Moved to Leaving Soon", name)
   }
 
   @share.settle_moves(edit @ledger)
   @share.save(@ledger)
+}
+
+// Reading every idle item can take an hour, and someone may have started on this one meanwhile.
+fn Round.move_if_still_idle(edit self, name: Str, stamp: u64) {
+  survey.check_closed(@share.top, name)
+  if survey.survey(@share.top, name).stamp != stamp { return }
+  @share.move_to_area(name)
+  @ledger.end_move(name, true)
+  say("Moved to Leaving Soon", name)
 }
