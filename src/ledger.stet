@@ -77,7 +77,7 @@ pub fn Waiting.mark_claimed(edit self) {
 
 // Takes in what now has this item's name in the waiting area.
 fn Waiting.observe(edit self, seen: Survey?) {
-  // Gone or changed means claimed, and a claim is never undone.
+  // Gone or changed means claimed, and it stays so.
   claim (@stage is :claimed) == (old @stage is :claimed or seen?.stamp != old @item.stamp)
 
   if seen?.stamp != @item.stamp { @mark_claimed() }
@@ -116,6 +116,8 @@ pub fn Ledger.observe_area(edit self, area: Look) {
 
 // Records that a notice has gone out. Items that were on an earlier one keep their dates.
 pub fn Ledger.list_waiting(edit self, issued: Moment, new_end: Moment) {
+  claim before Waiting.list(_, from, days, _) { from == issued and days == old @policy.notice_days }
+
   for name in @waiting.keys() { @waiting[name].list(issued, @policy.notice_days, new_end) }
 }
 

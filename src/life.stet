@@ -40,7 +40,11 @@ pub fn Life.new(last_used: Moment) -> Life {
   Life { last_used, earned_days: 0, spared_until: last_used, months_used: Set() }
 }
 
-pub fn Life.days(self, policy: Policy) -> Days { max(policy.idle_days, @earned_days) }
+pub fn Life.days(self, policy: Policy) -> Days {
+  claim result >= policy.idle_days and result >= @earned_days
+
+  max(policy.idle_days, @earned_days)
+}
 
 pub fn Life.idle_from(self, policy: Policy) -> Moment {
   max(@last_used + length_of(@days(policy)), @spared_until)

@@ -1,15 +1,36 @@
 // leaving-soon setup|tidy|notice|status FOLDER
 import cli
+import exec
 import io
 import system
 import zone
 import ./board
 import ./clock_check
+import ./deletion
 import ./life { Days }
 import ./names
+import ./notice
 import ./share { Share }
 import ./status
 import ./tidy
+
+// There's one road to deletion, and one to a notice period, so the claims along each cover every
+// command. No move may replace anything. (The program that is run is lp, as package.stet says.)
+claim never uses Share.discard except [deletion.discard_if_unclaimed]
+claim never uses notice.Notice.new except [board.issue_notice]
+
+claim never uses files except [
+  files.read,
+  io.Folder.open_to_edit,
+  io.Folder.lock,
+  io.Folder.make_folders,
+  io.Folder.sync,
+  io.Folder.rename_new,
+  share.make_area,
+  Share.save,
+  Share.erase,
+  exec.run,
+]
 
 // Clears a shared folder by moving idle items into plain view before deleting them.
 type Command =
