@@ -8,6 +8,7 @@
   An old subfolder of a folder that's in use stays.
 - **What about an annual folder's first year?** One use isn't a pattern, so it isn't spared. It
   waits like any other, and dragging it back carries it past its second season.
+- **Does a rescue teach anything about other items?** No. Only what was rescued lives longer.
 
 ## Rules that must always hold
 1. Nothing is deleted before its full notice period has passed, counted from when its notice was
@@ -18,3 +19,42 @@
 5. A folder that we use at the same season each year is still there when the season comes round.
 6. Nothing else is ever lost or overwritten, even if the power fails or two runs overlap, and
    nothing outside the shared folder is touched.
+
+## Other rules
+### Use
+- Saving, adding, removing or renaming anything in an item is use, and so is renaming the item.
+  Reading it or changing its permissions isn't, and nor is litter such as `Thumbs.db`, `.DS_Store`
+  and office lock files.
+- The first tidy goes by the files' own dates, and takes one in the future as today. After that, a
+  change or a new item is dated by the tidy that notices it.
+- An item is seasonal if it was used in two months that are 11 to 13 months apart, with two whole
+  months' rest somewhere between. It's spared to the end of the 13th month after the later one.
+
+### Left alone
+- Hidden names, links, pipes and `lost+found` at the top are never judged.
+- An item isn't moved or deleted if part of it can't be read, or it has another disk or another
+  `.leaving-soon` in it.
+- Nor is it while a program has one of its files open for writing. Linux only tells that to root or
+  the file's owner.
+- An idle item stays where it is while another of its name is waiting.
+- A folder that the user can't write to can't be moved, and each tidy reports it.
+
+### Rescues
+- An item that's dragged into another folder earns the longer life for that folder. Dragging out one
+  file rescues both the file and the folder that it came from.
+- A copy with the same name earns the longer life, and the original goes on waiting.
+- An item that's taken out of the shared folder altogether is forgotten at the next tidy. If it
+  returns later, it's new.
+- An edited or renamed item goes back at the next tidy, as `NAME (rescued)` if its name is taken. An
+  edit that keeps a file's size and date is found only when the item would have been deleted.
+- Whatever people put in `Leaving Soon` themselves goes back to the shared folder.
+- A rescued item stays at least until its notice would have ended, and needs a new notice next time.
+
+### Notices and deleting
+- A notice ends at local midnight. Printing it again, or changing the periods, moves no date and
+  brings back no waiting item.
+- The clock looks wrong if it's behind the last run, has been put forward by over an hour without a
+  restart, or shows a year or more since the last run across a restart. A smaller error across a
+  restart can't be told from the computer being off.
+- What can't be fully deleted stays in `.leaving-soon/deleting`, and each tidy tries again.
+- A run waits for any other run on the same folder to end.
