@@ -34,9 +34,8 @@ It exits with 1 if anything went wrong, even with one item, and with 2 for a wro
 - An item is sent for deletion only if its record has a notice whose full period and end date have
   both passed, by the computer's clock. A notice's period is counted from a time read after it was
   printed. No command has another way to delete an item or to start a period.
-- It's sent only if, after being moved out of people's reach, it has the same hashes of names, sizes,
-  dates and contents as were recorded before it was first moved. That those hashes notice every kind
-  of edit is only tested.
+- It's sent only if a last look, taken after it has been moved aside, gives the same hashes as its
+  record. That those hashes notice an edit, and that nobody can reach it there, are only tested.
 - Rewarding a rescue at least doubles the lifetime, up to a century, and never brings forward the day
   when the item goes idle, whatever the periods are changed to. Working out what was rescued, and
   where it went, is only tested.
