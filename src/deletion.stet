@@ -17,15 +17,15 @@ pub fn discard_if_unclaimed(share: Share, name: Str, record: Waiting, now: Momen
       and now >= notice.ends
   }
 
-  // After it was hidden, it had the same stamp and contents as when it was moved.
+  // After it was hidden, and in that place, it had the same stamp and contents as when it was
+  // moved.
   claim before Share.discard(_, _) {
     Share.hide(_, name) returned _
       and after Share.hide(_, _) returned _ {
-        survey.contents(_, name) returned record.contents
-          and survey.check_closed(_, name) returned _
-          and any survey.survey(_, checked) returned seen {
-            checked == name and seen.stamp == record.item.stamp
-          }
+        survey.contents(share.hidden, name) returned record.contents
+          and survey.check_closed(share.hidden, name) returned _
+          and last survey.survey(share.hidden, name) returned seen
+          and seen.stamp == record.item.stamp
       }
   }
 

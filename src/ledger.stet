@@ -67,7 +67,7 @@ fn Waiting.list(edit self, issued: Moment, days: Days, new_end: Moment) {
   }
 }
 
-pub fn Waiting.mark_claimed(edit self) {
+fn Waiting.mark_claimed(edit self) {
   // Whoever rescues an item has it for at least as long as its notice had promised.
   claim if old @stage is :listed(notice) { @item.life.spared_until >= notice.ends }
 
@@ -84,15 +84,32 @@ fn Waiting.observe(edit self, seen: Survey?) {
   if seen is some(present) { @item.identity = present.identity }
 }
 
-pub data Ledger {
-  policy: Policy = Policy {},
-  last_run: Reading? = none,
+pub type Ledger {
+  pub readonly policy: Policy = Policy {},
+  pub readonly last_run: Reading? = none,
   has_looked: Bool = false,
-  home: Map<Text, Item> = Map(),  // the items at the top of the shared folder
-  waiting: Map<Text, Waiting> = Map(),
+  pub readonly home: Map<Text, Item> = Map(),  // the items at the top of the shared folder
+  pub readonly waiting: Map<Text, Waiting> = Map(),
 }
+  claim every method except [list_waiting] { @has_no_new_notice(old self) }
 
 pub Ledger is Json { is_saved = true }
+
+pub fn Ledger.new() -> Ledger { Ledger {} }
+
+// Each item that's on a notice was on that very notice before, and had the same hashes.
+pub spec fn Ledger.has_no_new_notice(self, earlier: Ledger) -> Bool {
+  every name, record in @waiting {
+    if record.stage is :listed(_) {
+      earlier.waiting.get(name) is some(was)
+        and was.stage == record.stage
+        and was.item.stamp == record.item.stamp
+        and was.contents == record.contents
+    }
+  }
+}
+
+pub fn Ledger.set_policy(edit self, policy: Policy) { @policy = policy }
 
 // Fails if there's reason to think that the clock is wrong, or was at the last run.
 pub fn Ledger.begin_run(edit self, clock: Reading) {
@@ -113,6 +130,10 @@ pub fn Ledger.observe_area(edit self, area: Look) {
     if not area.blocked.has(name) { @waiting[name].observe(area.found.get(name)) }
   }
 }
+
+pub fn Ledger.mark_claimed(edit self, name: Str) { @waiting[name].mark_claimed() }
+
+pub fn Ledger.forget_deleted(edit self, name: Str) { @waiting.swap_remove(name) }
 
 // Records that a notice has gone out. Items that were on an earlier one keep their dates.
 pub fn Ledger.list_waiting(edit self, issued: Moment, new_end: Moment) {

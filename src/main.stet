@@ -7,12 +7,35 @@ import zone
 import ./board
 import ./clock_check
 import ./deletion
-import ./life { Days }
+import ./life { Days, Policy }
 import ./names
 import ./notice
 import ./share { Share }
 import ./status
+import ./survey
 import ./tidy
+
+// Whatever is sent for deletion has a notice in the saved records, and the computer's clock has
+// shown a time past both its full period and its printed date. That time fits the last run's.
+claim before Share.discard(_, gone) {
+  last Share.load returned saved
+    and saved.waiting.get(gone)?.stage is some(:listed(promise))
+    and any clock_check.read returned clock {
+      Clock.now returned clock.now
+        and clock.now >= promise.issued + 24h * promise.days
+        and clock.now >= promise.ends
+        and if saved.last_run is some(last_run) { clock_check.doubt(last_run, clock) is none }
+    }
+}
+
+// It's also just as those records describe it.
+claim before Share.discard(_, gone) {
+  last Share.load returned saved
+    and saved.waiting.get(gone) is some(record)
+    and last survey.contents(_, gone) returned record.contents
+    and last survey.survey(_, gone) returned seen
+    and seen.stamp == record.item.stamp
+}
 
 // There's one road to deletion, and one to a notice period, so the claims along each cover every
 // command. No move may replace anything. (The program that is run is lp, as package.stet says.)
@@ -53,8 +76,11 @@ data Printing {
 
 fn set_up(share: Share, options: Setup) {
   var ledger = share.load()
-  if options.idle_days is some(days) { ledger.policy.idle_days = days }
-  if options.notice_days is some(days) { ledger.policy.notice_days = days }
+  ledger.set_policy(Policy {
+    idle_days: options.idle_days else ledger.policy.idle_days,
+    notice_days: options.notice_days else ledger.policy.notice_days,
+  })
+
   if options.trust_clock or ledger.last_run is none { ledger.trust_clock(clock_check.read()) }
   share.save(ledger)
 

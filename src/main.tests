@@ -2,6 +2,7 @@
 import exec { Script }
 import file_details
 import io
+import time
 import server/scenarios {
   CommandResult, main_host, move_clock, read_file, run_command, start_command, wait, write_file,
 }
@@ -335,15 +336,19 @@ fn with_posters_listed(story: fn()) {
   })
 }
 
-test "an item is deleted once the notice's last day is over, and not a minute sooner"
+fn wait_until(moment: Str) {
+  wait((time.parse(moment) else panic("it's a time")) - Clock.now())
+}
+
+test "an item is deleted once the notice's last day is over, and not a second sooner"
     with scenarios {
   with_posters_listed(() => {
     _ = caretaker("setup --notice-days 1")
     pass_days(30)
-    wait(14h + 59m)
+    wait_until("2027-04-05T23:59:59Z")
     _ = caretaker("notice")
     expect caretaker("tidy") == ""
-    wait(1m)
+    wait_until("2027-04-06T00:00:00Z")
     expect caretaker("tidy") == "Deleted: Posters\n"
     expect listing("Leaving Soon") == "" and listing() == "Rota"
     expect listing(".leaving-soon/checking") + listing(".leaving-soon/deleting") == ""
@@ -500,6 +505,19 @@ test "a notice for the printer starts only once lp has accepted it" with scenari
     Exec.register("lp", Script { steps: [:read_to_end] })
     expect caretaker("notice --print") == ""
     expect caretaker("status").contains("Posters: to be deleted after Monday 5 April 2027")
+  })
+}
+
+test "a notice that's still printing at midnight lasts its full period from then" with scenarios {
+  with_posters_waiting(() => {
+    Exec.register("lp", Script { steps: [:read_to_end, :sleep(40s)] })
+    wait_until("2027-03-06T23:59:50Z")
+    _ = caretaker("notice --print")
+    pass_days(29)
+    wait_until("2027-04-06T00:00:29Z")
+    expect caretaker("tidy") == ""
+    wait(2s)
+    expect caretaker("tidy") == "Deleted: Posters\n"
   })
 }
 

@@ -74,7 +74,7 @@ fn make_area(top: io.Folder, private: io.Folder) {
 pub fn Share.create(path: Path) -> Share {
   io.Folder.open_to_edit(path).make_folders(names.private_folder, mode: 0o700)
   share = Share.open(path)
-  if not share.private.exists(records_file) { share.save(Ledger {}) }
+  if not share.private.exists(records_file) { share.save(Ledger.new()) }
   share
 }
 

@@ -48,6 +48,8 @@ fn Round.report_obstacles(edit self, look: Look) {
 // Deletes what nobody has claimed in time, and takes it out of `area`.
 fn Round.delete_unclaimed(edit self, edit area: Look) {
   for name in area.found.keys() {
+    invariant @ledger.has_no_new_notice(old @ledger)
+
     record = @ledger.waiting.get(name) else continue
     outcome = deletion.discard_if_unclaimed(@share, name, record, @now) catch failure {
       @share.return_hidden()
@@ -63,10 +65,10 @@ fn Round.delete_unclaimed(edit self, edit area: Look) {
       :not_due => {}
       :changed => {
         @share.return_hidden()
-        @ledger.waiting[name].mark_claimed()
+        @ledger.mark_claimed(name)
       }
       :discarded => {
-        @ledger.waiting.swap_remove(name)
+        @ledger.forget_deleted(name)
         area.found.swap_remove(name)
         say("Deleted", name)
       }
