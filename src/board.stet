@@ -18,12 +18,30 @@ pub fn issue_notice(share: Share, place: Str, output: Output, local: Zone, clock
     print returned _ and after print(_, _) returned _ { Clock.now returned issued }
   }
 
+  claim before Share.save(_, saved) {
+    last Share.load returned loaded and print returned _ and after print(_, _) returned _ {
+      last Clock.now returned issued and saved.has_new_notices_from(issued, loaded)
+    }
+  }
+
+  // The page that was printed was made from a line for each item that has a notice, and none of
+  // them can go before the date in its line.
+  claim before Share.save(_, saved) {
+    last text(listed, _, _, _) returned page
+      and last print(page, _) returned _
+      and every name, record in saved.waiting {
+        if record.stage is :listed(promise) {
+          any line in listed { line.name == name and line.ends <= promise.ends }
+        }
+      }
+  }
+
   now = clock.now
   var ledger = share.load()
   ledger.begin_run(clock)
   ledger.observe_area(survey.look_at(share.area))
   new_end = end_of_day(local, now + life.length_of(ledger.policy.notice_days))
-  print(text(ledger, place, local, now, new_end), output)
+  print(text(lines(ledger, new_end), place, local, now), output)
 
   // A crash here just means printing it again.
   ledger.list_waiting(Clock.now(), new_end)
@@ -49,6 +67,12 @@ fn end_of_day(local: Zone, moment: Moment) -> Moment {
 data Line { ends: Moment, name: Text, last_used: Moment }
 
 fn lines(ledger: Ledger, new_end: Moment) -> List<Line> {
+  claim every name, record in ledger.waiting {
+    if record.notice_end(new_end) is some(ends) {
+      any line in result { line.name == name and line.ends == ends }
+    }
+  }
+
   ledger.waiting
     .filter_map((name, record) => {
       ends = try record.notice_end(new_end)
@@ -57,9 +81,8 @@ fn lines(ledger: Ledger, new_end: Moment) -> List<Line> {
     .sorted_by(line => (line.ends, line.name.lower_ascii()))
 }
 
-fn text(ledger: Ledger, place: Str, local: Zone, now: Moment, new_end: Moment) -> Text {
+fn text(listed: [Line], place: Str, local: Zone, now: Moment) -> Text {
   var page = "LEAVING SOON\nNotice of {date(local, now)}\n\n"
-  listed = lines(ledger, new_end)
   if listed.is_empty() { return page + "Nothing is waiting to be deleted.\n" }
 
   page.add("""

@@ -79,6 +79,7 @@ fn Waiting.mark_claimed(edit self) {
 fn Waiting.observe(edit self, seen: Survey?) {
   // Gone or changed means claimed, and it stays so.
   claim (@stage is :claimed) == (old @stage is :claimed or seen?.stamp != old @item.stamp)
+  claim @stage is :claimed or @stage == old @stage
 
   if seen?.stamp != @item.stamp { @mark_claimed() }
   if seen is some(present) { @item.identity = present.identity }
@@ -109,6 +110,21 @@ pub spec fn Ledger.has_no_new_notice(self, earlier: Ledger) -> Bool {
   }
 }
 
+// The same, except that items which had no notice may have one that was issued at this time.
+pub spec fn Ledger.has_new_notices_from(self, issued: Moment, earlier: Ledger) -> Bool {
+  every name, record in @waiting {
+    if record.stage is :listed(notice) {
+      earlier.waiting.get(name) is some(was)
+        and was.item.stamp == record.item.stamp
+        and was.contents == record.contents
+        and (was.stage == record.stage
+          or (was.stage is :unlisted
+            and notice.issued == issued
+            and notice.days == earlier.policy.notice_days))
+    }
+  }
+}
+
 pub fn Ledger.set_policy(edit self, policy: Policy) { @policy = policy }
 
 // Fails if there's reason to think that the clock is wrong, or was at the last run.
@@ -120,14 +136,31 @@ pub fn Ledger.begin_run(edit self, clock: Reading) {
 // Accepts the clock as it is. That leaves no way to tell how long a notice has been up, so every
 // waiting item needs a new one.
 pub fn Ledger.trust_clock(edit self, clock: Reading) {
-  for name in @waiting.keys() { @waiting[name].withdraw_notice() }
+  for _, edit record in @waiting { record.withdraw_notice() }
   @last_run = clock
+}
+
+// An item that a look finds gone or changed is claimed, and any other is at the stage that it was.
+spec fn Waiting.follows(self, was: Waiting, name: Str, area: Look) -> Bool {
+  is_untouched = area.blocked.has(name) or area.found.get(name)?.stamp == was.item.stamp
+  @item.stamp == was.item.stamp
+    and @contents == was.contents
+    and if is_untouched { @stage == was.stage } else { @stage is :claimed }
 }
 
 // Brings the records up to date with what's in the waiting area.
 pub fn Ledger.observe_area(edit self, area: Look) {
-  for name in @waiting.keys() {
-    if not area.blocked.has(name) { @waiting[name].observe(area.found.get(name)) }
+  claim every name, record in @waiting {
+    (old @waiting).get(name) is some(was) and record.follows(was, name, area)
+  }
+
+  for name, edit record in @waiting {
+    invariant every other, each in @waiting {
+      (old @waiting).get(other) is some(was)
+        and if _rest.has(other) { identical(each, was) } else { each.follows(was, other, area) }
+    }
+
+    if not area.blocked.has(name) { record.observe(area.found.get(name)) }
   }
 }
 
@@ -138,8 +171,16 @@ pub fn Ledger.forget_deleted(edit self, name: Str) { @waiting.swap_remove(name) 
 // Records that a notice has gone out. Items that were on an earlier one keep their dates.
 pub fn Ledger.list_waiting(edit self, issued: Moment, new_end: Moment) {
   claim before Waiting.list(_, from, days, _) { from == issued and days == old @policy.notice_days }
+  claim @has_new_notices_from(issued, old self)
+  claim every name, record in @waiting {
+    if record.stage is :listed(notice) {
+      (old @waiting).get(name) is some(was)
+        and was.notice_end(new_end) is some(printed)
+        and notice.ends >= printed
+    }
+  }
 
-  for name in @waiting.keys() { @waiting[name].list(issued, @policy.notice_days, new_end) }
+  for _, edit record in @waiting { record.list(issued, @policy.notice_days, new_end) }
 }
 
 // Whether what has this name in the waiting area should go back. That includes all that the program

@@ -37,6 +37,17 @@ claim before Share.discard(_, gone) {
     and seen.stamp == record.item.stamp
 }
 
+// Each notice that's saved was in the records already, or has just been printed and has the full
+// period that the caretaker chose, from a time that was read after that.
+claim before Share.save(_, saved) {
+  saved.waiting.is_empty()
+    or (last Share.load returned loaded
+      and (saved.has_no_new_notice(loaded)
+        or (board.print returned _ and after board.print(_, _) returned _ {
+          last Clock.now returned issued and saved.has_new_notices_from(issued, loaded)
+        })))
+}
+
 // There's one road to deletion, and one to a notice period, so the claims along each cover every
 // command. No move may replace anything. (The program that is run is lp, as package.stet says.)
 claim never uses Share.discard except [deletion.discard_if_unclaimed]

@@ -47,6 +47,8 @@ fn Round.report_obstacles(edit self, look: Look) {
 
 // Deletes what nobody has claimed in time, and takes it out of `area`.
 fn Round.delete_unclaimed(edit self, edit area: Look) {
+  claim @ledger.has_no_new_notice(old @ledger)
+
   for name in area.found.keys() {
     invariant @ledger.has_no_new_notice(old @ledger)
 
@@ -85,6 +87,8 @@ fn Round.empty_bin(edit self) {
 
 // Returns what's wanted to the shared folder, and takes it out of `area`.
 fn Round.put_back(edit self, edit area: Look) {
+  claim identical(@ledger, old @ledger)
+
   wanted = area.found.keys().filter(name => @ledger.should_put_back(name))
   if wanted.is_empty() { return }
 
@@ -107,6 +111,8 @@ fn Round.put_back(edit self, edit area: Look) {
 }
 
 fn Round.reward_rescues(edit self, area: Look, home: Look) {
+  claim @ledger.has_no_new_notice(old @ledger)
+
   for name in @ledger.observe_home(home, @now) {
     days = @ledger.home[name].life.days(@ledger.policy)
     say("Rescued, and may now sit unused for {days} days", name)
@@ -116,7 +122,11 @@ fn Round.reward_rescues(edit self, area: Look, home: Look) {
 }
 
 fn Round.move_idle(edit self, home: Look) {
+  claim before Share.save(_, saved) { saved.has_no_new_notice(old @ledger) }
+
   for name, seen in home.found {
+    invariant @ledger.has_no_new_notice(old @ledger)
+
     if not @ledger.home[name].life.is_idle(@ledger.policy, @now) { continue }
 
     // An earlier item of this name has to go, one way or the other, before this one can wait.
@@ -131,6 +141,8 @@ fn Round.move_idle(edit self, home: Look) {
 
   @share.save(@ledger)
   for name in @ledger.moving() {
+    invariant @ledger.has_no_new_notice(old @ledger)
+
     @move_if_still_idle(name, home.found[name].stamp) catch failure {
       match failure {
         Obstacle(obstacle) => @report_obstacle(name, obstacle)
