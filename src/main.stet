@@ -51,8 +51,21 @@ claim before Share.save(_, saved) {
 // There's one road to deletion, and one to a notice period, so the claims along each cover every
 // command. No move may replace anything. (The program that is run is lp, as package.stet says.)
 claim never uses Share.discard except [deletion.discard_if_unclaimed]
+claim never uses Share.hide except [deletion.discard_if_unclaimed]
 claim never uses notice.Notice.new except [board.issue_notice]
+claim never uses io.Folder.open_to_edit except [Share.open, Share.create]
 
+// Each of these says where it moves things from and to. Only `discard` moves any into the bin.
+claim never uses io.Folder.rename_new except [
+  Share.move_to_area,
+  Share.put_back,
+  Share.hide,
+  Share.return_hidden,
+  Share.discard,
+  share.make_area,
+]
+
+// The functions of ours that are let off here have claims of their own on what they change.
 claim never uses files except [
   files.read,
   io.Folder.open_to_edit,

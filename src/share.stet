@@ -31,6 +31,15 @@ pub type Share {
 }
 
 pub fn Share.open(path: Path) -> Share {
+  // Each folder is opened by its own name, so the bin is none of the others.
+  claim if succeeds {
+    io.Folder.open_to_edit returned result.top
+      and io.Folder.subfolder(result.top, "Leaving Soon") returned result.area
+      and io.Folder.subfolder(result.top, ".leaving-soon") returned result.private
+      and io.Folder.subfolder(result.private, "checking") returned result.hidden
+      and io.Folder.subfolder(result.private, "deleting") returned result.bin
+  }
+
   top = io.Folder.open_to_edit(path)
   private = top.subfolder(names.private_folder) catch io.Error { reason: :missing, .. } {
     fail not_set_up(top)
@@ -59,6 +68,25 @@ fn own_folder(private: io.Folder, name: Str) -> io.Folder {
 // Whoever can use the shared folder has to be able to drag things out of the waiting area, so it
 // only appears once it has the same permissions.
 fn make_area(top: io.Folder, private: io.Folder) {
+  // It writes only the sign, in a folder of its own, and moves only that folder.
+  claim before io.Folder.save(folder, _, _, _, _) {
+    io.Folder.subfolder(private, "new area") returned folder
+  }
+
+  claim before io.Folder.rename_new(source, name, new_name, _, into) {
+    source == private and name == "new area" and into == top and new_name == "Leaving Soon"
+  }
+
+  claim never uses files except [
+    files.read,
+    io.Folder.make_folders,
+    file_details.copy_permissions,
+    file_details.set_metadata,
+    io.Folder.save,
+    io.Folder.sync,
+    io.Folder.rename_new,
+  ]
+
   area = own_folder(private, "new area")
   if not file_details.copy_permissions(top, area) {
     fail error.other("the waiting area needs the group of {top.name}, which this user isn't in")
@@ -95,20 +123,54 @@ pub fn Share.load(self) -> Ledger {
   ledger
 }
 
-pub fn Share.save(self, ledger: Ledger) { @private.save(records_file, json.encode(ledger)) }
+pub fn Share.save(self, ledger: Ledger) {
+  claim before io.Folder.save(folder, name, _, _, _) {
+    folder == @private and name == "records.json"
+  }
 
-pub fn Share.move_to_area(self, name: Str) { @top.rename_new(name, name, into: @area) }
+  claim never uses files except [io.Folder.save]
+
+  @private.save(records_file, json.encode(ledger))
+}
+
+pub fn Share.move_to_area(self, name: Str) {
+  claim before io.Folder.rename_new(source, moved, _, _, into) {
+    source == @top and moved == name and into == @area
+  }
+
+  @top.rename_new(name, name, into: @area)
+}
 
 // Returns the name that it has in the shared folder.
-pub fn Share.put_back(self, name: Str) -> Text { move_to_free_name(@area, name, @top) }
+pub fn Share.put_back(self, name: Str) -> Text {
+  claim before io.Folder.rename_new(source, moved, _, _, into) {
+    source == @area and moved == name and into == @top
+  }
 
-pub fn Share.hide(self, name: Str) { @area.rename_new(name, name, into: @hidden) }
+  move_to_free_name(@area, name, @top)
+}
+
+pub fn Share.hide(self, name: Str) {
+  claim before io.Folder.rename_new(source, moved, new_name, _, into) {
+    source == @area and moved == name and into == @hidden and new_name == name
+  }
+
+  @area.rename_new(name, name, into: @hidden)
+}
 
 pub fn Share.return_hidden(self) {
+  claim before io.Folder.rename_new(source, _, _, _, into) { source == @hidden and into == @area }
+
   for name in @hidden.list_names() { _ = move_to_free_name(@hidden, name, @area) }
 }
 
-pub fn Share.discard(self, name: Str) { _ = move_to_free_name(@hidden, name, @bin) }
+pub fn Share.discard(self, name: Str) {
+  claim before io.Folder.rename_new(source, moved, _, _, into) {
+    source == @hidden and moved == name and into == @bin
+  }
+
+  _ = move_to_free_name(@hidden, name, @bin)
+}
 
 // Lists what's in the bin. An earlier run may have stopped before its syncs, and a power cut
 // mustn't bring back what that run erased, or return half of an item to the waiting area.
@@ -120,6 +182,9 @@ pub fn Share.discarded(self) -> List<Text> {
 
 // Deletes something that has been discarded.
 pub fn Share.erase(self, name: Str) {
+  claim before io.Folder.remove_tree(folder, _, _) { folder == @bin }
+  claim never uses files except [files.read, io.Folder.remove_tree, file_details.set_metadata]
+
   @bin.remove_tree(name) catch io.Error { reason: :denied, .. } {
     // Folders that were copied from a CD are often read-only.
     _ = @bin.walk(name, enter: below => {
