@@ -12,15 +12,20 @@ pub data Item { identity: u64, stamp: u64, life: Life }
 // Takes in a new survey of this item.
 pub fn Item.observe(edit self, seen: Survey, now: Moment) {
   claim if seen.stamp == old @stamp { @life == old @life } else { @life.last_used >= now }
+  claim @life.keeps(old @life)
 
-  // A change is dated when it's noticed, since a file that's copied in may bring an old date.
-  if seen.stamp != @stamp {
-    @life.record_use(now)
-    @life.record_months(seen.months_up_to(now) + [seasons.month_of(now)])
-  }
-
+  if seen.stamp != @stamp { @record_change(seen, now) }
   @stamp = seen.stamp
   @identity = seen.identity
+}
+
+// A change is dated when it's noticed, since a file that's copied in may bring an old date.
+fn Item.record_change(edit self, seen: Survey, now: Moment) {
+  claim @life.keeps(old @life)
+  claim @life.last_used >= now and @life.months_used.has(seasons.month_of(now))
+
+  @life.record_use(now)
+  @life.record_months(seen.months_up_to(now) + [seasons.month_of(now)])
 }
 
 pub type Stage =
@@ -193,20 +198,13 @@ pub fn Ledger.should_put_back(self, name: Str) -> Bool {
 // the items there that have earned a longer life.
 pub fn Ledger.observe_home(edit self, look: Look, now: Moment) -> List<Text> {
   var home = Map<Text, Item>(), rescued = List<Text>()
-  former_names = Map.of_pairs(@home.map((name, item) => (item.identity, copy name)))
-  tracer = Tracer.new(@waiting)
+  former_lives = tracer.lives_by_identity(@home.values())
+  rescues = Tracer.new(@waiting)
   for name, seen in look.found {
-    var item = if @home.get(name) is some(known) {
-      known
-    } else if former_names.get(seen.identity) is some(former_name) {
-      renamed(@home[former_name], now)
-    } else {
-      @newcomer(seen, now)
-    }
-
+    var item = @recognize(name, seen, former_lives.get(seen.identity), now)
     is_new = not @home.has(name)
-    if is_new or seen.stamp != item.stamp {
-      origins = tracer.origins(name, seen, is_new)
+    if @is_changed(name, seen) {
+      origins = rescues.origins(name, seen, is_new)
       for origin in origins { item.life.reward_rescue(origin, @policy, now) }
       if not origins.is_empty() { rescued.push(name) }
     }
@@ -236,10 +234,34 @@ pub fn Ledger.forget_departed(edit self, area: Look, home: Look) {
   })
 }
 
-// Someone who renames an item is using it, and it keeps what it has earned.
-fn renamed(take item: Item, now: Moment) -> Item {
-  item.life.record_use(now)
+// Finds the record to carry on with. `former` is the life that this very file or folder had, under
+// any name. Someone who renames an item is using it, and it keeps what it has earned, even if it
+// takes another's name.
+fn Ledger.recognize(self, name: Str, seen: Survey, former: read Life?, now: Moment) -> Item {
+  claim if @home.get(name) is some(known) {
+    result.stamp == known.stamp
+      and result.life.keeps(known.life)
+      and if known.stamp == seen.stamp { identical(result, known) }
+  }
+
+  claim if former is some(life) and @is_changed(name, seen) { result.life.keeps(life) }
+
+  if @home.get(name) is some(known) {
+    var item = known
+    if seen.stamp != known.stamp and former is some(life) { item.life.inherit(life) }
+    return item
+  }
+
+  life = former else return @newcomer(seen, now)
+  var item = Item { identity: seen.identity, stamp: seen.stamp, life }
+  item.record_change(seen, now)
   item
+}
+
+// Whether what now has this name at the top of the shared folder is new, or differs from its
+// record.
+pub fn Ledger.is_changed(self, name: Str, seen: Survey) -> Bool {
+  @home.get(name)?.stamp != seen.stamp
 }
 
 // At the first look there are only the files' dates to go by, and after that anything new has just

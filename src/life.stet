@@ -32,12 +32,27 @@ pub type Life {
     @last_used >= old @last_used
       and @earned_days >= old @earned_days
       and @spared_until >= old @spared_until
+      and @months_used.has_all(old @months_used)
   }
 
 pub Life is Json
 
 pub fn Life.new(last_used: Moment) -> Life {
   Life { last_used, earned_days: 0, spared_until: last_used, months_used: Set() }
+}
+
+// It has all that the earlier one had: its last use, its lifetime, its promises and its seasons.
+pub spec fn Life.keeps(self, earlier: Life) -> Bool {
+  @last_used >= earlier.last_used
+    and @earned_days >= earlier.earned_days
+    and @spared_until >= earlier.spared_until
+    and every month in earlier.months_used { @months_used.has(month) }
+}
+
+// So whatever the periods are, it doesn't go idle sooner.
+pub proof fn keeping_never_shortens(life: Life, earlier: Life, policy: Policy) {
+  require life.keeps(earlier)
+  claim life.idle_from(policy) >= earlier.idle_from(policy)
 }
 
 pub fn Life.days(self, policy: Policy) -> Days {
@@ -75,11 +90,21 @@ pub fn Life.record_months(edit self, months: [Month]) {
   }
 }
 
+// Takes over all that another record of this item had.
+pub fn Life.inherit(edit self, other: Life) {
+  claim @keeps(other)
+
+  @earned_days = max(@earned_days, other.earned_days)
+  @record_use(other.last_used)
+  @spare_until(other.spared_until)
+  @record_months(other.months_used.keys())
+}
+
 // Gives this item twice the lifetime of the one that was rescued, counted from now. That's usually
 // the same item, but may be one that was dragged into this folder.
 pub fn Life.reward_rescue(edit self, rescued: Life, policy: Policy, now: Moment) {
   claim @days(policy) >= min(2 * rescued.days(policy), max_days)
-  claim @last_used >= now
+  claim @last_used >= now and @keeps(rescued)
 
   // Neither item goes idle sooner than it would have, even if the policy changes later.
   claim every later: Policy {
@@ -88,7 +113,6 @@ pub fn Life.reward_rescue(edit self, rescued: Life, policy: Policy, now: Moment)
   }
 
   @earned_days = max(@earned_days, min(2 * rescued.days(policy), max_days))
-  @record_use(max(now, rescued.last_used))
-  @spare_until(rescued.spared_until)
-  @record_months(rescued.months_used.keys())
+  @record_use(now)
+  @inherit(rescued)
 }

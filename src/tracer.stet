@@ -1,6 +1,6 @@
 // Works out which waiting items something in the shared folder came from. People rename what they
 // drag back, drop it into another folder, copy it, or take just one file.
-import ./ledger { Waiting }
+import ./ledger { Item, Waiting }
 import ./life { Life }
 import ./survey { Survey }
 
@@ -37,4 +37,26 @@ pub fn Tracer.origins(self, name: Str, seen: Survey, is_new: Bool) -> List<Life>
     record = @waiting[origin]
     if is_new or record.stage is :claimed { record.item.life } else { none }
   })
+}
+
+// Hard links give two items the same identity, which then has all that either had.
+pub fn lives_by_identity(items: [Item]) -> Map<u64, Life> {
+  claim every item in items {
+    result.get(item.identity) is some(life) and life.keeps(item.life)
+  }
+
+  var lives = Map<u64, Life>()
+  for at, item in items {
+    invariant every done in items[..at] {
+      lives.get(done.identity) is some(life) and life.keeps(done.life)
+    }
+
+    if edit lives.get(item.identity) is some(life) {
+      life.inherit(item.life)
+    } else {
+      lives[item.identity] = item.life
+    }
+  }
+
+  lives
 }

@@ -1,0 +1,70 @@
+// What an item has earned has to follow it from one record to the next.
+import io
+import server/scenarios
+import ./hall { boot, by_hand, caretaker, drag, pass_days, put }
+import ./main
+
+// Fete has earned 360 days, and is used each March. Its file was saved over, so only the records
+// know either.
+fn with_fete_rescued(story: fn()) {
+  scenarios.run(main.main, autostart: false, () => {
+    boot("first")
+    put("Fete/stalls/cakes", days_old: 365)
+    put("Rota/spring.ods")
+    for command in ["setup", "tidy"] { _ = caretaker(command) }
+    put("Leaving Soon/Fete/stalls/cakes")
+    _ = caretaker("tidy")
+    pass_days(5)
+    story()
+  })
+}
+
+fn standing(name: Str) -> Text {
+  line = caretaker("status").lines().first_where(line => line.starts_with("  {name}: "))
+  copy (line else panic("{name} is there"))
+}
+
+fn expect_life_of_fete(name: Str) {
+  _ = caretaker("tidy")
+  expect standing(name).ends_with("stays until 1 May 2028 (used around March each year)")
+  pass_days(100)
+  put("{name}/raffle")
+  _ = caretaker("tidy")
+  expect standing(name).ends_with("(earned 360 days)")
+}
+
+type Renaming = plain | with_an_edit | over_another | in_exchange
+
+test "an item keeps its lifetime and its season under a new name" with scenarios {
+  with_fete_rescued(() => {
+    how = each(Renaming.all)
+    name = if how is :plain | :with_an_edit { "Fair" } else { "Rota" }
+    match how {
+      :plain => {}
+      :with_an_edit => put("Fete/map")
+      :over_another => by_hand(() => io.remove_tree("hall/Rota"))
+      :in_exchange => drag("Rota", "Spare")
+    }
+
+    drag("Fete", name)
+    if how is :in_exchange { drag("Spare", "Fete") }
+    expect_life_of_fete(name)
+  })
+}
+
+test "an item that's made afresh under the same name keeps them too" with scenarios {
+  with_fete_rescued(() => {
+    by_hand(() => io.remove_tree("hall/Fete"))
+    put("Fete/new poster")
+    expect_life_of_fete("Fete")
+  })
+}
+
+test "renaming an item counts towards its season" with scenarios {
+  with_fete_rescued(() => {
+    pass_days(365)
+    drag("Fete", "Fete 2028")
+    _ = caretaker("tidy")
+    expect standing("Fete 2028").ends_with("stays until 1 May 2029 (used around March each year)")
+  })
+}
