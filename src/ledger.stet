@@ -196,9 +196,9 @@ pub fn Ledger.should_put_back(self, name: Str) -> Bool {
 
 // Brings the records up to date with what's at the top of the shared folder. Returns the names of
 // the items there that have earned a longer life.
-pub fn Ledger.observe_home(edit self, look: Look, now: Moment) -> List<Text> {
-  var home = Map<Text, Item>(), rescued = List<Text>()
+pub fn Ledger.observe_home(edit self, look: Look, area: Look, now: Moment) -> List<Text> {
   former_lives = tracer.lives_by_identity(@home.values())
+  var home = @out_of_sight(look, area, former_lives), rescued = List<Text>()
   rescues = Tracer.new(@waiting)
   for name, seen in look.found {
     var item = @recognize(name, seen, former_lives.get(seen.identity), now)
@@ -213,10 +213,6 @@ pub fn Ledger.observe_home(edit self, look: Look, now: Moment) -> List<Text> {
     home[name] = item
   }
 
-  for name, _ in look.blocked {
-    if @home.get(name) is some(known) { home[name] = known }
-  }
-
   @home = home
   @has_looked = true
   rescued
@@ -225,13 +221,37 @@ pub fn Ledger.observe_home(edit self, look: Look, now: Moment) -> List<Text> {
 // Drops the records of claimed items that have left the waiting area. Call it after `observe_home`,
 // which passes their lives on.
 pub fn Ledger.forget_departed(edit self, area: Look, home: Look) {
-  identities = Set.of(area.found.map((_, seen) => seen.identity))
+  identities = area.identities().union(home.blocked_identities())
   @waiting.retain((name, record) => {
     record.stage is not :claimed
       or identities.has(record.item.identity)
       or area.blocked.has(name)
       or home.blocked.has(name)
   })
+}
+
+// Returns the records to keep for items that are still about, though they weren't surveyed at home:
+// those that are blocked, and those that someone has put in the waiting area.
+fn Ledger.out_of_sight(
+  self,
+  look: Look,
+  area: Look,
+  former_lives: Map<u64, Life>,
+) -> Map<Text, Item> {
+  in_area = area.identities()
+  var kept = @home
+  kept.retain((name, item) => look.blocked.has(name) or in_area.has(item.identity))
+  for name, blocked in look.blocked {
+    identity = blocked.identity else continue
+    life = former_lives.get(identity) else continue
+
+    // If it's been renamed, it has no stamp yet, and so counts as used once it can be surveyed.
+    edit item = kept.get_or_insert(name, Item { identity, stamp: 0, life })
+    item.identity = identity
+    item.life.inherit(life)
+  }
+
+  kept
 }
 
 // Finds the record to carry on with. `former` is the life that this very file or folder had, under

@@ -1,6 +1,7 @@
 // What an item has earned has to follow it from one record to the next.
+import file_details
 import io
-import server/scenarios
+import server/scenarios { run_command }
 import ./hall { boot, by_hand, caretaker, drag, pass_days, put }
 import ./main
 
@@ -66,5 +67,49 @@ test "renaming an item counts towards its season" with scenarios {
     drag("Fete", "Fete 2028")
     _ = caretaker("tidy")
     expect standing("Fete 2028").ends_with("stays until 1 May 2029 (used around March each year)")
+  })
+}
+
+// Moves an item, and has a tidy find part of it unreadable in its new place.
+fn drag_while_unreadable(from: Str, to: Str) {
+  by_hand(() => file_details.set_metadata(io.Folder.open_to_edit("hall"), "{from}/stalls", mode: 0))
+  if to != from { drag(from, to) }
+  expect run_command("tidy hall").exit_code == 1
+  expect caretaker("status").contains(": left alone, as ")
+  by_hand(() => {
+    file_details.set_metadata(io.Folder.open_to_edit("hall"), "{to}/stalls", mode: 0o755)
+  })
+}
+
+test "an item keeps them while it can't be read, wherever it's been put" with scenarios {
+  with_fete_rescued(() => {
+    (to, name) = each(
+      ("Fete", "Fete"),
+      ("Fair", "Fair"),
+      ("Rota", "Rota"),
+      ("Leaving Soon/Fete", "Fete"),
+      ("Leaving Soon/Fair", "Fair"),
+    )
+    if to == "Rota" { drag("Rota", "Old rota") }
+    drag_while_unreadable("Fete", to)
+    expect_life_of_fete(name)
+  })
+}
+
+// Fete has gone idle again, with its 360 days.
+fn with_fete_waiting(story: fn()) {
+  with_fete_rescued(() => {
+    pass_days(430)
+    put("Rota/summer.ods")
+    expect caretaker("tidy") == "Moved to Leaving Soon: Fete\n"
+    story()
+  })
+}
+
+test "a rescue is rewarded once the item can be read" with scenarios {
+  with_fete_waiting(() => {
+    (to, name) = each(("Fete", "Fete"), ("Fair", "Fair"), ("Leaving Soon/KEEP", "KEEP"))
+    drag_while_unreadable("Leaving Soon/Fete", to)
+    expect caretaker("tidy").ends_with("Rescued, and may now sit unused for 720 days: {name}\n")
   })
 }

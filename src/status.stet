@@ -12,7 +12,7 @@ pub fn report(share: Share, local: Zone, now: Moment) -> Text {
   area = survey.look_at(share.area)
   home = survey.look_at(share.top)
   ledger.observe_area(area)
-  _ = ledger.observe_home(home, now)
+  _ = ledger.observe_home(home, area, now)
 
   section("In the shared folder", home, name => {
     outlook(ledger.home[name].life, ledger.policy, local, now)
@@ -44,6 +44,6 @@ fn reason_to_stay(life: Life, policy: Policy) -> Text {
 
 fn section(title: Str, look: Look, describe: fn(Str) -> Text) -> Text {
   lines = look.found.map((name, _) => "  {shown(name)}: {describe(name)}\n")
-    + look.blocked.map((name, obstacle) => "  {shown(name)}: left alone, as {obstacle}\n")
+    + look.blocked.map((name, item) => "  {shown(name)}: left alone, as {item.obstacle}\n")
   if lines.is_empty() { "{title}: nothing\n" } else { "{title}:\n" + lines.join("") }
 }

@@ -149,14 +149,31 @@ pub fn item_names(folder: io.Folder) -> List<Text> {
     .map(entry => entry.name)
 }
 
+// An item that couldn't be surveyed. It has no identity if it couldn't even be opened.
+pub data Blocked { obstacle: Obstacle, identity: u64? }
+
+fn identify(parent: io.Folder, name: Str) -> u64? {
+  metadata = try file_details.metadata_in(parent, name)
+  identity_of(parent, Entry { path: name, metadata })
+}
+
 // What was in the shared folder or the waiting area, by name.
-pub data Look { found: Map<Text, Survey> = Map(), blocked: Map<Text, Obstacle> = Map() }
+pub data Look { found: Map<Text, Survey> = Map(), blocked: Map<Text, Blocked> = Map() }
+
+pub fn Look.blocked_identities(self) -> Set<u64> {
+  Set.of(@blocked.filter_map((_, item) => item.identity))
+}
+
+pub fn Look.identities(self) -> Set<u64> {
+  Set.of(@found.map((_, seen) => seen.identity)).union(@blocked_identities())
+}
 
 pub fn look_at(folder: io.Folder) -> Look {
   var look = Look {}
   for name in item_names(folder) {
     look.found[name] = survey(folder, name) catch obstacle {
-      look.blocked[name] = obstacle
+      identity = identify(folder, name) catch _ { none }  // The obstacle says what's wrong.
+      look.blocked[name] = Blocked { obstacle, identity }
       continue
     }
   }

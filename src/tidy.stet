@@ -42,7 +42,7 @@ fn Round.report_obstacle(edit self, name: Str, obstacle: Obstacle) {
 }
 
 fn Round.report_obstacles(edit self, look: Look) {
-  for name, obstacle in look.blocked { @report_obstacle(name, obstacle) }
+  for name, item in look.blocked { @report_obstacle(name, item.obstacle) }
 }
 
 // Deletes what nobody has claimed in time, and takes it out of `area`.
@@ -113,7 +113,7 @@ fn Round.put_back(edit self, edit area: Look) {
 fn Round.reward_rescues(edit self, area: Look, home: Look) {
   claim @ledger.has_no_new_notice(old @ledger)
 
-  for name in @ledger.observe_home(home, @now) {
+  for name in @ledger.observe_home(home, area, @now) {
     days = @ledger.home[name].life.days(@ledger.policy)
     say("Rescued, and may now sit unused for {days} days", name)
   }
