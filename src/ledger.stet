@@ -5,7 +5,7 @@ import ./life { Days, Life, Policy }
 import ./notice { Notice }
 import ./seasons
 import ./survey { Look, Survey }
-import ./tracer { Tracer }
+import ./tracer { Change, Tracer }
 
 pub data Item { identity: u64, stamp: u64, life: Life }
 
@@ -26,6 +26,15 @@ fn Item.record_change(edit self, seen: Survey, now: Moment) {
 
   @life.record_use(now)
   @life.record_months(seen.months_up_to(now) + [seasons.month_of(now)])
+}
+
+// Rewards this item for the rescue of each origin. Returns whether there's a rescue to report.
+fn Item.reward(edit self, origins: [Life], change: Change, policy: Policy, now: Moment) -> Bool {
+  // If it's unchanged, an earlier tidy saw it arrive, and has dated that.
+  when = if change is :unchanged { @life.last_used } else { now }
+  days_before = @life.days(policy)
+  for origin in origins { @life.reward_rescue(origin, policy, when) }
+  not origins.is_empty() and (change is not :unchanged or @life.days(policy) > days_before)
 }
 
 pub type Stage =
@@ -202,13 +211,9 @@ pub fn Ledger.observe_home(edit self, look: Look, area: Look, now: Moment) -> Li
   rescues = Tracer.new(@waiting)
   for name, seen in look.found {
     var item = @recognize(name, seen, former_lives.get(seen.identity), now)
-    is_new = not @home.has(name)
-    if @is_changed(name, seen) {
-      origins = rescues.origins(name, seen, is_new)
-      for origin in origins { item.life.reward_rescue(origin, @policy, now) }
-      if not origins.is_empty() { rescued.push(name) }
-    }
-
+    change = @change_in(name, seen)
+    origins = rescues.origins(name, seen, change)
+    if item.reward(origins, change, @policy, now) { rescued.push(name) }
     item.observe(seen, now)
     home[name] = item
   }
@@ -264,7 +269,7 @@ fn Ledger.recognize(self, name: Str, seen: Survey, former: read Life?, now: Mome
       and if known.stamp == seen.stamp { identical(result, known) }
   }
 
-  claim if former is some(life) and @is_changed(name, seen) { result.life.keeps(life) }
+  claim if former is some(life) and @home.get(name)?.stamp != seen.stamp { result.life.keeps(life) }
 
   if @home.get(name) is some(known) {
     var item = known
@@ -278,10 +283,9 @@ fn Ledger.recognize(self, name: Str, seen: Survey, former: read Life?, now: Mome
   item
 }
 
-// Whether what now has this name at the top of the shared folder is new, or differs from its
-// record.
-pub fn Ledger.is_changed(self, name: Str, seen: Survey) -> Bool {
-  @home.get(name)?.stamp != seen.stamp
+fn Ledger.change_in(self, name: Str, seen: Survey) -> Change {
+  known = @home.get(name) else return :new
+  if known.stamp == seen.stamp { :unchanged } else { :changed }
 }
 
 // At the first look there are only the files' dates to go by, and after that anything new has just

@@ -1,6 +1,7 @@
 // What an item has earned has to follow it from one record to the next.
 import file_details
 import io
+import sim
 import server/scenarios { run_command }
 import ./hall { boot, by_hand, caretaker, drag, pass_days, put }
 import ./main
@@ -111,5 +112,45 @@ test "a rescue is rewarded once the item can be read" with scenarios {
     (to, name) = each(("Fete", "Fete"), ("Fair", "Fair"), ("Leaving Soon/KEEP", "KEEP"))
     drag_while_unreadable("Leaving Soon/Fete", to)
     expect caretaker("tidy").ends_with("Rescued, and may now sit unused for 720 days: {name}\n")
+  })
+}
+
+test "a rescue at any point in a tidy keeps the notice's date, and earns its reward"
+    with scenarios {
+  set_time_limit(120s)
+  (to, name) = each(("Fete", "Fete"), ("Fair", "Fair"), ("Rota/Fete", "Rota"))
+  operation = each(1..=90)
+  with_fete_waiting(() => {
+    _ = caretaker("setup --notice-days 1000")
+    expect caretaker("notice").contains("after Monday 3 February 2031")
+    (_, dragged) = sim.pause_at_file_operation(
+      operation,
+      1m,
+      () => run_command("tidy hall"),
+      _ => drag("Leaving Soon/Fete", to),
+    )
+
+    if operation == 90 { expect dragged is none }  // So no point was left out.
+    if dragged is none { return }
+    _ = caretaker("tidy")
+    expect standing(name).ends_with("stays until 4 February 2031 (earned 720 days)")
+  })
+}
+
+test "an item that's dragged back over its own copy keeps its notice's date" with scenarios {
+  with_fete_waiting(() => {
+    _ = caretaker("setup --notice-days 1000")
+    _ = caretaker("notice")
+    put("Fete/stalls/cakes")
+    by_hand(() => {
+      original = io.stat("hall/Leaving Soon/Fete/stalls/cakes") else panic("it's waiting")
+      file_details.set_times("hall/Fete/stalls/cakes", original.modified, original.modified)
+    })
+
+    _ = caretaker("tidy")
+    by_hand(() => io.remove_tree("hall/Fete"))
+    drag("Leaving Soon/Fete", "Fete")
+    _ = caretaker("tidy")
+    expect standing("Fete").ends_with("stays until 4 February 2031 (earned 720 days)")
   })
 }
