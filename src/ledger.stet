@@ -1,4 +1,6 @@
 // All that the program remembers about a shared folder, and how it learns from each look at it.
+part ledger_terms
+
 import json { Json }
 import ./clock_check { Reading }
 import ./life { Days, Life, Policy }
@@ -11,8 +13,8 @@ pub data Item { identity: u64, stamp: u64, life: Life }
 
 // Takes in a new survey of this item.
 pub fn Item.observe(edit self, seen: Survey, now: Moment) {
-  claim if seen.stamp == old @stamp { @life == old @life } else { @life.last_used >= now }
-  claim @life.keeps(old @life)
+  claim if seen.stamp == old @stamp { identical(@life, old @life) } else { @life.last_used >= now }
+  claim @life.keeps(old @life) and @stamp == seen.stamp and @identity == seen.identity
 
   if seen.stamp != @stamp { @record_change(seen, now) }
   @stamp = seen.stamp
@@ -30,10 +32,20 @@ fn Item.record_change(edit self, seen: Survey, now: Moment) {
 
 // Rewards this item for the rescue of each origin. Returns whether there's a rescue to report.
 fn Item.reward(edit self, origins: [Life], change: Change, policy: Policy, now: Moment) -> Bool {
+  claim @life.keeps(old @life) and @stamp == old @stamp
+  claim every origin in origins { @life.rewards(origin, policy) }
+  claim if origins.is_empty() { identical(self, old self) }
+
   // If it's unchanged, an earlier tidy saw it arrive, and has dated that.
   when = if change is :unchanged { @life.last_used } else { now }
   days_before = @life.days(policy)
-  for origin in origins { @life.reward_rescue(origin, policy, when) }
+  for at, origin in origins {
+    invariant @life.keeps(old @life) and if at == 0 { identical(self, old self) }
+    invariant every done in origins[..at] { @life.rewards(done, policy) }
+
+    @life.reward_rescue(origin, policy, when)
+  }
+
   not origins.is_empty() and (change is not :unchanged or @life.days(policy) > days_before)
 }
 
@@ -108,36 +120,14 @@ pub type Ledger {
 }
   claim every method except [list_waiting] { @has_no_new_notice(old self) }
 
+  // These three have claims of their own on where each life goes.
+  claim every method except [observe_home, forget_departed, forget_deleted] {
+    @keeps_lives(old self)
+  }
+
 pub Ledger is Json { is_saved = true }
 
 pub fn Ledger.new() -> Ledger { Ledger {} }
-
-// Each item that's on a notice was on that very notice before, and had the same hashes.
-pub spec fn Ledger.has_no_new_notice(self, earlier: Ledger) -> Bool {
-  every name, record in @waiting {
-    if record.stage is :listed(_) {
-      earlier.waiting.get(name) is some(was)
-        and was.stage == record.stage
-        and was.item.stamp == record.item.stamp
-        and was.contents == record.contents
-    }
-  }
-}
-
-// The same, except that items which had no notice may have one that was issued at this time.
-pub spec fn Ledger.has_new_notices_from(self, issued: Moment, earlier: Ledger) -> Bool {
-  every name, record in @waiting {
-    if record.stage is :listed(notice) {
-      earlier.waiting.get(name) is some(was)
-        and was.item.stamp == record.item.stamp
-        and was.contents == record.contents
-        and (was.stage == record.stage
-          or (was.stage is :unlisted
-            and notice.issued == issued
-            and notice.days == earlier.policy.notice_days))
-    }
-  }
-}
 
 pub fn Ledger.set_policy(edit self, policy: Policy) { @policy = policy }
 
@@ -152,14 +142,6 @@ pub fn Ledger.begin_run(edit self, clock: Reading) {
 pub fn Ledger.trust_clock(edit self, clock: Reading) {
   for _, edit record in @waiting { record.withdraw_notice() }
   @last_run = clock
-}
-
-// An item that a look finds gone or changed is claimed, and any other is at the stage that it was.
-spec fn Waiting.follows(self, was: Waiting, name: Str, area: Look) -> Bool {
-  is_untouched = area.blocked.has(name) or area.found.get(name)?.stamp == was.item.stamp
-  @item.stamp == was.item.stamp
-    and @contents == was.contents
-    and if is_untouched { @stage == was.stage } else { @stage is :claimed }
 }
 
 // Brings the records up to date with what's in the waiting area.
@@ -180,7 +162,14 @@ pub fn Ledger.observe_area(edit self, area: Look) {
 
 pub fn Ledger.mark_claimed(edit self, name: Str) { @waiting[name].mark_claimed() }
 
-pub fn Ledger.forget_deleted(edit self, name: Str) { @waiting.swap_remove(name) }
+pub fn Ledger.forget_deleted(edit self, name: Str) {
+  claim identical(@home, old @home)
+  claim every other, was in old @waiting {
+    other == name or identical(@waiting.get(other), some(was))
+  }
+
+  @waiting.swap_remove(name)
+}
 
 // Records that a notice has gone out. Items that were on an earlier one keep their dates.
 pub fn Ledger.list_waiting(edit self, issued: Moment, new_end: Moment) {
@@ -206,15 +195,42 @@ pub fn Ledger.should_put_back(self, name: Str) -> Bool {
 // Brings the records up to date with what's at the top of the shared folder. Returns the names of
 // the items there that have earned a longer life.
 pub fn Ledger.observe_home(edit self, look: Look, area: Look, now: Moment) -> List<Text> {
+  claim identical(@waiting, old @waiting) and @policy == old @policy
+  claim every name, seen in look.found {
+    @home.get(name) is some(item) and (old self).leads_to(item, name, seen, now)
+  }
+
+  // Nor is a life lost while its item can't be surveyed, or someone has put it in the waiting area.
+  claim every former, was in old @home {
+    if look.blocked.has(former) or area.identities().has(was.identity) {
+      @home.get(former) is some(item) and item.life.keeps(was.life)
+    }
+  }
+
+  claim every name, blocked in look.blocked {
+    every _, was in old @home {
+      if blocked.identity == was.identity and not look.found.has(name) {
+        @home.get(name) is some(item) and item.life.keeps(was.life)
+      }
+    }
+  }
+
   former_lives = tracer.lives_by_identity(@home.values())
   var home = @out_of_sight(look, area, former_lives), rescued = List<Text>()
+  spec unseen = home
   rescues = Tracer.new(@waiting)
   for name, seen in look.found {
-    var item = @recognize(name, seen, former_lives.get(seen.identity), now)
-    change = @change_in(name, seen)
-    origins = rescues.origins(name, seen, change)
-    if item.reward(origins, change, @policy, now) { rescued.push(name) }
-    item.observe(seen, now)
+    invariant every done, found in look.found {
+      _rest.has(done) or (home.get(done) is some(item) and @leads_to(item, done, found, now))
+    }
+
+    invariant every other: Text {
+      (look.found.has(other) and not _rest.has(other))
+        or identical(home.get(other), unseen.get(other))
+    }
+
+    (item, is_rescued) = @follow(name, seen, former_lives, rescues, now)
+    if is_rescued { rescued.push(name) }
     home[name] = item
   }
 
@@ -226,6 +242,15 @@ pub fn Ledger.observe_home(edit self, look: Look, area: Look, now: Moment) -> Li
 // Drops the records of claimed items that have left the waiting area. Call it after `observe_home`,
 // which passes their lives on.
 pub fn Ledger.forget_departed(edit self, area: Look, home: Look) {
+  claim identical(@home, old @home)
+  claim every name, was in old @waiting {
+    if was.stage is not :claimed
+        or area.identities().has(was.item.identity)
+        or home.blocked_identities().has(was.item.identity) {
+      identical(@waiting.get(name), some(was))
+    }
+  }
+
   identities = area.identities().union(home.blocked_identities())
   @waiting.retain((name, record) => {
     record.stage is not :claimed
@@ -243,6 +268,18 @@ fn Ledger.out_of_sight(
   area: Look,
   former_lives: Map<u64, Life>,
 ) -> Map<Text, Item> {
+  claim every name, was in @home {
+    if look.blocked.has(name) or area.identities().has(was.identity) {
+      result.get(name) is some(item) and item.life.keeps(was.life)
+    }
+  }
+
+  claim every name, blocked in look.blocked {
+    if blocked.identity is some(identity) and former_lives.get(identity) is some(life) {
+      result.get(name) is some(item) and item.life.keeps(life)
+    }
+  }
+
   in_area = area.identities()
   var kept = @home
   kept.retain((name, item) => look.blocked.has(name) or in_area.has(item.identity))
@@ -257,6 +294,35 @@ fn Ledger.out_of_sight(
   }
 
   kept
+}
+
+// Returns the new record of an item that's at home, and whether there's a rescue to report.
+fn Ledger.follow(
+  self,
+  name: Str,
+  seen: Survey,
+  former_lives: Map<u64, Life>,
+  rescues: Tracer,
+  now: Moment,
+) -> (Item, Bool) {
+  proved require identical(rescues.waiting, @waiting)
+  proved require every _, was in @home {
+    former_lives.get(was.identity) is some(life) and life.keeps(was.life)
+  }
+
+  claim @leads_to(result.0, name, seen, now)
+
+  var item = @recognize(name, seen, former_lives.get(seen.identity), now)
+  prove @passes_lives_to(item.life, name, seen)
+  change = @change_in(name, seen)
+  origins = rescues.origins(name, seen, change)
+  is_rescued = item.reward(origins, change, @policy, now)
+  prove @passes_lives_to(item.life, name, seen)
+  prove @rewards_rescues_in(item.life, name, seen)
+  item.observe(seen, now)
+  prove @passes_lives_to(item.life, name, seen)
+  prove @rewards_rescues_in(item.life, name, seen)
+  (item, is_rescued)
 }
 
 // Finds the record to carry on with. `former` is the life that this very file or folder had, under
@@ -298,13 +364,16 @@ fn Ledger.newcomer(self, seen: Survey, now: Moment) -> Item {
 }
 
 pub fn Ledger.begin_move(edit self, name: Str, marks: [u64], contents: u64) {
+  require not @waiting.has(name)
+  claim @waiting.get(name)?.item == (old @home).get(name)
+
   item = @home.swap_remove(name) else panic("only an item at home is moved")
   @waiting[name] = Waiting { item, stage: :moving, marks, contents }
 }
 
 // Records where a move ended up. Either way, the item is just as it was.
 pub fn Ledger.end_move(edit self, name: Str, has_arrived: Bool) {
-  require @waiting.has(name)
+  require @waiting.has(name), has_arrived or not @home.has(name)
   claim has_arrived or @home.get(name) == (old @waiting)[name].item
   claim if has_arrived { @waiting.get(name)?.item == (old @waiting)[name].item }
 

@@ -49,7 +49,12 @@ pub spec fn Life.keeps(self, earlier: Life) -> Bool {
     and every month in earlier.months_used { @months_used.has(month) }
 }
 
-// So whatever the periods are, it doesn't go idle sooner.
+// It has all that the rescued one had, and twice its lifetime, up to a century.
+pub spec fn Life.rewards(self, rescued: Life, policy: Policy) -> Bool {
+  @keeps(rescued) and @earned_days >= min(2 * max(policy.idle_days, rescued.earned_days), max_days)
+}
+
+// Whatever the periods are, a life that keeps another doesn't go idle sooner.
 pub proof fn keeping_never_shortens(life: Life, earlier: Life, policy: Policy) {
   require life.keeps(earlier)
   claim life.idle_from(policy) >= earlier.idle_from(policy)
@@ -104,7 +109,7 @@ pub fn Life.inherit(edit self, other: Life) {
 // the same item, but may be one that was dragged into this folder.
 pub fn Life.reward_rescue(edit self, rescued: Life, policy: Policy, now: Moment) {
   claim @days(policy) >= min(2 * rescued.days(policy), max_days)
-  claim @last_used >= now and @keeps(rescued)
+  claim @last_used >= now and @rewards(rescued, policy)
 
   // Neither item goes idle sooner than it would have, even if the policy changes later.
   claim every later: Policy {

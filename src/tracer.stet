@@ -5,27 +5,74 @@ import ./life { Life }
 import ./survey { Survey }
 
 pub type Tracer {
-  waiting: read Map<Text, Waiting>,
+  pub readonly waiting: read Map<Text, Waiting>,
   by_identity: Map<u64, Life>,
   claimed_by_identity: Map<u64, Life>,
   claimed_by_mark: Map<u64, Str>,  // This leads to names in `waiting`.
 }
-
-pub fn Tracer.new(waiting: Map<Text, Waiting>) -> Tracer {
-  claimed =
-    waiting.filter_map((_, record) => if record.stage is :claimed { record.item } else { none })
-  var claimed_by_mark = Map<u64, Str>()
-  for name, record in waiting {
+  claim every _, record in @waiting {
     if record.stage is :claimed {
-      for mark in record.marks { claimed_by_mark[mark] = name }
+      @claimed_by_identity.get(record.item.identity) is some(life) and life.keeps(record.item.life)
     }
   }
 
+  claim every identity, _ in @claimed_by_identity {
+    any _, record in @waiting {
+      record.stage is :claimed and record.item.identity == identity
+    }
+  }
+
+  claim indexes_marks(@claimed_by_mark, @waiting)
+
+spec fn is_claimed_with(waiting: Map<Text, Waiting>, name: Str, mark: u64) -> Bool {
+  waiting.get(name) is some(record) and record.stage is :claimed and record.marks.has(mark)
+}
+
+spec fn indexes_marks(names: Map<u64, Str>, waiting: Map<Text, Waiting>) -> Bool {
+  (every mark, name in names { is_claimed_with(waiting, name, mark) })
+    and every _, record in waiting {
+      if record.stage is :claimed {
+        every mark in record.marks { names.has(mark) }
+      }
+    }
+}
+
+fn index_marks(waiting: Map<Text, Waiting>) -> Map<u64, Str> {
+  claim indexes_marks(result, waiting)
+
+  var names = Map<u64, Str>()
+  for name, record in waiting {
+    invariant every mark, owner in names { is_claimed_with(waiting, owner, mark) }
+    invariant every done, was in waiting {
+      if not _rest.has(done) and was.stage is :claimed {
+        every mark in was.marks { names.has(mark) }
+      }
+    }
+
+    if record.stage is not :claimed { continue }
+    spec before = names
+    for at, mark in record.marks {
+      invariant every each, owner in names { is_claimed_with(waiting, owner, each) }
+      invariant every each, _ in before { names.has(each) }
+      invariant every each in record.marks[..at] { names.has(each) }
+
+      names[mark] = name
+    }
+  }
+
+  names
+}
+
+pub fn Tracer.new(waiting: Map<Text, Waiting>) -> Tracer {
+  claim identical(result.waiting, waiting)
+
+  claimed =
+    waiting.filter_map((_, record) => if record.stage is :claimed { record.item } else { none })
   Tracer {
     waiting,
     by_identity: lives_by_identity(waiting.map((_, record) => record.item)),
     claimed_by_identity: lives_by_identity(claimed),
-    claimed_by_mark,
+    claimed_by_mark: index_marks(waiting),
   }
 }
 
@@ -35,8 +82,34 @@ pub type Change = new | changed | unchanged
 // Returns the lives of the items that this one is a rescue of. Even an unchanged one may be, since
 // it may have been dragged back during the last tidy, after that had looked at the waiting area.
 pub fn Tracer.origins(self, name: Str, seen: Survey, change: Change) -> List<Life> {
+  claim every origin, record in @waiting {
+    if record.stage is :claimed
+        and (record.item.identity == seen.identity
+          or (origin == name and change is not :unchanged)) {
+      any life in result { life.keeps(record.item.life) }
+    }
+  }
+
+  claim if change is :unchanged and not result.is_empty() {
+    any _, record in @waiting { record.is_traced_to(seen) }
+  }
+
+  claim if any _, record in @waiting { record.is_traced_to(seen) } {
+    any _, record in @waiting {
+      record.is_traced_to(seen) and any life in result { life.keeps(record.item.life) }
+    }
+  }
+
   var names = Set<Str>()
-  for mark in seen.marks {
+  for at, mark in seen.marks {
+    invariant every origin in names {
+      @waiting.get(origin) is some(record) and record.is_traced_to(seen)
+    }
+
+    invariant every done in seen.marks[..at] {
+      if @claimed_by_mark.get(done) is some(origin) { names.has(origin) }
+    }
+
     if @claimed_by_mark.get(mark) is some(origin) { names.add(origin) }
   }
 
@@ -57,6 +130,10 @@ pub fn Tracer.origins(self, name: Str, seen: Survey, change: Change) -> List<Lif
 pub fn lives_by_identity(items: [Item]) -> Map<u64, Life> {
   claim every item in items {
     result.get(item.identity) is some(life) and life.keeps(item.life)
+  }
+
+  claim every identity, _ in result {
+    any item in items { item.identity == identity }
   }
 
   var lives = Map<u64, Life>()

@@ -1,0 +1,98 @@
+// The terms in which claims speak of the records. None of this runs.
+part of ledger
+
+// Each item that's on a notice was on that very notice before, and had the same hashes.
+pub spec fn Ledger.has_no_new_notice(self, earlier: Ledger) -> Bool {
+  every name, record in @waiting {
+    if record.stage is :listed(_) {
+      earlier.waiting.get(name) is some(was)
+        and was.stage == record.stage
+        and was.item.stamp == record.item.stamp
+        and was.contents == record.contents
+    }
+  }
+}
+
+// The same, except that items which had no notice may have one that was issued at this time.
+pub spec fn Ledger.has_new_notices_from(self, issued: Moment, earlier: Ledger) -> Bool {
+  every name, record in @waiting {
+    if record.stage is :listed(notice) {
+      earlier.waiting.get(name) is some(was)
+        and was.item.stamp == record.item.stamp
+        and was.contents == record.contents
+        and (was.stage == record.stage
+          or (was.stage is :unlisted
+            and notice.issued == issued
+            and notice.days == earlier.policy.notice_days))
+    }
+  }
+}
+
+// An item that a look finds gone or changed is claimed, and any other is at the stage that it was.
+spec fn Waiting.follows(self, was: Waiting, name: Str, area: Look) -> Bool {
+  is_untouched = area.blocked.has(name) or area.found.get(name)?.stamp == was.item.stamp
+  @item.stamp == was.item.stamp
+    and @contents == was.contents
+    and if is_untouched { @stage == was.stage } else { @stage is :claimed }
+}
+
+// The item of this name has all of this life, at home or in the waiting area.
+pub spec fn Ledger.remembers(self, name: Str, life: Life) -> Bool {
+  (@home.get(name) is some(item) and item.life.keeps(life))
+    or (@waiting.get(name) is some(record) and record.item.life.keeps(life))
+}
+
+pub spec fn Ledger.keeps_lives(self, earlier: Ledger) -> Bool {
+  (every name, was in earlier.home { @remembers(name, was.life) })
+    and every name, was in earlier.waiting { @remembers(name, was.item.life) }
+}
+
+// Whether this is a fair record of what a look found at home under this name.
+spec fn Ledger.leads_to(self, item: Item, name: Str, seen: Survey, now: Moment) -> Bool {
+  item.stamp == seen.stamp
+    and item.identity == seen.identity
+    and @passes_lives_to(item.life, name, seen)
+    and @rewards_rescues_in(item.life, name, seen)
+    and @counts_no_false_use(item.life, name, seen)
+    and if @has_looked and @home.get(name)?.stamp != seen.stamp { item.life.last_used >= now }
+}
+
+// It keeps the life that its name had, and the one that it had under any other name. But an item
+// that has its record's name and stamp is taken to be that one.
+pub spec fn Ledger.passes_lives_to(self, life: Life, name: Str, seen: Survey) -> Bool {
+  every former, was in @home {
+    if former == name or (was.identity == seen.identity and @home.get(name)?.stamp != seen.stamp) {
+      life.keeps(was.life)
+    }
+  }
+}
+
+// It's rewarded for a claimed item that it is, or whose name it has just taken. If it holds parts
+// of others, this only speaks for one of them.
+spec fn Ledger.rewards_rescues_in(self, life: Life, name: Str, seen: Survey) -> Bool {
+  (every origin, was in @waiting {
+    if was.stage is :claimed
+        and (was.item.identity == seen.identity
+          or (origin == name and @home.get(name)?.stamp != seen.stamp)) {
+      life.rewards(was.item.life, @policy)
+    }
+  })
+    and if any _, was in @waiting { was.is_traced_to(seen) } {
+      any _, was in @waiting {
+        was.is_traced_to(seen) and life.rewards(was.item.life, @policy)
+      }
+    }
+}
+
+// If it has its record's stamp, only a rescue changes its life.
+spec fn Ledger.counts_no_false_use(self, life: Life, name: Str, seen: Survey) -> Bool {
+  if @home.get(name) is some(known) and known.stamp == seen.stamp {
+    identical(life, known.life) or any _, record in @waiting { record.is_traced_to(seen) }
+  }
+}
+
+// Whether it's been claimed, and a look found it, or something that was in it, at home.
+pub spec fn Waiting.is_traced_to(self, seen: Survey) -> Bool {
+  @stage is :claimed
+    and (@item.identity == seen.identity or any mark in seen.marks { @marks.has(mark) })
+}
