@@ -29,6 +29,9 @@ pub fn discard_if_unclaimed(share: Share, name: Str, record: Waiting, now: Momen
       }
   }
 
+  claim if succeeds and result is not :not_due { record.stage is :listed(_) }
+  claim if succeeds and result is :discarded { Share.discard(_, name) returned _ }
+
   if not record.is_due(now) { return :not_due }
   survey.check_closed(share.area, name)
   share.hide(name)

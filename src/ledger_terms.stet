@@ -1,6 +1,8 @@
 // The terms in which claims speak of the records. None of this runs.
 part of ledger
 
+import ./share { Share }
+
 // Each item that's on a notice was on that very notice before, and had the same hashes.
 pub spec fn Ledger.has_no_new_notice(self, earlier: Ledger) -> Bool {
   every name, record in @waiting {
@@ -33,6 +35,8 @@ spec fn Waiting.follows(self, was: Waiting, name: Str, area: Look) -> Bool {
   is_untouched = area.blocked.has(name) or area.found.get(name)?.stamp == was.item.stamp
   @item.stamp == was.item.stamp
     and @contents == was.contents
+    and @item.life.keeps(was.item.life)
+    and (area.found.has(name) or @item.identity == was.item.identity)
     and if is_untouched { @stage == was.stage } else { @stage is :claimed }
 }
 
@@ -48,7 +52,7 @@ pub spec fn Ledger.keeps_lives(self, earlier: Ledger) -> Bool {
 }
 
 // Whether this is a fair record of what a look found at home under this name.
-spec fn Ledger.leads_to(self, item: Item, name: Str, seen: Survey, now: Moment) -> Bool {
+pub spec fn Ledger.leads_to(self, item: Item, name: Str, seen: Survey, now: Moment) -> Bool {
   item.stamp == seen.stamp
     and item.identity == seen.identity
     and @passes_lives_to(item.life, name, seen)
@@ -95,4 +99,51 @@ spec fn Ledger.counts_no_false_use(self, life: Life, name: Str, seen: Survey) ->
 pub spec fn Waiting.is_traced_to(self, seen: Survey) -> Bool {
   @stage is :claimed
     and (@item.identity == seen.identity or any mark in seen.marks { @marks.has(mark) })
+}
+
+// Whether these records, at the end of a tidy, have what the earlier ones had for each item that it
+// found at home, and a reward for each that had gone there from the waiting area.
+pub spec fn Ledger.follows_items(self, earlier: Ledger, area: Look, home: Look) -> Bool {
+  every name, seen in home.found {
+    (@home.get(name) is some(item) and earlier.owes(item.life, name, seen, area))
+      or (@waiting.get(name) is some(record) and earlier.owes(record.item.life, name, seen, area))
+  }
+}
+
+pub spec fn Ledger.owes(self, life: Life, name: Str, seen: Survey, area: Look) -> Bool {
+  @passes_lives_to(life, name, seen) and every origin, was in @waiting {
+    if was.item.identity == seen.identity
+        and not area.found.has(origin)
+        and not area.blocked.has(origin) {
+      life.rewards(was.item.life, @policy)
+    }
+  }
+}
+
+// The only records that have gone are those of discarded items, and a claimed one is as it was.
+pub spec fn Ledger.has_only_deleted_from(self, earlier: Ledger) -> Bool {
+  identical(@home, earlier.home)
+    and @policy == earlier.policy
+    and every name, was in earlier.waiting {
+      if was.stage is :claimed {
+        identical(@waiting.get(name), some(was))
+      } else {
+        (@waiting.get(name) is some(record) and record.item.life.keeps(was.item.life))
+          or Share.discard(_, name) returned _
+      }
+    }
+}
+
+// Whether these records are fit to be saved in place of the ones that were loaded.
+pub spec fn Ledger.accounts_for_lives(self, share: Share) -> Bool {
+  last Share.load returned loaded
+    and if Ledger.observe_home called {
+      last survey.look_at(share.top) returned home and any survey.look_at(folder) returned area {
+        folder == share.area and @follows_items(loaded, area, home)
+      }
+    } else {
+      identical(@home, loaded.home) and every name, was in loaded.waiting {
+        @remembers(name, was.item.life) or Share.discard(_, name) returned _
+      }
+    }
 }

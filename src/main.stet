@@ -48,6 +48,10 @@ claim before Share.save(_, saved) {
         })))
 }
 
+// What's saved has every life that was loaded, except a deleted item's. Once a tidy has looked at
+// the shared folder, it has those of the items that were there.
+claim before Share.save(share, saved) { not Share.load called or saved.accounts_for_lives(share) }
+
 // There's one road to deletion, and one to a notice period, so the claims along each cover every
 // command. No move may replace anything. (The program that is run is lp, as package.stet says.)
 claim never uses Share.discard except [deletion.discard_if_unclaimed]

@@ -213,7 +213,7 @@ fn move_to_free_name(from: io.Folder, name: Str, to: io.Folder) -> Text {
 // Ends the moves that are still open by what the disk shows, since one that failed or was cut short
 // may have been made all the same.
 pub fn Share.settle_moves(self, edit ledger: Ledger) {
-  claim ledger.has_no_new_notice(old ledger)
+  claim ledger.has_no_new_notice(old ledger) and ledger.keeps_lives(old ledger)
 
   moving = ledger.moving()
   if moving.is_empty() { return }

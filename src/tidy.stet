@@ -11,18 +11,42 @@ type Round { share: Share, ledger: Ledger, now: Moment, had_trouble: Bool = fals
 
 // Returns false if there was trouble with some item.
 pub fn run(take share: Share, clock: Reading) -> Bool {
+  claim before Share.save(folder, saved) { saved.accounts_for_lives(folder) }
+  claim before Share.save(_, saved) {
+    last Share.load returned was and saved.has_no_new_notice(was)
+  }
+
   var ledger = share.load()
+  spec loaded = ledger
   ledger.begin_run(clock)
   var round = Round { share, ledger, now: clock.now }
   var area = survey.look_at(round.share.area)
+  spec first_look = area
   round.report_obstacles(area)
   round.ledger.observe_area(area)
   round.delete_unclaimed(edit area)
+  prove every name, was in loaded.waiting {
+    if not first_look.found.has(name) and not first_look.blocked.has(name) {
+      round.ledger.waiting.get(name) is some(record)
+        and record.stage is :claimed
+        and record.item.identity == was.item.identity
+        and record.item.life.keeps(was.item.life)
+    }
+  }
+
   round.empty_bin()
   round.put_back(edit area)
   home = survey.look_at(round.share.top)
   round.report_obstacles(home)
   round.reward_rescues(area, home)
+  prove every name, seen in home.found {
+    round.ledger.home.get(name) is some(item) and loaded.owes(item.life, name, seen, first_look)
+  }
+
+  prove every later: Ledger {
+    if later.keeps_lives(round.ledger) { later.follows_items(loaded, first_look, home) }
+  }
+
   round.move_idle(home)
   not round.had_trouble
 }
@@ -48,9 +72,11 @@ fn Round.report_obstacles(edit self, look: Look) {
 // Deletes what nobody has claimed in time, and takes it out of `area`.
 fn Round.delete_unclaimed(edit self, edit area: Look) {
   claim @ledger.has_no_new_notice(old @ledger)
+  claim @ledger.has_only_deleted_from(old @ledger)
 
   for name in area.found.keys() {
     invariant @ledger.has_no_new_notice(old @ledger)
+    invariant @ledger.has_only_deleted_from(old @ledger)
 
     record = @ledger.waiting.get(name) else continue
     outcome = deletion.discard_if_unclaimed(@share, name, record, @now) catch failure {
@@ -88,6 +114,7 @@ fn Round.empty_bin(edit self) {
 // Returns what's wanted to the shared folder, and takes it out of `area`.
 fn Round.put_back(edit self, edit area: Look) {
   claim identical(@ledger, old @ledger)
+  claim before Share.save(_, saved) { identical(saved, old @ledger) }
 
   wanted = area.found.keys().filter(name => @ledger.should_put_back(name))
   if wanted.is_empty() { return }
@@ -112,6 +139,10 @@ fn Round.put_back(edit self, edit area: Look) {
 
 fn Round.reward_rescues(edit self, area: Look, home: Look) {
   claim @ledger.has_no_new_notice(old @ledger)
+  claim Ledger.observe_home called
+  claim every name, seen in home.found {
+    @ledger.home.get(name) is some(item) and (old @ledger).leads_to(item, name, seen, @now)
+  }
 
   for name in @ledger.observe_home(home, area, @now) {
     days = @ledger.home[name].life.days(@ledger.policy)
@@ -122,10 +153,14 @@ fn Round.reward_rescues(edit self, area: Look, home: Look) {
 }
 
 fn Round.move_idle(edit self, home: Look) {
-  claim before Share.save(_, saved) { saved.has_no_new_notice(old @ledger) }
+  claim before Share.save(folder, saved) {
+    identical(folder, old @share)
+      and saved.has_no_new_notice(old @ledger)
+      and saved.keeps_lives(old @ledger)
+  }
 
   for name, seen in home.found {
-    invariant @ledger.has_no_new_notice(old @ledger)
+    invariant @ledger.has_no_new_notice(old @ledger) and @ledger.keeps_lives(old @ledger)
 
     if not @ledger.home[name].life.is_idle(@ledger.policy, @now) { continue }
 
@@ -141,7 +176,7 @@ fn Round.move_idle(edit self, home: Look) {
 
   @share.save(@ledger)
   for name in @ledger.moving() {
-    invariant @ledger.has_no_new_notice(old @ledger)
+    invariant @ledger.has_no_new_notice(old @ledger) and @ledger.keeps_lives(old @ledger)
 
     @move_if_still_idle(name, home.found[name].stamp) catch failure {
       match failure {
