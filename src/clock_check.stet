@@ -36,6 +36,19 @@ pub Doubt is Shown {
 pub fn doubt(last: Reading, current: Reading) -> Doubt? {
   claim if current.now < last.now { result is not none }
 
+  // It's trusted if it has gained at most an hour on the time since Linux started, or, across a
+  // restart, if it shows less than a year since the last run.
+  claim if current.now >= last.now {
+    (result is none)
+      == if last.uptime is some(then)
+          and current.uptime is some(up)
+          and then.boot_id == up.boot_id {
+            (current.now - last.now).micros() <= (up.seconds - then.seconds + 3600) * 1_000_000
+          } else {
+            (current.now - last.now).micros() < 365 * 86_400_000_000
+          }
+  }
+
   passed = current.now - last.now
   if passed < 0s { return :went_back }
   if last.uptime is some(then) and current.uptime is some(up) and then.boot_id == up.boot_id {

@@ -140,6 +140,13 @@ pub fn Ledger.begin_run(edit self, clock: Reading) {
 // Accepts the clock as it is. That leaves no way to tell how long a notice has been up, so every
 // waiting item needs a new one.
 pub fn Ledger.trust_clock(edit self, clock: Reading) {
+  claim every _, record in @waiting { record.stage is not :listed(_) }
+  claim every name, was in old @waiting {
+    if was.stage is :listed(notice) {
+      @waiting.get(name) is some(record) and record.item.life.spared_until >= notice.ends
+    }
+  }
+
   for _, edit record in @waiting { record.withdraw_notice() }
   @last_run = clock
 }

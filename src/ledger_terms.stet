@@ -147,3 +147,10 @@ pub spec fn Ledger.accounts_for_lives(self, share: Share) -> Bool {
       }
     }
 }
+
+// The item is recorded as being moved, and its life has run out.
+pub spec fn Ledger.is_moving_as_idle(self, name: Str, now: Moment) -> Bool {
+  @waiting.get(name) is some(record)
+    and record.stage is :moving
+    and record.item.life.is_idle(@policy, now)
+}

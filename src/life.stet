@@ -35,6 +35,10 @@ pub type Life {
       and @months_used.has_all(old @months_used)
   }
 
+  claim every method {
+    identical(@months_used, old @months_used) or @is_spared_for_seasons()
+  }
+
 pub Life is Json
 
 pub fn Life.new(last_used: Moment) -> Life {
@@ -52,6 +56,13 @@ pub spec fn Life.keeps(self, earlier: Life) -> Bool {
 // It has all that the rescued one had, and twice its lifetime, up to a century.
 pub spec fn Life.rewards(self, rescued: Life, policy: Policy) -> Bool {
   @keeps(rescued) and @earned_days >= min(2 * max(policy.idle_days, rescued.earned_days), max_days)
+}
+
+// After each season, it's spared until the next is over, even if that comes a month late.
+spec fn Life.is_spared_for_seasons(self) -> Bool {
+  every month in @months_used {
+    if seasons.is_season(@months_used, month) { seasons.month_of(@spared_until) > month + 13 }
+  }
 }
 
 // Whatever the periods are, a life that keeps another doesn't go idle sooner.
@@ -88,6 +99,9 @@ pub fn Life.record_months(edit self, months: [Month]) {
   claim if seasons.latest_season(@months_used) is some(season) {
     @spared_until >= seasons.end_of_next(season)
   }
+
+  claim every month in months { @months_used.has(month) }
+  claim @is_spared_for_seasons()
 
   @months_used.extend(months)
   if seasons.latest_season(@months_used) is some(season) {

@@ -52,6 +52,13 @@ claim before Share.save(_, saved) {
 // the shared folder, it has those of the items that were there.
 claim before Share.save(share, saved) { not Share.load called or saved.accounts_for_lives(share) }
 
+// An item is moved to the waiting area only if it's idle by the computer's clock, and only once the
+// move is in the saved records.
+claim before Share.move_to_area(_, name) {
+  last Share.save(_, saved) returned _
+    and any Clock.now returned now { saved.is_moving_as_idle(name, now) }
+}
+
 // There's one road to deletion, and one to a notice period, so the claims along each cover every
 // command. No move may replace anything. (The program that is run is lp, as package.stet says.)
 claim never uses Share.discard except [deletion.discard_if_unclaimed]

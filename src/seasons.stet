@@ -11,13 +11,33 @@ pub fn month_of(moment: Moment) -> Month {
 
 pub fn name_of(month: Month) -> Str { time.month_names[month % 12] }
 
+// The rule as NOTES.md gives it: the item was used in this month and 11 to 13 months before, with
+// two whole months' rest somewhere between.
+pub spec fn is_season(used: Set<Month>, month: Month) -> Bool {
+  used.has(month) and any earlier in used {
+    11 <= month - earlier <= 13 and has_rest_between(used, earlier, month)
+  }
+}
+
+spec fn has_rest_between(used: Set<Month>, earlier: Month, later: Month) -> Bool {
+  any rest in earlier + 1..later - 1 { not used.has(rest) and not used.has(rest + 1) }
+}
+
 // Whether use in this month was a return: it was also used a year earlier, give or take a month as
 // Easter needs, and in between it lay unused for two whole months. Without that rest it's just in
 // steady use, and has no season to wait for.
 fn is_return(used: Set<Month>, month: Month) -> Bool {
-  for earlier in max(month - 13, 0)..=month - 11 {
+  claim if used.has(month) { result == is_season(used, month) }
+
+  for earlier in max(month - 13, 0)..month - 10 {
+    invariant every tried in max(month - 13, 0)..earlier {
+      not (used.has(tried) and has_rest_between(used, tried, month))
+    }
+
     if not used.has(earlier) { continue }
     for rest in earlier + 1..month - 1 {
+      invariant every tried in earlier + 1..rest { used.has(tried) or used.has(tried + 1) }
+
       if not used.has(rest) and not used.has(rest + 1) { return true }
     }
   }
@@ -27,12 +47,36 @@ fn is_return(used: Set<Month>, month: Month) -> Bool {
 
 // Returns the latest month in which the item came back into season.
 pub fn latest_season(used: Set<Month>) -> Month? {
+  claim every month in used {
+    if is_season(used, month) { result is some(latest) and latest >= month }
+  }
+
+  claim if result is some(latest) { is_season(used, latest) }
+
   used.keys().filter(month => is_return(used, month)).max()
 }
 
 // When the next season after this one has passed, even if it comes a month late.
 pub fn end_of_next(season: Month) -> Moment {
+  claim every later: Moment { (later < result) == (month_of(later) <= season + 13) }
+
   month = season + 14
   first_day = time.Date.of(month / 12, month % 12 + 1, 1) else panic("the year is before 9998")
+  prove every later: Moment {
+    (later < first_day.start_of_day()) == (month_of(later) <= season + 13)
+  } by {
+    starts_its_month(first_day, later)
+  }
+
   first_day.start_of_day()
+}
+
+proof fn starts_its_month(first_day: time.Date, moment: Moment) {
+  require first_day.day == 1 and first_day.year > 0
+  claim (moment < first_day.start_of_day())
+    == (month_of(moment) < first_day.year * 12 + first_day.month - 1)
+
+  time.epoch_day_is_monotonic(time.date(moment), first_day)
+  time.epoch_day_round_trip(first_day)
+  time.date_round_trip_from_day(moment.micros().floor_div(86_400_000_000))
 }

@@ -159,7 +159,13 @@ fn Round.move_idle(edit self, home: Look) {
       and saved.keeps_lives(old @ledger)
   }
 
+  claim before Share.move_to_area(_, name) {
+    last Share.save(_, saved) returned _ and saved.is_moving_as_idle(name, old @now)
+  }
+
+  var idle = List<Text>()
   for name, seen in home.found {
+    invariant every chosen in idle { @ledger.is_moving_as_idle(chosen, @now) }
     invariant @ledger.has_no_new_notice(old @ledger) and @ledger.keeps_lives(old @ledger)
 
     if not @ledger.home[name].life.is_idle(@ledger.policy, @now) { continue }
@@ -172,10 +178,11 @@ fn Round.move_idle(edit self, home: Look) {
     }
 
     @ledger.begin_move(name, seen.marks, contents)
+    idle.push(name)
   }
 
   @share.save(@ledger)
-  for name in @ledger.moving() {
+  for name in idle {
     invariant @ledger.has_no_new_notice(old @ledger) and @ledger.keeps_lives(old @ledger)
 
     @move_if_still_idle(name, home.found[name].stamp) catch failure {
@@ -192,6 +199,8 @@ fn Round.move_idle(edit self, home: Look) {
 
 // Reading every idle item can take an hour, and someone may have started on this one meanwhile.
 fn Round.move_if_still_idle(edit self, name: Str, stamp: u64) {
+  claim @ledger.has_no_new_notice(old @ledger) and @ledger.keeps_lives(old @ledger)
+
   survey.check_closed(@share.top, name)
   if survey.survey(@share.top, name).stamp != stamp { return }
   @share.move_to_area(name)
