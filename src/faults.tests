@@ -112,6 +112,30 @@ test "a rescue at any point in the tidy that would delete it succeeds" with scen
   })
 }
 
+// A program whose working folder is the item can still reach it while it's hidden. An empty file
+// doesn't change the hash of the contents, so only the survey that follows can notice one.
+test "a file that's added to a hidden item rescues it, until the last survey has listed it"
+    with scenarios {
+  last_listing = 93  // the file operation at which that survey lists Due
+  operation = each(1..=last_listing)
+  before_busy_tidy(() => {
+    (_, was_hidden) = sim.pause_at_file_operation(
+      operation,
+      1m,
+      () => run_command("tidy hall"),
+      _ => {
+        is_hidden = listing(".leaving-soon/checking") == "Due"
+        if is_hidden { put(".leaving-soon/checking/Due/c", text: "") }
+        is_hidden
+      },
+    )
+
+    if operation == last_listing { expect was_hidden == true }
+    _ = caretaker("tidy")
+    if was_hidden == true { expect listing() == "Dragged, Due, Edited" }
+  })
+}
+
 test "an item that's used while it's being moved isn't left waiting" with scenarios {
   operation = each(1..=250)
   before_busy_tidy(() => {

@@ -244,6 +244,24 @@ test "an item that's put back never replaces another" with scenarios {
   })
 }
 
+test "an idle item stays while another of its name is waiting" with scenarios {
+  with_posters_waiting(() => {
+    put("Posters/new.pdf")
+    by_hand(() => io.remove_tree("hall/Rota"))
+    _ = caretaker("tidy")
+    pass_days(360)
+    expect caretaker("tidy") == ""
+    _ = caretaker("notice")
+    pass_days(31)
+    expect caretaker("tidy") == "Deleted: Posters\nMoved to Leaving Soon: Posters\n"
+    expect listing("Leaving Soon/Posters") == "new.pdf"
+
+    // The earlier one's notice isn't this one's.
+    expect caretaker("status").contains("Posters: not on a notice yet")
+    expect caretaker("tidy") == ""
+  })
+}
+
 test "what someone saves in the waiting area is put in the shared folder" with scenarios {
   with_posters_waiting(() => {
     put("Leaving Soon/minutes.odt", days_old: 999)
@@ -408,6 +426,31 @@ test "an item that can't be read through isn't deleted, and stays in view" with 
     pass_days(31)
     expect run_command("tidy hall").exit_code == 1
     expect listing("Leaving Soon/Posters") == "jumble.pdf, quiz.pdf"
+  })
+}
+
+test "an item with another disk or other records in it is neither moved nor deleted"
+    with scenarios {
+  with_posters_listed(() => {
+    is_mount = each(true, false)
+    for folder in ["Leaving Soon/Posters", "Rota"] {
+      if is_mount {
+        put("{folder}/disk/file")
+        main_host().edit_disk(disk => disk.mount("hall/{folder}/disk"))
+      } else {
+        put("{folder}/.leaving-soon/records.json")
+      }
+    }
+
+    pass_days(300)
+    why = if is_mount {
+      "another disk is mounted in it"
+    } else {
+      "it has a Leaving Soon folder of its own"
+    }
+
+    expect caretaker("tidy") == "Left for now, as {why}: Posters\nLeft for now, as {why}: Rota\n"
+    expect listing() == "Rota" and listing("Leaving Soon") == "Posters"
   })
 }
 

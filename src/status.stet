@@ -1,4 +1,5 @@
 // Says where each item stands. It saves nothing, so it never affects a later tidy.
+import io
 import zone { Zone }
 import ./ledger { Stage }
 import ./life { Life, Policy }
@@ -8,6 +9,8 @@ import ./survey { Look }
 import ./words { date, last_day, shown }
 
 pub fn report(share: Share, local: Zone, now: Moment) -> Text {
+  claim never uses files except [files.read, io.Folder.sync]
+
   var ledger = share.load()
   area = survey.look_at(share.area)
   home = survey.look_at(share.top)
