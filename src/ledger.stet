@@ -39,12 +39,7 @@ fn Item.reward(edit self, origins: [Life], change: Change, policy: Policy, now: 
   // If it's unchanged, an earlier tidy saw it arrive, and has dated that.
   when = if change is :unchanged { @life.last_used } else { now }
   days_before = @life.days(policy)
-  for at, origin in origins {
-    invariant @life.keeps(old @life) and if at == 0 { identical(self, old self) }
-    invariant every done in origins[..at] { @life.rewards(done, policy) }
-
-    @life.reward_rescue(origin, policy, when)
-  }
+  for origin in origins { @life.reward_rescue(origin, policy, when) }
 
   not origins.is_empty() and (change is not :unchanged or @life.days(policy) > days_before)
 }

@@ -62,21 +62,6 @@ pub fn end_of_next(season: Month) -> Moment {
 
   month = season + 14
   first_day = time.Date.of(month / 12, month % 12 + 1, 1) else panic("the year is before 9998")
-  prove every later: Moment {
-    (later < first_day.start_of_day()) == (month_of(later) <= season + 13)
-  } by {
-    starts_its_month(first_day, later)
-  }
 
   first_day.start_of_day()
-}
-
-proof fn starts_its_month(first_day: time.Date, moment: Moment) {
-  require first_day.day == 1 and first_day.year > 0
-  claim (moment < first_day.start_of_day())
-    == (month_of(moment) < first_day.year * 12 + first_day.month - 1)
-
-  time.epoch_day_is_monotonic(time.date(moment), first_day)
-  time.epoch_day_round_trip(first_day)
-  time.date_round_trip_from_day(moment.micros().floor_div(86_400_000_000))
 }

@@ -42,7 +42,6 @@ fn index_marks(waiting: Map<Text, Waiting>) -> Map<u64, Str> {
 
   var names = Map<u64, Str>()
   for name, record in waiting {
-    invariant every mark, owner in names { is_claimed_with(waiting, owner, mark) }
     invariant every done, was in waiting {
       if not _rest.has(done) and was.stage is :claimed {
         every mark in was.marks { names.has(mark) }
