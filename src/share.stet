@@ -111,6 +111,12 @@ fn not_set_up(top: io.Folder) -> error.Error {
 }
 
 pub fn Share.load(self) -> Ledger {
+  claim if succeeds {
+    last json.decode_saved<Ledger> returned decoded
+      and result.has_no_new_notice(decoded)
+      and result.keeps_lives(decoded)
+  }
+
   saved = @private.read(records_file) catch io.Error { reason: :missing, .. } {
     fail not_set_up(@top)
   }
