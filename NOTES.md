@@ -7,8 +7,12 @@
 - **Which folders are judged?** Each file and folder at the top of the shared folder, as a whole.
   An old subfolder of a folder that's in use stays.
 - **What about an annual folder's first year?** One use isn't a pattern, so it isn't spared. It
-  waits like any other, and dragging it back carries it past its second season.
+  waits like any other, and with the usual periods, dragging it back carries it past its second
+  season.
 - **Does a rescue teach anything about other items?** No. Only what was rescued lives longer.
+- **Should an item that isn't waiting take its life into another folder?** It doesn't. The folder
+  counts as used, and learns seasons from the files' dates, but not an earned lifetime or a season
+  whose files were saved over.
 
 ## Rules that must always hold
 1. Nothing is deleted before its full notice period has passed, counted from when its notice was
@@ -26,7 +30,11 @@
   Reading it or changing its permissions isn't, and nor is litter such as `Thumbs.db`, `.DS_Store`
   and office lock files.
 - The first tidy goes by the files' own dates, and takes one in the future as today. After that, a
-  change or a new item is dated by the tidy that notices it.
+  change or a new item is dated by the tidy that notices it. But a new item's seasons go by its
+  files' dates alone.
+- A renamed item keeps its lifetime and its seasons. If it takes another's name, it has the better of
+  the two. On a disk that keeps no creation times, a new item can be taken for one that has just been
+  removed, and so get its life.
 - An item is seasonal if it was used in two months that are 11 to 13 months apart, with two whole
   months' rest somewhere between. It's spared to the end of the 13th month after the later one.
 
@@ -34,8 +42,10 @@
 - Hidden names, links, pipes and `lost+found` at the top are never judged.
 - An item isn't moved or deleted if part of it can't be read, or it has another disk or another
   `.leaving-soon` in it.
-- Nor is it while a program has one of its files open for writing. Linux only tells that to root or
-  the file's owner.
+- Such an item keeps its life, and gets any reward once it can be looked through. It loses both if
+  it's renamed while it can't even be opened, or dragged into a folder that's left alone.
+- Nor is an item moved or deleted while a program has one of its files open for writing. Linux only
+  tells that to root or the file's owner.
 - An idle item stays where it is while another of its name is waiting.
 - A folder that the user can't write to can't be moved, and each tidy reports it.
 
@@ -56,5 +66,7 @@
 - The clock looks wrong if it's behind the last run, has been put forward by over an hour without a
   restart, or shows a year or more since the last run across a restart. A smaller error across a
   restart can't be told from the computer being off.
+- An item has a last check out of sight. A program that was already inside it can still save there,
+  and what it saves after that check is deleted with it.
 - What can't be fully deleted stays in `.leaving-soon/deleting`, and each tidy tries again.
 - A run waits for any other run on the same folder to end.

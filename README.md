@@ -31,25 +31,58 @@ It exits with 1 if anything went wrong, even with one item, and with 2 for a wro
 
 ## What's proved
 
-- An item is sent for deletion only if its record has a notice whose full period and end date have
-  both passed, by the computer's clock. A notice's period is counted from a time read after it was
-  printed. No command has another way to delete an item or to start a period.
-- It's sent only if a last look, taken after it has been moved aside, gives the same hashes as its
-  record. That those hashes notice an edit, and that nobody can reach it there, are only tested.
-- Rewarding a rescue at least doubles the lifetime, up to a century, and never brings forward the day
-  when the item goes idle, whatever the periods are changed to. Working out what was rescued, and
-  where it went, is only tested.
-- Recording a move, or a look at an item whose hash is unchanged, leaves its life as it was. That a
-  move doesn't change the hash is only tested.
-- Once a season is found, the item is spared until the next one is over. Finding the season, and the
-  date when the next is over, are only tested.
+The rules for the whole program are at the top of `src/main.stet`. A proof is about one run, and
+takes the saved records and each look at the disk as it finds them.
+
+- **Not before its time.** An item is sent for deletion only if the saved records have a notice for
+  it, and the computer's clock has shown a time past both its full period and its end date. That
+  time also has to fit the last run's, by the rule in NOTES.md. Reading how long Linux has been
+  running is only tested.
+- **Notices.** Each notice that's saved was there already, for an item with the same name and
+  hashes, or has the chosen period, counted from a time that was read after the page was printed.
+  That page was made from a line for the item, whose date is no later than the notice's end.
+  Trusting the clock withdraws every notice. The page's wording, its local dates, and telling
+  whether it was printed, are only tested.
+- **Edits.** An item is sent for deletion only if a last look, in the private folder that it has
+  been moved to, gives the hashes in its saved record. That those hashes notice an edit is only
+  tested. A program that's already inside the item can still write to it after that look.
+- **One way to delete.** Files are removed only from the bin, only an item that has passed those
+  checks is moved there, and no move replaces anything. The only files that are written are the
+  records and the sign. This is about the folders that each call is given. That an item's name is
+  never a longer path, and that no link is followed, are only tested.
+- **An item keeps its life,** which is its last use, the lifetime that it has earned, the date that
+  it's spared until and the months when it was used. What a tidy saves has the life of each item
+  that it surveyed in the shared folder, under its old name or a new one, and bringing the records
+  up to date keeps those of items there that can't be surveyed. `setup` and `notice` keep every
+  life. An item is known by its name, or by the identity that the disk gives it unless it has taken
+  the place of one with the same hash. That an identity survives a move, and that `setup` starts
+  empty records only if there are none, are only tested.
+- **Rescues.** An item that a tidy finds dragged back, under any name, is saved with all of its life
+  and at least twice its lifetime, up to a century, provided that nothing has taken its place in the
+  waiting area. That never brings forward the day when it goes idle, whatever the periods become.
+  Bringing the records up to date gives the same reward to an edited item that's back, and to a
+  folder that holds part of a rescued one, though if there are several the proof covers just one.
+  That an edited item is put back, and that a copy is rewarded, are only tested.
+- **Its own moves aren't use.** Recording a move leaves a life as it was, and so does a look at an
+  item whose name and hash are unchanged, unless it holds something that was rescued. That a move
+  doesn't change the hash is only tested.
+- **Seasons.** Whenever months of use are added to a life, each season in them, as NOTES.md defines
+  it, spares the item to the end of the 13th month after. An item is moved only once its lifetime and
+  any such date have passed by the computer's clock, and the move is in the saved records. Working
+  out the months from the files' dates is only tested.
+
+## What's checked as it runs
+
+It stops rather than record a move over another item's record. It refuses records in which a notice
+ends before its period does.
 
 ## What's only tested
 
-All the rest, including the notice's wording and dates, and the checks on the clock. The real
-program runs on a simulated computer against a plain model, with a kill, a power cut or a disk error
-at its file operations, with two runs at once, and with a person who rescues an item at each point of
-a tidy. The scripts in `test/` use a real disk, but a stand-in for `lp`.
+All the rest, including that anything is moved or deleted at all, and that the records read back as
+they were written. The real program runs on a simulated computer against a plain model, with a kill,
+a power cut or a disk error at its file operations, with two runs at once, and with a person who
+rescues an item at each point of a tidy. The scripts in `test/` use a real disk, but a stand-in for
+`lp`.
 
 On a test machine, with 5,000 items and 200,000 files, a tidy with nothing to do took 2 seconds, and
 one that moved or deleted them all took 15 to 21, in 20 MB of memory.
