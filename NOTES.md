@@ -32,9 +32,9 @@
 - The first tidy goes by the files' own dates, and takes one in the future as today. After that, a
   change or a new item is dated by the tidy that notices it. But a new item's seasons go by its
   files' dates alone.
-- A renamed item keeps its lifetime and its seasons. If it takes another's name, it has the better of
-  the two. On a disk that keeps no creation times, a new item can be taken for one that has just been
-  removed, and so get its life.
+- A renamed item keeps its lifetime and its seasons. If it takes another's name, it has the better
+  of the two. On a disk that keeps no creation times, a new item can be taken for one that has just
+  been removed, and so get its life.
 - An item is seasonal if it was used in two months that are 11 to 13 months apart, with two whole
   months' rest somewhere between. It's spared to the end of the 13th month after the later one.
 

@@ -67,9 +67,9 @@ takes the saved records and each look at the disk as it finds them.
   item whose name and hash are unchanged, unless it holds something that was rescued. That a move
   doesn't change the hash is only tested.
 - **Seasons.** Whenever months of use are added to a life, each season in them, as NOTES.md defines
-  it, spares the item to the end of the 13th month after. An item is moved only once its lifetime and
-  any such date have passed by the computer's clock, and the move is in the saved records. Working
-  out the months from the files' dates is only tested.
+  it, spares the item to the end of the 13th month after. An item is moved only once its lifetime
+  and any such date have passed by the computer's clock, and the move is in the saved records.
+  Working out the months from the files' dates is only tested.
 
 ## What's checked as it runs
 
