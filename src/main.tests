@@ -564,6 +564,19 @@ test "a notice that's still printing at midnight lasts its full period from then
   })
 }
 
+test "a notice that was still printing at midnight gives the same date when it's printed again"
+    with scenarios {
+  with_posters_waiting(() => {
+    Exec.register("lp", Script { steps: [:read_to_end, :sleep(40s)] })
+    wait_until("2027-03-06T23:59:50Z")
+    _ = caretaker("notice --print")
+    expect caretaker("notice").contains("after Monday 5 April 2027")
+    pass_days(29)
+    wait_until("2027-04-06T03:00:00Z")
+    expect caretaker("tidy") == "Deleted: Posters\n"
+  })
+}
+
 test "the waiting area has a sign, which isn't an item" with scenarios {
   with_posters_waiting(() => {
     expect caretaker("tidy") == "" and not caretaker("notice").contains("About")
