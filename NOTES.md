@@ -62,7 +62,7 @@
 
 ### Notices and deleting
 - A notice ends at local midnight. Printing it again, or changing the periods, moves no date and
-  brings back no waiting item.
+  brings back no waiting item. In another time zone, it gives the last whole day there.
 - The clock looks wrong if it's behind the last run, has been put forward by over an hour without a
   restart, or shows a year or more since the last run across a restart. A smaller error across a
   restart can't be told from the computer being off.

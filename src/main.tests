@@ -332,7 +332,11 @@ test "a notice that couldn't be printed starts nothing" with scenarios {
 test "a notice gives the local date" with scenarios {
   with_posters_waiting(() => {
     expect caretaker("TZ=HST10 notice").contains("after Sunday 4 April 2027")
-    expect caretaker("status").contains("after Monday 5 April 2027")
+    expect caretaker("TZ=HST10 status").contains("after Sunday 4 April 2027")
+
+    // That's ten in the morning on Monday here, so Monday can't be promised.
+    expect caretaker("status").contains("after Sunday 4 April 2027")
+    expect caretaker("TZ=LINT-14 status").contains("after Monday 5 April 2027")
   })
 }
 
