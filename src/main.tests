@@ -531,6 +531,19 @@ test "a clock that jumps deletes nothing, and all is well once it's put right" w
   })
 }
 
+test "a clock that was refused for a jump is still refused after a restart" with scenarios {
+  with_posters_listed(() => {
+    move_clock(24h * 40)
+    expect run_command("{each("tidy", "notice")} hall").exit_code == 1
+    boot("second")
+    result = run_command("tidy hall")
+    expect result.stdout == "" and result.exit_code == 1 and result.stderr.contains("put forward")
+    _ = caretaker("setup --trust-clock")
+    boot("third")
+    expect not caretaker("tidy").contains("Deleted")
+  })
+}
+
 test "trusting the clock takes a new notice, which keeps the old one's promise" with scenarios {
   with_posters_listed(() => {
     move_clock(48h)
