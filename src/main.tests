@@ -544,6 +544,42 @@ test "a clock that was refused for a jump is still refused after a restart" with
   })
 }
 
+type SomeDays = Int where 1 <= it <= 40
+type ClockEvent = time_passes(SomeDays) | put_forward(SomeDays) | put_right | restart
+type ClockHistory = List<(ClockEvent, Bool)> where it.size <= 10
+
+// A run follows each event, since nothing can tell of a change that's hidden by a restart.
+test "whatever is done to the clock, a notice lasts 30 real days" (history: ClockHistory)
+    with scenarios {
+  with_posters_listed(() => {
+    var real_days = 0, days_ahead = 0, has_restarted_ahead = false
+    for number, (event, is_tidy) in history {
+      match event {
+        :time_passes(days) => {
+          pass_days(days)
+          real_days += days
+        }
+        :put_forward(days) => {
+          move_clock(24h * days)
+          days_ahead += days
+        }
+        :put_right => {
+          move_clock(24h * -days_ahead)
+          days_ahead = 0
+        }
+        :restart => {
+          boot("boot {number}")
+          if days_ahead > 0 { has_restarted_ahead = true }
+        }
+      }
+
+      result = run_command(if is_tidy { "tidy hall" } else { "notice hall" })
+      expect real_days >= 30 or listing("Leaving Soon").contains("Posters")
+      expect (result.exit_code == 0) == (days_ahead == 0 and not has_restarted_ahead)
+    }
+  })
+}
+
 test "trusting the clock takes a new notice, which keeps the old one's promise" with scenarios {
   with_posters_listed(() => {
     move_clock(48h)
