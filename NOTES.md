@@ -66,6 +66,8 @@
 - The clock looks wrong if it's behind the last run, has been put forward by over an hour without a
   restart, or shows a year or more since the last run across a restart. A smaller error across a
   restart can't be told from the computer being off.
+- Once a run has been refused for a clock that was put forward, a restart doesn't clear that. It
+  takes `--trust-clock`, unless the clock is put right and a run is accepted before the restart.
 - An item has a last check out of sight. A program that was already inside it can still save there,
   and what it saves after that check is deleted with it.
 - What can't be fully deleted stays in `.leaving-soon/deleting`, and each tidy tries again.

@@ -19,26 +19,32 @@ pub fn issue_notice(share: Share, place: Str, output: Output, local: Zone, clock
   }
 
   claim before Share.save(_, saved) {
-    last Share.load returned loaded and print returned _ and after print(_, _) returned _ {
-      last Clock.now returned issued and saved.has_new_notices_from(issued, loaded)
-    }
+    last Share.load returned loaded
+      and if Ledger.begin_run returned _ {
+        print returned _ and after print(_, _) returned _ {
+          last Clock.now returned issued and saved.has_new_notices_from(issued, loaded)
+        }
+      } else {
+        saved.has_no_new_notice(loaded)
+      }
   }
 
   // The page that was printed was made from a line for each item that has a notice, and none of
   // them can go before the date in its line.
   claim before Share.save(_, saved) {
-    last text(listed, _, _, _) returned page
-      and last print(page, _) returned _
-      and every name, record in saved.waiting {
-        if record.stage is :listed(promise) {
-          any line in listed { line.name == name and line.ends <= promise.ends }
+    if Ledger.begin_run returned _ {
+      last text(listed, _, _, _) returned page
+        and last print(page, _) returned _
+        and every name, record in saved.waiting {
+          if record.stage is :listed(promise) {
+            any line in listed { line.name == name and line.ends <= promise.ends }
+          }
         }
-      }
+    }
   }
 
   now = clock.now
-  var ledger = share.load()
-  ledger.begin_run(clock)
+  var ledger = share.begin_run(clock)
   ledger.observe_area(survey.look_at(share.area))
   new_end = end_of_day(local, now + life.length_of(ledger.policy.notice_days))
   print(text(lines(ledger, new_end), place, local, now), output)

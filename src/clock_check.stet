@@ -6,7 +6,12 @@ import unix
 
 // Linux's count of the time since it started can't be set, and runs on while the machine sleeps.
 pub data Uptime { boot_id: Text, seconds: Size }
-pub data Reading { now: Moment, uptime: Uptime? }
+
+pub data Reading {
+  now: Moment,
+  uptime: Uptime?,
+  was_followed_by_jump: Bool = false,  // A later run found that the clock had been put forward.
+}
 
 pub Reading is Json
 
@@ -37,7 +42,7 @@ pub fn doubt(last: Reading, current: Reading) -> Doubt? {
   claim if current.now < last.now { result is not none }
 
   // It's trusted if it has gained at most an hour on the time since Linux started, or, across a
-  // restart, if it shows less than a year since the last run.
+  // restart, if it shows less than a year since the last run and wasn't known to have jumped.
   claim if current.now >= last.now {
     (result is none)
       == if last.uptime is some(then)
@@ -46,6 +51,7 @@ pub fn doubt(last: Reading, current: Reading) -> Doubt? {
             (current.now - last.now).micros() <= (up.seconds - then.seconds + 3600) * 1_000_000
           } else {
             (current.now - last.now).micros() < 365 * 86_400_000_000
+              and not last.was_followed_by_jump
           }
   }
 
@@ -59,6 +65,9 @@ pub fn doubt(last: Reading, current: Reading) -> Doubt? {
       none
     }
   }
+
+  // A restart has wiped out the count that could show whether it has been put right since.
+  if last.was_followed_by_jump { return :jumped }
 
   // There's no telling how long the computer was off, but a wrong year stands out.
   if passed >= 24h * 365 { :long_gap } else { none }

@@ -126,9 +126,14 @@ pub fn Ledger.new() -> Ledger { Ledger {} }
 
 pub fn Ledger.set_policy(edit self, policy: Policy) { @policy = policy }
 
-// Fails if there's reason to think that the clock is wrong, or was at the last run.
+// Fails if there's reason to think that the clock is wrong, or was at the last run. A jump is noted
+// in the records, since a restart would hide it.
 pub fn Ledger.begin_run(edit self, clock: Reading) {
-  if @last_run is some(last) and clock_check.doubt(last, clock) is some(doubt) { fail doubt }
+  if edit @last_run is some(last) and clock_check.doubt(last, clock) is some(doubt) {
+    if doubt is :jumped { last.was_followed_by_jump = true }
+    fail doubt
+  }
+
   @last_run = clock
 }
 

@@ -5,6 +5,7 @@ import file_details
 import io
 import json
 import unix
+import ./clock_check { Reading }
 import ./ledger { Ledger }
 import ./names
 
@@ -126,6 +127,19 @@ pub fn Share.load(self) -> Ledger {
   }
 
   @settle_moves(edit ledger)
+  ledger
+}
+
+// Loads the records for a run that goes by the clock, and fails if the clock looks wrong.
+pub fn Share.begin_run(self, clock: Reading) -> Ledger {
+  claim if succeeds { Share.save never called }
+
+  var ledger = @load()
+  ledger.begin_run(clock) catch doubt {
+    if doubt is :jumped { @save(ledger) }
+    fail doubt
+  }
+
   ledger
 }
 

@@ -16,9 +16,8 @@ pub fn run(take share: Share, clock: Reading) -> Bool {
     last Share.load returned was and saved.has_no_new_notice(was)
   }
 
-  var ledger = share.load()
+  ledger = share.begin_run(clock)
   spec loaded = ledger
-  ledger.begin_run(clock)
   var round = Round { share, ledger, now: clock.now }
   var area = survey.look_at(round.share.area)
   spec first_look = area

@@ -65,8 +65,15 @@ if grep -q "$(printf '\033')" paper; then fail 'a name steered the printer'; fi
 
 # Linux knows that 31 days haven't passed since it started.
 age_records 31
-if "$PROGRAM" tidy hall 2> err; then fail 'a jump of the clock went unnoticed'; fi
-grep -qF 'put forward' err || fail "$(cat err)"
+cp hall/.leaving-soon/records.json aged
+for when in 'at once' 'after a restart'; do
+  if "$PROGRAM" tidy hall 2> err; then fail "a jump of the clock went unnoticed $when"; fi
+  grep -qF 'put forward' err || fail "$(cat err)"
+  reboot_records
+done
+
+# This time the computer was off for those days.
+cp aged hall/.leaving-soon/records.json
 reboot_records
 
 exec 3>> 'hall/Leaving Soon/Forms/hire.doc'
