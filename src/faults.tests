@@ -1,7 +1,7 @@
 // Crashes, failing disks, overlapping runs, and people who act in the middle of a tidy.
 import io
 import sim
-import server/scenarios { check_concurrent, read_file, run_command }
+import server/scenarios { check_concurrent, read_file, run_command, start_command }
 import ./hall { boot, by_hand, caretaker, drag, listing, pass_days, put }
 import ./main
 
@@ -156,5 +156,22 @@ test "an item that's used while it's being moved isn't left waiting" with scenar
     if had_moved == true {
       expect caretaker("status").contains("Idle: last used 1 April 2027, stays until 26 March 2028")
     }
+  })
+}
+
+// As with `leaving-soon tidy hall | head`, the tidy ends when it reports its first move.
+test "an item that's dragged back after a tidy was cut short earns its longer life" with scenarios {
+  scenarios.run(main.main, autostart: false, () => {
+    for path in ["Forms/a", "Posters/a"] { put(path, days_old: 400) }
+    _ = caretaker("setup")
+    tidy = start_command("tidy hall")
+    tidy.close_output()
+    expect tidy.wait_for_exit(1m) != 0
+    expect listing("Leaving Soon") == "Forms"
+
+    pass_days(1)
+    drag("Leaving Soon/Forms", "Forms")
+    expect caretaker("tidy")
+      == "Rescued, and may now sit unused for 360 days: Forms\nMoved to Leaving Soon: Posters\n"
   })
 }
