@@ -175,3 +175,37 @@ test "an item that's dragged back after a tidy was cut short earns its longer li
       == "Rescued, and may now sit unused for 360 days: Forms\nMoved to Leaving Soon: Posters\n"
   })
 }
+
+table Response | rewarded: Str {
+  drag_back    | "Idle"
+  drag_renamed | "Kept"
+  drag_inside  | "Rota"
+  edit_there   | "Idle"
+  copy_back    | "Idle"
+}
+
+test "whatever fails in a tidy, what people then do to a moved item counts as usual"
+    with scenarios {
+  response = each(Response.all)
+  scenarios.run(main.main, autostart: false, () => {
+    put("Idle/a", days_old: 400)
+    put("Rota/a")
+    _ = caretaker("setup")
+    _ = simulate(() => run_command("tidy hall"))
+    pass_days(1)
+    if listing("Leaving Soon") == "" { expect caretaker("tidy") == "Moved to Leaving Soon: Idle\n" }
+
+    match response {
+      :drag_back => drag("Leaving Soon/Idle", "Idle")
+      :drag_renamed => drag("Leaving Soon/Idle", "Kept")
+      :drag_inside => drag("Leaving Soon/Idle", "Rota/Idle")
+      :edit_there => put("Leaving Soon/Idle/a", text: "edited")
+      :copy_back => put("Idle/a")
+    }
+
+    put_back = if response is :edit_there { "Put back in the shared folder: Idle\n" } else { "" }
+    expect caretaker("tidy")
+      == "{put_back}Rescued, and may now sit unused for 360 days: {response.rewarded}\n"
+    expect listing("Leaving Soon") == if response is :copy_back { "Idle" } else { "" }
+  })
+}
