@@ -58,6 +58,8 @@
 - An edited or renamed item goes back at the next tidy, as `NAME (rescued)` if its name is taken. An
   edit that keeps a file's size and date is found only when the item would have been deleted.
 - Whatever people put in `Leaving Soon` themselves goes back to the shared folder.
+- If a tidy is cut short, an item that it was about to move, and that anyone touches before the next
+  run, even to change its permissions, is taken to have been moved and dragged back.
 - A rescued item stays at least until its notice would have ended, and needs a new notice next time.
 
 ### Notices and deleting

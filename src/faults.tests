@@ -188,9 +188,10 @@ test "whatever fails in a tidy, what people then do to a moved item counts as us
     with scenarios {
   response = each(Response.all)
   scenarios.run(main.main, autostart: false, () => {
-    put("Idle/a", days_old: 400)
+    put("Idle/a", days_old: 179)
     put("Rota/a")
-    _ = caretaker("setup")
+    for command in ["setup", "tidy"] { _ = caretaker(command) }
+    pass_days(1)
     _ = simulate(() => run_command("tidy hall"))
     pass_days(1)
     if listing("Leaving Soon") == "" { expect caretaker("tidy") == "Moved to Leaving Soon: Idle\n" }

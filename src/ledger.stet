@@ -50,7 +50,13 @@ pub type Stage =
   | listed(Notice)
   | claimed  // someone has changed it or taken it, so it will never be deleted from here
 
-pub data Waiting { item: Item, stage: Stage, marks: List<u64>, contents: u64 }
+pub data Waiting {
+  item: Item,
+  stage: Stage,
+  marks: List<u64>,
+  contents: u64,
+  placement: u64 = 0,  // what `survey.placement` gave before the move
+}
 
 pub fn Waiting.is_due(self, now: Moment) -> Bool {
   @stage is :listed(notice) and now >= notice.ends
@@ -370,12 +376,12 @@ fn Ledger.newcomer(self, seen: Survey, now: Moment) -> Item {
   Item { identity: seen.identity, stamp: seen.stamp, life }
 }
 
-pub fn Ledger.begin_move(edit self, name: Str, marks: [u64], contents: u64) {
+pub fn Ledger.begin_move(edit self, name: Str, marks: [u64], contents: u64, placement: u64) {
   require not @waiting.has(name)
   claim @waiting.get(name)?.item == (old @home).get(name)
 
   item = @home.swap_remove(name) else panic("only an item at home is moved")
-  @waiting[name] = Waiting { item, stage: :moving, marks, contents }
+  @waiting[name] = Waiting { item, stage: :moving, marks, contents, placement }
 }
 
 // Records where a move ended up. Either way, the item is just as it was.

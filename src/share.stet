@@ -8,6 +8,7 @@ import unix
 import ./clock_check { Reading }
 import ./ledger { Ledger }
 import ./names
+import ./survey
 
 const records_file = "records.json"
 
@@ -231,7 +232,8 @@ fn move_to_free_name(from: io.Folder, name: Str, to: io.Folder) -> Text {
 }
 
 // Ends the moves that are still open by what the disk shows, since one that failed or was cut short
-// may have been made all the same.
+// may have been made all the same. Unless the item is untouched at home, it counts as moved, since
+// someone may have rescued it since.
 pub fn Share.settle_moves(self, edit ledger: Ledger) {
   claim ledger.has_no_new_notice(old ledger) and ledger.keeps_lives(old ledger)
 
@@ -240,6 +242,6 @@ pub fn Share.settle_moves(self, edit ledger: Ledger) {
   @area.sync()
   @top.sync()
   for name in moving {
-    ledger.end_move(name, @area.exists(name) and not @top.exists(name))
+    ledger.end_move(name, survey.placement(@top, name) != ledger.waiting[name].placement)
   }
 }

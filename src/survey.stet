@@ -129,6 +129,13 @@ pub fn contents(parent: io.Folder, name: Str) -> u64 {
   hash.digest()
 }
 
+// Hashes which file or folder has this name, and its change time, which Linux sets at every move.
+// So it tells an item that has stayed where it is from one that has been away and come back.
+pub fn placement(parent: io.Folder, name: Str) -> u64? {
+  unix.Metadata { inode, changed, .. } = try file_details.metadata_in(parent, name)
+  hash_of([inode, changed.seconds, changed.subsecond_nanos])
+}
+
 // Fails if Linux says that some program could write to a file in the item at any moment. It only
 // tells a file's owner, or root.
 pub fn check_closed(parent: io.Folder, name: Str) {

@@ -176,7 +176,8 @@ fn Round.move_idle(edit self, home: Look) {
       continue
     }
 
-    @ledger.begin_move(name, seen.marks, contents)
+    placement = survey.placement(@share.top, name) else continue
+    @ledger.begin_move(name, seen.marks, contents, placement)
     idle.push(name)
   }
 
@@ -184,11 +185,8 @@ fn Round.move_idle(edit self, home: Look) {
   for name in idle {
     invariant @ledger.has_no_new_notice(old @ledger) and @ledger.keeps_lives(old @ledger)
 
-    @move_if_still_idle(name, home.found[name].stamp) catch failure {
-      match failure {
-        Obstacle(obstacle) => @report_obstacle(name, obstacle)
-        io.Error(cause) => @report_trouble("move", name, cause)
-      }
+    @move_if_still_idle(name, home.found[name].stamp) catch cause {
+      @report_trouble("move", name, cause)
     }
   }
 
@@ -200,8 +198,15 @@ fn Round.move_idle(edit self, home: Look) {
 fn Round.move_if_still_idle(edit self, name: Str, stamp: u64) {
   claim @ledger.has_no_new_notice(old @ledger) and @ledger.keeps_lives(old @ledger)
 
-  survey.check_closed(@share.top, name)
-  if survey.survey(@share.top, name).stamp != stamp { return }
+  is_untouched = {
+    survey.check_closed(@share.top, name)
+    survey.survey(@share.top, name).stamp == stamp
+  } catch obstacle {
+    @report_obstacle(name, obstacle)
+    false
+  }
+
+  if not is_untouched { return @ledger.end_move(name, false) }
   @share.move_to_area(name)
   @ledger.end_move(name, true)
   say("Moved to Leaving Soon", name)
