@@ -129,6 +129,16 @@ test "an item that can't be read is reported, and holds up no other" with scenar
   })
 }
 
+test "an item that the first tidies couldn't read still goes by its files' dates" with scenarios {
+  in_hall(() => {
+    put("Accounts/private/2019.ods", days_old: 999)
+    by_hand(() => file_details.chmod("hall/Accounts/private", 0))
+    for _ in 0..2 { expect run_command("tidy hall").exit_code == 1 }
+    by_hand(() => file_details.chmod("hall/Accounts/private", 0o755))
+    expect caretaker("tidy") == "Moved to Leaving Soon: Accounts\n"
+  })
+}
+
 test "the waiting area is open to the same people as the shared folder" with scenarios {
   in_hall(() => {
     by_hand(() => {
