@@ -58,6 +58,24 @@ test "whatever fails in the first setup, a second one finishes it" with scenario
   })
 }
 
+test "whatever fails in the first tidy, items are judged by their files' dates" with scenarios {
+  scenarios.run(main.main, autostart: false, () => {
+    put("Idle/a", days_old: 400)
+    put("Rota/a", days_old: 10)
+    _ = caretaker("setup")
+    pass_days(1)  // A simulation can set the clock back a little, and that mustn't pass the setup.
+    _ = simulate(() => run_command("tidy hall"))
+    _ = caretaker("tidy")
+    expect caretaker("status") == """
+      In the shared folder:
+        Rota: last used 19 February 2027, stays until 18 August 2027
+      In Leaving Soon:
+        Idle: not on a notice yet
+
+      """
+  })
+}
+
 table Other | arguments: Str {
   tidy      | "tidy hall"
   notice    | "notice hall"
