@@ -116,6 +116,7 @@ pub type Ledger {
   pub readonly policy: Policy = Policy {},
   pub readonly last_run: Reading? = none,
   has_looked: Bool = false,
+  always_blocked: Set<Text> = Set(),  // those that every look, from the first, has found blocked
   pub readonly home: Map<Text, Item> = Map(),  // the items at the top of the shared folder
   pub readonly waiting: Map<Text, Waiting> = Map(),
 }
@@ -248,6 +249,7 @@ pub fn Ledger.observe_home(edit self, look: Look, area: Look, now: Moment) -> Li
   }
 
   @home = home
+  @always_blocked = Set.of(look.blocked.keys().filter(name => @is_first_look_at(name)))
   @has_looked = true
   rescued
 }
@@ -356,7 +358,7 @@ fn Ledger.recognize(self, name: Str, seen: Survey, former: read Life?, now: Mome
     return item
   }
 
-  life = former else return @newcomer(seen, now)
+  life = former else return @newcomer(name, seen, now)
   var item = Item { identity: seen.identity, stamp: seen.stamp, life }
   item.record_change(seen, now)
   item
@@ -367,11 +369,14 @@ fn Ledger.change_in(self, name: Str, seen: Survey) -> Change {
   if known.stamp == seen.stamp { :unchanged } else { :changed }
 }
 
+fn Ledger.is_first_look_at(self, name: Str) -> Bool { not @has_looked or @always_blocked.has(name) }
+
 // At the first look there are only the files' dates to go by, and after that anything new has just
 // been put there. A date in the future mustn't keep an item for ever, and some disks can hold one
 // that's too far back to be written in the records.
-fn Ledger.newcomer(self, seen: Survey, now: Moment) -> Item {
-  var life = Life.new(if @has_looked { now } else { min(max(seen.newest, Moment.epoch()), now) })
+fn Ledger.newcomer(self, name: Str, seen: Survey, now: Moment) -> Item {
+  by_its_files = min(max(seen.newest, Moment.epoch()), now)
+  var life = Life.new(if @is_first_look_at(name) { by_its_files } else { now })
   life.record_months(seen.months_up_to(now))
   Item { identity: seen.identity, stamp: seen.stamp, life }
 }

@@ -58,7 +58,9 @@ pub spec fn Ledger.leads_to(self, item: Item, name: Str, seen: Survey, now: Mome
     and @passes_lives_to(item.life, name, seen)
     and @rewards_rescues_in(item.life, name, seen)
     and @counts_no_false_use(item.life, name, seen)
-    and if @has_looked and @home.get(name)?.stamp != seen.stamp { item.life.last_used >= now }
+    and if @has_looked and not @always_blocked.has(name) and @home.get(name)?.stamp != seen.stamp {
+      item.life.last_used >= now
+    }
 }
 
 // It keeps the life that its name had, and the one that it had under any other name. But an item
