@@ -603,6 +603,32 @@ test "trusting the clock takes a new notice, which keeps the old one's promise" 
   })
 }
 
+test "a clock that was years behind at the first tidy doesn't make everything idle" with scenarios {
+  in_hall(() => {
+    put("Carols/2025.pdf", days_old: 445)
+    put("Carols/2026.pdf", days_old: 80)
+    put("Photos/fete.jpg", days_old: 3)
+    put("Photos/clock was wrong.jpg", days_old: -9000)
+    move_clock(24h * -9000)
+    by_hand(() => io.remove_tree("hall/.leaving-soon"))
+    for command in ["setup", "tidy"] { _ = caretaker(command) }
+
+    move_clock(24h * 9000)
+    _ = caretaker("setup --trust-clock")
+    expect caretaker("tidy") == "Moved to Leaving Soon: Posters\n"
+    expect caretaker("status") == """
+      In the shared folder:
+        Carols: last used 11 December 2026, stays until 1 February 2028 (used around December each year)
+        Photos: last used 1 March 2027, stays until 28 August 2027
+        Rota: last used 19 February 2027, stays until 18 August 2027
+      In Leaving Soon:
+        Posters: not on a notice yet
+
+      """
+    expect caretaker("notice").contains("Posters (last used January 2026)")
+  })
+}
+
 test "a notice for the printer starts only once lp has accepted it" with scenarios {
   with_posters_waiting(() => {
     Exec.register("lp", each(Script { steps: [:read_to_end], code: 1 }, Script { runnable: false }))
