@@ -55,12 +55,22 @@ pub spec fn Ledger.keeps_lives(self, earlier: Ledger) -> Bool {
 pub spec fn Ledger.leads_to(self, item: Item, name: Str, seen: Survey, now: Moment) -> Bool {
   item.stamp == seen.stamp
     and item.identity == seen.identity
+    and knows_dates(item.life, seen, now)
     and @passes_lives_to(item.life, name, seen)
     and @rewards_rescues_in(item.life, name, seen)
     and @counts_no_false_use(item.life, name, seen)
     and if @has_looked and not @always_blocked.has(name) and @home.get(name)?.stamp != seen.stamp {
       item.life.last_used >= now
     }
+}
+
+// The life has all the use that the item's files show, apart from what's dated in the future.
+spec fn knows_dates(life: Life, seen: Survey, now: Moment) -> Bool {
+  every month in seen.months {
+    if month <= seasons.month_of(now) {
+      life.months_used.has(month) and (life.last_used >= seen.newest or seen.newest > now)
+    }
+  }
 }
 
 // It keeps the life that its name had, and the one that it had under any other name. But an item
