@@ -32,6 +32,7 @@
 - The first tidy goes by the files' own dates, and takes one in the future as today. If it can't
   look through an item, so does the first that can. After that, a change or a new item is dated by
   the tidy that notices it. But a new item's seasons go by its files' dates alone.
+- A date that was in the future counts as use when it comes, since the clock may have been behind.
 - A renamed item keeps its lifetime and its seasons. If it takes another's name, it has the better
   of the two. On a disk that keeps no creation times, a new item can be taken for one that has just
   been removed, and so get its life.

@@ -13,12 +13,29 @@ pub data Item { identity: u64, stamp: u64, life: Life }
 
 // Takes in a new survey of this item.
 pub fn Item.observe(edit self, seen: Survey, now: Moment) {
-  claim if seen.stamp == old @stamp { identical(@life, old @life) } else { @life.last_used >= now }
+  claim if seen.stamp == old @stamp {
+    adds_only_dates(@life, old @life, seen, now)
+  } else {
+    @life.last_used >= now
+  }
+
   claim @life.keeps(old @life) and @stamp == seen.stamp and @identity == seen.identity
+  claim knows_dates(@life, seen, now)
 
   if seen.stamp != @stamp { @record_change(seen, now) }
+  @catch_up(seen, now)
   @stamp = seen.stamp
   @identity = seen.identity
+}
+
+// Dates that seemed to be in the future may have been right, and the clock behind. So once one of
+// them has come, the item goes by its files again, as at the first look.
+fn Item.catch_up(edit self, seen: Survey, now: Moment) {
+  months = seen.months_up_to(now)
+  if months.any(month => not @life.months_used.has(month) or @life.last_used < seen.newest <= now) {
+    @life.record_use(min(seen.newest, now))
+    @life.record_months(months)
+  }
 }
 
 // A change is dated when it's noticed, since a file that's copied in may bring an old date.

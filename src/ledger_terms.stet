@@ -58,7 +58,7 @@ pub spec fn Ledger.leads_to(self, item: Item, name: Str, seen: Survey, now: Mome
     and knows_dates(item.life, seen, now)
     and @passes_lives_to(item.life, name, seen)
     and @rewards_rescues_in(item.life, name, seen)
-    and @counts_no_false_use(item.life, name, seen)
+    and @counts_no_false_use(item.life, name, seen, now)
     and if @has_looked and not @always_blocked.has(name) and @home.get(name)?.stamp != seen.stamp {
       item.life.last_used >= now
     }
@@ -70,6 +70,19 @@ spec fn knows_dates(life: Life, seen: Survey, now: Moment) -> Bool {
     if month <= seasons.month_of(now) {
       life.months_used.has(month) and (life.last_used >= seen.newest or seen.newest > now)
     }
+  }
+}
+
+// It's just as it was, unless it lacked some of that use, and then it goes no later than the files.
+spec fn adds_only_dates(life: Life, earlier: Life, seen: Survey, now: Moment) -> Bool {
+  if knows_dates(earlier, seen, now) {
+    identical(life, earlier)
+  } else {
+    life.last_used <= max(earlier.last_used, seen.newest)
+      and life.earned_days == earlier.earned_days
+      and every month in life.months_used {
+        earlier.months_used.has(month) or seen.months.has(month)
+      }
   }
 }
 
@@ -100,10 +113,11 @@ spec fn Ledger.rewards_rescues_in(self, life: Life, name: Str, seen: Survey) -> 
     }
 }
 
-// If it has its record's stamp, only a rescue changes its life.
-spec fn Ledger.counts_no_false_use(self, life: Life, name: Str, seen: Survey) -> Bool {
+// If it has its record's stamp, only a rescue or its files' own dates change its life.
+spec fn Ledger.counts_no_false_use(self, life: Life, name: Str, seen: Survey, now: Moment) -> Bool {
   if @home.get(name) is some(known) and known.stamp == seen.stamp {
-    identical(life, known.life) or any _, record in @waiting { record.is_traced_to(seen) }
+    adds_only_dates(life, known.life, seen, now)
+      or any _, record in @waiting { record.is_traced_to(seen) }
   }
 }
 
