@@ -107,6 +107,21 @@ fn with_fete_waiting(story: fn()) {
   })
 }
 
+test "using a waiting item counts towards its season, even if no file gets a new date"
+    with scenarios {
+  scenarios.run(main.main, autostart: false, () => {
+    put("Fete/poster", days_old: 365)
+    for command in ["setup", "tidy"] { _ = caretaker(command) }
+    (from, to) = each(
+      ("Leaving Soon/Fete/poster", "Leaving Soon/Fete/poster 2027"),
+      ("Leaving Soon/Fete", "Fete"),
+    )
+    drag(from, to)
+    _ = caretaker("tidy")
+    expect standing("Fete").ends_with("stays until 1 May 2028 (used around March each year)")
+  })
+}
+
 test "a rescue is rewarded once the item can be read" with scenarios {
   with_fete_waiting(() => {
     (to, name) = each(("Fete", "Fete"), ("Fair", "Fair"), ("Leaving Soon/KEEP", "KEEP"))
