@@ -58,6 +58,7 @@ pub spec fn Ledger.leads_to(self, item: Item, name: Str, seen: Survey, now: Mome
     and knows_dates(item.life, seen, now)
     and @passes_lives_to(item.life, name, seen)
     and @rewards_rescues_in(item.life, name, seen)
+    and @counts_month_of_use(item.life, name, seen, now)
     and @counts_no_false_use(item.life, name, seen, now)
     and if @has_looked and not @always_blocked.has(name) and @home.get(name)?.stamp != seen.stamp {
       item.life.last_used >= now
@@ -111,6 +112,16 @@ spec fn Ledger.rewards_rescues_in(self, life: Life, name: Str, seen: Survey) -> 
         was.is_traced_to(seen) and life.rewards(was.item.life, @policy)
       }
     }
+}
+
+// If it has been changed, renamed or rescued, then this is a month in which it was used.
+spec fn Ledger.counts_month_of_use(self, life: Life, name: Str, seen: Survey, now: Moment) -> Bool {
+  is_known = @home.has(name)
+    or (any _, was in @home { was.identity == seen.identity })
+    or (any _, was in @waiting { was.is_traced_to(seen) })
+  if is_known and @home.get(name)?.stamp != seen.stamp {
+    life.months_used.has(seasons.month_of(now))
+  }
 }
 
 // If it has its record's stamp, only a rescue or its files' own dates change its life.
