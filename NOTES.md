@@ -26,9 +26,9 @@
 
 ## Other rules
 ### Use
-- Saving, adding, removing or renaming anything in an item is use, and so is renaming the item.
-  Reading it or changing its permissions isn't, and nor is litter such as `Thumbs.db`, `.DS_Store`
-  and office lock files.
+- Saving, adding, removing or renaming anything in an item is use, and so is renaming or rescuing
+  the item. Reading it or changing its permissions isn't, and nor is litter such as `Thumbs.db`,
+  `.DS_Store` and office lock files.
 - The first tidy goes by the files' own dates, and takes one in the future as today. If it can't
   look through an item, so does the first that can. After that, a change or a new item is dated by
   the tidy that notices it. But a new item's seasons go by its files' dates alone.

@@ -52,13 +52,17 @@ fn Item.reward(edit self, origins: [Life], change: Change, policy: Policy, now: 
   claim @life.keeps(old @life) and @stamp == old @stamp
   claim every origin in origins { @life.rewards(origin, policy) }
   claim if origins.is_empty() { identical(self, old self) }
+  claim origins.is_empty() or change is :unchanged or @life.months_used.has(seasons.month_of(now))
+
+  if origins.is_empty() { return false }
 
   // If it's unchanged, an earlier tidy saw it arrive, and has dated that.
   when = if change is :unchanged { @life.last_used } else { now }
   days_before = @life.days(policy)
   for origin in origins { @life.reward_rescue(origin, policy, when) }
+  @life.record_months([seasons.month_of(when)])
 
-  not origins.is_empty() and (change is not :unchanged or @life.days(policy) > days_before)
+  change is not :unchanged or @life.days(policy) > days_before
 }
 
 pub type Stage =
