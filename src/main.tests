@@ -205,6 +205,17 @@ test "an item that's dragged anywhere in the shared folder earns it for that pla
   })
 }
 
+test "a file that's dragged into a folder, and saved there, earns it for that folder"
+    with scenarios {
+  in_hall(() => {
+    put("form.doc", days_old: 400)
+    _ = caretaker("tidy")
+    drag("Leaving Soon/form.doc", "Rota/form.doc")
+    put("Rota/form.doc", text: "filled in")
+    expect caretaker("tidy") == rescued("Rota")
+  })
+}
+
 test "dragging one file out of a folder rescues both" with scenarios {
   with_posters_waiting(() => {
     drag("Leaving Soon/Posters/quiz.pdf", "quiz.pdf")
