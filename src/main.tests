@@ -216,6 +216,50 @@ test "a file that's dragged into a folder, and saved there, earns it for that fo
   })
 }
 
+// What's dragged out of Leaving Soon, and the file in it that may then be edited.
+table Dragged    | path: Str          | file: Str {
+  loose_file     | "form.doc"         | ""
+  small_folder   | "Quiz"             | "/questions"
+  part_of_folder | "Posters/quiz.pdf" | ""
+}
+
+// Most programs save a new file in the old one's place.
+type Editing = not_at_all | in_place | by_replacing
+
+test "wherever something is dragged, and however it's then edited, that place is rewarded"
+    with scenarios {
+  dragged = each(Dragged.all)
+  folder = each("", "Rota/", "Rota/2027/", "New/")
+  editing = each(Editing.all)
+
+  // Then nothing is left to know it by, as NOTES.md says.
+  if dragged is :part_of_folder and editing is :by_replacing { return }
+  in_hall(() => {
+    for path in ["form.doc", "Quiz/questions", "Posters/quiz.pdf"] { put(path, days_old: 400) }
+    put("Club/questions")  // A namesake of a file that's deep in a waiting item earns nothing.
+    _ = caretaker("tidy")
+    pass_days(1)
+    put("Club/questions", text: "more")
+    if folder != "" { put("{folder}notes") }
+
+    to = folder + (dragged.path.cut('/').1 else dragged.path)
+    drag("Leaving Soon/{dragged.path}", to)
+    match editing {
+      :not_at_all => {}
+      :in_place =>
+        by_hand(() => io.Folder.open_to_edit("hall").open_to_write(to + dragged.file).add("!"))
+      :by_replacing => put(to + dragged.file, text: "edited")
+    }
+
+    source: List<Text> = if dragged is :part_of_folder { [rescued("Posters")] } else { [] }
+    expect caretaker("tidy")
+        .lines()
+        .filter(line => line.starts_with("Rescued"))
+        .map(line => "{line}\n")
+      == (source + [rescued(to.cut('/').0)]).sorted()
+  })
+}
+
 test "dragging one file out of a folder rescues both" with scenarios {
   with_posters_waiting(() => {
     drag("Leaving Soon/Posters/quiz.pdf", "quiz.pdf")
