@@ -53,6 +53,9 @@
 ### Rescues
 - An item that's dragged into another folder earns the longer life for that folder. Dragging out one
   file rescues both the file and the folder that it came from.
+- That holds if it's edited before the next tidy, except when it was also renamed, or is one file
+  from a folder and was saved as a new file in the old one's place. A changed folder that has a file
+  with a rescued item's name is taken to hold that item.
 - A copy with the same name earns the longer life, and the original goes on waiting.
 - An item that's taken out of the shared folder altogether is forgotten at the next tidy. If it
   returns later, it's new.

@@ -97,13 +97,14 @@ pub spec fn Ledger.passes_lives_to(self, life: Life, name: Str, seen: Survey) ->
   }
 }
 
-// It's rewarded for a claimed item that it is, or whose name it has just taken. If it holds parts
-// of others, this only speaks for one of them.
+// It's rewarded for a claimed item that it is. If it has changed, it also is for one whose name it
+// or a file in it has. If it holds parts of others, this only speaks for one of them.
 spec fn Ledger.rewards_rescues_in(self, life: Life, name: Str, seen: Survey) -> Bool {
   (every origin, was in @waiting {
     if was.stage is :claimed
         and (was.item.identity == seen.identity
-          or (origin == name and @home.get(name)?.stamp != seen.stamp)) {
+          or ((origin == name or seen.file_names.has(origin))
+            and @home.get(name)?.stamp != seen.stamp)) {
       life.rewards(was.item.life, @policy)
     }
   })

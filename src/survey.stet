@@ -15,7 +15,10 @@ pub data Survey {
   stamp: u64,
   newest: Moment,      // when its newest file was modified
   months: Set<Month>,  // when any of its files were
-  marks: List<u64>,    // one for each thing in it, by which to recognize that thing somewhere else
+  // Each thing in it has two, by which to recognize it somewhere else. One survives a rename, and
+  // the other an edit.
+  marks: List<u64>,
+  file_names: Set<Text>,  // of the files in it, at any depth
 }
 
 // A date in the future comes from a wrong clock, and says nothing about seasons.
@@ -91,13 +94,17 @@ fn identity_of(parent: io.Folder, entry: Entry) -> u64 {
 
 pub fn survey(parent: io.Folder, name: Str) -> Survey {
   var identity: u64 = 0, stamp = xxh.Xxh64.new(), marks = List<u64>(), months = Set<Month>()
-  var newest_file: Moment? = none, newest_folder: Moment? = none
+  var file_names = Set<Text>(), newest_file: Moment? = none, newest_folder: Moment? = none
   each_entry(parent, name, entry => {
     if entry.path == name { identity = identity_of(parent, entry) }
     if entry.is_litter() { return }
 
     unix.Metadata { kind, size, inode, modified, .. } = entry.metadata
+    inner_name = entry.path.cut_last('/').1
     marks.push(hash_of([inode, modified.seconds, modified.subsecond_nanos]))
+    marks.push(xxh.xxh64("{inode}/{inner_name else name}"))
+    if kind is :file and inner_name is some(file_name) { file_names.add(file_name) }
+
     stamp.add(entry.path.bytes[name.size..])
     stamp.add("\0{kind.name}\0")
     when = modified.moment()
@@ -113,7 +120,7 @@ pub fn survey(parent: io.Folder, name: Str) -> Survey {
   // Litter changes a folder's own time, so that only counts if there's no file to go by.
   newest =
     newest_file else newest_folder else fail Obstacle.unreadable(parent.error(name, :changed))
-  Survey { identity, stamp: stamp.digest(), newest, months, marks }
+  Survey { identity, stamp: stamp.digest(), newest, months, marks, file_names }
 }
 
 // Hashes every file that matters, to catch an edit that keeps the file's size and its date, as some

@@ -31,8 +31,15 @@ test "a move keeps an item's stamp and identity" {
   name = each("Fete", "rota")
   before = survey(top, name)
   top.make_folders("elsewhere")
-  top.rename_new(name, "elsewhere/renamed")
-  expect survey(top.subfolder("elsewhere"), "renamed") == before
+  top.rename_new(name, "elsewhere/{name}")
+  elsewhere = top.subfolder("elsewhere")
+  expect survey(elsewhere, name) == before
+
+  // A new name changes just the one mark that goes by it.
+  elsewhere.rename_new(name, "renamed")
+  after = survey(elsewhere, "renamed")
+  expect Survey { ..after, marks: before.marks } == before
+  expect before.marks.count(mark => not after.marks.has(mark)) == 1
 }
 
 type Change = edit_text | touch | add_old_file | remove | rename | add_folder | add_hidden_file

@@ -84,7 +84,7 @@ pub fn Tracer.origins(self, name: Str, seen: Survey, change: Change) -> List<Lif
   claim every origin, record in @waiting {
     if record.stage is :claimed
         and (record.item.identity == seen.identity
-          or (origin == name and change is not :unchanged)) {
+          or ((origin == name or seen.file_names.has(origin)) and change is not :unchanged)) {
       any life in result { life.keeps(record.item.life) }
     }
   }
@@ -94,6 +94,28 @@ pub fn Tracer.origins(self, name: Str, seen: Survey, change: Change) -> List<Lif
   }
 
   claim if any _, record in @waiting { record.is_traced_to(seen) } {
+    any _, record in @waiting {
+      record.is_traced_to(seen) and any life in result { life.keeps(record.item.life) }
+    }
+  }
+
+  var lives = @lives_by_marks(seen)
+  if @claimed_by_identity.get(seen.identity) is some(life) { lives.push(life) }
+  if change is :new and @by_identity.get(seen.identity) is some(life) { lives.push(life) }
+  if change is not :unchanged { lives.append(@lives_by_file_names(seen)) }
+
+  // A copy leaves its original waiting, and that's one rescue, however often the copy is edited.
+  if @waiting.get(name) is some(record)
+      and (change is :new or (change is :changed and record.stage is :claimed)) {
+    lives.push(record.item.life)
+  }
+
+  lives
+}
+
+fn Tracer.lives_by_marks(self, seen: Survey) -> List<Life> {
+  claim result.is_empty() or any _, record in @waiting { record.is_traced_to(seen) }
+  claim if any mark in seen.marks { @claimed_by_mark.has(mark) } {
     any _, record in @waiting {
       record.is_traced_to(seen) and any life in result { life.keeps(record.item.life) }
     }
@@ -112,17 +134,21 @@ pub fn Tracer.origins(self, name: Str, seen: Survey, change: Change) -> List<Lif
     if @claimed_by_mark.get(mark) is some(origin) { names.add(origin) }
   }
 
-  var lives = names.map(origin => @waiting[origin].item.life)
-  if @claimed_by_identity.get(seen.identity) is some(life) { lives.push(life) }
-  if change is :new and @by_identity.get(seen.identity) is some(life) { lives.push(life) }
+  names.map(origin => @waiting[origin].item.life)
+}
 
-  // A copy leaves its original waiting, and that's one rescue, however often the copy is edited.
-  if @waiting.get(name) is some(record)
-      and (change is :new or (change is :changed and record.stage is :claimed)) {
-    lives.push(record.item.life)
+// Most programs save a new file in place of the old one, which leaves only its name to go by.
+fn Tracer.lives_by_file_names(self, seen: Survey) -> List<Life> {
+  claim every origin, record in @waiting {
+    if record.stage is :claimed and seen.file_names.has(origin) {
+      any life in result { life.keeps(record.item.life) }
+    }
   }
 
-  lives
+  seen.file_names.filter_map(name => {
+    record = try @waiting.get(name)
+    if record.stage is :claimed { record.item.life } else { none }
+  })
 }
 
 // Hard links give two items the same identity, which then has all that either had.
