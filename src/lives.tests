@@ -71,15 +71,17 @@ test "renaming an item counts towards its season" with scenarios {
   })
 }
 
+fn set_mode(path: Str, mode: Int) {
+  by_hand(() => file_details.set_metadata(io.Folder.open_to_edit("hall"), path, mode: mode))
+}
+
 // Moves an item, and has a tidy find part of it unreadable in its new place.
 fn drag_while_unreadable(from: Str, to: Str) {
-  by_hand(() => file_details.set_metadata(io.Folder.open_to_edit("hall"), "{from}/stalls", mode: 0))
+  set_mode("{from}/stalls", 0)
   if to != from { drag(from, to) }
   expect run_command("tidy hall").exit_code == 1
   expect caretaker("status").contains(": left alone, as ")
-  by_hand(() => {
-    file_details.set_metadata(io.Folder.open_to_edit("hall"), "{to}/stalls", mode: 0o755)
-  })
+  set_mode("{to}/stalls", 0o755)
 }
 
 test "an item keeps them while it can't be read, wherever it's been put" with scenarios {
@@ -127,6 +129,35 @@ test "a rescue is rewarded once the item can be read" with scenarios {
     (to, name) = each(("Fete", "Fete"), ("Fair", "Fair"), ("Leaving Soon/KEEP", "KEEP"))
     drag_while_unreadable("Leaving Soon/Fete", to)
     expect caretaker("tidy").ends_with("Rescued, and may now sit unused for 720 days: {name}\n")
+  })
+}
+
+test "a rescue is rewarded once the place that it was dragged to can be read" with scenarios {
+  with_fete_waiting(() => {
+    put("Rota/private/a")
+    (to, closed, name) = each(
+      ("Rota/Fete", "Rota/private", "Rota"),
+      ("Rota/private/Fete", "Rota/private", "Rota"),
+      ("Fair", "Fair", "Fair"),
+      ("Leaving Soon/KEEP", "Leaving Soon/KEEP", "KEEP"),
+    )
+    drag("Leaving Soon/Fete", to)
+    set_mode(closed, 0)
+    for _ in 0..2 { expect run_command("tidy hall").exit_code == 1 }
+    set_mode(closed, 0o755)
+    expect caretaker("tidy").ends_with("Rescued, and may now sit unused for 720 days: {name}\n")
+  })
+}
+
+test "an item that's gone is forgotten once everything can be read" with scenarios {
+  with_fete_waiting(() => {
+    by_hand(() => io.remove_tree("hall/Leaving Soon/Fete"))
+    set_mode("Rota", 0)
+    expect run_command("tidy hall").exit_code == 1
+    set_mode("Rota", 0o755)
+    expect caretaker("tidy") == ""
+    put("Fete/new poster")
+    expect caretaker("tidy") == ""
   })
 }
 
