@@ -287,6 +287,13 @@ pub fn Ledger.forget_departed(edit self, area: Look, home: Look) {
     }
   }
 
+  // Nor is a rescued item given up for gone while it may be somewhere that hasn't been rewarded.
+  claim every name, was in old @waiting {
+    identical(@waiting.get(name), some(was))
+      or was.is_found_in(name, home)
+      or (home.blocked.is_empty() and area.blocked.is_empty() and not was.is_found_in(name, area))
+  }
+
   identities = area.identities().union(home.blocked_identities())
   @waiting.retain((name, record) => {
     record.stage is not :claimed

@@ -139,6 +139,12 @@ pub spec fn Waiting.is_traced_to(self, seen: Survey) -> Bool {
     and (@item.identity == seen.identity or any mark in seen.marks { @marks.has(mark) })
 }
 
+// The same for anything in this look, or something there has its name.
+spec fn Waiting.is_found_in(self, name: Str, look: Look) -> Bool {
+  look.found.has(name)
+    or any _, seen in look.found { @is_traced_to(seen) or seen.file_names.has(name) }
+}
+
 // Whether these records, at the end of a tidy, have what the earlier ones had for each item that it
 // found at home, and a reward for each that had gone there from the waiting area.
 pub spec fn Ledger.follows_items(self, earlier: Ledger, area: Look, home: Look) -> Bool {
