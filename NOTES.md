@@ -43,8 +43,8 @@
 - Hidden names, links, pipes and `lost+found` at the top are never judged.
 - An item isn't moved or deleted if part of it can't be read, or it has another disk or another
   `.leaving-soon` in it.
-- Such an item keeps its life, and gets any reward once it can be looked through. It loses both if
-  it's renamed while it can't even be opened, or dragged into a folder that's left alone.
+- Such an item keeps its life, and gets any reward once it can be looked through. One that isn't
+  waiting loses its life if it's renamed while it can't even be opened.
 - Nor is an item moved or deleted while a program has one of its files open for writing. Linux only
   tells that to root or the file's owner.
 - An idle item stays where it is while another of its name is waiting.
@@ -57,8 +57,8 @@
   from a folder and was saved as a new file in the old one's place. A changed folder that has a file
   with a rescued item's name is taken to hold that item.
 - A copy with the same name earns the longer life, and the original goes on waiting.
-- An item that's taken out of the shared folder altogether is forgotten at the next tidy. If it
-  returns later, it's new.
+- An item that's taken out of the shared folder altogether is forgotten at the next tidy, or if
+  it was waiting, at the next that can look through everything. If it returns after that, it's new.
 - An edited or renamed item goes back at the next tidy, as `NAME (rescued)` if its name is taken. An
   edit that keeps a file's size and date is found only when the item would have been deleted.
 - Whatever people put in `Leaving Soon` themselves goes back to the shared folder.

@@ -6,7 +6,7 @@ import ./clock_check { Reading }
 import ./life { Days, Life, Policy }
 import ./notice { Notice }
 import ./seasons
-import ./survey { Look, Survey }
+import ./survey { Look, Survey, Traces }
 import ./tracer { Change, Tracer }
 
 pub data Item { identity: u64, stamp: u64, life: Life }
@@ -121,6 +121,12 @@ fn Waiting.mark_claimed(edit self) {
 
   @withdraw_notice()
   @stage = :claimed
+}
+
+fn Waiting.is_among(self, name: Str, traces: Traces) -> Bool {
+  traces.identities.has(@item.identity)
+    or traces.names.has(name)
+    or @marks.any(mark => traces.marks.has(mark))
 }
 
 // Takes in what now has this item's name in the waiting area.
@@ -294,12 +300,16 @@ pub fn Ledger.forget_departed(edit self, area: Look, home: Look) {
       or (home.blocked.is_empty() and area.blocked.is_empty() and not was.is_found_in(name, area))
   }
 
+  if not @waiting.any((_, record) => record.stage is :claimed) { return }
   identities = area.identities().union(home.blocked_identities())
+  is_any_blocked = not (home.blocked.is_empty() and area.blocked.is_empty())
+  (at_home, in_area) = (home.traces(), area.traces())
   @waiting.retain((name, record) => {
     record.stage is not :claimed
       or identities.has(record.item.identity)
       or area.blocked.has(name)
       or home.blocked.has(name)
+      or (not record.is_among(name, at_home) and (is_any_blocked or record.is_among(name, in_area)))
   })
 }
 

@@ -182,6 +182,42 @@ pub fn Look.identities(self) -> Set<u64> {
   Set.of(@found.map((_, seen) => seen.identity)).union(@blocked_identities())
 }
 
+// All that was surveyed in a look, for finding out whether something is anywhere in it.
+pub data Traces { identities: Set<u64> = Set(), marks: Set<u64> = Set(), names: Set<Text> = Set() }
+
+pub fn Look.traces(self) -> Traces {
+  claim every identity: u64 {
+    result.identities.has(identity) == any _, seen in @found { seen.identity == identity }
+  }
+
+  claim every mark: u64 {
+    result.marks.has(mark) == any _, seen in @found { seen.marks.has(mark) }
+  }
+
+  claim every name: Text {
+    result.names.has(name)
+      == (@found.has(name) or any _, seen in @found { seen.file_names.has(name) })
+  }
+
+  var traces = Traces {}
+  for name, seen in @found {
+    invariant every done, was in @found {
+      _rest.has(done) or (traces.names.has(done) and traces.names.has_all(was.file_names))
+    }
+
+    invariant every each in traces.names {
+      @found.has(each) or any _, was in @found { was.file_names.has(each) }
+    }
+
+    traces.identities.add(seen.identity)
+    traces.marks.extend(seen.marks)
+    traces.names.add(name)
+    traces.names.add_all(seen.file_names)
+  }
+
+  traces
+}
+
 pub fn look_at(folder: io.Folder) -> Look {
   var look = Look {}
   for name in item_names(folder) {
