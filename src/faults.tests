@@ -154,6 +154,28 @@ test "a file that's added to a hidden item rescues it, until the last survey has
   })
 }
 
+// Checking the others can take an hour. A save into a folder that has gone fails, and says so, but
+// one into a folder in the bin seems to work, and is then deleted.
+test "an item doesn't lie in the bin, where it can be saved to, while others are checked"
+    with scenarios {
+  operation = each(1..=150)
+  scenarios.run(main.main, autostart: false, () => {
+    for path in ["First/a", "Second/a"] { put(path, days_old: 400) }
+    for command in ["setup", "tidy", "notice"] { _ = caretaker(command) }
+    pass_days(31)
+    (result, places) = sim.pause_at_file_operation(
+      operation,
+      1m,
+      () => run_command("tidy hall"),
+      _ => (listing(".leaving-soon/deleting"), listing(".leaving-soon/checking")),
+    )
+
+    if operation == 150 { expect places is none }  // So no point was left out.
+    expect places != ("First", "Second")
+    expect result.stdout == "Deleted: First\nDeleted: Second\n"
+  })
+}
+
 test "an item that's used while it's being moved isn't left waiting" with scenarios {
   operation = each(1..=250)
   before_busy_tidy(() => {
