@@ -29,6 +29,9 @@ pub fn discard_if_unclaimed(share: Share, name: Str, record: Waiting, now: Momen
       }
   }
 
+  // It isn't left in the bin while the caller gets on with something else.
+  claim after Share.discard(_, _) returned _ { Share.erase called }
+
   claim if succeeds and result is not :not_due { record.stage is :listed(_) }
   claim if succeeds and result is :discarded { Share.discard(_, name) returned _ }
 
