@@ -75,6 +75,6 @@
 - Once a run has been refused for a clock that was put forward, a restart doesn't clear that. It
   takes `--trust-clock`, unless the clock is put right and a run is accepted before the restart.
 - An item has a last check out of sight. A program that was already inside it can still save there,
-  and what it saves after that check is deleted with it.
+  and what it saves between that check and the deletion, which follows at once, is deleted with it.
 - What can't be fully deleted stays in `.leaving-soon/deleting`, and each tidy tries again.
 - A run waits for any other run on the same folder to end.

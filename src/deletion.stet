@@ -6,8 +6,8 @@ import ./survey
 pub type Outcome = not_due | changed | discarded
 
 // Discards a waiting item if its notice has run out and it's just as it was. The last check is made
-// out of everyone's reach, so that nobody can save a change between that and the deletion. Whatever
-// this leaves there has to be returned, with `Share.return_hidden`.
+// out of sight, where only a program that was already inside it can save a change. Whatever this
+// leaves there has to be returned, with `Share.return_hidden`.
 pub fn discard_if_unclaimed(share: Share, name: Str, record: Waiting, now: Moment) -> Outcome {
   // The item was on a notice, and both its full period and its printed date have passed.
   claim before Share.discard(_, gone) {
@@ -29,8 +29,8 @@ pub fn discard_if_unclaimed(share: Share, name: Str, record: Waiting, now: Momen
       }
   }
 
-  // It isn't left in the bin while the caller gets on with something else.
-  claim after Share.discard(_, _) returned _ { Share.erase called }
+  // It's erased at once, since such a program could go on saving to it in the bin.
+  claim after Share.discard(_, _) returned binned { Share.erase(_, binned) called }
 
   claim if succeeds and result is not :not_due { record.stage is :listed(_) }
   claim if succeeds and result is :discarded { Share.discard(_, name) returned _ }
@@ -43,6 +43,7 @@ pub fn discard_if_unclaimed(share: Share, name: Str, record: Waiting, now: Momen
   // Reading it all takes a while, and a program that was already inside the folder can still write.
   survey.check_closed(share.hidden, name)
   if survey.survey(share.hidden, name).stamp != record.item.stamp { return :changed }
-  share.discard(name)
+  binned = share.discard(name)
+  share.erase(binned) catch _ {}  // Emptying the bin tries again, and reports what's still wrong.
   :discarded
 }

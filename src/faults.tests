@@ -158,7 +158,7 @@ test "a file that's added to a hidden item rescues it, until the last survey has
 // one into a folder in the bin seems to work, and is then deleted.
 test "an item doesn't lie in the bin, where it can be saved to, while others are checked"
     with scenarios {
-  operation = each(1..=150)
+  operation = each(1..=230)
   scenarios.run(main.main, autostart: false, () => {
     for path in ["First/a", "Second/a"] { put(path, days_old: 400) }
     for command in ["setup", "tidy", "notice"] { _ = caretaker(command) }
@@ -170,7 +170,7 @@ test "an item doesn't lie in the bin, where it can be saved to, while others are
       _ => (listing(".leaving-soon/deleting"), listing(".leaving-soon/checking")),
     )
 
-    if operation == 150 { expect places is none }  // So no point was left out.
+    if operation == 230 { expect places is none }  // So no point was left out.
     expect places != ("First", "Second")
     expect result.stdout == "Deleted: First\nDeleted: Second\n"
   })

@@ -185,12 +185,13 @@ pub fn Share.return_hidden(self) {
   for name in @hidden.list_names() { _ = move_to_free_name(@hidden, name, @area) }
 }
 
-pub fn Share.discard(self, name: Str) {
+// Returns the name that it has in the bin.
+pub fn Share.discard(self, name: Str) -> Text {
   claim before io.Folder.rename_new(source, moved, _, _, into) {
     source == @hidden and moved == name and into == @bin
   }
 
-  _ = move_to_free_name(@hidden, name, @bin)
+  move_to_free_name(@hidden, name, @bin)
 }
 
 // Lists what's in the bin. An earlier run may have stopped before its syncs, and a power cut

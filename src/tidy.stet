@@ -103,7 +103,7 @@ fn Round.delete_unclaimed(edit self, edit area: Look) {
   }
 }
 
-// This includes whatever an earlier run didn't finish deleting.
+// Erases whatever this run or an earlier one didn't finish deleting.
 fn Round.empty_bin(edit self) {
   for name in @share.discarded() {
     @share.erase(name) catch cause { @report_trouble("finish deleting", name, cause) }
