@@ -1,6 +1,10 @@
 # Notes
 
 ## Open questions about the spec
+- **Should a notice run while the computer is off?** It does, by the clock. So a clock that gains
+  less than a year across a restart, with no run to see it jump, cuts a notice short. Counting only
+  the time that Linux was running would be safe, but would take months on a computer that's
+  mostly off.
 - **When is a notice "issued"?** The program can't see the board. It takes the moment at which the
   `notice` command has finished printing. `tidy` never issues one, so nothing is deleted unless the
   caretaker prints a notice.
@@ -12,7 +16,13 @@
 - **Does a rescue teach anything about other items?** No. Only what was rescued lives longer.
 - **Should an item that isn't waiting take its life into another folder?** It doesn't. The folder
   counts as used, and learns seasons from the files' dates, but not an earned lifetime or a season
-  whose files were saved over.
+  whose files were saved over. Those are lost too if it's renamed while it can't even be opened.
+- **Should something that can't be traced be rewarded on a guess?** It isn't. That's a file which is
+  taken out of a waiting folder and saved as a new file before the next tidy, or something that's
+  both renamed and edited, if it was also saved as a new file or put in another folder. It gets the
+  ordinary lifetime. The alternative is to reward all that changed on the day of a rescue.
+- **Should the program change permissions to move a read-only folder?** It doesn't, so unless it
+  runs as root, such a folder stays, and each tidy reports it.
 
 ## Rules that must always hold
 1. Nothing is deleted before its full notice period has passed, counted from when its notice was
@@ -43,19 +53,15 @@
 - Hidden names, links, pipes and `lost+found` at the top are never judged.
 - An item isn't moved or deleted if part of it can't be read, or it has another disk or another
   `.leaving-soon` in it.
-- Such an item keeps its life, and gets any reward once it can be looked through. One that isn't
-  waiting loses its life if it's renamed while it can't even be opened.
+- Such an item keeps its life, and gets any reward once it can be looked through.
 - Nor is an item moved or deleted while a program has one of its files open for writing. Linux only
   tells that to root or the file's owner.
 - An idle item stays where it is while another of its name is waiting.
-- A folder that the user can't write to can't be moved, and each tidy reports it.
 
 ### Rescues
 - An item that's dragged into another folder earns the longer life for that folder. Dragging out one
   file rescues both the file and the folder that it came from.
-- That holds if it's edited before the next tidy, except when it was also renamed, or is one file
-  from a folder and was saved as a new file in the old one's place. A changed folder that has a file
-  with a rescued item's name is taken to hold that item.
+- A changed folder that has a file with a rescued item's name is taken to hold that item.
 - A copy with the same name earns the longer life, and the original goes on waiting.
 - An item that's taken out of the shared folder altogether is forgotten at the next tidy, or if
   it was waiting, at the next that can look through everything. If it returns after that, it's new.
@@ -70,8 +76,7 @@
 - A notice ends at local midnight. Printing it again, or changing the periods, moves no date and
   brings back no waiting item. In another time zone, it gives the last whole day there.
 - The clock looks wrong if it's behind the last run, has been put forward by over an hour without a
-  restart, or shows a year or more since the last run across a restart. A smaller error across a
-  restart can't be told from the computer being off.
+  restart, or shows a year or more since the last run across a restart.
 - Once a run has been refused for a clock that was put forward, a restart doesn't clear that. It
   takes `--trust-clock`, unless the clock is put right and a run is accepted before the restart.
 - An item has a last check out of sight. A program that was already inside it can still save there,

@@ -23,11 +23,13 @@ folder called `hall`:
   pipe, since the period then starts only if `lp` accepts it.
 - `leaving-soon setup hall --idle-days 365 --notice-days 42` changes the periods.
 - If the clock looks wrong, `tidy` and `notice` refuse to run. Put it right, or if it is right, run
-  `leaving-soon setup hall --trust-clock` and print a new notice.
+  `leaving-soon setup hall --trust-clock` and print a new notice. A restart doesn't clear a jump.
 - Always run it as the same user: the login that everyone shares, or root. Its records are in
   `hall/.leaving-soon`. If you remove that and set up again, it starts afresh, with no notices.
 
-It exits with 1 if anything went wrong, even with one item, and with 2 for a wrong command line.
+It exits with 1 if anything went wrong, even with one item, and with 2 for a wrong command line. If
+its output is lost, `tidy` or `setup` exits with 101, or 141 for a closed pipe, which can stop a
+tidy partway. The next one carries on.
 
 ## What's proved
 
@@ -37,7 +39,7 @@ takes the saved records and each look at the disk as it finds them.
 - **Not before its time.** An item is sent for deletion only if the saved records have a notice for
   it, and the computer's clock has shown a time past both its full period and its end date. That
   time also has to fit the last run's, by the rule in NOTES.md. Reading how long Linux has been
-  running is only tested.
+  running, and saving the fact that the clock has jumped, are only tested.
 - **Notices.** Each notice that's saved was there already, for an item with the same name and
   hashes, or has the chosen period, counted from a time that was read after the page was printed.
   That page was made from a line for the item, whose date is no later than the notice's end.
@@ -45,7 +47,8 @@ takes the saved records and each look at the disk as it finds them.
   whether it was printed, are only tested.
 - **Edits.** An item is sent for deletion only if a last look, in the private folder that it has
   been moved to, gives the hashes in its saved record. That those hashes notice an edit is only
-  tested. A program that's already inside the item can still write to it after that look.
+  tested. A program that's already inside the item can still write to it after that look, so
+  erasing it is tried before the tidy goes on.
 - **One way to delete.** Files are removed only from the bin, only an item that has passed those
   checks is moved there, and no move replaces anything. The only files that are written are the
   records and the sign. This is about the folders that each call is given. That an item's name is
@@ -62,10 +65,17 @@ takes the saved records and each look at the disk as it finds them.
   waiting area. That never brings forward the day when it goes idle, whatever the periods become.
   Bringing the records up to date gives the same reward to an edited item that's back, and to a
   folder that holds part of a rescued one, though if there are several the proof covers just one.
-  That an edited item is put back, and that a copy is rewarded, are only tested.
+  The step that forgets a rescued item does so only if it, part of it or something of its name is in
+  the shared folder, or if everything was looked through and it's nowhere. That an edited item is
+  put back, that a copy is rewarded, that a part can be recognized after an edit, and that a rescue
+  is noticed after a tidy was cut short, are only tested.
+- **Use.** Bringing the records up to date gives each surveyed item a last use no earlier than its
+  newest file, unless that's dated in the future, and each month so far in which its files are
+  dated. A change, a rename or a drag back that it notices marks the current month too.
 - **Its own moves aren't use.** Recording a move leaves a life as it was, and so does a look at an
-  item whose name and hash are unchanged, unless it holds something that was rescued. That a move
-  doesn't change the hash is only tested.
+  item whose name and hash are unchanged, unless it holds something that was rescued, or its files
+  have dates that the life lacks. Those bring its last use no later than its newest file. That a
+  move doesn't change the hash is only tested.
 - **Seasons.** Whenever months of use are added to a life, each season in them, as NOTES.md defines
   it, spares the item to the end of the 13th month after. An item is moved only once its lifetime
   and any such date have passed by the computer's clock, and the move is in the saved records.
@@ -84,5 +94,5 @@ a power cut or a disk error at its file operations, with two runs at once, and w
 rescues an item at each point of a tidy. The scripts in `test/` use a real disk, but a stand-in for
 `lp`.
 
-On a test machine, with 5,000 items and 200,000 files, a tidy with nothing to do took 2 seconds, and
-one that moved or deleted them all took 15 to 21, in 20 MB of memory.
+On a test machine, with 5,000 items and 200,000 files, a tidy with nothing to do took under a
+second, and one that moved or deleted them all took 9 to 17, in under 60 MB of memory.

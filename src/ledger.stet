@@ -281,7 +281,7 @@ pub fn Ledger.observe_home(edit self, look: Look, area: Look, now: Moment) -> Li
   rescued
 }
 
-// Drops the records of claimed items that have left the waiting area. Call it after `observe_home`,
+// Drops the records of claimed items that are back, or gone for good. Call it after `observe_home`,
 // which passes their lives on.
 pub fn Ledger.forget_departed(edit self, area: Look, home: Look) {
   claim identical(@home, old @home)
@@ -293,7 +293,7 @@ pub fn Ledger.forget_departed(edit self, area: Look, home: Look) {
     }
   }
 
-  // Nor is a rescued item given up for gone while it may be somewhere that hasn't been rewarded.
+  // Nor is a rescued item given up for gone while it may be somewhere that wasn't surveyed at home.
   claim every name, was in old @waiting {
     identical(@waiting.get(name), some(was))
       or was.is_found_in(name, home)

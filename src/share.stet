@@ -233,8 +233,8 @@ fn move_to_free_name(from: io.Folder, name: Str, to: io.Folder) -> Text {
 }
 
 // Ends the moves that are still open by what the disk shows, since one that failed or was cut short
-// may have been made all the same. Unless the item is untouched at home, it counts as moved, since
-// someone may have rescued it since.
+// may have been made all the same. Unless the item is untouched at home, it counts as moved,
+// because someone may have rescued it since.
 pub fn Share.settle_moves(self, edit ledger: Ledger) {
   claim ledger.has_no_new_notice(old ledger) and ledger.keeps_lives(old ledger)
 

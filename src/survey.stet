@@ -21,7 +21,7 @@ pub data Survey {
   file_names: Set<Text>,  // of the files in it, at any depth
 }
 
-// A date in the future comes from a wrong clock, and says nothing about seasons.
+// A date in the future comes from a wrong clock, and says nothing about seasons until it has come.
 pub fn Survey.months_up_to(self, now: Moment) -> List<Month> {
   @months.keys().filter(month => month <= seasons.month_of(now))
 }
