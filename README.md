@@ -71,7 +71,9 @@ takes the saved records and each look at the disk as it finds them.
   is noticed after a tidy was cut short, are only tested.
 - **Use.** Bringing the records up to date gives each surveyed item a last use no earlier than its
   newest file, unless that's dated in the future, and each month so far in which its files are
-  dated. A change, a rename or a drag back that it notices marks the current month too.
+  dated. It marks the current month too if the item's hash has changed, or if it's known by its
+  identity and has turned up under a new name or been dragged back to a free one. Reading the files'
+  dates is only tested.
 - **Its own moves aren't use.** Recording a move leaves a life as it was, and so does a look at an
   item whose name and hash are unchanged, unless it holds something that was rescued, or its files
   have dates that the life lacks. Those bring its last use no later than its newest file. That a
