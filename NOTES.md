@@ -5,6 +5,10 @@
   less than a year across a restart, with no run to see it jump, cuts a notice short. Counting only
   the time that Linux was running would be safe, but would take months on a computer that's
   mostly off.
+- **After a tidy is cut short, was an item dragged back, or never moved?** If its change time is
+  new, it counts as dragged back. That can give a longer life to one that was only browsed or had
+  its permissions changed, or whose move a power cut half undid, which bends rule 4. The alternative
+  is to ignore a real rescue.
 - **When is a notice "issued"?** The program can't see the board. It takes the moment at which the
   `notice` command has finished printing. `tidy` never issues one, so nothing is deleted unless the
   caretaker prints a notice.
@@ -68,8 +72,6 @@
 - An edited or renamed item goes back at the next tidy, as `NAME (rescued)` if its name is taken. An
   edit that keeps a file's size and date is found only when the item would have been deleted.
 - Whatever people put in `Leaving Soon` themselves goes back to the shared folder.
-- If a tidy is cut short, an item that it was about to move, and that anyone touches before the next
-  run, even to change its permissions, is taken to have been moved and dragged back.
 - A rescued item stays at least until its notice would have ended, and needs a new notice next time.
 
 ### Notices and deleting

@@ -1,4 +1,5 @@
 // Crashes, failing disks, overlapping runs, and people who act in the middle of a tidy.
+import file_details
 import io
 import sim
 import server/scenarios { check_concurrent, read_file, run_command, start_command }
@@ -28,13 +29,40 @@ const after_busy_tidy = """
 
   """
 
+const after_rescue_of_idle = """
+  In the shared folder:
+    Dragged: last used 1 April 2027, stays until 26 March 2028 (earned 360 days)
+    Edited: last used 1 April 2027, stays until 26 March 2028 (earned 360 days)
+    Idle: last used 1 April 2027, stays until 26 March 2028 (earned 360 days)
+  In Leaving Soon: nothing
+
+  """
+
+fn change_time_of_idle() -> Moment? {
+  var time: Moment? = none
+  by_hand(() => {
+    time = file_details.metadata("hall/Idle", false)?.changed.moment()
+  })
+
+  time
+}
+
+// Runs a tidy that would move Idle, with faults. A power cut can undo that move and still keep the
+// change time that it set. Nothing tells that from a drag back, and this returns whether it did so.
+fn faulty_tidy_mimics_rescue() -> Bool {
+  before = change_time_of_idle()
+  _ = simulate(() => run_command("tidy hall"))
+  change_time_of_idle() is some(after) and after != before
+}
+
 test "whatever fails in a tidy, the next one ends in the same place" with scenarios {
   before_busy_tidy(() => {
-    _ = simulate(() => run_command("tidy hall"))
+    seems_rescued = faulty_tidy_mimics_rescue()
     _ = caretaker("tidy")
-    expect caretaker("status") == after_busy_tidy
+    expect caretaker("status") == if seems_rescued { after_rescue_of_idle } else { after_busy_tidy }
     expect read_file("hall/Edited/a") == "edited" and read_file("hall/Dragged/a") == "words"
-    expect read_file("hall/Leaving Soon/Idle/a") == "words"
+    expect read_file(if seems_rescued { "hall/Idle/a" } else { "hall/Leaving Soon/Idle/a" })
+      == "words"
     expect listing(".leaving-soon/checking") + listing(".leaving-soon/deleting") == ""
   })
 }
@@ -58,13 +86,18 @@ test "whatever fails in the first setup, a second one finishes it" with scenario
   })
 }
 
+fn expect_rescue_of_idle() {
+  expect caretaker("tidy") == "Rescued, and may now sit unused for 360 days: Idle\n"
+  expect read_file("hall/Idle/a") == "words" and listing("Leaving Soon") == ""
+}
+
 test "whatever fails in the first tidy, items are judged by their files' dates" with scenarios {
   scenarios.run(main.main, autostart: false, () => {
     put("Idle/a", days_old: 400)
     put("Rota/a", days_old: 10)
     _ = caretaker("setup")
     pass_days(1)  // A simulation can set the clock back a little, and that mustn't pass the setup.
-    _ = simulate(() => run_command("tidy hall"))
+    if faulty_tidy_mimics_rescue() { return expect_rescue_of_idle() }
     _ = caretaker("tidy")
     expect caretaker("status") == """
       In the shared folder:
@@ -232,7 +265,7 @@ test "whatever fails in a tidy, what people then do to a moved item counts as us
     put("Rota/a")
     for command in ["setup", "tidy"] { _ = caretaker(command) }
     pass_days(1)
-    _ = simulate(() => run_command("tidy hall"))
+    if faulty_tidy_mimics_rescue() { return expect_rescue_of_idle() }
     pass_days(1)
     if listing("Leaving Soon") == "" { expect caretaker("tidy") == "Moved to Leaving Soon: Idle\n" }
 
