@@ -2,7 +2,8 @@
 import file_details
 import io
 import system { FileTime }
-import server/scenarios { main_host, run_command, wait, write_file }
+import time
+import server/scenarios { main_host, move_clock, run_command, wait, write_file }
 
 // Does something on the hall's computer, as a person would.
 pub fn by_hand(action: fn() fails io.Error) {
@@ -26,6 +27,18 @@ pub fn drag(from: Str, to: Str) {
 
 // Gives the computer a new boot ID, as Linux does each time that it starts.
 pub fn boot(id: Str) { write_file("/proc/sys/kernel/random/boot_id", "{id}\n") }
+
+// How long it is until a time such as "2030-01-10T12:00:00Z".
+fn time_to(moment: Str) -> Duration { (time.parse(moment) else panic("it's a time")) - Clock.now() }
+
+pub fn wait_until(moment: Str) { wait(time_to(moment), jumps: 1) }
+
+// Restarts the computer with its clock at this time. The simulated Linux never starts its count
+// again, so it will have been running for as long as the test has waited so far.
+pub fn restart_at(moment: Str) {
+  boot(moment)
+  move_clock(time_to(moment))
+}
 
 pub fn pass_days(days: Int) { wait(24h * days, jumps: 1) }
 

@@ -2,11 +2,10 @@
 import exec { Script }
 import file_details
 import io
-import time
 import server/scenarios {
   CommandResult, main_host, move_clock, read_file, run_command, start_command, wait, write_file,
 }
-import ./hall { boot, by_hand, caretaker, drag, listing, pass_days, put }
+import ./hall { boot, by_hand, caretaker, drag, listing, pass_days, put, wait_until }
 
 // Posters is idle, and Rota is in use.
 fn in_hall(story: fn()) {
@@ -421,10 +420,6 @@ fn with_posters_listed(story: fn()) {
     expect caretaker("notice").contains("after Monday 5 April 2027")
     story()
   })
-}
-
-fn wait_until(moment: Str) {
-  wait((time.parse(moment) else panic("it's a time")) - Clock.now())
 }
 
 test "an item is deleted once the notice's last day is over, and not a second sooner"
