@@ -72,3 +72,10 @@ pub fn doubt(last: Reading, current: Reading) -> Doubt? {
   // There's no telling how long the computer was off, but a wrong year stands out.
   if passed >= 24h * 365 { :long_gap } else { none }
 }
+
+// Across a restart, this much of the clock's gap is more than Linux has been running.
+pub spec fn unseen_micros(last: Reading, current: Reading) -> Int {
+  gap = current.now.micros() - last.now.micros()
+  up = current.uptime else return gap
+  if last.uptime?.boot_id == up.boot_id { 0 } else { gap - up.seconds * 1_000_000 }
+}

@@ -28,6 +28,17 @@ claim before Share.discard(_, gone) {
     }
 }
 
+// Nor was that period made up of more than 8 days that have passed unseen since the last run.
+claim before Share.discard(_, gone) {
+  last Share.load returned saved
+    and saved.waiting.get(gone)?.stage is some(:listed(promise))
+    and last clock_check.read returned clock
+    and if saved.last_run is some(last_run) {
+      clock.now.micros() - promise.issued.micros() - clock_check.unseen_micros(last_run, clock)
+        >= (promise.days - 8) * 86_400_000_000
+    }
+}
+
 // It's also just as those records describe it.
 claim before Share.discard(_, gone) {
   last Share.load returned saved
