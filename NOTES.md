@@ -1,10 +1,9 @@
 # Notes
 
 ## Open questions about the spec
-- **Should a notice run while the computer is off?** It does, by the clock. So a clock that gains
-  less than a year across a restart, with no run to see it jump, cuts a notice short. Counting only
-  the time that Linux was running would be safe, but would take months on a computer that's
-  mostly off.
+- **Is `setup` an accepted run?** It is, if the clock looks right, so later runs are compared with
+  it. If the clock looks wrong, it changes only the periods. With `--trust-clock` it withdraws the
+  notices at their saved dates, and lengthens none.
 - **After a tidy is cut short, was an item dragged back, or never moved?** If its change time is
   new, it counts as dragged back. That can give a longer life to one that was only browsed or had
   its permissions changed, or whose move a power cut half undid, which bends rule 4. The alternative
@@ -37,6 +36,8 @@
 5. A folder that we use at the same season each year is still there when the season comes round.
 6. Nothing else is ever lost or overwritten, even if the power fails or two runs overlap, and
    nothing outside the shared folder is touched.
+7. However far the clock gains across a restart, at most 8 unseen days count towards a notice, and
+   no notice's date ever moves earlier.
 
 ## Other rules
 ### Use
@@ -75,8 +76,15 @@
 - A rescued item stays at least until its notice would have ended, and needs a new notice next time.
 
 ### Notices and deleting
-- A notice ends at local midnight. Printing it again, or changing the periods, moves no date and
-  brings back no waiting item. In another time zone, it gives the last whole day there.
+- A notice ends at local midnight, or just after if slow printing or summer time would leave its
+  period short. Printing it again, or changing the periods, itself moves no date and brings back no
+  waiting item. In another time zone, it gives the last whole day there.
+- Across a restart between two accepted runs, the unseen time is the clock's gap, less the time that
+  Linux has now been running. What's over 8 days, rounded up to whole days, moves the last day of
+  every notice that much later, even one whose day has passed. If Linux gives no boot ID, there's
+  taken to have been a restart.
+- The first `tidy`, `notice` or `setup` to meet a gap saves the later dates before it prints
+  anything, and only `tidy` says so. `status` shows them sooner, unless the clock looks wrong.
 - The clock looks wrong if it's behind the last run, has been put forward by over an hour without a
   restart, or shows a year or more since the last run across a restart.
 - Once a run has been refused for a clock that was put forward, a restart doesn't clear that. It

@@ -24,12 +24,19 @@ folder called `hall`:
 - `leaving-soon setup hall --idle-days 365 --notice-days 42` changes the periods.
 - If the clock looks wrong, `tidy` and `notice` refuse to run. Put it right, or if it is right, run
   `leaving-soon setup hall --trust-clock` and print a new notice. A restart doesn't clear a jump.
+- If the computer was off for more than 8 days, or its clock says so, notices run longer by the
+  excess. `status` and a reprinted notice give the new dates.
 - Always run it as the same user: the login that everyone shares, or root. Its records are in
   `hall/.leaving-soon`. If you remove that and set up again, it starts afresh, with no notices.
 
 It exits with 1 if anything went wrong, even with one item, and with 2 for a wrong command line. If
 its output is lost, `tidy` or `setup` exits with 101, or 141 for a closed pipe, which can stop a
 tidy partway. The next one carries on.
+
+## Limits
+
+- A wrong clock can still take up to 8 days from a notice at each restart.
+- Notices last longer on a computer that's seldom tidied and mostly off.
 
 ## What's proved
 
@@ -40,10 +47,14 @@ takes the saved records and each look at the disk as it finds them.
   it, and the computer's clock has shown a time past both its full period and its end date. That
   time also has to fit the last run's, by the rule in NOTES.md. Reading how long Linux has been
   running, and saving the fact that the clock has jumped, are only tested.
-- **Notices.** Each notice that's saved was there already, for an item with the same name and
-  hashes, or has the chosen period, counted from a time that was read after the page was printed.
-  That page was made from a line for the item, whose date is no later than the notice's end.
-  Trusting the clock withdraws every notice. The page's wording, its local dates, and telling
+- **Unseen time.** That period is longer by the days saved with the notice, and by the fewest whole
+  days that leave at most 8 unseen since the last run. Whatever moves the records on to a new run
+  adds just those days to every notice that it keeps. That the last day moves by exactly as many on
+  the local calendar, and what `status` shows, are only tested.
+- **Notices.** Each notice that's saved was there already, with no later end, for an item with the
+  same name and hashes, or has the chosen period, counted from a time that was read after the page
+  was printed. That page was made from a line for the item, whose date is no later than the notice's
+  end. Trusting the clock withdraws every notice. The page's wording, its local dates, and telling
   whether it was printed, are only tested.
 - **Edits.** An item is sent for deletion only if a last look, in the private folder that it has
   been moved to, gives the hashes in its saved record. That those hashes notice an edit is only

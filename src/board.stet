@@ -20,7 +20,7 @@ pub fn issue_notice(share: Share, place: Str, output: Output, local: Zone, clock
 
   claim before Share.save(_, saved) {
     last Share.load returned loaded
-      and if Ledger.begin_run returned _ {
+      and if print called {
         print returned _ and after print(_, _) returned _ {
           last Clock.now returned issued and saved.has_new_notices_from(issued, loaded)
         }
@@ -29,10 +29,12 @@ pub fn issue_notice(share: Share, place: Str, output: Output, local: Zone, clock
       }
   }
 
+  claim before Share.save(folder, saved) { saved.accounts_for_lives(folder) }
+
   // The page that was printed was made from a line for each item that has a notice, and none of
   // them can go before the date in its line.
   claim before Share.save(_, saved) {
-    if Ledger.begin_run returned _ {
+    if print called {
       last text(listed, _, _, _) returned page
         and last print(page, _) returned _
         and every name, record in saved.waiting {
@@ -44,13 +46,16 @@ pub fn issue_notice(share: Share, place: Str, output: Output, local: Zone, clock
   }
 
   now = clock.now
-  var ledger = share.begin_run(clock)
+  var ledger = share.begin_run(clock, local).0
   ledger.observe_area(survey.look_at(share.area))
+  prove last Share.load returned was and ledger.has_no_new_notice(was) and ledger.keeps_lives(was)
   new_end = end_of_day(local, now + life.length_of(ledger.policy.notice_days))
   print(text(lines(ledger, new_end), place, local, now), output)
 
   // A crash here just means printing it again.
   ledger.list_waiting(Clock.now(), new_end)
+  prove last Share.load returned was and ledger.keeps_lives(was)
+  prove last Share.load returned was and identical(ledger.home, was.home)
   share.save(ledger)
 }
 

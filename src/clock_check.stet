@@ -5,25 +5,33 @@ import json { Json }
 import unix
 
 // Linux's count of the time since it started can't be set, and runs on while the machine sleeps.
-pub data Uptime { boot_id: Text, seconds: Size }
+pub data Uptime { boot_id: Text?, seconds: Size }
 
 pub data Reading {
   now: Moment,
-  uptime: Uptime?,
+  uptime: Uptime?,                     // Older records have none if there was no boot ID.
   was_followed_by_jump: Bool = false,  // A later run found that the clock had been put forward.
 }
 
 pub Reading is Json
 
 pub fn read() -> Reading {
-  boot_id = io.read_text(
-    "/proc/sys/kernel/random/boot_id"
-  ) catch io.Error { reason: :missing, .. } {
-    return Reading { now: Clock.now(), uptime: none }
+  boot_id = read_boot_id()
+  seconds = unix.Process.read_clock(:since_boot) / 1_000_000_000
+  Reading { now: Clock.now(), uptime: Uptime { boot_id, seconds } }
+}
+
+// With none, there may have been a restart between any two runs.
+fn read_boot_id() -> Text? {
+  line = io.read_text("/proc/sys/kernel/random/boot_id") catch io.Error { reason: :missing, .. } {
+    return none
   }
 
-  seconds = unix.Process.read_clock(:since_boot) / 1_000_000_000
-  Reading { now: Clock.now(), uptime: Uptime { boot_id: boot_id.trim(), seconds } }
+  copy line.trim()
+}
+
+fn Uptime.is_same_boot(self, other: Uptime) -> Bool {
+  @boot_id is not none and @boot_id == other.boot_id
 }
 
 pub table Doubt | reason: LogLine {
@@ -47,7 +55,8 @@ pub fn doubt(last: Reading, current: Reading) -> Doubt? {
     (result is none)
       == if last.uptime is some(then)
           and current.uptime is some(up)
-          and then.boot_id == up.boot_id {
+          and then.boot_id is some(id)
+          and up.boot_id == id {
             (current.now - last.now).micros() <= (up.seconds - then.seconds + 3600) * 1_000_000
           } else {
             (current.now - last.now).micros() < 365 * 86_400_000_000
@@ -57,7 +66,7 @@ pub fn doubt(last: Reading, current: Reading) -> Doubt? {
 
   passed = current.now - last.now
   if passed < 0s { return :went_back }
-  if last.uptime is some(then) and current.uptime is some(up) and then.boot_id == up.boot_id {
+  if last.uptime is some(then) and current.uptime is some(up) and then.is_same_boot(up) {
     // The hour lets a clock that has drifted be corrected.
     return if passed > Duration.from_seconds(up.seconds - then.seconds) + 1h {
       :jumped
@@ -74,8 +83,27 @@ pub fn doubt(last: Reading, current: Reading) -> Doubt? {
 }
 
 // Across a restart, this much of the clock's gap is more than Linux has been running.
-pub spec fn unseen_micros(last: Reading, current: Reading) -> Int {
+spec fn unseen_micros(last: Reading, current: Reading) -> Int {
   gap = current.now.micros() - last.now.micros()
   up = current.uptime else return gap
-  if last.uptime?.boot_id == up.boot_id { 0 } else { gap - up.seconds * 1_000_000 }
+  if last.uptime?.boot_id is some(id) and up.boot_id == id { return 0 }
+  gap - up.seconds * 1_000_000
+}
+
+const max_unseen = 24h * 8
+
+// How much longer notices have to run. A wrong clock can't be told from a hall that was shut, but
+// nobody reads the board of a shut hall either.
+pub fn days_to_add(last: Reading, current: Reading) -> Size {
+  // It's the fewest whole days that leave at most 8 unseen.
+  claim unseen_micros(last, current) <= (8 + result) * 86_400_000_000
+  claim result == 0 or unseen_micros(last, current) > (7 + result) * 86_400_000_000
+
+  var unseen = current.now - last.now
+  if current.uptime is some(up) {
+    if last.uptime is some(then) and then.is_same_boot(up) { return 0 }
+    unseen -= Duration.from_seconds(up.seconds)
+  }
+
+  if unseen <= max_unseen { 0 } else { (unseen - max_unseen).micros().ceil_div(24h.micros()) }
 }

@@ -10,3 +10,17 @@ expect doubt(at(0, "a", 0), at(20_000, "a", 20_000)) is none
 expect doubt(at(0, "a", 1), at(8759, "b", 1)) is none
 expect doubt(at(0, "a", 1), at(8760, "b", 1)) == :long_gap
 expect doubt(at(0, "a", 1), Reading { ..at(8760, "a", 8761), uptime: none }) == :long_gap
+
+fn restarted_after(gap: Duration, up: Duration) -> Reading {
+  Reading { now: Moment.epoch() + gap, uptime: Uptime { boot_id: "b", seconds: up.seconds() } }
+}
+
+test days_to_add {
+  at(0, "a", 1), restarted_after(192h + 2m, up: 2m)               => 0
+  at(0, "a", 1), restarted_after(192h + 2m + 1us, up: 2m)         => 1
+  at(0, "a", 1), restarted_after(216h + 2m, up: 2m)               => 1
+  at(0, "a", 1), restarted_after(216h + 3m, up: 2m)               => 2
+  at(0, "a", 1), restarted_after(1h, up: 999h)                    => 0
+  at(0, "a", 1), at(960, "a", 961)                                => 0
+  Reading { now: Moment.epoch(), uptime: none }, at(960, "a", 24) => 31
+}

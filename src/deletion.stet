@@ -13,7 +13,7 @@ pub fn discard_if_unclaimed(share: Share, name: Str, record: Waiting, now: Momen
   claim before Share.discard(_, gone) {
     gone == name
       and record.stage is :listed(notice)
-      and now >= notice.issued + 24h * notice.days
+      and now >= notice.issued + 24h * (notice.days + notice.extra_days)
       and now >= notice.ends
   }
 

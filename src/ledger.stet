@@ -2,6 +2,7 @@
 part ledger_terms
 
 import json { Json }
+import zone { Zone }
 import ./clock_check { Reading }
 import ./life { Days, Life, Policy }
 import ./notice { Notice }
@@ -90,6 +91,19 @@ fn Waiting.withdraw_notice(edit self) {
   @stage = :unlisted
 }
 
+fn Waiting.lengthen_notice(edit self, days: Size, local: Zone) {
+  claim identical(self, Waiting { ..old self, stage: @stage })
+  claim if old @stage is :listed(former) {
+    @stage is :listed(notice)
+      and notice.keeps(former)
+      and notice.extra_days == former.extra_days + days
+  } else {
+    @stage == old @stage
+  }
+
+  if edit @stage is :listed(notice) { notice.lengthen(days, local) }
+}
+
 // When the item's notice ends, or would if it went on one that ends at `new_end`.
 pub fn Waiting.notice_end(self, new_end: Moment) -> Moment? {
   match @stage {
@@ -149,6 +163,13 @@ pub type Ledger {
 }
   claim every method except [list_waiting] { @has_no_new_notice(old self) }
 
+  // Only the clock moves a notice's date, and no gap is passed over without that.
+  claim every method except [list_waiting, begin_run, follow_clock] { @has_same_notices(old self) }
+  claim every method {
+    @last_run?.now == (old @last_run)?.now
+      or (@last_run is some(clock) and @makes_up_for_gap(old self, clock))
+  }
+
   // These three have claims of their own on where each life goes.
   claim every method except [observe_home, forget_departed, forget_deleted] {
     @keeps_lives(old self)
@@ -161,14 +182,39 @@ pub fn Ledger.new() -> Ledger { Ledger {} }
 pub fn Ledger.set_policy(edit self, policy: Policy) { @policy = policy }
 
 // Fails if there's reason to think that the clock is wrong, or was at the last run. A jump is noted
-// in the records, since a restart would hide it.
-pub fn Ledger.begin_run(edit self, clock: Reading) {
+// in the records, since a restart would hide it. Otherwise it's `follow_clock`.
+pub fn Ledger.begin_run(edit self, clock: Reading, local: Zone) -> Size {
+  claim fails == (old @last_run is some(last) and clock_check.doubt(last, clock) is not none)
+  claim if succeeds { @makes_up_for_gap(old self, clock) }
+  claim @has_same_items(old self)
+
   if edit @last_run is some(last) and clock_check.doubt(last, clock) is some(doubt) {
     if doubt is :jumped { last.was_followed_by_jump = true }
     fail doubt
   }
 
-  @last_run = clock
+  @follow_clock(clock, local)
+}
+
+// Makes this the last run, and lengthens the notices for the time that has passed unseen. Returns
+// the number of days by which any have moved. It does nothing if the clock looks wrong.
+pub fn Ledger.follow_clock(edit self, clock: Reading, local: Zone) -> Size {
+  claim if old @last_run is some(last) and clock_check.doubt(last, clock) is not none {
+    identical(self, old self)
+  } else {
+    @last_run == clock and @makes_up_for_gap(old self, clock)
+  }
+
+  claim result > 0 or @has_same_notices(old self)
+  claim @has_same_items(old self)
+
+  if @last_run is some(last) and clock_check.doubt(last, clock) is not none { return 0 }
+  previous = replace(edit @last_run, clock) else return 0
+  days = clock_check.days_to_add(previous, clock)
+  if days == 0 or not @waiting.any((_, record) => record.stage is :listed(_)) { return 0 }
+
+  for _, edit record in @waiting { record.lengthen_notice(days, local) }
+  days
 }
 
 // Accepts the clock as it is. That leaves no way to tell how long a notice has been up, so every

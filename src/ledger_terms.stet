@@ -3,12 +3,13 @@ part of ledger
 
 import ./share { Share }
 
-// Each item that's on a notice was on that very notice before, and had the same hashes.
+// Each item that's on a notice was on that notice before, with no later date and the same hashes.
 pub spec fn Ledger.has_no_new_notice(self, earlier: Ledger) -> Bool {
   every name, record in @waiting {
-    if record.stage is :listed(_) {
+    if record.stage is :listed(notice) {
       earlier.waiting.get(name) is some(was)
-        and was.stage == record.stage
+        and was.stage is :listed(former)
+        and notice.keeps(former)
         and was.item.stamp == record.item.stamp
         and was.contents == record.contents
     }
@@ -22,10 +23,40 @@ pub spec fn Ledger.has_new_notices_from(self, issued: Moment, earlier: Ledger) -
       earlier.waiting.get(name) is some(was)
         and was.item.stamp == record.item.stamp
         and was.contents == record.contents
-        and (was.stage == record.stage
+        and ((was.stage is :listed(former) and notice.keeps(former))
           or (was.stage is :unlisted
             and notice.issued == issued
             and notice.days == earlier.policy.notice_days))
+    }
+  }
+}
+
+// Each notice is just as it was.
+pub spec fn Ledger.has_same_notices(self, earlier: Ledger) -> Bool {
+  every name, record in @waiting {
+    if record.stage is :listed(_) { earlier.waiting.get(name)?.stage == record.stage }
+  }
+}
+
+// It has the same items at the same stages, though their notices may differ.
+pub spec fn Ledger.has_same_items(self, earlier: Ledger) -> Bool {
+  identical(@home, earlier.home)
+    and @policy == earlier.policy
+    and every name, was in earlier.waiting {
+      @waiting.get(name) is some(record)
+        and identical(record.item, was.item)
+        and (record.stage == was.stage or (record.stage is :listed(_) and was.stage is :listed(_)))
+    }
+    and every name, _ in @waiting { earlier.waiting.has(name) }
+}
+
+// Each notice has grown by all but 8 days of the time that has passed unseen since the earlier run.
+pub spec fn Ledger.makes_up_for_gap(self, earlier: Ledger, clock: Reading) -> Bool {
+  every name, record in @waiting {
+    if record.stage is :listed(notice)
+        and earlier.waiting.get(name)?.stage is some(:listed(former))
+        and earlier.last_run is some(last_run) {
+      notice.extra_days == former.extra_days + clock_check.days_to_add(last_run, clock)
     }
   }
 }

@@ -3,7 +3,7 @@ import cli
 import exec
 import io
 import system
-import zone
+import zone { Zone }
 import ./board
 import ./clock_check
 import ./deletion
@@ -28,14 +28,15 @@ claim before Share.discard(_, gone) {
     }
 }
 
-// Nor was that period made up of more than 8 days that have passed unseen since the last run.
+// That period leaves out the days that earlier runs have added to the notice, and all but 8 of
+// those that have passed unseen since the last run.
 claim before Share.discard(_, gone) {
   last Share.load returned saved
     and saved.waiting.get(gone)?.stage is some(:listed(promise))
     and last clock_check.read returned clock
     and if saved.last_run is some(last_run) {
-      clock.now.micros() - promise.issued.micros() - clock_check.unseen_micros(last_run, clock)
-        >= (promise.days - 8) * 86_400_000_000
+      days = promise.days + promise.extra_days + clock_check.days_to_add(last_run, clock)
+      clock.now >= promise.issued + 24h * days
     }
 }
 
@@ -120,14 +121,20 @@ data Printing {
   print: Bool,  // send it to the default printer with lp, and not to standard output
 }
 
-fn set_up(share: Share, options: Setup) {
+fn set_up(share: Share, options: Setup, local: Zone) {
   var ledger = share.load()
   ledger.set_policy(Policy {
     idle_days: options.idle_days else ledger.policy.idle_days,
     notice_days: options.notice_days else ledger.policy.notice_days,
   })
 
-  if options.trust_clock or ledger.last_run is none { ledger.trust_clock(clock_check.read()) }
+  clock = clock_check.read()
+  if options.trust_clock or ledger.last_run is none {
+    ledger.trust_clock(clock)
+  } else {
+    _ = ledger.follow_clock(clock, local)
+  }
+
   share.save(ledger)
 
   idle = ledger.policy.idle_days.with_noun("day", "days")
@@ -142,10 +149,10 @@ fn set_up(share: Share, options: Setup) {
 fn run(command: Command) -> u8 {
   local = zone.local(system.time_zone())
   match command {
-    :setup(folder, options) => set_up(Share.create(folder.path()), options)
+    :setup(folder, options) => set_up(Share.create(folder.path()), options, local)
     :tidy(folder) => {
       share = Share.open(folder.path())
-      if not tidy.run(share, clock_check.read()) { return 1 }
+      if not tidy.run(share, local, clock_check.read()) { return 1 }
     }
     :notice(folder, options) => {
       share = Share.open(folder.path())
@@ -153,7 +160,10 @@ fn run(command: Command) -> u8 {
       output: board.Output = if options.print { :printer } else { :standard_output }
       board.issue_notice(share, place, output, local, clock_check.read())
     }
-    :status(folder) => io.write_stdout(status.report(Share.open(folder.path()), local, Clock.now()))
+    :status(folder) => {
+      share = Share.open(folder.path())
+      io.write_stdout(status.report(share, local, clock_check.read()))
+    }
   }
 
   0

@@ -1,8 +1,10 @@
 // Notices on a computer that has been off, or whose clock says so.
 import time
 import zone
-import server/scenarios { move_clock, wait }
-import ./hall { boot, caretaker, listing, put, restart_at }
+import server/scenarios {
+  check_concurrent, move_clock, read_file, remove_file, run_command, start_command, wait,
+}
+import ./hall { boot, caretaker, listing, pass_days, put, restart_at, wait_until }
 import ./main
 
 const london = "GMT0BST,M3.5.0/1,M10.5.0"
@@ -29,16 +31,153 @@ fn with_january_notice(story: fn()) {
   })
 }
 
+fn expect_last_day(day: Str) {
+  expect in_london("status").lines().last() == "  Posters: to be deleted after {day}"
+}
+
+fn expect_deletion_a_minute_after(moment: Str) {
+  wait_until(moment)
+  expect in_london("tidy") == ""
+  wait(1m)
+  expect in_london("tidy") == "Deleted: Posters\n"
+}
+
+fn longer_by(days: Str) -> Text {
+  "The computer was off for a long time, so notices run {days} longer.\n"
+}
+
+fn records() -> Text? { read_file("hall/.leaving-soon/records.json") }
+
 test "a clock that gains 40 days across a restart deletes nothing" with scenarios {
   with_january_notice(() => {
     restart_at("2030-02-20T12:00:00Z")
-    _ = in_london("tidy")
+    before = records()
+    expect_last_day("Wednesday 13 March 2030")
+    expect records() == before
+    expect in_london("tidy") == longer_by("32 days")
     expect listing("Leaving Soon") == "Posters"
   })
 }
 
-fn expect_last_day(day: Str) {
-  expect in_london("status").lines().last() == "  Posters: to be deleted after {day}"
+test "a gap lengthens a notice once, whichever command meets it" with scenarios {
+  with_january_notice(() => {
+    restart_at("2030-02-20T12:00:00Z")
+    first = each("tidy", "notice", "setup")
+    printed = in_london(first)
+    expect printed.contains("was off") == (first == "tidy")
+    expect printed.contains("13 March") == (first == "notice")
+    expect in_london("tidy") == ""
+    expect in_london("notice").contains("after Wednesday 13 March 2030")
+    expect_deletion_a_minute_after("2030-03-13T23:59:00Z")
+  })
+}
+
+test "8 unseen days count in full, and a minute more adds a day" with scenarios {
+  (now, printed, last_day) = each(
+    ("2030-01-19T12:02:00Z", copy "", "Saturday 9 February 2030"),
+    ("2030-01-19T12:03:00Z", longer_by("1 day"), "Sunday 10 February 2030"),
+  )
+  with_january_notice(() => {
+    restart_at(now)
+    expect in_london("tidy") == printed
+    expect_last_day(last_day)
+  })
+}
+
+test "the time that Linux has been running counts, even if it gives no boot ID" with scenarios {
+  (days_up, printed) = each(
+    (39, copy "Deleted: Posters\n"),
+    (30, longer_by("2 days") + "Deleted: Posters\n"),
+    (21, longer_by("11 days")),
+  )
+  with_january_notice(() => {
+    pass_days(days_up)
+    restart_at("2030-02-20T12:00:00Z")
+    if each(true, false) { remove_file("/proc/sys/kernel/random/boot_id") }
+    expect in_london("tidy") == printed
+  })
+}
+
+test "a notice that's lengthened into or out of summer time still ends at midnight" with scenarios {
+  (issued, restarted, last_day, last_minute) = each(
+    (
+      "2030-02-10T12:00:00Z",
+      "2030-03-22T11:59:00Z",
+      "Saturday 13 April 2030",
+      "2030-04-13T22:59:00Z",
+    ),
+    (
+      "2030-09-10T12:00:00Z",
+      "2030-10-20T11:59:00Z",
+      "Monday 11 November 2030",
+      "2030-11-11T23:59:00Z",
+    ),
+  )
+  with_notice_of(issued, () => {
+    restart_at(restarted)
+    expect in_london("tidy") == longer_by("32 days")
+    expect_last_day(last_day)
+    expect_deletion_a_minute_after(last_minute)
+  })
+}
+
+test "the hour that summer time skips isn't taken from a notice's period" with scenarios {
+  with_notice_of("2030-02-10T23:29:30Z", () => {
+    restart_at("2030-03-22T23:29:00Z")
+    expect in_london("tidy") == longer_by("32 days")
+    expect_last_day("Saturday 13 April 2030")
+    expect_deletion_a_minute_after("2030-04-13T23:29:00Z")
+  })
+}
+
+test "a gap doesn't lengthen a notice that's issued after it" with scenarios {
+  with_january_notice(() => {
+    _ = in_london("setup --trust-clock")
+    restart_at("2030-02-20T12:00:00Z")
+    if each(true, false) { expect in_london("tidy") == "" }
+    _ = in_london("notice")
+    expect in_london("tidy") == ""
+    expect_last_day("Friday 22 March 2030")
+  })
+}
+
+test "a clock that looks wrong moves no date, and setup doesn't make it look right" with scenarios {
+  with_january_notice(() => {
+    restart_at(each("2031-02-20T12:00:00Z", "2030-01-01T12:00:00Z"))
+    before = records()
+    _ = in_london("setup")
+    expect run_command("tidy hall").exit_code == 1 and records() == before
+    expect_last_day("Saturday 9 February 2030")
+  })
+}
+
+test "the later date is saved even if nothing can be printed" with scenarios {
+  with_january_notice(() => {
+    restart_at("2030-02-20T12:00:00Z")
+    process = start_command("TZ={london} {each("tidy", "notice")} hall")
+    process.close_output()
+    expect process.wait_for_exit(1m) != 0
+    restart_at("2030-01-12T12:00:00Z")
+    expect_last_day("Wednesday 13 March 2030")
+  })
+}
+
+test "whatever fails in the run that meets a gap, it counts once" with scenarios {
+  first = each("tidy", "notice", "setup")
+  with_january_notice(() => {
+    restart_at("2030-02-20T06:00:00Z")
+    _ = simulate(() => run_command("TZ={london} {first} hall"))
+    restart_at("2030-02-20T12:00:00Z")
+    _ = in_london("tidy")
+    expect_last_day("Wednesday 13 March 2030")
+  })
+}
+
+test "two runs that meet a gap together count it once" with scenarios {
+  with_january_notice(() => {
+    restart_at("2030-02-20T12:00:00Z")
+    check_concurrent("tidy hall", "{each("tidy", "setup")} hall", reads: ["status hall"])
+  })
 }
 
 type Command = tidy | notice | setup | status

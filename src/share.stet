@@ -5,6 +5,7 @@ import file_details
 import io
 import json
 import unix
+import zone { Zone }
 import ./clock_check { Reading }
 import ./ledger { Ledger }
 import ./names
@@ -131,17 +132,20 @@ pub fn Share.load(self) -> Ledger {
   ledger
 }
 
-// Loads the records for a run that goes by the clock, and fails if the clock looks wrong.
-pub fn Share.begin_run(self, clock: Reading) -> Ledger {
-  claim if succeeds { Share.save never called }
+// Loads the records for a run that goes by the clock, and fails if the clock looks wrong. Also
+// returns the number of days by which that has lengthened the notices.
+pub fn Share.begin_run(self, clock: Reading, local: Zone) -> (Ledger, Size) {
+  claim if succeeds and result.1 == 0 { Share.save never called }
 
   var ledger = @load()
-  ledger.begin_run(clock) catch doubt {
+  extra_days = ledger.begin_run(clock, local) catch doubt {
     if doubt is :jumped { @save(ledger) }
     fail doubt
   }
 
-  ledger
+  // The later dates are saved before anyone is told of them.
+  if extra_days > 0 { @save(ledger) }
+  (ledger, extra_days)
 }
 
 pub fn Share.save(self, ledger: Ledger) {

@@ -1,6 +1,7 @@
 // Says where each item stands. It saves nothing, so it never affects a later tidy.
 import io
 import zone { Zone }
+import ./clock_check { Reading }
 import ./ledger { Stage }
 import ./life { Life, Policy }
 import ./seasons
@@ -8,10 +9,12 @@ import ./share { Share }
 import ./survey { Look }
 import ./words { date, last_day, shown }
 
-pub fn report(share: Share, local: Zone, now: Moment) -> Text {
+pub fn report(share: Share, local: Zone, clock: Reading) -> Text {
   claim never uses files except [files.read, io.Folder.sync]
 
+  now = clock.now
   var ledger = share.load()
+  _ = ledger.follow_clock(clock, local)
   area = survey.look_at(share.area)
   home = survey.look_at(share.top)
   ledger.observe_area(area)

@@ -1,5 +1,6 @@
 // One round of tidying. Trouble with one item is reported, and doesn't stop the others.
 import io
+import zone { Zone }
 import ./clock_check { Reading }
 import ./deletion
 import ./ledger { Ledger }
@@ -10,19 +11,26 @@ import ./words { shown }
 type Round { share: Share, ledger: Ledger, now: Moment, had_trouble: Bool = false }
 
 // Returns false if there was trouble with some item.
-pub fn run(take share: Share, clock: Reading) -> Bool {
+pub fn run(take share: Share, local: Zone, clock: Reading) -> Bool {
   claim before Share.save(folder, saved) { saved.accounts_for_lives(folder) }
   claim before Share.save(_, saved) {
     last Share.load returned was and saved.has_no_new_notice(was)
   }
 
-  ledger = share.begin_run(clock)
+  (ledger, extra_days) = share.begin_run(clock, local)
+  if extra_days > 0 {
+    extra = extra_days.with_noun("day", "days")
+    Console.print("The computer was off for a long time, so notices run {extra} longer.")
+  }
+
   spec loaded = ledger
   var round = Round { share, ledger, now: clock.now }
   var area = survey.look_at(round.share.area)
   spec first_look = area
   round.report_obstacles(area)
   round.ledger.observe_area(area)
+  prove last Share.load returned was and round.ledger.has_no_new_notice(was)
+  prove last Share.load returned was and round.ledger.makes_up_for_gap(was, clock)
   round.delete_unclaimed(edit area)
   prove every name, was in loaded.waiting {
     if not first_look.found.has(name) and not first_look.blocked.has(name) {
@@ -46,6 +54,8 @@ pub fn run(take share: Share, clock: Reading) -> Bool {
     if later.keeps_lives(round.ledger) { later.follows_items(loaded, first_look, home) }
   }
 
+  prove round.ledger.has_no_new_notice(loaded)
+  prove last Share.load returned was and round.ledger.has_no_new_notice(was)
   round.move_idle(home)
   not round.had_trouble
 }
@@ -76,6 +86,7 @@ fn Round.delete_unclaimed(edit self, edit area: Look) {
   for name in area.found.keys() {
     invariant @ledger.has_no_new_notice(old @ledger)
     invariant @ledger.has_only_deleted_from(old @ledger)
+    invariant @ledger.has_same_notices(old @ledger)
 
     record = @ledger.waiting.get(name) else continue
     outcome = deletion.discard_if_unclaimed(@share, name, record, @now) catch failure {

@@ -64,17 +64,21 @@ grep -qF '  Forms (last used May 2020)' paper || fail "the printer got: $(cat pa
 if grep -q "$(printf '\033')" paper; then fail 'a name steered the printer'; fi
 
 # Linux knows that 31 days haven't passed since it started.
+cp hall/.leaving-soon/records.json before
 age_records 31
-cp hall/.leaving-soon/records.json aged
 for when in 'at once' 'after a restart'; do
   if "$PROGRAM" tidy hall 2> err; then fail "a jump of the clock went unnoticed $when"; fi
   grep -qF 'put forward' err || fail "$(cat err)"
   reboot_records
 done
 
-# This time the computer was off for those days.
-cp aged hall/.leaving-soon/records.json
-reboot_records
+# This time the computer was off, for a week at a time.
+cp before hall/.leaving-soon/records.json
+for _ in 1 2 3 4 5; do
+  expect 'To be deleted after' notice
+  age_records 7
+  reboot_records
+done
 
 exec 3>> 'hall/Leaving Soon/Forms/hire.doc'
 expect 'open for writing: Forms' tidy
