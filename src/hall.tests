@@ -60,3 +60,9 @@ pub fn listing(folder: Str = "") -> Text {
 
   visible
 }
+
+// Returns the line that `status` has for an item.
+pub fn standing(name: Str) -> Text {
+  line = caretaker("status").lines().first_where(line => line.starts_with("  {name}: "))
+  copy (line else panic("{name} is there"))
+}

@@ -3,7 +3,7 @@ import file_details
 import io
 import sim
 import server/scenarios { run_command }
-import ./hall { boot, by_hand, caretaker, drag, pass_days, put }
+import ./hall { boot, by_hand, caretaker, drag, pass_days, put, standing }
 import ./main
 
 // Fete has earned 360 days, and is used each March. Its file was saved over, so only the records
@@ -19,11 +19,6 @@ fn with_fete_rescued(story: fn()) {
     pass_days(5)
     story()
   })
-}
-
-fn standing(name: Str) -> Text {
-  line = caretaker("status").lines().first_where(line => line.starts_with("  {name}: "))
-  copy (line else panic("{name} is there"))
 }
 
 fn expect_life_of_fete(name: Str) {
