@@ -17,9 +17,9 @@
   waits like any other, and with the usual periods, dragging it back carries it past its second
   season.
 - **Does a rescue teach anything about other items?** No. Only what was rescued lives longer.
-- **Should an item that isn't waiting take its life into another folder?** It doesn't. The folder
-  counts as used, and learns seasons from the files' dates, but not an earned lifetime or a season
-  whose files were saved over. Those are lost too if it's renamed while it can't even be opened.
+- **Does part of an item take that item's life into another folder?** No. Only a whole item at the
+  top has a life to pass on. So once a tidy has seen Fete filed in Events, its life belongs to
+  Events, and doesn't follow it if it's moved on from there.
 - **Should something that can't be traced be rewarded on a guess?** It isn't. That's a file which is
   taken out of a waiting folder and saved as a new file before the next tidy, or something that's
   both renamed and edited, if it was also saved as a new file or put in another folder. It gets the
@@ -38,6 +38,7 @@
    nothing outside the shared folder is touched.
 7. However far the clock gains across a restart, at most 8 unseen days count towards a notice, and
    no notice's date ever moves earlier.
+8. Filing something inside another folder never brings forward the day when it goes idle.
 
 ## Other rules
 ### Use
@@ -49,10 +50,16 @@
   the tidy that notices it. But a new item's seasons go by its files' dates alone.
 - A date that was in the future counts as use when it comes, since the clock may have been behind.
 - A renamed item keeps its lifetime and its seasons. If it takes another's name, it has the better
-  of the two. On a disk that keeps no creation times, a new item can be taken for one that has just
-  been removed, and so get its life.
+  of the two. On a disk that keeps no creation times, something new can be taken for an item that
+  has been removed, and so get its life, or give it to the folder that it's in.
 - An item is seasonal if it was used in two months that are 11 to 13 months apart, with two whole
   months' rest somewhere between. It's spared to the end of the 13th month after the later one.
+
+### Filing
+- When an item that isn't waiting is moved into a folder, new or old, at any depth, the top folder
+  keeps the best of its own life and that item's: earned lifetime, date spared until and months of
+  use. That includes any use of the item since the last tidy, before or after the move.
+- It isn't a rescue, so nothing doubles and nothing is reported. A copy passes nothing on.
 
 ### Left alone
 - Hidden names, links, pipes and `lost+found` at the top are never judged.
@@ -68,8 +75,8 @@
   file rescues both the file and the folder that it came from.
 - A changed folder that has a file with a rescued item's name is taken to hold that item.
 - A copy with the same name earns the longer life, and the original goes on waiting.
-- An item that's taken out of the shared folder altogether is forgotten at the next tidy, or if
-  it was waiting, at the next that can look through everything. If it returns after that, it's new.
+- An item that's taken out of the shared folder altogether is forgotten at the next tidy that can
+  look through everything. If it returns after that, it's new.
 - An edited or renamed item goes back at the next tidy, as `NAME (rescued)` if its name is taken. An
   edit that keeps a file's size and date is found only when the item would have been deleted.
 - Whatever people put in `Leaving Soon` themselves goes back to the shared folder.

@@ -71,6 +71,10 @@ takes the saved records and each look at the disk as it finds them.
   life. An item is known by its name, or by the identity that the disk gives it unless it has taken
   the place of one with the same hash. That an identity survives a move, and that `setup` starts
   empty records only if there are none, are only tested.
+- **Filing.** A folder in which a tidy finds an item that has left its place at the top is saved
+  with all of that item's life as well as its own, so neither goes idle sooner. Finding it there,
+  remembering it while part of the shared folder can't be read, and that nothing doubles and a copy
+  passes nothing on, are only tested.
 - **Rescues.** An item that a tidy finds dragged back, under any name, is saved with all of its life
   and at least twice its lifetime, up to a century, provided that nothing has taken its place in the
   waiting area. That never brings forward the day when it goes idle, whatever the periods become.
@@ -86,9 +90,9 @@ takes the saved records and each look at the disk as it finds them.
   identity and has turned up under a new name or been dragged back to a free one. Reading the files'
   dates is only tested.
 - **Its own moves aren't use.** Recording a move leaves a life as it was, and so does a look at an
-  item whose name and hash are unchanged, unless it holds something that was rescued, or its files
-  have dates that the life lacks. Those bring its last use no later than its newest file. That a
-  move doesn't change the hash is only tested.
+  item whose name and hash are unchanged, unless it holds something that was rescued or filed, is
+  back after a tidy couldn't find it, or its files have dates that the life lacks. Those dates bring
+  its last use no later than its newest file. That a move doesn't change the hash is only tested.
 - **Seasons.** Whenever months of use are added to a life, each season in them, as NOTES.md defines
   it, spares the item to the end of the 13th month after. An item is moved only once its lifetime
   and any such date have passed by the computer's clock, and the move is in the saved records.

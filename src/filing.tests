@@ -1,8 +1,10 @@
 // An item that's moved into another folder takes its life with it.
+import file_details
 import io
+import sim
 import zone
-import server/scenarios
-import ./hall { by_hand, caretaker, drag, listing, pass_days, put, restart_at, standing }
+import server/scenarios { read_file, run_command, write_file }
+import ./hall { by_hand, caretaker, drag, listing, pass_days, put, restart_at, set_mode, standing }
 import ./main
 
 fn on_day(date: Str) { restart_at("{date}T12:00:00Z") }
@@ -71,6 +73,128 @@ fn idle_from(name: Str) -> Moment {
   parsed.local_time().date.start_of_day()
 }
 
+fn expect_life_of_posters(name: Str) {
+  expect standing(name)
+    == "  {name}: last used 12 January 2030, stays until 7 January 2031 (earned 360 days)"
+}
+
+fn expect_ordinary_life(name: Str) { expect standing(name).ends_with("stays until 11 July 2030") }
+
+test "a filed item keeps its earned lifetime, which doesn't double" with scenarios {
+  with_earned_lives(() => {
+    file(each("Posters", "form"), "Old")
+    for _ in 0..2 { expect caretaker("tidy") == "" }
+    expect_life_of_posters("Old")
+  })
+}
+
+test "a folder gets the best of the lives that are filed in it" with scenarios {
+  with_earned_lives(() => {
+    file("Quiz", each("Rota", "Posters"))
+    file("Posters", "Rota")
+    expect caretaker("tidy") == ""
+    expect standing("Rota").ends_with("(earned 720 days)")
+  })
+}
+
+test "a copy or a hard link passes nothing on" with scenarios {
+  with_earned_lives(() => {
+    put("Old/Posters/a")
+    by_hand(() => file_details.make_hard_link("hall/form", "hall/Old/form"))
+    expect caretaker("tidy") == ""
+    expect_ordinary_life("Old")
+    expect standing("Posters").contains("stays until 6 January 2031")
+  })
+}
+
+test "an item that's filed in a folder which can't be read keeps its life until it can"
+    with scenarios {
+  with_earned_lives(() => {
+    file("Posters", "Old/private")
+    set_mode("Old/private", 0)
+    is_taken_back = each(false, true)
+    if not is_taken_back { put("Posters/new") }
+    for _ in 0..2 { expect run_command("tidy hall").exit_code == 1 }
+    set_mode("Old/private", 0o755)
+    if is_taken_back { drag("Old/private/Posters", "Posters") }
+    expect caretaker("tidy") == ""
+    expect standing(if is_taken_back { "Posters" } else { "Old" }).ends_with("(earned 360 days)")
+  })
+}
+
+test "an item that's filed in a waiting one rescues only that" with scenarios {
+  with_earned_lives(() => {
+    on_day("2030-08-01")
+    expect caretaker("tidy") == "Moved to Leaving Soon: Rota\n"
+    file("Quiz", "Leaving Soon/Rota/private")
+    if each(false, true) {
+      set_mode("Leaving Soon/Rota/private", 0)
+      expect run_command("tidy hall").exit_code == 1
+      set_mode("Leaving Soon/Rota/private", 0o755)
+    }
+
+    expect caretaker("tidy")
+      == "Put back in the shared folder: Rota\nRescued, and may now sit unused for 720 days: Rota\n"
+    expect standing("Rota").ends_with("(earned 720 days)")
+  })
+}
+
+test "an item that a tidy found nowhere is forgotten" with scenarios {
+  with_earned_lives(() => {
+    by_hand(() => io.rename_new("hall/Posters", "Posters"))
+    expect caretaker("tidy") == ""
+    by_hand(() => io.rename_new("Posters", "hall/Rota/Posters"))
+    expect caretaker("tidy") == ""
+    expect_ordinary_life("Rota")
+  })
+}
+
+test "an item whose record is too old to have its inode is still found" with scenarios {
+  with_earned_lives(() => {
+    path = "hall/.leaving-soon/records.json"
+    records = read_file(path) else panic("it's set up")
+    write_file(path, records.split(',').filter(field => not field.starts_with(`"inode"`)).join(","))
+    file(each("Posters", "form"), "Old")
+    put("Old/secret")
+    set_mode("Old/secret", 0)
+    by_hand(() => file_details.make_symlink("secret", "hall/Old/link"))
+    expect caretaker("tidy") == ""
+    expect_life_of_posters("Old")
+  })
+}
+
+test "whatever fails in the tidy after an item is filed, its life is passed on" with scenarios {
+  with_earned_lives(() => {
+    file("Posters", "Old")
+    _ = simulate(() => run_command("tidy hall"))
+    expect caretaker("tidy") == ""
+    expect_life_of_posters("Old")
+  })
+}
+
+test "an item that's filed at any point in a tidy keeps its life" with scenarios {
+  set_time_limit(120s)
+  (folder, top) = each(("Archive", "Archive"), ("Rota", "Rota"), ("Leaving Soon/Quiz", "Quiz"))
+  operation = each(1..=130)
+  scenarios.run(main.main, autostart: false, () => {
+    for path in ["Posters/a", "Quiz/a"] { put(path, days_old: 900) }
+    for path in ["Archive/a", "Rota/a"] { put(path) }
+    _ = caretaker("setup")
+    rescue(["Posters"])
+    (_, filed) = sim.pause_at_file_operation(
+      operation,
+      1m,
+      () => run_command("tidy hall"),
+      _ => drag("Posters", "{folder}/Posters"),
+    )
+
+    if operation == 130 { expect filed is none }  // So no point was left out.
+    if filed is none { return }
+    _ = caretaker("tidy")
+    expect standing(top).ends_with("(earned 360 days)")
+  })
+}
+
 table Thing | item: Str | file: Str {
   posters   | "Posters" | "/a"
   quiz      | "Quiz"    | "/a"
@@ -98,7 +222,7 @@ type Filings = List<Filing> where it.size <= 5
 test "however things are filed, none goes idle sooner" (filings: Filings) with scenarios {
   set_time_limit(120s)
   with_earned_lives(() => {
-    for month in 0..12 { put("Rota/{month}", days_old: 30 * month) }
+    for month in 0..12 { put("Rota/month {month}", days_old: 30 * month) }
     put("Panto/a", days_old: 365)
     _ = caretaker("tidy")
     put("Panto/a")

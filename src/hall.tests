@@ -25,6 +25,10 @@ pub fn drag(from: Str, to: Str) {
   by_hand(() => io.Folder.open_to_edit("hall").rename_new(from, to))
 }
 
+pub fn set_mode(path: Str, mode: Int) {
+  by_hand(() => file_details.set_metadata(io.Folder.open_to_edit("hall"), path, mode: mode))
+}
+
 // Gives the computer a new boot ID, as Linux does each time that it starts.
 pub fn boot(id: Str) { write_file("/proc/sys/kernel/random/boot_id", "{id}\n") }
 

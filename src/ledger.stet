@@ -1,5 +1,5 @@
 // All that the program remembers about a shared folder, and how it learns from each look at it.
-part ledger_terms
+part ledger_strays, ledger_terms
 
 import json { Json }
 import zone { Zone }
@@ -10,7 +10,12 @@ import ./seasons
 import ./survey { Look, Survey, Traces }
 import ./tracer { Change, Tracer }
 
-pub data Item { identity: u64, stamp: u64, life: Life }
+pub data Item {
+  identity: u64,
+  inode: Int? = none,  // If it's known, this makes the item quicker to find inside a folder.
+  stamp: u64,
+  life: Life,
+}
 
 // Takes in a new survey of this item.
 pub fn Item.observe(edit self, seen: Survey, now: Moment) {
@@ -27,6 +32,7 @@ pub fn Item.observe(edit self, seen: Survey, now: Moment) {
   @catch_up(seen, now)
   @stamp = seen.stamp
   @identity = seen.identity
+  @inode = seen.inode
 }
 
 // Dates that seemed to be in the future may have been right, and the clock behind. So once one of
@@ -160,6 +166,7 @@ pub type Ledger {
   always_blocked: Set<Text> = Set(),  // those that every look, from the first, has found blocked
   pub readonly home: Map<Text, Item> = Map(),  // the items at the top of the shared folder
   pub readonly waiting: Map<Text, Waiting> = Map(),
+  pub readonly strays: Map<u64, Stray> = Map(),  // by identity, until they're found or gone
 }
   claim every method except [list_waiting] { @has_no_new_notice(old self) }
 
@@ -173,6 +180,10 @@ pub type Ledger {
   // These three have claims of their own on where each life goes.
   claim every method except [observe_home, forget_departed, forget_deleted] {
     @keeps_lives(old self)
+  }
+
+  claim every method except [observe_home, follow_strays, forget_strays] {
+    identical(@strays, old @strays)
   }
 
 pub Ledger is Json { is_saved = true }
@@ -302,6 +313,8 @@ pub fn Ledger.observe_home(edit self, look: Look, area: Look, now: Moment) -> Li
     }
   }
 
+  claim @has_strays_of(old self, look)
+
   former_lives = tracer.lives_by_identity(@home.values())
   var home = @out_of_sight(look, area, former_lives), rescued = List<Text>()
   spec unseen = home
@@ -321,6 +334,7 @@ pub fn Ledger.observe_home(edit self, look: Look, area: Look, now: Moment) -> Li
     home[name] = item
   }
 
+  add_strays(edit @strays, @home, look)
   @home = home
   @always_blocked = Set.of(look.blocked.keys().filter(name => @is_first_look_at(name)))
   @has_looked = true
@@ -388,6 +402,7 @@ fn Ledger.out_of_sight(
 
     // If it's been renamed, it has no stamp yet, and so counts as used once it can be surveyed.
     edit item = kept.get_or_insert(name, Item { identity, stamp: 0, life })
+    if item.identity != identity { item.inode = none }
     item.identity = identity
     item.life.inherit(life)
   }

@@ -41,6 +41,7 @@ pub spec fn Ledger.has_same_notices(self, earlier: Ledger) -> Bool {
 // It has the same items at the same stages, though their notices may differ.
 pub spec fn Ledger.has_same_items(self, earlier: Ledger) -> Bool {
   identical(@home, earlier.home)
+    and identical(@strays, earlier.strays)
     and @policy == earlier.policy
     and every name, was in earlier.waiting {
       @waiting.get(name) is some(record)
@@ -179,10 +180,42 @@ spec fn Waiting.is_found_in(self, name: Str, look: Look) -> Bool {
 // Whether these records, at the end of a tidy, have what the earlier ones had for each item that it
 // found at home, and a reward for each that had gone there from the waiting area.
 pub spec fn Ledger.follows_items(self, earlier: Ledger, area: Look, home: Look) -> Bool {
+  opaque
   every name, seen in home.found {
     (@home.get(name) is some(item) and earlier.owes(item.life, name, seen, area))
       or (@waiting.get(name) is some(record) and earlier.owes(record.item.life, name, seen, area))
   }
+}
+
+// Whether they also give each folder there the life of every item that had been filed in it.
+pub spec fn Ledger.follows_filing(self, earlier: Ledger, home: Look) -> Bool {
+  opaque
+  every name, _ in home.found {
+    (@home.get(name) is some(item) and earlier.files_lives_in(item.life, name, home))
+      or (@waiting.get(name) is some(record)
+        and earlier.files_lives_in(record.item.life, name, home))
+  }
+}
+
+// An item has been filed if it's in the folder, and no longer under its own name at the top.
+pub spec fn Ledger.files_lives_in(self, life: Life, folder: Str, home: Look) -> Bool {
+  seen = home.found.get(folder) else return true
+  (every former, was in @home {
+    if seen.filed.has(was.identity) and home.found.get(former)?.identity != was.identity {
+      life.keeps(was.life)
+    }
+  })
+    and every identity, stray in @strays {
+      if seen.filed.has(identity) { life.keeps(stray.item.life) }
+    }
+}
+
+// It has the earlier strays, and one for each item that the look didn't find where it had been.
+pub spec fn Ledger.has_strays_of(self, earlier: Ledger, look: Look) -> Bool {
+  (every identity, was in earlier.strays { has_stray(@strays, identity, was.item.life) })
+    and every former, was in earlier.home {
+      look.found.get(former)?.identity == was.identity or has_stray(@strays, was.identity, was.life)
+    }
 }
 
 pub spec fn Ledger.owes(self, life: Life, name: Str, seen: Survey, area: Look) -> Bool {
@@ -195,9 +228,47 @@ pub spec fn Ledger.owes(self, life: Life, name: Str, seen: Survey, area: Look) -
   }
 }
 
+// A tidy observes the shared folder and then follows the strays. Any records that keep the lives
+// which it has by then have all that the loaded ones were owed.
+pub proof fn following_keeps_lives(
+  loaded: Ledger,
+  observed: Ledger,
+  followed: Ledger,
+  area: Look,
+  home: Look,
+) {
+  require observed.has_strays_of(loaded, home), followed.has_adopted_strays(observed, home)
+  require every name, seen in home.found {
+    observed.home.get(name) is some(item) and loaded.owes(item.life, name, seen, area)
+  }
+
+  claim every later: Ledger {
+    every earlier: Ledger {
+      if later.keeps_lives(followed) and loaded.has_same_items(earlier) {
+        later.follows_items(earlier, area, home) and later.follows_filing(earlier, home)
+      }
+    }
+  }
+
+  prove every name, seen in home.found {
+    followed.home.get(name) is some(item) and loaded.owes(item.life, name, seen, area)
+  }
+
+  prove every name, _ in home.found {
+    followed.home.get(name) is some(item) and loaded.files_lives_in(item.life, name, home)
+  }
+
+  prove every later: Ledger {
+    if later.keeps_lives(followed) {
+      later.follows_items(loaded, area, home) and later.follows_filing(loaded, home)
+    }
+  }
+}
+
 // The only records that have gone are those of discarded items, and a claimed one is as it was.
 pub spec fn Ledger.has_only_deleted_from(self, earlier: Ledger) -> Bool {
   identical(@home, earlier.home)
+    and identical(@strays, earlier.strays)
     and @policy == earlier.policy
     and every name, was in earlier.waiting {
       if was.stage is :claimed {
@@ -213,13 +284,21 @@ pub spec fn Ledger.has_only_deleted_from(self, earlier: Ledger) -> Bool {
 pub spec fn Ledger.accounts_for_lives(self, share: Share) -> Bool {
   last Share.load returned loaded
     and if Ledger.observe_home called {
-      last survey.look_at(share.top) returned home and any survey.look_at(folder) returned area {
-        folder == share.area and @follows_items(loaded, area, home)
-      }
+      last Ledger.observe_home(_, home, _, _) returned _
+        and any survey.look_at(folder, _) returned look {
+          folder == share.top and identical(look, home)
+        }
+        and any survey.look_at(folder, _) returned area {
+          folder == share.area
+            and @follows_items(loaded, area, home)
+            and @follows_filing(loaded, home)
+        }
     } else {
-      identical(@home, loaded.home) and every name, was in loaded.waiting {
-        @remembers(name, was.item.life) or Share.discard(_, name) returned _
-      }
+      identical(@home, loaded.home)
+        and identical(@strays, loaded.strays)
+        and every name, was in loaded.waiting {
+          @remembers(name, was.item.life) or Share.discard(_, name) returned _
+        }
     }
 }
 

@@ -3,7 +3,7 @@ import file_details
 import io
 import sim
 import server/scenarios { run_command }
-import ./hall { boot, by_hand, caretaker, drag, pass_days, put, standing }
+import ./hall { boot, by_hand, caretaker, drag, pass_days, put, set_mode, standing }
 import ./main
 
 // Fete has earned 360 days, and is used each March. Its file was saved over, so only the records
@@ -64,10 +64,6 @@ test "renaming an item counts towards its season" with scenarios {
     _ = caretaker("tidy")
     expect standing("Fete 2028").ends_with("stays until 1 May 2029 (used around March each year)")
   })
-}
-
-fn set_mode(path: Str, mode: Int) {
-  by_hand(() => file_details.set_metadata(io.Folder.open_to_edit("hall"), path, mode: mode))
 }
 
 // Moves an item, and has a tidy find part of it unreadable in its new place.

@@ -16,9 +16,10 @@ pub fn report(share: Share, local: Zone, clock: Reading) -> Text {
   var ledger = share.load()
   _ = ledger.follow_clock(clock, local)
   area = survey.look_at(share.area)
-  home = survey.look_at(share.top)
+  home = survey.look_at(share.top, ledger.sought())
   ledger.observe_area(area)
   _ = ledger.observe_home(home, area, now)
+  ledger.follow_strays(home, now)
 
   section("In the shared folder", home, name => {
     outlook(ledger.home[name].life, ledger.policy, local, now)

@@ -10,6 +10,7 @@ import ./seasons { Month }
 
 pub data Survey {
   identity: u64,  // survives a rename, a move and most edits
+  inode: Int,
   // A hash of the names, sizes and modification times of what matters in the item. It leaves out
   // all that a move changes: the item's own name, change times, and the times of folders.
   stamp: u64,
@@ -18,8 +19,13 @@ pub data Survey {
   // Each thing in it has two, by which to recognize it somewhere else. One survives a rename, and
   // the other an edit.
   marks: List<u64>,
-  file_names: Set<Text>,  // of the files in it, at any depth
+  file_names: Set<Text>,            // of the files in it, at any depth
+  filed: Map<u64, Survey> = Map(),  // the sought items in it, at any depth, by identity
 }
+
+// The items to look for inside others. It takes opening something to learn its identity, so that's
+// done only if it has one of these inode numbers, or one of them isn't known.
+pub data Sought { identities: Set<u64> = Set(), inodes: Set<Int?> = Set() }
 
 // A date in the future comes from a wrong clock, and says nothing about seasons until it has come.
 pub fn Survey.months_up_to(self, now: Moment) -> List<Month> {
@@ -92,12 +98,36 @@ fn identity_of(parent: io.Folder, entry: Entry) -> u64 {
   }
 }
 
-pub fn survey(parent: io.Folder, name: Str) -> Survey {
+fn Sought.includes(self, parent: io.Folder, entry: Entry) -> Bool {
+  if not (@inodes.has(entry.metadata.inode) or @inodes.has(none)) { return false }
+  identity = identity_of(parent, entry) catch io.Error { reason: :denied | :not_file, .. } {
+    return false  // What can't be opened can't be traced.
+  }
+
+  @identities.has(identity)
+}
+
+pub fn survey(parent: io.Folder, name: Str) -> Survey { search(parent, name, Sought {}).0 }
+
+fn survey_with_filed(parent: io.Folder, name: Str, sought: Sought) -> Survey {
+  (seen, paths) = search(parent, name, sought)
+  filed = Map.of(paths.map(path => survey(parent, path)), inner => (inner.identity, inner))
+  Survey { ..seen, filed }
+}
+
+// Surveys an item, and also returns the paths of the sought ones that it holds.
+fn search(parent: io.Folder, name: Str, sought: Sought) -> (Survey, List<Text>) {
+  var own_inode = 0, filed_paths = List<Text>()
   var identity: u64 = 0, stamp = xxh.Xxh64.new(), marks = List<u64>(), months = Set<Month>()
   var file_names = Set<Text>(), newest_file: Moment? = none, newest_folder: Moment? = none
   each_entry(parent, name, entry => {
-    if entry.path == name { identity = identity_of(parent, entry) }
     if entry.is_litter() { return }
+    if entry.path == name {
+      identity = identity_of(parent, entry)
+      own_inode = entry.metadata.inode
+    } else if sought.includes(parent, entry) {
+      filed_paths.push(entry.path)
+    }
 
     unix.Metadata { kind, size, inode, modified, .. } = entry.metadata
     inner_name = entry.path.cut_last('/').1
@@ -120,7 +150,17 @@ pub fn survey(parent: io.Folder, name: Str) -> Survey {
   // Litter changes a folder's own time, so that only counts if there's no file to go by.
   newest =
     newest_file else newest_folder else fail Obstacle.unreadable(parent.error(name, :changed))
-  Survey { identity, stamp: stamp.digest(), newest, months, marks, file_names }
+  seen = Survey {
+    identity,
+    inode: own_inode,
+    stamp: stamp.digest(),
+    newest,
+    months,
+    marks,
+    file_names,
+  }
+
+  (seen, filed_paths)
 }
 
 // Hashes every file that matters, to catch an edit that keeps the file's size and its date, as some
@@ -218,10 +258,10 @@ pub fn Look.traces(self) -> Traces {
   traces
 }
 
-pub fn look_at(folder: io.Folder) -> Look {
+pub fn look_at(folder: io.Folder, sought: Sought = Sought {}) -> Look {
   var look = Look {}
   for name in item_names(folder) {
-    look.found[name] = survey(folder, name) catch obstacle {
+    look.found[name] = survey_with_filed(folder, name, sought) catch obstacle {
       identity = identify(folder, name) catch _ { none }  // The obstacle says what's wrong.
       look.blocked[name] = Blocked { obstacle, identity }
       continue

@@ -3,7 +3,7 @@ import io
 import zone { Zone }
 import ./clock_check { Reading }
 import ./deletion
-import ./ledger { Ledger }
+import ./ledger { Ledger, following_keeps_lives }
 import ./share { Share }
 import ./survey { Look, Obstacle }
 import ./words { shown }
@@ -43,19 +43,30 @@ pub fn run(take share: Share, local: Zone, clock: Reading) -> Bool {
 
   round.empty_bin()
   round.put_back(edit area)
-  home = survey.look_at(round.share.top)
+  home = survey.look_at(round.share.top, round.ledger.sought())
   round.report_obstacles(home)
-  round.reward_rescues(area, home)
+  rescued = round.reward_rescues(area, home)
   prove every name, seen in home.found {
     round.ledger.home.get(name) is some(item) and loaded.owes(item.life, name, seen, first_look)
   }
 
-  prove every later: Ledger {
-    if later.keeps_lives(round.ledger) { later.follows_items(loaded, first_look, home) }
+  prove round.ledger.has_strays_of(loaded, home)
+  prove round.ledger.has_no_new_notice(loaded)
+  spec observed = round.ledger
+  round.follow_strays(home)
+  proof following_keeps_lives(loaded, observed, round.ledger, first_look, home)
+  prove last Share.load returned was and round.ledger.has_no_new_notice(was)
+  prove last Share.load returned was and loaded.has_same_items(was)
+  prove last Ledger.observe_home(_, look, _, _) returned _ and identical(look, home)
+  prove any survey.look_at(folder, _) returned look {
+    folder == round.share.top and identical(look, home)
   }
 
-  prove round.ledger.has_no_new_notice(loaded)
-  prove last Share.load returned was and round.ledger.has_no_new_notice(was)
+  prove any survey.look_at(folder, _) returned look {
+    folder == round.share.area and identical(look, first_look)
+  }
+
+  round.report_rescues(rescued)
   round.move_idle(home)
   not round.had_trouble
 }
@@ -147,19 +158,35 @@ fn Round.put_back(edit self, edit area: Look) {
   }
 }
 
-fn Round.reward_rescues(edit self, area: Look, home: Look) {
+fn Round.reward_rescues(edit self, area: Look, home: Look) -> List<Text> {
   claim @ledger.has_no_new_notice(old @ledger)
-  claim Ledger.observe_home called
+  claim last Ledger.observe_home(_, look, _, _) returned _ and identical(look, home)
+  claim @ledger.has_strays_of(old @ledger, home)
   claim every name, seen in home.found {
     @ledger.home.get(name) is some(item) and (old @ledger).leads_to(item, name, seen, @now)
   }
 
-  for name in @ledger.observe_home(home, area, @now) {
+  rescued = @ledger.observe_home(home, area, @now)
+  @ledger.forget_departed(area, home)
+  rescued
+}
+
+fn Round.report_rescues(self, rescued: [Text]) {
+  for name in rescued {
     days = @ledger.home[name].life.days(@ledger.policy)
     say("Rescued, and may now sit unused for {days} days", name)
   }
+}
 
-  @ledger.forget_departed(area, home)
+fn Round.follow_strays(edit self, home: Look) {
+  claim identical(@ledger.waiting, old @ledger.waiting)
+  claim @ledger.has_adopted_strays(old @ledger, home)
+
+  @ledger.follow_strays(home, @now)
+  if @ledger.strays.is_empty() or not home.blocked.is_empty() { return }
+
+  // This is a new look, since something may have been filed in a waiting item during this tidy.
+  @ledger.forget_strays(survey.look_at(@share.area, @ledger.sought()))
 }
 
 fn Round.move_idle(edit self, home: Look) {

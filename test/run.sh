@@ -52,6 +52,22 @@ echo more >> 'hall/Our posters/jumble.pdf'
 echo quiz > 'hall/Our posters/quiz.pdf'
 expect 'may now sit unused for 360 days: Our posters' tidy
 
+# It does so inside another folder too.
+mkdir -p hall/Events/Summer
+mv 'hall/Our posters' hall/Events/Summer
+[ -z "$("$PROGRAM" tidy hall)" ] || fail 'filing was reported'
+expect '(earned 360 days)' status
+
+# A new folder can get a removed one's inode, but its creation time tells them apart.
+mv hall/Events/Summer .
+rmdir hall/Events
+mkdir hall/Rota/Events
+mv Summer hall/Rota
+"$PROGRAM" tidy hall
+if [ "$(stat -c %W hall)" != 0 ] && "$PROGRAM" status hall | grep earned; then
+  fail 'a new folder was taken for a filed one'
+fi
+
 # A notice that goes nowhere starts nothing.
 if "$PROGRAM" notice hall > /dev/full 2> err; then fail 'a lost notice went unreported'; fi
 expect 'Forms: not on a notice yet' status
@@ -88,4 +104,5 @@ expect 'Deleted: Forms' tidy
 [ "$(ls -A 'hall/Leaving Soon')" = 'About Leaving Soon.txt' ] || fail 'something is still waiting'
 [ -z "$(ls -A hall/.leaving-soon/deleting)" ] || fail 'something is still in the bin'
 [ "$(cat outside/file)" = precious ] || fail 'a link was followed'
-[ -f hall/Rota/spring.ods ] && [ -f 'hall/Our posters/jumble.pdf' ] || fail 'something was lost'
+[ -f hall/Rota/spring.ods ] && [ -f 'hall/Rota/Summer/Our posters/jumble.pdf' ] ||
+  fail 'something was lost'
