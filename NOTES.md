@@ -64,7 +64,7 @@
 ### Left alone
 - Hidden names, links, pipes and `lost+found` at the top are never judged.
 - An item isn't moved or deleted if part of it can't be read, or it has another disk or another
-  `.leaving-soon` in it.
+  `.leaving-soon` in it. Any mount at or in it counts as another disk, even of a single file.
 - Such an item keeps its life, and gets any reward once it can be looked through.
 - Nor is an item moved or deleted while a program has one of its files open for writing. Linux only
   tells that to root or the file's owner.
@@ -98,5 +98,6 @@
   takes `--trust-clock`, unless the clock is put right and a run is accepted before the restart.
 - An item has a last check out of sight. A program that was already inside it can still save there,
   and what it saves between that check and the deletion, which follows at once, is deleted with it.
-- What can't be fully deleted stays in `.leaving-soon/deleting`, and each tidy tries again.
+- What can't be fully deleted stays in `.leaving-soon/deleting`, and each tidy tries again. None of
+  it is erased while there's a mount at or in it.
 - A run waits for any other run on the same folder to end.

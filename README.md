@@ -37,6 +37,8 @@ tidy partway. The next one carries on.
 
 - A wrong clock can still take up to 8 days from a notice at each restart.
 - Notices last longer on a computer that's seldom tidied and mostly off.
+- Mounts are found in `/proc/self/mountinfo`. With no `/proc`, only a folder on another device is
+  seen to be one.
 
 ## What's proved
 
@@ -62,8 +64,9 @@ takes the saved records and each look at the disk as it finds them.
   erasing it is tried before the tidy goes on.
 - **One way to delete.** Files are removed only from the bin, only an item that has passed those
   checks is moved there, and no move replaces anything. The only files that are written are the
-  records and the sign. This is about the folders that each call is given. That an item's name is
-  never a longer path, and that no link is followed, are only tested.
+  records and the sign. Nothing is erased unless a fresh look at the mounts finds none at or in it.
+  This is about the folders that each call is given. That an item's name is never a longer path,
+  that no link is followed, and finding the mounts, are only tested.
 - **An item keeps its life,** which is its last use, the lifetime that it has earned, the date that
   it's spared until and the months when it was used. What a tidy saves has the life of each item
   that it surveyed in the shared folder, under its old name or a new one, and bringing the records
@@ -110,6 +113,9 @@ they were written. The real program runs on a simulated computer against a plain
 a power cut or a disk error at its file operations, with two runs at once, and with a person who
 rescues an item at each point of a tidy. The scripts in `test/` use a real disk, but a stand-in for
 `lp`.
+
+**A real mount in an item is untried,** since none could be made where this was written. The tests
+of bind mounts only put a line in a simulated `/proc/self/mountinfo`.
 
 On a test machine, with 5,000 items and 200,000 files, a tidy with nothing to do took under a
 second, and one that moved or deleted them all took 9 to 17, in under 60 MB of memory.

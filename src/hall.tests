@@ -35,11 +35,14 @@ pub fn boot(id: Str) { write_file("/proc/sys/kernel/random/boot_id", "{id}\n") }
 // Has Linux list a bind mount at this path in the shared folder. The simulated disk can't make one,
 // but it has the same device, so nothing else about it would look different.
 pub fn list_bind_mount(path: Str) {
-  write_file("/proc/self/mountinfo", """
-    32 2 8:1 / / rw,relatime shared:1 - ext4 /dev/sda1 rw
-    47 32 8:1 /srv/outside /here/hall/{path.replace(" ", `\040`)} rw shared:1 - ext4 /dev/sda1 rw
+  write_file(
+    "/proc/self/mountinfo",
+    """
+      32 2 8:1 / / rw,relatime shared:1 - ext4 /dev/sda1 rw
+      47 32 8:1 /srv/outside /here/hall/{path.replace(" ", `\040`)} rw shared:1 - ext4 /dev/sda1 rw
 
-    """)
+      """,
+  )
 }
 
 // How long it is until a time such as "2030-01-10T12:00:00Z".

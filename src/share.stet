@@ -8,6 +8,7 @@ import unix
 import zone { Zone }
 import ./clock_check { Reading }
 import ./ledger { Ledger }
+import ./mounts
 import ./names
 import ./survey
 
@@ -208,9 +209,13 @@ pub fn Share.discarded(self) -> List<Text> {
 
 // Deletes something that has been discarded.
 pub fn Share.erase(self, name: Str) {
-  claim before io.Folder.remove_tree(folder, _, _) { folder == @bin }
+  claim before io.Folder.remove_tree(folder, removed, _) {
+    folder == @bin and last mounts.names_in(@bin) returned mounted and not mounted.has(removed)
+  }
+
   claim never uses files except [files.read, io.Folder.remove_tree, file_details.set_metadata]
 
+  if mounts.names_in(@bin).has(name) { fail @bin.error(name, :busy) }
   @bin.remove_tree(name) catch io.Error { reason: :denied, .. } {
     // Folders that were copied from a CD are often read-only.
     _ = @bin.walk(name, enter: below => {

@@ -5,6 +5,7 @@ import io
 import system
 import unix
 import xxh
+import ./mounts
 import ./names
 import ./seasons { Month }
 
@@ -107,11 +108,16 @@ fn Sought.includes(self, parent: io.Folder, entry: Entry) -> Bool {
   @identities.has(identity)
 }
 
-pub fn survey(parent: io.Folder, name: Str) -> Survey { search(parent, name, Sought {}).0 }
+pub fn survey(parent: io.Folder, name: Str) -> Survey {
+  mounted = mounts.names_in(parent) catch error { fail Obstacle.unreadable(error) }
+  survey_with_filed(parent, name, mounted, Sought {})
+}
 
-fn survey_with_filed(parent: io.Folder, name: Str, sought: Sought) -> Survey {
+fn survey_with_filed(parent: io.Folder, name: Str, mounted: Set<Text>, sought: Sought) -> Survey {
+  if mounted.has(name) { fail Obstacle.other_disk }
   (seen, paths) = search(parent, name, sought)
-  filed = Map.of(paths.map(path => survey(parent, path)), inner => (inner.identity, inner))
+  filed =
+    Map.of(paths.map(path => search(parent, path, Sought {}).0), inner => (inner.identity, inner))
   Survey { ..seen, filed }
 }
 
@@ -259,9 +265,10 @@ pub fn Look.traces(self) -> Traces {
 }
 
 pub fn look_at(folder: io.Folder, sought: Sought = Sought {}) -> Look {
+  mounted = mounts.names_in(folder)
   var look = Look {}
   for name in item_names(folder) {
-    look.found[name] = survey_with_filed(folder, name, sought) catch obstacle {
+    look.found[name] = survey_with_filed(folder, name, mounted, sought) catch obstacle {
       identity = identify(folder, name) catch _ { none }  // The obstacle says what's wrong.
       look.blocked[name] = Blocked { obstacle, identity }
       continue
