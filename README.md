@@ -97,9 +97,12 @@ takes the saved records and each look at the disk as it finds them.
   back after a tidy couldn't find it, or its files have dates that the life lacks. Those dates bring
   its last use no later than its newest file. That a move doesn't change the hash is only tested.
 - **Seasons.** Whenever months of use are added to a life, each season in them, as NOTES.md defines
-  it, spares the item to the end of the 13th month after. An item is moved only once its lifetime
-  and any such date have passed by the computer's clock, and the move is in the saved records.
-  Working out the months from the files' dates is only tested.
+  it, spares the item to the end of the 13th month after. Working out the months from the files'
+  dates is only tested.
+- **Only an idle item is moved.** Its lifetime and any date that it's spared until have passed by
+  the computer's clock, the move is in the saved records, and a last look after that save gives the
+  hash in those records. One that's edited between that look and the move is rescued, which is only
+  tested.
 
 ## What's checked as it runs
 

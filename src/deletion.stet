@@ -22,7 +22,7 @@ pub fn discard_if_unclaimed(share: Share, name: Str, record: Waiting, now: Momen
   claim before Share.discard(_, _) {
     Share.hide(_, name) returned _
       and after Share.hide(_, _) returned _ {
-        survey.contents(share.hidden, name) returned record.contents
+        last survey.contents(share.hidden, name) returned record.contents
           and survey.check_closed(share.hidden, name) returned _
           and last survey.survey(share.hidden, name) returned seen
           and seen.stamp == record.item.stamp

@@ -3,7 +3,7 @@ import file_details
 import io
 import sim
 import server/scenarios { check_concurrent, read_file, run_command, start_command }
-import ./hall { boot, by_hand, caretaker, drag, listing, pass_days, put }
+import ./hall { boot, by_hand, caretaker, drag, listing, pass_days, put, standing }
 import ./main
 
 // The next tidy has one of each job: to delete Due, put back Edited, reward Dragged and move Idle.
@@ -230,6 +230,35 @@ test "an item that's used while it's being moved isn't left waiting" with scenar
       expect caretaker("status").contains("Idle: last used 1 April 2027, stays until 26 March 2028")
     }
   })
+}
+
+test "an item that's saved to after it's chosen, and before its turn, isn't moved" with scenarios {
+  var times_saved = 0
+  for operation in 1..=200 {
+    scenarios.run(main.main, autostart: false, () => {
+      for path in ["Posters/a", "Rota/a"] { put(path, days_old: 400) }
+      _ = caretaker("setup")
+      (result, was_saved) = sim.pause_at_file_operation(
+        operation,
+        1m,
+        () => run_command("tidy hall"),
+        _ => {
+          records = read_file("hall/.leaving-soon/records.json") else panic("it's set up")
+          is_chosen = records.contains(`"moving"`) and listing() == "Posters, Rota"
+          if is_chosen { put("Rota/a", text: "mine!") }
+          is_chosen
+        },
+      )
+
+      if was_saved != true { return }
+      times_saved += 1
+      expect result.stdout == "Moved to Leaving Soon: Posters\n" and listing() == "Rota"
+      expect caretaker("tidy") == ""
+      expect standing("Rota") == "  Rota: last used 1 March 2027, stays until 28 August 2027"
+    })
+  }
+
+  expect times_saved > 0
 }
 
 // As with `leaving-soon tidy hall | head`, the tidy ends when it reports its first move.

@@ -51,7 +51,7 @@ fn Item.adopt(edit self, stray: Stray, seen: Survey, now: Moment) {
 }
 
 fn Item.adopt_strays(edit self, name: Str, seen: Survey, strays: Map<u64, Stray>, now: Moment) {
-  claim @life.keeps(old @life)
+  claim @stamp == old @stamp and @life.keeps(old @life)
   claim every identity, stray in strays {
     if stray.is_in(identity, name, seen) { @life.keeps(stray.item.life) }
   }
@@ -62,7 +62,7 @@ fn Item.adopt_strays(edit self, name: Str, seen: Survey, strays: Map<u64, Stray>
   if strays.get(seen.identity) is some(stray) and stray.name == name { @adopt(stray, seen, now) }
   spec start = self
   for identity, inner in seen.filed {
-    invariant @life.keeps(start.life)
+    invariant @stamp == start.stamp and @life.keeps(start.life)
     invariant every done, _ in seen.filed {
       if not _rest.has(done) and strays.get(done) is some(each) { @life.keeps(each.item.life) }
     }
@@ -112,7 +112,8 @@ pub spec fn Ledger.has_adopted_strays(self, earlier: Ledger, look: Look) -> Bool
 // It has its own life and that of each stray in it. If there are none, it's just as it was.
 spec fn Item.has_adopted(self, was: Item, name: Str, look: Look, strays: Map<u64, Stray>) -> Bool {
   seen = look.found.get(name) else return identical(self, was)
-  @life.keeps(was.life)
+  @stamp == was.stamp
+    and @life.keeps(was.life)
     and (every identity, stray in strays {
       if stray.is_in(identity, name, seen) { @life.keeps(stray.item.life) }
     })

@@ -71,6 +71,15 @@ claim before Share.move_to_area(_, name) {
     and any Clock.now returned now { saved.is_moving_as_idle(name, now) }
 }
 
+// And a last look, after that save, found it just as it was when it was judged idle.
+claim before Share.move_to_area(share, name) {
+  last Share.save(_, saved) returned _
+    and saved.waiting.get(name) is some(record)
+    and after Share.save(_, _) returned _ {
+      last survey.survey(share.top, name) returned seen and seen.stamp == record.item.stamp
+    }
+}
+
 // There's one road to deletion, and one to a notice period, so the claims along each cover every
 // command. No move may replace anything. (The program that is run is lp, as package.stet says.)
 claim never uses Share.discard except [deletion.discard_if_unclaimed]

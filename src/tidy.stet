@@ -52,6 +52,7 @@ pub fn run(take share: Share, local: Zone, clock: Reading) -> Bool {
 
   prove round.ledger.has_strays_of(loaded, home)
   prove round.ledger.has_no_new_notice(loaded)
+  prove every name, seen in home.found { round.ledger.home.get(name)?.stamp == seen.stamp }
   spec observed = round.ledger
   round.follow_strays(home)
   proof following_keeps_lives(loaded, observed, round.ledger, first_look, home)
@@ -66,6 +67,7 @@ pub fn run(take share: Share, local: Zone, clock: Reading) -> Bool {
     folder == round.share.area and identical(look, first_look)
   }
 
+  prove every name, seen in home.found { round.ledger.home.get(name)?.stamp == seen.stamp }
   round.report_rescues(rescued)
   round.move_idle(home)
   not round.had_trouble
@@ -93,11 +95,20 @@ fn Round.report_obstacles(edit self, look: Look) {
 fn Round.delete_unclaimed(edit self, edit area: Look) {
   claim @ledger.has_no_new_notice(old @ledger)
   claim @ledger.has_only_deleted_from(old @ledger)
+  claim before Share.discard(_, gone) {
+    (old @ledger).waiting.get(gone) is some(record)
+      and record.stage is :listed(notice)
+      and old @now >= notice.ends
+      and old @now >= notice.issued + 24h * (notice.days + notice.extra_days)
+      and last survey.contents(_, gone) returned record.contents
+      and last survey.survey(_, gone) returned seen
+      and seen.stamp == record.item.stamp
+  }
 
   for name in area.found.keys() {
     invariant @ledger.has_no_new_notice(old @ledger)
     invariant @ledger.has_only_deleted_from(old @ledger)
-    invariant @ledger.has_same_notices(old @ledger)
+    invariant @ledger.has_same_notices(old @ledger) and @now == old @now
 
     record = @ledger.waiting.get(name) else continue
     outcome = deletion.discard_if_unclaimed(@share, name, record, @now) catch failure {
@@ -190,6 +201,7 @@ fn Round.follow_strays(edit self, home: Look) {
 }
 
 fn Round.move_idle(edit self, home: Look) {
+  proved require every name, seen in home.found { @ledger.home.get(name)?.stamp == seen.stamp }
   claim before Share.save(folder, saved) {
     identical(folder, old @share)
       and saved.has_no_new_notice(old @ledger)
@@ -200,9 +212,25 @@ fn Round.move_idle(edit self, home: Look) {
     last Share.save(_, saved) returned _ and saved.is_moving_as_idle(name, old @now)
   }
 
+  claim before Share.move_to_area(share, name) {
+    last Share.save(_, saved) returned _
+      and saved.waiting.get(name) is some(record)
+      and after Share.save(_, _) returned _ {
+        last survey.survey(share.top, name) returned seen and seen.stamp == record.item.stamp
+      }
+  }
+
   var idle = List<Text>()
   for name, seen in home.found {
     invariant every chosen in idle { @ledger.is_moving_as_idle(chosen, @now) }
+    invariant every chosen in idle {
+      @ledger.waiting.get(chosen)?.item.stamp == home.found.get(chosen)?.stamp
+    }
+
+    invariant every other, found in home.found {
+      if _rest.has(other) { @ledger.home.get(other)?.stamp == found.stamp }
+    }
+
     invariant @ledger.has_no_new_notice(old @ledger) and @ledger.keeps_lives(old @ledger)
 
     if not @ledger.home[name].life.is_idle(@ledger.policy, @now) { continue }
