@@ -4,35 +4,17 @@
 - **Is `setup` an accepted run?** It is, if the clock looks right, so later runs are compared with
   it. If the clock looks wrong, it changes only the periods. With `--trust-clock` it withdraws the
   notices at their saved dates, and lengthens none.
-- **After a tidy is cut short, was an item dragged back, or never moved?** If its change time is
-  new, it counts as dragged back. That can give a longer life to one that was only browsed or had
-  its permissions changed, or whose move a power cut half undid, which bends rule 4. The alternative
-  is to ignore a real rescue.
-- **When is a notice "issued"?** The program can't see the board. It takes the moment at which the
-  `notice` command has finished printing. `tidy` never issues one, so nothing is deleted unless the
-  caretaker prints a notice.
-- **Which folders are judged?** Each file and folder at the top of the shared folder, as a whole.
-  An old subfolder of a folder that's in use stays.
-- **What about an annual folder's first year?** One use isn't a pattern, so it isn't spared. It
-  waits like any other, and with the usual periods, dragging it back carries it past its second
-  season.
-- **Does a rescue teach anything about other items?** No. Only what was rescued lives longer.
 - **Does part of an item take that item's life into another folder?** No. Only a whole item at the
   top has a life to pass on. So once a tidy has seen Fete filed in Events, its life belongs to
   Events, and doesn't follow it if it's moved on from there.
-- **Should something that can't be traced be rewarded on a guess?** It isn't. That's a file which is
-  taken out of a waiting folder and saved as a new file before the next tidy, or something that's
-  both renamed and edited, if it was also saved as a new file or put in another folder. It gets the
-  ordinary lifetime. The alternative is to reward all that changed on the day of a rescue.
-- **Should the program change permissions to move a read-only folder?** It doesn't, so unless it
-  runs as root, such a folder stays, and each tidy reports it.
 
 ## Rules that must always hold
 1. Nothing is deleted before its full notice period has passed, counted from when its notice was
    issued, nor before the end of the day that the notice gave.
 2. If I edit something that's waiting, or drag it back, it isn't deleted.
 3. Rescuing something never shortens its life.
-4. The program's own moves never count as use.
+4. The program's own moves never count as use. The only exception is that after a tidy is cut short,
+   an item that may have been dragged back counts as rescued.
 5. A folder that we use at the same season each year is still there when the season comes round.
 6. Nothing else is ever lost or overwritten, even if the power fails or two runs overlap, and
    nothing outside the shared folder is touched.
@@ -42,6 +24,8 @@
 
 ## Other rules
 ### Use
+- Each file and folder at the top of the shared folder is judged as a whole, so an old subfolder of
+  a folder that's in use stays.
 - Saving, adding, removing or renaming anything in an item is use, and so is renaming or rescuing
   the item. Reading it or changing its permissions isn't, and nor is litter such as `Thumbs.db`,
   `.DS_Store` and office lock files.
@@ -54,12 +38,21 @@
   has been removed, and so get its life, or give it to the folder that it's in.
 - An item is seasonal if it was used in two months that are 11 to 13 months apart, with two whole
   months' rest somewhere between. It's spared to the end of the 13th month after the later one.
+  One use isn't a pattern, so an annual folder isn't spared in its first year.
 
 ### Filing
 - When an item that isn't waiting is moved into a folder, new or old, at any depth, the top folder
   keeps the best of its own life and that item's: earned lifetime, date spared until and months of
   use. That includes any use of the item since the last tidy, before or after the move.
 - It isn't a rescue, so nothing doubles and nothing is reported. A copy passes nothing on.
+
+### What can't be traced
+These get the ordinary lifetime:
+- A file that's filed, or taken out of a waiting folder, and saved as a new file before the next
+  tidy.
+- Something rescued that's both renamed and edited, if it was also saved as a new file or put in
+  another folder.
+- An item that isn't waiting, and is renamed while it can't be opened, or a file that's filed then.
 
 ### Left alone
 - Hidden names, links, pipes and `lost+found` at the top are never judged.
@@ -68,9 +61,13 @@
 - Such an item keeps its life, and gets any reward once it can be looked through.
 - Nor is an item moved or deleted while a program has one of its files open for writing. Linux only
   tells that to root or the file's owner.
+- A read-only folder isn't moved unless the program runs as root, and each tidy reports it.
 - An idle item stays where it is while another of its name is waiting.
 
 ### Rescues
+- Only what was rescued lives longer. A rescue teaches nothing about other items.
+- After a tidy is cut short, an item that it was to move counts as dragged back if its change time
+  is new, even if it was only browsed, had its permissions changed, or a power cut undid its move.
 - An item that's dragged into another folder earns the longer life for that folder. Dragging out one
   file rescues both the file and the folder that it came from.
 - A changed folder that has a file with a rescued item's name is taken to hold that item.
@@ -83,6 +80,7 @@
 - A rescued item stays at least until its notice would have ended, and needs a new notice next time.
 
 ### Notices and deleting
+- A notice is issued when the `notice` command has finished printing it. `tidy` never issues one.
 - A notice ends at local midnight, or just after if slow printing or summer time would leave its
   period short. Printing it again, or changing the periods, itself moves no date and brings back no
   waiting item. In another time zone, it gives the last whole day there.

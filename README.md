@@ -5,7 +5,8 @@ Clears a shared folder on Linux by moving idle items into plain view before dele
 Each file and folder at the top of the shared folder is judged by its newest meaningful change. An
 idle one moves to a folder called `Leaving Soon`. You print a notice for the board, and what's still
 there when the notice runs out is deleted for good. Anything that people drag back or edit is kept
-twice as long as before, and folders that are used at the same season each year are spared.
+twice as long as before, and folders that are used at the same season each year are spared. An item
+that's filed inside another folder passes its lifetime and its season on to that folder.
 
 ## Running it
 
@@ -37,6 +38,11 @@ tidy partway. The next one carries on.
 
 - A wrong clock can still take up to 8 days from a notice at each restart.
 - Notices last longer on a computer that's seldom tidied and mostly off.
+- After a tidy is cut short, an item that may have been dragged back counts as rescued. That's the
+  only exception to "its own moves never count as use".
+- What can't be traced, or is renamed while it can't be opened, gets the ordinary lifetime. That
+  includes a single file that's filed, and then saved as a new file before the next tidy.
+- A read-only folder isn't moved unless the program runs as root.
 - Mounts are found in `/proc/self/mountinfo`. With no `/proc`, only a folder on another device is
   seen to be one.
 
