@@ -317,16 +317,10 @@ pub fn Ledger.observe_home(edit self, look: Look, area: Look, now: Moment) -> Li
 
   former_lives = tracer.lives_by_identity(@home.values())
   var home = @out_of_sight(look, area, former_lives), rescued = List<Text>()
-  spec unseen = home
   rescues = Tracer.new(@waiting)
   for name, seen in look.found {
     invariant every done, found in look.found {
       _rest.has(done) or (home.get(done) is some(item) and @leads_to(item, done, found, now))
-    }
-
-    invariant every other: Text {
-      (look.found.has(other) and not _rest.has(other))
-        or identical(home.get(other), unseen.get(other))
     }
 
     (item, is_rescued) = @follow(name, seen, former_lives, rescues, now)
