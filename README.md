@@ -127,4 +127,4 @@ rescues an item at each point of a tidy. The scripts in `test/` use a real disk,
 of bind mounts only put a line in a simulated `/proc/self/mountinfo`.
 
 On a test machine, with 5,000 items and 200,000 files, a tidy with nothing to do took under a
-second, and one that moved or deleted them all took 9 to 17, in under 60 MB of memory.
+second, and one that moved or deleted them all took 9 to 19, in under 60 MB of memory.

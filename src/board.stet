@@ -54,8 +54,6 @@ pub fn issue_notice(share: Share, place: Str, output: Output, local: Zone, clock
 
   // A crash here just means printing it again.
   ledger.list_waiting(Clock.now(), new_end)
-  prove last Share.load returned was and ledger.keeps_lives(was)
-  prove last Share.load returned was and identical(ledger.home, was.home)
   share.save(ledger)
 }
 

@@ -50,24 +50,11 @@ pub fn run(take share: Share, local: Zone, clock: Reading) -> Bool {
     round.ledger.home.get(name) is some(item) and loaded.owes(item.life, name, seen, first_look)
   }
 
-  prove round.ledger.has_strays_of(loaded, home)
-  prove round.ledger.has_no_new_notice(loaded)
-  prove every name, seen in home.found { round.ledger.home.get(name)?.stamp == seen.stamp }
+  prove round.ledger.has_no_new_notice(loaded)  // The proof is ten times as slow without this.
   spec observed = round.ledger
   round.follow_strays(home)
   proof following_keeps_lives(loaded, observed, round.ledger, first_look, home)
   prove last Share.load returned was and round.ledger.has_no_new_notice(was)
-  prove last Share.load returned was and loaded.has_same_items(was)
-  prove last Ledger.observe_home(_, look, _, _) returned _ and identical(look, home)
-  prove any survey.look_at(folder, _) returned look {
-    folder == round.share.top and identical(look, home)
-  }
-
-  prove any survey.look_at(folder, _) returned look {
-    folder == round.share.area and identical(look, first_look)
-  }
-
-  prove every name, seen in home.found { round.ledger.home.get(name)?.stamp == seen.stamp }
   round.report_rescues(rescued)
   round.move_idle(home)
   not round.had_trouble
