@@ -59,11 +59,11 @@ takes the saved records and each look at the disk as it finds them.
   days that leave at most 8 unseen since the last run. Whatever moves the records on to a new run
   adds just those days to every notice that it keeps. That the last day moves by exactly as many on
   the local calendar, and what `status` shows, are only tested.
-- **Notices.** Each notice that's saved was there already, with no later end, for an item with the
-  same name and hashes, or has the chosen period, counted from a time that was read after the page
-  was printed. That page was made from a line for the item, whose date is no later than the notice's
-  end. Trusting the clock withdraws every notice. The page's wording, its local dates, and telling
-  whether it was printed, are only tested.
+- **Notices.** Each notice that's saved was there already, for an item with the same name and
+  hashes, and ends no sooner than it did, or has the chosen period, counted from a time that was
+  read after the page was printed. That page was made from a line for the item, whose date is no
+  later than the notice's end. Trusting the clock withdraws every notice. The page's wording, its
+  local dates, and telling whether it was printed, are only tested.
 - **Edits.** An item is sent for deletion only if a last look, in the private folder that it has
   been moved to, gives the hashes in its saved record. That those hashes notice an edit is only
   tested. A program that's already inside the item can still write to it after that look, so

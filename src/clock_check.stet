@@ -5,7 +5,8 @@ import json { Json }
 import unix
 
 // Linux's count of the time since it started can't be set, and runs on while the machine sleeps.
-pub data Uptime { boot_id: Text?, seconds: Size }
+pub data Uptime { boot_id: Text?, seconds: Size, micros: Micros = 0 }
+type Micros = Int where 0 <= it < 1_000_000
 
 pub data Reading {
   now: Moment,
@@ -17,8 +18,9 @@ pub Reading is Json
 
 pub fn read() -> Reading {
   boot_id = read_boot_id()
-  seconds = unix.Process.read_clock(:since_boot) / 1_000_000_000
-  Reading { now: Clock.now(), uptime: Uptime { boot_id, seconds } }
+  micros = unix.Process.read_clock(:since_boot) / 1000
+  uptime = Uptime { boot_id, seconds: micros / 1_000_000, micros: micros % 1_000_000 }
+  Reading { now: Clock.now(), uptime }
 }
 
 // With none, there may have been a restart between any two runs.
@@ -87,7 +89,7 @@ spec fn unseen_micros(last: Reading, current: Reading) -> Int {
   gap = current.now.micros() - last.now.micros()
   up = current.uptime else return gap
   if last.uptime?.boot_id is some(id) and up.boot_id == id { return 0 }
-  gap - up.seconds * 1_000_000
+  gap - up.seconds * 1_000_000 - up.micros
 }
 
 const max_unseen = 24h * 8
@@ -102,7 +104,7 @@ pub fn days_to_add(last: Reading, current: Reading) -> Size {
   var unseen = current.now - last.now
   if current.uptime is some(up) {
     if last.uptime is some(then) and then.is_same_boot(up) { return 0 }
-    unseen -= Duration.from_seconds(up.seconds)
+    unseen -= Duration.from_seconds(up.seconds) + 1us * up.micros
   }
 
   if unseen <= max_unseen { 0 } else { (unseen - max_unseen).micros().ceil_div(24h.micros()) }

@@ -84,6 +84,14 @@ test "8 unseen days count in full, and a minute more adds a day" with scenarios 
   })
 }
 
+test "part of a second that Linux has been running isn't taken as unseen" with scenarios {
+  with_january_notice(() => {
+    boot("second")
+    move_clock(24h * 55)
+    expect_last_day("Thursday 28 March 2030")
+  })
+}
+
 test "the time that Linux has been running counts, even if it gives no boot ID" with scenarios {
   (days_up, printed) = each(
     (39, copy "Deleted: Posters\n"),
