@@ -97,6 +97,21 @@ test "a folder gets the best of the lives that are filed in it" with scenarios {
   })
 }
 
+test "a folder's own new season isn't hidden by the steady use of what's filed in it"
+    with scenarios {
+  with_earned_lives(() => {
+    for month in 0..12 { put("Rota/month {month}", days_old: 30 * month) }
+    is_new = each(false, true)
+    if is_new { _ = caretaker("tidy") }
+    put("Panto/last year", days_old: 365)
+    if not is_new { _ = caretaker("tidy") }
+    put("Panto/this year")
+    file("Rota", "Panto")
+    expect caretaker("tidy") == ""
+    expect standing("Panto").ends_with("stays until 1 March 2031")
+  })
+}
+
 test "a copy or a hard link passes nothing on" with scenarios {
   with_earned_lives(() => {
     put("Old/Posters/a")

@@ -51,7 +51,10 @@ fn Item.record_change(edit self, seen: Survey, now: Moment) {
   claim @life.last_used >= now and @life.months_used.has(seasons.month_of(now))
 
   @life.record_use(now)
-  @life.record_months(seen.months_up_to(now) + [seasons.month_of(now)])
+
+  // Its own months come first, since those of what's filed in it could hide a new season.
+  @life.record_months(seen.own_months_up_to(now) + [seasons.month_of(now)])
+  @life.record_months(seen.months_up_to(now))
 }
 
 // Rewards this item for the rescue of each origin. Returns whether there's a rescue to report.
@@ -470,6 +473,7 @@ fn Ledger.is_first_look_at(self, name: Str) -> Bool { not @has_looked or @always
 fn Ledger.newcomer(self, name: Str, seen: Survey, now: Moment) -> Item {
   by_its_files = min(max(seen.newest, Moment.epoch()), now)
   var life = Life.new(if @is_first_look_at(name) { by_its_files } else { now })
+  life.record_months(seen.own_months_up_to(now))  // These come first, as in `record_change`.
   life.record_months(seen.months_up_to(now))
   Item { identity: seen.identity, stamp: seen.stamp, life }
 }

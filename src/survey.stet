@@ -15,8 +15,9 @@ pub data Survey {
   // A hash of the names, sizes and modification times of what matters in the item. It leaves out
   // all that a move changes: the item's own name, change times, and the times of folders.
   stamp: u64,
-  newest: Moment,      // when its newest file was modified
-  months: Set<Month>,  // when any of its files were
+  newest: Moment,          // when its newest file was modified
+  months: Set<Month>,      // when any of its files were
+  own_months: Set<Month>,  // the same, but for the files of items that are filed in it
   // Each thing in it has two, by which to recognize it somewhere else. One survives a rename, and
   // the other an edit.
   marks: List<u64>,
@@ -31,6 +32,10 @@ pub data Sought { identities: Set<u64> = Set(), inodes: Set<Int?> = Set() }
 // A date in the future comes from a wrong clock, and says nothing about seasons until it has come.
 pub fn Survey.months_up_to(self, now: Moment) -> List<Month> {
   @months.keys().filter(month => month <= seasons.month_of(now))
+}
+
+pub fn Survey.own_months_up_to(self, now: Moment) -> List<Month> {
+  @months_up_to(now).filter(month => @own_months.has(month))
 }
 
 // Why an item has to be left where it is.
@@ -117,22 +122,25 @@ fn survey_with_filed(parent: io.Folder, name: Str, mounted: Set<Text>, sought: S
   if mounted.has(name) { fail Obstacle.other_disk }
   (seen, paths) = search(parent, name, sought)
   filed =
-    Map.of(paths.map(path => search(parent, path, Sought {}).0), inner => (inner.identity, inner))
+    Map.of(paths.map(path => search(parent, path, sought).0), inner => (inner.identity, inner))
   Survey { ..seen, filed }
 }
 
 // Surveys an item, and also returns the paths of the sought ones that it holds.
 fn search(parent: io.Folder, name: Str, sought: Sought) -> (Survey, List<Text>) {
-  var own_inode = 0, filed_paths = List<Text>()
+  var own_inode = 0, filed_paths = List<Text>(), own_months = Set<Month>()
+  var filed_here: Text? = none  // the outermost filed item that the walk is in
   var identity: u64 = 0, stamp = xxh.Xxh64.new(), marks = List<u64>(), months = Set<Month>()
   var file_names = Set<Text>(), newest_file: Moment? = none, newest_folder: Moment? = none
   each_entry(parent, name, entry => {
     if entry.is_litter() { return }
+    if filed_here is some(path) and not entry.path.starts_with("{path}/") { filed_here = none }
     if entry.path == name {
       identity = identity_of(parent, entry)
       own_inode = entry.metadata.inode
     } else if sought.includes(parent, entry) {
       filed_paths.push(entry.path)
+      if filed_here is none { filed_here = entry.path }
     }
 
     unix.Metadata { kind, size, inode, modified, .. } = entry.metadata
@@ -150,6 +158,7 @@ fn search(parent: io.Folder, name: Str, sought: Sought) -> (Survey, List<Text>) 
       stamp.add(hash_of([size, modified.seconds, modified.subsecond_nanos]).le_bytes())
       newest_file = max(newest_file else when, when)
       months.add(seasons.month_of(when))
+      if filed_here is none { own_months.add(seasons.month_of(when)) }
     }
   })
 
@@ -162,6 +171,7 @@ fn search(parent: io.Folder, name: Str, sought: Sought) -> (Survey, List<Text>) 
     stamp: stamp.digest(),
     newest,
     months,
+    own_months,
     marks,
     file_names,
   }
