@@ -1,12 +1,14 @@
 # Notes
 
 ## Open questions about the spec
-- **Is `setup` an accepted run?** It is, if the clock looks right, so later runs are compared with
-  it. If the clock looks wrong, it changes only the periods. With `--trust-clock` it withdraws the
-  notices at their saved dates, and lengthens none.
-- **Does part of an item take that item's life into another folder?** No. Only a whole item at the
-  top has a life to pass on. So once a tidy has seen Fete filed in Events, its life belongs to
-  Events, and doesn't follow it if it's moved on from there.
+- **Does a `split` or `join` that's refused for a clock that was put forward note the jump?** It
+  does, as `tidy` would, though the ticket says that a refusal changes nothing. Otherwise a restart
+  would hide a jump that the program had seen, and cut a notice short, against rule 1.
+- **Does a hidden file or a link that's put in a holder go back?** No. It's never judged, so it stays
+  where it is, as at the top of `Leaving Soon`, and the holder stays with it.
+- **Is a split folder still split once it's removed and made again between two tidies?** Only if the
+  new one looks like a restored copy: it has a thing with the name of one of the old one's, or
+  neither has any things.
 
 ## Rules that must always hold
 1. Nothing is deleted before its full notice period has passed, counted from when its notice was
@@ -21,11 +23,16 @@
 7. However far the clock gains across a restart, at most 8 unseen days count towards a notice, and
    no notice's date ever moves earlier.
 8. Filing something inside another folder never brings forward the day when it goes idle.
+9. Nothing from a split folder is deleted before its own full notice has passed, or once it's been
+   edited or dragged back. Nothing goes with a holder but litter, even if the power fails.
+10. Using, moving, rescuing or deleting one thing in a split folder never counts as use of its
+    neighbours.
+11. Joining never brings forward the day when anything goes idle.
 
 ## Other rules
 ### Use
 - Each file and folder at the top of the shared folder is judged as a whole, so an old subfolder of
-  a folder that's in use stays.
+  a folder that's in use stays, unless that folder is split.
 - Saving, adding, removing or renaming anything in an item is use, and so is renaming or rescuing
   the item. Reading it or changing its permissions isn't, and nor is litter such as `Thumbs.db`,
   `.DS_Store` and office lock files.
@@ -45,6 +52,38 @@
   keeps the best of its own life and that item's: earned lifetime, date spared until and months of
   use. That includes any use of the item since the last tidy, before or after the move.
 - It isn't a rescue, so nothing doubles and nothing is reported. A copy passes nothing on.
+- Only a whole item has a life to pass on, and a thing in a split folder is one. So once a tidy has
+  seen Fete filed in Events, its life belongs to Events, and doesn't follow it if it's moved on.
+
+### Splitting and joining
+- Each file and folder directly in a split folder is a *thing*, which is an item under all the other
+  rules. What's never judged at the top isn't judged there. The split folder itself never moves.
+- What's there at the split goes by its own files' dates. But if the folder had earned a lifetime,
+  each thing has that lifetime, the folder's last use and the date that it was spared until.
+- A thing with a file dated in the later month of one of the folder's seasons has that season.
+- An item that's moved between the top and a split folder, or between two of them, is renamed.
+- A renamed split folder stays split, and that's no use of its things.
+- Filing a split folder ends the split, and passes on its own life and all its things' lives.
+- A joined folder has the best of its things' lives and its own from before the split.
+- Both commands count whatever has happened to that folder since the last tidy, though no tidy then
+  reports a rescue that they've rewarded. They leave every other item to the next tidy.
+- Both refuse anything but the name of one real folder at the top that's judged, a folder that can't
+  be looked through, and a clock that looks wrong. `split` refuses while an item of that name is
+  waiting, and `join` while anything in a holder would go back into the folder.
+- Otherwise, repeating either changes nothing, and nor does joining a folder that isn't split.
+
+### Holders
+- An idle thing waits in a *holder*, a folder in `Leaving Soon` with its split folder's name. It
+  stays at home while something else there has that name, as an item does while a holder has its.
+- A holder has its split folder's permissions, but whoever can both read that folder and change the
+  shared folder can drag things out of it.
+- A holder is never an item, and a tidy removes it once it has nothing but litter.
+- What's edited or put in a holder goes back into the split folder, under that folder's present
+  name. Once the folder is filed or removed, it goes back to the top. Notices run on either way.
+- Dragging out or renaming a holder rescues everything in it.
+- Items of one name in different folders are unrelated, so a copy of a thing earns the longer life
+  only in the folder that it came from. A rescued thing is sought by its name elsewhere only if
+  nothing else shows where it went.
 
 ### What can't be traced
 These get the ordinary lifetime:
@@ -88,8 +127,11 @@ These get the ordinary lifetime:
   Linux has now been running. What's over 8 days, rounded up to whole days, moves the last day of
   every notice that much later, even one whose day has passed. If Linux gives no boot ID, there's
   taken to have been a restart.
-- The first `tidy`, `notice` or `setup` to meet a gap saves the later dates before it prints
-  anything, and only `tidy` says so. `status` shows them sooner, unless the clock looks wrong.
+- `setup` is an accepted run if the clock looks right, and otherwise changes only the periods. With
+  `--trust-clock` it withdraws the notices at their saved dates, and lengthens none. A `split` or a
+  `join` is one if it changes anything.
+- The first accepted run to meet a gap saves the later dates before it prints anything, and only
+  `tidy` says so. `status` shows them sooner, unless the clock looks wrong.
 - The clock looks wrong if it's behind the last run, has been put forward by over an hour without a
   restart, or shows a year or more since the last run across a restart.
 - Once a run has been refused for a clock that was put forward, a restart doesn't clear that. It
