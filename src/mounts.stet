@@ -6,25 +6,35 @@ import unix
 
 // Returns the names in this folder that have a mount at or in them.
 pub fn names_in(folder: io.Folder) -> Set<Text> {
+  Set.of(points_in(folder).map(point => copy point.cut('/').0))
+}
+
+// Returns the path from this folder to each mount below it.
+pub fn points_in(folder: io.Folder) -> List<Text> {
   list = io.read("/proc/self/mountinfo") catch io.Error { reason: :missing, .. } {
-    return Set()  // With no /proc, there are only the devices to go by.
+    return []  // With no /proc, there are only the devices to go by.
   }
 
   match unix.FileInfo.real_path_of(folder.handle) {
-    :ok(path) => names_below(path, list)
+    :ok(path) => points_below(path, list)
     :failed(reason) => fail folder.error("", reason)
   }
 }
 
-fn names_below(path: Str, list: [u8]) -> Set<Text> {
+// Whether any of these mounts is at this path, in it or on the way to it.
+pub fn touch(points: [Text], path: Str) -> Bool {
+  points.any(point => "{point}/".starts_with("{path}/") or path.starts_with("{point}/"))
+}
+
+fn points_below(path: Str, list: [u8]) -> List<Text> {
   prefix = "{path.trim_suffix("/")}/"
-  var names = Set<Text>()
+  var points = List<Text>()
   for line in list.split('\n') {
     point = mount_point(line) else continue
-    if point.strip_prefix(prefix) is some(below) { names.add(below.cut('/').0) }
+    if point.strip_prefix(prefix) is some(below) { points.push(below) }
   }
 
-  names
+  points
 }
 
 // It's a line's fifth field, in which Linux escapes these four characters.
@@ -38,5 +48,7 @@ fn mount_point(line: [u8]) -> Text? {
 }
 
 expect mount_point(`1 2 8:1 / /a\040b\011\012\134040 rw - ext4 /dev/sda1 rw`) == "/a b\t\n\\040"
-expect names_below("/hall", "1 2 8:1 /hall/a /hall rw\n1 2 8:1 / /halls/b rw\n").is_empty()
-expect names_below("/", "1 2 8:1 / /a/b rw\n").keys() == ["a"]
+expect points_below("/hall", "1 2 8:1 /hall/a /hall rw\n1 2 8:1 / /halls/b rw\n").is_empty()
+expect points_below("/", "1 2 8:1 / /a/b rw\n") == ["a/b"]
+expect ["a", "a/b", "a/b/c"].all(path => touch(["a/b"], path))
+expect not ["b", "a/c", "a/bc"].any(path => touch(["a/b"], path))

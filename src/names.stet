@@ -19,8 +19,8 @@ pub fn is_litter(name: Str) -> Bool {
 
 const system_names: List<Text> = ["lost+found", "$RECYCLE.BIN", "System Volume Information"]
 
-// Whether a name at the top of the shared folder, or of the waiting area, is one to judge. A hidden
-// one isn't, since it wouldn't be in plain view while it waited.
+// Whether a name directly in the shared folder, a split folder or the waiting area is one to judge.
+// A hidden one isn't, since it wouldn't be in plain view while it waited.
 pub fn is_item(name: Str) -> Bool {
   not (name.starts_with(".")
     or is_litter(name)
@@ -32,6 +32,21 @@ pub fn is_item(name: Str) -> Bool {
 expect ["Thumbs.db", ".DS_Store", "._rota.doc", "~$rota.docx", ".~lock.rota.odt#"].all(is_litter)
 expect not ["thumbs.jpg", "rota~", ".notes", "$100 prize", ".~lock.smith"].any(is_litter)
 expect is_item("Posters") and not [".git", "Leaving Soon", "lost+found", "Thumbs.db"].any(is_item)
+
+// A thing in a split folder is named by its path, such as "Posters/Quiz". These take that apart.
+pub fn folder_of(name: Str) -> Str? {
+  (folder, some(_)) = name.cut('/') else return none
+  folder
+}
+
+pub fn base_of(name: Str) -> Str { name.cut('/').1 else name }
+
+// Names an item in this split folder, or at the top if there's none.
+pub fn inside(folder: Str?, base: Str) -> Text {
+  if folder is some(outer) { "{outer}/{base}" } else { base }
+}
+
+expect ["Quiz", "Posters/Quiz"].all(name => inside(folder_of(name), base_of(name)) == name)
 
 const max_name_bytes = 255  // This is Linux's limit.
 

@@ -15,8 +15,8 @@ pub fn report(share: Share, local: Zone, clock: Reading) -> Text {
   now = clock.now
   var ledger = share.load()
   _ = ledger.follow_clock(clock, local)
-  area = survey.look_at(share.area)
-  home = survey.look_at(share.top, ledger.sought())
+  area = survey.look_at(share.area, Set())
+  home = survey.look_at(share.top, Set(), ledger.sought())
   ledger.observe_area(area)
   _ = ledger.observe_home(home, area, now)
   ledger.follow_strays(home, now)

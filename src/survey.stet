@@ -114,12 +114,12 @@ fn Sought.includes(self, parent: io.Folder, entry: Entry) -> Bool {
 }
 
 pub fn survey(parent: io.Folder, name: Str) -> Survey {
-  mounted = mounts.names_in(parent) catch error { fail Obstacle.unreadable(error) }
-  survey_with_filed(parent, name, mounted, Sought {})
+  mounted = mounts.points_in(parent) catch error { fail Obstacle.unreadable(error) }
+  if mounts.touch(mounted, name) { fail Obstacle.other_disk }
+  survey_with_filed(parent, name, Sought {})
 }
 
-fn survey_with_filed(parent: io.Folder, name: Str, mounted: Set<Text>, sought: Sought) -> Survey {
-  if mounted.has(name) { fail Obstacle.other_disk }
+fn survey_with_filed(parent: io.Folder, name: Str, sought: Sought) -> Survey {
   (seen, paths) = search(parent, name, sought)
   filed =
     Map.of(paths.map(path => search(parent, path, sought).0), inner => (inner.identity, inner))
@@ -228,7 +228,13 @@ fn identify(parent: io.Folder, name: Str) -> u64? {
 }
 
 // What was in the shared folder or the waiting area, by name.
-pub data Look { found: Map<Text, Survey> = Map(), blocked: Map<Text, Blocked> = Map() }
+pub data Look {
+  found: Map<Text, Survey> = Map(),
+  blocked: Map<Text, Blocked> = Map(),
+  entered: Set<Text> = Set(),  // the split folders or holders, whose things are items
+}
+
+pub fn Look.has(self, name: Str) -> Bool { @found.has(name) or @blocked.has(name) }
 
 pub fn Look.blocked_identities(self) -> Set<u64> {
   Set.of(@blocked.filter_map((_, item) => item.identity))
@@ -274,16 +280,67 @@ pub fn Look.traces(self) -> Traces {
   traces
 }
 
-pub fn look_at(folder: io.Folder, sought: Sought = Sought {}) -> Look {
-  mounted = mounts.names_in(folder)
+// `to_enter` names the folders whose things are to be surveyed one by one.
+pub fn look_at(folder: io.Folder, to_enter: Set<Text>, sought: Sought = Sought {}) -> Look {
+  mounted = mounts.points_in(folder)
   var look = Look {}
+  look.add_unseen(folder, to_enter, mounted, sought)
+
+  // Meanwhile, something may have left a folder that wasn't yet listed for one that was.
+  if not look.entered.is_empty() { look.add_unseen(folder, to_enter, mounted, sought) }
+  look
+}
+
+fn Look.add_unseen(
+  edit self,
+  folder: io.Folder,
+  to_enter: Set<Text>,
+  mounted: [Text],
+  sought: Sought,
+) {
   for name in item_names(folder) {
-    look.found[name] = survey_with_filed(folder, name, mounted, sought) catch obstacle {
-      identity = identify(folder, name) catch _ { none }  // The obstacle says what's wrong.
-      look.blocked[name] = Blocked { obstacle, identity }
+    if not to_enter.has(name) {
+      @add(folder, name, mounted, sought)
       continue
     }
-  }
 
-  look
+    (inner, things) = enter(folder, name, mounted) catch obstacle {
+      @block(folder, name, obstacle)
+      continue
+    }
+
+    @entered.add(name)
+    for thing in things { @add(inner, names.inside(name, thing), mounted, sought) }
+  }
+}
+
+// `parent` is the folder that the item is directly in.
+fn Look.add(edit self, parent: io.Folder, name: Str, mounted: [Text], sought: Sought) {
+  if @has(name) { return }
+  if mounts.touch(mounted, name) { return @block(parent, name, :other_disk) }
+  @found[name] = survey_with_filed(parent, names.base_of(name), sought) catch obstacle {
+    return @block(parent, name, obstacle)
+  }
+}
+
+fn Look.block(edit self, parent: io.Folder, name: Str, obstacle: Obstacle) {
+  identity = identify(parent, names.base_of(name)) catch _ { none }  // The obstacle says why.
+  @blocked[name] = Blocked { obstacle, identity }
+}
+
+// Opens a split folder or a holder, and lists its things.
+fn enter(parent: io.Folder, name: Str, mounted: [Text]) -> (io.Folder, List<Text>) {
+  {
+    inner = parent.subfolder(name)
+    if mounted.has(name)
+        or file_details.metadata_of(inner).device != file_details.metadata_of(parent).device {
+      fail Obstacle.other_disk
+    }
+
+    if inner.exists(names.private_folder) { fail Obstacle.own_records }
+    things = item_names(inner)
+    (inner, things)
+  } catch io.Error(error) {
+    fail Obstacle.unreadable(error)
+  }
 }

@@ -95,3 +95,27 @@ test "a folder that's tidied separately isn't judged" {
   io.make_folders("hall/Fete/.leaving-soon")
   expect survey(top, "Fete") fails :own_records
 }
+
+fn look_in_fete(top: io.Folder) -> Look { look_at(top, Set.of(["Fete"])) }
+
+test "a folder that's entered has an item for each thing that would be judged at the top" {
+  top = hall()
+  for name in [".notes", "Thumbs.db", "Leaving Soon"] { put("hall/Fete/{name}", "", year(40)) }
+  file_details.make_symlink("poster", "hall/Fete/link")
+  look = look_in_fete(top)
+  expect look.found.keys() == ["Fete/poster", "Fete/stalls"] and look.entered.keys() == ["Fete"]
+  for name, seen in look.found { expect seen.stamp == survey(top, name).stamp }
+}
+
+test "what's wrong with one thing blocks only that, and what's wrong with its folder blocks all" {
+  top = hall()
+  name = each("Fete", "Fete/stalls")
+  match each(0..3) {
+    0 => file_details.set_metadata(top, name, mode: 0)
+    1 => Fs.mount("hall/{name}")
+    else => top.make_folders("{name}/.leaving-soon")
+  }
+
+  look = look_in_fete(top)
+  expect look.blocked.keys() == [name] and look.found.has("Fete/poster") == (name != "Fete")
+}

@@ -25,7 +25,7 @@ pub fn run(take share: Share, local: Zone, clock: Reading) -> Bool {
 
   spec loaded = ledger
   var round = Round { share, ledger, now: clock.now }
-  var area = survey.look_at(round.share.area)
+  var area = survey.look_at(round.share.area, Set())
   spec first_look = area
   round.report_obstacles(area)
   round.ledger.observe_area(area)
@@ -43,7 +43,7 @@ pub fn run(take share: Share, local: Zone, clock: Reading) -> Bool {
 
   round.empty_bin()
   round.put_back(edit area)
-  home = survey.look_at(round.share.top, round.ledger.sought())
+  home = survey.look_at(round.share.top, Set(), round.ledger.sought())
   round.report_obstacles(home)
   rescued = round.reward_rescues(area, home)
   prove every name, seen in home.found {
@@ -184,7 +184,7 @@ fn Round.follow_strays(edit self, home: Look) {
   if @ledger.strays.is_empty() or not home.blocked.is_empty() { return }
 
   // This is a new look, since something may have been filed in a waiting item during this tidy.
-  @ledger.forget_strays(survey.look_at(@share.area, @ledger.sought()))
+  @ledger.forget_strays(survey.look_at(@share.area, Set(), @ledger.sought()))
 }
 
 fn Round.move_idle(edit self, home: Look) {
