@@ -1,10 +1,11 @@
 // All that the program remembers about a shared folder, and how it learns from each look at it.
-part ledger_strays, ledger_terms
+part ledger_splits, ledger_strays, ledger_terms
 
 import json { Json }
 import zone { Zone }
 import ./clock_check { Reading }
 import ./life { Days, Life, Policy }
+import ./names
 import ./notice { Notice }
 import ./seasons
 import ./survey { Look, Survey, Traces }
@@ -167,9 +168,11 @@ pub type Ledger {
   pub readonly last_run: Reading? = none,
   has_looked: Bool = false,
   always_blocked: Set<Text> = Set(),  // those that every look, from the first, has found blocked
-  pub readonly home: Map<Text, Item> = Map(),  // the items at the top of the shared folder
+  pub readonly home: Map<Text, Item> = Map(),  // the items at the top and in split folders
   pub readonly waiting: Map<Text, Waiting> = Map(),
   pub readonly strays: Map<u64, Stray> = Map(),  // by identity, until they're found or gone
+  pub readonly splits: Map<Text, Split> = Map(),
+  last_number: Size = 0,  // of the latest split
 }
   claim every method except [list_waiting] { @has_no_new_notice(old self) }
 
@@ -468,15 +471,17 @@ fn Ledger.change_in(self, name: Str, seen: Survey) -> Change {
 fn Ledger.is_first_look_at(self, name: Str) -> Bool { not @has_looked or @always_blocked.has(name) }
 
 // At the first look there are only the files' dates to go by, and after that anything new has just
-// been put there. A date in the future mustn't keep an item for ever, and some disks can hold one
-// that's too far back to be written in the records.
+// been put there.
 fn Ledger.newcomer(self, name: Str, seen: Survey, now: Moment) -> Item {
-  by_its_files = min(max(seen.newest, Moment.epoch()), now)
-  var life = Life.new(if @is_first_look_at(name) { by_its_files } else { now })
+  var life = Life.new(if @is_first_look_at(name) { date_by_files(seen, now) } else { now })
   life.record_months(seen.own_months_up_to(now))  // These come first, as in `record_change`.
   life.record_months(seen.months_up_to(now))
   Item { identity: seen.identity, stamp: seen.stamp, life }
 }
+
+// A date in the future mustn't keep an item for ever, and some disks can hold one that's too far
+// back to be written in the records.
+fn date_by_files(seen: Survey, now: Moment) -> Moment { min(max(seen.newest, Moment.epoch()), now) }
 
 pub fn Ledger.begin_move(edit self, name: Str, marks: [u64], contents: u64, placement: u64) {
   require not @waiting.has(name)

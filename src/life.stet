@@ -26,6 +26,8 @@ pub type Life {
   pub readonly spared_until: Moment,     // it isn't idle before this, whatever its lifetime
   // These are remembered, since last year's poster is often saved over, and its date with it.
   pub readonly months_used: Set<Month>,
+  // The months of what's filed in a folder can fill in the rest that made one of its seasons.
+  known_seasons: Set<Month> = Set(),
 }
   // Nothing that happens to an item takes away time that it had.
   claim every method {
@@ -103,6 +105,7 @@ pub fn Life.record_months(edit self, months: [Month]) {
   claim every month in months { @months_used.has(month) }
   claim @is_spared_for_seasons()
 
+  @known_seasons.extend(@all_seasons())
   @months_used.extend(months)
   if seasons.latest_season(@months_used) is some(season) {
     @spare_until(seasons.end_of_next(season))
@@ -116,8 +119,53 @@ pub fn Life.inherit(edit self, other: Life) {
   @earned_days = max(@earned_days, other.earned_days)
   @record_use(other.last_used)
   @spare_until(other.spared_until)
+  @known_seasons.extend(other.all_seasons())
   @record_months(other.months_used.keys())
 }
+
+// The same for several. Their months come all at once, since some alone could look like a season.
+pub fn Life.inherit_all(edit self, others: [Life]) {
+  claim every other in others { @keeps(other) }
+
+  @record_months(others.flat_map(other => other.months_used.keys()))
+  for other in others { @inherit(other) }
+}
+
+// Gives a thing, which has gone by its own files so far, its share of its folder's life.
+pub fn Life.split_from(edit self, folder: Life) {
+  claim if folder.earned_days > 0 {
+    @earned_days >= folder.earned_days
+      and every policy: Policy { @idle_from(policy) >= folder.idle_from(policy) }
+  } else {
+    @earned_days == old @earned_days and @last_used == old @last_used
+  }
+
+  claim every month in old @months_used {
+    if seasons.is_season(folder.months_used, month) { seasons.month_of(@spared_until) > month + 13 }
+  }
+
+  for month in @months_used.keys().filter(month => folder.has_season(month)) {
+    @spare_until(seasons.end_of_next(month))
+
+    // With the other month of the pair, `status` can say why it stays.
+    if seasons.year_before(folder.months_used, month) is some(earlier) { @record_months([earlier]) }
+  }
+
+  if folder.earned_days == 0 { return }
+  @earned_days = max(@earned_days, folder.earned_days)
+  @record_use(folder.last_used)
+  @spare_until(folder.spared_until)
+}
+
+// Older records have no known seasons, but the date that it's spared until gives away the latest.
+fn Life.has_season(self, month: Month) -> Bool {
+  @months_used.has(month)
+    and (seasons.is_return(@months_used, month)
+      or @known_seasons.has(month)
+      or seasons.end_of_next(month) == @spared_until)
+}
+
+fn Life.all_seasons(self) -> List<Month> { @months_used.keys().filter(month => @has_season(month)) }
 
 // Gives this item twice the lifetime of the one that was rescued, counted from now. That's usually
 // the same item, but may be one that was dragged into this folder.

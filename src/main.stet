@@ -1,4 +1,5 @@
 // leaving-soon setup|tidy|notice|status FOLDER
+// leaving-soon split FOLDER NAME
 import cli
 import exec
 import io
@@ -11,6 +12,7 @@ import ./life { Days, Policy }
 import ./names
 import ./notice
 import ./share { Share }
+import ./splitting
 import ./status
 import ./survey
 import ./tidy
@@ -113,10 +115,11 @@ claim never uses files except [
 
 // Clears a shared folder by moving idle items into plain view before deleting them.
 type Command =
-  | setup(folder: cli.File, Setup)      // start looking after a folder, or change its periods
-  | tidy(folder: cli.File)              // rescue, delete and move whatever is ready for it
-  | notice(folder: cli.File, Printing)  // print the notice for the board, and start its period
-  | status(folder: cli.File)            // show where each item stands
+  | setup(folder: cli.File, Setup)       // start looking after a folder, or change its periods
+  | tidy(folder: cli.File)               // rescue, delete and move whatever is ready for it
+  | notice(folder: cli.File, Printing)   // print the notice for the board, and start its period
+  | status(folder: cli.File)             // show where each item stands
+  | split(folder: cli.File, name: Text)  // judge the things in a folder at the top one by one
 
 Command is cli.Cli
 
@@ -172,6 +175,10 @@ fn run(command: Command) -> u8 {
     :status(folder) => {
       share = Share.open(folder.path())
       io.write_stdout(status.report(share, local, clock_check.read()))
+    }
+    :split(folder, name) => {
+      share = Share.open(folder.path())
+      splitting.split(share, name, local, clock_check.read())
     }
   }
 

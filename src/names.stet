@@ -39,6 +39,8 @@ pub fn folder_of(name: Str) -> Str? {
   folder
 }
 
+pub fn top_of(name: Str) -> Str { name.cut('/').0 }
+
 pub fn base_of(name: Str) -> Str { name.cut('/').1 else name }
 
 // Names an item in this split folder, or at the top if there's none.
@@ -47,6 +49,9 @@ pub fn inside(folder: Str?, base: Str) -> Text {
 }
 
 expect ["Quiz", "Posters/Quiz"].all(name => inside(folder_of(name), base_of(name)) == name)
+
+// A name for a record that has lost its own. It's hidden, so no item can have it.
+pub fn aside(identity: u64) -> Text { ".{identity}" }
 
 const max_name_bytes = 255  // This is Linux's limit.
 

@@ -26,7 +26,7 @@ spec fn has_rest_between(used: Set<Month>, earlier: Month, later: Month) -> Bool
 // Whether use in this month was a return: it was also used a year earlier, give or take a month as
 // Easter needs, and in between it lay unused for two whole months. Without that rest it's just in
 // steady use, and has no season to wait for.
-fn is_return(used: Set<Month>, month: Month) -> Bool {
+pub fn is_return(used: Set<Month>, month: Month) -> Bool {
   claim if used.has(month) { result == is_season(used, month) }
 
   for earlier in max(month - 13, 0)..month - 10 {
@@ -43,6 +43,11 @@ fn is_return(used: Set<Month>, month: Month) -> Bool {
   }
 
   false
+}
+
+// Returns the first month of use that's a year before this one, give or take a month.
+pub fn year_before(used: Set<Month>, month: Month) -> Month? {
+  used.keys().filter(earlier => 11 <= month - earlier <= 13).min()
 }
 
 // Returns the latest month in which the item came back into season.

@@ -10,7 +10,7 @@ import ./clock_check { Reading }
 import ./ledger { Ledger }
 import ./mounts
 import ./names
-import ./survey
+import ./survey { Look }
 
 const records_file = "records.json"
 
@@ -135,8 +135,8 @@ pub fn Share.load(self) -> Ledger {
 
 // Loads the records for a run that goes by the clock, and fails if the clock looks wrong. Also
 // returns the number of days by which that has lengthened the notices.
-pub fn Share.begin_run(self, clock: Reading, local: Zone) -> (Ledger, Size) {
-  claim if succeeds and result.1 == 0 { Share.save never called }
+pub fn Share.load_by_clock(self, clock: Reading, local: Zone) -> (Ledger, Size) {
+  claim if succeeds { Share.save never called }
 
   var ledger = @load()
   extra_days = ledger.begin_run(clock, local) catch doubt {
@@ -144,9 +144,31 @@ pub fn Share.begin_run(self, clock: Reading, local: Zone) -> (Ledger, Size) {
     fail doubt
   }
 
-  // The later dates are saved before anyone is told of them.
+  (ledger, extra_days)
+}
+
+// The same, but the later dates are saved before anyone is told of them.
+pub fn Share.begin_run(self, clock: Reading, local: Zone) -> (Ledger, Size) {
+  claim if succeeds and result.1 == 0 { Share.save never called }
+
+  (ledger, extra_days) = @load_by_clock(clock, local)
   if extra_days > 0 { @save(ledger) }
   (ledger, extra_days)
+}
+
+pub fn Share.look_at_home(self, ledger: Ledger) -> Look {
+  survey.look_at(@top, Set.of(ledger.splits.keys()), ledger.sought())
+}
+
+// Brings the records up to date with both places, without moving anything. Returns the looks at the
+// waiting area and the shared folder.
+pub fn Share.observe(self, edit ledger: Ledger, now: Moment) -> (Look, Look) {
+  area = survey.look_at(@area, Set())
+  home = @look_at_home(ledger)
+  ledger.observe_area(area)
+  _ = ledger.observe_home(home, area, now)
+  ledger.follow_strays(home, now)
+  (area, home)
 }
 
 pub fn Share.save(self, ledger: Ledger) {

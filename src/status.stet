@@ -4,6 +4,7 @@ import zone { Zone }
 import ./clock_check { Reading }
 import ./ledger { Stage }
 import ./life { Life, Policy }
+import ./names
 import ./seasons
 import ./share { Share }
 import ./survey { Look }
@@ -15,15 +16,11 @@ pub fn report(share: Share, local: Zone, clock: Reading) -> Text {
   now = clock.now
   var ledger = share.load()
   _ = ledger.follow_clock(clock, local)
-  area = survey.look_at(share.area, Set())
-  home = survey.look_at(share.top, Set(), ledger.sought())
-  ledger.observe_area(area)
-  _ = ledger.observe_home(home, area, now)
-  ledger.follow_strays(home, now)
+  (area, home) = share.observe(edit ledger, now)
 
-  section("In the shared folder", home, name => {
+  section("In the shared folder", home, home.entered.keys(), name => {
     outlook(ledger.home[name].life, ledger.policy, local, now)
-  }) + section("In Leaving Soon", area, name => fate(ledger.waiting.get(name)?.stage, local))
+  }) + section("In Leaving Soon", area, [], name => fate(ledger.waiting.get(name)?.stage, local))
 }
 
 fn fate(stage: Stage?, local: Zone) -> Text {
@@ -49,8 +46,12 @@ fn reason_to_stay(life: Life, policy: Policy) -> Text {
   if life.earned_days > policy.idle_days { " (earned {life.earned_days} days)" } else { "" }
 }
 
-fn section(title: Str, look: Look, describe: fn(Str) -> Text) -> Text {
-  lines = look.found.map((name, _) => "  {shown(name)}: {describe(name)}\n")
+fn section(title: Str, look: Look, split_folders: [Text], describe: fn(Str) -> Text) -> Text {
+  judged = split_folders.map(name => (copy name, copy "judged one by one"))
+    + look.found.map((name, _) => (copy name, describe(name)))
+  lines = judged
+      .sorted_by(((name, _)) => copy names.top_of(name))
+      .map(((name, standing)) => "  {shown(name)}: {standing}\n")
     + look.blocked.map((name, item) => "  {shown(name)}: left alone, as {item.obstacle}\n")
   if lines.is_empty() { "{title}: nothing\n" } else { "{title}:\n" + lines.join("") }
 }

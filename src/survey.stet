@@ -219,6 +219,18 @@ pub fn item_names(folder: io.Folder) -> List<Text> {
     .map(entry => entry.name)
 }
 
+pub fn folder_names(folder: io.Folder) -> List<Text> {
+  folder.list()
+    .filter(entry => entry.stat.kind is :folder and names.is_item(entry.name))
+    .map(entry => entry.name)
+}
+
+// Surveys each thing in a folder, under the name that it has once the folder is split.
+pub fn things_in(parent: io.Folder, name: Str) -> Map<Text, Survey> {
+  (inner, things) = enter(parent, name, [])
+  Map.of_pairs(things.map(thing => (names.inside(name, thing), search(inner, thing, Sought {}).0)))
+}
+
 // An item that couldn't be surveyed. It has no identity if it couldn't even be opened.
 pub data Blocked { obstacle: Obstacle, identity: u64? }
 

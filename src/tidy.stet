@@ -43,7 +43,7 @@ pub fn run(take share: Share, local: Zone, clock: Reading) -> Bool {
 
   round.empty_bin()
   round.put_back(edit area)
-  home = survey.look_at(round.share.top, Set(), round.ledger.sought())
+  home = round.share.look_at_home(round.ledger)
   round.report_obstacles(home)
   rescued = round.reward_rescues(area, home)
   prove every name, seen in home.found {
@@ -221,6 +221,8 @@ fn Round.move_idle(edit self, home: Look) {
     invariant @ledger.has_no_new_notice(old @ledger) and @ledger.keeps_lives(old @ledger)
 
     if not @ledger.home[name].life.is_idle(@ledger.policy, @now) { continue }
+
+    if name.has('/') { continue }  // A thing in a split folder has nowhere to wait yet.
 
     // An earlier item of this name has to go, one way or the other, before this one can wait.
     if @ledger.waiting.has(name) or @share.area.exists(name) { continue }

@@ -1,0 +1,141 @@
+import file_details
+import server/scenarios { move_clock }
+import ./busy_hall {
+  expect_refusal, in_busy_hall, in_empty_hall, on_day, outlook, output_of, put_dated, records, run,
+  split_folder, tidy, unused_panto,
+}
+import ./hall { boot, by_hand, drag, listing, put, restart_at, set_mode }
+
+test "each thing in a split folder goes by its own files" with scenarios {
+  in_busy_hall(() => {
+    split_folder(each("Posters", "Posters/"))
+    expect listing("Posters") == "Quiz, dance.pdf, panto.pdf"
+    expect output_of("status") == """
+      In the shared folder:
+        Posters: judged one by one
+        Posters/Quiz: last used 4 May 2020, idle, moves at the next tidy
+        Posters/dance.pdf: last used 4 May 2020, idle, moves at the next tidy
+        Posters/panto.pdf: last used 10 December 2029, stays until 8 June 2030
+        Rotas: last used 2 January 2030, stays until 1 July 2030
+      In Leaving Soon: nothing
+
+      """
+  })
+}
+
+test "splitting again changes nothing, so an old file that has come since is new" with scenarios {
+  in_busy_hall(() => {
+    split_folder("Posters")
+    on_day("2030-01-11")
+    put_dated("Posters/1977.jpg", "1977-06-07")
+    before = records()
+    split_folder("Posters")
+    expect records() == before and outlook("Posters/panto.pdf") == unused_panto
+    expect outlook("Posters/1977.jpg") == "last used 11 January 2030, stays until 10 July 2030"
+  })
+}
+
+test "a split before the first tidy leaves the other items to go by their files" with scenarios {
+  in_empty_hall(() => {
+    put_dated("Posters/panto.pdf", "2029-12-10")
+    split_folder("Posters")
+    put_dated("form.doc", "2020-05-04")
+    expect tidy() == "Moved to Leaving Soon: form.doc\n"
+    expect outlook("Posters/panto.pdf") == unused_panto
+  })
+}
+
+test "only a real folder at the top that can be looked through is accepted" with scenarios {
+  command = "split"
+  in_busy_hall(() => {
+    for path in ["form.doc", ".hidden/a", "lost+found/a"] { put(path) }
+    by_hand(() => file_details.make_symlink("Posters", "hall/Link"))
+    set_mode("Rotas/Quiz", 0)
+    restart_at("2030-03-01T12:00:00Z")
+    for name in ["Nowhere", "form.doc", "Link", ""] { expect_refusal(command, name, "no folder") }
+    for name in ["Rotas/Quiz", "/Posters", "./Posters"] { expect_refusal(command, name, "a path") }
+    for name in [".", "..", "Leaving Soon", ".hidden", "lost+found"] {
+      expect_refusal(command, name, "never judged")
+    }
+
+    expect_refusal(command, "Rotas", "couldn't look through Rotas")
+  })
+}
+
+test "a wrong clock is refused, and a restart doesn't hide a jump" with scenarios {
+  command = "split"
+  in_busy_hall(() => {
+    move_clock(-24h)
+    expect_refusal(command, "Posters", "the clock is earlier")
+    move_clock(72h)
+    expect run(command, "Posters").exit_code == 1
+    boot("second")
+    expect_refusal(command, "Posters", "put forward")
+  })
+}
+
+test "a thing with a file in its folder's season is spared for it" with scenarios {
+  in_empty_hall(() => {
+    put_dated("Events/Jubilee/a.pdf", "2022-03-04")
+    for date in ["2030-06-10", "2031-06-10"] {
+      on_day(date)
+      put("Events/Fete/poster.odt")
+      expect tidy() == ""
+    }
+
+    on_day("2031-07-01")
+    if each(false, true) {
+      // Steady use that's filed there leaves no rest between the folder's months.
+      for month in 0..14 { put("Rota/month {month}", days_old: 30 * month) }
+      expect tidy() == ""
+      drag("Rota", "Events/Rota")
+    }
+
+    split_folder("Events")
+    expect outlook("Events/Jubilee").ends_with("idle, moves at the next tidy")
+    expect outlook("Events/Fete")
+      == "last used 10 June 2031, stays until 1 August 2032 (used around June each year)"
+  })
+}
+
+test "each thing has the lifetime that its folder had earned, tidied since or not" with scenarios {
+  in_empty_hall(() => {
+    put_dated("Forms/hire.doc", "2020-05-04")
+    expect tidy() == "Moved to Leaving Soon: Forms\n"
+    expect_refusal("split", "Forms", "no folder")
+    on_day("2030-01-11")
+    drag("Leaving Soon/Forms", "Forms")
+    if each(true, false) {
+      expect tidy() == "Rescued, and may now sit unused for 360 days: Forms\n"
+      on_day("2030-01-12")
+    }
+
+    split_folder("Forms")
+    expect tidy() == ""
+    expect outlook("Forms/hire.doc").ends_with("stays until 6 January 2031 (earned 360 days)")
+  })
+}
+
+test "a folder isn't split while an item of its name is waiting" with scenarios {
+  in_empty_hall(() => {
+    put_dated("Forms/hire.doc", "2020-05-04")
+    _ = tidy()
+    put("Forms/new.doc")
+    expect_refusal("split", "Forms", "is waiting")
+  })
+}
+
+test "a split leaves the next tidy to follow what has happened to other items" with scenarios {
+  in_empty_hall(() => {
+    for path in ["Forms/a", "Posters/a"] { put_dated(path, "2020-05-04") }
+    _ = tidy()
+    drag("Leaving Soon/Posters", "Posters")
+    _ = tidy()
+    drag("Leaving Soon/Forms", "Forms")
+    drag("Posters", "Old posters")
+    put("Posters/b")
+    split_folder("Posters")
+    expect tidy() == "Rescued, and may now sit unused for 360 days: Forms\n"
+    expect outlook("Old posters").ends_with("(earned 360 days)")
+  })
+}
