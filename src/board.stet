@@ -7,7 +7,6 @@ import ./clock_check { Reading }
 import ./ledger { Ledger }
 import ./life
 import ./share { Share }
-import ./survey
 import ./words { date, last_day, shown }
 
 pub type Output = standard_output | printer
@@ -47,7 +46,7 @@ pub fn issue_notice(share: Share, place: Str, output: Output, local: Zone, clock
 
   now = clock.now
   var ledger = share.begin_run(clock, local).0
-  ledger.observe_area(survey.look_at(share.area, Set()))
+  ledger.observe_area(share.look_at_area(ledger))
   prove last Share.load returned was and ledger.has_no_new_notice(was) and ledger.keeps_lives(was)
   new_end = end_of_day(local, now + life.length_of(ledger.policy.notice_days))
   print(text(lines(ledger, new_end), place, local, now), output)

@@ -73,4 +73,16 @@ pub fn in_busy_hall(story: fn()) {
   })
 }
 
+// These folders were split, and their idle things went on a notice. It's now 11 January.
+pub fn with_things_listed(folders: [Str], story: fn()) {
+  in_busy_hall(() => {
+    for name in folders { split_folder(name) }
+    for command in ["tidy", "notice"] { _ = output_of(command) }
+    on_day("2030-01-11")
+    story()
+  })
+}
+
+pub fn rescued(name: Str) -> Text { "Rescued, and may now sit unused for 360 days: {name}\n" }
+
 pub const unused_panto = "last used 10 December 2029, stays until 8 June 2030"

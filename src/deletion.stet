@@ -1,5 +1,6 @@
 // The one way that anything is deleted.
 import ./ledger { Waiting }
+import ./names
 import ./share { Share }
 import ./survey
 
@@ -22,9 +23,9 @@ pub fn discard_if_unclaimed(share: Share, name: Str, record: Waiting, now: Momen
   claim before Share.discard(_, _) {
     Share.hide(_, name) returned _
       and after Share.hide(_, _) returned _ {
-        last survey.contents(share.hidden, name) returned record.contents
-          and survey.check_closed(share.hidden, name) returned _
-          and last survey.survey(share.hidden, name) returned seen
+        last survey.contents(share.hidden, names.when_hidden(name)) returned record.contents
+          and survey.check_closed(share.hidden, names.when_hidden(name)) returned _
+          and last survey.survey(share.hidden, names.when_hidden(name)) returned seen
           and seen.stamp == record.item.stamp
       }
   }
@@ -36,13 +37,18 @@ pub fn discard_if_unclaimed(share: Share, name: Str, record: Waiting, now: Momen
   claim if succeeds and result is :discarded { Share.discard(_, name) returned _ }
 
   if not record.is_due(now) { return :not_due }
+  holder = share.identify_holder_of(name)
   survey.check_closed(share.area, name)
   share.hide(name)
-  if survey.contents(share.hidden, name) != record.contents { return :changed }
+  path = names.when_hidden(name)
+  if survey.contents(share.hidden, path) != record.contents { return :changed }
+
+  // Whoever has dragged out its holder meanwhile meant to keep it.
+  if share.identify_holder_of(name) != holder { return :changed }
 
   // Reading it all takes a while, and a program that was already inside the folder can still write.
-  survey.check_closed(share.hidden, name)
-  if survey.survey(share.hidden, name).stamp != record.item.stamp { return :changed }
+  survey.check_closed(share.hidden, path)
+  if survey.survey(share.hidden, path).stamp != record.item.stamp { return :changed }
   binned = share.discard(name)
   share.erase(binned) catch _ {}  // Emptying the bin tries again, and reports what's still wrong.
   :discarded

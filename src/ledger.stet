@@ -87,7 +87,8 @@ pub data Waiting {
   stage: Stage,
   marks: List<u64>,
   contents: u64,
-  placement: u64 = 0,  // what `survey.placement` gave before the move
+  placement: u64 = 0,   // what `survey.placement` gave before the move
+  split: Size? = none,  // the number of the split folder that it came from
 }
 
 pub fn Waiting.is_due(self, now: Moment) -> Bool {
@@ -172,7 +173,8 @@ pub type Ledger {
   pub readonly waiting: Map<Text, Waiting> = Map(),
   pub readonly strays: Map<u64, Stray> = Map(),  // by identity, until they're found or gone
   pub readonly splits: Map<Text, Split> = Map(),
-  last_number: Size = 0,  // of the latest split
+  holders: Map<Text, Size> = Map(),  // the number of the split folder that last used each
+  last_number: Size = 0,             // of the latest split
 }
   claim every method except [list_waiting] { @has_no_new_notice(old self) }
 
@@ -260,7 +262,7 @@ pub fn Ledger.observe_area(edit self, area: Look) {
         and if _rest.has(other) { identical(each, was) } else { each.follows(was, other, area) }
     }
 
-    if not area.blocked.has(name) { record.observe(area.found.get(name)) }
+    if not area.hides(name) { record.observe(area.found.get(name)) }
   }
 }
 
@@ -306,7 +308,7 @@ pub fn Ledger.observe_home(edit self, look: Look, area: Look, now: Moment) -> Li
 
   // Nor is a life lost while its item can't be surveyed, or someone has put it in the waiting area.
   claim every former, was in old @home {
-    if look.blocked.has(former) or area.identities().has(was.identity) {
+    if look.hides(former) or area.identities().has(was.identity) {
       @home.get(former) is some(item) and item.life.keeps(was.life)
     }
   }
@@ -369,7 +371,8 @@ pub fn Ledger.forget_departed(edit self, area: Look, home: Look) {
       or identities.has(record.item.identity)
       or area.blocked.has(name)
       or home.blocked.has(name)
-      or (not record.is_among(name, at_home) and (is_any_blocked or record.is_among(name, in_area)))
+      or (not (record.is_among(name, at_home) or home.entered.has(name))
+        and (is_any_blocked or record.is_among(name, in_area)))
   })
 }
 
@@ -382,7 +385,7 @@ fn Ledger.out_of_sight(
   former_lives: Map<u64, Life>,
 ) -> Map<Text, Item> {
   claim every name, was in @home {
-    if look.blocked.has(name) or area.identities().has(was.identity) {
+    if look.hides(name) or area.identities().has(was.identity) {
       result.get(name) is some(item) and item.life.keeps(was.life)
     }
   }
@@ -395,7 +398,7 @@ fn Ledger.out_of_sight(
 
   in_area = area.identities()
   var kept = @home
-  kept.retain((name, item) => look.blocked.has(name) or in_area.has(item.identity))
+  kept.retain((name, item) => look.hides(name) or in_area.has(item.identity))
   for name, blocked in look.blocked {
     identity = blocked.identity else continue
     life = former_lives.get(identity) else continue
@@ -488,7 +491,9 @@ pub fn Ledger.begin_move(edit self, name: Str, marks: [u64], contents: u64, plac
   claim @waiting.get(name)?.item == (old @home).get(name)
 
   item = @home.swap_remove(name) else panic("only an item at home is moved")
-  @waiting[name] = Waiting { item, stage: :moving, marks, contents, placement }
+  split = @splits.get(names.top_of(name))?.number
+  @waiting[name] = Waiting { item, stage: :moving, marks, contents, placement, split }
+  if split is some(number) { @holders[names.top_of(name)] = number }
 }
 
 // Records where a move ended up. Either way, the item is just as it was.

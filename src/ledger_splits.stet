@@ -58,3 +58,34 @@ fn Ledger.take_over(edit self, folder: Str, identities: Set<u64>) -> List<Life> 
 fn add_record(edit home: Map<Text, Item>, name: Str, item: Item) {
   if edit home.get(name) is some(other) { other.life.inherit(item.life) } else { home[name] = item }
 }
+
+// The names under which a folder in the waiting area may be a holder.
+pub fn Ledger.holder_names(self) -> List<Text> {
+  Set.of(@holders.keys() + @splits.keys()).keys().filter(name => not @waiting.has(name))
+}
+
+pub fn Ledger.keep_holders(edit self, remaining: Set<Text>) {
+  claim identical(self, Ledger { ..old self, holders: @holders })
+
+  @holders.retain((name, _) => remaining.has(name))
+}
+
+// Whether this is the identity of a split folder, or of an item that's where it was last recorded.
+pub fn Ledger.knows(self, identity: u64?) -> Bool {
+  @splits.any((_, split) => split.identity == identity)
+    or @home.any((_, item) => item.identity == identity)
+    or @waiting.any(
+      (_, record) => record.item.identity == identity and record.stage is not :claimed
+    )
+}
+
+// Returns the split folder that something in the waiting area goes back into, or none for the top.
+pub fn Ledger.folder_for(self, name: Str) -> Text? {
+  holder = try names.folder_of(name)
+  number = @waiting.get(name)?.split else @holders.get(holder) else try @splits.get(holder)?.number
+  for folder, split in @splits {
+    if split.number == number { return folder }
+  }
+
+  none
+}

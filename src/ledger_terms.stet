@@ -64,7 +64,7 @@ pub spec fn Ledger.makes_up_for_gap(self, earlier: Ledger, clock: Reading) -> Bo
 
 // An item that a look finds gone or changed is claimed, and any other is at the stage that it was.
 spec fn Waiting.follows(self, was: Waiting, name: Str, area: Look) -> Bool {
-  is_untouched = area.blocked.has(name) or area.found.get(name)?.stamp == was.item.stamp
+  is_untouched = area.hides(name) or area.found.get(name)?.stamp == was.item.stamp
   @item.stamp == was.item.stamp
     and @contents == was.contents
     and @item.life.keeps(was.item.life)
@@ -174,6 +174,7 @@ pub spec fn Waiting.is_traced_to(self, seen: Survey) -> Bool {
 // The same for anything in this look, or something there has its name.
 spec fn Waiting.is_found_in(self, name: Str, look: Look) -> Bool {
   look.found.has(name)
+    or look.entered.has(name)
     or any _, seen in look.found { @is_traced_to(seen) or seen.file_names.has(name) }
 }
 
@@ -222,7 +223,7 @@ pub spec fn Ledger.owes(self, life: Life, name: Str, seen: Survey, area: Look) -
   @passes_lives_to(life, name, seen) and every origin, was in @waiting {
     if was.item.identity == seen.identity
         and not area.found.has(origin)
-        and not area.blocked.has(origin) {
+        and not area.hides(origin) {
       life.rewards(was.item.life, @policy)
     }
   }

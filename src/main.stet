@@ -46,8 +46,8 @@ claim before Share.discard(_, gone) {
 claim before Share.discard(_, gone) {
   last Share.load returned saved
     and saved.waiting.get(gone) is some(record)
-    and last survey.contents(_, gone) returned record.contents
-    and last survey.survey(_, gone) returned seen
+    and last survey.contents(_, names.when_hidden(gone)) returned record.contents
+    and last survey.survey(_, names.when_hidden(gone)) returned seen
     and seen.stamp == record.item.stamp
 }
 
@@ -97,6 +97,7 @@ claim never uses io.Folder.rename_new except [
   Share.return_hidden,
   Share.discard,
   share.make_area,
+  Share.make_holder,
 ]
 
 // The functions of ours that are let off here have claims of their own on what they change.
@@ -107,9 +108,12 @@ claim never uses files except [
   io.Folder.make_folders,
   io.Folder.sync,
   io.Folder.rename_new,
+  io.Folder.remove_folder_if_empty,
   share.make_area,
+  Share.make_holder,
   Share.save,
   Share.erase,
+  Share.remove_holder,
   exec.run,
 ]
 

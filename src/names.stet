@@ -39,6 +39,10 @@ pub fn folder_of(name: Str) -> Str? {
   folder
 }
 
+pub fn folders_of(items: [Text]) -> Set<Text> {
+  Set.of(items.filter_map(name => folder_of(name).map(folder => copy folder)))
+}
+
 pub fn top_of(name: Str) -> Str { name.cut('/').0 }
 
 pub fn base_of(name: Str) -> Str { name.cut('/').1 else name }
@@ -49,6 +53,13 @@ pub fn inside(folder: Str?, base: Str) -> Text {
 }
 
 expect ["Quiz", "Posters/Quiz"].all(name => inside(folder_of(name), base_of(name)) == name)
+
+// Things have their last check below this, so that a holder there isn't taken for an item.
+pub const hidden_things = ".things"
+
+pub fn when_hidden(name: Str) -> Text {
+  if name.has('/') { "{hidden_things}/{name}" } else { name }
+}
 
 // A name for a record that has lost its own. It's hidden, so no item can have it.
 pub fn aside(identity: u64) -> Text { ".{identity}" }

@@ -1,5 +1,7 @@
 // The shared folder on disk. Everything is reached through open folders, so a link that someone
 // plants there can't lead the program outside.
+part share_holders
+
 import error
 import file_details
 import io
@@ -10,7 +12,7 @@ import ./clock_check { Reading }
 import ./ledger { Ledger }
 import ./mounts
 import ./names
-import ./survey { Look }
+import ./survey { Look, Sought }
 
 const records_file = "records.json"
 
@@ -163,7 +165,7 @@ pub fn Share.look_at_home(self, ledger: Ledger) -> Look {
 // Brings the records up to date with both places, without moving anything. Returns the looks at the
 // waiting area and the shared folder.
 pub fn Share.observe(self, edit ledger: Ledger, now: Moment) -> (Look, Look) {
-  area = survey.look_at(@area, Set())
+  area = @look_at_area(ledger)
   home = @look_at_home(ledger)
   ledger.observe_area(area)
   _ = ledger.observe_home(home, area, now)
@@ -189,36 +191,47 @@ pub fn Share.move_to_area(self, name: Str) {
   @top.rename_new(name, name, into: @area)
 }
 
-// Returns the name that it has in the shared folder.
-pub fn Share.put_back(self, name: Str) -> Text {
+// Moves an item into this split folder, or else to the top, and returns the name that it has there.
+pub fn Share.put_back(self, name: Str, folder: Str?) -> Text {
   claim before io.Folder.rename_new(source, moved, _, _, into) {
     source == @area and moved == name and into == @top
   }
 
-  move_to_free_name(@area, name, @top)
+  move_to_free_name(@area, name, @top, names.inside(folder, names.base_of(name)))
 }
 
 pub fn Share.hide(self, name: Str) {
   claim before io.Folder.rename_new(source, moved, new_name, _, into) {
-    source == @area and moved == name and into == @hidden and new_name == name
+    source == @area and moved == name and into == @hidden and new_name == names.when_hidden(name)
   }
 
-  @area.rename_new(name, name, into: @hidden)
+  if names.folder_of(name) is some(holder) {
+    place = "{names.hidden_things}/{holder}"
+    if not @hidden.exists(place) { @hidden.make_folders(place) }
+  }
+
+  @area.rename_new(name, names.when_hidden(name), into: @hidden)
 }
 
 pub fn Share.return_hidden(self) {
   claim before io.Folder.rename_new(source, _, _, _, into) { source == @hidden and into == @area }
 
-  for name in @hidden.list_names() { _ = move_to_free_name(@hidden, name, @area) }
+  for name in @hidden.list_names() {
+    if name == names.hidden_things {
+      @return_hidden_things()
+    } else {
+      _ = move_to_free_name(@hidden, name, @area, name)
+    }
+  }
 }
 
 // Returns the name that it has in the bin.
 pub fn Share.discard(self, name: Str) -> Text {
   claim before io.Folder.rename_new(source, moved, _, _, into) {
-    source == @hidden and moved == name and into == @bin
+    source == @hidden and moved == names.when_hidden(name) and into == @bin
   }
 
-  move_to_free_name(@hidden, name, @bin)
+  move_to_free_name(@hidden, names.when_hidden(name), @bin, names.base_of(name))
 }
 
 // Lists what's in the bin. An earlier run may have stopped before its syncs, and a power cut
@@ -250,12 +263,13 @@ pub fn Share.erase(self, name: Str) {
 }
 
 // Moves an item without replacing anything, and returns its new name.
-fn move_to_free_name(from: io.Folder, name: Str, to: io.Folder) -> Text {
-  var new_name = copy name, attempt = 0
+fn move_to_free_name(from: io.Folder, name: Str, to: io.Folder, wanted: Str) -> Text {
+  var new_name = copy wanted, attempt = 0
   loop {
     from.rename_new(name, new_name, into: to) catch io.Error { reason: :exists, .. } {
       attempt += 1
-      new_name = names.alternative(name, attempt)
+      new_name =
+        names.inside(names.folder_of(wanted), names.alternative(names.base_of(wanted), attempt))
       continue
     }
 
@@ -273,6 +287,11 @@ pub fn Share.settle_moves(self, edit ledger: Ledger) {
   if moving.is_empty() { return }
   @area.sync()
   @top.sync()
+  for folder in names.folders_of(moving) {
+    sync_if_reachable(@area, folder)
+    sync_if_reachable(@top, folder)
+  }
+
   for name in moving {
     ledger.end_move(name, survey.placement(@top, name) != ledger.waiting[name].placement)
   }

@@ -195,7 +195,14 @@ pub fn contents(parent: io.Folder, name: Str) -> u64 {
 // Hashes which file or folder has this name, and its change time, which Linux sets at every move.
 // So it tells an item that has stayed where it is from one that has been away and come back.
 pub fn placement(parent: io.Folder, name: Str) -> u64? {
-  unix.Metadata { inode, changed, .. } = try file_details.metadata_in(parent, name)
+  metadata = file_details.metadata_in(parent, name) catch io.Error {
+    reason: :missing | :not_folder | :link | :denied,
+    ..,
+  } {
+    none
+  }
+
+  unix.Metadata { inode, changed, .. } = try metadata
   hash_of([inode, changed.seconds, changed.subsecond_nanos])
 }
 
@@ -239,6 +246,10 @@ fn identify(parent: io.Folder, name: Str) -> u64? {
   identity_of(parent, Entry { path: name, metadata })
 }
 
+pub fn identify_if_allowed(parent: io.Folder, name: Str) -> u64? {
+  identify(parent, name) catch io.Error { reason: :denied, .. } { none }
+}
+
 // What was in the shared folder or the waiting area, by name.
 pub data Look {
   found: Map<Text, Survey> = Map(),
@@ -247,6 +258,11 @@ pub data Look {
 }
 
 pub fn Look.has(self, name: Str) -> Bool { @found.has(name) or @blocked.has(name) }
+
+// Whether this item, or the folder that it would be a thing in, couldn't be surveyed.
+pub fn Look.hides(self, name: Str) -> Bool {
+  @blocked.has(name) or @blocked.has(names.top_of(name))
+}
 
 pub fn Look.blocked_identities(self) -> Set<u64> {
   Set.of(@blocked.filter_map((_, item) => item.identity))

@@ -4,6 +4,7 @@ import zone { Zone }
 import ./clock_check { Reading }
 import ./deletion
 import ./ledger { Ledger, following_keeps_lives }
+import ./names
 import ./share { Share }
 import ./survey { Look, Obstacle }
 import ./words { shown }
@@ -25,7 +26,7 @@ pub fn run(take share: Share, local: Zone, clock: Reading) -> Bool {
 
   spec loaded = ledger
   var round = Round { share, ledger, now: clock.now }
-  var area = survey.look_at(round.share.area, Set())
+  var area = round.share.look_at_area(round.ledger)
   spec first_look = area
   round.report_obstacles(area)
   round.ledger.observe_area(area)
@@ -33,7 +34,7 @@ pub fn run(take share: Share, local: Zone, clock: Reading) -> Bool {
   prove last Share.load returned was and round.ledger.makes_up_for_gap(was, clock)
   round.delete_unclaimed(edit area)
   prove every name, was in loaded.waiting {
-    if not first_look.found.has(name) and not first_look.blocked.has(name) {
+    if not first_look.found.has(name) and not first_look.hides(name) {
       round.ledger.waiting.get(name) is some(record)
         and record.stage is :claimed
         and record.item.identity == was.item.identity
@@ -43,6 +44,7 @@ pub fn run(take share: Share, local: Zone, clock: Reading) -> Bool {
 
   round.empty_bin()
   round.put_back(edit area)
+  holders = round.clear_holders(area)
   home = round.share.look_at_home(round.ledger)
   round.report_obstacles(home)
   rescued = round.reward_rescues(area, home)
@@ -56,7 +58,7 @@ pub fn run(take share: Share, local: Zone, clock: Reading) -> Bool {
   proof following_keeps_lives(loaded, observed, round.ledger, first_look, home)
   prove last Share.load returned was and round.ledger.has_no_new_notice(was)
   round.report_rescues(rescued)
-  round.move_idle(home)
+  round.move_idle(home, holders)
   not round.had_trouble
 }
 
@@ -87,8 +89,8 @@ fn Round.delete_unclaimed(edit self, edit area: Look) {
       and record.stage is :listed(notice)
       and old @now >= notice.ends
       and old @now >= notice.issued + 24h * (notice.days + notice.extra_days)
-      and last survey.contents(_, gone) returned record.contents
-      and last survey.survey(_, gone) returned seen
+      and last survey.contents(_, names.when_hidden(gone)) returned record.contents
+      and last survey.survey(_, names.when_hidden(gone)) returned seen
       and seen.stamp == record.item.stamp
   }
 
@@ -146,13 +148,32 @@ fn Round.put_back(edit self, edit area: Look) {
       continue
     }
 
-    new_name = @share.put_back(name) catch cause {
+    new_name = @share.put_back(name, @ledger.folder_for(name)) catch cause {
       @report_trouble("put back", name, cause)
       continue
     }
 
     area.found.swap_remove(name)
     say("Put back in the shared folder", new_name)
+  }
+}
+
+// Removes the holders that have nothing but litter, and returns the others.
+fn Round.clear_holders(edit self, area: Look) -> Set<Text> {
+  if not area.entered.is_empty() { @share.return_hidden() }  // Last checks leave empty folders.
+  var remaining = Set<Text>()
+  for name in area.entered {
+    if not @remove_holder(name) { remaining.add(name) }
+  }
+
+  @ledger.keep_holders(remaining.union(Set.of(area.blocked.keys())))
+  remaining
+}
+
+fn Round.remove_holder(edit self, name: Str) -> Bool {
+  @share.remove_holder(name) catch cause {
+    @report_trouble("remove the holder", name, cause)
+    false
   }
 }
 
@@ -184,10 +205,10 @@ fn Round.follow_strays(edit self, home: Look) {
   if @ledger.strays.is_empty() or not home.blocked.is_empty() { return }
 
   // This is a new look, since something may have been filed in a waiting item during this tidy.
-  @ledger.forget_strays(survey.look_at(@share.area, Set(), @ledger.sought()))
+  @ledger.forget_strays(@share.look_at_area(@ledger, @ledger.sought()))
 }
 
-fn Round.move_idle(edit self, home: Look) {
+fn Round.move_idle(edit self, home: Look, holders: Set<Text>) {
   proved require every name, seen in home.found { @ledger.home.get(name)?.stamp == seen.stamp }
   claim before Share.save(folder, saved) {
     identical(folder, old @share)
@@ -222,10 +243,7 @@ fn Round.move_idle(edit self, home: Look) {
 
     if not @ledger.home[name].life.is_idle(@ledger.policy, @now) { continue }
 
-    if name.has('/') { continue }  // A thing in a split folder has nowhere to wait yet.
-
-    // An earlier item of this name has to go, one way or the other, before this one can wait.
-    if @ledger.waiting.has(name) or @share.area.exists(name) { continue }
+    if @ledger.waiting.has(name) or not @has_room_for(name, holders) { continue }
     contents = survey.contents(@share.top, name) catch obstacle {
       @report_obstacle(name, obstacle)
       continue
@@ -247,12 +265,23 @@ fn Round.move_idle(edit self, home: Look) {
 
   @share.settle_moves(edit @ledger)
   @share.save(@ledger)
+
+  // A holder may have been made for things that didn't move after all.
+  for holder in names.folders_of(idle) { _ = @remove_holder(holder) }
+}
+
+// An earlier item of its name, or of its holder's, has to go before this one can wait.
+fn Round.has_room_for(self, name: Str, holders: Set<Text>) -> Bool {
+  holder = names.folder_of(name) else return not @share.area.exists(name)
+  not @ledger.waiting.has(holder)
+    and not @share.area.exists(if holders.has(holder) { name } else { holder })
 }
 
 // Reading every idle item can take an hour, and someone may have started on this one meanwhile.
 fn Round.move_if_still_idle(edit self, name: Str, stamp: u64) {
   claim @ledger.has_no_new_notice(old @ledger) and @ledger.keeps_lives(old @ledger)
 
+  if names.folder_of(name) is some(holder) { @share.make_holder(holder) }
   is_untouched = {
     survey.check_closed(@share.top, name)
     survey.survey(@share.top, name).stamp == stamp
