@@ -8,7 +8,7 @@
   where it is, as at the top of `Leaving Soon`, and the holder stays with it.
 - **Is a split folder still split once it's removed and made again between two tidies?** Only if the
   new one looks like a restored copy: it has a thing with the name of one of the old one's, or
-  neither has any things.
+  neither has any things, and the old one isn't found anywhere.
 
 ## Rules that must always hold
 1. Nothing is deleted before its full notice period has passed, counted from when its notice was
@@ -62,7 +62,8 @@
   each thing has that lifetime, the folder's last use and the date that it was spared until.
 - A thing with a file dated in the later month of one of the folder's seasons has that season.
 - An item that's moved between the top and a split folder, or between two of them, is renamed.
-- A renamed split folder stays split, and that's no use of its things.
+- A renamed split folder stays split, and that's no use of its things. On a disk that keeps no
+  creation times, a new folder can be taken for a split one that has been removed since the last tidy.
 - Filing a split folder ends the split, and passes on its own life and all its things' lives.
 - A joined folder has the best of its things' lives and its own from before the split.
 - Both commands count whatever has happened to that folder since the last tidy, though no tidy then

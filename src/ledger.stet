@@ -397,8 +397,12 @@ fn Ledger.out_of_sight(
   }
 
   in_area = area.identities()
+  unentered = @splits_still_about(look, area).difference(look.entered)
   var kept = @home
-  kept.retain((name, item) => look.hides(name) or in_area.has(item.identity))
+  kept.retain((name, item) => {
+    look.hides(name) or in_area.has(item.identity) or unentered.has(names.top_of(name))
+  })
+
   for name, blocked in look.blocked {
     identity = blocked.identity else continue
     life = former_lives.get(identity) else continue

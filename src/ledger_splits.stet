@@ -59,6 +59,69 @@ fn add_record(edit home: Map<Text, Item>, name: Str, item: Item) {
   if edit home.get(name) is some(other) { other.life.inherit(item.life) } else { home[name] = item }
 }
 
+// Gives split folders new names, and their things with them. One that's missing is set aside under
+// a hidden name, until it turns up or a tidy ends the split.
+pub fn Ledger.rename_splits(edit self, new_names: Map<Text, Text>) {
+  @splits = Map.of_pairs(@splits.map((name, split) => (renamed(name, new_names), copy split)))
+  for name, item in replace(edit @home, Map()) {
+    add_record(edit @home, renamed(name, new_names), item)
+  }
+
+  for _, edit stray in @strays { stray.name = renamed(stray.name, new_names) }
+}
+
+fn renamed(name: Str, new_names: Map<Text, Text>) -> Text {
+  new_name = new_names.get(names.top_of(name)) else return name
+  if name.has('/') { names.inside(new_name, names.base_of(name)) } else { new_name }
+}
+
+// Whether a folder with these things has one with a name that the split folder had, or both are
+// empty.
+pub fn Ledger.could_be_copy_of(self, folder: Str, things: [Text]) -> Bool {
+  if things.is_empty() {
+    return not @home.any((name, _) => names.folder_of(name) == folder)
+  }
+
+  things.any(thing => @home.has(names.inside(folder, thing)))
+}
+
+pub fn Ledger.move_split_to_copy(edit self, folder: Str, identity: u64, inode: Int) {
+  @splits[folder].identity = identity
+  @splits[folder].inode = inode
+}
+
+// The split folders that haven't been filed or removed.
+fn Ledger.splits_still_about(self, look: Look, area: Look) -> Set<Text> {
+  unentered = look.blocked_identities().union(area.identities())
+  Set.of(@splits.keys().filter(name => {
+    look.entered.has(name) or look.blocked.has(name) or unentered.has(@splits[name].identity)
+  }))
+}
+
+// Ends the splits of folders that have been filed or removed. Call it after `follow_strays`, which
+// passes on the lives of the things that can be traced by themselves.
+pub fn Ledger.end_splits(edit self, look: Look, area: Look) {
+  still_about = @splits_still_about(look, area)
+  for name in @splits.keys().filter(name => not still_about.has(name)) {
+    Split { identity, inode, life, .. } = @splits.swap_remove(name) else panic("it's a key")
+
+    // An identity alone won't do, since some disks give a replaced file's to the next that's made.
+    moved_out = Set.of(look.found.map((_, seen) => (seen.identity, seen.stamp)))
+    lives = @strays.values()
+      .filter(stray => names.top_of(stray.name) == name)
+      .filter(stray => not moved_out.has((stray.item.identity, stray.item.stamp)))
+      .map(stray => stray.item.life)
+    if look.item_with(identity) is some(place) {
+      @home[place].life.inherit_all(lives + [life])
+    } else {
+      // It may be in something that couldn't be looked through.
+      var item = Item { identity, inode, stamp: 0, life }
+      item.life.inherit_all(lives)
+      @strays[identity] = Stray { name, item }
+    }
+  }
+}
+
 // The names under which a folder in the waiting area may be a holder.
 pub fn Ledger.holder_names(self) -> List<Text> {
   Set.of(@holders.keys() + @splits.keys()).keys().filter(name => not @waiting.has(name))
@@ -84,7 +147,7 @@ pub fn Ledger.folder_for(self, name: Str) -> Text? {
   holder = try names.folder_of(name)
   number = @waiting.get(name)?.split else @holders.get(holder) else try @splits.get(holder)?.number
   for folder, split in @splits {
-    if split.number == number { return folder }
+    if split.number == number and names.is_item(folder) { return folder }
   }
 
   none

@@ -9,9 +9,11 @@ pub data Stray { name: Text, item: Item }
 // What a look has to search for, to find any item that has been filed.
 pub fn Ledger.sought(self) -> Sought {
   items = @home.values() + @strays.map((_, stray) => stray.item)
+  splits = @splits.map((_, split) => split.identity)
   Sought {
-    identities: Set.of(items.map(item => item.identity)),
-    inodes: Set.of(items.map(item => item.inode)),
+    identities: Set.of(items.map(item => item.identity) + splits),
+    inodes: Set.of(items.map(item => item.inode) + @splits.map((_, split) => some(split.inode))),
+    splits: Set.of(splits),
   }
 }
 

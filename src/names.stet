@@ -62,7 +62,7 @@ pub fn when_hidden(name: Str) -> Text {
 }
 
 // A name for a record that has lost its own. It's hidden, so no item can have it.
-pub fn aside(identity: u64) -> Text { ".{identity}" }
+pub fn aside(number: u64) -> Text { ".{number}" }
 
 const max_name_bytes = 255  // This is Linux's limit.
 

@@ -1,6 +1,6 @@
 // The shared folder on disk. Everything is reached through open folders, so a link that someone
 // plants there can't lead the program outside.
-part share_holders
+part share_holders, share_splits
 
 import error
 import file_details
@@ -132,6 +132,7 @@ pub fn Share.load(self) -> Ledger {
   }
 
   @settle_moves(edit ledger)
+  @follow_splits(edit ledger)
   ledger
 }
 
@@ -170,6 +171,7 @@ pub fn Share.observe(self, edit ledger: Ledger, now: Moment) -> (Look, Look) {
   ledger.observe_area(area)
   _ = ledger.observe_home(home, area, now)
   ledger.follow_strays(home, now)
+  ledger.end_splits(home, area)
   (area, home)
 }
 

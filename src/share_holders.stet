@@ -4,13 +4,11 @@ part of share
 pub fn Share.look_at_area(self, ledger: Ledger, sought: Sought = Sought {}) -> Look {
   holders = ledger.holder_names().filter(name => {
     // An item or a split folder that someone has dragged there could have such a name.
-    is_folder(@area, name) and not ledger.knows(survey.identify_if_allowed(@area, name))
+    survey.is_folder(@area, name) and not ledger.knows(survey.identify_if_allowed(@area, name))
   })
 
   survey.look_at(@area, Set.of(holders), sought)
 }
-
-fn is_folder(parent: io.Folder, name: Str) -> Bool { parent.stat(name)?.kind is some(:folder) }
 
 pub fn Share.identify_holder_of(self, name: Str) -> u64? {
   survey.identify_if_allowed(@area, try names.folder_of(name))
@@ -92,7 +90,7 @@ fn Share.return_hidden_things(self) {
 
 // Since a move was begun, people may have done anything to its split folder or its holder.
 fn sync_if_reachable(parent: io.Folder, name: Str) {
-  if is_folder(parent, name) {
+  if survey.is_folder(parent, name) {
     parent.sync(name) catch io.Error { reason: :denied, .. } {}
   }
 }

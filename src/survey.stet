@@ -26,8 +26,13 @@ pub data Survey {
 }
 
 // The items to look for inside others. It takes opening something to learn its identity, so that's
-// done only if it has one of these inode numbers, or one of them isn't known.
-pub data Sought { identities: Set<u64> = Set(), inodes: Set<Int?> = Set() }
+// done only if it has one of these inode numbers, or one of them isn't known. `splits` has the
+// identities of the split folders.
+pub data Sought {
+  identities: Set<u64> = Set(),
+  inodes: Set<Int?> = Set(),
+  splits: Set<u64> = Set(),
+}
 
 // A date in the future comes from a wrong clock, and says nothing about seasons until it has come.
 pub fn Survey.months_up_to(self, now: Moment) -> List<Month> {
@@ -39,7 +44,7 @@ pub fn Survey.own_months_up_to(self, now: Moment) -> List<Month> {
 }
 
 // Why an item has to be left where it is.
-pub type Obstacle = unreadable(io.Error) | other_disk | own_records | open_for_writing
+pub type Obstacle = unreadable(io.Error) | other_disk | own_records | open_for_writing | just_moved
 
 pub Obstacle is Shown {
   fn text(self) -> LogLine {
@@ -48,6 +53,7 @@ pub Obstacle is Shown {
       :other_disk => "another disk is mounted in it"
       :own_records => "it has a Leaving Soon folder of its own"
       :open_for_writing => "a program has it open for writing"
+      :just_moved => "it has only just been moved"
     }
   }
 }
@@ -226,10 +232,17 @@ pub fn item_names(folder: io.Folder) -> List<Text> {
     .map(entry => entry.name)
 }
 
+pub fn is_folder(parent: io.Folder, name: Str) -> Bool { parent.stat(name)?.kind is some(:folder) }
+
 pub fn folder_names(folder: io.Folder) -> List<Text> {
   folder.list()
     .filter(entry => entry.stat.kind is :folder and names.is_item(entry.name))
     .map(entry => entry.name)
+}
+
+pub fn thing_names(parent: io.Folder, name: Str) -> List<Text> {
+  mounted = mounts.points_in(parent) catch error { fail Obstacle.unreadable(error) }
+  enter(parent, name, mounted).1
 }
 
 // Surveys each thing in a folder, under the name that it has once the folder is split.
@@ -262,6 +275,15 @@ pub fn Look.has(self, name: Str) -> Bool { @found.has(name) or @blocked.has(name
 // Whether this item, or the folder that it would be a thing in, couldn't be surveyed.
 pub fn Look.hides(self, name: Str) -> Bool {
   @blocked.has(name) or @blocked.has(names.top_of(name))
+}
+
+// Returns the name of the item that has this identity, or has a sought one with it inside.
+pub fn Look.item_with(self, identity: u64) -> Text? {
+  for name, seen in @found {
+    if seen.identity == identity or seen.filed.has(identity) { return name }
+  }
+
+  none
 }
 
 pub fn Look.blocked_identities(self) -> Set<u64> {
@@ -346,9 +368,16 @@ fn Look.add_unseen(
 fn Look.add(edit self, parent: io.Folder, name: Str, mounted: [Text], sought: Sought) {
   if @has(name) { return }
   if mounts.touch(mounted, name) { return @block(parent, name, :other_disk) }
-  @found[name] = survey_with_filed(parent, names.base_of(name), sought) catch obstacle {
+  seen = survey_with_filed(parent, names.base_of(name), sought) catch obstacle {
     return @block(parent, name, obstacle)
   }
+
+  // A split folder that has come here during this run mustn't be taken for an item.
+  if sought.splits.has(seen.identity) and not name.has('/') and is_folder(parent, name) {
+    return @block(parent, name, :just_moved)
+  }
+
+  @found[name] = seen
 }
 
 fn Look.block(edit self, parent: io.Folder, name: Str, obstacle: Obstacle) {

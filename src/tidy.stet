@@ -54,9 +54,11 @@ pub fn run(take share: Share, local: Zone, clock: Reading) -> Bool {
 
   prove round.ledger.has_no_new_notice(loaded)  // The proof is ten times as slow without this.
   spec observed = round.ledger
-  round.follow_strays(home)
+  round.ledger.follow_strays(home, round.now)
   proof following_keeps_lives(loaded, observed, round.ledger, first_look, home)
   prove last Share.load returned was and round.ledger.has_no_new_notice(was)
+  round.ledger.end_splits(home, area)
+  round.forget_strays(home)
   round.report_rescues(rescued)
   round.move_idle(home, holders)
   not round.had_trouble
@@ -73,6 +75,7 @@ fn Round.report_obstacle(edit self, name: Str, obstacle: Obstacle) {
   match obstacle {
     :unreadable(cause) => @report_trouble("look through", name, cause)
     :other_disk | :own_records | :open_for_writing => say("Left for now, as {obstacle}", name)
+    :just_moved => {}
   }
 }
 
@@ -197,11 +200,7 @@ fn Round.report_rescues(self, rescued: [Text]) {
   }
 }
 
-fn Round.follow_strays(edit self, home: Look) {
-  claim identical(@ledger.waiting, old @ledger.waiting)
-  claim @ledger.has_adopted_strays(old @ledger, home)
-
-  @ledger.follow_strays(home, @now)
+fn Round.forget_strays(edit self, home: Look) {
   if @ledger.strays.is_empty() or not home.blocked.is_empty() { return }
 
   // This is a new look, since something may have been filed in a waiting item during this tidy.

@@ -1,0 +1,59 @@
+// Finds the split folders again, since people may have renamed, filed or removed them.
+part of share
+
+import ./ledger { Split }
+import ./survey { Obstacle }
+
+fn Share.follow_splits(self, edit ledger: Ledger) {
+  if ledger.splits.all((name, split) => @has_split_at(name, split)) { return }
+
+  folders = survey.folder_names(@top)
+  var new_names = Map<Text, Text>()
+  for name, split in ledger.splits {
+    if folders.first_where(folder => @has_split_at(folder, split)) is some(folder) {
+      new_names[name] = folder
+    }
+  }
+
+  taken = new_names.values()
+  for name in ledger.splits.keys().filter(name => not new_names.has(name)) {
+    if not (folders.has(name) and not taken.has(name) and @accept_stand_in(edit ledger, name)) {
+      new_names[name] = names.aside(u64(ledger.splits[name].number))
+    }
+  }
+
+  ledger.rename_splits(new_names)
+}
+
+// A folder that can't be opened is known by its inode alone.
+fn Share.has_split_at(self, name: Str, split: Split) -> Bool {
+  file_details.metadata_in(@top, name) is some(metadata)
+    and metadata.kind is :folder
+    and metadata.inode == split.inode
+    and (survey.identify_if_allowed(@top, name) else split.identity) == split.identity
+}
+
+// Returns whether a split carries on in another folder of its name, as when it's restored from a
+// copy, or a disk is mounted over it.
+fn Share.accept_stand_in(self, edit ledger: Ledger, name: Str) -> Bool {
+  identity = survey.identify_if_allowed(@top, name) else return true
+  if ledger.knows(identity) { return false }
+  things = survey.thing_names(@top, name) catch obstacle {
+    if obstacle is :unreadable(cause) and cause.reason is not :denied { fail cause }
+    return true
+  }
+
+  if not ledger.could_be_copy_of(name, things) or @has_anywhere(ledger.splits[name]) {
+    return false
+  }
+
+  inode = file_details.metadata_of(@top.subfolder(name)).inode
+  ledger.move_split_to_copy(name, identity, inode)
+  true
+}
+
+fn Share.has_anywhere(self, split: Split) -> Bool {
+  sought = Sought { identities: Set.of([split.identity]), inodes: Set.of([some(split.inode)]) }
+  survey.look_at(@top, Set(), sought).item_with(split.identity) is not none
+    or survey.look_at(@area, Set(), sought).item_with(split.identity) is not none
+}
