@@ -1,5 +1,5 @@
 // All that the program remembers about a shared folder, and how it learns from each look at it.
-part ledger_splits, ledger_strays, ledger_terms
+part ledger_namesakes, ledger_splits, ledger_strays, ledger_terms
 
 import json { Json }
 import zone { Zone }
@@ -149,9 +149,11 @@ fn Waiting.mark_claimed(edit self) {
 }
 
 fn Waiting.is_among(self, name: Str, traces: Traces) -> Bool {
-  traces.identities.has(@item.identity)
-    or traces.names.has(name)
-    or @marks.any(mark => traces.marks.has(mark))
+  @shows_in(traces) or traces.names.has(name)
+}
+
+fn Waiting.shows_in(self, traces: Traces) -> Bool {
+  traces.identities.has(@item.identity) or @marks.any(mark => traces.marks.has(mark))
 }
 
 // Takes in what now has this item's name in the waiting area.
@@ -325,7 +327,7 @@ pub fn Ledger.observe_home(edit self, look: Look, area: Look, now: Moment) -> Li
 
   former_lives = tracer.lives_by_identity(@home.values())
   var home = @out_of_sight(look, area, former_lives), rescued = List<Text>()
-  rescues = Tracer.new(@waiting)
+  rescues = Tracer.new(@waiting, @lives_by_namesake(@namesakes(look, area)))
   for name, seen in look.found {
     invariant every done, found in look.found {
       _rest.has(done) or (home.get(done) is some(item) and @leads_to(item, done, found, now))
@@ -344,8 +346,8 @@ pub fn Ledger.observe_home(edit self, look: Look, area: Look, now: Moment) -> Li
 }
 
 // Drops the records of claimed items that are back, or gone for good. Call it after `observe_home`,
-// which passes their lives on.
-pub fn Ledger.forget_departed(edit self, area: Look, home: Look) {
+// which passes their lives on. `found_by_name` are the ones that had namesakes before that.
+pub fn Ledger.forget_departed(edit self, area: Look, home: Look, found_by_name: Set<Text>) {
   claim identical(@home, old @home)
   claim every name, was in old @waiting {
     if was.stage is not :claimed
@@ -359,6 +361,7 @@ pub fn Ledger.forget_departed(edit self, area: Look, home: Look) {
   claim every name, was in old @waiting {
     identical(@waiting.get(name), some(was))
       or was.is_found_in(name, home)
+      or found_by_name.has(name)
       or (home.blocked.is_empty() and area.blocked.is_empty() and not was.is_found_in(name, area))
   }
 
@@ -367,12 +370,12 @@ pub fn Ledger.forget_departed(edit self, area: Look, home: Look) {
   is_any_blocked = not (home.blocked.is_empty() and area.blocked.is_empty())
   (at_home, in_area) = (home.traces(), area.traces())
   @waiting.retain((name, record) => {
+    is_back = record.is_among(name, at_home) or home.entered.has(name) or found_by_name.has(name)
     record.stage is not :claimed
       or identities.has(record.item.identity)
       or area.blocked.has(name)
       or home.blocked.has(name)
-      or (not (record.is_among(name, at_home) or home.entered.has(name))
-        and (is_any_blocked or record.is_among(name, in_area)))
+      or (not is_back and (is_any_blocked or record.is_among(name, in_area)))
   })
 }
 

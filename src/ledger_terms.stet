@@ -135,7 +135,7 @@ spec fn Ledger.rewards_rescues_in(self, life: Life, name: Str, seen: Survey) -> 
   (every origin, was in @waiting {
     if was.stage is :claimed
         and (was.item.identity == seen.identity
-          or ((origin == name or seen.file_names.has(origin))
+          or (((origin == name and was.split is none) or seen.file_names.has(origin))
             and @home.get(name)?.stamp != seen.stamp)) {
       life.rewards(was.item.life, @policy)
     }

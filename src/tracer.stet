@@ -8,7 +8,8 @@ pub type Tracer {
   pub readonly waiting: read Map<Text, Waiting>,
   by_identity: Map<u64, Life>,
   claimed_by_identity: Map<u64, Life>,
-  claimed_by_mark: Map<u64, Str>,  // This leads to names in `waiting`.
+  claimed_by_mark: Map<u64, Str>,      // This leads to names in `waiting`.
+  by_namesake: Map<Text, List<Life>>,  // Its keys are names in the shared folder.
 }
   claim every _, record in @waiting {
     if record.stage is :claimed {
@@ -62,7 +63,7 @@ fn index_marks(waiting: Map<Text, Waiting>) -> Map<u64, Str> {
   names
 }
 
-pub fn Tracer.new(waiting: Map<Text, Waiting>) -> Tracer {
+pub fn Tracer.new(waiting: Map<Text, Waiting>, take by_namesake: Map<Text, List<Life>>) -> Tracer {
   claim identical(result.waiting, waiting)
 
   claimed =
@@ -72,6 +73,7 @@ pub fn Tracer.new(waiting: Map<Text, Waiting>) -> Tracer {
     by_identity: lives_by_identity(waiting.map((_, record) => record.item)),
     claimed_by_identity: lives_by_identity(claimed),
     claimed_by_mark: index_marks(waiting),
+    by_namesake,
   }
 }
 
@@ -84,7 +86,8 @@ pub fn Tracer.origins(self, name: Str, seen: Survey, change: Change) -> List<Lif
   claim every origin, record in @waiting {
     if record.stage is :claimed
         and (record.item.identity == seen.identity
-          or ((origin == name or seen.file_names.has(origin)) and change is not :unchanged)) {
+          or (((origin == name and record.split is none) or seen.file_names.has(origin))
+            and change is not :unchanged)) {
       any life in result { life.keeps(record.item.life) }
     }
   }
@@ -102,11 +105,11 @@ pub fn Tracer.origins(self, name: Str, seen: Survey, change: Change) -> List<Lif
   var lives = @lives_by_marks(seen)
   if @claimed_by_identity.get(seen.identity) is some(life) { lives.push(life) }
   if change is :new and @by_identity.get(seen.identity) is some(life) { lives.push(life) }
-  if change is not :unchanged { lives.append(@lives_by_file_names(seen)) }
+  if change is :unchanged { return lives }
 
-  // A copy leaves its original waiting, and that's one rescue, however often the copy is edited.
-  if @waiting.get(name) is some(record)
-      and (change is :new or (change is :changed and record.stage is :claimed)) {
+  lives.append(@lives_by_file_names(seen))
+  if @by_namesake.get(name) is some(others) { lives.extend(others) }
+  if @waiting.get(name) is some(record) and record.split is none and record.stage is :claimed {
     lives.push(record.item.life)
   }
 
