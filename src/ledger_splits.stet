@@ -37,6 +37,21 @@ fn thing_at_split(seen: Survey, folder: Life, now: Moment) -> Item {
   Item { identity: seen.identity, inode: seen.inode, stamp: seen.stamp, life }
 }
 
+// Gives a split folder one record again. `things` are what's in it, brought up to date.
+pub fn Ledger.join(edit self, folder: Str, whole: Survey, things: [Item]) {
+  var life = (@splits.swap_remove(folder) else panic("only a split folder is joined")).life
+  recorded = @take_over(folder, Set.of(things.map(thing => thing.identity)))
+  life.inherit_all(things.map(thing => thing.life))
+  life.inherit_all(recorded)
+  @home[folder] = Item { identity: whole.identity, inode: whole.inode, stamp: whole.stamp, life }
+}
+
+// Whether anything in the waiting area would go back into this split folder.
+pub fn Ledger.has_things_waiting(self, folder: Str, area: Look) -> Bool {
+  unseen = @waiting.keys().filter(name => area.hides(name))
+  (area.found.keys() + area.blocked.keys() + unseen).any(name => @folder_for(name) == folder)
+}
+
 // Clears the records of a folder and its things, and returns the lives of those that have these
 // identities. The others are of items that have gone elsewhere since the last tidy, so they're set
 // aside for the next one to follow.

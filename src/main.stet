@@ -1,5 +1,5 @@
 // leaving-soon setup|tidy|notice|status FOLDER
-// leaving-soon split FOLDER NAME
+// leaving-soon split|join FOLDER NAME
 import cli
 import exec
 import io
@@ -124,6 +124,7 @@ type Command =
   | notice(folder: cli.File, Printing)   // print the notice for the board, and start its period
   | status(folder: cli.File)             // show where each item stands
   | split(folder: cli.File, name: Text)  // judge the things in a folder at the top one by one
+  | join(folder: cli.File, name: Text)   // judge a split folder as a whole again
 
 Command is cli.Cli
 
@@ -183,6 +184,10 @@ fn run(command: Command) -> u8 {
     :split(folder, name) => {
       share = Share.open(folder.path())
       splitting.split(share, name, local, clock_check.read())
+    }
+    :join(folder, name) => {
+      share = Share.open(folder.path())
+      splitting.join(share, name, local, clock_check.read())
     }
   }
 

@@ -28,6 +28,29 @@ pub fn split(share: Share, given: Str, local: Zone, clock: Reading) {
   Console.print("Things in {shown(name)} are judged one by one.")
 }
 
+pub fn join(share: Share, given: Str, local: Zone, clock: Reading) {
+  var ledger = share.load_by_clock(clock, local).0
+  (name, whole) = chosen_folder(share, given)
+  if ledger.splits.has(name) {
+    var current = copy ledger
+    (area, home) = share.observe(edit current, clock.now)
+    if ledger.has_things_waiting(name, area) {
+      fail error.other("things from {name} are waiting in Leaving Soon")
+    }
+
+    if not home.entered.has(name) or home.blocked.any((other, _) => names.top_of(other) == name) {
+      fail has_changed(name)
+    }
+
+    things = home.found.keys().filter(thing => names.folder_of(thing) == name)
+    ledger.observe_area(area)
+    ledger.join(name, whole, things.map(thing => current.home[thing]))
+    share.save(ledger)
+  }
+
+  Console.print("{shown(name)} is judged as a whole.")
+}
+
 // Fails unless the caretaker has named a folder at the top that can be looked through.
 fn chosen_folder(share: Share, given: Str) -> (Text, Survey) {
   name = given.trim_suffix("/")

@@ -2,7 +2,7 @@ import file_details
 import server/scenarios { move_clock }
 import ./busy_hall {
   expect_refusal, in_busy_hall, in_empty_hall, on_day, outlook, output_of, put_dated, records, run,
-  split_folder, tidy, unused_panto,
+  split_folder, tidy, unused_panto, with_things_listed,
 }
 import ./hall { boot, by_hand, drag, listing, put, restart_at, set_mode }
 
@@ -46,7 +46,7 @@ test "a split before the first tidy leaves the other items to go by their files"
 }
 
 test "only a real folder at the top that can be looked through is accepted" with scenarios {
-  command = "split"
+  command = each("split", "join")
   in_busy_hall(() => {
     for path in ["form.doc", ".hidden/a", "lost+found/a"] { put(path) }
     by_hand(() => file_details.make_symlink("Posters", "hall/Link"))
@@ -63,7 +63,7 @@ test "only a real folder at the top that can be looked through is accepted" with
 }
 
 test "a wrong clock is refused, and a restart doesn't hide a jump" with scenarios {
-  command = "split"
+  command = each("split", "join")
   in_busy_hall(() => {
     move_clock(-24h)
     expect_refusal(command, "Posters", "the clock is earlier")
@@ -137,5 +137,64 @@ test "a split leaves the next tidy to follow what has happened to other items" w
     split_folder("Posters")
     expect tidy() == "Rescued, and may now sit unused for 360 days: Forms\n"
     expect outlook("Old posters").ends_with("(earned 360 days)")
+  })
+}
+
+fn join_posters() {
+  expect output_of("join", "Posters") == "Posters is judged as a whole.\n"
+}
+
+const earned = "last used 11 January 2030, stays until 6 January 2031 (earned 360 days)"
+
+test "a joined folder has the best of its things' lives, tidied since or not" with scenarios {
+  with_things_listed(["Posters"], () => {
+    for name in ["Quiz", "dance.pdf"] {
+      expect_refusal("join", "Posters", "are waiting")
+      drag("Leaving Soon/Posters/{name}", "Posters/{name}")
+    }
+
+    if each(true, false) { _ = tidy() }
+    join_posters()
+    expect outlook("Posters") == earned
+    on_day("2030-01-12")
+    expect tidy() == "" and outlook("Posters") == earned and listing("Leaving Soon") == ""
+
+    before = records()
+    on_day("2030-01-13")
+    join_posters()
+    expect records() == before
+  })
+}
+
+test "a join waits for the folder's own things, whatever their holder is called" with scenarios {
+  with_things_listed(["Posters"], () => {
+    drag("Posters", "Publicity")
+    put("Posters/new.pdf")
+    split_folder("Posters")
+    if each(false, true) { set_mode("Leaving Soon/Posters", 0) }
+    expect_refusal("join", "Publicity", "are waiting")
+    join_posters()
+  })
+}
+
+test "a joined folder has its own life too, and nothing of a thing that has left" with scenarios {
+  with_things_listed(["Posters"], () => {
+    drag("Leaving Soon/Posters/Quiz", "Posters/Quiz")
+    _ = tidy()
+    on_day("2030-02-10")
+    _ = tidy()
+    for name in ["Quiz", "panto.pdf"] { drag("Posters/{name}", name) }
+    join_posters()
+    expect tidy() == "" and outlook("Posters") == unused_panto
+    expect outlook("Quiz").ends_with("(earned 360 days)")
+  })
+}
+
+test "joining things that were used in turn makes no season of them" with scenarios {
+  in_busy_hall(() => {
+    split_folder("Posters")
+    for month in 0..14 { put("Posters/month {month}", days_old: 30 * month) }
+    join_posters()
+    expect outlook("Posters") == "last used 10 January 2030, stays until 9 July 2030"
   })
 }
