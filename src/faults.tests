@@ -1,9 +1,8 @@
 // Crashes, failing disks, overlapping runs, and people who act in the middle of a tidy.
-import file_details
 import io
 import sim
 import server/scenarios { check_concurrent, read_file, run_command, start_command }
-import ./hall { boot, by_hand, caretaker, drag, listing, pass_days, put, standing }
+import ./hall { boot, by_hand, caretaker, change_time, drag, listing, pass_days, put, standing }
 import ./main
 
 // The next tidy has one of each job: to delete Due, put back Edited, reward Dragged and move Idle.
@@ -38,21 +37,12 @@ const after_rescue_of_idle = """
 
   """
 
-fn change_time_of_idle() -> Moment? {
-  var time: Moment? = none
-  by_hand(() => {
-    time = file_details.metadata("hall/Idle", false)?.changed.moment()
-  })
-
-  time
-}
-
 // Runs a tidy that would move Idle, with faults. A power cut can undo that move and still keep the
 // change time that it set. Nothing tells that from a drag back, and this returns whether it did so.
 fn faulty_tidy_mimics_rescue() -> Bool {
-  before = change_time_of_idle()
+  before = change_time("Idle")
   _ = simulate(() => run_command("tidy hall"))
-  change_time_of_idle() is some(after) and after != before
+  change_time("Idle") is some(after) and after != before
 }
 
 test "whatever fails in a tidy, the next one ends in the same place" with scenarios {

@@ -2,9 +2,10 @@
 import file_details
 import io
 import sim
-import zone
 import server/scenarios { read_file, run_command, write_file }
-import ./hall { by_hand, caretaker, drag, listing, pass_days, put, restart_at, set_mode, standing }
+import ./hall {
+  by_hand, caretaker, drag, idle_from, listing, pass_days, put, restart_at, set_mode, standing,
+}
 import ./main
 
 fn on_day(date: Str) { restart_at("{date}T12:00:00Z") }
@@ -64,13 +65,6 @@ fn with_earned_lives(story: fn()) {
     on_day("2030-01-12")
     story()
   })
-}
-
-fn idle_from(name: Str) -> Moment {
-  line = standing(name)
-  date = line.cut_text("stays until ").1 else panic("it isn't idle")
-  parsed = zone.parse("%d %B %Y", date.cut_text(" (").0) else panic("it's a date")
-  parsed.local_time().date.start_of_day()
 }
 
 fn expect_life_of_posters(name: Str) {

@@ -3,6 +3,7 @@ import file_details
 import io
 import system { FileTime }
 import time
+import zone
 import server/scenarios { main_host, move_clock, run_command, wait, write_file }
 
 // Does something on the hall's computer, as a person would.
@@ -27,6 +28,15 @@ pub fn drag(from: Str, to: Str) {
 
 pub fn set_mode(path: Str, mode: Int) {
   by_hand(() => file_details.set_metadata(io.Folder.open_to_edit("hall"), path, mode: mode))
+}
+
+pub fn change_time(path: Str) -> Moment? {
+  var changed: Moment? = none
+  by_hand(() => {
+    changed = file_details.metadata_in(io.Folder.open_to_read("hall"), path)?.changed.moment()
+  })
+
+  changed
 }
 
 // Gives the computer a new boot ID, as Linux does each time that it starts.
@@ -82,4 +92,11 @@ pub fn listing(folder: Str = "") -> Text {
 pub fn standing(name: Str) -> Text {
   line = caretaker("status").lines().first_where(line => line.starts_with("  {name}: "))
   copy (line else panic("{name} is there"))
+}
+
+pub fn idle_from(name: Str) -> Moment {
+  line = standing(name)
+  date = line.cut_text("stays until ").1 else panic("it isn't idle")
+  parsed = zone.parse("%d %B %Y", date.cut_text(" (").0) else panic("it's a date")
+  parsed.local_time().date.start_of_day()
 }

@@ -1,6 +1,7 @@
 // Compares the program with a plain account of the spec, in whole days, over random histories.
 // These are too short for seasons, which seasons.tests covers.
 import server/scenarios { read_file }
+import ./busy_hall
 import ./hall { boot, caretaker, drag, listing, pass_days, put }
 import ./main
 
@@ -27,8 +28,8 @@ data Thing {
   text: Text = "words",
 }
 
-fn Thing.path(self, name: Name) -> Text {
-  if @place is :waiting { "Leaving Soon/{name.file}" } else { copy name.file }
+fn Thing.path(self, within: Str, name: Name) -> Text {
+  if @place is :waiting { "Leaving Soon/{within}{name.file}" } else { within + name.file }
 }
 
 fn Thing.tidy(edit self, today: Int) {
@@ -57,26 +58,37 @@ fn names_in(things: Map<Name, Thing>, place: Place) -> Text {
 
 test "everything is where a plain model says" (turns: Turns) with scenarios {
   set_time_limit(120s)
+  compare(turns, "")
+}
+
+test "so is every thing in a split folder" (turns: Turns) with scenarios {
+  set_time_limit(120s)
+  compare(turns, "Busy/")
+}
+
+// `within` is the split folder that the items are in, or is empty for the top.
+fn compare(turns: Turns, within: Str) {
   scenarios.run(main.main, autostart: false, () => {
     boot("first")
-    for name in Name.all { put(name.file, days_old: 20) }
+    for name in Name.all { put(within + name.file, days_old: 20) }
     _ = caretaker("setup --idle-days 4 --notice-days 5")
+    if within != "" { busy_hall.split_folder(within) }
     _ = caretaker("tidy")
     var things = Map.of(Name.all, name => (name, Thing { place: :waiting }))
-    var today = 0, notice_days = 5
+    var today = 0, notice_days = 5, holder = copy within
     for number, turn in turns {
       match turn.action {
         :nothing => {}
         :save(name) => if things[name].place is not :deleted {
           things[name].text = "version {number}"
           things[name].was_saved = true
-          put(things[name].path(name), text: things[name].text)
+          put(things[name].path(within, name), text: things[name].text)
         }
         :browse => if things[:folder].place is not :deleted {
-          put(things[:folder].path(:folder).replace("/a", "/Thumbs.db"))
+          put(things[:folder].path(within, :folder).replace("/a", "/Thumbs.db"))
         }
         :drag_back(name) => if things[name].place is :waiting {
-          drag("Leaving Soon/{name.name}", name.name)
+          drag("Leaving Soon/{within}{name.name}", within + name.name)
           things[name].place = :home
           things[name].was_dragged = true
         }
@@ -89,6 +101,7 @@ test "everything is where a plain model says" (turns: Turns) with scenarios {
       if turn.tidies {
         _ = caretaker("tidy")
         for name in Name.all { things[name].tidy(today) }
+        holder = if names_in(things, :waiting) == "" { "" } else { within }
       }
 
       if turn.prints_notice {
@@ -96,10 +109,10 @@ test "everything is where a plain model says" (turns: Turns) with scenarios {
         for name in Name.all { things[name].notice(today + notice_days) }
       }
 
-      expect listing() == names_in(things, :home)
-      expect listing("Leaving Soon") == names_in(things, :waiting)
+      expect listing(within.trim_suffix("/")) == names_in(things, :home)
+      expect listing("Leaving Soon/{holder}".trim_suffix("/")) == names_in(things, :waiting)
       for name, thing in things {
-        expect thing.place is :deleted or read_file("hall/{thing.path(name)}") == thing.text
+        expect thing.place is :deleted or read_file("hall/{thing.path(within, name)}") == thing.text
       }
 
       pass_days(turn.days_after)

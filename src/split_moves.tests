@@ -5,7 +5,7 @@ import ./busy_hall {
   in_busy_hall, on_day, outlook, output_of, put_dated, remove, rescued, run, split_folder, tidy,
   unused_panto, with_things_listed,
 }
-import ./hall { drag, listing, put, set_mode }
+import ./hall { drag, idle_from, listing, pass_days, put, set_mode }
 
 test "a renamed split folder stays split, and its waiting things keep their place" with scenarios {
   with_things_listed(["Posters"], () => {
@@ -162,5 +162,69 @@ test "what's moved at any point in a tidy keeps its life, and its neighbours the
     if operation == 200 { expect moved is none }  // So no point was left out.
     if moved is none { return }
     expect tidy() == "" and outlook(quiz) == earned and outlook(panto) == unused_panto
+  })
+}
+
+table Place | prefix: Str {
+  top       | ""
+  posters   | "Posters/"
+  rotas     | "Rotas/"
+  area      | "Leaving Soon/"
+}
+
+type Act = save | move_to(Place) | delete
+type SomeDays = Int where 0 <= it <= 4
+data Step { is_quiz: Bool, act: Act, tidies: Bool, days_after: SomeDays }
+type Steps = List<Step> where it.size <= 7  // So no notice runs out.
+
+test "whatever is done to things, their neighbours stay as they were, and a join loses nothing" (
+  steps: Steps,
+) with scenarios {
+  set_time_limit(120s)
+  with_quiz_rescued(["Posters", "Rotas"], () => {
+    drag("Leaving Soon/Posters/dance.pdf", "Posters/dance.pdf")
+    var places: Map<Text, Place> = Map.of(["Quiz", "dance.pdf"], name => (copy name, Place.posters))
+    for step in steps {
+      (name, file) = if step.is_quiz { ("Quiz", "Quiz/a.pdf") } else { ("dance.pdf", "dance.pdf") }
+      place = copy (places.get(name) else continue)
+      match step.act {
+        :save => put(place.prefix + file)
+        :move_to(other) => if other != place {
+          drag(place.prefix + name, other.prefix + name)
+          places[name] = other
+        }
+        :delete => {
+          remove(place.prefix + name)
+          places.swap_remove(name)
+        }
+      }
+
+      if step.tidies {
+        _ = tidy()
+        for _, edit each_place in places {
+          if each_place is :area { each_place = :top }
+        }
+      }
+
+      pass_days(step.days_after)
+      expect outlook("Posters/panto.pdf") == unused_panto
+      expect outlook("Rotas/january.ods") == "last used 2 January 2030, stays until 1 July 2030"
+    }
+
+    latest = listing("Posters").split_text(", ").map(name => idle_from("Posters/{name}")).max()
+    _ = output_of("join", "Posters")
+    _ = tidy()
+    expect latest is some(day) and idle_from("Posters") >= day
+    if places.get("Quiz") is some(place) {
+      item = if place is :posters {
+        "Posters"
+      } else if place is :rotas {
+        "Rotas/Quiz"
+      } else {
+        "Quiz"
+      }
+
+      expect outlook(item).ends_with("(earned 360 days)")
+    }
   })
 }

@@ -1,0 +1,106 @@
+// Crashes, failing disks, overlapping runs and people's moves, where a folder is split.
+import io
+import sim
+import server/scenarios { check_concurrent, read_file }
+import ./busy_hall {
+  in_busy_hall, on_day, outlook, output_of, put_dated, run, split_folder, tidy, unused_panto,
+}
+import ./hall { by_hand, change_time, drag, listing, put }
+
+// The next tidy has to delete Posters/Quiz, put back dance.pdf and remove their holder, and then
+// make one for Rotas/summer.ods.
+fn before_busy_tidy(story: fn()) {
+  in_busy_hall(() => {
+    put("Rotas/Quiz/b.ods")
+    put_dated("Rotas/summer.ods", "2029-08-01")
+    for name in ["Posters", "Rotas"] { split_folder(name) }
+    for command in ["tidy", "notice"] { _ = output_of(command) }
+    on_day("2030-02-10")
+    for name in ["dance.pdf", "Thumbs.db"] { put("Leaving Soon/Posters/{name}", text: "edited") }
+    story()
+  })
+}
+
+const earned = "last used 10 February 2030, stays until 5 February 2031 (earned 360 days)"
+
+test "whatever fails in a tidy of split folders, the next one ends in the same place"
+    with scenarios {
+  set_time_limit(120s)
+  before_busy_tidy(() => {
+    before = change_time("Rotas/summer.ods")
+    _ = simulate(() => run("tidy"))
+
+    // A power cut can undo its move and keep the change time, which looks just like a drag back.
+    seems_rescued = change_time("Rotas/summer.ods") is some(after) and after != before
+    _ = tidy()
+    expect outlook("Rotas/summer.ods") == if seems_rescued { earned } else { "not on a notice yet" }
+    expect listing("Leaving Soon") == if seems_rescued { "" } else { "Rotas" }
+    expect listing() == "Posters, Rotas" and listing("Posters") == "dance.pdf, panto.pdf"
+    expect read_file("hall/Posters/dance.pdf") == "edited"
+    expect outlook("Posters/dance.pdf") == earned and outlook("Posters/panto.pdf") == unused_panto
+    expect listing(".leaving-soon/checking") + listing(".leaving-soon/deleting") == ""
+  })
+}
+
+test "whatever fails in a split or a join, doing it again finishes it" with scenarios {
+  command = each("split", "join")
+  in_busy_hall(() => {
+    if command == "join" { split_folder("Posters") }
+    on_day("2030-01-11")
+    _ = simulate(() => run(command, "Posters"))
+    _ = output_of(command, "Posters")
+    expect outlook(if command == "join" { "Posters" } else { "Posters/panto.pdf" }) == unused_panto
+  })
+}
+
+test "a split or a join during a tidy acts as if it came before or after" with scenarios {
+  set_time_limit(120s)
+  other = each("split hall Rotas", "join hall Posters")
+  in_busy_hall(() => {
+    split_folder("Posters")
+    check_concurrent("tidy hall", other, reads: ["status hall"])
+  })
+}
+
+// What a person does if `needs` is still in Leaving Soon, and the file that then has to survive.
+table Act     | needs: Str     | survivor: Str {
+  drag_thing  | "Posters/Quiz" | "Posters/Quiz/a.pdf"
+  drag_holder | "Posters/Quiz" | "Saved/Quiz/a.pdf"
+  edit_thing  | "Posters/Quiz" | "Posters/Quiz/mine"
+  add_file    | "Posters"      | "Posters/mine"
+}
+
+fn attempt(act: Act) -> Bool {
+  var is_there = false
+  by_hand(() => {
+    is_there = io.Folder.open_to_read("hall/Leaving Soon").exists(act.needs)
+  })
+
+  if not is_there { return false }
+  match act {
+    :drag_thing => drag("Leaving Soon/Posters/Quiz", "Posters/Quiz")
+    :drag_holder => drag("Leaving Soon/Posters", "Saved")
+    :edit_thing | :add_file => put("Leaving Soon/{act.survivor}")
+  }
+
+  true
+}
+
+test "nothing that's rescued or put in a holder at any point in a tidy is deleted" with scenarios {
+  set_time_limit(120s)
+  act = each(Act.all)
+  operation = each(1..=400)
+  before_busy_tidy(() => {
+    (_, was_done) = sim.pause_at_file_operation(operation, 1m, () => run("tidy"), _ => attempt(act))
+    if operation == 1 { expect was_done == true }
+    if operation == 400 { expect was_done is none }  // So no point was left out.
+    if was_done != true { return }
+    _ = tidy()
+
+    // If the tidy had the holder open, it can take the thing from it, and then rescues it to the
+    // top.
+    is_at_top = act is :drag_holder and listing().contains("Quiz")
+    expect read_file("hall/{if is_at_top { "Quiz/a.pdf" } else { act.survivor }}") == "words"
+    expect outlook("Posters/panto.pdf") == unused_panto
+  })
+}

@@ -1,0 +1,40 @@
+#!/bin/sh
+# Takes a split folder of 5,000 things, with a name that isn't UTF-8, from its split to its join.
+set -eu
+
+name=$(printf 'caf\351')
+mkdir -p "hall/$name"
+chmod 2770 "hall/$name"
+(cd "hall/$name" && touch -d 2020-05-04 $(seq 5000))
+
+count() { "$PROGRAM" "$1" hall | grep -ac "$2"; }
+
+"$PROGRAM" setup hall
+"$PROGRAM" split hall "$name/"
+[ "$(count tidy '^Moved')" = 5000 ]
+[ "$(stat -c %a "hall/Leaving Soon/$name")" = 2770 ]
+[ "$(count notice 'last used May 2020')" = 5000 ]
+
+# Date the notice long ago, and forget the last run, which that would contradict.
+python3 - <<'PYTHON'
+import json
+
+with open("hall/.leaving-soon/records.json", encoding="utf-8") as file:
+    records = json.load(file)
+del records["last_run"]
+for record in records["waiting"].values():
+    record["stage"]["listed"].update(issued="2020-01-01T00:00:00Z", ends="2020-02-01T00:00:00Z")
+with open("hall/.leaving-soon/records.json", "w") as file:
+    json.dump(records, file)
+PYTHON
+
+mv "hall/$name" hall/Posters
+echo wanted >> "hall/Leaving Soon/$name/7"
+touch "hall/Leaving Soon/$name/Thumbs.db"
+[ "$(count tidy '^Deleted')" = 4999 ]
+[ "$(ls hall/Posters)" = 7 ]
+[ "$(ls -A 'hall/Leaving Soon')" = 'About Leaving Soon.txt' ]
+[ -z "$(ls -A hall/.leaving-soon/checking)" ]
+
+"$PROGRAM" join hall Posters
+[ "$(count status '^  Posters: .*(earned 360 days)')" = 1 ]
