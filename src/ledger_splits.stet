@@ -77,17 +77,12 @@ fn add_record(edit home: Map<Text, Item>, name: Str, item: Item) {
 // Gives split folders new names, and their things with them. One that's missing is set aside under
 // a hidden name, until it turns up or a tidy ends the split.
 pub fn Ledger.rename_splits(edit self, new_names: Map<Text, Text>) {
-  @splits = Map.of_pairs(@splits.map((name, split) => (renamed(name, new_names), copy split)))
+  @splits = Map.of_pairs(@splits.map((name, split) => (names.renamed(name, new_names), copy split)))
   for name, item in replace(edit @home, Map()) {
-    add_record(edit @home, renamed(name, new_names), item)
+    add_record(edit @home, names.renamed(name, new_names), item)
   }
 
-  for _, edit stray in @strays { stray.name = renamed(stray.name, new_names) }
-}
-
-fn renamed(name: Str, new_names: Map<Text, Text>) -> Text {
-  new_name = new_names.get(names.top_of(name)) else return name
-  if name.has('/') { names.inside(new_name, names.base_of(name)) } else { new_name }
+  for _, edit stray in @strays { stray.name = names.renamed(stray.name, new_names) }
 }
 
 // Whether a folder with these things has one with a name that the split folder had, or both are

@@ -54,6 +54,12 @@ pub fn inside(folder: Str?, base: Str) -> Text {
 
 expect ["Quiz", "Posters/Quiz"].all(name => inside(folder_of(name), base_of(name)) == name)
 
+// The name that an item has once some folders at the top have been given new ones.
+pub fn renamed(name: Str, new_names: Map<Text, Text>) -> Text {
+  new_name = new_names.get(top_of(name)) else return name
+  if name.has('/') { inside(new_name, base_of(name)) } else { new_name }
+}
+
 // Things have their last check below this, so that a holder there isn't taken for an item.
 pub const hidden_things = ".things"
 

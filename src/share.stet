@@ -289,12 +289,18 @@ pub fn Share.settle_moves(self, edit ledger: Ledger) {
   if moving.is_empty() { return }
   @area.sync()
   @top.sync()
+  var new_names = Map<Text, Text>()
   for folder in names.folders_of(moving) {
+    if ledger.splits.get(folder) is some(split) and @find_split(split) is some(new_name) {
+      new_names[folder] = new_name
+      sync_if_reachable(@top, new_name)
+    }
+
     sync_if_reachable(@area, folder)
-    sync_if_reachable(@top, folder)
   }
 
   for name in moving {
-    ledger.end_move(name, survey.placement(@top, name) != ledger.waiting[name].placement)
+    placement = survey.placement(@top, names.renamed(name, new_names))
+    ledger.end_move(name, placement != ledger.waiting[name].placement)
   }
 }

@@ -7,22 +7,24 @@ import ./survey { Obstacle }
 fn Share.follow_splits(self, edit ledger: Ledger) {
   if ledger.splits.all((name, split) => @has_split_at(name, split)) { return }
 
-  folders = survey.folder_names(@top)
   var new_names = Map<Text, Text>()
   for name, split in ledger.splits {
-    if folders.first_where(folder => @has_split_at(folder, split)) is some(folder) {
-      new_names[name] = folder
-    }
+    if @find_split(split) is some(folder) { new_names[name] = folder }
   }
 
   taken = new_names.values()
   for name in ledger.splits.keys().filter(name => not new_names.has(name)) {
-    if not (folders.has(name) and not taken.has(name) and @accept_stand_in(edit ledger, name)) {
+    has_namesake = names.is_item(name) and not taken.has(name) and survey.is_folder(@top, name)
+    if not (has_namesake and @accept_stand_in(edit ledger, name)) {
       new_names[name] = names.aside(u64(ledger.splits[name].number))
     }
   }
 
   ledger.rename_splits(new_names)
+}
+
+fn Share.find_split(self, split: Split) -> Text? {
+  survey.folder_names(@top).first_where(name => @has_split_at(name, split))
 }
 
 // A folder that can't be opened is known by its inode alone.

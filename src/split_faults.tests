@@ -104,3 +104,16 @@ test "nothing that's rescued or put in a holder at any point in a tidy is delete
     expect outlook("Posters/panto.pdf") == unused_panto
   })
 }
+
+test "renaming a split folder while its things are being moved rescues none" with scenarios {
+  set_time_limit(120s)
+  operation = each(1..=300)
+  in_busy_hall(() => {
+    split_folder("Posters")
+    (_, renamed) =
+      sim.pause_at_file_operation(operation, 1m, () => run("tidy"), _ => drag("Posters", "Art"))
+    if operation == 300 { expect renamed is none }  // So no point was left out.
+    if renamed is none { return }
+    expect not tidy().contains("Rescued") and listing("Art") == "panto.pdf"
+  })
+}

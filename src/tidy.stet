@@ -281,7 +281,6 @@ fn Round.has_room_for(self, name: Str, holders: Set<Text>) -> Bool {
 fn Round.move_if_still_idle(edit self, name: Str, stamp: u64) {
   claim @ledger.has_no_new_notice(old @ledger) and @ledger.keeps_lives(old @ledger)
 
-  if names.folder_of(name) is some(holder) { @share.make_holder(holder) }
   is_untouched = {
     survey.check_closed(@share.top, name)
     survey.survey(@share.top, name).stamp == stamp
@@ -291,6 +290,7 @@ fn Round.move_if_still_idle(edit self, name: Str, stamp: u64) {
   }
 
   if not is_untouched { return @ledger.end_move(name, false) }
+  if names.folder_of(name) is some(holder) { @share.make_holder(holder) }
   @share.move_to_area(name)
   @ledger.end_move(name, true)
   say("Moved to Leaving Soon", name)
