@@ -5,7 +5,11 @@ import ./ledger { Split }
 import ./survey { Obstacle }
 
 fn Share.follow_splits(self, edit ledger: Ledger) {
-  if ledger.splits.all((name, split) => @has_split_at(name, split)) { return }
+  if ledger.splits.is_empty() { return }
+
+  // A disk that ignores case would still open a folder by its old spelling.
+  listed = @top.list_names()
+  if ledger.splits.all((name, split) => listed.has(name) and @has_split_at(name, split)) { return }
 
   var new_names = Map<Text, Text>()
   for name, split in ledger.splits {
@@ -14,7 +18,7 @@ fn Share.follow_splits(self, edit ledger: Ledger) {
 
   taken = new_names.values()
   for name in ledger.splits.keys().filter(name => not new_names.has(name)) {
-    has_namesake = names.is_item(name) and not taken.has(name) and survey.is_folder(@top, name)
+    has_namesake = survey.folder_names(@top).has(name) and not taken.has(name)
     if not (has_namesake and @accept_stand_in(edit ledger, name)) {
       new_names[name] = names.aside(u64(ledger.splits[name].number))
     }

@@ -51,6 +51,15 @@ test "a split folder can exchange names with another folder" with scenarios {
   })
 }
 
+test "it's found under a new spelling on a disk that ignores case" with scenarios {
+  with_quiz_rescued(["Posters"], () => {
+    drag("Posters", "POSTERS")
+    scenarios.main_host().edit_disk(disk => { disk.ignores_case = true })
+    expect tidy() == ""
+    expect_lives_in("POSTERS")
+  })
+}
+
 test "it stays split if it's renamed while it can't be opened" with scenarios {
   with_quiz_rescued(["Posters"], () => {
     set_mode("Posters", 0)
