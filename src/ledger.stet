@@ -153,6 +153,9 @@ fn Waiting.is_among(self, name: Str, traces: Traces) -> Bool {
 }
 
 fn Waiting.shows_in(self, traces: Traces) -> Bool {
+  claim result
+    == (traces.identities.has(@item.identity) or any mark in @marks { traces.marks.has(mark) })
+
   traces.identities.has(@item.identity) or @marks.any(mark => traces.marks.has(mark))
 }
 
@@ -187,14 +190,23 @@ pub type Ledger {
       or (@last_run is some(clock) and @makes_up_for_gap(old self, clock))
   }
 
-  // These three have claims of their own on where each life goes.
-  claim every method except [observe_home, forget_departed, forget_deleted] {
-    @keeps_lives(old self)
-  }
+  // These have claims of their own on where each life goes.
+  claim every method except [
+    observe_home,
+    forget_departed,
+    forget_deleted,
+    split,
+    join,
+    rename_splits,
+  ] { @keeps_lives(old self) }
 
-  claim every method except [observe_home, follow_strays, forget_strays] {
-    identical(@strays, old @strays)
-  }
+  claim every method except [
+    observe_home,
+    follow_strays,
+    forget_strays,
+    rename_splits,
+    end_splits,
+  ] { identical(@strays, old @strays) }
 
 pub Ledger is Json { is_saved = true }
 
@@ -256,6 +268,10 @@ pub fn Ledger.trust_clock(edit self, clock: Reading) {
 pub fn Ledger.observe_area(edit self, area: Look) {
   claim every name, record in @waiting {
     (old @waiting).get(name) is some(was) and record.follows(was, name, area)
+  }
+
+  claim every name, was in old @waiting {
+    @waiting.get(name) is some(record) and record.item.life.keeps(was.item.life)
   }
 
   for name, edit record in @waiting {
@@ -361,6 +377,7 @@ pub fn Ledger.forget_departed(edit self, area: Look, home: Look, found_by_name: 
   claim every name, was in old @waiting {
     identical(@waiting.get(name), some(was))
       or was.is_found_in(name, home)
+      or home.entered.has(name)
       or found_by_name.has(name)
       or (home.blocked.is_empty() and area.blocked.is_empty() and not was.is_found_in(name, area))
   }
@@ -369,6 +386,14 @@ pub fn Ledger.forget_departed(edit self, area: Look, home: Look, found_by_name: 
   identities = area.identities().union(home.blocked_identities())
   is_any_blocked = not (home.blocked.is_empty() and area.blocked.is_empty())
   (at_home, in_area) = (home.traces(), area.traces())
+  prove every name, was in @waiting {
+    if was.stage is :claimed and was.is_among(name, at_home) { was.is_found_in(name, home) }
+  }
+
+  prove every name, was in @waiting {
+    if was.is_found_in(name, area) { was.is_among(name, in_area) }
+  }
+
   @waiting.retain((name, record) => {
     is_back = record.is_among(name, at_home) or home.entered.has(name) or found_by_name.has(name)
     record.stage is not :claimed

@@ -17,8 +17,14 @@ pub fn Ledger.split(
   things: Map<Text, Survey>,
   now: Moment,
 ) {
+  claim identical(@waiting, old @waiting) and @regroups_lives(old @home, folder)
+  claim @splits.get(folder) is some(split) and split.life.keeps(life)
+  claim every name, _ in things {
+    @home.get(name) is some(item) and item.life.has_earnings_of(life)
+  }
+
   var own = life
-  own.inherit_all(@take_over(folder, Set.of([whole.identity])))
+  own.inherit_all(take_over(edit @home, folder, Set.of([whole.identity])))
   @last_number += 1
   @splits[folder] = Split {
     number: @last_number,
@@ -27,23 +33,50 @@ pub fn Ledger.split(
     life: own,
   }
 
-  for name, seen in things { @home[name] = thing_at_split(seen, own, now) }
+  for name, seen in things { add_record(edit @home, name, thing_at_split(seen, own, now)) }
 }
 
 fn thing_at_split(seen: Survey, folder: Life, now: Moment) -> Item {
+  claim result.life.has_earnings_of(folder)
+  claim if folder.earned_days == 0 and Moment.epoch() <= seen.newest <= now {
+    result.life.earned_days == 0 and result.life.last_used == seen.newest
+  }
+
+  claim every month in seen.months {
+    if month <= seasons.month_of(now) and seasons.is_season(folder.months_used, month) {
+      seasons.month_of(result.life.spared_until) > month + 13
+    }
+  }
+
   var life = Life.new(date_by_files(seen, now))
   life.record_months(seen.months_up_to(now))
   life.split_from(folder)
   Item { identity: seen.identity, inode: seen.inode, stamp: seen.stamp, life }
 }
 
-// Gives a split folder one record again. `things` are what's in it, brought up to date.
-pub fn Ledger.join(edit self, folder: Str, whole: Survey, things: [Item]) {
+// Gives a split folder one record again. `current` is these records, brought up to date by `look`.
+pub fn Ledger.join(edit self, folder: Str, whole: Survey, current: Ledger, look: Look) {
+  claim identical(@waiting, old @waiting) and @regroups_lives(old @home, folder)
+  claim has_life(@home, folder, (old @splits)[folder].life)
+  claim every name, _ in look.found {
+    if names.folder_of(name) == folder { has_life(@home, folder, current.home[name].life) }
+  }
+
+  // No thing goes idle sooner than it would have, even if the periods change.
+  claim every name, _ in look.found {
+    names.folder_of(name) != folder or every policy: Policy {
+      @home[folder].life.idle_from(policy) >= current.home[name].life.idle_from(policy)
+    }
+  }
+
+  inside = look.found.keys().filter(name => names.folder_of(name) == folder)
+  things = inside.map(name => current.home[name])
   var life = (@splits.swap_remove(folder) else panic("only a split folder is joined")).life
-  recorded = @take_over(folder, Set.of(things.map(thing => thing.identity)))
+  recorded = take_over(edit @home, folder, Set.of(things.map(thing => thing.identity)))
   life.inherit_all(things.map(thing => thing.life))
   life.inherit_all(recorded)
-  @home[folder] = Item { identity: whole.identity, inode: whole.inode, stamp: whole.stamp, life }
+  item = Item { identity: whole.identity, inode: whole.inode, stamp: whole.stamp, life }
+  add_record(edit @home, folder, item)
 }
 
 // Whether anything in the waiting area would go back into this split folder.
@@ -55,33 +88,80 @@ pub fn Ledger.has_things_waiting(self, folder: Str, area: Look) -> Bool {
 // Clears the records of a folder and its things, and returns the lives of those that have these
 // identities. The others are of items that have gone elsewhere since the last tidy, so they're set
 // aside for the next one to follow.
-fn Ledger.take_over(edit self, folder: Str, identities: Set<u64>) -> List<Life> {
-  var lives = List<Life>()
-  for name, item in replace(edit @home, Map()) {
+fn take_over(edit home: Map<Text, Item>, folder: Str, identities: Set<u64>) -> List<Life> {
+  claim every name, was in old home { is_kept_or_taken(name, was, folder, home, result) }
+
+  var lives = List<Life>(), kept = Map<Text, Item>()
+  for name, item in home {
+    invariant every done, was in home {
+      _rest.has(done) or is_kept_or_taken(done, was, folder, kept, lives)
+    }
+
     if names.top_of(name) != folder {
-      add_record(edit @home, name, item)
+      add_record(edit kept, name, item)
     } else if identities.has(item.identity) {
       lives.push(item.life)
     } else {
-      add_record(edit @home, names.aside(item.identity), item)
+      add_record(edit kept, names.aside(item.identity), item)
     }
   }
 
+  home = kept
   lives
 }
 
+spec fn is_kept_or_taken(
+  name: Str,
+  was: Item,
+  folder: Str,
+  home: Map<Text, Item>,
+  taken: [Life],
+) -> Bool {
+  if names.top_of(name) != folder { return has_life(home, name, was.life) }
+  has_life(home, names.aside(was.identity), was.life) or any life in taken { life.keeps(was.life) }
+}
+
+spec fn has_life(home: Map<Text, Item>, name: Str, life: Life) -> Bool {
+  home.get(name) is some(item) and item.life.keeps(life)
+}
+
+// Each life outside the folder is where it was. Each in it is now the folder's, or is set aside.
+pub spec fn Ledger.regroups_lives(self, earlier: Map<Text, Item>, folder: Str) -> Bool {
+  every name, was in earlier {
+    if names.top_of(name) != folder {
+      has_life(@home, name, was.life)
+    } else {
+      has_life(@home, folder, was.life)
+        or (@splits.get(folder) is some(split) and split.life.keeps(was.life))
+        or has_life(@home, names.aside(was.identity), was.life)
+    }
+  }
+}
+
 fn add_record(edit home: Map<Text, Item>, name: Str, item: Item) {
+  claim has_life(home, name, item.life)
+  claim every other, was in old home { has_life(home, other, was.life) }
+
   if edit home.get(name) is some(other) { other.life.inherit(item.life) } else { home[name] = item }
 }
 
 // Gives split folders new names, and their things with them. One that's missing is set aside under
 // a hidden name, until it turns up or a tidy ends the split.
 pub fn Ledger.rename_splits(edit self, new_names: Map<Text, Text>) {
-  @splits = Map.of_pairs(@splits.map((name, split) => (names.renamed(name, new_names), copy split)))
-  for name, item in replace(edit @home, Map()) {
-    add_record(edit @home, names.renamed(name, new_names), item)
+  claim identical(@waiting, old @waiting)
+  claim every name, was in old @home { has_life(@home, names.renamed(name, new_names), was.life) }
+
+  var home = Map<Text, Item>()
+  for name, item in @home {
+    invariant every done, was in @home {
+      _rest.has(done) or has_life(home, names.renamed(done, new_names), was.life)
+    }
+
+    add_record(edit home, names.renamed(name, new_names), item)
   }
 
+  @home = home
+  @splits = Map.of_pairs(@splits.map((name, split) => (names.renamed(name, new_names), copy split)))
   for _, edit stray in @strays { stray.name = names.renamed(stray.name, new_names) }
 }
 
@@ -111,8 +191,18 @@ fn Ledger.splits_still_about(self, look: Look, area: Look) -> Set<Text> {
 // Ends the splits of folders that have been filed or removed. Call it after `follow_strays`, which
 // passes on the lives of the things that can be traced by themselves.
 pub fn Ledger.end_splits(edit self, look: Look, area: Look) {
+  claim identical(@waiting, old @waiting) and @policy == old @policy
+  claim every name, was in old @home {
+    @home.get(name) is some(item) and item.stamp == was.stamp and item.life.keeps(was.life)
+  }
+
+  claim @changes_only_where_filed(old self, look)
+
   still_about = @splits_still_about(look, area)
   for name in @splits.keys().filter(name => not still_about.has(name)) {
+    invariant @changes_only_where_filed(old self, look)
+    invariant every other, split in @splits { (old @splits).get(other)?.identity == split.identity }
+
     Split { identity, inode, life, .. } = @splits.swap_remove(name) else panic("it's a key")
 
     // An identity alone won't do, since some disks give a replaced file's to the next that's made.
@@ -129,6 +219,16 @@ pub fn Ledger.end_splits(edit self, look: Look, area: Look) {
       item.life.inherit_all(lives)
       @strays[identity] = Stray { name, item }
     }
+  }
+}
+
+// Only an item that a split folder has become, or been filed in, is any different.
+spec fn Ledger.changes_only_where_filed(self, earlier: Ledger, look: Look) -> Bool {
+  every name, was in earlier.home {
+    identical(@home.get(name), some(was))
+      or (look.found.get(name) is some(seen) and any _, split in earlier.splits {
+        seen.identity == split.identity or seen.filed.has(split.identity)
+      })
   }
 }
 

@@ -83,6 +83,16 @@ pub spec fn Ledger.keeps_lives(self, earlier: Ledger) -> Bool {
     and every name, was in earlier.waiting { @remembers(name, was.item.life) }
 }
 
+// The same, though those in a folder that has been renamed may be under its new name.
+pub spec fn Ledger.keeps_lives_through(self, earlier: Ledger, new_names: Map<Text, Text>) -> Bool {
+  (every name, was in earlier.home {
+    @remembers(name, was.life) or @remembers(names.renamed(name, new_names), was.life)
+  })
+    and every name, was in earlier.waiting {
+      @remembers(name, was.item.life) or @remembers(names.renamed(name, new_names), was.item.life)
+    }
+}
+
 // Whether this is a fair record of what a look found at home under this name.
 pub spec fn Ledger.leads_to(self, item: Item, name: Str, seen: Survey, now: Moment) -> Bool {
   item.stamp == seen.stamp
@@ -125,6 +135,20 @@ pub spec fn Ledger.passes_lives_to(self, life: Life, name: Str, seen: Survey) ->
   every former, was in @home {
     if former == name or (was.identity == seen.identity and @home.get(name)?.stamp != seen.stamp) {
       life.keeps(was.life)
+    }
+  }
+}
+
+pub proof fn keeping_passes_lives_on(ledger: Ledger) {
+  claim every life: Life {
+    every longer: Life {
+      every name: Text {
+        every seen: Survey {
+          if ledger.passes_lives_to(life, name, seen) and longer.keeps(life) {
+            ledger.passes_lives_to(longer, name, seen)
+          }
+        }
+      }
     }
   }
 }
@@ -174,7 +198,6 @@ pub spec fn Waiting.is_traced_to(self, seen: Survey) -> Bool {
 // The same for anything in this look, or something there has its name.
 spec fn Waiting.is_found_in(self, name: Str, look: Look) -> Bool {
   look.found.has(name)
-    or look.entered.has(name)
     or any _, seen in look.found { @is_traced_to(seen) or seen.file_names.has(name) }
 }
 
@@ -226,6 +249,38 @@ pub spec fn Ledger.owes(self, life: Life, name: Str, seen: Survey, area: Look) -
         and not area.hides(origin) {
       life.rewards(was.item.life, @policy)
     }
+  }
+}
+
+// Each item that the look didn't find in the waiting area is claimed.
+pub spec fn Ledger.has_claimed_missing(self, earlier: Ledger, area: Look) -> Bool {
+  every name, was in earlier.waiting {
+    if not area.found.has(name) and not area.hides(name) {
+      @waiting.get(name) is some(record)
+        and record.stage is :claimed
+        and record.item.identity == was.item.identity
+        and record.item.life.keeps(was.item.life)
+    }
+  }
+}
+
+// `ready` is the records as a tidy has them once it has dealt with the waiting area.
+pub proof fn observing_gives_what_is_owed(
+  loaded: Ledger,
+  ready: Ledger,
+  observed: Ledger,
+  area: Look,
+  home: Look,
+  now: Moment,
+) {
+  require identical(ready.home, loaded.home), ready.policy == loaded.policy
+  require ready.has_claimed_missing(loaded, area)
+  require every name, seen in home.found {
+    observed.home.get(name) is some(item) and ready.leads_to(item, name, seen, now)
+  }
+
+  claim every name, seen in home.found {
+    observed.home.get(name) is some(item) and loaded.owes(item.life, name, seen, area)
   }
 }
 
@@ -301,6 +356,16 @@ pub spec fn Ledger.accounts_for_lives(self, share: Share) -> Bool {
           @remembers(name, was.item.life) or Share.discard(_, name) returned _
         }
     }
+}
+
+// The same, after a split or a join.
+pub spec fn Ledger.accounts_for_regrouping(self) -> Bool {
+  last Share.load returned loaded
+    and ((last Ledger.split(_, folder, _, _, _, _) returned _
+        and @regroups_lives(loaded.home, folder))
+      or (last Ledger.join(_, folder, _, _, _) returned _ and @regroups_lives(loaded.home, folder)))
+    and identical(@strays, loaded.strays)
+    and every name, was in loaded.waiting { @remembers(name, was.item.life) }
 }
 
 // The item is recorded as being moved, and its life has run out.

@@ -60,6 +60,14 @@ pub spec fn Life.rewards(self, rescued: Life, policy: Policy) -> Bool {
   @keeps(rescued) and @earned_days >= min(2 * max(policy.idle_days, rescued.earned_days), max_days)
 }
 
+// If the folder had earned a lifetime, a thing from it has that, and stays at least as long.
+pub spec fn Life.has_earnings_of(self, folder: Life) -> Bool {
+  folder.earned_days == 0
+    or (@earned_days >= folder.earned_days
+      and @last_used >= folder.last_used
+      and @spared_until >= folder.spared_until)
+}
+
 // After each season, it's spared until the next is over, even if that comes a month late.
 spec fn Life.is_spared_for_seasons(self) -> Bool {
   every month in @months_used {
@@ -134,7 +142,7 @@ pub fn Life.inherit_all(edit self, others: [Life]) {
 // Gives a thing, which has gone by its own files so far, its share of its folder's life.
 pub fn Life.split_from(edit self, folder: Life) {
   claim if folder.earned_days > 0 {
-    @earned_days >= folder.earned_days
+    @has_earnings_of(folder)
       and every policy: Policy { @idle_from(policy) >= folder.idle_from(policy) }
   } else {
     @earned_days == old @earned_days and @last_used == old @last_used
@@ -144,7 +152,10 @@ pub fn Life.split_from(edit self, folder: Life) {
     if seasons.is_season(folder.months_used, month) { seasons.month_of(@spared_until) > month + 13 }
   }
 
-  for month in @months_used.keys().filter(month => folder.has_season(month)) {
+  in_season = @months_used.keys().filter(month => folder.has_season(month))
+  for at, month in in_season {
+    invariant every done in in_season[..at] { seasons.month_of(@spared_until) > done + 13 }
+
     @spare_until(seasons.end_of_next(month))
 
     // With the other month of the pair, `status` can say why it stays.

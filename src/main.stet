@@ -63,8 +63,10 @@ claim before Share.save(_, saved) {
 }
 
 // What's saved has every life that was loaded, except a deleted item's. Once a tidy has looked at
-// the shared folder, it has those of the items that were there.
-claim before Share.save(share, saved) { not Share.load called or saved.accounts_for_lives(share) }
+// the shared folder, it has those of the items that were there. A split or a join regroups some.
+claim before Share.save(share, saved) {
+  not Share.load called or saved.accounts_for_lives(share) or saved.accounts_for_regrouping()
+}
 
 // An item is moved to the waiting area only if it's idle by the computer's clock, and only once the
 // move is in the saved records.
@@ -88,6 +90,7 @@ claim never uses Share.discard except [deletion.discard_if_unclaimed]
 claim never uses Share.hide except [deletion.discard_if_unclaimed]
 claim never uses notice.Notice.new except [board.issue_notice]
 claim never uses io.Folder.open_to_edit except [Share.open, Share.create]
+claim never uses io.Folder.remove_folder_if_empty except [Share.remove_holder, Share.return_hidden]
 
 // Each of these says where it moves things from and to. Only `discard` moves any into the bin.
 claim never uses io.Folder.rename_new except [

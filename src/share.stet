@@ -120,7 +120,12 @@ pub fn Share.load(self) -> Ledger {
   claim if succeeds {
     last json.decode_saved<Ledger> returned decoded
       and result.has_no_new_notice(decoded)
-      and result.keeps_lives(decoded)
+      and if Ledger.rename_splits called {
+        last Ledger.rename_splits(_, new_names) returned _
+          and result.keeps_lives_through(decoded, new_names)
+      } else {
+        result.keeps_lives(decoded)
+      }
   }
 
   saved = @private.read(records_file) catch io.Error { reason: :missing, .. } {
@@ -140,6 +145,13 @@ pub fn Share.load(self) -> Ledger {
 // returns the number of days by which that has lengthened the notices.
 pub fn Share.load_by_clock(self, clock: Reading, local: Zone) -> (Ledger, Size) {
   claim if succeeds { Share.save never called }
+  claim if succeeds {
+    last Share.load returned was
+      and result.0.has_same_items(was)
+      and result.0.has_no_new_notice(was)
+      and result.0.makes_up_for_gap(was, clock)
+      and if was.last_run is some(last_run) { clock_check.doubt(last_run, clock) is none }
+  }
 
   var ledger = @load()
   extra_days = ledger.begin_run(clock, local) catch doubt {
@@ -166,11 +178,27 @@ pub fn Share.look_at_home(self, ledger: Ledger) -> Look {
 // Brings the records up to date with both places, without moving anything. Returns the looks at the
 // waiting area and the shared folder.
 pub fn Share.observe(self, edit ledger: Ledger, now: Moment) -> (Look, Look) {
+  claim if succeeds {
+    last Share.look_at_home returned home
+      and identical(home, result.1)
+      and every name, seen in home.found {
+        ledger.home.get(name) is some(item) and (old ledger).passes_lives_to(item.life, name, seen)
+      }
+  }
+
   area = @look_at_area(ledger)
   home = @look_at_home(ledger)
   ledger.observe_area(area)
   _ = ledger.observe_home(home, area, now)
+  prove every name, seen in home.found {
+    ledger.home.get(name) is some(item) and (old ledger).passes_lives_to(item.life, name, seen)
+  }
+
   ledger.follow_strays(home, now)
+  prove every name, seen in home.found {
+    ledger.home.get(name) is some(item) and (old ledger).passes_lives_to(item.life, name, seen)
+  }
+
   ledger.end_splits(home, area)
   (area, home)
 }
@@ -217,6 +245,7 @@ pub fn Share.hide(self, name: Str) {
 
 pub fn Share.return_hidden(self) {
   claim before io.Folder.rename_new(source, _, _, _, into) { source == @hidden and into == @area }
+  claim before io.Folder.remove_folder_if_empty(folder, _, _) { folder == @hidden }
 
   for name in @hidden.list_names() {
     if name == names.hidden_things {

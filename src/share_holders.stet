@@ -48,6 +48,7 @@ pub fn Share.remove_holder(self, name: Str) -> Bool {
     io.Folder.subfolder(@area, name) returned folder and names.is_litter(removed)
   }
 
+  claim before io.Folder.remove_folder_if_empty(folder, _, _) { folder == @area }
   claim never uses files except [
     files.read,
     io.Folder.remove,

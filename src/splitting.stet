@@ -7,8 +7,17 @@ import ./names
 import ./share { Share }
 import ./survey { Survey }
 import ./words { shown }
+import ./ledger { Ledger, keeping_passes_lives_on }
 
 pub fn split(share: Share, given: Str, local: Zone, clock: Reading) {
+  claim before Share.save(folder, saved) {
+    saved.accounts_for_lives(folder) or saved.accounts_for_regrouping()
+  }
+
+  claim before Share.save(_, saved) {
+    last Share.load returned was and saved.has_no_new_notice(was)
+  }
+
   var ledger = share.load_by_clock(clock, local).0
   (name, whole) = chosen_folder(share, given)
   var current = copy ledger
@@ -29,6 +38,27 @@ pub fn split(share: Share, given: Str, local: Zone, clock: Reading) {
 }
 
 pub fn join(share: Share, given: Str, local: Zone, clock: Reading) {
+  claim before Share.save(folder, saved) {
+    saved.accounts_for_lives(folder) or saved.accounts_for_regrouping()
+  }
+
+  claim before Share.save(_, saved) {
+    last Share.load returned was and saved.has_no_new_notice(was)
+  }
+
+  // The folder is saved with the life of each thing that was found in it, under any name.
+  claim before Share.save(_, saved) {
+    if Ledger.join called {
+      last Share.load returned loaded
+        and last Share.look_at_home returned home
+        and last Ledger.join(_, folder, _, _, _) returned _
+        and saved.home.get(folder) is some(item)
+        and every thing, seen in home.found {
+          if names.folder_of(thing) == folder { loaded.passes_lives_to(item.life, thing, seen) }
+        }
+    }
+  }
+
   var ledger = share.load_by_clock(clock, local).0
   (name, whole) = chosen_folder(share, given)
   if ledger.splits.has(name) {
@@ -42,9 +72,16 @@ pub fn join(share: Share, given: Str, local: Zone, clock: Reading) {
       fail has_changed(name)
     }
 
-    things = home.found.keys().filter(thing => names.folder_of(thing) == name)
+    spec loaded = ledger
     ledger.observe_area(area)
-    ledger.join(name, whole, things.map(thing => current.home[thing]))
+    ledger.join(name, whole, current, home)
+    proof keeping_passes_lives_on(loaded)
+    prove every thing, seen in home.found {
+      if names.folder_of(thing) == name {
+        loaded.passes_lives_to(ledger.home[name].life, thing, seen)
+      }
+    }
+
     share.save(ledger)
   }
 

@@ -279,6 +279,10 @@ pub fn Look.hides(self, name: Str) -> Bool {
 
 // Returns the name of the item that has this identity, or has a sought one with it inside.
 pub fn Look.item_with(self, identity: u64) -> Text? {
+  claim if result is some(name) {
+    @found.get(name) is some(seen) and (seen.identity == identity or seen.filed.has(identity))
+  }
+
   for name, seen in @found {
     if seen.identity == identity or seen.filed.has(identity) { return name }
   }

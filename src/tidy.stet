@@ -3,7 +3,7 @@ import io
 import zone { Zone }
 import ./clock_check { Reading }
 import ./deletion
-import ./ledger { Ledger, following_keeps_lives }
+import ./ledger { Ledger, following_keeps_lives, observing_gives_what_is_owed }
 import ./names
 import ./share { Share }
 import ./survey { Look, Obstacle }
@@ -32,36 +32,54 @@ pub fn run(take share: Share, local: Zone, clock: Reading) -> Bool {
   round.ledger.observe_area(area)
   prove last Share.load returned was and round.ledger.has_no_new_notice(was)
   prove last Share.load returned was and round.ledger.makes_up_for_gap(was, clock)
-  round.delete_unclaimed(edit area)
-  prove every name, was in loaded.waiting {
-    if not first_look.found.has(name) and not first_look.hides(name) {
-      round.ledger.waiting.get(name) is some(record)
-        and record.stage is :claimed
-        and record.item.identity == was.item.identity
-        and record.item.life.keeps(was.item.life)
+  prove last Share.load returned saved and every name, record in round.ledger.waiting {
+    if record.stage is :listed(notice) and saved.last_run is some(last_run) {
+      saved.waiting.get(name)?.stage is some(:listed(promise))
+        and notice.keeps(promise)
+        and notice.extra_days == promise.extra_days + clock_check.days_to_add(last_run, clock)
     }
   }
 
+  prove last Share.load returned was and every name, record in was.waiting {
+    round.ledger.waiting.get(name) is some(each) and each.item.life.keeps(record.item.life)
+  }
+
+  round.delete_unclaimed(edit area)
+  prove round.ledger.has_claimed_missing(loaded, first_look)
+  prove last Share.load returned was and round.ledger.has_no_new_notice(was)
+  prove last Share.load returned was and every name, record in was.waiting {
+    round.ledger.remembers(name, record.item.life) or Share.discard(_, name) returned _
+  }
+
+  prove round.ledger.accounts_for_lives(round.share)
   round.empty_bin()
   round.put_back(edit area)
   holders = round.clear_holders(area)
   home = round.share.look_at_home(round.ledger)
   round.report_obstacles(home)
+  spec ready = round.ledger
   rescued = round.reward_rescues(area, home)
-  prove every name, seen in home.found {
-    round.ledger.home.get(name) is some(item) and loaded.owes(item.life, name, seen, first_look)
-  }
-
+  proof observing_gives_what_is_owed(loaded, ready, round.ledger, first_look, home, round.now)
   prove round.ledger.has_no_new_notice(loaded)  // The proof is ten times as slow without this.
   spec observed = round.ledger
   round.ledger.follow_strays(home, round.now)
   proof following_keeps_lives(loaded, observed, round.ledger, first_look, home)
   prove last Share.load returned was and round.ledger.has_no_new_notice(was)
-  round.ledger.end_splits(home, area)
-  round.forget_strays(home)
-  round.report_rescues(rescued)
-  round.move_idle(home, holders)
+  round.finish(area, home, rescued, holders)
   not round.had_trouble
+}
+
+fn Round.finish(edit self, area: Look, home: Look, rescued: [Text], holders: Set<Text>) {
+  proved require every name, seen in home.found { @ledger.home.get(name)?.stamp == seen.stamp }
+  claim before Share.save(folder, saved) {
+    identical(folder, old @share)
+      and saved.has_no_new_notice(old @ledger)
+      and saved.keeps_lives(old @ledger)
+  }
+
+  @forget_missing(area, home)
+  @report_rescues(rescued)
+  @move_idle(home, holders)
 }
 
 fn say(what: Str, name: Str) { Console.print("{what}: {shown(name)}") }
@@ -163,6 +181,10 @@ fn Round.put_back(edit self, edit area: Look) {
 
 // Removes the holders that have nothing but litter, and returns the others.
 fn Round.clear_holders(edit self, area: Look) -> Set<Text> {
+  claim identical(@ledger.home, old @ledger.home)
+    and identical(@ledger.waiting, old @ledger.waiting)
+  claim identical(@ledger.strays, old @ledger.strays) and @ledger.policy == old @ledger.policy
+
   if not area.entered.is_empty() { @share.return_hidden() }  // Last checks leave empty folders.
   var remaining = Set<Text>()
   for name in area.entered {
@@ -201,7 +223,12 @@ fn Round.report_rescues(self, rescued: [Text]) {
   }
 }
 
-fn Round.forget_strays(edit self, home: Look) {
+// Gives up the split folders and the strays that are no longer about.
+fn Round.forget_missing(edit self, area: Look, home: Look) {
+  claim identical(@ledger.waiting, old @ledger.waiting) and @ledger.keeps_lives(old @ledger)
+  claim every name, was in old @ledger.home { @ledger.home.get(name)?.stamp == was.stamp }
+
+  @ledger.end_splits(home, area)
   if @ledger.strays.is_empty() or not home.blocked.is_empty() { return }
 
   // This is a new look, since something may have been filed in a waiting item during this tidy.
@@ -263,7 +290,9 @@ fn Round.move_idle(edit self, home: Look, holders: Set<Text>) {
     }
   }
 
+  prove @ledger.has_no_new_notice(old @ledger) and @ledger.keeps_lives(old @ledger)
   @share.settle_moves(edit @ledger)
+  prove @ledger.has_no_new_notice(old @ledger) and @ledger.keeps_lives(old @ledger)
   @share.save(@ledger)
 
   // A holder may have been made for things that didn't move after all.
