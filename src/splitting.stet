@@ -22,7 +22,7 @@ pub fn split(share: Share, given: Str, local: Zone, clock: Reading) {
   (name, whole) = chosen_folder(share, given)
   var current = copy ledger
   (area, home) = share.observe(edit current, clock.now)
-  if area.has(name) {
+  if area.found.has(name) or (area.blocked.has(name) and ledger.waiting.has(name)) {
     fail error.other("an item called {name} is waiting in Leaving Soon")
   }
 

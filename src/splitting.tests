@@ -92,7 +92,7 @@ test "a thing with a file in its folder's season is spared for it" with scenario
     }
 
     split_folder("Events")
-    expect outlook("Events/Jubilee").ends_with("idle, moves at the next tidy")
+    expect tidy() == "Moved to Leaving Soon: Events/Jubilee\n"
     expect outlook("Events/Fete")
       == "last used 10 June 2031, stays until 1 August 2032 (used around June each year)"
   })
@@ -173,6 +173,7 @@ test "a join waits for the folder's own things, whatever their holder is called"
     split_folder("Posters")
     if each(false, true) { set_mode("Leaving Soon/Posters", 0) }
     expect_refusal("join", "Publicity", "are waiting")
+    split_folder("Posters")  // A holder isn't an item, even while it can't be read.
     join_posters()
   })
 }

@@ -270,7 +270,7 @@ pub data Look {
   entered: Set<Text> = Set(),  // the split folders or holders, whose things are items
 }
 
-pub fn Look.has(self, name: Str) -> Bool { @found.has(name) or @blocked.has(name) }
+fn Look.has(self, name: Str) -> Bool { @found.has(name) or @blocked.has(name) }
 
 // Whether this item, or the folder that it would be a thing in, couldn't be surveyed.
 pub fn Look.hides(self, name: Str) -> Bool {
