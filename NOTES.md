@@ -4,8 +4,8 @@
 - **Does a `split` or `join` that's refused for a clock that was put forward note the jump?** It
   does, as `tidy` would, though the ticket says that a refusal changes nothing. Otherwise a restart
   would hide a jump that the program had seen, and cut a notice short, against rule 1.
-- **Does a hidden file or a link that's put in a holder go back?** No. It's never judged, so it stays
-  where it is, as at the top of `Leaving Soon`, and the holder stays with it.
+- **Does a hidden file or a link that's put in a holder go back?** No. It's never judged, so it
+  stays where it is, as at the top of `Leaving Soon`, and the holder stays with it.
 - **Is a split folder still split once it's removed and made again between two tidies?** Only if the
   new one looks like a restored copy: it has a thing with the name of one of the old one's, or
   neither has any things, and the old one isn't found anywhere.
@@ -60,10 +60,12 @@
   rules. What's never judged at the top isn't judged there. The split folder itself never moves.
 - What's there at the split goes by its own files' dates. But if the folder had earned a lifetime,
   each thing has that lifetime, the folder's last use and the date that it was spared until.
-- A thing with a file dated in the later month of one of the folder's seasons has that season.
+- A thing with a file dated in the later month of one of the folder's seasons has that season, even
+  if the months of something that was filed there have since filled in the rest.
 - An item that's moved between the top and a split folder, or between two of them, is renamed.
 - A renamed split folder stays split, and that's no use of its things. On a disk that keeps no
-  creation times, a new folder can be taken for a split one that has been removed since the last tidy.
+  creation times, a new folder can be taken for a split one that has been removed since the last
+  tidy.
 - Filing a split folder ends the split, and passes on its own life and all its things' lives.
 - A joined folder has the best of its things' lives and its own from before the split.
 - Both commands count whatever has happened to that folder since the last tidy, though no tidy then
