@@ -243,13 +243,22 @@ pub fn Ledger.keep_holders(edit self, remaining: Set<Text>) {
   @holders.retain((name, _) => remaining.has(name))
 }
 
-// Whether this is the identity of a split folder, or of an item that's where it was last recorded.
+// A folder with a holder's name is one, unless someone has given that name to a folder that's
+// known. But some disks give a holder that a tidy makes the identity of an item that it has just
+// erased.
+pub fn Ledger.is_holder(self, name: Str, identity: u64?) -> Bool {
+  if @holders.has(name) { not @has_at_home(identity) } else { not @knows(identity) }
+}
+
+// Whether this is the identity of a split folder, or of an item that hasn't been claimed.
 pub fn Ledger.knows(self, identity: u64?) -> Bool {
+  @has_at_home(identity)
+    or @waiting.any((_, each) => each.item.identity == identity and each.stage is not :claimed)
+}
+
+fn Ledger.has_at_home(self, identity: u64?) -> Bool {
   @splits.any((_, split) => split.identity == identity)
     or @home.any((_, item) => item.identity == identity)
-    or @waiting.any(
-      (_, record) => record.item.identity == identity and record.stage is not :claimed
-    )
 }
 
 // Returns the split folder that something in the waiting area goes back into, or none for the top.

@@ -3,8 +3,8 @@ part of share
 
 pub fn Share.look_at_area(self, ledger: Ledger, sought: Sought = Sought {}) -> Look {
   holders = ledger.holder_names().filter(name => {
-    // An item or a split folder that someone has dragged there could have such a name.
-    survey.is_folder(@area, name) and not ledger.knows(survey.identify_if_allowed(@area, name))
+    survey.is_folder(@area, name)
+      and ledger.is_holder(name, survey.identify_if_allowed(@area, name))
   })
 
   survey.look_at(@area, Set.of(holders), sought)
