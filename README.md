@@ -62,6 +62,7 @@ and folder directly in it is an item of its own, such as `Posters/Quiz`:
   only exception to "its own moves never count as use".
 - What can't be traced, or is renamed while it can't be opened, gets the ordinary lifetime. That
   includes a single file that's filed, and then saved as a new file before the next tidy.
+- On some disks, a power cut can leave a file that was being moved in both places, like a copy.
 - A read-only folder isn't moved unless the program runs as root.
 - A hidden file or a link that's put in a holder stays there, and so does the holder.
 - Mounts are found in `/proc/self/mountinfo`. With no `/proc`, only a folder on another device is

@@ -23,6 +23,10 @@ fn before_busy_tidy(story: fn()) {
 
 const earned = "last used 10 February 2030, stays until 5 February 2031 (earned 360 days)"
 
+fn is_in_both_places(path: Str) -> Bool {
+  read_file("hall/{path}") is not none and read_file("hall/Leaving Soon/{path}") is not none
+}
+
 test "whatever fails in a tidy of split folders, the next one ends in the same place"
     with scenarios {
   set_time_limit(120s)
@@ -32,10 +36,14 @@ test "whatever fails in a tidy of split folders, the next one ends in the same p
 
     // A power cut can undo its move and keep the change time, which looks just like a drag back.
     seems_rescued = change_time("Rotas/summer.ods") is some(after) and after != before
+
+    // It can also leave a file that was being moved in both places, which looks just like a copy.
+    has_two_rotas = is_in_both_places("Rotas/summer.ods")
+    spare = if is_in_both_places("Posters/dance.pdf") { "dance (rescued).pdf, " } else { "" }
     _ = tidy()
     expect outlook("Rotas/summer.ods") == if seems_rescued { earned } else { "not on a notice yet" }
-    expect listing("Leaving Soon") == if seems_rescued { "" } else { "Rotas" }
-    expect listing() == "Posters, Rotas" and listing("Posters") == "dance.pdf, panto.pdf"
+    expect listing("Leaving Soon") == if seems_rescued and not has_two_rotas { "" } else { "Rotas" }
+    expect listing() == "Posters, Rotas" and listing("Posters") == "{spare}dance.pdf, panto.pdf"
     expect read_file("hall/Posters/dance.pdf") == "edited"
     expect outlook("Posters/dance.pdf") == earned and outlook("Posters/panto.pdf") == unused_panto
     expect listing(".leaving-soon/checking") + listing(".leaving-soon/deleting") == ""
