@@ -79,6 +79,29 @@ pub fn Ledger.join(edit self, folder: Str, whole: Survey, current: Ledger, look:
   add_record(edit @home, folder, item)
 }
 
+// A life that keeps each thing's current one has all that the loaded records had for it.
+pub proof fn joining_keeps_lives(
+  loaded: Ledger,
+  current: Ledger,
+  look: Look,
+  folder: Str,
+  life: Life,
+) {
+  require every name, seen in look.found {
+    current.home.get(name) is some(item) and loaded.passes_lives_to(item.life, name, seen)
+  }
+
+  require every name, _ in look.found {
+    if names.folder_of(name) == folder and current.home.get(name) is some(item) {
+      life.keeps(item.life)
+    }
+  }
+
+  claim every name, seen in look.found {
+    if names.folder_of(name) == folder { loaded.passes_lives_to(life, name, seen) }
+  }
+}
+
 // Whether anything in the waiting area would go back into this split folder.
 pub fn Ledger.has_things_waiting(self, folder: Str, area: Look) -> Bool {
   unseen = @waiting.keys().filter(name => area.hides(name))

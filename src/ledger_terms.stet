@@ -139,20 +139,6 @@ pub spec fn Ledger.passes_lives_to(self, life: Life, name: Str, seen: Survey) ->
   }
 }
 
-pub proof fn keeping_passes_lives_on(ledger: Ledger) {
-  claim every life: Life {
-    every longer: Life {
-      every name: Text {
-        every seen: Survey {
-          if ledger.passes_lives_to(life, name, seen) and longer.keeps(life) {
-            ledger.passes_lives_to(longer, name, seen)
-          }
-        }
-      }
-    }
-  }
-}
-
 // It's rewarded for a claimed item that it is. If it has changed, it also is for one whose name it
 // or a file in it has. If it holds parts of others, this only speaks for one of them.
 spec fn Ledger.rewards_rescues_in(self, life: Life, name: Str, seen: Survey) -> Bool {

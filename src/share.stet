@@ -179,11 +179,13 @@ pub fn Share.look_at_home(self, ledger: Ledger) -> Look {
 // waiting area and the shared folder.
 pub fn Share.observe(self, edit ledger: Ledger, now: Moment) -> (Look, Look) {
   claim if succeeds {
-    last Share.look_at_home returned home
-      and identical(home, result.1)
-      and every name, seen in home.found {
-        ledger.home.get(name) is some(item) and (old ledger).passes_lives_to(item.life, name, seen)
-      }
+    last Share.look_at_home returned home and identical(home, result.1)
+  }
+
+  claim if succeeds {
+    every name, seen in result.1.found {
+      ledger.home.get(name) is some(item) and (old ledger).passes_lives_to(item.life, name, seen)
+    }
   }
 
   area = @look_at_area(ledger)

@@ -7,7 +7,7 @@ import ./names
 import ./share { Share }
 import ./survey { Survey }
 import ./words { shown }
-import ./ledger { Ledger, keeping_passes_lives_on }
+import ./ledger { Ledger, joining_keeps_lives }
 
 pub fn split(share: Share, given: Str, local: Zone, clock: Reading) {
   claim before Share.save(folder, saved) {
@@ -73,15 +73,13 @@ pub fn join(share: Share, given: Str, local: Zone, clock: Reading) {
     }
 
     spec loaded = ledger
-    ledger.observe_area(area)
-    ledger.join(name, whole, current, home)
-    proof keeping_passes_lives_on(loaded)
     prove every thing, seen in home.found {
-      if names.folder_of(thing) == name {
-        loaded.passes_lives_to(ledger.home[name].life, thing, seen)
-      }
+      current.home.get(thing) is some(item) and loaded.passes_lives_to(item.life, thing, seen)
     }
 
+    ledger.observe_area(area)
+    ledger.join(name, whole, current, home)
+    proof joining_keeps_lives(loaded, current, home, name, ledger.home[name].life)
     share.save(ledger)
   }
 

@@ -44,6 +44,7 @@ pub fn run(take share: Share, local: Zone, clock: Reading) -> Bool {
     round.ledger.waiting.get(name) is some(each) and each.item.life.keeps(record.item.life)
   }
 
+  prove round.ledger.has_claimed_missing(loaded, first_look)
   round.delete_unclaimed(edit area)
   prove round.ledger.has_claimed_missing(loaded, first_look)
   prove last Share.load returned was and round.ledger.has_no_new_notice(was)
@@ -62,9 +63,13 @@ pub fn run(take share: Share, local: Zone, clock: Reading) -> Bool {
   proof observing_gives_what_is_owed(loaded, ready, round.ledger, first_look, home, round.now)
   prove round.ledger.has_no_new_notice(loaded)  // The proof is ten times as slow without this.
   spec observed = round.ledger
-  round.ledger.follow_strays(home, round.now)
+  round.follow_strays(home)
   proof following_keeps_lives(loaded, observed, round.ledger, first_look, home)
   prove last Share.load returned was and round.ledger.has_no_new_notice(was)
+  prove every later: Ledger {
+    if later.keeps_lives(round.ledger) { later.accounts_for_lives(round.share) }
+  }
+
   round.finish(area, home, rescued, holders)
   not round.had_trouble
 }
@@ -221,6 +226,13 @@ fn Round.report_rescues(self, rescued: [Text]) {
     days = @ledger.home[name].life.days(@ledger.policy)
     say("Rescued, and may now sit unused for {days} days", name)
   }
+}
+
+fn Round.follow_strays(edit self, home: Look) {
+  claim identical(@ledger.waiting, old @ledger.waiting)
+  claim @ledger.has_adopted_strays(old @ledger, home)
+
+  @ledger.follow_strays(home, @now)
 }
 
 // Gives up the split folders and the strays that are no longer about.
