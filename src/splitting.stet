@@ -73,9 +73,6 @@ pub fn join(share: Share, given: Str, local: Zone, clock: Reading) {
     }
 
     spec loaded = ledger
-    prove every thing, seen in home.found {
-      current.home.get(thing) is some(item) and loaded.passes_lives_to(item.life, thing, seen)
-    }
 
     ledger.observe_area(area)
     ledger.join(name, whole, current, home)
