@@ -1,14 +1,15 @@
 # Notes
 
 ## Open questions about the spec
-- **Does a `split` or `join` that's refused for a clock that was put forward note the jump?** It
-  does, as `tidy` would, though the ticket says that a refusal changes nothing. Otherwise a restart
-  would hide a jump that the program had seen, and cut a notice short, against rule 1.
-- **Does a hidden file or a link that's put in a holder go back?** No. It's never judged, so it
-  stays where it is, as at the top of `Leaving Soon`, and the holder stays with it.
-- **Is a split folder still split once it's removed and made again between two tidies?** Only if the
-  new one looks like a restored copy: it has a thing with the name of one of the old one's, or
-  neither has any things, and the old one isn't found anywhere.
+- **What if the chosen last day is too soon for an item?** The ticket puts everything under that
+  day, but rules 1 and 7 outrank it. An item whose full period would be cut short, or that has been
+  given a later day already, is listed under the day that a plain notice would give it. The rest get
+  the chosen day, and the command succeeds, with a warning. So a day that was chosen by mistake
+  can't be brought forward.
+- **What if a notice with a chosen day is cut short, as by Ctrl-C or a power cut?** Its page may be
+  on the board, so by rule 1 the chosen day stands, though the ticket says that a notice that can't
+  be printed changes no date. Items that were on a notice have that day, and the others get none
+  sooner on their next one. The same goes if printing fails and the old dates can't be saved again.
 
 ## Rules that must always hold
 1. Nothing is deleted before its full notice period has passed, counted from when its notice was
@@ -28,6 +29,8 @@
 10. Using, moving, rescuing or deleting one thing in a split folder never counts as use of its
     neighbours.
 11. Joining never brings forward the day when anything goes idle.
+12. Just after a notice is printed, status gives each item on it the day that the page gave.
+13. Choosing a day rescues nothing, and counts as use of nothing.
 
 ## Other rules
 ### Use
@@ -66,6 +69,9 @@
 - A renamed split folder stays split, and that's no use of its things. On a disk that keeps no
   creation times, a new folder can be taken for a split one that has been removed since the last
   tidy.
+- A split folder that's removed and made again between two tidies stays split only if the new one
+  looks like a restored copy: it has a thing with the name of one of the old one's, or neither has
+  any things, and the old one isn't found anywhere.
 - Filing a split folder ends the split, and passes on its own life and all its things' lives.
 - A joined folder has the best of its things' lives and its own from before the split.
 - Both commands count whatever has happened to that folder since the last tidy, though no tidy then
@@ -73,6 +79,7 @@
 - Both refuse anything but the name of one real folder at the top that's judged, a folder that can't
   be looked through, and a clock that looks wrong. `split` refuses while an item of that name is
   waiting, and `join` while anything in a holder would go back into the folder.
+- One that's refused for a clock that was put forward notes the jump, as `tidy` would.
 - Otherwise, repeating either changes nothing, and nor does joining a folder that isn't split.
 
 ### Holders
@@ -83,6 +90,7 @@
 - A holder is never an item, and a tidy removes it once it has nothing but litter.
 - What's edited or put in a holder goes back into the split folder, under that folder's present
   name. Once the folder is filed or removed, it goes back to the top. Notices run on either way.
+- A hidden file or a link that's put in a holder is never judged, so it stays, and the holder too.
 - Dragging out or renaming a holder rescues everything in it.
 - Items of one name in different folders are unrelated, so a copy of a thing earns the longer life
   only in the folder that it came from. A rescued thing is sought by its name elsewhere only if
@@ -124,8 +132,16 @@ These get the ordinary lifetime:
 ### Notices and deleting
 - A notice is issued when the `notice` command has finished printing it. `tidy` never issues one.
 - A notice ends at local midnight, or just after if slow printing or summer time would leave its
-  period short. Printing it again, or changing the periods, itself moves no date and brings back no
-  waiting item. In another time zone, it gives the last whole day there.
+  period short. Printing it again with no chosen day, or changing the periods, itself moves no date
+  and brings back no waiting item. In another time zone, it gives the last whole day there.
+- `notice --last-day` gives the chosen day to everything on that notice, new or listed before, unless
+  a plain notice would give it a later one. An item that was listed before doesn't start its period
+  again. The choice is for that printing alone, and from then on it's a notice like any other.
+- A chosen day has to be from today to 365 days after, by the local calendar. Any other is refused
+  and changes nothing, though a clock that looks wrong is reported first, as for a plain notice.
+- If printing takes so long that a whole further day is needed for the full period, as when the
+  computer sleeps meanwhile, rule 1 outranks rule 12, and `status` gives the later day.
+- `status` gives the day of an item that's on a notice even while it has to be left alone.
 - Across a restart between two accepted runs, the unseen time is the clock's gap, less the time that
   Linux has now been running. What's over 8 days, rounded up to whole days, moves the last day of
   every notice that much later, even one whose day has passed. If Linux gives no boot ID, there's
