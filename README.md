@@ -22,6 +22,10 @@ folder called `hall`:
   deleted until it has been on a notice.**
 - `leaving-soon notice hall --print` sends the notice to the printer with `lp`. Prefer that to a
   pipe, since the period then starts only if `lp` accepts it.
+- `leaving-soon notice hall --last-day 2030-03-31` names one clear-out day, up to 365 days ahead,
+  for everything on that notice, with or without `--print`. Later newcomers get the usual period.
+  **It never cuts a notice short:** an item that needs longer for its full period, or has been given
+  a later day, is listed under its own day, and you're warned of that.
 - `leaving-soon setup hall --idle-days 365 --notice-days 42` changes the periods.
 - If the clock looks wrong, `tidy`, `notice`, `split` and `join` refuse to run. Put it right, or if
   it is right, run `leaving-soon setup hall --trust-clock` and print a new notice. A restart doesn't

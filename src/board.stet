@@ -2,6 +2,7 @@
 import error
 import exec
 import io
+import time { Date }
 import zone { Zone }
 import ./clock_check { Reading }
 import ./ledger { Ledger }
@@ -11,7 +12,14 @@ import ./words { date, last_day, shown }
 
 pub type Output = standard_output | printer
 
-pub fn issue_notice(share: Share, place: Str, output: Output, local: Zone, clock: Reading) {
+pub fn issue_notice(
+  share: Share,
+  place: Str,
+  output: Output,
+  chosen_day: Date?,
+  local: Zone,
+  clock: Reading,
+) {
   // No period starts unless the notice is out, and it's counted from a time that's read after that.
   claim before Ledger.list_waiting(_, issued, _) {
     print returned _ and after print(_, _) returned _ { Clock.now returned issued }
@@ -45,15 +53,49 @@ pub fn issue_notice(share: Share, place: Str, output: Output, local: Zone, clock
   }
 
   now = clock.now
-  var ledger = share.begin_run(clock, local).0
+  (loaded, extra_days) = share.load_by_clock(clock, local)
+  chosen_end = end_of_chosen(chosen_day, local, now)
+  if extra_days > 0 { share.save(loaded) }  // As in `begin_run`, but not for a day that's refused.
+
+  var ledger = loaded
   ledger.observe_area(share.look_at_area(ledger))
   prove last Share.load returned was and ledger.has_no_new_notice(was) and ledger.keeps_lives(was)
-  new_end = end_of_day(local, now + life.length_of(ledger.policy.notice_days))
-  print(text(lines(ledger, new_end), place, local, now), output)
+  usual_day = local.to_local(now + life.length_of(ledger.policy.notice_days)).date
+  var new_end = end_of_day(local, usual_day)
+  if chosen_end is some(end) {
+    new_end = max(new_end, end)
+    ledger.postpone_notices(end)
+  }
+
+  listed = lines(ledger, new_end)
+  print(text(listed, place, local, now), output)
 
   // A crash here just means printing it again.
   ledger.list_waiting(Clock.now(), new_end)
   share.save(ledger)
+  if chosen_end is some(end) { warn_of_later_days(listed, end, local) }
+}
+
+const max_days_ahead = 365
+
+// Returns when the chosen day ends, if there is one. Fails if it can't be chosen now.
+fn end_of_chosen(chosen_day: Date?, local: Zone, now: Moment) -> Moment? {
+  day = try chosen_day
+  days_ahead = day.day_number() - local.to_local(now).date.day_number()
+  if days_ahead < 0 { fail error.other("the last day, {day}, is already over") }
+  if days_ahead > max_days_ahead {
+    fail error.other("the last day, {day}, is more than {max_days_ahead} days after today")
+  }
+
+  end_of_day(local, day)
+}
+
+fn warn_of_later_days(listed: [Line], chosen_end: Moment, local: Zone) {
+  day = last_day(local, chosen_end)
+  count = listed.count(line => last_day(local, line.ends) != day)
+  if count == 0 { return }
+  items = count.with_noun("item has", "items have")
+  io.print_error("leaving-soon: {items} a later day than {day}, as no notice may be cut short")
 }
 
 fn print(page: Str, output: Output) {
@@ -67,8 +109,8 @@ fn print(page: Str, output: Output) {
   }
 }
 
-fn end_of_day(local: Zone, moment: Moment) -> Moment {
-  next_day = local.to_local(moment).date.plus_days(1) else panic("the year is before 9999")
+fn end_of_day(local: Zone, day: Date) -> Moment {
+  next_day = day.plus_days(1) else panic("the year is before 9999")
   local.start_of_day(next_day)
 }
 

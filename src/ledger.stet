@@ -183,8 +183,11 @@ pub type Ledger {
 }
   claim every method except [list_waiting] { @has_no_new_notice(old self) }
 
-  // Only the clock moves a notice's date, and no gap is passed over without that.
-  claim every method except [list_waiting, begin_run, follow_clock] { @has_same_notices(old self) }
+  // Only the clock or a chosen day moves a notice's date, and no gap is passed over without that.
+  claim every method except [list_waiting, postpone_notices, begin_run, follow_clock] {
+    @has_same_notices(old self)
+  }
+
   claim every method {
     @last_run?.now == (old @last_run)?.now
       or (@last_run is some(clock) and @makes_up_for_gap(old self, clock))
@@ -293,6 +296,13 @@ pub fn Ledger.forget_deleted(edit self, name: Str) {
   }
 
   @waiting.swap_remove(name)
+}
+
+// Has every notice last at least until this time.
+pub fn Ledger.postpone_notices(edit self, until: Moment) {
+  for _, edit record in @waiting {
+    if edit record.stage is :listed(notice) { notice.postpone(until) }
+  }
 }
 
 // Records that a notice has gone out. Items that were on an earlier one keep their dates.

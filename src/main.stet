@@ -4,6 +4,7 @@ import cli
 import exec
 import io
 import system
+import time { Date }
 import zone { Zone }
 import ./board
 import ./clock_check
@@ -138,7 +139,8 @@ data Setup {
 }
 
 data Printing {
-  print: Bool,  // send it to the default printer with lp, and not to standard output
+  print: Bool,      // send it to the default printer with lp, and not to standard output
+  last_day: Date?,  // give everything this last day, written as YYYY-MM-DD, unless it's too soon
 }
 
 fn set_up(share: Share, options: Setup, local: Zone) {
@@ -178,7 +180,7 @@ fn run(command: Command) -> u8 {
       share = Share.open(folder.path())
       place = "{io.real_path(folder.path())}/{names.waiting_area}"
       output: board.Output = if options.print { :printer } else { :standard_output }
-      board.issue_notice(share, place, output, local, clock_check.read())
+      board.issue_notice(share, place, output, options.last_day, local, clock_check.read())
     }
     :status(folder) => {
       share = Share.open(folder.path())

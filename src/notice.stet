@@ -31,6 +31,13 @@ pub spec fn Notice.keeps(self, earlier: Notice) -> Bool {
     and @ends >= earlier.ends
 }
 
+// Has it end at this time, unless that's sooner. Its period still counts from when it was issued.
+pub fn Notice.postpone(edit self, until: Moment) {
+  claim @keeps(old self) and @extra_days == old @extra_days and @ends == max(old @ends, until)
+
+  @ends = max(@ends, until)
+}
+
 // Moves its last day later by the calendar, on which a day isn't always 24 hours.
 pub fn Notice.lengthen(edit self, days: Size, local: Zone) {
   claim @keeps(old self) and @extra_days == old @extra_days + days
