@@ -62,6 +62,8 @@ and folder directly in it is an item of its own, such as `Posters/Quiz`:
 
 - A wrong clock can still take up to 8 days from a notice at each restart.
 - Notices last longer on a computer that's seldom tidied and mostly off.
+- If `notice --last-day` is cut short, as by Ctrl-C or a power cut, the chosen day may stand, since
+  the page may have been printed. Run it again to be sure that everything is on a notice.
 - After a tidy is cut short, an item that may have been dragged back counts as rescued. That's the
   only exception to "its own moves never count as use".
 - What can't be traced, or is renamed while it can't be opened, gets the ordinary lifetime. That

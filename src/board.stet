@@ -27,8 +27,8 @@ pub fn issue_notice(
 
   claim before Share.save(_, saved) {
     last Share.load returned loaded
-      and if print called {
-        print returned _ and after print(_, _) returned _ {
+      and if print returned _ {
+        after print(_, _) returned _ {
           last Clock.now returned issued and saved.has_new_notices_from(issued, loaded)
         }
       } else {
@@ -41,7 +41,7 @@ pub fn issue_notice(
   // The page that was printed was made from a line for each item that has a notice, and none of
   // them can go before the date in its line.
   claim before Share.save(_, saved) {
-    if print called {
+    if print returned _ {
       last text(listed, _, _, _) returned page
         and last print(page, _) returned _
         and every name, record in saved.waiting {
@@ -57,7 +57,7 @@ pub fn issue_notice(
   chosen_end = end_of_chosen(chosen_day, local, now)
   if extra_days > 0 { share.save(loaded) }  // As in `begin_run`, but not for a day that's refused.
 
-  var ledger = loaded
+  var ledger = copy loaded
   ledger.observe_area(share.look_at_area(ledger))
   prove last Share.load returned was and ledger.has_no_new_notice(was) and ledger.keeps_lives(was)
   usual_day = local.to_local(now + life.length_of(ledger.policy.notice_days)).date
@@ -68,7 +68,24 @@ pub fn issue_notice(
   }
 
   listed = lines(ledger, new_end)
-  print(text(listed, place, local, now), output)
+  page = text(listed, place, local, now)
+  if chosen_end is some(end) {
+    // The page may reach the board even if this run gets no further, so its day is saved first.
+    var promised = copy ledger
+    promised.spare_unlisted(end)
+    {
+      share.save(promised)
+      print(page, output)
+    } catch failure {
+      share.save(loaded) catch cause {
+        io.print_error("leaving-soon: couldn't take back the chosen day: {cause}")
+      }
+
+      fail failure
+    }
+  } else {
+    print(page, output)
+  }
 
   // A crash here just means printing it again.
   ledger.list_waiting(Clock.now(), new_end)

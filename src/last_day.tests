@@ -1,6 +1,6 @@
 // Notices whose last day the caretaker has chosen.
 import exec { Script }
-import server/scenarios { CommandResult, move_clock, wait }
+import server/scenarios { CommandResult, check_concurrent, move_clock, start_command, wait }
 import ./busy_hall {
   in_empty_hall, on_day, outlook, output_of, put_dated, records, rescued, run, split_folder, tidy,
 }
@@ -244,5 +244,57 @@ test "a chosen day brings no date forward, even that of a withdrawn notice" with
     expect_both_to_go_after("Sunday 31 March 2030")
     on_day("2030-03-31")
     expect tidy() == "Deleted: Quiz\n"
+  })
+}
+
+// Posters and rota.ods are on a notice for 9 February, and Quiz is on none. It's 20 January.
+fn with_quiz_unlisted(story: fn()) {
+  with_two_waiting(() => {
+    _ = plain_notice()
+    move_quiz()
+    story()
+  })
+}
+
+fn expect_old_dates() {
+  expect_both_to_go_after("Saturday 9 February 2030")
+  expect outlook("Quiz") == "not on a notice yet"
+  expect plain_notice()
+    == under("Saturday 9 February 2030", posters + rota) + under("Tuesday 19 February 2030", quiz)
+}
+
+test "a notice whose output is lost leaves no trace of the chosen day" with scenarios {
+  with_quiz_unlisted(() => {
+    process = start_command("notice hall --last-day 2030-03-31")
+    process.close_output()
+    expect process.wait_for_exit(1m) == 1
+    expect_old_dates()
+  })
+}
+
+test "whatever fails, a day that has been printed stands, and the dates move together"
+    with scenarios {
+  with_quiz_unlisted(() => {
+    result = simulate(() => run("notice --last-day 2030-03-31"))
+    was_printed = result.stdout.contains("31 March")
+    if result.exit_code == 0 {
+      expect outlook("Quiz") == "to be deleted after Sunday 31 March 2030"
+    }
+
+    if not was_printed { expect outlook("Quiz") == "not on a notice yet" }
+
+    // A run that's cut short just before it prints can't be told from one that is just after.
+    if not was_printed and outlook("Posters").contains("February") { return expect_old_dates() }
+    expect_both_to_go_after("Sunday 31 March 2030")
+    expect plain_notice() == under("Sunday 31 March 2030", posters + quiz + rota)
+  })
+}
+
+test "a command during a notice with a chosen day acts as if it came before or after"
+    with scenarios {
+  other = each("tidy hall", "notice hall --last-day 2030-03-01")
+  with_quiz_unlisted(() => {
+    on_day("2030-02-10")
+    check_concurrent("notice hall --last-day 2030-03-31", other, reads: ["status hall"])
   })
 }

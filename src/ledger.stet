@@ -305,6 +305,13 @@ pub fn Ledger.postpone_notices(edit self, until: Moment) {
   }
 }
 
+// Sees that the next notice for each item that has none will last at least until this time.
+pub fn Ledger.spare_unlisted(edit self, until: Moment) {
+  for _, edit record in @waiting {
+    if record.stage is :unlisted { record.item.life.spare_until(until) }
+  }
+}
+
 // Records that a notice has gone out. Items that were on an earlier one keep their dates.
 pub fn Ledger.list_waiting(edit self, issued: Moment, new_end: Moment) {
   claim before Waiting.list(_, from, days, _) { from == issued and days == old @policy.notice_days }
