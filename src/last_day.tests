@@ -4,7 +4,7 @@ import server/scenarios { CommandResult, check_concurrent, move_clock, start_com
 import ./busy_hall {
   in_empty_hall, on_day, outlook, output_of, put_dated, records, rescued, run, split_folder, tidy,
 }
-import ./hall { boot, drag, listing, put, restart_at, wait_until }
+import ./hall { boot, drag, listing, put, restart_at, set_mode, wait_until }
 
 // It's noon on 10 January 2030. Posters and rota.ods are waiting, and Quiz goes idle on the 16th.
 fn with_two_waiting(story: fn()) {
@@ -296,5 +296,24 @@ test "a command during a notice with a chosen day acts as if it came before or a
   with_quiz_unlisted(() => {
     on_day("2030-02-10")
     check_concurrent("notice hall --last-day 2030-03-31", other, reads: ["status hall"])
+  })
+}
+
+test "status gives the page's day even for what can't be looked through" with scenarios {
+  with_two_waiting(() => {
+    split_folder("Quiz")
+    on_day("2030-01-20")
+    _ = tidy()
+    for name in ["Posters", "Quiz"] { set_mode("Leaving Soon/{name}", 0) }
+    (page, day) = if each(true, false) {
+      (choose("2030-03-31"), "Sunday 31 March 2030")
+    } else {
+      (plain_notice(), "Tuesday 19 February 2030")
+    }
+
+    expect page == under(day, posters + "  Quiz/b.odt (last used July 2029)\n" + rota)
+    expect_both_to_go_after(day)
+    expect outlook("Quiz/b.odt") == "to be deleted after {day}"
+    expect output_of("status").count(": left alone, as ") == 2
   })
 }

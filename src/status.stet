@@ -18,9 +18,20 @@ pub fn report(share: Share, local: Zone, clock: Reading) -> Text {
   _ = ledger.follow_clock(clock, local)
   (area, home) = share.observe(edit ledger, now)
 
-  section("In the shared folder", home, home.entered.keys(), name => {
+  split_folders = home.entered.keys().map(name => (name, copy "judged one by one"))
+
+  // What's on the board has its day here too, even if it can't be looked through just now.
+  unseen_on_notice = ledger.waiting
+    .filter((name, record) => record.stage is :listed(_) and area.hides(name))
+    .map((name, record) => (copy name, fate(record.stage, local)))
+
+  at_home = section("In the shared folder", home, split_folders, name => {
     outlook(ledger.home[name].life, ledger.policy, local, now)
-  }) + section("In Leaving Soon", area, [], name => fate(ledger.waiting.get(name)?.stage, local))
+  })
+
+  at_home + section("In Leaving Soon", area, unseen_on_notice, name => {
+    fate(ledger.waiting.get(name)?.stage, local)
+  })
 }
 
 fn fate(stage: Stage?, local: Zone) -> Text {
@@ -46,9 +57,9 @@ fn reason_to_stay(life: Life, policy: Policy) -> Text {
   if life.earned_days > policy.idle_days { " (earned {life.earned_days} days)" } else { "" }
 }
 
-fn section(title: Str, look: Look, split_folders: [Text], describe: fn(Str) -> Text) -> Text {
-  judged = split_folders.map(name => (copy name, copy "judged one by one"))
-    + look.found.map((name, _) => (copy name, describe(name)))
+// `others` are more names to list, each with what to say of it.
+fn section(title: Str, look: Look, others: [(Text, Text)], describe: fn(Str) -> Text) -> Text {
+  judged = others + look.found.map((name, _) => (copy name, describe(name)))
   lines = judged
       .sorted_by(((name, _)) => copy names.top_of(name))
       .map(((name, standing)) => "  {shown(name)}: {standing}\n")
