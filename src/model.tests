@@ -1,8 +1,10 @@
 // Compares the program with a plain account of the spec, in whole days, over random histories.
 // These are too short for seasons, which seasons.tests covers.
-import server/scenarios { read_file }
+import time
+import zone
+import server/scenarios { read_file, run_command }
 import ./busy_hall
-import ./hall { boot, caretaker, drag, listing, pass_days, put }
+import ./hall { boot, caretaker, drag, listing, pass_days, put, standing }
 import ./main
 
 table Name | file: Str {
@@ -12,7 +14,16 @@ table Name | file: Str {
 
 type FewDays = Int where 1 <= it <= 9
 type Action = nothing | save(Name) | browse | drag_back(Name) | set_notice_days(FewDays)
-data Turn { action: Action, tidies: Bool, prints_notice: Bool, days_after: FewDays }
+type DaysAhead = Int where -1 <= it <= 15
+
+data Turn {
+  action: Action,
+  tidies: Bool,
+  prints_notice: Bool,
+  chosen_day: DaysAhead?,  // for that notice
+  days_after: FewDays,
+}
+
 type Turns = List<Turn> where it.size <= 25
 
 type Place = home | waiting | deleted
@@ -45,11 +56,53 @@ fn Thing.tidy(edit self, today: Int) {
   if @place is :home and today >= @last_used + @lifetime and today > @promised { @place = :waiting }
 }
 
-fn Thing.notice(edit self, last_day: Int) {
-  if @place is :waiting and not @was_saved and @last_day_of_notice is none {
-    @last_day_of_notice = last_day
-    @promised = last_day
+// Returns the day that the page gives it, if it's listed.
+fn Thing.notice(edit self, usual_day: Int, chosen_day: Int?) -> Int? {
+  if @place is not :waiting or @was_saved { return none }
+  var last_day = @last_day_of_notice else usual_day
+  if chosen_day is some(chosen) and chosen > last_day { last_day = chosen }
+  @last_day_of_notice = last_day
+  @promised = last_day
+  last_day
+}
+
+// Day 0 is when the computer's clock starts.
+fn date_in(format: Str, day: Int) -> Text {
+  date = time.Date.of(2027, 3, 1)?.plus_days(day) else panic("it's soon")
+  zone.format(format, date.start_of_day())
+}
+
+fn heading_over(name: Str, page: Str) -> Text? {
+  above = page.cut_text("\n  {name} (last used ")
+  if above.1 is none { return none }
+  copy try above.0.lines().last_where(line => line.starts_with("To be deleted"))
+}
+
+fn print_notice(edit things: Map<Name, Thing>, within: Str, today: Int, days: Int, ahead: Int?) {
+  chosen_day = ahead.map(count => today + count)
+  option = chosen_day.map(day => "--last-day " + date_in("%Y-%m-%d", day)) else ""
+  result = run_command("notice hall {option}")
+  if ahead == -1 {
+    expect (result.exit_code, result.stdout) == (1, "")
+    return
   }
+
+  var is_too_soon = false
+  for name in Name.all {
+    last_day = things[name].notice(today + days, chosen_day)
+    date = last_day.map(day => date_in("%A %-d %B %Y", day))
+    path = within + name.name
+    expect heading_over(path, result.stdout) == date.map(day => "To be deleted after {day}:")
+    if date is some(day) {
+      expect standing(path) == "  {path}: to be deleted after {day}"
+    }
+
+    if chosen_day is not none and last_day is not none and last_day != chosen_day {
+      is_too_soon = true
+    }
+  }
+
+  expect result.exit_code == 0 and result.stderr.is_empty() != is_too_soon
 }
 
 fn names_in(things: Map<Name, Thing>, place: Place) -> Text {
@@ -105,8 +158,7 @@ fn compare(turns: Turns, within: Str) {
       }
 
       if turn.prints_notice {
-        _ = caretaker("notice")
-        for name in Name.all { things[name].notice(today + notice_days) }
+        print_notice(edit things, within, today, notice_days, turn.chosen_day)
       }
 
       expect listing(within.trim_suffix("/")) == names_in(things, :home)

@@ -79,6 +79,20 @@ PATH="$PWD/printer:$PATH" "$PROGRAM" notice --print hall
 grep -qF '  Forms (last used May 2020)' paper || fail "the printer got: $(cat paper)"
 if grep -q "$(printf '\033')" paper; then fail 'a name steered the printer'; fi
 
+# A run that's killed once lp has the page leaves the day that was on it.
+mkdir -p killer second/Forms
+touch -d 2020-05-04 second/Forms/hire.doc
+printf '#!/bin/sh\ncat > "%s/paper"\nkill -KILL $PPID\n' "$PWD" > killer/lp
+chmod +x killer/lp
+for command in setup tidy notice; do "$PROGRAM" $command second > out; done
+day=$(date -d '90 days' +%F)
+if PATH="$PWD/killer:$PATH" "$PROGRAM" notice second --print --last-day "$day"; then
+  fail 'the notice was not cut short'
+fi
+promise="deleted after $(LC_ALL=C date -d "$day" '+%A %-d %B %Y')"
+grep -qF "$promise" paper || fail "the printer got: $(cat paper)"
+"$PROGRAM" status second | grep -qF "Forms: to be $promise" || fail 'a printed day was lost'
+
 # Linux knows that 31 days haven't passed since it started.
 cp hall/.leaving-soon/records.json before
 age_records 31

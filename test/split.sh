@@ -15,6 +15,10 @@ count() { "$PROGRAM" "$1" hall | grep -ac "$2"; }
 [ "$(stat -c %a "hall/Leaving Soon/$name")" = 2770 ]
 [ "$(count notice 'last used May 2020')" = 5000 ]
 
+day=$(date -d '300 days' +%F)
+[ "$("$PROGRAM" notice hall --last-day "$day" | grep -ac 'last used May 2020')" = 5000 ]
+[ "$(count status "to be deleted after $(LC_ALL=C date -d "$day" '+%A %-d %B %Y')")" = 5000 ]
+
 # Date the notice long ago, and forget the last run, which that would contradict.
 python3 - <<'PYTHON'
 import json
