@@ -89,9 +89,16 @@ takes the saved records and each look at the disk as it finds them.
   the local calendar, and what `status` shows, are only tested.
 - **Notices.** Each notice that's saved was there already, for an item with the same name and
   hashes, and ends no sooner than it did, or has the chosen period, counted from a time that was
-  read after the page was printed. That page was made from a line for the item, whose date is no
-  later than the notice's end. Trusting the clock withdraws every notice. The page's wording, its
-  local dates, and telling whether it was printed, are only tested.
+  read after the page was printed. That page was made from a line for the item, and the notice ends
+  at the time in that line, or later only if its full period needs that. Trusting the clock
+  withdraws every notice. The page's wording, its local dates, that `status` gives the same ones,
+  and telling whether it was printed, are only tested.
+- **A chosen last day.** The rules above hold for it too. Before its page is printed, and again
+  after, the records are saved with the end of that day as the earliest that anything on the page
+  can go. Nothing is rescued or used, beyond what any notice finds when it looks at the waiting
+  area. A day that's refused saves and prints nothing. Which days are refused, when a day ends, that
+  no item gets a later day than it needs, and that the old dates are back if printing fails, are
+  only tested.
 - **Edits.** An item is sent for deletion only if a last look, in the private folder that it has
   been moved to, gives the hashes in its saved record. That those hashes notice an edit is only
   tested. A program that's already inside the item can still write to it after that look, so

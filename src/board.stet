@@ -5,7 +5,7 @@ import io
 import time { Date }
 import zone { Zone }
 import ./clock_check { Reading }
-import ./ledger { Ledger }
+import ./ledger { Ledger, changing_dates_again }
 import ./life
 import ./share { Share }
 import ./words { date, last_day, shown }
@@ -38,28 +38,63 @@ pub fn issue_notice(
 
   claim before Share.save(folder, saved) { saved.accounts_for_lives(folder) }
 
-  // The page that was printed was made from a line for each item that has a notice, and none of
-  // them can go before the date in its line.
+  // The page that was printed was made from a line for each item that has a notice. Each ends at
+  // the time in its line, or later only if its full period needs that.
   claim before Share.save(_, saved) {
     if print returned _ {
       last text(listed, _, _, _) returned page
         and last print(page, _) returned _
         and every name, record in saved.waiting {
           if record.stage is :listed(promise) {
-            any line in listed { line.name == name and line.ends <= promise.ends }
+            full_period = promise.issued + 24h * promise.days
+            any line in listed {
+              line.name == name and promise.ends == max(line.ends, full_period)
+            }
           }
         }
     }
   }
 
-  now = clock.now
-  (loaded, extra_days) = share.load_by_clock(clock, local)
-  chosen_end = end_of_chosen(chosen_day, local, now)
-  if extra_days > 0 { share.save(loaded) }  // As in `begin_run`, but not for a day that's refused.
+  // A chosen day is in the saved records before it's on a page, and stays there once it is.
+  claim before print(_, _) {
+    last end_of_chosen returned chosen_end
+      and if chosen_end is some(end) {
+        last Share.save(_, saved) returned _ and saved.promises(end)
+      }
+  }
 
-  var ledger = copy loaded
+  claim before Share.save(_, saved) {
+    if print returned _ and last end_of_chosen returned some(end) { saved.promises(end) }
+  }
+
+  // A day that's refused changes nothing, and one that can't be printed is taken back.
+  claim if end_of_chosen failed { Share.save never called and print never called }
+  claim before Share.save(_, saved) {
+    if print failed {
+      last Share.load_by_clock returned records and identical(saved, records.0)
+    }
+  }
+
+  // Nothing is rescued or used, beyond what any notice finds when it looks at the waiting area.
+  claim before Share.save(_, saved) {
+    (last Share.load returned loaded and saved.changes_only_dates(loaded))
+      or any Ledger.observe_area(seen, _) returned _ { saved.changes_only_dates(seen) }
+  }
+
+  now = clock.now
+  (former, extra_days) = share.load_by_clock(clock, local)
+  chosen_end = end_of_chosen(chosen_day, local, now)
+  if extra_days > 0 { share.save(former) }  // As in `begin_run`, but not for a day that's refused.
+
+  prove last Share.load returned was and former.changes_only_dates(was)
+  var ledger = copy former
   ledger.observe_area(share.look_at_area(ledger))
-  prove last Share.load returned was and ledger.has_no_new_notice(was) and ledger.keeps_lives(was)
+  prove ledger.has_no_new_notice(former)
+  prove last Share.load returned was and every name, record in was.waiting {
+    ledger.waiting.get(name) is some(each) and each.item.life.keeps(record.item.life)
+  }
+
+  spec observed = ledger
   usual_day = local.to_local(now + life.length_of(ledger.policy.notice_days)).date
   var new_end = end_of_day(local, usual_day)
   if chosen_end is some(end) {
@@ -67,30 +102,84 @@ pub fn issue_notice(
     ledger.postpone_notices(end)
   }
 
+  prove ledger.changes_only_dates(observed)
+  prove ledger.has_no_new_notice(former)
+  prove last Share.load returned was and ledger.has_no_new_notice(was)
+  prove last Share.load returned was and every name, record in was.waiting {
+    ledger.waiting.get(name) is some(each) and each.item.life.keeps(record.item.life)
+  }
+
+  prove last Share.load returned was and every name, record in ledger.waiting {
+    if record.stage is :unlisted {
+      was.waiting.get(name) is some(each)
+        and each.stage is :unlisted
+        and each.item.stamp == record.item.stamp
+        and each.contents == record.contents
+    }
+  }
+
+  prove if chosen_end is some(end) {
+    every _, record in ledger.waiting {
+      if record.notice_end(new_end) is some(ends) { ends >= end }
+    }
+  }
+
   listed = lines(ledger, new_end)
   page = text(listed, place, local, now)
   if chosen_end is some(end) {
-    // The page may reach the board even if this run gets no further, so its day is saved first.
     var promised = copy ledger
     promised.spare_unlisted(end)
-    {
-      share.save(promised)
-      print(page, output)
-    } catch failure {
-      share.save(loaded) catch cause {
-        io.print_error("leaving-soon: couldn't take back the chosen day: {cause}")
-      }
-
-      fail failure
+    prove last Share.load returned was and every name, record in was.waiting {
+      promised.waiting.get(name) is some(each) and each.item.life.keeps(record.item.life)
     }
+
+    prove promised.accounts_for_lives(share)
+    proof changing_dates_again(observed, ledger, promised)
+    save_and_print(share, promised, former, page, output)
   } else {
     print(page, output)
   }
 
   // A crash here just means printing it again.
-  ledger.list_waiting(Clock.now(), new_end)
+  issued = Clock.now()
+  spec printed = ledger
+  ledger.list_waiting(issued, new_end)
+  prove last Share.load returned was and ledger.has_new_notices_from(issued, was)
+  prove if chosen_end is some(end) { ledger.promises(end) }
+  prove every name, record in ledger.waiting {
+    if record.stage is :listed(promise) {
+      full_period = promise.issued + 24h * promise.days
+      any line in listed {
+        line.name == name and promise.ends == max(line.ends, full_period)
+      }
+    }
+  }
+
+  prove last Share.load returned was and every name, record in was.waiting {
+    ledger.waiting.get(name) is some(each) and each.item.life.keeps(record.item.life)
+  }
+
+  prove ledger.accounts_for_lives(share)
+  proof changing_dates_again(observed, printed, ledger)
   share.save(ledger)
   if chosen_end is some(end) { warn_of_later_days(listed, end, local) }
+}
+
+// The page may reach the board even if this run gets no further, so what it promises is saved
+// first. If it isn't printed, the former records are put back.
+fn save_and_print(share: Share, promised: Ledger, former: Ledger, page: Str, output: Output) {
+  claim if fails { Share.save(share, former) called }
+
+  {
+    share.save(promised)
+    print(page, output)
+  } catch failure {
+    share.save(former) catch cause {
+      io.print_error("leaving-soon: couldn't take back the chosen day: {cause}")
+    }
+
+    fail failure
+  }
 }
 
 const max_days_ahead = 365

@@ -130,9 +130,9 @@ fn Waiting.list(edit self, issued: Moment, days: Days, new_end: Moment) {
     @stage is :listed(notice) and notice.issued == issued and notice.days == days
   }
 
-  // It ends no sooner than the date that was printed for it.
+  // It ends at the date that was printed for it, or later only if its full period needs that.
   claim if (old self).notice_end(new_end) is some(printed) {
-    @stage is :listed(notice) and notice.ends >= printed
+    @stage is :listed(notice) and notice.ends == max(printed, notice.issued + 24h * notice.days)
   }
 
   if @stage is :unlisted and @notice_end(new_end) is some(printed_end) {
@@ -300,6 +300,14 @@ pub fn Ledger.forget_deleted(edit self, name: Str) {
 
 // Has every notice last at least until this time.
 pub fn Ledger.postpone_notices(edit self, until: Moment) {
+  claim @has_same_items(old self) and @changes_only_dates(old self)
+  claim every name, record in @waiting {
+    if record.stage is :listed(notice) {
+      (old @waiting).get(name)?.stage is some(:listed(former))
+        and notice.ends == max(former.ends, until)
+    }
+  }
+
   for _, edit record in @waiting {
     if edit record.stage is :listed(notice) { notice.postpone(until) }
   }
@@ -307,6 +315,11 @@ pub fn Ledger.postpone_notices(edit self, until: Moment) {
 
 // Sees that the next notice for each item that has none will last at least until this time.
 pub fn Ledger.spare_unlisted(edit self, until: Moment) {
+  claim @changes_only_dates(old self)
+  claim every _, record in @waiting {
+    if record.stage is :unlisted { record.item.life.spared_until >= until }
+  }
+
   for _, edit record in @waiting {
     if record.stage is :unlisted { record.item.life.spare_until(until) }
   }
@@ -320,9 +333,12 @@ pub fn Ledger.list_waiting(edit self, issued: Moment, new_end: Moment) {
     if record.stage is :listed(notice) {
       (old @waiting).get(name) is some(was)
         and was.notice_end(new_end) is some(printed)
-        and notice.ends >= printed
+        and notice.ends == max(printed, notice.issued + 24h * notice.days)
     }
   }
+
+  claim @changes_only_dates(old self)
+  claim every _, record in @waiting { record.stage is not :unlisted }
 
   for _, edit record in @waiting { record.list(issued, @policy.notice_days, new_end) }
 }

@@ -46,6 +46,7 @@ pub spec fn Ledger.has_same_items(self, earlier: Ledger) -> Bool {
     and every name, was in earlier.waiting {
       @waiting.get(name) is some(record)
         and identical(record.item, was.item)
+        and record.contents == was.contents
         and (record.stage == was.stage or (record.stage is :listed(_) and was.stage is :listed(_)))
     }
     and every name, _ in @waiting { earlier.waiting.has(name) }
@@ -60,6 +61,41 @@ pub spec fn Ledger.makes_up_for_gap(self, earlier: Ledger, clock: Reading) -> Bo
       notice.extra_days == former.extra_days + clock_check.days_to_add(last_run, clock)
     }
   }
+}
+
+// Nothing that's on a notice, or goes on the next one, can be deleted before this time.
+pub spec fn Ledger.promises(self, until: Moment) -> Bool {
+  every _, record in @waiting {
+    match record.stage {
+      :listed(notice) => notice.ends >= until
+      :unlisted => record.item.life.spared_until >= until
+      :moving | :claimed => true
+    }
+  }
+}
+
+// No item has been used, rescued, changed or forgotten since the earlier records.
+pub spec fn Ledger.changes_only_dates(self, earlier: Ledger) -> Bool {
+  identical(@home, earlier.home)
+    and identical(@strays, earlier.strays)
+    and @policy == earlier.policy
+    and (every name, record in @waiting {
+      earlier.waiting.get(name) is some(was)
+        and record.item.stamp == was.item.stamp
+        and record.contents == was.contents
+        and (record.stage is :claimed) == (was.stage is :claimed)
+        and record.item.life.last_used == was.item.life.last_used
+        and record.item.life.earned_days == was.item.life.earned_days
+        and identical(record.item.life.months_used, was.item.life.months_used)
+    })
+    and every name, was in earlier.waiting {
+      @waiting.get(name) is some(record) and record.item.life.keeps(was.item.life)
+    }
+}
+
+pub proof fn changing_dates_again(earlier: Ledger, ledger: Ledger, later: Ledger) {
+  require ledger.changes_only_dates(earlier), later.changes_only_dates(ledger)
+  claim later.changes_only_dates(earlier)
 }
 
 // An item that a look finds gone or changed is claimed, and any other is at the stage that it was.
@@ -83,7 +119,15 @@ pub spec fn Ledger.keeps_lives(self, earlier: Ledger) -> Bool {
     and every name, was in earlier.waiting { @remembers(name, was.item.life) }
 }
 
-// The same, though those in a folder that has been renamed may be under its new name.
+pub proof fn keeping_lives_again(earlier: Ledger, ledger: Ledger) {
+  require ledger.keeps_lives(earlier)
+  claim every later: Ledger {
+    if later.keeps_lives(ledger) { later.keeps_lives(earlier) }
+  }
+}
+
+// The same as `keeps_lives`, though those in a folder that has been renamed may be under its new
+// name.
 pub spec fn Ledger.keeps_lives_through(self, earlier: Ledger, new_names: Map<Text, Text>) -> Bool {
   (every name, was in earlier.home {
     @remembers(name, was.life) or @remembers(names.renamed(name, new_names), was.life)

@@ -18,7 +18,7 @@ pub Notice is Json
 // length of time, so that may be less than the full period after `issued`.
 pub fn Notice.new(issued: Moment, days: Days, printed_end: Moment) -> Notice {
   claim result.issued == issued and result.days == days
-  claim result.ends >= printed_end
+  claim result.ends == max(printed_end, issued + 24h * days)
 
   Notice { issued, days, ends: max(printed_end, issued + 24h * days) }
 }

@@ -3,7 +3,7 @@ import io
 import zone { Zone }
 import ./clock_check { Reading }
 import ./deletion
-import ./ledger { Ledger, following_keeps_lives, observing_gives_what_is_owed }
+import ./ledger { Ledger, following_keeps_lives, keeping_lives_again, observing_gives_what_is_owed }
 import ./names
 import ./share { Share }
 import ./survey { Look, Obstacle }
@@ -30,6 +30,7 @@ pub fn run(take share: Share, local: Zone, clock: Reading) -> Bool {
   spec first_look = area
   round.report_obstacles(area)
   round.ledger.observe_area(area)
+  prove round.ledger.has_no_new_notice(loaded)
   prove last Share.load returned was and round.ledger.has_no_new_notice(was)
   prove last Share.load returned was and round.ledger.makes_up_for_gap(was, clock)
   prove last Share.load returned saved and every name, record in round.ledger.waiting {
@@ -46,6 +47,7 @@ pub fn run(take share: Share, local: Zone, clock: Reading) -> Bool {
 
   prove round.ledger.has_claimed_missing(loaded, first_look)
   round.delete_unclaimed(edit area)
+  prove round.ledger.has_no_new_notice(loaded)
   prove round.ledger.has_claimed_missing(loaded, first_look)
   prove last Share.load returned was and round.ledger.has_no_new_notice(was)
   prove last Share.load returned was and every name, record in was.waiting {
@@ -59,32 +61,28 @@ pub fn run(take share: Share, local: Zone, clock: Reading) -> Bool {
   home = round.share.look_at_home(round.ledger)
   round.report_obstacles(home)
   spec ready = round.ledger
+  prove ready.has_no_new_notice(loaded)
   rescued = round.reward_rescues(area, home)
   proof observing_gives_what_is_owed(loaded, ready, round.ledger, first_look, home, round.now)
   prove round.ledger.has_no_new_notice(loaded)  // The proof is ten times as slow without this.
   spec observed = round.ledger
+  prove every name, seen in home.found { round.ledger.home.get(name)?.stamp == seen.stamp }
   round.follow_strays(home)
+  prove every name, seen in home.found { round.ledger.home.get(name)?.stamp == seen.stamp }
   proof following_keeps_lives(loaded, observed, round.ledger, first_look, home)
   prove last Share.load returned was and round.ledger.has_no_new_notice(was)
+  spec followed = round.ledger
+  round.forget_missing(area, home)
+  round.report_rescues(rescued)
+  prove every name, seen in home.found { round.ledger.home.get(name)?.stamp == seen.stamp }
+  prove last Share.load returned was and round.ledger.has_no_new_notice(was)
+  proof keeping_lives_again(followed, round.ledger)
   prove every later: Ledger {
     if later.keeps_lives(round.ledger) { later.accounts_for_lives(round.share) }
   }
 
-  round.finish(area, home, rescued, holders)
+  round.move_idle(home, holders)
   not round.had_trouble
-}
-
-fn Round.finish(edit self, area: Look, home: Look, rescued: [Text], holders: Set<Text>) {
-  proved require every name, seen in home.found { @ledger.home.get(name)?.stamp == seen.stamp }
-  claim before Share.save(folder, saved) {
-    identical(folder, old @share)
-      and saved.has_no_new_notice(old @ledger)
-      and saved.keeps_lives(old @ledger)
-  }
-
-  @forget_missing(area, home)
-  @report_rescues(rescued)
-  @move_idle(home, holders)
 }
 
 fn say(what: Str, name: Str) { Console.print("{what}: {shown(name)}") }
