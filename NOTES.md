@@ -134,7 +134,7 @@ These get the ordinary lifetime:
 - A notice ends at local midnight, or just after if slow printing or summer time would leave its
   period short. Printing it again with no chosen day, or changing the periods, itself moves no date
   and brings back no waiting item. In another time zone, it gives the last whole day there.
-- `notice --last-day` gives the chosen day to everything on that notice, new or listed before, unless
+- `notice --last-day` gives the chosen day to each item on that notice, new or listed before, unless
   a plain notice would give it a later one. An item that was listed before doesn't start its period
   again. The choice is for that printing alone, and from then on it's a notice like any other.
 - A chosen day has to be from today to 365 days after, by the local calendar. Any other is refused
