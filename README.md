@@ -50,7 +50,8 @@ and folder directly in it is an item of its own, such as `Posters/Quiz`:
 - **What's there at the split goes by its own files' dates, so it may go idle sooner than Posters
   would have.** Splitting moves nothing, so look at `status` before the next tidy.
 - If Posters had earned a lifetime, each thing has that, and stays at least as long as Posters would
-  have. A thing with a file dated in one of Posters' seasons is spared for that season.
+  have. If Posters was used in December 2028 and December 2029, a thing with a file from December
+  2029 is spared for that season, but one with only older files isn't.
 - An idle thing waits at `Leaving Soon/Posters/Quiz`, and is rescued like any other item. That earns
   its neighbours nothing. `Leaving Soon/Posters` is only a holder, and goes once it's empty of all
   but litter. Posters itself never moves.
@@ -76,90 +77,96 @@ and folder directly in it is an item of its own, such as `Posters/Quiz`:
 
 ## What's proved
 
-The rules for the whole program are at the top of `src/main.stet`. A proof is about one run, and
-takes the saved records and each look at the disk as it finds them.
+An item's *life* is its last use, the lifetime that it has earned, the date that it's spared until
+and the months when it was used. Its *fingerprint* is a hash of its files' names, sizes and dates.
 
-- **Not before its time.** An item is sent for deletion only if the saved records have a notice for
-  it, and the computer's clock has shown a time past both its full period and its end date. That
-  time also has to fit the last run's, by the rule in NOTES.md. Reading how long Linux has been
-  running, and saving the fact that the clock has jumped, are only tested.
-- **Unseen time.** That period is longer by the days saved with the notice, and by the fewest whole
-  days that leave at most 8 unseen since the last run. Whatever moves the records on to a new run
-  adds just those days to every notice that it keeps. That the last day moves by exactly as many on
-  the local calendar, and what `status` shows, are only tested.
-- **Notices.** Each notice that's saved was there already, for an item with the same name and
-  hashes, and ends no sooner than it did, or has the chosen period, counted from a time that was
-  read after the page was printed. That page was made from a line for the item, and the notice ends
-  at the time in that line, or later only if its full period needs that. Trusting the clock
-  withdraws every notice. The page's wording, its local dates, that `status` gives the same ones,
-  and telling whether it was printed, are only tested.
-- **A chosen last day.** The rules above hold for it too. Before its page is printed, and again
-  after, the records are saved with the end of that day as the earliest that anything on the page
-  can go. Nothing is rescued or used, beyond what any notice finds when it looks at the waiting
-  area. A day that's refused saves and prints nothing. Which days are refused, when a day ends, that
-  no item gets a later day than it needs, and that the old dates are back if printing fails, are
-  only tested.
-- **Edits.** An item is sent for deletion only if a last look, in the private folder that it has
-  been moved to, gives the hashes in its saved record. That those hashes notice an edit is only
-  tested. A program that's already inside the item can still write to it after that look, so
-  erasing it is tried before the tidy goes on.
-- **One way to delete.** Apart from litter in a holder, files are removed only from the bin, only an
-  item that has passed those checks is moved there, and no move replaces anything. The only files
-  that are written are the records and the sign. Nothing is erased from the bin unless a fresh look
-  at the mounts finds none at or in it. This is about the folders that each call is given. That an
-  item's name leads no deeper than a thing in a split folder, that no link is followed, and finding
-  the mounts, are only tested.
-- **Holders.** Removing a holder removes only files with litter's names, directly in it, and then
-  the folder if it's empty. Which names are litter's, and which folders are holders, are only
+Each proof is about one run, and takes the saved records and what the program sees on the disk as
+true. The main claims are at the top of `src/main.stet`. Several rules share these gaps:
+
+- **Seeing the disk is only tested.** That includes reading files' dates, finding mounts, following
+  no links, and that an edit changes the fingerprint while a move or a neighbour's use doesn't.
+  Changes to litter, which includes any file whose name starts with `~$` or `._`, are ignored.
+- **Recognizing an item is only tested.** The proofs follow it by its name, or by the identity that
+  the disk gives it. **A file that's renamed or filed, and saved as a new file before the next tidy,
+  has neither, and loses its life.** Many editors save that way. An item that replaces one with the
+  same name and fingerprint is taken for that one.
+- **Time is what the computer's clock says.** Reading how long Linux has been running, remembering a
+  jump, and turning times into local dates are only tested. So is all that `status` shows.
+
+### Deleting
+- **Not before its time.** An item is deleted only if the records have a notice for it, both its
+  full period and its end date have passed, and the clock doesn't look wrong, as NOTES.md defines
+  that.
+- **Time switched off.** At most 8 unseen days between two runs count towards a notice's period. The
+  rest is added to it, rounded up to whole days. That its last day moves by exactly as many is only
   tested.
-- **An item keeps its life,** which is its last use, the lifetime that it has earned, the date that
-  it's spared until and the months when it was used. What a tidy saves has the life of each item
-  that it surveyed in the shared folder, under its old name or a new one, and bringing the records
-  up to date keeps those of items there that can't be surveyed. `setup` and `notice` keep every
-  life. An item is known by its name, or by the identity that the disk gives it unless it has taken
-  the place of one with the same hash. That an identity survives a move, and that `setup` starts
-  empty records only if there are none, are only tested.
-- **Splitting and joining.** If a folder had earned a lifetime, the step that splits it gives each
-  thing that lifetime and at least as long to stay. Otherwise a thing's new record has its newest
-  file's date, if that's between 1970 and now. Either way that record is spared for each season in
-  the folder's months in which it has a file. A join saves the folder with the life of each thing
-  that it found there, and the step that joins it keeps its own too, so no thing's idle day comes
-  sooner, whatever the periods become. Both commands keep every other item's life, and a renamed
-  split folder's things keep theirs. The refusals, which life a split starts from, a season that
-  filing has hidden, finding a renamed or filed split folder, that renaming it is no use of its
-  things, and that filing it passes on its own life and those of things that can't be traced, are
+- **Not if it's edited.** An item is deleted only if a last look, in a private folder, finds the
+  fingerprint and contents that were recorded. A program that's already inside it can still save
+  after that look, and the save is lost. To keep that time short, erasing it is tried at once.
+- **Nothing else goes.** Files are erased only from the program's bin, which only an item that has
+  passed those checks can enter, and not while a mount is found at or in it. The one exception is
+  litter directly in a holder that's being removed. No move replaces anything, and only the records
+  and the sign in `Leaving Soon` are written. Which names are litter, which folders are holders, and
+  that an item's name leads to nothing but that item, are only tested.
+
+### Notices
+- **A period starts only after printing.** A new notice has the full period that was set, counted
+  from after its page was printed. It ends at the time that was worked out for that page, or later
+  only if its full period needs that. The page's wording, and telling whether it was printed, are
   only tested.
-- **Filing.** A folder in which a tidy finds an item that has left its place at the top is saved
-  with all of that item's life as well as its own, so neither goes idle sooner. Finding it there,
-  remembering it while part of the shared folder can't be read, and that nothing doubles and a copy
-  passes nothing on, are only tested.
-- **Rescues.** An item that a tidy finds dragged back, under any name, is saved with all of its life
-  and at least twice its lifetime, up to a century, provided that nothing has taken its place in the
-  waiting area. That never brings forward the day when it goes idle, whatever the periods become.
-  Bringing the records up to date gives the same reward to an edited item that's back, and to a
-  folder that holds part of a rescued one, though if there are several the proof covers just one.
-  The step that forgets a rescued item does so only if it, part of it or something of its name is in
-  the shared folder, if it has been matched with a namesake in another folder, or if everything was
-  looked through and it's nowhere. That an edited item is put back, that a copy is rewarded,
-  matching namesakes, that a part can be recognized after an edit, and that a rescue is noticed
-  after a tidy was cut short, are only tested.
-- **Use.** Bringing the records up to date gives each surveyed item a last use no earlier than its
-  newest file, unless that's dated in the future, and each month so far in which its files are
-  dated. It marks the current month too if the item's hash has changed, or if it's known by its
-  identity and has turned up under a new name or been dragged back to a free one. Reading the files'
-  dates is only tested.
-- **Its own moves aren't use.** Recording a move leaves a life as it was, and so does a look at an
-  item whose name and hash are unchanged, unless it holds something that was rescued or filed, is
-  back after a tidy couldn't find it, or its files have dates that the life lacks. Those dates bring
-  its last use no later than its newest file. This goes for each thing in a split folder too. That
-  neither a move nor what happens to its neighbours changes its hash is only tested.
-- **Seasons.** Whenever months of use are added to a life, each season in them, as NOTES.md defines
-  it, spares the item to the end of the 13th month after. Working out the months from the files'
-  dates is only tested.
-- **Only an idle item is moved.** Its lifetime and any date that it's spared until have passed by
-  the computer's clock, the move is in the saved records, and a last look after that save gives the
-  hash in those records. One that's edited between that look and the move is rescued, which is only
-  tested.
+- **A notice's end never moves earlier,** and it never passes to an item with another name,
+  fingerprint or contents. The step that trusts the clock withdraws every notice. That
+  `--trust-clock` takes that step is only tested.
+- **A chosen last day is kept.** Before its page is printed, the day is saved as the earliest that
+  anything on the page can go, and that still holds once it's printed. Choosing it rescues nothing
+  and is no use of anything. A day that's refused saves and prints nothing. Which days are refused,
+  that no item gets a later day than it needs, and that the old dates are back if printing fails,
+  are only tested.
+
+### Lives
+- **Only an idle item is moved.** Its lifetime and any date that it's spared until have passed, the
+  move is saved in the records first, and a last look finds its fingerprint unchanged. That an edit
+  between that look and the move rescues it is only tested.
+- **An item keeps its life.** A tidy saves the life of each item that it recognizes in the shared
+  folder. `setup` and `notice` keep every life, and `split` and `join` keep those outside their
+  folder. That `setup` starts empty records only if there are none is only tested.
+- **A rescue doubles the lifetime,** up to a century, and never brings forward the day when the item
+  goes idle, whatever the periods become. That's proved for an item that's dragged back under any
+  name, if nothing has taken its place in `Leaving Soon`. That an edited item is put back, that a
+  copy is rewarded, and that a rescue is noticed after a tidy was cut short, are only tested.
+- **Filing passes a life on.** A folder in which a tidy finds a filed item is saved with that item's
+  life as well as its own, so neither's present idle day comes sooner. Finding it there, and that
+  nothing doubles and a copy passes nothing on, are only tested.
+- **Joining does too.** The folder is saved with the life of each thing that was found in it, so no
+  thing's present idle day comes sooner, whatever the periods become.
+- **A season spares an item** to the end of the 13th month after it. A season takes use in two
+  months about a year apart, with two whole months' rest between. **So an annual folder isn't always
+  spared:** not in its first year, and not if other use has filled in that rest. Filing or joining
+  can fill it in, since the folder then has the months of everything in it.
+
+### Proved only for one step
+These hold for the step that works out the new records. That the right records go into it, and that
+its answer is what's saved, are only tested.
+
+- **Use counts.** An item's last use is no earlier than its newest file, unless that's dated in the
+  future. Its months of use include those of its files so far, and the month in which it's found
+  changed, renamed or dragged back.
+- **Its own moves aren't use.** Recording a move leaves a life as it was. So does a look at an item
+  or a thing whose name and fingerprint are unchanged, unless it holds something rescued or filed,
+  or is back after going missing. If its files have dates that its life lacks, those are added.
+- **Other rescues are rewarded too:** an edited item that's back, and a folder that holds part of a
+  rescued one. If it holds parts of several, the proof covers just one. A rescued item is forgotten
+  only once it, part of it or something of its name has been found, or everything has been looked
+  through and it's nowhere.
+- **Lives are kept** for items that can't be looked through, for the things in a renamed split
+  folder, and for a joined folder from before its split.
+- **A split shares out the folder's life.** If the folder had earned a lifetime, each thing has that
+  lifetime and at least as long to stay. Otherwise it goes by its newest file, if that's dated
+  between 1970 and now. A thing is spared for one of the folder's seasons if it has a file dated in
+  the later of the season's two months. One with only older files may be idle at once.
+
+Everything else about split folders is only tested, including the refusals, finding one that has
+been renamed or filed, and what filing it passes on.
 
 ## What's checked as it runs
 
