@@ -1,0 +1,58 @@
+// Once an item has a season, it keeps it for as long as it's used then.
+import server/scenarios
+import ./busy_hall { in_empty_hall, on_day, outlook, output_of, put_dated, split_folder, tidy }
+import ./hall { drag, put }
+
+const used_each_june =
+  "last used 10 June 2030, stays until 1 August 2031 (used around June each year)"
+
+// Gives a folder a file for each of these months, which are written as "2030-06".
+fn put_months(folder: Str, months: Str, day: Str) {
+  for month in months.words() { put_dated("{folder}/{month}", "{month}-{day}") }
+}
+
+// Where Fete is once it has been put together with Rota, and the item that it's then part of.
+table Merger   | fete: Str     | item: Str {
+  fete_in_rota | "Rota/Fete"   | "Rota"
+  rota_in_fete | "Fete"        | "Fete"
+  joined       | "Events/Fete" | "Events"
+}
+
+test "an annual folder keeps its season once it's put together with a busy one" with scenarios {
+  merger = each(Merger.all)
+  in_empty_hall(() => {
+    on_day("2030-04-10")
+    within = if merger is :joined { "Events/" } else { "" }
+    put_months("{within}Fete", "2028-06 2029-06", "10")
+    put_months("{within}Rota", "2029-07 2029-08 2029-09 2029-10 2029-11 2029-12", "05")
+    put_months("{within}Rota", "2030-01 2030-02 2030-03 2030-04", "05")
+    if merger is :joined { split_folder("Events") }
+    expect tidy() == ""
+    match merger {
+      :fete_in_rota => drag("Fete", "Rota/Fete")
+      :rota_in_fete => drag("Rota", "Fete/Rota")
+      :joined => _ = output_of("join", "Events")
+    }
+
+    expect tidy() == ""
+    on_day("2030-06-10")
+    put("{merger.fete}/poster")
+    expect tidy() == "" and outlook(merger.item) == used_each_june
+    on_day("2030-12-10")
+    expect tidy() == ""
+  })
+}
+
+test "a busy year doesn't end a season, and steady use doesn't start one" with scenarios {
+  in_empty_hall(() => {
+    on_day("2030-06-20")
+    put_months("Fete", "2027-06 2028-06 2029-06 2029-08 2029-10 2029-12", "10")
+    put_months("Fete", "2030-02 2030-04 2030-06", "10")
+    for month in 0..30 {
+      put_months("Rota", "{2028 + month / 12}-{(month % 12 + 1).zero_pad(2)}", "05")
+    }
+
+    expect outlook("Fete") == used_each_june
+    expect outlook("Rota") == "last used 5 June 2030, stays until 1 December 2030"
+  })
+}
