@@ -35,10 +35,12 @@ pub type Life {
       and @earned_days >= old @earned_days
       and @spared_until >= old @spared_until
       and @months_used.has_all(old @months_used)
+      and @known_seasons.has_all(old @known_seasons)
   }
 
   claim every method {
-    identical(@months_used, old @months_used) or @is_spared_for_seasons()
+    (identical(@months_used, old @months_used) and identical(@known_seasons, old @known_seasons))
+      or @is_spared_for_seasons()
   }
 
 pub Life is Json
@@ -52,7 +54,8 @@ pub spec fn Life.keeps(self, earlier: Life) -> Bool {
   @last_used >= earlier.last_used
     and @earned_days >= earlier.earned_days
     and @spared_until >= earlier.spared_until
-    and every month in earlier.months_used { @months_used.has(month) }
+    and (every month in earlier.months_used { @months_used.has(month) })
+    and every month in earlier.known_seasons { @known_seasons.has(month) }
 }
 
 // It has all that the rescued one had, and twice its lifetime, up to a century.
@@ -68,10 +71,13 @@ pub spec fn Life.has_earnings_of(self, folder: Life) -> Bool {
       and @spared_until >= folder.spared_until)
 }
 
-// After each season, it's spared until the next is over, even if that comes a month late.
+// It knows each of its seasons, whether that's a first one or renews another. After each, it's
+// spared until the next is over, even if that comes a month late.
 spec fn Life.is_spared_for_seasons(self) -> Bool {
   every month in @months_used {
-    if seasons.is_season(@months_used, month) { seasons.month_of(@spared_until) > month + 13 }
+    if seasons.is_season(@months_used, month) or seasons.is_renewal(@known_seasons, month) {
+      @has_season(month) and seasons.month_of(@spared_until) > month + 13
+    }
   }
 }
 

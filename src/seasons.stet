@@ -19,6 +19,11 @@ pub spec fn is_season(used: Set<Month>, month: Month) -> Bool {
   }
 }
 
+// Use in this month renews one of these seasons, whatever use came between.
+pub spec fn is_renewal(seasons: Set<Month>, month: Month) -> Bool {
+  any season in seasons { 11 <= month - season <= 13 }
+}
+
 spec fn has_rest_between(used: Set<Month>, earlier: Month, later: Month) -> Bool {
   any rest in earlier + 1..later - 1 { not used.has(rest) and not used.has(rest + 1) }
 }
