@@ -31,6 +31,7 @@
 11. Joining never brings forward the day when anything goes idle.
 12. Just after a notice is printed, status gives each item on it the day that the page gave.
 13. Choosing a day rescues nothing, and counts as use of nothing.
+14. Other use never takes a season from something that we go on using at that season.
 
 ## Other rules
 ### Use
@@ -46,14 +47,18 @@
 - A renamed item keeps its lifetime and its seasons. If it takes another's name, it has the better
   of the two. On a disk that keeps no creation times, something new can be taken for an item that
   has been removed, and so get its life, or give it to the folder that it's in.
-- An item is seasonal if it was used in two months that are 11 to 13 months apart, with two whole
-  months' rest somewhere between. It's spared to the end of the 13th month after the later one.
-  One use isn't a pattern, so an annual folder isn't spared in its first year.
+- An item gets its first season if it was used in two months that are 11 to 13 months apart, with
+  two whole months' rest somewhere between. It's spared to the end of the 13th month after the later
+  one. One use isn't a pattern, so an annual folder isn't spared in its first year.
+- Use 11 to 13 months after the later month of any of its seasons, its own or passed on, renews that
+  season, whatever use came between. Files' dates count for that too.
+- A renewal that an earlier version missed counts once the records are next read, but it brings back
+  no waiting item, and moves no date that's on a notice.
 
 ### Filing
 - When an item that isn't waiting is moved into a folder, new or old, at any depth, the top folder
-  keeps the best of its own life and that item's: earned lifetime, date spared until and months of
-  use. That includes any use of the item since the last tidy, before or after the move.
+  keeps the best of its own life and that item's: earned lifetime, date spared until, seasons and
+  months of use. That includes any use of the item since the last tidy, before or after the move.
 - It isn't a rescue, so nothing doubles and nothing is reported. A copy passes nothing on.
 - Only a whole item has a life to pass on, and a thing in a split folder is one. So once a tidy has
   seen Fete filed in Events, its life belongs to Events, and doesn't follow it if it's moved on.

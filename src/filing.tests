@@ -102,7 +102,7 @@ test "a folder's own new season isn't hidden by the steady use of what's filed i
     put("Panto/this year")
     file("Rota", "Panto")
     expect caretaker("tidy") == ""
-    expect standing("Panto").ends_with("stays until 1 March 2031")
+    expect standing("Panto").ends_with("stays until 1 March 2031 (used around January each year)")
   })
 }
 

@@ -173,6 +173,7 @@ pub type Ledger {
   pub readonly policy: Policy = Policy {},
   pub readonly last_run: Reading? = none,
   has_looked: Bool = false,
+  lists_seasons: Bool = false,  // whether each life lists all of its seasons
   always_blocked: Set<Text> = Set(),  // those that every look, from the first, has found blocked
   pub readonly home: Map<Text, Item> = Map(),  // the items at the top and in split folders
   pub readonly waiting: Map<Text, Waiting> = Map(),
@@ -209,11 +210,24 @@ pub type Ledger {
     forget_strays,
     rename_splits,
     end_splits,
+    recover_seasons,
   ] { identical(@strays, old @strays) }
 
 pub Ledger is Json { is_saved = true }
 
 pub fn Ledger.new() -> Ledger { Ledger {} }
+
+// Brings up to date the records of a version that didn't renew seasons.
+pub fn Ledger.recover_seasons(edit self) {
+  claim every identity, was in old @strays { has_stray(@strays, identity, was.item.life) }
+
+  if @lists_seasons { return }
+  for _, edit item in @home { item.life.recover_seasons() }
+  for _, edit record in @waiting { record.item.life.recover_seasons() }
+  for _, edit stray in @strays { stray.item.life.recover_seasons() }
+  for _, edit split in @splits { split.life.recover_seasons() }
+  @lists_seasons = true
+}
 
 pub fn Ledger.set_policy(edit self, policy: Policy) { @policy = policy }
 

@@ -43,8 +43,9 @@ fn thing_at_split(seen: Survey, folder: Life, now: Moment) -> Item {
   }
 
   claim every month in seen.months {
-    if month <= seasons.month_of(now) and seasons.is_season(folder.months_used, month) {
-      seasons.month_of(result.life.spared_until) > month + 13
+    if month <= seasons.month_of(now) and folder.known_seasons.has(month) {
+      result.life.known_seasons.has(month)
+        and seasons.month_of(result.life.spared_until) > month + 13
     }
   }
 

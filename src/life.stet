@@ -26,8 +26,8 @@ pub type Life {
   pub readonly spared_until: Moment,     // it isn't idle before this, whatever its lifetime
   // These are remembered, since last year's poster is often saved over, and its date with it.
   pub readonly months_used: Set<Month>,
-  // The months of what's filed in a folder can fill in the rest that made one of its seasons.
-  known_seasons: Set<Month> = Set(),
+  // The later month of each season. Other use can fill in the rest by which one was found.
+  pub readonly known_seasons: Set<Month> = Set(),
 }
   // Nothing that happens to an item takes away time that it had.
   claim every method {
@@ -76,7 +76,7 @@ pub spec fn Life.has_earnings_of(self, folder: Life) -> Bool {
 spec fn Life.is_spared_for_seasons(self) -> Bool {
   every month in @months_used {
     if seasons.is_season(@months_used, month) or seasons.is_renewal(@known_seasons, month) {
-      @has_season(month) and seasons.month_of(@spared_until) > month + 13
+      @known_seasons.has(month) and seasons.month_of(@spared_until) > month + 13
     }
   }
 }
@@ -112,18 +112,24 @@ pub fn Life.spare_until(edit self, until: Moment) { @spared_until = max(@spared_
 
 // Notes months in which the item was used, and spares it until its next season if it has one.
 pub fn Life.record_months(edit self, months: [Month]) {
-  claim if seasons.latest_season(@months_used) is some(season) {
-    @spared_until >= seasons.end_of_next(season)
-  }
-
   claim every month in months { @months_used.has(month) }
   claim @is_spared_for_seasons()
+  claim every month in @known_seasons { seasons.month_of(@spared_until) > month + 13 }
 
-  @known_seasons.extend(@all_seasons())
   @months_used.extend(months)
-  if seasons.latest_season(@months_used) is some(season) {
-    @spare_until(seasons.end_of_next(season))
-  }
+  seasons.learn(edit @known_seasons, @months_used)
+  if @latest_season() is some(season) { @spare_until(seasons.end_of_next(season)) }
+}
+
+pub fn Life.latest_season(self) -> Month? { @known_seasons.keys().max() }
+
+// Older records may not list every season, but the date that it's spared until gives away the
+// latest.
+pub fn Life.recover_seasons(edit self) {
+  claim @keeps(old self) and @is_spared_for_seasons()
+
+  @known_seasons.add_all(@months_used.filter(month => seasons.end_of_next(month) == @spared_until))
+  @record_months([])
 }
 
 // Takes over all that another record of this item had.
@@ -133,7 +139,7 @@ pub fn Life.inherit(edit self, other: Life) {
   @earned_days = max(@earned_days, other.earned_days)
   @record_use(other.last_used)
   @spare_until(other.spared_until)
-  @known_seasons.extend(other.all_seasons())
+  @known_seasons.add_all(other.known_seasons)
   @record_months(other.months_used.keys())
 }
 
@@ -155,34 +161,22 @@ pub fn Life.split_from(edit self, folder: Life) {
   }
 
   claim every month in old @months_used {
-    if seasons.is_season(folder.months_used, month) { seasons.month_of(@spared_until) > month + 13 }
+    if folder.known_seasons.has(month) {
+      @known_seasons.has(month) and seasons.month_of(@spared_until) > month + 13
+    }
   }
 
-  in_season = @months_used.keys().filter(month => folder.has_season(month))
-  for at, month in in_season {
-    invariant every done in in_season[..at] { seasons.month_of(@spared_until) > done + 13 }
+  in_season = @months_used.intersection(folder.known_seasons)
+  @known_seasons.add_all(in_season)
 
-    @spare_until(seasons.end_of_next(month))
-
-    // With the other month of the pair, `status` can say why it stays.
-    if seasons.year_before(folder.months_used, month) is some(earlier) { @record_months([earlier]) }
-  }
+  // It has the other month of each pair too.
+  @record_months(in_season.filter_map(month => seasons.year_before(folder.months_used, month)))
 
   if folder.earned_days == 0 { return }
   @earned_days = max(@earned_days, folder.earned_days)
   @record_use(folder.last_used)
   @spare_until(folder.spared_until)
 }
-
-// Older records have no known seasons, but the date that it's spared until gives away the latest.
-fn Life.has_season(self, month: Month) -> Bool {
-  @months_used.has(month)
-    and (seasons.is_return(@months_used, month)
-      or @known_seasons.has(month)
-      or seasons.end_of_next(month) == @spared_until)
-}
-
-fn Life.all_seasons(self) -> List<Month> { @months_used.keys().filter(month => @has_season(month)) }
 
 // Gives this item twice the lifetime of the one that was rescued, counted from now. That's usually
 // the same item, but may be one that was dragged into this folder.

@@ -32,3 +32,11 @@ test "lifetimes stop growing at a century" {
   for _ in 0..70 { life.reward_rescue(copy life, Policy {}, day(0)) }
   expect life.days(Policy {}) == 36_500
 }
+
+test "a notice that ends on the first of a month doesn't give steady use a season" {
+  var life = Life.new(day(0))
+  life.record_months(List.filled_by(14, month => Month(month)))
+  life.spare_until(seasons.end_of_next(0))
+  life.record_months([14])
+  expect life.latest_season() is none
+}

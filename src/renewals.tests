@@ -1,7 +1,7 @@
 // Once an item has a season, it keeps it for as long as it's used then.
-import server/scenarios
+import server/scenarios { write_file }
 import ./busy_hall { in_empty_hall, on_day, outlook, output_of, put_dated, split_folder, tidy }
-import ./hall { drag, put }
+import ./hall { drag, put, wait_until }
 
 const used_each_june =
   "last used 10 June 2030, stays until 1 August 2031 (used around June each year)"
@@ -45,14 +45,54 @@ test "an annual folder keeps its season once it's put together with a busy one" 
 
 test "a busy year doesn't end a season, and steady use doesn't start one" with scenarios {
   in_empty_hall(() => {
+    // The ticket's answer for Rota is counted from midnight.
+    wait_until("2030-06-05T00:00:00+01:00")
+    put("Rota/2030-06")
     on_day("2030-06-20")
     put_months("Fete", "2027-06 2028-06 2029-06 2029-08 2029-10 2029-12", "10")
     put_months("Fete", "2030-02 2030-04 2030-06", "10")
-    for month in 0..30 {
+    for month in 0..29 {
       put_months("Rota", "{2028 + month / 12}-{(month % 12 + 1).zero_pad(2)}", "05")
     }
 
     expect outlook("Fete") == used_each_june
     expect outlook("Rota") == "last used 5 June 2030, stays until 1 December 2030"
+  })
+}
+
+test "a season that's shared out by a split is renewed, however busy the thing is" with scenarios {
+  in_empty_hall(() => {
+    put_months("Events/Jubilee", "2028-06", "10")
+    put_months("Events/Fete", "2029-06", "10")
+    expect tidy() == ""
+    put_months("Events/Fete", "2028-08 2028-10 2028-12 2029-02 2029-04", "10")
+    put_months("Events/Fete", "2029-08 2029-10 2029-12", "10")
+    split_folder("Events")
+    for month in ["02", "04", "06"] {
+      on_day("2030-{month}-10")
+      put("Events/Fete/poster")
+      _ = tidy()
+    }
+
+    expect outlook("Events/Fete") == used_each_june
+  })
+}
+
+// Month 24353 is June 2029, when Fete had its season. It has been used in every month since.
+test "a renewal that older records missed is found when they're read" with scenarios {
+  known = each("", `,"known_seasons":[24353]`)
+  months = List.filled_by(13, offset => "{24_353 + offset}").join(",")
+  in_empty_hall(() => {
+    on_day("2030-06-10")
+    put("Fete/poster")
+    write_file(
+      "hall/.leaving-soon/records.json",
+      """
+        \{"home":\{"Fete":\{"identity":1,"stamp":2,"life":\{"last_used":"2030-06-10T12:00:00Z",
+        "earned_days":0,"spared_until":"2030-08-01T00:00:00Z","months_used":[{months}]{known}}}}}
+        """,
+    )
+
+    expect outlook("Fete") == used_each_june
   })
 }

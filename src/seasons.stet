@@ -11,8 +11,8 @@ pub fn month_of(moment: Moment) -> Month {
 
 pub fn name_of(month: Month) -> Str { time.month_names[month % 12] }
 
-// The rule as NOTES.md gives it: the item was used in this month and 11 to 13 months before, with
-// two whole months' rest somewhere between.
+// The rule for a first season, as NOTES.md gives it: the item was used in this month and 11 to 13
+// months before, with two whole months' rest somewhere between.
 pub spec fn is_season(used: Set<Month>, month: Month) -> Bool {
   used.has(month) and any earlier in used {
     11 <= month - earlier <= 13 and has_rest_between(used, earlier, month)
@@ -20,8 +20,8 @@ pub spec fn is_season(used: Set<Month>, month: Month) -> Bool {
 }
 
 // Use in this month renews one of these seasons, whatever use came between.
-pub spec fn is_renewal(seasons: Set<Month>, month: Month) -> Bool {
-  any season in seasons { 11 <= month - season <= 13 }
+pub spec fn is_renewal(known: Set<Month>, month: Month) -> Bool {
+  any season in known { 11 <= month - season <= 13 }
 }
 
 spec fn has_rest_between(used: Set<Month>, earlier: Month, later: Month) -> Bool {
@@ -55,15 +55,34 @@ pub fn year_before(used: Set<Month>, month: Month) -> Month? {
   used.keys().filter(earlier => 11 <= month - earlier <= 13).min()
 }
 
-// Returns the latest month in which the item came back into season.
-pub fn latest_season(used: Set<Month>) -> Month? {
+// Adds the seasons that these months of use show to those that are known.
+pub fn learn(edit known: Set<Month>, used: Set<Month>) {
+  claim known.has_all(old known)
   claim every month in used {
-    if is_season(used, month) { result is some(latest) and latest >= month }
+    if is_season(used, month) or is_renewal(known, month) { known.has(month) }
   }
 
-  claim if result is some(latest) { is_season(used, latest) }
+  claim every month in known {
+    (old known).has(month)
+      or is_season(used, month)
+      or (used.has(month) and is_renewal(known, month))
+  }
 
-  used.keys().filter(month => is_return(used, month)).max()
+  months = used.keys().sorted()  // Each renewal can lead to the next.
+  for at, month in months {
+    invariant known.has_all(old known)
+    invariant every done in months[..at] {
+      if is_season(used, done) or is_renewal(known, done) { known.has(done) }
+    }
+
+    invariant every each in known {
+      (old known).has(each) or is_season(used, each) or (used.has(each) and is_renewal(known, each))
+    }
+
+    if is_return(used, month) or known.any(season => 11 <= month - season <= 13) {
+      known.add(month)
+    }
+  }
 }
 
 // When the next season after this one has passed, even if it comes a month late.

@@ -2,6 +2,12 @@ fn month(text: Str) -> Month {
   month_of((time.YearMonth.parse(text) else panic("it's a month")).first_day().start_of_day())
 }
 
+fn latest_season(used: Set<Month>) -> Month? {
+  var known = Set<Month>()
+  learn(edit known, used)
+  known.keys().max()
+}
+
 fn season(used: Str) -> Month? { latest_season(Set.of(used.words().map(text => month(text)))) }
 
 expect season("") is none

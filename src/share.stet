@@ -136,7 +136,10 @@ pub fn Share.load(self) -> Ledger {
     fail error.other("{@private.name_of(records_file)} is damaged: {e}")
   }
 
+  spec on_disk = ledger
+  ledger.recover_seasons()
   @settle_moves(edit ledger)
+  prove ledger.keeps_lives(on_disk) and ledger.has_no_new_notice(on_disk)
   @follow_splits(edit ledger)
   ledger
 }

@@ -5,6 +5,14 @@ import ./ledger { Split }
 import ./survey { Obstacle }
 
 fn Share.follow_splits(self, edit ledger: Ledger) {
+  claim identical(ledger.waiting, old ledger.waiting)
+  claim if Ledger.rename_splits called {
+    last Ledger.rename_splits(_, new_names) returned _
+      and ledger.keeps_lives_through(old ledger, new_names)
+  } else {
+    identical(ledger.home, old ledger.home)
+  }
+
   if ledger.splits.is_empty() { return }
 
   // A disk that ignores case would still open a folder by its old spelling.

@@ -49,7 +49,7 @@ fn outlook(life: Life, policy: Policy, local: Zone, now: Moment) -> Text {
 }
 
 fn reason_to_stay(life: Life, policy: Policy) -> Text {
-  if seasons.latest_season(life.months_used) is some(season)
+  if life.latest_season() is some(season)
       and seasons.end_of_next(season) == life.idle_from(policy) {
     return " (used around {seasons.name_of(season)} each year)"
   }
