@@ -32,6 +32,7 @@
 12. Just after a notice is printed, status gives each item on it the day that the page gave.
 13. Choosing a day rescues nothing, and counts as use of nothing.
 14. Other use never takes a season from something that we go on using at that season.
+15. The program never acts on records that another user can change.
 
 ## Other rules
 ### Use
@@ -108,6 +109,11 @@ These get the ordinary lifetime:
 - Something rescued that's both renamed and edited, if it was also saved as a new file or put in
   another folder.
 - An item that isn't waiting, and is renamed while it can't be opened, or a file that's filed then.
+
+### The records
+- Every command refuses if `.leaving-soon`, or anything that others can reach through it, belongs to
+  another user or lets its group or everyone write. So once it has mode 700, the modes of what's in
+  it don't matter, unless `records.json` has a hard link. That file always has to be the user's own.
 
 ### Left alone
 - Hidden names, links, pipes and `lost+found` at the top are never judged.

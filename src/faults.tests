@@ -157,7 +157,7 @@ test "a rescue at any point in the tidy that would delete it succeeds" with scen
 // doesn't change the hash of the contents, so only the survey that follows can notice one.
 test "a file that's added to a hidden item rescues it, until the last survey has listed it"
     with scenarios {
-  last_listing = 95  // the file operation at which that survey lists Due
+  last_listing = 97  // the file operation at which that survey lists Due
   operation = each(1..=last_listing)
   before_busy_tidy(() => {
     (_, was_hidden) = sim.pause_at_file_operation(

@@ -8,6 +8,7 @@ import io
 import json
 import unix
 import zone { Zone }
+import ./access
 import ./clock_check { Reading }
 import ./ledger { Ledger }
 import ./mounts
@@ -46,6 +47,12 @@ pub fn Share.open(path: Path) -> Share {
       and io.Folder.subfolder(result.private, "deleting") returned result.bin
   }
 
+  // Every command comes this way, and changes nothing in records that someone else can change.
+  claim if succeeds { check_private(result.private) returned _ }
+  claim if check_private failed {
+    make_area never called and own_folder never called and Share.return_hidden never called
+  }
+
   top = io.Folder.open_to_edit(path)
   private = top.subfolder(names.private_folder) catch io.Error { reason: :missing, .. } {
     fail not_set_up(top)
@@ -57,6 +64,7 @@ pub fn Share.open(path: Path) -> Share {
   }
 
   lock = private.lock()
+  check_private(private)
   if not top.exists(names.waiting_area) { make_area(top, private) }
   area = top.subfolder(names.waiting_area)
   hidden = own_folder(private, "checking")
@@ -66,8 +74,26 @@ pub fn Share.open(path: Path) -> Share {
   share
 }
 
+// Fails if anyone but this user can change what's in the program's folder.
+fn check_private(private: io.Folder) {
+  if access.is_open_to_change(private) {
+    fail error.other(
+      "other users can change what's in {private.name}. If you're sure that nobody has, run `chmod 700` on it. Otherwise remove it, and set up again"
+    )
+  }
+
+  // Closing the folder doesn't make the records in it ours, or close another way to them.
+  records = file_details.metadata_in(private, records_file) else return
+  if records.user != unix.Process.user()
+      or (records.links > 1 and access.lets_others_change(records)) {
+    fail error.other(
+      "another user can change {private.name_of(records_file)}. If you're sure that nobody has, make it yours and run `chmod 600` on it. Otherwise remove {private.name}, and set up again"
+    )
+  }
+}
+
 fn own_folder(private: io.Folder, name: Str) -> io.Folder {
-  private.make_folders(name)
+  private.make_folders(name, mode: 0o700)
   private.subfolder(name)
 }
 
@@ -215,7 +241,7 @@ pub fn Share.save(self, ledger: Ledger) {
 
   claim never uses files except [io.Folder.save]
 
-  @private.save(records_file, json.encode(ledger))
+  @private.save(records_file, json.encode(ledger), mode: 0o600)
 }
 
 pub fn Share.move_to_area(self, name: Str) {
@@ -242,7 +268,7 @@ pub fn Share.hide(self, name: Str) {
 
   if names.folder_of(name) is some(holder) {
     place = "{names.hidden_things}/{holder}"
-    if not @hidden.exists(place) { @hidden.make_folders(place) }
+    if not @hidden.exists(place) { @hidden.make_folders(place, mode: 0o700) }
   }
 
   @area.rename_new(name, names.when_hidden(name), into: @hidden)
