@@ -1,9 +1,10 @@
 // A holder shows its things to nobody who can't see them in their split folder.
 import file_details
 import io
+import sim
 import server/scenarios
-import ./busy_hall { in_empty_hall, on_day, put_dated, split_folder, tidy }
-import ./hall { by_hand, put, set_mode }
+import ./busy_hall { in_empty_hall, on_day, output_of, put_dated, run, split_folder, tidy }
+import ./hall { by_hand, drag, listing, put, set_mode }
 
 data Permissions { user: Int = 0, group: Int = 0, mode: Int }
 
@@ -51,4 +52,135 @@ test "a holder that someone made first is made private too" with scenarios {
     expect tidy() == "Moved to Leaving Soon: Accounts/2020.ods\n"
     expect permissions(holder)?.mode == 0o700
   })
+}
+
+fn set_permissions(path: Str, wanted: Permissions) {
+  Permissions { user, group, mode } = wanted
+  by_hand(() => {
+    top = io.Folder.open_to_edit("hall")
+    file_details.set_metadata(top, path, mode: mode, user: user, group: group)
+  })
+}
+
+// There are three users and three groups, and an owner can always do everything.
+type Id = Int where 0 <= it <= 2
+type Rights = Int where 0 <= it <= 0o77
+data Choice { user: Id, group: Id, rights: Rights }
+
+fn Choice.permissions(self) -> Permissions {
+  Permissions { user: @user, group: @group, mode: 0o700 + @rights }
+}
+
+// Whoever can read the folder can change the hall, so they get to write as well.
+fn Permissions.for_holder(self) -> Permissions {
+  Permissions { ..self, mode: @mode | (@mode & 0o044) >> 1 }
+}
+
+test "whatever is done to a split folder and its holder, a tidy makes that like a new one" (
+  folder: Choice,
+  tampered: Choice,
+  is_renamed: Bool,
+  is_due: Bool,
+) with scenarios {
+  with_accounts(0o755, () => {
+    _ = tidy()
+    set_permissions("Accounts", folder.permissions())
+    set_permissions(holder, tampered.permissions())
+    if is_renamed { drag("Accounts", "Money") }
+    if is_due { on_day("2030-02-01") }
+    expect tidy().contains("wages") == is_due
+    expect permissions(holder) == folder.permissions().for_holder()
+  })
+}
+
+// The program runs as user 0, who needs no leave.
+fn Permissions.shows_only_what(self, other: Permissions) -> Bool {
+  for user in 1..=3 {
+    for groups in 0..8 {
+      if @rights(user, groups) & ~other.rights(user, groups) & 0o5 != 0 { return false }
+    }
+  }
+
+  true
+}
+
+// `groups` has a bit for each group that the user is in.
+fn Permissions.rights(self, user: Int, groups: Int) -> Int {
+  if user == @user { 7 } else if (groups >> @group) & 1 == 1 { @mode >> 3 } else { @mode }
+}
+
+test "a holder whose name has passed to another split folder exposes the things of neither" (
+  first: Choice,
+  second: Choice,
+) with scenarios {
+  with_accounts(0o755, () => {
+    set_permissions("Accounts", first.permissions())
+    _ = tidy()
+    drag("Accounts", "Money")
+    put_dated("Accounts/sums", "2020-05-04")
+    set_permissions("Accounts", second.permissions())
+    split_folder("Accounts")
+    for _ in 0..2 {
+      result = run("tidy")
+      has_moved = listing(holder) == "2020.ods, sums"
+      now = permissions(holder) else panic("2020.ods is waiting")
+      expect now.shows_only_what(first.permissions())
+      expect if has_moved {
+        now == second.permissions().for_holder()
+      } else {
+        result.exit_code == 1
+      }
+    }
+  })
+}
+
+test "a holder that's swapped for an open one at any point in a tidy gets nothing private"
+    with scenarios {
+  set_time_limit(120s)
+  operation = each(1..=330)
+  with_accounts(0o700, () => {
+    for command in ["tidy", "notice"] { _ = output_of(command) }
+    put("{holder}/.keep")
+    on_day("2030-02-10")
+    (_, swapped) = sim.pause_at_file_operation(
+      operation,
+      1m,
+      () => run("tidy"),
+      _ => {
+        drag(holder, "Leaving Soon/.taken")
+        put("{holder}/.mine")
+        set_permissions(holder, Permissions { user: 1, mode: 0o777 })
+      },
+    )
+
+    if operation == 330 { expect swapped is none }  // So no point was left out.
+    expect listing(holder) == "" or permissions(holder) == Permissions { mode: 0o700 }
+  })
+}
+
+test "a private thing whose last check is cut short stays private, though its holder has gone"
+    with scenarios {
+  set_time_limit(120s)
+  is_replaced = each(true, false)
+  var times_hidden = 0
+  for operation in 1..=130 {
+    with_accounts(0o700, () => {
+      for command in ["tidy", "notice"] { _ = output_of(command) }
+      on_day("2030-02-10")
+      _ = sim.pause_at_file_operation(operation, 1m, () => run("tidy"), caller => sim.kill(caller))
+      if permissions(".leaving-soon/checking/.things/Accounts/2020.ods") is none { return }
+      times_hidden += 1
+      drag(holder, "Leaving Soon/.taken")
+      if is_replaced {
+        put("{holder}/.mine")
+        set_permissions(holder, Permissions { user: 1, mode: 0o777 })
+      }
+
+      _ = output_of("status")
+      expect listing("Leaving Soon/Accounts (rescued)") == "2020.ods"
+      expect permissions("Leaving Soon/Accounts (rescued)") == Permissions { mode: 0o700 }
+    })
+  }
+
+  expect times_hidden > 0
 }
