@@ -1,6 +1,10 @@
 # Notes
 
 ## Open questions about the spec
+- **Whose permissions does a holder get if it's for two split folders?** That happens when one takes
+  the name of another whose things are still waiting. By rule 16 it gets those of the more private,
+  so the other's things may be out of people's reach. A thing that would need it opened up stays at
+  home, and each tidy reports that and exits with 1, until the earlier things have gone.
 - **What if the chosen last day is too soon for an item?** The ticket puts everything under that
   day, but rules 1 and 7 outrank it. An item whose full period would be cut short, or that has been
   given a later day already, is listed under the day that a plain notice would give it. The rest get
@@ -33,6 +37,7 @@
 13. Choosing a day rescues nothing, and counts as use of nothing.
 14. Other use never takes a season from something that we go on using at that season.
 15. The program never acts on records that another user can change.
+16. A tidy never moves a thing into a holder where someone can read it who couldn't before.
 
 ## Other rules
 ### Use
@@ -91,8 +96,14 @@
 ### Holders
 - An idle thing waits in a *holder*, a folder in `Leaving Soon` with its split folder's name. It
   stays at home while something else there has that name, as an item does while a holder has its.
-- A holder has its split folder's permissions, but whoever can both read that folder and change the
-  shared folder can drag things out of it.
+- A holder has its split folder's owner and permissions, but whoever can both read that folder and
+  change the shared folder can drag things out of it. If the program's user can't give folders away,
+  it owns the holder instead.
+- Each tidy gives every holder those again, and does so once more just before a thing moves in. If
+  it can't, nothing moves in, and it reports that and exits with 1. A holder keeps what it has if
+  it's unreadable or a mount, or its split folder has been filed or removed.
+- A private thing whose holder is removed or replaced during its last check is rescued in a private
+  folder of its own, called `HOLDER (rescued)`.
 - A holder is never an item, and a tidy removes it once it has nothing but litter.
 - What's edited or put in a holder goes back into the split folder, under that folder's present
   name. Once the folder is filed or removed, it goes back to the top. Notices run on either way.

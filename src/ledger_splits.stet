@@ -289,9 +289,26 @@ fn Ledger.has_at_home(self, identity: u64?) -> Bool {
 pub fn Ledger.folder_for(self, name: Str) -> Text? {
   holder = try names.folder_of(name)
   number = @waiting.get(name)?.split else @holders.get(holder) else try @splits.get(holder)?.number
+  @split_folder(number)
+}
+
+// Returns the present name of the split folder with this number, unless it's gone or missing.
+pub fn Ledger.split_folder(self, number: Size) -> Text? {
   for folder, split in @splits {
     if split.number == number and names.is_item(folder) { return folder }
   }
 
   none
+}
+
+// The numbers of the split folders that a holder is for. It's *mixed* if there are several, as when
+// one has taken the name of another whose things are still waiting.
+pub fn Ledger.sources_of(self, holder: Str) -> List<Size> {
+  of_things = @waiting.filter_map((name, record) => {
+    if names.folder_of(name) == holder { record.split } else { none }
+  })
+
+  if not of_things.is_empty() { return Set.of(of_things).keys().sorted() }
+  if @holders.get(holder) is some(number) and @split_folder(number) is not none { return [number] }
+  if @splits.get(holder) is some(split) { [split.number] } else { [] }
 }

@@ -6,6 +6,7 @@ import io
 import system
 import time { Date }
 import zone { Zone }
+import ./access
 import ./board
 import ./clock_check
 import ./deletion
@@ -71,13 +72,13 @@ claim before Share.save(share, saved) {
 
 // An item is moved to the waiting area only if it's idle by the computer's clock, and only once the
 // move is in the saved records.
-claim before Share.move_to_area(_, name) {
+claim before Share.move_to_area(_, name, _, _) {
   last Share.save(_, saved) returned _
     and any Clock.now returned now { saved.is_moving_as_idle(name, now) }
 }
 
 // And a last look, after that save, found it just as it was when it was judged idle.
-claim before Share.move_to_area(share, name) {
+claim before Share.move_to_area(share, name, _, _) {
   last Share.save(_, saved) returned _
     and saved.waiting.get(name) is some(record)
     and after Share.save(_, _) returned _ {
@@ -113,6 +114,7 @@ claim never uses files except [
   io.Folder.sync,
   io.Folder.rename_new,
   io.Folder.remove_folder_if_empty,
+  access.copy_to,
   share.make_area,
   Share.make_holder,
   Share.save,

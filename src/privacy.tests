@@ -184,3 +184,44 @@ test "a private thing whose last check is cut short stays private, though its ho
 
   expect times_hidden > 0
 }
+
+test "nothing moves into a holder that can't be made private, and each tidy says so"
+    with scenarios {
+  with_accounts(0o700, () => {
+    scenarios.main_host().edit_disk(disk => { disk.fixed_mode = 0o755 })
+    put("{holder}/.keep")
+    for _ in 0..2 {
+      result = run("tidy")
+      expect (result.exit_code, result.stdout) == (1, "") and listing(holder) == ""
+      expect result.stderr.contains("couldn't set the permissions of the holder Accounts")
+    }
+  })
+}
+
+test "a holder is made private even while it's left alone for the records in it" with scenarios {
+  with_accounts(0o755, () => {
+    _ = tidy()
+    put("{holder}/.leaving-soon/records.json")
+    set_mode("Accounts", 0o700)
+    expect tidy().starts_with("Left for now") and permissions(holder)?.mode == 0o700
+  })
+}
+
+test "things join another folder's in a holder, unless that's the more private" with scenarios {
+  (first, second) = each((0o755, 0o755), (0o755, 0o700), (0o700, 0o755))
+  with_accounts(first, () => {
+    for command in ["tidy", "notice"] { _ = output_of(command) }
+    drag("Accounts", "Money")
+    put("Money/wages")
+    put_dated("Accounts/sums", "2020-05-04")
+    set_mode("Accounts", second)
+    split_folder("Accounts")
+    if first == 0o700 {
+      expect run("tidy").stderr.contains("has things from a more private folder")
+      on_day("2030-02-10")
+    }
+
+    expect tidy().ends_with("Moved to Leaving Soon: Accounts/sums\n")
+    expect permissions(holder) == Permissions { mode: second }.for_holder()
+  })
+}

@@ -244,12 +244,32 @@ pub fn Share.save(self, ledger: Ledger) {
   @private.save(records_file, json.encode(ledger), mode: 0o600)
 }
 
-pub fn Share.move_to_area(self, name: Str) {
+// For a thing, `is_mixed` says whether its holder is also for another split folder's things.
+pub fn Share.move_to_area(self, name: Str, ledger: Ledger, is_mixed: Bool) {
   claim before io.Folder.rename_new(source, moved, _, _, into) {
-    source == @top and moved == name and into == @area
+    if names.folder_of(name) is some(folder) {
+      // It's moved only to a holder that has just been given the permissions of where it's from.
+      io.Folder.subfolder(@top, folder) returned source
+        and moved == names.base_of(name)
+        and any access.copy_to(holder, original, _) returned _ {
+          original == source
+            and into == holder
+            and io.Folder.subfolder(@area, folder) returned holder
+        }
+    } else {
+      source == @top and moved == name and into == @area
+    }
   }
 
-  @top.rename_new(name, name, into: @area)
+  split = names.folder_of(name) else return @top.rename_new(name, name, into: @area)
+
+  // Both stay open throughout, so that nobody can put a folder of their own in either's place.
+  (folder, holder) = (@open_split(split, ledger.splits[split]), @area.subfolder(split))
+  if not @fit_holder(holder, folder, is_mixed) {
+    fail error.other("{holder.name} has things from a more private folder")
+  }
+
+  folder.rename_new(names.base_of(name), names.base_of(name), into: holder)
 }
 
 // Moves an item into this split folder, or else to the top, and returns the name that it has there.
@@ -263,19 +283,27 @@ pub fn Share.put_back(self, name: Str, folder: Str?) -> Text {
 
 pub fn Share.hide(self, name: Str) {
   claim before io.Folder.rename_new(source, moved, new_name, _, into) {
-    source == @area and moved == name and into == @hidden and new_name == names.when_hidden(name)
+    into == @hidden
+      and new_name == names.when_hidden(name)
+      and if names.folder_of(name) is some(holder) {
+        io.Folder.subfolder(@area, holder) returned source and moved == names.base_of(name)
+      } else {
+        source == @area and moved == name
+      }
   }
 
-  if names.folder_of(name) is some(holder) {
-    place = "{names.hidden_things}/{holder}"
-    if not @hidden.exists(place) { @hidden.make_folders(place, mode: 0o700) }
-  }
-
+  if names.folder_of(name) is some(holder) { return @hide_thing(name, holder) }
   @area.rename_new(name, names.when_hidden(name), into: @hidden)
 }
 
 pub fn Share.return_hidden(self) {
-  claim before io.Folder.rename_new(source, _, _, _, into) { source == @hidden and into == @area }
+  claim before io.Folder.rename_new(source, _, _, _, into) {
+    source == @hidden
+      and (into == @area or any io.Folder.subfolder(parent, _) returned folder {
+        parent == @area and into == folder
+      })
+  }
+
   claim before io.Folder.remove_folder_if_empty(folder, _, _) { folder == @hidden }
 
   for name in @hidden.list_names() {

@@ -14,9 +14,7 @@ pub fn Share.identify_holder_of(self, name: Str) -> u64? {
   survey.identify_if_allowed(@area, try names.folder_of(name))
 }
 
-// Like the waiting area, a holder only appears once it has its permissions. They're the split
-// folder's, so that nothing private comes into view, but whoever can both see the things and change
-// the shared folder may drag them out.
+// Like the waiting area, a holder only appears once it has its permissions.
 pub fn Share.make_holder(self, name: Str) {
   claim before io.Folder.rename_new(source, moved, _, _, into) {
     source == @private and moved == "new holder" and into == @area
@@ -25,8 +23,7 @@ pub fn Share.make_holder(self, name: Str) {
   claim never uses files except [
     files.read,
     io.Folder.make_folders,
-    file_details.copy_permissions,
-    file_details.set_metadata,
+    access.copy_to,
     io.Folder.sync,
     io.Folder.rename_new,
   ]
@@ -34,12 +31,37 @@ pub fn Share.make_holder(self, name: Str) {
   if @area.exists(name) { return }
   folder = @top.subfolder(name)
   holder = own_folder(@private, "new holder")
-  if not file_details.copy_permissions(folder, holder) { fail @area.error(name, :denied) }
-  mode = file_details.metadata_of(folder).mode
-  writers = (mode >> 1) & file_details.metadata_of(@top).mode & 0o222
-  file_details.set_metadata(holder, mode: mode | writers | 0o700)
+  _ = @fit_holder(holder, folder, is_mixed: false)
   holder.sync()
   @private.rename_new("new holder", name, into: @area)
+}
+
+// Gives a holder its split folder's owner and permissions, so that nothing private comes into view,
+// but whoever can both see the things and change the shared folder may drag them out. If it has
+// another folder's things, and that could show them to more people, this returns false instead.
+fn Share.fit_holder(self, holder: io.Folder, folder: io.Folder, is_mixed: Bool) -> Bool {
+  claim if succeeds and result { access.copy_to(holder, folder, _) returned _ }
+
+  wanted = access.of(folder)
+  if is_mixed and not wanted.shows_only_what(access.of(holder)) { return false }
+  writers = (wanted.mode >> 1) & file_details.metadata_of(@top).mode & 0o222
+  access.copy_to(holder, folder, wanted.mode | writers | 0o700)
+  true
+}
+
+// Brings a holder's permissions up to date. A mixed one gets those of its most private folder.
+pub fn Share.refit_holder(self, name: Str, ledger: Ledger) {
+  sources = ledger.sources_of(name)
+  for number in sources {
+    folder = ledger.split_folder(number) else continue
+    _ = @fit_holder(
+      @area.subfolder(name),
+      @open_split(folder, ledger.splits[folder]),
+      is_mixed: sources.size > 1,
+    ) catch io.Error { reason: :missing | :changed, .. } {
+      continue  // One of them has just been moved, which the next tidy will follow.
+    }
+  }
 }
 
 // Removes a holder if it has nothing but litter, and returns whether it did.
@@ -69,17 +91,31 @@ pub fn Share.remove_holder(self, name: Str) -> Bool {
   @area.remove_folder_if_empty(name)
 }
 
+// A thing has its last check in a folder with its holder's permissions, which says who may see it
+// afterwards, whatever has become of the holder.
+fn Share.hide_thing(self, name: Str, holder_name: Str) {
+  place = "{names.hidden_things}/{holder_name}"
+  if not @hidden.exists(place) { @hidden.make_folders(place, mode: 0o700) }
+  holder = @area.subfolder(holder_name)
+  access.copy_to(@hidden.subfolder(place), holder, access.of(holder).mode | 0o700)
+  holder.rename_new(names.base_of(name), names.when_hidden(name), into: @hidden)
+}
+
+// A thing that can't go back to its holder goes to the top of the waiting area, and so is rescued.
+// A private one takes its folder along.
 fn Share.return_hidden_things(self) {
   for holder in @hidden.list_names(names.hidden_things) {
     place = "{names.hidden_things}/{holder}"
-    for thing in @hidden.list_names(place) {
-      path = "{place}/{thing}"
-      _ = move_to_free_name(@hidden, path, @area, names.inside(holder, thing)) catch io.Error {
-        reason: :missing | :not_folder | :link | :denied,
-        ..,
-      } {
-        move_to_free_name(@hidden, path, @area, thing)  // From there, it's rescued.
-      }
+    is_back = @return_things(place, @area.subfolder(holder)) catch io.Error {
+      reason: :missing | :not_folder | :link | :denied,
+      ..,
+    } {
+      false
+    }
+
+    if not (is_back or @hidden.list_names(place).is_empty() or @return_things(place, @area)) {
+      _ = move_to_free_name(@hidden, place, @area, names.alternative(holder, 1))
+      continue
     }
 
     @hidden.sync(place)  // This is for the reason that `discarded` gives.
@@ -87,6 +123,16 @@ fn Share.return_hidden_things(self) {
   }
 
   _ = @hidden.remove_folder_if_empty(names.hidden_things)
+}
+
+// Returns false, and moves nothing, if that folder may show them to more people.
+fn Share.return_things(self, place: Str, to: io.Folder) -> Bool {
+  if not access.of(to).shows_only_what(access.of(@hidden.subfolder(place))) { return false }
+  for thing in @hidden.list_names(place) {
+    _ = move_to_free_name(@hidden, "{place}/{thing}", to, thing)
+  }
+
+  true
 }
 
 // Since a move was begun, people may have done anything to its split folder or its holder.

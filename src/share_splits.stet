@@ -39,6 +39,13 @@ fn Share.find_split(self, split: Split) -> Text? {
   survey.folder_names(@top).first_where(name => @has_split_at(name, split))
 }
 
+// Fails with :changed if another folder has taken its name since the records were loaded.
+fn Share.open_split(self, name: Str, split: Split) -> io.Folder {
+  folder = @top.subfolder(name)
+  if file_details.metadata_of(folder).inode != split.inode { fail @top.error(name, :changed) }
+  folder
+}
+
 // A folder that can't be opened is known by its inode alone.
 fn Share.has_split_at(self, name: Str, split: Split) -> Bool {
   file_details.metadata_in(@top, name) is some(metadata)

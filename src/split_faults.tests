@@ -53,8 +53,9 @@ test "whatever fails in a tidy of split folders, the next one ends in the same p
 test "a holder that gets the inode of a thing whose deletion wasn't recorded is still a holder"
     with scenarios {
   before_busy_tidy(() => {
-    result = simulate(replay: "error(Disk.sync_yielding, 9, failed(other))", () => run("tidy"))
+    result = simulate(replay: "error(Disk.sync_yielding, 10, failed(other))", () => run("tidy"))
     expect result.stderr.contains("couldn't delete Posters/Quiz")
+    expect listing("Leaving Soon") == "Rotas"  // So it was erased all the same.
     _ = tidy()
     expect outlook("Rotas/summer.ods") == "not on a notice yet"
   })

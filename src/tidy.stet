@@ -81,13 +81,14 @@ pub fn run(take share: Share, local: Zone, clock: Reading) -> Bool {
     if later.keeps_lives(round.ledger) { later.accounts_for_lives(round.share) }
   }
 
+  round.refit_holders(area, holders)
   round.move_idle(home, holders)
   not round.had_trouble
 }
 
 fn say(what: Str, name: Str) { Console.print("{what}: {shown(name)}") }
 
-fn Round.report_trouble(edit self, action: Str, name: Str, cause: io.Error) {
+fn Round.report_trouble(edit self, action: Str, name: Str, cause: any Shown) {
   io.print_error("leaving-soon: couldn't {action} {shown(name)}: {cause}")
   @had_trouble = true
 }
@@ -198,6 +199,21 @@ fn Round.clear_holders(edit self, area: Look) -> Set<Text> {
   remaining
 }
 
+// Nobody can keep a holder open to view by putting records of their own in it.
+fn Round.refit_holders(edit self, area: Look, entered: Set<Text>) {
+  claim identical(self, Round { ..old self, had_trouble: @had_trouble })
+
+  for name in @ledger.holder_names() {
+    has_records = area.blocked.get(name) is some(blocked)
+      and blocked.obstacle is :own_records
+      and @ledger.is_holder(name, blocked.identity)
+    if not (entered.has(name) or has_records) { continue }
+    @share.refit_holder(name, @ledger) catch cause {
+      @report_trouble("set the permissions of the holder", name, cause)
+    }
+  }
+}
+
 fn Round.remove_holder(edit self, name: Str) -> Bool {
   @share.remove_holder(name) catch cause {
     @report_trouble("remove the holder", name, cause)
@@ -253,11 +269,11 @@ fn Round.move_idle(edit self, home: Look, holders: Set<Text>) {
       and saved.keeps_lives(old @ledger)
   }
 
-  claim before Share.move_to_area(_, name) {
+  claim before Share.move_to_area(_, name, _, _) {
     last Share.save(_, saved) returned _ and saved.is_moving_as_idle(name, old @now)
   }
 
-  claim before Share.move_to_area(share, name) {
+  claim before Share.move_to_area(share, name, _, _) {
     last Share.save(_, saved) returned _
       and saved.waiting.get(name) is some(record)
       and after Share.save(_, _) returned _ {
@@ -292,10 +308,11 @@ fn Round.move_idle(edit self, home: Look, holders: Set<Text>) {
   }
 
   @share.save(@ledger)
+  mixed = names.folders_of(idle).filter(holder => @ledger.sources_of(holder).size > 1)
   for name in idle {
     invariant @ledger.has_no_new_notice(old @ledger) and @ledger.keeps_lives(old @ledger)
 
-    @move_if_still_idle(name, home.found[name].stamp) catch cause {
+    @move_if_still_idle(name, home.found[name].stamp, mixed) catch cause {
       @report_trouble("move", name, cause)
     }
   }
@@ -317,7 +334,7 @@ fn Round.has_room_for(self, name: Str, holders: Set<Text>) -> Bool {
 }
 
 // Reading every idle item can take an hour, and someone may have started on this one meanwhile.
-fn Round.move_if_still_idle(edit self, name: Str, stamp: u64) {
+fn Round.move_if_still_idle(edit self, name: Str, stamp: u64, mixed_holders: Set<Text>) {
   claim @ledger.has_no_new_notice(old @ledger) and @ledger.keeps_lives(old @ledger)
 
   is_untouched = {
@@ -330,7 +347,7 @@ fn Round.move_if_still_idle(edit self, name: Str, stamp: u64) {
 
   if not is_untouched { return @ledger.end_move(name, false) }
   if names.folder_of(name) is some(holder) { @share.make_holder(holder) }
-  @share.move_to_area(name)
+  @share.move_to_area(name, @ledger, is_mixed: mixed_holders.has(names.top_of(name)))
   @ledger.end_move(name, true)
   say("Moved to Leaving Soon", name)
 }

@@ -42,3 +42,24 @@ touch "hall/Leaving Soon/$name/Thumbs.db"
 
 "$PROGRAM" join hall Posters
 [ "$(count status '^  Posters: .*(earned 360 days)')" = 1 ]
+
+# A holder that someone made first loses the ACL by which they could read it.
+mkdir -p second/Accounts
+touch -d 2020-05-04 second/Accounts/wages
+chmod 750 second/Accounts
+"$PROGRAM" setup second
+"$PROGRAM" split second Accounts
+mkdir -p "second/Leaving Soon/Accounts/.keep"
+python3 - <<'PYTHON'
+import errno, os, struct, subprocess
+
+holder, acl = "second/Leaving Soon/Accounts", "system.posix_acl_access"
+entries = [(1, 7, -1), (2, 5, 1234), (4, 5, -1), (16, 5, -1), (32, 0, -1)]
+try:
+    os.setxattr(holder, acl, b"\2\0\0\0" + b"".join(struct.pack("<HHi", *e) for e in entries))
+except OSError as error:
+    assert error.errno in (errno.ENOTSUP, errno.EINVAL)  # This disk can't keep that ACL.
+subprocess.run([os.environ["PROGRAM"], "tidy", "second"], check=True)
+assert os.path.exists(f"{holder}/wages") and acl not in os.listxattr(holder)
+assert os.stat(holder).st_mode & 0o757 == 0o750
+PYTHON
