@@ -2,8 +2,10 @@
 import file_details
 import io
 import server/scenarios
-import ./busy_hall { in_empty_hall, on_day, outlook, output_of, put_dated, rescued, tidy }
-import ./hall { by_hand, drag, put }
+import ./busy_hall {
+  in_empty_hall, on_day, outlook, output_of, put_dated, rescued, run, split_folder, tidy,
+}
+import ./hall { by_hand, drag, put, set_mode }
 
 // Replaces the hall with a copy of itself, as `cp -a` would make.
 fn copy_hall() {
@@ -48,4 +50,58 @@ test "a rescue from a hall that has been copied earns as much as any other" with
       expect tidy().ends_with(rescued_again("Posters") + rescued_again("a.pdf"))
     }
   })
+}
+
+// What can be dragged out of Leaving Soon, and a file that it is or has.
+table Dragged    | path: Str          | file: Str {
+  folder         | "Posters"          | "/Drafts/a"
+  subfolder      | "Posters/Drafts"   | "/a"
+  file_in_folder | "Posters/Drafts/a" | ""
+  loose_file     | "form"             | ""
+  holder         | "Busy"             | "/Quiz/b"
+  thing          | "Busy/Quiz"        | "/b"
+  file_in_thing  | "Busy/Quiz/b"      | ""
+}
+
+// Posters, form and Busy/Quiz are on a notice that ends with 9 February.
+fn with_each_kind_listed(story: fn()) {
+  in_empty_hall(() => {
+    for path in ["Posters/Drafts/a", "form", "Busy/Quiz/b"] { put_dated(path, "2020-05-04") }
+    for path in ["Keep/c", "Busy/d"] { put(path) }
+    split_folder("Busy")
+    for command in ["tidy", "notice"] { _ = output_of(command) }
+    story()
+  })
+}
+
+type Change = nothing | renamed | edited | edited_before
+
+test "every kind of rescue ends the same way, whether or not the hall has been copied"
+    with scenarios {
+  set_time_limit(120s)
+  (dragged, folder, change) = (each(Dragged.all), each("Keep/", "Busy/"), each(Change.all))
+  var endings = List<Text>()
+  for is_copied in [false, true] {
+    with_each_kind_listed(() => {
+      from = "Leaving Soon/{dragged.path}"
+      if change is :edited_before { put(from + dragged.file, text: "edited") }
+      if is_copied { copy_hall() }
+
+      // Nothing can be put back, so what has been edited is still there afterwards.
+      for path in ["", "Busy"] { set_mode(path, 0o555) }
+      expect run("tidy").exit_code == if change is :edited_before { 1 } else { 0 }
+      for path in ["", "Busy"] { set_mode(path, 0o755) }
+
+      to = folder
+        + if change is :renamed { "Kept" } else { dragged.path.cut_last('/').1 else dragged.path }
+      drag(from, to)
+      if change is :edited {
+        by_hand(() => io.Folder.open_to_edit("hall").open_to_write(to + dragged.file).add("!"))
+      }
+
+      endings.push(tidy() + output_of("status"))
+    })
+  }
+
+  expect endings[1] == endings[0]
 }
