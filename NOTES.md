@@ -119,6 +119,8 @@ These get the ordinary lifetime:
   tidy.
 - Something rescued that's both renamed and edited, if it was also saved as a new file or put in
   another folder.
+- Something that's dragged out into a folder, or out of a waiting one, after the hall has been copied
+  and before a tidy has seen the copy.
 - An item that isn't waiting, and is renamed while it can't be opened, or a file that's filed then.
 
 ### The records

@@ -5,7 +5,7 @@ import server/scenarios
 import ./busy_hall {
   in_empty_hall, on_day, outlook, output_of, put_dated, rescued, run, split_folder, tidy,
 }
-import ./hall { by_hand, drag, put, set_mode }
+import ./hall { by_hand, drag, edit_in_place, put, set_mode }
 
 // Replaces the hall with a copy of itself, as `cp -a` would make.
 fn copy_hall() {
@@ -84,7 +84,7 @@ test "every kind of rescue ends the same way, whether or not the hall has been c
   for is_copied in [false, true] {
     with_each_kind_listed(() => {
       from = "Leaving Soon/{dragged.path}"
-      if change is :edited_before { put(from + dragged.file, text: "edited") }
+      if change is :edited_before { edit_in_place(from + dragged.file) }
       if is_copied { copy_hall() }
 
       // Nothing can be put back, so what has been edited is still there afterwards.
@@ -95,10 +95,7 @@ test "every kind of rescue ends the same way, whether or not the hall has been c
       to = folder
         + if change is :renamed { "Kept" } else { dragged.path.cut_last('/').1 else dragged.path }
       drag(from, to)
-      if change is :edited {
-        by_hand(() => io.Folder.open_to_edit("hall").open_to_write(to + dragged.file).add("!"))
-      }
-
+      if change is :edited { edit_in_place(to + dragged.file) }
       endings.push(tidy() + output_of("status"))
     })
   }

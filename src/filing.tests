@@ -4,7 +4,8 @@ import io
 import sim
 import server/scenarios { read_file, run_command, write_file }
 import ./hall {
-  by_hand, caretaker, drag, idle_from, listing, pass_days, put, restart_at, set_mode, standing,
+  by_hand, caretaker, drag, edit_in_place, idle_from, listing, pass_days, put, restart_at, set_mode,
+  standing,
 }
 import ./main
 
@@ -12,10 +13,6 @@ fn on_day(date: Str) { restart_at("{date}T12:00:00Z") }
 
 fn make_folder(path: Str) {
   by_hand(() => io.Folder.open_to_edit("hall").make_folders(path))
-}
-
-fn edit_in_place(path: Str) {
-  by_hand(() => io.Folder.open_to_edit("hall").open_to_write(path).add("!"))
 }
 
 fn file(name: Str, folder: Str) {

@@ -22,6 +22,10 @@ pub fn put(path: Str, days_old: Int = 0, text: Str = "words") {
   })
 }
 
+pub fn edit_in_place(path: Str) {
+  by_hand(() => io.Folder.open_to_edit("hall").open_to_write(path).add("!"))
+}
+
 pub fn drag(from: Str, to: Str) {
   by_hand(() => io.Folder.open_to_edit("hall").rename_new(from, to))
 }

@@ -166,7 +166,17 @@ fn Waiting.observe(edit self, seen: Survey?) {
   claim @stage is :claimed or @stage == old @stage
 
   if seen?.stamp != @item.stamp { @mark_claimed() }
-  if seen is some(present) { @item.identity = present.identity }
+  present = seen else return
+
+  // It has new marks if the hall has been copied. If it has changed too, the old ones may still
+  // lead to what has been taken from it.
+  if present.stamp == @item.stamp {
+    @marks = present.marks
+  } else if present.identity != @item.identity {
+    @marks.extend(present.marks)
+  }
+
+  @item.identity = present.identity
 }
 
 pub type Ledger {
