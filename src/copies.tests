@@ -102,3 +102,21 @@ test "every kind of rescue ends the same way, whether or not the hall has been c
 
   expect endings[1] == endings[0]
 }
+
+const earned = "last used 10 February 2030, stays until 5 February 2031 (earned 360 days)"
+
+test "a copy that's taken on the last day keeps what it earned once the original is deleted"
+    with scenarios {
+  name = each("Posters", "Posters/a.pdf")
+  in_empty_hall(() => {
+    put_dated("Posters/a.pdf", "2020-05-04")
+    if name != "Posters" { split_folder("Posters") }
+    for command in ["tidy", "notice"] { _ = output_of(command) }
+    on_day("2030-02-09")
+    expect tidy() == ""
+    put("Posters/a.pdf")
+    on_day("2030-02-10")
+    expect tidy() == "Deleted: {name}\n" + rescued(name)
+    expect outlook(name) == earned and output_of("status").ends_with("In Leaving Soon: nothing\n")
+  })
+}
