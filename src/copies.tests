@@ -1,7 +1,8 @@
 // A rescue earns its reward even if the hall, or the item, has been copied.
 import file_details
 import io
-import server/scenarios
+import sim
+import server/scenarios { read_file }
 import ./busy_hall {
   in_empty_hall, on_day, outlook, output_of, put_dated, rescued, run, split_folder, tidy,
 }
@@ -118,5 +119,86 @@ test "a copy that's taken on the last day keeps what it earned once the original
     on_day("2030-02-10")
     expect tidy() == "Deleted: {name}\n" + rescued(name)
     expect outlook(name) == earned and output_of("status").ends_with("In Leaving Soon: nothing\n")
+  })
+}
+
+// A waiting item, and the file that a copy of it has.
+table Original | name: Str   | file: Str {
+  folder       | "Posters"   | "Posters/Drafts/a"
+  loose_file   | "form"      | "form"
+  thing        | "Busy/Quiz" | "Busy/Quiz/b"
+}
+
+type Response = copy_back | drag_back | save_there | save_namesake_elsewhere
+
+test "a tidy gives everything at home the life that status showed just before" with scenarios {
+  set_time_limit(120s)
+  (original, response) = (each(Original.all), each(Response.all))
+  (day, is_renamed) = (each("2030-02-09", "2030-02-10"), each(false, true))
+  with_each_kind_listed(() => {
+    on_day(day)
+    match response {
+      :copy_back => put(original.file)
+      :drag_back => drag("Leaving Soon/{original.name}", original.name)
+      :save_there => put("Leaving Soon/{original.file}", text: "edited")
+      :save_namesake_elsewhere => put("Keep/{original.name}")
+    }
+
+    if is_renamed { drag("Busy", "Active") }
+    promised = output_of("status").cut_text("In Leaving Soon").0.lines().map(line => copy line)
+    _ = tidy()
+    shown = output_of("status")
+    for line in promised { expect shown.contains("{line}\n") }
+  })
+}
+
+// Posters is due to be deleted, and form to be put back, which makes the tidy save its records.
+fn before_deleting_posters(story: fn()) {
+  with_each_kind_listed(() => {
+    on_day("2030-02-10")
+    put("Leaving Soon/form", text: "edited")
+    story()
+  })
+}
+
+test "whatever fails in the tidy that deletes its original, a copy keeps what it earned"
+    with scenarios {
+  set_time_limit(120s)
+  before_deleting_posters(() => {
+    put("Posters/Drafts/a")
+    _ = simulate(() => run("tidy"))
+    _ = tidy()
+    expect outlook("Posters") == earned
+  })
+}
+
+test "so does one that's taken at any point in that tidy" with scenarios {
+  set_time_limit(120s)
+  operation = each(1..=100)
+  before_deleting_posters(() => {
+    (_, was_copied) = sim.pause_at_file_operation(
+      operation,
+      1m,
+      () => run("tidy"),
+      _ => {
+        is_there = read_file("hall/Leaving Soon/Posters/Drafts/a") is not none
+        if is_there { put("Posters/Drafts/a") }
+        is_there
+      },
+    )
+
+    if operation == 100 { expect was_copied == false }  // So no point was left out.
+    if was_copied == true { expect outlook("Posters") == earned }
+  })
+}
+
+test "so does one that can't be read just then, but nothing that comes later does" with scenarios {
+  before_deleting_posters(() => {
+    put("Posters/Drafts/a")
+    set_mode("Posters/Drafts", 0)
+    for _ in 0..2 { expect run("tidy").exit_code == 1 }
+    set_mode("Posters/Drafts", 0o755)
+    put("Busy/Quiz/b")
+    expect tidy() == rescued("Posters") and outlook("Posters") == earned
   })
 }
