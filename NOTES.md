@@ -145,7 +145,8 @@ These get the ordinary lifetime:
 - An item that's dragged into another folder earns the longer life for that folder. Dragging out one
   file rescues both the file and the folder that it came from.
 - A changed folder that has a file with a rescued item's name is taken to hold that item.
-- A copy with the same name earns the longer life, and the original goes on waiting.
+- A copy with the same name earns the longer life, and the original goes on waiting. It does so
+  even if the first tidy to see it is the one that deletes the original.
 - An item that's taken out of the shared folder altogether is forgotten at the next tidy that can
   look through everything. If it returns after that, it's new.
 - An edited or renamed item goes back at the next tidy, as `NAME (rescued)` if its name is taken. An

@@ -174,7 +174,7 @@ test "whatever fails in the tidy that deletes its original, a copy keeps what it
 
 test "so does one that's taken at any point in that tidy" with scenarios {
   set_time_limit(120s)
-  operation = each(1..=100)
+  operation = each(1..=200)
   before_deleting_posters(() => {
     (_, was_copied) = sim.pause_at_file_operation(
       operation,
@@ -187,7 +187,7 @@ test "so does one that's taken at any point in that tidy" with scenarios {
       },
     )
 
-    if operation == 100 { expect was_copied == false }  // So no point was left out.
+    if operation == 200 { expect was_copied == false }  // So no point was left out.
     if was_copied == true { expect outlook("Posters") == earned }
   })
 }

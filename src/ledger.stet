@@ -187,6 +187,7 @@ pub type Ledger {
   always_blocked: Set<Text> = Set(),  // those that every look, from the first, has found blocked
   pub readonly home: Map<Text, Item> = Map(),  // the items at the top and in split folders
   pub readonly waiting: Map<Text, Waiting> = Map(),
+  deleted: Map<Text, Deleted> = Map(),
   pub readonly strays: Map<u64, Stray> = Map(),  // by identity, until they're found or gone
   pub readonly splits: Map<Text, Split> = Map(),
   holders: Map<Text, Size> = Map(),  // the number of the split folder that last used each
@@ -208,7 +209,7 @@ pub type Ledger {
   claim every method except [
     observe_home,
     forget_departed,
-    forget_deleted,
+    record_deletion,
     split,
     join,
     rename_splits,
@@ -313,13 +314,15 @@ pub fn Ledger.observe_area(edit self, area: Look) {
 
 pub fn Ledger.mark_claimed(edit self, name: Str) { @waiting[name].mark_claimed() }
 
-pub fn Ledger.forget_deleted(edit self, name: Str) {
+pub fn Ledger.record_deletion(edit self, name: Str) {
   claim identical(@home, old @home)
   claim every other, was in old @waiting {
     other == name or identical(@waiting.get(other), some(was))
   }
 
-  @waiting.swap_remove(name)
+  if @waiting.swap_remove(name) is some(record) {
+    @deleted[name] = Deleted { life: record.item.life, split: record.split }
+  }
 }
 
 // Has every notice last at least until this time.
@@ -400,7 +403,7 @@ pub fn Ledger.observe_home(edit self, look: Look, area: Look, now: Moment) -> Li
 
   former_lives = tracer.lives_by_identity(@home.values())
   var home = @out_of_sight(look, area, former_lives), rescued = List<Text>()
-  rescues = Tracer.new(@waiting, @lives_by_namesake(@namesakes(look, area)))
+  rescues = Tracer.new(@waiting, @lives_by_namesake(look, area))
   for name, seen in look.found {
     invariant every done, found in look.found {
       _rest.has(done) or (home.get(done) is some(item) and @leads_to(item, done, found, now))
@@ -414,6 +417,7 @@ pub fn Ledger.observe_home(edit self, look: Look, area: Look, now: Moment) -> Li
   add_strays(edit @strays, @home, look)
   @home = home
   @always_blocked = Set.of(look.blocked.keys().filter(name => @is_first_look_at(name)))
+  @deleted = @deleted_with_unseen_copies(look)
   @has_looked = true
   rescued
 }

@@ -5,11 +5,14 @@ part of ledger
 // The item at home called `name` is taken to be, or to hold, the waiting one called `origin`.
 pub data Namesake { name: Text, origin: Text }
 
+// What's remembered of a deleted item until a tidy has looked for a copy of it.
+pub data Deleted { life: Life, split: Size? }
+
 // Call this between `observe_area` and `observe_home`.
 pub fn Ledger.namesakes(self, look: Look, area: Look) -> List<Namesake> {
   var namesakes = List<Namesake>(), elsewhere = List<Text>()
   for origin, record in @waiting {
-    if @former_name(origin, record) is some(name) and @has_arrival_at(name, record, look) {
+    if @former_name(origin, record.split) is some(name) and @has_arrival_at(name, record, look) {
       namesakes.push(Namesake { name, origin })
     } else if record.stage is :claimed {
       elsewhere.push(origin)
@@ -29,9 +32,9 @@ pub fn Ledger.namesakes(self, look: Look, area: Look) -> List<Namesake> {
 
 // The name that a waiting item would have if it were back where it came from, if that's still
 // there.
-fn Ledger.former_name(self, origin: Str, record: Waiting) -> Text? {
-  if record.split is none { return origin }
-  names.inside(try @folder_for(origin), names.base_of(origin))
+fn Ledger.former_name(self, origin: Str, split: Size?) -> Text? {
+  number = split else return origin
+  names.inside(try @split_folder(number), names.base_of(origin))
 }
 
 // A copy leaves its original waiting, and that's one rescue, however often the copy is edited.
@@ -60,11 +63,24 @@ fn Ledger.namesakes_anywhere(self, origins: [Text], look: Look) -> List<Namesake
   namesakes
 }
 
-fn Ledger.lives_by_namesake(self, namesakes: [Namesake]) -> Map<Text, List<Life>> {
+// The lives that items at home are rewarded for by their names, including deleted originals'.
+fn Ledger.lives_by_namesake(self, look: Look, area: Look) -> Map<Text, List<Life>> {
   var lives = Map<Text, List<Life>>()
-  for each in namesakes {
+  for each in @namesakes(look, area) {
     lives.get_or_insert(each.name, []).push(@waiting[each.origin].item.life)
   }
 
+  for origin, original in @deleted {
+    name = @former_name(origin, original.split) else continue
+    if not @home.has(name) { lives.get_or_insert(name, []).push(original.life) }
+  }
+
   lives
+}
+
+// The deleted items that may have a copy where this look couldn't see.
+fn Ledger.deleted_with_unseen_copies(self, look: Look) -> Map<Text, Deleted> {
+  @deleted.filter((origin, original) => {
+    @former_name(origin, original.split) is some(name) and look.hides(name)
+  })
 }

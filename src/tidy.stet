@@ -142,7 +142,7 @@ fn Round.delete_unclaimed(edit self, edit area: Look) {
         @ledger.mark_claimed(name)
       }
       :discarded => {
-        @ledger.forget_deleted(name)
+        @ledger.record_deletion(name)
         area.found.swap_remove(name)
         say("Deleted", name)
       }
