@@ -144,6 +144,9 @@ These get the ordinary lifetime:
   is new, even if it was only browsed, had its permissions changed, or a power cut undid its move.
 - An item that's dragged into another folder earns the longer life for that folder. Dragging out one
   file rescues both the file and the folder that it came from.
+- Something new that's given the inode number of part of a waiting item isn't taken for it, if the
+  disk keeps creation times and a tidy has run to its end since that item moved or was copied. A
+  link goes by its date instead.
 - A changed folder that has a file with a rescued item's name is taken to hold that item.
 - A copy with the same name earns the longer life, and the original goes on waiting. It does so
   even if the first tidy to see it is the one that deletes the original.

@@ -86,6 +86,9 @@ pub data Waiting {
   item: Item,
   stage: Stage,
   marks: List<u64>,
+  // What `survey.parts` gave for it while it had that makeup. It's empty until a tidy has asked.
+  parts: Map<Int, u64> = Map(),
+  makeup: u64 = 0,
   contents: u64,
   placement: u64 = 0,   // what `survey.placement` gave before the move
   split: Size? = none,  // the number of the split folder that it came from
@@ -172,8 +175,11 @@ fn Waiting.observe(edit self, seen: Survey?) {
   // lead to what has been taken from it.
   if present.stamp == @item.stamp {
     @marks = present.marks
+    if present.makeup != @makeup { @parts = Map() }
+    @makeup = present.makeup
   } else if present.identity != @item.identity {
     @marks.extend(present.marks)
+    @parts = Map()
   }
 
   @item.identity = present.identity
@@ -313,6 +319,10 @@ pub fn Ledger.observe_area(edit self, area: Look) {
 }
 
 pub fn Ledger.mark_claimed(edit self, name: Str) { @waiting[name].mark_claimed() }
+
+pub fn Ledger.record_parts(edit self, name: Str, take parts: Map<Int, u64>) {
+  @waiting[name].parts = parts
+}
 
 pub fn Ledger.record_deletion(edit self, name: Str) {
   claim identical(@home, old @home)
@@ -579,13 +589,14 @@ fn Ledger.newcomer(self, name: Str, seen: Survey, now: Moment) -> Item {
 // back to be written in the records.
 fn date_by_files(seen: Survey, now: Moment) -> Moment { min(max(seen.newest, Moment.epoch()), now) }
 
-pub fn Ledger.begin_move(edit self, name: Str, marks: [u64], contents: u64, placement: u64) {
+pub fn Ledger.begin_move(edit self, name: Str, seen: Survey, contents: u64, placement: u64) {
   require not @waiting.has(name)
   claim @waiting.get(name)?.item == (old @home).get(name)
 
   item = @home.swap_remove(name) else panic("only an item at home is moved")
   split = @splits.get(names.top_of(name))?.number
-  @waiting[name] = Waiting { item, stage: :moving, marks, contents, placement, split }
+  Survey { marks, makeup, .. } = seen
+  @waiting[name] = Waiting { item, stage: :moving, marks, makeup, contents, placement, split }
   if split is some(number) { @holders[names.top_of(name)] = number }
 }
 

@@ -218,8 +218,8 @@ pub fn Share.observe(self, edit ledger: Ledger, now: Moment) -> (Look, Look) {
   }
 
   area = @look_at_area(ledger)
-  home = @look_at_home(ledger)
   ledger.observe_area(area)
+  home = @look_at_home(ledger)
   _ = ledger.observe_home(home, area, now)
   prove every name, seen in home.found {
     ledger.home.get(name) is some(item) and (old ledger).passes_lives_to(item.life, name, seen)
@@ -364,6 +364,22 @@ fn move_to_free_name(from: io.Folder, name: Str, to: io.Folder, wanted: Str) -> 
     }
 
     return new_name
+  }
+}
+
+// Learns the identities of what's in each waiting item, so that nothing new is taken for part of
+// it.
+pub fn Share.identify_parts(self, edit ledger: Ledger) {
+  claim ledger.has_no_new_notice(old ledger) and ledger.keeps_lives(old ledger)
+
+  unknown = ledger.waiting.filter_map((name, record) => {
+    if record.parts.is_empty() and record.stage is not :claimed { copy name } else { none }
+  })
+
+  for name in unknown {
+    // It goes by its marks alone meanwhile, and the next tidy's look reports what's wrong.
+    parts = survey.parts(@area, name) catch _ { continue }
+    ledger.record_parts(name, parts)
   }
 }
 

@@ -21,17 +21,21 @@ pub data Survey {
   // Each thing in it has two, by which to recognize it somewhere else. One survives a rename, and
   // the other an edit.
   marks: List<u64>,
+  // A hash that changes if it or anything in it is replaced, even by a copy with the same inode.
+  makeup: u64,
   file_names: Set<Text>,            // of the files in it, at any depth
   filed: Map<u64, Survey> = Map(),  // the sought items in it, at any depth, by identity
 }
 
 // The items to look for inside others. It takes opening something to learn its identity, so that's
 // done only if it has one of these inode numbers, or one of them isn't known. `splits` has the
-// identities of the split folders.
+// identities of the split folders. The last two are of the parts of claimed items.
 pub data Sought {
   identities: Set<u64> = Set(),
   inodes: Set<Int?> = Set(),
   splits: Set<u64> = Set(),
+  part_inodes: Set<Int> = Set(),
+  part_identities: Set<u64> = Set(),
 }
 
 // A date in the future comes from a wrong clock, and says nothing about seasons until it has come.
@@ -59,7 +63,11 @@ pub Obstacle is Shown {
 }
 
 // A file, a folder or a link in an item. `path` begins with the item's name.
-data Entry { path: Str, metadata: unix.Metadata }
+data Entry {
+  path: Str,
+  metadata: unix.Metadata,
+  walked: read file_trees.WalkEntry? = none,  // This is quicker to open than a long path.
+}
 
 fn Entry.is_litter(self) -> Bool {
   @metadata.kind is :file and @path.cut_last('/').1 is some(name) and names.is_litter(name)
@@ -81,7 +89,7 @@ fn each_entry(parent: io.Folder, name: Str, visit: fn(Entry) fails io.Error) {
       if metadata.kind is :folder and metadata.device != device { fail Obstacle.other_disk }
       if found.name == names.private_folder.bytes { fail Obstacle.own_records }
       path = "{name}/{system.decode_file_name(found.relative_path)}"
-      visit(Entry { path, metadata })
+      visit(Entry { path, metadata, walked: found })
       :enter
     })
   } catch io.Error(error) {
@@ -98,6 +106,8 @@ fn hash_of(numbers: [Int]) -> u64 {
 // Inode numbers are reused at once, so this adds the time of birth where the disk keeps one.
 fn identity_of(parent: io.Folder, entry: Entry) -> u64 {
   handle = match entry.metadata.kind {
+    :folder | :file if entry.walked is some(walked) =>
+      (file_trees.open_entry(walked) else fail parent.error(entry.path, :missing)).into_handle()
     :folder => parent.subfolder(entry.path).into_handle()
     :file => parent.open(entry.path).into_handle()
     else => fail parent.error(entry.path, :not_file)
@@ -119,6 +129,35 @@ fn Sought.includes(self, parent: io.Folder, entry: Entry) -> Bool {
   @identities.has(identity)
 }
 
+// A link can't be opened, but it's never edited either, so its date stands for its time of birth.
+fn identity_of_part(parent: io.Folder, entry: Entry) -> u64? {
+  unix.Metadata { kind, inode, modified, .. } = entry.metadata
+  if kind is not :file | :folder {
+    return hash_of([inode, modified.seconds, modified.subsecond_nanos])
+  }
+
+  identity_of(parent, entry) catch io.Error { reason: :denied | :busy | :missing, .. } { none }
+}
+
+// Whether this has only been given the inode number of a part of a claimed item.
+fn Sought.rules_out(self, parent: io.Folder, entry: Entry) -> Bool {
+  @part_inodes.has(entry.metadata.inode)
+    and identity_of_part(parent, entry) is some(identity)
+    and not @part_identities.has(identity)
+}
+
+// Returns the identities of the item and all that's in it, by inode number.
+pub fn parts(parent: io.Folder, name: Str) -> Map<Int, u64> {
+  var found = Map<Int, u64>()
+  each_entry(parent, name, entry => {
+    if not entry.is_litter() and identity_of_part(parent, entry) is some(identity) {
+      found[entry.metadata.inode] = identity
+    }
+  })
+
+  found
+}
+
 pub fn survey(parent: io.Folder, name: Str) -> Survey {
   mounted = mounts.points_in(parent) catch error { fail Obstacle.unreadable(error) }
   if mounts.touch(mounted, name) { fail Obstacle.other_disk }
@@ -137,6 +176,7 @@ fn search(parent: io.Folder, name: Str, sought: Sought) -> (Survey, List<Text>) 
   var own_inode = 0, filed_paths = List<Text>(), own_months = Set<Month>()
   var filed_here: Text? = none  // the outermost filed item that the walk is in
   var identity: u64 = 0, stamp = xxh.Xxh64.new(), marks = List<u64>(), months = Set<Month>()
+  var makeup = xxh.Xxh64.new()
   var file_names = Set<Text>(), newest_file: Moment? = none, newest_folder: Moment? = none
   each_entry(parent, name, entry => {
     if entry.is_litter() { return }
@@ -149,10 +189,21 @@ fn search(parent: io.Folder, name: Str, sought: Sought) -> (Survey, List<Text>) 
       if filed_here is none { filed_here = entry.path }
     }
 
-    unix.Metadata { kind, size, inode, modified, .. } = entry.metadata
+    unix.Metadata { kind, size, inode, modified, changed, .. } = entry.metadata
     inner_name = entry.path.cut_last('/').1
-    marks.push(hash_of([inode, modified.seconds, modified.subsecond_nanos]))
-    marks.push(xxh.xxh64("{inode}/{inner_name else name}"))
+    if not sought.rules_out(parent, entry) {
+      marks.push(hash_of([inode, modified.seconds, modified.subsecond_nanos]))
+      marks.push(xxh.xxh64("{inode}/{inner_name else name}"))
+    }
+
+    // A move sets the item's own change time, but not those of what's in it.
+    token = if entry.path == name {
+      identity
+    } else {
+      hash_of([inode, changed.seconds, changed.subsecond_nanos])
+    }
+
+    makeup.add(token.le_bytes())
     if kind is :file and inner_name is some(file_name) { file_names.add(file_name) }
 
     stamp.add(entry.path.bytes[name.size..])
@@ -179,6 +230,7 @@ fn search(parent: io.Folder, name: Str, sought: Sought) -> (Survey, List<Text>) 
     months,
     own_months,
     marks,
+    makeup: makeup.digest(),
     file_names,
   }
 

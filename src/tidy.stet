@@ -303,7 +303,7 @@ fn Round.move_idle(edit self, home: Look, holders: Set<Text>) {
     }
 
     placement = survey.placement(@share.top, name) else continue
-    @ledger.begin_move(name, seen.marks, contents, placement)
+    @ledger.begin_move(name, seen, contents, placement)
     idle.push(name)
   }
 
@@ -319,6 +319,8 @@ fn Round.move_idle(edit self, home: Look, holders: Set<Text>) {
 
   prove @ledger.has_no_new_notice(old @ledger) and @ledger.keeps_lives(old @ledger)
   @share.settle_moves(edit @ledger)
+  prove @ledger.has_no_new_notice(old @ledger) and @ledger.keeps_lives(old @ledger)
+  @share.identify_parts(edit @ledger)
   prove @ledger.has_no_new_notice(old @ledger) and @ledger.keeps_lives(old @ledger)
   @share.save(@ledger)
 
