@@ -300,6 +300,7 @@ pub fn Ledger.trust_clock(edit self, clock: Reading) {
 
 // Brings the records up to date with what's in the waiting area.
 pub fn Ledger.observe_area(edit self, area: Look) {
+  claim @has_claimed_missing(old self, area)
   claim every name, record in @waiting {
     (old @waiting).get(name) is some(was) and record.follows(was, name, area)
   }

@@ -294,6 +294,15 @@ pub spec fn Ledger.has_claimed_missing(self, earlier: Ledger, area: Look) -> Boo
   }
 }
 
+pub proof fn deleting_keeps_claims(loaded: Ledger, earlier: Ledger, later: Ledger, area: Look) {
+  require earlier.has_claimed_missing(loaded, area)
+  require every name, was in earlier.waiting {
+    if was.stage is :claimed { identical(later.waiting.get(name), some(was)) }
+  }
+
+  claim later.has_claimed_missing(loaded, area)
+}
+
 // `ready` is the records as a tidy has them once it has dealt with the waiting area.
 pub proof fn observing_gives_what_is_owed(
   loaded: Ledger,

@@ -3,7 +3,10 @@ import io
 import zone { Zone }
 import ./clock_check { Reading }
 import ./deletion
-import ./ledger { Ledger, following_keeps_lives, keeping_lives_again, observing_gives_what_is_owed }
+import ./ledger {
+  Ledger, deleting_keeps_claims, following_keeps_lives, keeping_lives_again,
+  observing_gives_what_is_owed,
+}
 import ./names
 import ./share { Share }
 import ./survey { Look, Obstacle }
@@ -46,9 +49,10 @@ pub fn run(take share: Share, local: Zone, clock: Reading) -> Bool {
   }
 
   prove round.ledger.has_claimed_missing(loaded, first_look)
+  spec checked = round.ledger
   round.delete_unclaimed(edit area)
+  proof deleting_keeps_claims(loaded, checked, round.ledger, first_look)
   prove round.ledger.has_no_new_notice(loaded)
-  prove round.ledger.has_claimed_missing(loaded, first_look)
   prove last Share.load returned was and round.ledger.has_no_new_notice(was)
   prove last Share.load returned was and every name, record in was.waiting {
     round.ledger.remembers(name, record.item.life) or Share.discard(_, name) returned _
@@ -312,14 +316,17 @@ fn Round.move_idle(edit self, home: Look, holders: Set<Text>) {
   for name in idle {
     invariant @ledger.has_no_new_notice(old @ledger) and @ledger.keeps_lives(old @ledger)
 
+    proof keeping_lives_again(old @ledger, @ledger)
     @move_if_still_idle(name, home.found[name].stamp, mixed) catch cause {
       @report_trouble("move", name, cause)
     }
   }
 
   prove @ledger.has_no_new_notice(old @ledger) and @ledger.keeps_lives(old @ledger)
+  proof keeping_lives_again(old @ledger, @ledger)
   @share.settle_moves(edit @ledger)
   prove @ledger.has_no_new_notice(old @ledger) and @ledger.keeps_lives(old @ledger)
+  proof keeping_lives_again(old @ledger, @ledger)
   @share.identify_parts(edit @ledger)
   prove @ledger.has_no_new_notice(old @ledger) and @ledger.keeps_lives(old @ledger)
   @share.save(@ledger)
