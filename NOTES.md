@@ -5,15 +5,6 @@
   the name of another whose things are still waiting. By rule 16 it gets those of the more private,
   so the other's things may be out of people's reach. A thing that would need it opened up stays at
   home, and each tidy reports that and exits with 1, until the earlier things have gone.
-- **What if the chosen last day is too soon for an item?** The ticket puts everything under that
-  day, but rules 1 and 7 outrank it. An item whose full period would be cut short, or that has been
-  given a later day already, is listed under the day that a plain notice would give it. The rest get
-  the chosen day, and the command succeeds, with a warning. So a day that was chosen by mistake
-  can't be brought forward.
-- **What if a notice with a chosen day is cut short, as by Ctrl-C or a power cut?** Its page may be
-  on the board, so by rule 1 the chosen day stands, though the ticket says that a notice that can't
-  be printed changes no date. Items that were on a notice have that day, and the others get none
-  sooner on their next one. The same goes if printing fails and the old dates can't be saved again.
 
 ## Rules that must always hold
 1. Nothing is deleted before its full notice period has passed, counted from when its notice was
@@ -50,9 +41,9 @@
   look through an item, so does the first that can. After that, a change or a new item is dated by
   the tidy that notices it. But a new item's seasons go by its files' dates alone.
 - A date that was in the future counts as use when it comes, since the clock may have been behind.
-- A renamed item keeps its lifetime and its seasons. If it takes another's name, it has the better
-  of the two. On a disk that keeps no creation times, something new can be taken for an item that
-  has been removed, and so get its life, or give it to the folder that it's in.
+- A renamed item keeps its lifetime and its seasons, if it can be traced. If it takes another's name,
+  it has the better of the two. On a disk that keeps no creation times, something new can be taken
+  for an item that has been removed, and so get its life, or give it to the folder that it's in.
 - An item gets its first season if it was used in two months that are 11 to 13 months apart, with
   two whole months' rest somewhere between. It's spared to the end of the 13th month after the later
   one. One use isn't a pattern, so an annual folder isn't spared in its first year.
@@ -115,8 +106,8 @@
 
 ### What can't be traced
 These get the ordinary lifetime:
-- A file that's filed, or taken out of a waiting folder, and saved as a new file before the next
-  tidy.
+- A file that's renamed, filed or taken out of a waiting folder, and saved as a new file before the
+  next tidy.
 - Something rescued that's both renamed and edited, if it was also saved as a new file or put in
   another folder.
 - Something that's dragged out into a folder, or out of a waiting one, after the hall has been copied
@@ -165,6 +156,12 @@ These get the ordinary lifetime:
 - `notice --last-day` gives the chosen day to each item on that notice, new or listed before, unless
   a plain notice would give it a later one. An item that was listed before doesn't start its period
   again. The choice is for that printing alone, and from then on it's a notice like any other.
+- An item whose full period would be cut short by a chosen day, or that has been given a later day
+  already, is listed under the day that a plain notice would give it. The command succeeds, with a
+  warning. So a day that was chosen by mistake can't be brought forward.
+- If a notice with a chosen day is cut short, its page may be on the board, so that day stands. Items
+  that were on a notice have it, and the others get none sooner on their next one. The same goes if
+  printing fails and the old dates can't be saved again.
 - A chosen day has to be from today to 365 days after, by the local calendar. Any other is refused
   and changes nothing, though a clock that looks wrong is reported first, as for a plain notice.
 - If printing takes so long that a whole further day is needed for the full period, as when the
