@@ -6,7 +6,8 @@ Each file and folder at the top of the shared folder is judged by its newest mea
 idle one moves to a folder called `Leaving Soon`. You print a notice for the board, and what's still
 there when the notice runs out is deleted for good. Anything that people drag back or edit is kept
 twice as long as before, and folders that are used at the same season each year are spared. An item
-that's filed inside another folder passes its lifetime and its season on to that folder.
+that's filed inside another folder passes its lifetime and its season on to that folder. Use at that
+season renews it each year, whatever other use comes between.
 
 ## Running it
 
@@ -34,6 +35,8 @@ folder called `hall`:
   excess. `status` and a reprinted notice give the new dates.
 - Always run it as the same user: the login that everyone shares, or root. Its records are in
   `hall/.leaving-soon`. If you remove that and set up again, it starts afresh, with no notices.
+- Every command refuses if anyone else can change those records, as after `chmod -R 777 hall`. If
+  you're sure that nobody has, run `chmod 700 hall/.leaving-soon`. Otherwise start afresh.
 
 It exits with 1 if anything went wrong, even with one item, and with 2 for a wrong command line. If
 its output is lost, `tidy`, `setup`, `split` or `join` exits with 101, or 141 for a closed pipe,
@@ -55,12 +58,15 @@ and folder directly in it is an item of its own, such as `Posters/Quiz`:
 - An idle thing waits at `Leaving Soon/Posters/Quiz`, and is rescued like any other item. That earns
   its neighbours nothing. `Leaving Soon/Posters` is only a holder, and goes once it's empty of all
   but litter. Posters itself never moves.
+- Each tidy makes a holder as private as its split folder, and moves nothing into it if it can't.
 - A renamed split folder stays split. Filing it inside another folder ends the split.
 - `join` gives the folder the best of its things' lives and its own. It refuses while any of them is
   waiting, as `split` does while an item of the folder's name is.
 
 ## Limits
 
+- Finding a first season takes use in two months about a year apart, with two whole months' rest
+  between. A seasonal folder that goes into steady use stays seasonal.
 - A wrong clock can still take up to 8 days from a notice at each restart.
 - Notices last longer on a computer that's seldom tidied and mostly off.
 - If `notice --last-day` is cut short, as by Ctrl-C or a power cut, the chosen day may stand, since
@@ -68,17 +74,43 @@ and folder directly in it is an item of its own, such as `Posters/Quiz`:
 - After a tidy is cut short, an item that may have been dragged back counts as rescued. That's the
   only exception to "its own moves never count as use".
 - What can't be traced, or is renamed while it can't be opened, gets the ordinary lifetime. That
-  includes a single file that's filed, and then saved as a new file before the next tidy.
+  includes a single file that's renamed or filed, and then saved as a new file before the next tidy.
+- After copying the hall to a new disk, or restoring it, run a tidy before anything is rescued.
+- It can't be used on a disk that lets everyone change everything, as some memory sticks do.
 - On some disks, a power cut can leave a file that was being moved in both places, like a copy.
 - A read-only folder isn't moved unless the program runs as root.
 - A hidden file or a link that's put in a holder stays there, and so does the holder.
 - Mounts are found in `/proc/self/mountinfo`. With no `/proc`, only a folder on another device is
   seen to be one.
 
+These can lose a file, though only after it has been on a notice. REVIEWS.md has examples.
+
+- An annual folder isn't spared in its first year, or after it misses one. Opening or printing it
+  isn't use. A split doesn't spare the old files that a season reuses unchanged.
+- Merging a folder into another passes no life on. A rescue into a folder that can't be read just
+  then earns nothing, if some other file has the item's name.
+- What a wrong clock has moved stays in `Leaving Soon` when the clock is put right.
+- These rescue nothing: dragging an item out and in again between tidies, saving a file whose name
+  starts with `~$` or `._`, and changing an extended attribute. An edit that keeps a file's size and
+  date doesn't stop it being moved.
+- People may have little chance to rescue an item. A notice can run out on a computer that's nearly
+  always off, and if `lp` dies after taking the page, the chosen day is taken back. `Leaving Soon`
+  keeps the permissions that the hall had at setup, and its sign follows the umask.
+- A folder that can only be partly deleted is reported as deleted, and the rest is out of sight.
+
+These can expose one:
+
+- If a split folder's group isn't the hall's, the wrong people may be able to change its holder, and
+  so delete from it, or the right ones unable to drag things out.
+- A private thing is put back at the top if its split folder has been filed or removed. If it or its
+  holder is renamed, it can be put back in another split folder.
+- The notice names the things in a private split folder.
+
 ## What's proved
 
-An item's *life* is its last use, the lifetime that it has earned, the date that it's spared until
-and the months when it was used. Its *fingerprint* is a hash of its files' names, sizes and dates.
+An item's *life* is its last use, the lifetime that it has earned, the date that it's spared until,
+its seasons and the months when it was used. Its *fingerprint* is a hash of its files' names, sizes
+and dates.
 
 Each proof is about one run, and takes the saved records and what the program sees on the disk as
 true. The main claims are at the top of `src/main.stet`. Several rules share these gaps:
@@ -89,7 +121,8 @@ true. The main claims are at the top of `src/main.stet`. Several rules share the
 - **Recognizing an item is only tested.** The proofs follow it by its name, or by the identity that
   the disk gives it. **A file that's renamed or filed, and saved as a new file before the next tidy,
   has neither, and loses its life.** Many editors save that way. An item that replaces one with the
-  same name and fingerprint is taken for that one.
+  same name and fingerprint is taken for that one. Following a waiting item through a copy of the
+  hall, and telling its parts from new things, are only tested too.
 - **Time is what the computer's clock says.** Reading how long Linux has been running, remembering a
   jump, and turning times into local dates are only tested. So is all that `status` shows.
 
@@ -139,10 +172,19 @@ true. The main claims are at the top of `src/main.stet`. Several rules share the
   nothing doubles and a copy passes nothing on, are only tested.
 - **Joining does too.** The folder is saved with the life of each thing that was found in it, so no
   thing's present idle day comes sooner, whatever the periods become.
-- **A season spares an item** to the end of the 13th month after it. A season takes use in two
-  months about a year apart, with two whole months' rest between. **So an annual folder isn't always
-  spared:** not in its first year, and not if other use has filled in that rest. Filing or joining
-  can fill it in, since the folder then has the months of everything in it.
+- **A season spares an item** to the end of the 13th month after it, **and use 11 to 13 months after
+  it renews it,** whatever use came between. A life that's kept, rewarded, filed or joined keeps all
+  its seasons. A first season takes two whole months' rest, so an annual folder isn't spared in its
+  first year, or if other use fills in that rest before its second. That a tidy finds the renewals
+  which an earlier version missed is only tested.
+
+### Privacy
+- **No command goes on until its check of the records has passed.** That the check finds every way
+  in which someone else could change them is only tested.
+- **An idle thing moves only into a holder that has been given permissions from the folder that it's
+  in.** That the holder is left with no more open a mode, and no third owner, is checked on every
+  call. Which permissions it gets, that a tidy renews every holder's, and that a thing stays private
+  when it comes back from its last check, are only tested.
 
 ### Proved only for one step
 These hold for the step that works out the new records. That the right records go into it, and that
@@ -179,11 +221,11 @@ All the rest, including that anything is moved or deleted at all, and that the r
 they were written. The real program runs on a simulated computer against a plain model, with a kill,
 a power cut or a disk error at its file operations, with two runs at once, and with a person who
 rescues an item at each point of a tidy. The scripts in `test/` use a real disk, but a stand-in for
-`lp`.
+`lp`. No test runs as a second user, so privacy is judged by owners and modes.
 
 **A real mount in an item is untried,** since none could be made where this was written. The tests
 of bind mounts only put a line in a simulated `/proc/self/mountinfo`.
 
 On a test machine, with 5,000 items and 200,000 files, a tidy with nothing to do took under a
-second, and one that moved or deleted them all took 9 to 19, in under 60 MB of memory. With the same
+second, and one that moved or deleted them all took 9 to 19, in under 75 MB of memory. With the same
 as things in a split folder, a quiet tidy was as quick, and `split` or `join` took under 2 seconds.
