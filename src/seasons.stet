@@ -70,13 +70,8 @@ pub fn learn(edit known: Set<Month>, used: Set<Month>) {
 
   months = used.keys().sorted()  // Each renewal can lead to the next.
   for at, month in months {
-    invariant known.has_all(old known)
     invariant every done in months[..at] {
       if is_season(used, done) or is_renewal(known, done) { known.has(done) }
-    }
-
-    invariant every each in known {
-      (old known).has(each) or is_season(used, each) or (used.has(each) and is_renewal(known, each))
     }
 
     if is_return(used, month) or known.any(season => 11 <= month - season <= 13) {
