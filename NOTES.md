@@ -41,9 +41,10 @@
   look through an item, so does the first that can. After that, a change or a new item is dated by
   the tidy that notices it. But a new item's seasons go by its files' dates alone.
 - A date that was in the future counts as use when it comes, since the clock may have been behind.
-- A renamed item keeps its lifetime and its seasons, if it can be traced. If it takes another's name,
-  it has the better of the two. On a disk that keeps no creation times, something new can be taken
-  for an item that has been removed, and so get its life, or give it to the folder that it's in.
+- A renamed item keeps its lifetime and its seasons, if it can be traced. If it takes another's
+  name, it has the better of the two. On a disk that keeps no creation times, something new can be
+  taken for an item that has been removed, and so get its life, or give it to the folder that it's
+  in.
 - An item gets its first season if it was used in two months that are 11 to 13 months apart, with
   two whole months' rest somewhere between. It's spared to the end of the 13th month after the later
   one. One use isn't a pattern, so an annual folder isn't spared in its first year.
@@ -110,8 +111,8 @@ These get the ordinary lifetime:
   next tidy.
 - Something rescued that's both renamed and edited, if it was also saved as a new file or put in
   another folder.
-- Something that's dragged out into a folder, or out of a waiting one, after the hall has been copied
-  and before a tidy has seen the copy.
+- Something that's dragged out into a folder, or out of a waiting one, after the hall has been
+  copied and before a tidy has seen the copy.
 - An item that isn't waiting, and is renamed while it can't be opened, or a file that's filed then.
 
 ### The records
@@ -159,9 +160,9 @@ These get the ordinary lifetime:
 - An item whose full period would be cut short by a chosen day, or that has been given a later day
   already, is listed under the day that a plain notice would give it. The command succeeds, with a
   warning. So a day that was chosen by mistake can't be brought forward.
-- If a notice with a chosen day is cut short, its page may be on the board, so that day stands. Items
-  that were on a notice have it, and the others get none sooner on their next one. The same goes if
-  printing fails and the old dates can't be saved again.
+- If a notice with a chosen day is cut short, its page may be on the board, so that day stands.
+  Items that were on a notice have it, and the others get none sooner on their next one. The same
+  goes if printing fails and the old dates can't be saved again.
 - A chosen day has to be from today to 365 days after, by the local calendar. Any other is refused
   and changes nothing, though a clock that looks wrong is reported first, as for a plain notice.
 - If printing takes so long that a whole further day is needed for the full period, as when the

@@ -182,9 +182,9 @@ true. The main claims are at the top of `src/main.stet`. Several rules share the
 - **No command goes on until its check of the records has passed.** That the check finds every way
   in which someone else could change them is only tested.
 - **An idle thing moves only into a holder that has been given permissions from the folder that it's
-  in.** That the holder is left with no more open a mode, and no third owner, is checked on every
-  call. Which permissions it gets, that a tidy renews every holder's, and that a thing stays private
-  when it comes back from its last check, are only tested.
+  in.** That the disk hasn't left it a more open mode than was asked for, or a stranger as its
+  owner, is checked on every call. Which permissions it gets, that a tidy renews every holder's, and
+  that a thing stays private when it comes back from its last check, are only tested.
 
 ### Proved only for one step
 These hold for the step that works out the new records. That the right records go into it, and that
