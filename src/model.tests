@@ -1,10 +1,12 @@
 // Compares the program with a plain account of the spec, in whole days, over random histories.
 // These are too short for seasons, which seasons.tests covers.
+import file_details
+import io
 import time
 import zone
 import server/scenarios { read_file, run_command }
 import ./busy_hall
-import ./hall { boot, caretaker, drag, listing, pass_days, put, standing }
+import ./hall { boot, by_hand, caretaker, drag, listing, pass_days, put, standing }
 import ./main
 
 table Name | file: Str {
@@ -119,6 +121,36 @@ test "so is every thing in a split folder" (turns: Turns) with scenarios {
   compare(turns, "Busy/")
 }
 
+// The simulated disk keeps no creation times. So, as NOTES.md says, a new file that got the inode
+// of one that had been saved over would be taken for it.
+fn keep_inode_in_use(path: Str, number: Int) {
+  by_hand(() => {
+    file_details.make_hard_link_in(io.Folder.open_to_edit("."), "hall/{path}", "version {number}")
+  })
+}
+
+test "an item that's saved over passes nothing to another that's saved next" with scenarios {
+  turn = Turn {
+    action: :nothing,
+    tidies: true,
+    prints_notice: false,
+    chosen_day: none,
+    days_after: 8,
+  }
+
+  compare(
+    [
+      Turn { ..turn, action: :drag_back(:loose) },
+      turn,
+      Turn { ..turn, action: :drag_back(:loose), days_after: 1 },
+      Turn { ..turn, action: :save(:loose), tidies: false, days_after: 1 },
+      Turn { ..turn, action: :save(:folder) },
+      turn,
+    ],
+    "",
+  )
+}
+
 // `within` is the split folder that the items are in, or is empty for the top.
 fn compare(turns: Turns, within: Str) {
   scenarios.run(main.main, autostart: false, () => {
@@ -135,7 +167,9 @@ fn compare(turns: Turns, within: Str) {
         :save(name) => if things[name].place is not :deleted {
           things[name].text = "version {number}"
           things[name].was_saved = true
-          put(things[name].path(within, name), text: things[name].text)
+          path = things[name].path(within, name)
+          keep_inode_in_use(path, number)
+          put(path, text: things[name].text)
         }
         :browse => if things[:folder].place is not :deleted {
           put(things[:folder].path(within, :folder).replace("/a", "/Thumbs.db"))
