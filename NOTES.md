@@ -1,34 +1,26 @@
 # Notes
 
-## Open questions about the spec
-- **Whose permissions does a holder get if it's for two split folders?** That happens when one takes
-  the name of another whose things are still waiting. By rule 16 it gets those of the more private,
-  so the other's things may be out of people's reach. A thing that would need it opened up stays at
-  home, and each tidy reports that and exits with 1, until the earlier things have gone.
-
 ## Rules that must always hold
-1. Nothing is deleted before its full notice period has passed, counted from when its notice was
+An *item* is a file or a folder at the top of the shared folder, or a *thing* in a split folder.
+
+1. No item is deleted before its own full notice period has passed, counted from when its notice was
    issued, nor before the end of the day that the notice gave.
 2. If I edit something that's waiting, or drag it back, it isn't deleted.
-3. Rescuing something never shortens its life.
-4. The program's own moves never count as use. The only exception is that after a tidy is cut short,
-   an item that may have been dragged back counts as rescued.
-5. A folder that we use at the same season each year is still there when the season comes round.
-6. Nothing else is ever lost or overwritten, even if the power fails or two runs overlap, and
-   nothing outside the shared folder is touched.
+3. Rescuing something never shortens its life, and filing or joining never brings forward the day
+   when anything goes idle.
+4. The program's own moves never count as use, and choosing a last day neither uses nor rescues
+   anything. Using, moving, rescuing or deleting one thing is no use of its neighbours. The only
+   exception is that after a tidy is cut short, an item that may have been dragged back counts as
+   rescued.
+5. A folder that we use at the same season each year is still there when the season comes round,
+   whatever other use comes between.
+6. Nothing else is ever lost or overwritten, even if the power fails or two runs overlap. Nothing
+   goes with a holder but litter, and nothing outside the shared folder is touched.
 7. However far the clock gains across a restart, at most 8 unseen days count towards a notice, and
    no notice's date ever moves earlier.
-8. Filing something inside another folder never brings forward the day when it goes idle.
-9. Nothing from a split folder is deleted before its own full notice has passed, or once it's been
-   edited or dragged back. Nothing goes with a holder but litter, even if the power fails.
-10. Using, moving, rescuing or deleting one thing in a split folder never counts as use of its
-    neighbours.
-11. Joining never brings forward the day when anything goes idle.
-12. Just after a notice is printed, status gives each item on it the day that the page gave.
-13. Choosing a day rescues nothing, and counts as use of nothing.
-14. Other use never takes a season from something that we go on using at that season.
-15. The program never acts on records that another user can change.
-16. A tidy never moves a thing into a holder where someone can read it who couldn't before.
+8. Just after a notice is printed, status gives each item on it the day that the page gave.
+9. The program never acts on records that another user can change.
+10. A tidy never moves a thing into a holder where someone can read it who couldn't before.
 
 ## Other rules
 ### Use
@@ -94,6 +86,10 @@
 - Each tidy gives every holder those again, and does so once more just before a thing moves in. If
   it can't, nothing moves in, and it reports that and exits with 1. A holder keeps what it has if
   it's unreadable or a mount, or its split folder has been filed or removed.
+- A holder is for two split folders if one takes the name of another whose things are still waiting.
+  It then has the permissions of the more private, so the other's things may be out of people's
+  reach. A thing that would need it opened up stays at home until the earlier things have gone, and
+  each tidy reports that and exits with 1.
 - A private thing whose holder is removed or replaced during its last check is rescued in a private
   folder of its own, called `HOLDER (rescued)`.
 - A holder is never an item, and a tidy removes it once it has nothing but litter.
@@ -166,7 +162,7 @@ These get the ordinary lifetime:
 - A chosen day has to be from today to 365 days after, by the local calendar. Any other is refused
   and changes nothing, though a clock that looks wrong is reported first, as for a plain notice.
 - If printing takes so long that a whole further day is needed for the full period, as when the
-  computer sleeps meanwhile, rule 1 outranks rule 12, and `status` gives the later day.
+  computer sleeps meanwhile, rule 1 outranks rule 8, and `status` gives the later day.
 - `status` gives the day of an item that's on a notice even while it has to be left alone.
 - Across a restart between two accepted runs, the unseen time is the clock's gap, less the time that
   Linux has now been running. What's over 8 days, rounded up to whole days, moves the last day of
