@@ -83,7 +83,7 @@ and folder directly in it is an item of its own, such as `Posters/Quiz`:
 - Mounts are found in `/proc/self/mountinfo`. With no `/proc`, only a folder on another device is
   seen to be one.
 
-These can lose a file, though only after it has been on a notice. REVIEWS.md has examples.
+These can lose a file, though only after it has been on a notice.
 
 - An annual folder isn't spared in its first year, or after it misses one. Opening or printing it
   isn't use. A split doesn't spare the old files that a season reuses unchanged.
