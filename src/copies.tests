@@ -3,10 +3,10 @@ import file_details
 import io
 import sim
 import server/scenarios { read_file }
-import ./busy_hall {
-  in_empty_hall, on_day, outlook, output_of, put_dated, rescued, run, split_folder, tidy,
+import ./hall {
+  by_hand, drag, edit_in_place, in_empty_hall, on_day, outlook, output_of, put, put_dated, rescued,
+  rescued_on_10_february, run_on_hall, set_mode, split_folder, tidy,
 }
-import ./hall { by_hand, drag, edit_in_place, put, set_mode }
 
 // Replaces the hall with a copy of itself, as `cp -a` would make.
 fn copy_hall() {
@@ -26,8 +26,6 @@ fn copy_hall() {
   })
 }
 
-fn rescued_again(name: Str) -> Text { "Rescued, and may now sit unused for 720 days: {name}\n" }
-
 test "a rescue from a hall that has been copied earns as much as any other" with scenarios {
   in_empty_hall(() => {
     for path in ["Posters/a.pdf", "Posters/b.pdf"] { put_dated(path, "2020-05-04") }
@@ -43,12 +41,12 @@ test "a rescue from a hall that has been copied earns as much as any other" with
     if each(true, false) {
       by_hand(() => io.make_folders("hall/Keep"))
       drag("Leaving Soon/Posters", "Keep/Posters")
-      expect tidy() == rescued_again("Keep")
+      expect tidy() == rescued("Keep", 720)
       expect outlook("Keep")
         == "last used 20 April 2031, stays until 9 April 2033 (earned 720 days)"
     } else {
       drag("Leaving Soon/Posters/a.pdf", "a.pdf")
-      expect tidy().ends_with(rescued_again("Posters") + rescued_again("a.pdf"))
+      expect tidy().ends_with(rescued("Posters", 720) + rescued("a.pdf", 720))
     }
   })
 }
@@ -90,7 +88,7 @@ test "every kind of rescue ends the same way, whether or not the hall has been c
 
       // Nothing can be put back, so what has been edited is still there afterwards.
       for path in ["", "Busy"] { set_mode(path, 0o555) }
-      expect run("tidy").exit_code == if change is :edited_before { 1 } else { 0 }
+      expect run_on_hall("tidy").exit_code == if change is :edited_before { 1 } else { 0 }
       for path in ["", "Busy"] { set_mode(path, 0o755) }
 
       to = folder
@@ -104,8 +102,6 @@ test "every kind of rescue ends the same way, whether or not the hall has been c
   expect endings[1] == endings[0]
 }
 
-const earned = "last used 10 February 2030, stays until 5 February 2031 (earned 360 days)"
-
 test "a copy that's taken on the last day keeps what it earned once the original is deleted"
     with scenarios {
   name = each("Posters", "Posters/a.pdf")
@@ -118,7 +114,8 @@ test "a copy that's taken on the last day keeps what it earned once the original
     put("Posters/a.pdf")
     on_day("2030-02-10")
     expect tidy() == "Deleted: {name}\n" + rescued(name)
-    expect outlook(name) == earned and output_of("status").ends_with("In Leaving Soon: nothing\n")
+    expect outlook(name) == rescued_on_10_february
+      and output_of("status").ends_with("In Leaving Soon: nothing\n")
   })
 }
 
@@ -166,9 +163,9 @@ test "whatever fails in the tidy that deletes its original, a copy keeps what it
   set_time_limit(120s)
   before_deleting_posters(() => {
     put("Posters/Drafts/a")
-    _ = simulate(() => run("tidy"))
+    _ = simulate(() => run_on_hall("tidy"))
     _ = tidy()
-    expect outlook("Posters") == earned
+    expect outlook("Posters") == rescued_on_10_february
   })
 }
 
@@ -179,7 +176,7 @@ test "so does one that's taken at any point in that tidy" with scenarios {
     (_, was_copied) = sim.pause_at_file_operation(
       operation,
       1m,
-      () => run("tidy"),
+      () => run_on_hall("tidy"),
       _ => {
         is_there = read_file("hall/Leaving Soon/Posters/Drafts/a") is not none
         if is_there { put("Posters/Drafts/a") }
@@ -188,7 +185,7 @@ test "so does one that's taken at any point in that tidy" with scenarios {
     )
 
     if operation == 200 { expect was_copied == false }  // So no point was left out.
-    if was_copied == true { expect outlook("Posters") == earned }
+    if was_copied == true { expect outlook("Posters") == rescued_on_10_february }
   })
 }
 
@@ -196,9 +193,9 @@ test "so does one that can't be read just then, but nothing that comes later doe
   before_deleting_posters(() => {
     put("Posters/Drafts/a")
     set_mode("Posters/Drafts", 0)
-    for _ in 0..2 { expect run("tidy").exit_code == 1 }
+    for _ in 0..2 { expect run_on_hall("tidy").exit_code == 1 }
     set_mode("Posters/Drafts", 0o755)
     put("Busy/Quiz/b")
-    expect tidy() == rescued("Posters") and outlook("Posters") == earned
+    expect tidy() == rescued("Posters") and outlook("Posters") == rescued_on_10_february
   })
 }

@@ -2,16 +2,18 @@
 import io
 import sim
 import server/scenarios { check_concurrent, read_file, run_command, start_command }
-import ./hall { boot, by_hand, caretaker, change_time, drag, listing, pass_days, put, standing }
-import ./main
+import ./hall {
+  boot, by_hand, change_time, drag, listing, on_computer, outlook, output_of, pass_days, put,
+  records, rescued, run_on_hall, tidy,
+}
 
 // The next tidy has one of each job: to delete Due, put back Edited, reward Dragged and move Idle.
 fn before_busy_tidy(story: fn()) {
-  scenarios.run(main.main, autostart: false, () => {
+  on_computer(() => {
     boot("first")
     for path in ["Due/a", "Due/b", "Edited/a", "Dragged/a"] { put(path, days_old: 400) }
     put("Idle/a", days_old: 170)
-    for command in ["setup", "tidy", "notice"] { _ = caretaker(command) }
+    for command in ["setup", "tidy", "notice"] { _ = output_of(command) }
     pass_days(31)
     put("Leaving Soon/Edited/a", text: "edited")
     drag("Leaving Soon/Dragged", "Dragged")
@@ -41,15 +43,15 @@ const after_rescue_of_idle = """
 // change time that it set. Nothing tells that from a drag back, and this returns whether it did so.
 fn faulty_tidy_mimics_rescue() -> Bool {
   before = change_time("Idle")
-  _ = simulate(() => run_command("tidy hall"))
+  _ = simulate(() => run_on_hall("tidy"))
   change_time("Idle") is some(after) and after != before
 }
 
 test "whatever fails in a tidy, the next one ends in the same place" with scenarios {
   before_busy_tidy(() => {
     seems_rescued = faulty_tidy_mimics_rescue()
-    _ = caretaker("tidy")
-    expect caretaker("status") == if seems_rescued { after_rescue_of_idle } else { after_busy_tidy }
+    _ = tidy()
+    expect output_of("status") == if seems_rescued { after_rescue_of_idle } else { after_busy_tidy }
     expect read_file("hall/Edited/a") == "edited" and read_file("hall/Dragged/a") == "words"
     expect read_file(if seems_rescued { "hall/Idle/a" } else { "hall/Leaving Soon/Idle/a" })
       == "words"
@@ -59,37 +61,37 @@ test "whatever fails in a tidy, the next one ends in the same place" with scenar
 
 test "whatever fails in a notice, no period starts unless it was printed" with scenarios {
   before_busy_tidy(() => {
-    _ = caretaker("tidy")
-    result = simulate(() => run_command("notice hall"))
-    has_started = caretaker("status").contains("Idle: to be deleted")
+    _ = tidy()
+    result = simulate(() => run_on_hall("notice"))
+    has_started = output_of("status").contains("Idle: to be deleted")
     expect not has_started or result.stdout.contains("  Idle (last used")
     expect has_started or result.exit_code != 0
   })
 }
 
 test "whatever fails in the first setup, a second one finishes it" with scenarios {
-  scenarios.run(main.main, autostart: false, () => {
+  on_computer(() => {
     put("Idle/a", days_old: 400)
-    _ = simulate(() => run_command("setup hall"))
-    _ = caretaker("setup")
-    expect caretaker("tidy") == "Moved to Leaving Soon: Idle\n"
+    _ = simulate(() => run_on_hall("setup"))
+    _ = output_of("setup")
+    expect tidy() == "Moved to Leaving Soon: Idle\n"
   })
 }
 
 fn expect_rescue_of_idle() {
-  expect caretaker("tidy") == "Rescued, and may now sit unused for 360 days: Idle\n"
+  expect tidy() == rescued("Idle")
   expect read_file("hall/Idle/a") == "words" and listing("Leaving Soon") == ""
 }
 
 test "whatever fails in the first tidy, items are judged by their files' dates" with scenarios {
-  scenarios.run(main.main, autostart: false, () => {
+  on_computer(() => {
     put("Idle/a", days_old: 400)
     put("Rota/a", days_old: 10)
-    _ = caretaker("setup")
+    _ = output_of("setup")
     pass_days(1)  // A simulation can set the clock back a little, and that mustn't pass the setup.
     if faulty_tidy_mimics_rescue() { return expect_rescue_of_idle() }
-    _ = caretaker("tidy")
-    expect caretaker("status") == """
+    _ = tidy()
+    expect output_of("status") == """
       In the shared folder:
         Rota: last used 19 February 2027, stays until 18 August 2027
       In Leaving Soon:
@@ -133,22 +135,18 @@ test "a rescue at any point in the tidy that would delete it succeeds" with scen
   how = each(Rescue.all)
   operation = each(1..=120)
   before_busy_tidy(() => {
-    (_, was_there) = sim.pause_at_file_operation(
-      operation,
-      1m,
-      () => run_command("tidy hall"),
-      _ => rescue_due(how),
-    )
+    (_, was_there) =
+      sim.pause_at_file_operation(operation, 1m, () => run_on_hall("tidy"), _ => rescue_due(how))
     if operation == 1 { expect was_there == true }
     if operation == 120 { expect was_there == false }  // So no point was left out.
 
-    _ = caretaker("tidy")
+    _ = tidy()
     if was_there == true {
       expect listing("Due") == "a, b"
       expect read_file("hall/Due/a") == if how is :drag_back { "words" } else { "mine!" }
-      expect caretaker("status").contains("Due: last used 1 April 2027, stays until 26 March 2028")
+      expect output_of("status").contains("Due: last used 1 April 2027, stays until 26 March 2028")
     } else {
-      expect caretaker("status") == after_busy_tidy
+      expect output_of("status") == after_busy_tidy
     }
   })
 }
@@ -163,7 +161,7 @@ test "a file that's added to a hidden item rescues it, until the last survey has
     (_, was_hidden) = sim.pause_at_file_operation(
       operation,
       1m,
-      () => run_command("tidy hall"),
+      () => run_on_hall("tidy"),
       _ => {
         is_hidden = listing(".leaving-soon/checking") == "Due"
         if is_hidden { put(".leaving-soon/checking/Due/c", text: "") }
@@ -172,7 +170,7 @@ test "a file that's added to a hidden item rescues it, until the last survey has
     )
 
     if operation == last_listing { expect was_hidden == true }
-    _ = caretaker("tidy")
+    _ = tidy()
     if was_hidden == true { expect listing() == "Dragged, Due, Edited" }
   })
 }
@@ -182,14 +180,14 @@ test "a file that's added to a hidden item rescues it, until the last survey has
 test "an item doesn't lie in the bin, where it can be saved to, while others are checked"
     with scenarios {
   operation = each(1..=230)
-  scenarios.run(main.main, autostart: false, () => {
+  on_computer(() => {
     for path in ["First/a", "Second/a"] { put(path, days_old: 400) }
-    for command in ["setup", "tidy", "notice"] { _ = caretaker(command) }
+    for command in ["setup", "tidy", "notice"] { _ = output_of(command) }
     pass_days(31)
     (result, places) = sim.pause_at_file_operation(
       operation,
       1m,
-      () => run_command("tidy hall"),
+      () => run_on_hall("tidy"),
       _ => (listing(".leaving-soon/deleting"), listing(".leaving-soon/checking")),
     )
 
@@ -205,7 +203,7 @@ test "an item that's used while it's being moved isn't left waiting" with scenar
     (_, had_moved) = sim.pause_at_file_operation(
       operation,
       1m,
-      () => run_command("tidy hall"),
+      () => run_on_hall("tidy"),
       _ => {
         has_moved = listing("Leaving Soon").contains("Idle")
         if has_moved { drag("Leaving Soon/Idle", "Idle") } else { put("Idle/b") }
@@ -214,10 +212,10 @@ test "an item that's used while it's being moved isn't left waiting" with scenar
     )
 
     if operation == 250 { expect had_moved is none }  // So no point was left out.
-    _ = caretaker("tidy")
+    _ = tidy()
     if had_moved is not none { expect listing() == "Dragged, Edited, Idle" }
     if had_moved == true {
-      expect caretaker("status").contains("Idle: last used 1 April 2027, stays until 26 March 2028")
+      expect output_of("status").contains("Idle: last used 1 April 2027, stays until 26 March 2028")
     }
   })
 }
@@ -225,16 +223,16 @@ test "an item that's used while it's being moved isn't left waiting" with scenar
 test "an item that's saved to after it's chosen, and before its turn, isn't moved" with scenarios {
   var times_saved = 0
   for operation in 1..=200 {
-    scenarios.run(main.main, autostart: false, () => {
+    on_computer(() => {
       for path in ["Posters/a", "Rota/a"] { put(path, days_old: 400) }
-      _ = caretaker("setup")
+      _ = output_of("setup")
       (result, was_saved) = sim.pause_at_file_operation(
         operation,
         1m,
-        () => run_command("tidy hall"),
+        () => run_on_hall("tidy"),
         _ => {
-          records = read_file("hall/.leaving-soon/records.json") else panic("it's set up")
-          is_chosen = records.contains(`"moving"`) and listing() == "Posters, Rota"
+          saved = records() else panic("it's set up")
+          is_chosen = saved.contains(`"moving"`) and listing() == "Posters, Rota"
           if is_chosen { put("Rota/a", text: "mine!") }
           is_chosen
         },
@@ -243,8 +241,8 @@ test "an item that's saved to after it's chosen, and before its turn, isn't move
       if was_saved != true { return }
       times_saved += 1
       expect result.stdout == "Moved to Leaving Soon: Posters\n" and listing() == "Rota"
-      expect caretaker("tidy") == ""
-      expect standing("Rota") == "  Rota: last used 1 March 2027, stays until 28 August 2027"
+      expect tidy() == ""
+      expect outlook("Rota") == "last used 1 March 2027, stays until 28 August 2027"
     })
   }
 
@@ -253,17 +251,17 @@ test "an item that's saved to after it's chosen, and before its turn, isn't move
 
 // As with `leaving-soon tidy hall | head`, the tidy ends when it reports its first move.
 test "an item that's dragged back after a tidy was cut short earns its longer life" with scenarios {
-  scenarios.run(main.main, autostart: false, () => {
+  on_computer(() => {
     for path in ["Forms/a", "Posters/a"] { put(path, days_old: 400) }
-    _ = caretaker("setup")
-    tidy = start_command("tidy hall")
-    tidy.close_output()
-    expect tidy.wait_for_exit(1m) != 0
+    _ = output_of("setup")
+    process = start_command("tidy hall")
+    process.close_output()
+    expect process.wait_for_exit(1m) != 0
     expect listing("Leaving Soon") == "Forms"
 
     pass_days(1)
     drag("Leaving Soon/Forms", "Forms")
-    expect caretaker("tidy")
+    expect tidy()
       == "Rescued, and may now sit unused for 360 days: Forms\nMoved to Leaving Soon: Posters\n"
   })
 }
@@ -279,14 +277,14 @@ table Response | rewarded: Str {
 test "whatever fails in a tidy, what people then do to a moved item counts as usual"
     with scenarios {
   response = each(Response.all)
-  scenarios.run(main.main, autostart: false, () => {
+  on_computer(() => {
     put("Idle/a", days_old: 179)
     put("Rota/a")
-    for command in ["setup", "tidy"] { _ = caretaker(command) }
+    for command in ["setup", "tidy"] { _ = output_of(command) }
     pass_days(1)
     if faulty_tidy_mimics_rescue() { return expect_rescue_of_idle() }
     pass_days(1)
-    if listing("Leaving Soon") == "" { expect caretaker("tidy") == "Moved to Leaving Soon: Idle\n" }
+    if listing("Leaving Soon") == "" { expect tidy() == "Moved to Leaving Soon: Idle\n" }
 
     match response {
       :drag_back => drag("Leaving Soon/Idle", "Idle")
@@ -297,8 +295,7 @@ test "whatever fails in a tidy, what people then do to a moved item counts as us
     }
 
     put_back = if response is :edit_there { "Put back in the shared folder: Idle\n" } else { "" }
-    expect caretaker("tidy")
-      == "{put_back}Rescued, and may now sit unused for 360 days: {response.rewarded}\n"
+    expect tidy() == "{put_back}Rescued, and may now sit unused for 360 days: {response.rewarded}\n"
     expect listing("Leaving Soon") == if response is :copy_back { "Idle" } else { "" }
   })
 }

@@ -4,15 +4,8 @@ import io
 import sim
 import server/scenarios { read_file, run_command, write_file }
 import ./hall {
-  by_hand, caretaker, drag, edit_in_place, idle_from, listing, pass_days, put, restart_at, set_mode,
-  standing,
-}
-import ./main
-
-fn on_day(date: Str) { restart_at("{date}T12:00:00Z") }
-
-fn make_folder(path: Str) {
-  by_hand(() => io.Folder.open_to_edit("hall").make_folders(path))
+  by_hand, drag, edit_in_place, idle_from, listing, make_folder, on_computer, outlook, output_of,
+  pass_days, put, restart_on, run_on_hall, set_mode, tidy,
 }
 
 fn file(name: Str, folder: Str) {
@@ -21,60 +14,59 @@ fn file(name: Str, folder: Str) {
 }
 
 test "a filed folder keeps its season" with scenarios {
-  scenarios.run(main.main, autostart: false, () => {
+  on_computer(() => {
     for date in ["2030-06-10", "2030-12-01", "2031-06-10"] {
-      on_day(date)
+      restart_on(date)
       if date.ends_with("06-10") { put("Fete/poster") }
-      for command in ["setup", "tidy"] { _ = caretaker(command) }
+      for command in ["setup", "tidy"] { _ = output_of(command) }
     }
 
-    on_day("2031-07-01")
+    restart_on("2031-07-01")
     file("Fete", "Events/Summer")
     is_saved_again = each(false, true)
     if is_saved_again { put("Events/Summer/Fete/poster") }
-    expect caretaker("tidy") == ""
+    expect tidy() == ""
     until = if is_saved_again { "1 September 2032" } else { "1 August 2032" }
-    expect standing("Events").contains("stays until {until}")
+    expect outlook("Events").contains("stays until {until}")
   })
 }
 
 // Moves these items to Leaving Soon, if they're idle, and drags them back.
 fn rescue(names: [Str]) {
-  _ = caretaker("tidy")
+  _ = tidy()
   for name in names { drag("Leaving Soon/{name}", name) }
-  _ = caretaker("tidy")
+  _ = tidy()
 }
 
 // At the tidy of 11 January 2030, Posters and form earned 360 days, and Quiz 720. Rota has earned
 // nothing. It's now the 12th.
 fn with_earned_lives(story: fn()) {
-  scenarios.run(main.main, autostart: false, () => {
-    on_day("2028-09-01")
+  on_computer(() => {
+    restart_on("2028-09-01")
     put("Quiz/a", days_old: 900)
-    _ = caretaker("setup")
+    _ = output_of("setup")
     rescue(["Quiz"])
-    on_day("2029-05-01")
+    restart_on("2029-05-01")
     for path in ["Posters/a", "form"] { put(path) }
-    _ = caretaker("tidy")
-    on_day("2030-01-11")
+    _ = tidy()
+    restart_on("2030-01-11")
     put("Rota/a")
     rescue(["Posters", "Quiz", "form"])
-    on_day("2030-01-12")
+    restart_on("2030-01-12")
     story()
   })
 }
 
 fn expect_life_of_posters(name: Str) {
-  expect standing(name)
-    == "  {name}: last used 12 January 2030, stays until 7 January 2031 (earned 360 days)"
+  expect outlook(name) == "last used 12 January 2030, stays until 7 January 2031 (earned 360 days)"
 }
 
-fn expect_ordinary_life(name: Str) { expect standing(name).ends_with("stays until 11 July 2030") }
+fn expect_ordinary_life(name: Str) { expect outlook(name).ends_with("stays until 11 July 2030") }
 
 test "a filed item keeps its earned lifetime, which doesn't double" with scenarios {
   with_earned_lives(() => {
     file(each("Posters", "form"), "Old")
-    for _ in 0..2 { expect caretaker("tidy") == "" }
+    for _ in 0..2 { expect tidy() == "" }
     expect_life_of_posters("Old")
   })
 }
@@ -83,8 +75,8 @@ test "a folder gets the best of the lives that are filed in it" with scenarios {
   with_earned_lives(() => {
     file("Quiz", each("Rota", "Posters"))
     file("Posters", "Rota")
-    expect caretaker("tidy") == ""
-    expect standing("Rota").ends_with("(earned 720 days)")
+    expect tidy() == ""
+    expect outlook("Rota").ends_with("(earned 720 days)")
   })
 }
 
@@ -93,13 +85,13 @@ test "a folder's own new season isn't hidden by the steady use of what's filed i
   with_earned_lives(() => {
     for month in 0..12 { put("Rota/month {month}", days_old: 30 * month) }
     is_new = each(false, true)
-    if is_new { _ = caretaker("tidy") }
+    if is_new { _ = tidy() }
     put("Panto/last year", days_old: 365)
-    if not is_new { _ = caretaker("tidy") }
+    if not is_new { _ = tidy() }
     put("Panto/this year")
     file("Rota", "Panto")
-    expect caretaker("tidy") == ""
-    expect standing("Panto").ends_with("stays until 1 March 2031 (used around January each year)")
+    expect tidy() == ""
+    expect outlook("Panto").ends_with("stays until 1 March 2031 (used around January each year)")
   })
 }
 
@@ -107,9 +99,9 @@ test "a copy or a hard link passes nothing on" with scenarios {
   with_earned_lives(() => {
     put("Old/Posters/a")
     by_hand(() => file_details.make_hard_link("hall/form", "hall/Old/form"))
-    expect caretaker("tidy") == ""
+    expect tidy() == ""
     expect_ordinary_life("Old")
-    expect standing("Posters").contains("stays until 6 January 2031")
+    expect outlook("Posters").contains("stays until 6 January 2031")
   })
 }
 
@@ -120,37 +112,37 @@ test "an item that's filed in a folder which can't be read keeps its life until 
     set_mode("Old/private", 0)
     is_taken_back = each(false, true)
     if not is_taken_back { put("Posters/new") }
-    for _ in 0..2 { expect run_command("tidy hall").exit_code == 1 }
+    for _ in 0..2 { expect run_on_hall("tidy").exit_code == 1 }
     set_mode("Old/private", 0o755)
     if is_taken_back { drag("Old/private/Posters", "Posters") }
-    expect caretaker("tidy") == ""
-    expect standing(if is_taken_back { "Posters" } else { "Old" }).ends_with("(earned 360 days)")
+    expect tidy() == ""
+    expect outlook(if is_taken_back { "Posters" } else { "Old" }).ends_with("(earned 360 days)")
   })
 }
 
 test "an item that's filed in a waiting one rescues only that" with scenarios {
   with_earned_lives(() => {
-    on_day("2030-08-01")
-    expect caretaker("tidy") == "Moved to Leaving Soon: Rota\n"
+    restart_on("2030-08-01")
+    expect tidy() == "Moved to Leaving Soon: Rota\n"
     file("Quiz", "Leaving Soon/Rota/private")
     if each(false, true) {
       set_mode("Leaving Soon/Rota/private", 0)
-      expect run_command("tidy hall").exit_code == 1
+      expect run_on_hall("tidy").exit_code == 1
       set_mode("Leaving Soon/Rota/private", 0o755)
     }
 
-    expect caretaker("tidy")
+    expect tidy()
       == "Put back in the shared folder: Rota\nRescued, and may now sit unused for 720 days: Rota\n"
-    expect standing("Rota").ends_with("(earned 720 days)")
+    expect outlook("Rota").ends_with("(earned 720 days)")
   })
 }
 
 test "an item that a tidy found nowhere is forgotten" with scenarios {
   with_earned_lives(() => {
     by_hand(() => io.rename_new("hall/Posters", "Posters"))
-    expect caretaker("tidy") == ""
+    expect tidy() == ""
     by_hand(() => io.rename_new("Posters", "hall/Rota/Posters"))
-    expect caretaker("tidy") == ""
+    expect tidy() == ""
     expect_ordinary_life("Rota")
   })
 }
@@ -164,7 +156,7 @@ test "an item whose record is too old to have its inode is still found" with sce
     put("Old/secret")
     set_mode("Old/secret", 0)
     by_hand(() => file_details.make_symlink("secret", "hall/Old/link"))
-    expect caretaker("tidy") == ""
+    expect tidy() == ""
     expect_life_of_posters("Old")
   })
 }
@@ -172,8 +164,8 @@ test "an item whose record is too old to have its inode is still found" with sce
 test "whatever fails in the tidy after an item is filed, its life is passed on" with scenarios {
   with_earned_lives(() => {
     file("Posters", "Old")
-    _ = simulate(() => run_command("tidy hall"))
-    expect caretaker("tidy") == ""
+    _ = simulate(() => run_on_hall("tidy"))
+    expect tidy() == ""
     expect_life_of_posters("Old")
   })
 }
@@ -182,22 +174,22 @@ test "an item that's filed at any point in a tidy keeps its life" with scenarios
   set_time_limit(120s)
   (folder, top) = each(("Archive", "Archive"), ("Rota", "Rota"), ("Leaving Soon/Quiz", "Quiz"))
   operation = each(1..=130)
-  scenarios.run(main.main, autostart: false, () => {
+  on_computer(() => {
     for path in ["Posters/a", "Quiz/a"] { put(path, days_old: 900) }
     for path in ["Archive/a", "Rota/a"] { put(path) }
-    _ = caretaker("setup")
+    _ = output_of("setup")
     rescue(["Posters"])
     (_, filed) = sim.pause_at_file_operation(
       operation,
       1m,
-      () => run_command("tidy hall"),
+      () => run_on_hall("tidy"),
       _ => drag("Posters", "{folder}/Posters"),
     )
 
     if operation == 130 { expect filed is none }  // So no point was left out.
     if filed is none { return }
-    _ = caretaker("tidy")
-    expect standing(top).ends_with("(earned 360 days)")
+    _ = tidy()
+    expect outlook(top).ends_with("(earned 360 days)")
   })
 }
 
@@ -230,7 +222,7 @@ test "however things are filed, none goes idle sooner" (filings: Filings) with s
   with_earned_lives(() => {
     for month in 0..12 { put("Rota/month {month}", days_old: 30 * month) }
     put("Panto/a", days_old: 365)
-    _ = caretaker("tidy")
+    _ = tidy()
     put("Panto/a")
     for number, filing in filings {
       name = filing.thing.item
@@ -249,7 +241,7 @@ test "however things are filed, none goes idle sooner" (filings: Filings) with s
       if filing.is_name_reused { put(name + filing.thing.file) }
 
       expect idle_from(top) >= promised
-      expect caretaker("tidy") == ""
+      expect tidy() == ""
       expect idle_from(top) >= promised
       pass_days(1)
     }

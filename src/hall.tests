@@ -1,10 +1,58 @@
-// A simulated hall computer, whose shared folder is "hall". Its clock starts on 1 March 2027.
+// A simulated hall computer, whose shared folder is "hall". Every test of the whole program uses
+// these helpers, to play the caretaker and the people who share the folder.
 import file_details
 import io
 import system { FileTime }
 import time
 import zone
-import server/scenarios { main_host, move_clock, run_command, wait, write_file }
+import server/scenarios {
+  CommandResult, main_host, move_clock, read_file, run_command, wait, write_file,
+}
+import ./main
+
+// Its clock starts on 1 March 2027, and shows UTC.
+pub fn on_computer(story: fn()) { scenarios.run(main.main, autostart: false, story) }
+
+pub const london = "GMT0BST,M3.5.0/1,M10.5.0"
+
+pub fn on_london_computer(story: fn()) {
+  scenarios.run(main.main, autostart: false, settings: ["TZ={london}"], story)
+}
+
+// It's noon on 10 January 2030 in London, and the shared folder has been set up, with nothing in
+// it.
+pub fn in_empty_hall(story: fn()) {
+  on_london_computer(() => {
+    restart_on("2030-01-10")
+    by_hand(() => io.make_folders("hall"))
+    _ = output_of("setup")
+    story()
+  })
+}
+
+// Gives the computer a new boot ID, as Linux does each time that it starts.
+pub fn boot(id: Str) { write_file("/proc/sys/kernel/random/boot_id", "{id}\n") }
+
+// How long it is until a time such as "2030-01-10T12:00:00Z".
+fn time_to(moment: Str) -> Duration { (time.parse(moment) else panic("it's a time")) - Clock.now() }
+
+fn noon_on(date: Str) -> Text { "{date}T12:00:00Z" }
+
+pub fn pass_days(days: Int) { wait(24h * days, jumps: 1) }
+
+pub fn wait_until(moment: Str) { wait(time_to(moment), jumps: 1) }
+
+// Waits until noon on this date, with the computer running.
+pub fn on_day(date: Str) { wait_until(noon_on(date)) }
+
+// Restarts the computer with its clock at this time. The simulated Linux never starts its count
+// again, so it will have been running for as long as the test has waited so far.
+pub fn restart_at(moment: Str) {
+  boot(moment)
+  move_clock(time_to(moment))
+}
+
+pub fn restart_on(date: Str) { restart_at(noon_on(date)) }
 
 // Does something on the hall's computer, as a person would.
 pub fn by_hand(action: fn() fails io.Error) {
@@ -22,6 +70,14 @@ pub fn put(path: Str, days_old: Int = 0, text: Str = "words") {
   })
 }
 
+pub fn put_dated(path: Str, date: Str) {
+  put(path, days_old: -time_to(noon_on(date)).seconds() / 86_400)
+}
+
+pub fn make_folder(path: Str) {
+  by_hand(() => io.Folder.open_to_edit("hall").make_folders(path))
+}
+
 pub fn edit_in_place(path: Str) {
   by_hand(() => io.Folder.open_to_edit("hall").open_to_write(path).add("!"))
 }
@@ -30,21 +86,13 @@ pub fn drag(from: Str, to: Str) {
   by_hand(() => io.Folder.open_to_edit("hall").rename_new(from, to))
 }
 
+pub fn remove(path: Str) {
+  by_hand(() => io.Folder.open_to_edit("hall").remove_tree(path))
+}
+
 pub fn set_mode(path: Str, mode: Int) {
   by_hand(() => file_details.set_metadata(io.Folder.open_to_edit("hall"), path, mode: mode))
 }
-
-pub fn change_time(path: Str) -> Moment? {
-  var changed: Moment? = none
-  by_hand(() => {
-    changed = file_details.metadata_in(io.Folder.open_to_read("hall"), path)?.changed.moment()
-  })
-
-  changed
-}
-
-// Gives the computer a new boot ID, as Linux does each time that it starts.
-pub fn boot(id: Str) { write_file("/proc/sys/kernel/random/boot_id", "{id}\n") }
 
 // Has Linux list a bind mount at this path in the shared folder. The simulated disk can't make one,
 // but it has the same device, so nothing else about it would look different.
@@ -59,25 +107,36 @@ pub fn list_bind_mount(path: Str) {
   )
 }
 
-// How long it is until a time such as "2030-01-10T12:00:00Z".
-fn time_to(moment: Str) -> Duration { (time.parse(moment) else panic("it's a time")) - Clock.now() }
-
-pub fn wait_until(moment: Str) { wait(time_to(moment), jumps: 1) }
-
-// Restarts the computer with its clock at this time. The simulated Linux never starts its count
-// again, so it will have been running for as long as the test has waited so far.
-pub fn restart_at(moment: Str) {
-  boot(moment)
-  move_clock(time_to(moment))
+// Runs a command on the shared folder. `name` is the folder to split or join.
+pub fn run_on_hall(command: Str, name: Str? = none) -> CommandResult {
+  operand = if name is some(given) { "'{given}'" } else { "" }
+  run_command("{command} hall {operand}")
 }
 
-pub fn pass_days(days: Int) { wait(24h * days, jumps: 1) }
-
-// Runs a command on the shared folder, which has to succeed, and returns what it prints.
-pub fn caretaker(command: Str) -> Text {
-  result = run_command("{command} hall")
+// The same, for a command that has to succeed. It returns what that prints.
+pub fn output_of(command: Str, name: Str? = none) -> Text {
+  result = run_on_hall(command, name)
   expect (result.exit_code, result.stderr) == (0, "")
   result.stdout
+}
+
+pub fn tidy() -> Text { output_of("tidy") }
+
+pub fn split_folder(name: Str) {
+  expect output_of("split", name) == "Things in {name.trim_suffix("/")} are judged one by one.\n"
+}
+
+// Returns what `status` first says of an item.
+pub fn outlook(name: Str) -> Text {
+  rest = output_of("status").cut_text("\n  {name}: ").1 else panic("{name} is there")
+  copy rest.cut('\n').0
+}
+
+pub fn idle_from(name: Str) -> Moment {
+  line = outlook(name)
+  date = line.cut_text("stays until ").1 else panic("it isn't idle")
+  parsed = zone.parse("%d %B %Y", date.cut_text(" (").0) else panic("it's a date")
+  parsed.local_time().date.start_of_day()
 }
 
 // Lists the people's own things in a folder, which is the shared one unless you say.
@@ -92,15 +151,25 @@ pub fn listing(folder: Str = "") -> Text {
   visible
 }
 
-// Returns the line that `status` has for an item.
-pub fn standing(name: Str) -> Text {
-  line = caretaker("status").lines().first_where(line => line.starts_with("  {name}: "))
-  copy (line else panic("{name} is there"))
+pub fn change_time(path: Str) -> Moment? {
+  var changed: Moment? = none
+  by_hand(() => {
+    changed = file_details.metadata_in(io.Folder.open_to_read("hall"), path)?.changed.moment()
+  })
+
+  changed
 }
 
-pub fn idle_from(name: Str) -> Moment {
-  line = standing(name)
-  date = line.cut_text("stays until ").1 else panic("it isn't idle")
-  parsed = zone.parse("%d %B %Y", date.cut_text(" (").0) else panic("it's a date")
-  parsed.local_time().date.start_of_day()
+pub fn records() -> Text? { read_file("hall/.leaving-soon/records.json") }
+
+// The line by which a tidy reports a rescue.
+pub fn rescued(name: Str, days: Int = 360) -> Text {
+  "Rescued, and may now sit unused for {days} days: {name}\n"
 }
+
+// The outlook of an item after its first rescue, on each of two days.
+pub const rescued_on_11_january =
+  "last used 11 January 2030, stays until 6 January 2031 (earned 360 days)"
+
+pub const rescued_on_10_february =
+  "last used 10 February 2030, stays until 5 February 2031 (earned 360 days)"

@@ -1,11 +1,11 @@
 // Things from a split folder wait in a holder, and leave it one way or the other.
 import file_details
 import server/scenarios { read_file }
-import ./busy_hall {
-  in_busy_hall, in_empty_hall, on_day, outlook, output_of, put_dated, rescued, run, split_folder,
-  tidy, unused_panto, with_things_listed,
+import ./busy_hall { in_busy_hall, unused_panto, with_things_listed }
+import ./hall {
+  by_hand, drag, in_empty_hall, list_bind_mount, listing, on_day, outlook, output_of, put,
+  put_dated, rescued, run_on_hall, set_mode, split_folder, tidy, wait_until,
 }
-import ./hall { by_hand, drag, list_bind_mount, listing, put, set_mode, wait_until }
 
 const both_deleted = "Deleted: Posters/Quiz\nDeleted: Posters/dance.pdf\n"
 
@@ -127,7 +127,7 @@ test "things keep their notices and lives while their folders can't be read" wit
   with_things_listed(["Posters"], () => {
     folder = each("Posters", "Leaving Soon/Posters")
     set_mode(folder, each(0, 0o400))
-    for _ in 0..2 { expect run("tidy").exit_code == 1 }
+    for _ in 0..2 { expect run_on_hall("tidy").exit_code == 1 }
     set_mode(folder, 0o755)
     on_day("2030-02-10")
     expect tidy() == both_deleted and outlook("Posters/panto.pdf") == unused_panto
@@ -169,7 +169,7 @@ test "things that can't be moved are reported, and leave no holder" with scenari
   in_busy_hall(() => {
     split_folder("Posters")
     set_mode("Posters", 0o555)
-    expect run("tidy").stderr.contains("couldn't move Posters/Quiz")
+    expect run_on_hall("tidy").stderr.contains("couldn't move Posters/Quiz")
     expect listing("Leaving Soon") == "" and outlook("Posters/Quiz").contains("idle")
   })
 }

@@ -1,10 +1,10 @@
 // Notices whose last day the caretaker has chosen.
 import exec { Script }
 import server/scenarios { CommandResult, check_concurrent, move_clock, start_command, wait }
-import ./busy_hall {
-  in_empty_hall, on_day, outlook, output_of, put_dated, records, rescued, run, split_folder, tidy,
+import ./hall {
+  boot, drag, in_empty_hall, listing, on_day, outlook, output_of, put, put_dated, records, rescued,
+  restart_at, run_on_hall, set_mode, split_folder, tidy, wait_until,
 }
-import ./hall { boot, drag, listing, put, restart_at, set_mode, wait_until }
 
 // It's noon on 10 January 2030. Posters and rota.ods are waiting, and Quiz goes idle on the 16th.
 fn with_two_waiting(story: fn()) {
@@ -38,7 +38,7 @@ fn choose(day: Str) -> Text { list_on(output_of("notice --last-day {day}")) }
 
 // The same, for a day that's too soon for some of the items.
 fn choose_too_soon(day: Str, warning: Str) -> Text {
-  result = run("notice --last-day {day}")
+  result = run_on_hall("notice --last-day {day}")
   expect result.exit_code == 0
   expect result.stderr == "leaving-soon: {warning}, as no notice may be cut short\n"
   list_on(result.stdout)
@@ -93,7 +93,7 @@ test "a chosen day changes no date until lp accepts the notice" with scenarios {
     _ = plain_notice()
     on_day("2030-01-11")
     Exec.register("lp", each(Script { steps: [:read_to_end], code: 1 }, Script { runnable: false }))
-    expect run("notice --last-day 2030-03-31 --print").exit_code == 1
+    expect run_on_hall("notice --last-day 2030-03-31 --print").exit_code == 1
     expect_both_to_go_after("Saturday 9 February 2030")
     Exec.register("lp", Script { steps: [:read_to_end] })
     expect output_of("notice --last-day 2030-03-31 --print") == ""
@@ -107,7 +107,7 @@ test "a day that isn't a real one, written as YYYY-MM-DD, is a wrong command lin
       "31/03/2030", "2030-02-30", "2030-02-29", "2030-13-01", "2030-3-31", "20300331", "30-03-31",
       "+030-03-31", "2030-03-31T12:00:00Z", " 2030-03-31", "tomorrow", "",
     ] {
-      result = run("notice --last-day '{day}'")
+      result = run_on_hall("notice --last-day '{day}'")
       expect (result.exit_code, result.stdout) == (2, "")
     }
 
@@ -115,9 +115,9 @@ test "a day that isn't a real one, written as YYYY-MM-DD, is a wrong command lin
   })
 }
 
-fn expect_refusal(day: Str, reason: Str) {
+fn expect_day_refused(day: Str, reason: Str) {
   before = records()
-  expect run("notice --last-day {day}")
+  expect run_on_hall("notice --last-day {day}")
     == CommandResult { exit_code: 1, stderr: "leaving-soon: the last day, {day}, is {reason}\n" }
   expect records() == before
 }
@@ -126,8 +126,8 @@ const too_far = "more than 365 days after today"
 
 test "a day that's over, or more than 365 days ahead, is refused" with scenarios {
   with_two_waiting(() => {
-    for day in ["2030-01-09", "0001-01-01"] { expect_refusal(day, "already over") }
-    for day in ["2031-01-11", "9999-12-31"] { expect_refusal(day, too_far) }
+    for day in ["2030-01-09", "0001-01-01"] { expect_day_refused(day, "already over") }
+    for day in ["2031-01-11", "9999-12-31"] { expect_day_refused(day, too_far) }
     expect outlook("Posters") == "not on a notice yet"
   })
 }
@@ -136,10 +136,10 @@ test "the days that may be chosen go by the local calendar" with scenarios {
   with_two_waiting(() => {
     _ = plain_notice()
     wait_until("2030-06-01T22:59:00Z")
-    expect_refusal("2031-06-02", too_far)
+    expect_day_refused("2031-06-02", too_far)
     expect choose("2030-06-01") == under("Saturday 1 June 2030", posters + rota)
     wait(1m)
-    expect_refusal("2030-06-01", "already over")
+    expect_day_refused("2030-06-01", "already over")
     expect choose("2031-06-02") == under("Monday 2 June 2031", posters + rota)
   })
 }
@@ -148,17 +148,17 @@ test "a day that's refused doesn't save the dates that a gap has moved" with sce
   with_two_waiting(() => {
     _ = plain_notice()
     restart_at("2030-01-30T12:00:00Z")
-    expect_refusal("2030-01-29", "already over")
+    expect_day_refused("2030-01-29", "already over")
   })
 }
 
 test "a clock that's put forward is noted, even if it makes the day look over" with scenarios {
   with_two_waiting(() => {
     move_clock(24h * 100)
-    result = run("notice --last-day 2030-03-31")
+    result = run_on_hall("notice --last-day 2030-03-31")
     expect (result.exit_code, result.stdout) == (1, "") and result.stderr.contains("put forward")
     boot("second")
-    expect run("tidy").stderr.contains("put forward")
+    expect run_on_hall("tidy").stderr.contains("put forward")
   })
 }
 
@@ -275,7 +275,7 @@ test "a notice whose output is lost leaves no trace of the chosen day" with scen
 test "whatever fails, a day that has been printed stands, and the dates move together"
     with scenarios {
   with_quiz_unlisted(() => {
-    result = simulate(() => run("notice --last-day 2030-03-31"))
+    result = simulate(() => run_on_hall("notice --last-day 2030-03-31"))
     was_printed = result.stdout.contains("31 March")
     if result.exit_code == 0 {
       expect outlook("Quiz") == "to be deleted after Sunday 31 March 2030"

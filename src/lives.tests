@@ -3,31 +3,33 @@ import file_details
 import io
 import sim
 import server/scenarios { run_command }
-import ./hall { boot, by_hand, caretaker, drag, pass_days, put, set_mode, standing }
-import ./main
+import ./hall {
+  boot, by_hand, drag, on_computer, outlook, output_of, pass_days, put, remove, rescued,
+  run_on_hall, set_mode, tidy,
+}
 
 // Fete has earned 360 days, and is used each March. Its file was saved over, so only the records
 // know either.
 fn with_fete_rescued(story: fn()) {
-  scenarios.run(main.main, autostart: false, () => {
+  on_computer(() => {
     boot("first")
     put("Fete/stalls/cakes", days_old: 365)
     put("Rota/spring.ods")
-    for command in ["setup", "tidy"] { _ = caretaker(command) }
+    for command in ["setup", "tidy"] { _ = output_of(command) }
     put("Leaving Soon/Fete/stalls/cakes")
-    _ = caretaker("tidy")
+    _ = tidy()
     pass_days(5)
     story()
   })
 }
 
 fn expect_life_of_fete(name: Str) {
-  _ = caretaker("tidy")
-  expect standing(name).ends_with("stays until 1 May 2028 (used around March each year)")
+  _ = tidy()
+  expect outlook(name).ends_with("stays until 1 May 2028 (used around March each year)")
   pass_days(100)
   put("{name}/raffle")
-  _ = caretaker("tidy")
-  expect standing(name).ends_with("(earned 360 days)")
+  _ = tidy()
+  expect outlook(name).ends_with("(earned 360 days)")
 }
 
 type Renaming = plain | with_an_edit | over_another | in_exchange
@@ -39,7 +41,7 @@ test "an item keeps its lifetime and its season under a new name" with scenarios
     match how {
       :plain => {}
       :with_an_edit => put("Fete/map")
-      :over_another => by_hand(() => io.remove_tree("hall/Rota"))
+      :over_another => remove("Rota")
       :in_exchange => drag("Rota", "Spare")
     }
 
@@ -51,7 +53,7 @@ test "an item keeps its lifetime and its season under a new name" with scenarios
 
 test "an item that's made afresh under the same name keeps them too" with scenarios {
   with_fete_rescued(() => {
-    by_hand(() => io.remove_tree("hall/Fete"))
+    remove("Fete")
     put("Fete/new poster")
     expect_life_of_fete("Fete")
   })
@@ -61,8 +63,8 @@ test "renaming an item counts towards its season" with scenarios {
   with_fete_rescued(() => {
     pass_days(365)
     drag("Fete", "Fete 2028")
-    _ = caretaker("tidy")
-    expect standing("Fete 2028").ends_with("stays until 1 May 2029 (used around March each year)")
+    _ = tidy()
+    expect outlook("Fete 2028").ends_with("stays until 1 May 2029 (used around March each year)")
   })
 }
 
@@ -70,8 +72,8 @@ test "renaming an item counts towards its season" with scenarios {
 fn drag_while_unreadable(from: Str, to: Str) {
   set_mode("{from}/stalls", 0)
   if to != from { drag(from, to) }
-  expect run_command("tidy hall").exit_code == 1
-  expect caretaker("status").contains(": left alone, as ")
+  expect run_on_hall("tidy").exit_code == 1
+  expect output_of("status").contains(": left alone, as ")
   set_mode("{to}/stalls", 0o755)
 }
 
@@ -95,23 +97,23 @@ fn with_fete_waiting(story: fn()) {
   with_fete_rescued(() => {
     pass_days(430)
     put("Rota/summer.ods")
-    expect caretaker("tidy") == "Moved to Leaving Soon: Fete\n"
+    expect tidy() == "Moved to Leaving Soon: Fete\n"
     story()
   })
 }
 
 test "using a waiting item counts towards its season, even if no file gets a new date"
     with scenarios {
-  scenarios.run(main.main, autostart: false, () => {
+  on_computer(() => {
     put("Fete/poster", days_old: 365)
-    for command in ["setup", "tidy"] { _ = caretaker(command) }
+    for command in ["setup", "tidy"] { _ = output_of(command) }
     (from, to) = each(
       ("Leaving Soon/Fete/poster", "Leaving Soon/Fete/poster 2027"),
       ("Leaving Soon/Fete", "Fete"),
     )
     drag(from, to)
-    _ = caretaker("tidy")
-    expect standing("Fete").ends_with("stays until 1 May 2028 (used around March each year)")
+    _ = tidy()
+    expect outlook("Fete").ends_with("stays until 1 May 2028 (used around March each year)")
   })
 }
 
@@ -119,7 +121,7 @@ test "a rescue is rewarded once the item can be read" with scenarios {
   with_fete_waiting(() => {
     (to, name) = each(("Fete", "Fete"), ("Fair", "Fair"), ("Leaving Soon/KEEP", "KEEP"))
     drag_while_unreadable("Leaving Soon/Fete", to)
-    expect caretaker("tidy").ends_with("Rescued, and may now sit unused for 720 days: {name}\n")
+    expect tidy().ends_with(rescued(name, 720))
   })
 }
 
@@ -134,21 +136,21 @@ test "a rescue is rewarded once the place that it was dragged to can be read" wi
     )
     drag("Leaving Soon/Fete", to)
     set_mode(closed, 0)
-    for _ in 0..2 { expect run_command("tidy hall").exit_code == 1 }
+    for _ in 0..2 { expect run_on_hall("tidy").exit_code == 1 }
     set_mode(closed, 0o755)
-    expect caretaker("tidy").ends_with("Rescued, and may now sit unused for 720 days: {name}\n")
+    expect tidy().ends_with(rescued(name, 720))
   })
 }
 
 test "an item that's gone is forgotten once everything can be read" with scenarios {
   with_fete_waiting(() => {
-    by_hand(() => io.remove_tree("hall/Leaving Soon/Fete"))
+    remove("Leaving Soon/Fete")
     set_mode("Rota", 0)
-    expect run_command("tidy hall").exit_code == 1
+    expect run_on_hall("tidy").exit_code == 1
     set_mode("Rota", 0o755)
-    expect caretaker("tidy") == ""
+    expect tidy() == ""
     put("Fete/new poster")
-    expect caretaker("tidy") == ""
+    expect tidy() == ""
   })
 }
 
@@ -158,36 +160,36 @@ test "a rescue at any point in a tidy keeps the notice's date, and earns its rew
   (to, name) = each(("Fete", "Fete"), ("Fair", "Fair"), ("Rota/Fete", "Rota"))
   operation = each(1..=90)
   with_fete_waiting(() => {
-    _ = caretaker("setup --notice-days 1000")
-    expect caretaker("notice").contains("after Monday 3 February 2031")
+    _ = output_of("setup --notice-days 1000")
+    expect output_of("notice").contains("after Monday 3 February 2031")
     (_, dragged) = sim.pause_at_file_operation(
       operation,
       1m,
-      () => run_command("tidy hall"),
+      () => run_on_hall("tidy"),
       _ => drag("Leaving Soon/Fete", to),
     )
 
     if operation == 90 { expect dragged is none }  // So no point was left out.
     if dragged is none { return }
-    _ = caretaker("tidy")
-    expect standing(name).ends_with("stays until 4 February 2031 (earned 720 days)")
+    _ = tidy()
+    expect outlook(name).ends_with("stays until 4 February 2031 (earned 720 days)")
   })
 }
 
 test "an item that's dragged back over its own copy keeps its notice's date" with scenarios {
   with_fete_waiting(() => {
-    _ = caretaker("setup --notice-days 1000")
-    _ = caretaker("notice")
+    _ = output_of("setup --notice-days 1000")
+    _ = output_of("notice")
     put("Fete/stalls/cakes")
     by_hand(() => {
       original = io.stat("hall/Leaving Soon/Fete/stalls/cakes") else panic("it's waiting")
       file_details.set_times("hall/Fete/stalls/cakes", original.modified, original.modified)
     })
 
-    _ = caretaker("tidy")
-    by_hand(() => io.remove_tree("hall/Fete"))
+    _ = tidy()
+    remove("Fete")
     drag("Leaving Soon/Fete", "Fete")
-    _ = caretaker("tidy")
-    expect standing("Fete").ends_with("stays until 4 February 2031 (earned 720 days)")
+    _ = tidy()
+    expect outlook("Fete").ends_with("stays until 4 February 2031 (earned 720 days)")
   })
 }

@@ -5,16 +5,19 @@ import io
 import server/scenarios {
   CommandResult, main_host, move_clock, read_file, run_command, start_command, wait, write_file,
 }
-import ./hall { boot, by_hand, caretaker, drag, listing, pass_days, put, wait_until }
+import ./hall {
+  boot, by_hand, drag, listing, on_computer, output_of, pass_days, put, remove, rescued,
+  run_on_hall, wait_until,
+}
 
 // Posters is idle, and Rota is in use.
 fn in_hall(story: fn()) {
-  scenarios.run(main, autostart: false, () => {
+  on_computer(() => {
     boot("first")
     put("Posters/jumble.pdf", days_old: 400)
     put("Rota/old.ods", days_old: 900)
     put("Rota/spring.ods", days_old: 10)
-    _ = caretaker("setup")
+    _ = output_of("setup")
     story()
   })
 }
@@ -26,7 +29,7 @@ fn refusal(message: Str) -> CommandResult {
 test "status judges each item by its newest file" with scenarios {
   in_hall(() => {
     put("clock was wrong.jpg", days_old: -9000)
-    expect caretaker("status") == """
+    expect output_of("status") == """
       In the shared folder:
         Posters: last used 25 January 2026, idle, moves at the next tidy
         Rota: last used 19 February 2027, stays until 18 August 2027
@@ -39,8 +42,8 @@ test "status judges each item by its newest file" with scenarios {
 
 test "setup changes only the periods that it's given" with scenarios {
   in_hall(() => {
-    _ = caretaker("setup --idle-days 90")
-    expect caretaker("setup --notice-days 1")
+    _ = output_of("setup --idle-days 90")
+    expect output_of("setup --notice-days 1")
       == "Items move to Leaving Soon after 90 days unused, and a notice lasts 1 day.\n"
     expect run_command("setup hall --notice-days {each(0, -1, 36_501)}").exit_code == 2
   })
@@ -66,7 +69,7 @@ test "damaged records are refused, and not replaced" with scenarios {
 test "records that belong to someone else are refused" with scenarios {
   in_hall(() => {
     by_hand(() => file_details.chown("hall/.leaving-soon", 1234, none))
-    expect run_command("status hall")
+    expect run_on_hall("status")
       == refusal(`"hall/.leaving-soon" belongs to another user, so run this as that user`)
   })
 }
@@ -75,12 +78,12 @@ test "tidy moves what's idle, once" with scenarios {
   in_hall(() => {
     put("form.doc", days_old: 181)
     put(".hidden", days_old: 999)
-    expect caretaker("tidy") == "Moved to Leaving Soon: Posters\nMoved to Leaving Soon: form.doc\n"
-    expect caretaker("tidy") == ""
+    expect output_of("tidy") == "Moved to Leaving Soon: Posters\nMoved to Leaving Soon: form.doc\n"
+    expect output_of("tidy") == ""
     expect listing() == "Rota" and listing("Leaving Soon") == "Posters, form.doc"
     expect read_file("hall/Leaving Soon/Posters/jumble.pdf") == "words"
     expect read_file("hall/.hidden") == "words"
-    expect caretaker("status").contains("In Leaving Soon:\n  Posters: not on a notice yet\n")
+    expect output_of("status").contains("In Leaving Soon:\n  Posters: not on a notice yet\n")
   })
 }
 
@@ -88,7 +91,7 @@ type Use = save_file | copy_in_old_file | remove_file | rename_folder
 
 test "any use starts an item's lifetime again, and litter doesn't" with scenarios {
   in_hall(() => {
-    _ = caretaker("tidy")
+    _ = output_of("tidy")
     pass_days(100)
     var name = "Rota"
     match each(Use.all) {
@@ -101,20 +104,20 @@ test "any use starts an item's lifetime again, and litter doesn't" with scenario
       }
     }
 
-    _ = caretaker("tidy")
+    _ = output_of("tidy")
     pass_days(179)
     put("{name}/Thumbs.db")
-    expect caretaker("tidy") == ""
+    expect output_of("tidy") == ""
     pass_days(1)
-    expect caretaker("tidy") == "Moved to Leaving Soon: {name}\n"
+    expect output_of("tidy") == "Moved to Leaving Soon: {name}\n"
   })
 }
 
 test "an old file that's put there after the first tidy is new" with scenarios {
   in_hall(() => {
-    _ = caretaker("tidy")
+    _ = output_of("tidy")
     put("1977.jpg", days_old: 18_000)
-    expect caretaker("tidy") == ""
+    expect output_of("tidy") == ""
   })
 }
 
@@ -122,7 +125,7 @@ test "an item that can't be read is reported, and holds up no other" with scenar
   in_hall(() => {
     put("Accounts/private/2019.ods", days_old: 999)
     by_hand(() => file_details.chmod("hall/Accounts/private", 0))
-    result = run_command("tidy hall")
+    result = run_on_hall("tidy")
     expect result.exit_code == 1 and result.stderr.contains("couldn't look through Accounts")
     expect listing() == "Accounts, Rota"
   })
@@ -132,9 +135,9 @@ test "an item that the first tidies couldn't read still goes by its files' dates
   in_hall(() => {
     put("Accounts/private/2019.ods", days_old: 999)
     by_hand(() => file_details.chmod("hall/Accounts/private", 0))
-    for _ in 0..2 { expect run_command("tidy hall").exit_code == 1 }
+    for _ in 0..2 { expect run_on_hall("tidy").exit_code == 1 }
     by_hand(() => file_details.chmod("hall/Accounts/private", 0o755))
-    expect caretaker("tidy") == "Moved to Leaving Soon: Accounts\n"
+    expect output_of("tidy") == "Moved to Leaving Soon: Accounts\n"
   })
 }
 
@@ -146,7 +149,7 @@ test "the waiting area is open to the same people as the shared folder" with sce
       file_details.chmod("hall", 0o2770)
     })
 
-    _ = caretaker("tidy")
+    _ = output_of("tidy")
     by_hand(() => {
       area = file_details.metadata("hall/Leaving Soon", false) else panic("it's made again")
       expect (area.mode, area.group) == (0o2770, 77)
@@ -161,7 +164,7 @@ test "a link in place of the waiting area isn't followed" with scenarios {
       file_details.make_symlink("Rota", "hall/Leaving Soon")
     })
 
-    expect run_command("tidy hall").exit_code == 1
+    expect run_on_hall("tidy").exit_code == 1
     expect listing() == "Posters, Rota" and listing("Rota") == "old.ods, spring.ods"
   })
 }
@@ -170,27 +173,23 @@ test "a link in place of the waiting area isn't followed" with scenarios {
 fn with_posters_waiting(story: fn()) {
   in_hall(() => {
     put("Posters/quiz.pdf", days_old: 500)
-    _ = caretaker("tidy")
+    _ = output_of("tidy")
     pass_days(5)
     story()
   })
 }
 
-fn rescued(name: Str, days: Int = 360) -> Text {
-  "Rescued, and may now sit unused for {days} days: {name}\n"
-}
-
 test "each time that an item is dragged back, it earns twice the life" with scenarios {
   with_posters_waiting(() => {
-    by_hand(() => io.remove_tree("hall/Rota"))
+    remove("Rota")
     for days in [360, 720] {
       drag("Leaving Soon/Posters", "Posters")
-      expect caretaker("status").contains("(earned {days} days)")
-      expect caretaker("tidy") == rescued("Posters", days)
+      expect output_of("status").contains("(earned {days} days)")
+      expect output_of("tidy") == rescued("Posters", days)
       pass_days(days - 1)
-      expect caretaker("tidy") == ""
+      expect output_of("tidy") == ""
       pass_days(1)
-      expect caretaker("tidy") == "Moved to Leaving Soon: Posters\n"
+      expect output_of("tidy") == "Moved to Leaving Soon: Posters\n"
     }
   })
 }
@@ -199,8 +198,8 @@ test "an item that's dragged anywhere in the shared folder earns it for that pla
   with_posters_waiting(() => {
     (to, item) = each(("Keep these", "Keep these"), ("Rota/Posters", "Rota"))
     drag("Leaving Soon/Posters", to)
-    expect caretaker("tidy") == rescued(item)
-    expect caretaker("tidy") == ""
+    expect output_of("tidy") == rescued(item)
+    expect output_of("tidy") == ""
   })
 }
 
@@ -208,10 +207,10 @@ test "a file that's dragged into a folder, and saved there, earns it for that fo
     with scenarios {
   in_hall(() => {
     put("form.doc", days_old: 400)
-    _ = caretaker("tidy")
+    _ = output_of("tidy")
     drag("Leaving Soon/form.doc", "Rota/form.doc")
     put("Rota/form.doc", text: "filled in")
-    expect caretaker("tidy") == rescued("Rota")
+    expect output_of("tidy") == rescued("Rota")
   })
 }
 
@@ -236,7 +235,7 @@ test "wherever something is dragged, and however it's then edited, that place is
   in_hall(() => {
     for path in ["form.doc", "Quiz/questions", "Posters/quiz.pdf"] { put(path, days_old: 400) }
     put("Club/questions")  // A namesake of a file that's deep in a waiting item earns nothing.
-    _ = caretaker("tidy")
+    _ = output_of("tidy")
     pass_days(1)
     put("Club/questions", text: "more")
     if folder != "" { put("{folder}notes") }
@@ -251,7 +250,7 @@ test "wherever something is dragged, and however it's then edited, that place is
     }
 
     source: List<Text> = if dragged is :part_of_folder { [rescued("Posters")] } else { [] }
-    expect caretaker("tidy")
+    expect output_of("tidy")
         .lines()
         .filter(line => line.starts_with("Rescued"))
         .map(line => "{line}\n")
@@ -262,7 +261,7 @@ test "wherever something is dragged, and however it's then edited, that place is
 test "dragging one file out of a folder rescues both" with scenarios {
   with_posters_waiting(() => {
     drag("Leaving Soon/Posters/quiz.pdf", "quiz.pdf")
-    expect caretaker("tidy")
+    expect output_of("tidy")
       == "Put back in the shared folder: Posters\n" + rescued("Posters") + rescued("quiz.pdf")
   })
 }
@@ -270,19 +269,19 @@ test "dragging one file out of a folder rescues both" with scenarios {
 test "a copy that's dragged back earns a longer life, and the original waits on" with scenarios {
   with_posters_waiting(() => {
     put("Posters/jumble.pdf")
-    expect caretaker("tidy") == rescued("Posters")
+    expect output_of("tidy") == rescued("Posters")
     put("Posters/jumble.pdf", text: "more")
-    expect caretaker("tidy") == "" and listing("Leaving Soon") == "Posters"
+    expect output_of("tidy") == "" and listing("Leaving Soon") == "Posters"
   })
 }
 
 test "editing a waiting item rescues it, and looking at it doesn't" with scenarios {
   with_posters_waiting(() => {
     put("Leaving Soon/Posters/.DS_Store")
-    expect caretaker("tidy") == ""
+    expect output_of("tidy") == ""
     put("Leaving Soon/Posters/quiz.pdf", text: "new date")
-    expect caretaker("status").contains("Posters: goes back at the next tidy")
-    expect caretaker("tidy") == "Put back in the shared folder: Posters\n" + rescued("Posters")
+    expect output_of("status").contains("Posters: goes back at the next tidy")
+    expect output_of("tidy") == "Put back in the shared folder: Posters\n" + rescued("Posters")
     expect read_file("hall/Posters/quiz.pdf") == "new date"
   })
 }
@@ -292,7 +291,7 @@ test "renaming a waiting item, or the waiting area, rescues it" with scenarios {
     (from, to, item) =
       each(("Leaving Soon/Posters", "Leaving Soon/KEEP", "KEEP"), ("Leaving Soon", "Old", "Old"))
     drag(from, to)
-    expect caretaker("tidy").ends_with(rescued(item))
+    expect output_of("tidy").ends_with(rescued(item))
     expect listing() == "{item}, Rota"
   })
 }
@@ -302,7 +301,7 @@ test "an item that's put back never replaces another" with scenarios {
     put("Posters/new.pdf")
     put("Posters (rescued)", text: "mine")
     put("Leaving Soon/Posters/quiz.pdf")
-    expect caretaker("tidy").contains(rescued("Posters (rescued 2)"))
+    expect output_of("tidy").contains(rescued("Posters (rescued 2)"))
     expect listing("Posters") == "new.pdf" and read_file("hall/Posters (rescued)") == "mine"
     expect listing("Posters (rescued 2)") == "jumble.pdf, quiz.pdf"
   })
@@ -311,46 +310,46 @@ test "an item that's put back never replaces another" with scenarios {
 test "an idle item stays while another of its name is waiting" with scenarios {
   with_posters_waiting(() => {
     put("Posters/new.pdf")
-    by_hand(() => io.remove_tree("hall/Rota"))
-    _ = caretaker("tidy")
+    remove("Rota")
+    _ = output_of("tidy")
     pass_days(360)
-    expect caretaker("tidy") == ""
-    _ = caretaker("notice")
+    expect output_of("tidy") == ""
+    _ = output_of("notice")
     pass_days(31)
-    expect caretaker("tidy") == "Deleted: Posters\nMoved to Leaving Soon: Posters\n"
+    expect output_of("tidy") == "Deleted: Posters\nMoved to Leaving Soon: Posters\n"
     expect listing("Leaving Soon/Posters") == "new.pdf"
 
     // The earlier one's notice isn't this one's.
-    expect caretaker("status").contains("Posters: not on a notice yet")
-    expect caretaker("tidy") == ""
+    expect output_of("status").contains("Posters: not on a notice yet")
+    expect output_of("tidy") == ""
   })
 }
 
 test "what someone saves in the waiting area is put in the shared folder" with scenarios {
   with_posters_waiting(() => {
     put("Leaving Soon/minutes.odt", days_old: 999)
-    expect caretaker("tidy") == "Put back in the shared folder: minutes.odt\n"
+    expect output_of("tidy") == "Put back in the shared folder: minutes.odt\n"
     expect listing() == "Rota, minutes.odt"
   })
 }
 
 test "an item that someone deletes is forgotten" with scenarios {
   with_posters_waiting(() => {
-    by_hand(() => io.remove_tree("hall/Leaving Soon/Posters"))
-    expect caretaker("tidy") == ""
+    remove("Leaving Soon/Posters")
+    expect output_of("tidy") == ""
     put("Posters/new.pdf")
-    expect caretaker("tidy") == ""
+    expect output_of("tidy") == ""
   })
 }
 
 test "a later notice adds new items, and keeps the earlier dates" with scenarios {
   with_posters_waiting(() => {
-    _ = caretaker("setup --notice-days 200")
-    _ = caretaker("notice")
-    _ = caretaker("setup --notice-days 14")
+    _ = output_of("setup --notice-days 200")
+    _ = output_of("notice")
+    _ = output_of("setup --notice-days 14")
     pass_days(170)
-    _ = caretaker("tidy")
-    expect caretaker("notice") == """
+    _ = output_of("tidy")
+    expect output_of("notice") == """
       LEAVING SOON
       Notice of 23 August 2027
 
@@ -367,7 +366,7 @@ test "a later notice adds new items, and keeps the earlier dates" with scenarios
         Posters (last used January 2026)
 
       """
-    expect caretaker("status").contains("Rota: to be deleted after Monday 6 September 2027")
+    expect output_of("status").contains("Rota: to be deleted after Monday 6 September 2027")
   })
 }
 
@@ -379,8 +378,8 @@ test "a notice leaves out what has been rescued since the last tidy" with scenar
       put("Leaving Soon/Posters/a")
     }
 
-    expect caretaker("notice").ends_with("Nothing is waiting to be deleted.\n")
-    expect caretaker("tidy").ends_with(rescued("Posters"))
+    expect output_of("notice").ends_with("Nothing is waiting to be deleted.\n")
+    expect output_of("tidy").ends_with(rescued("Posters"))
   })
 }
 
@@ -389,35 +388,35 @@ test "a notice that couldn't be printed starts nothing" with scenarios {
     process = start_command("notice hall")
     process.close_output()
     expect process.wait_for_exit(1m) == 1
-    expect caretaker("status").contains("Posters: not on a notice yet")
+    expect output_of("status").contains("Posters: not on a notice yet")
   })
 }
 
 test "a notice gives the local date" with scenarios {
   with_posters_waiting(() => {
-    expect caretaker("TZ=HST10 notice").contains("after Sunday 4 April 2027")
-    expect caretaker("TZ=HST10 status").contains("after Sunday 4 April 2027")
+    expect output_of("TZ=HST10 notice").contains("after Sunday 4 April 2027")
+    expect output_of("TZ=HST10 status").contains("after Sunday 4 April 2027")
 
     // That's ten in the morning on Monday here, so Monday can't be promised.
-    expect caretaker("status").contains("after Sunday 4 April 2027")
-    expect caretaker("TZ=LINT-14 status").contains("after Monday 5 April 2027")
+    expect output_of("status").contains("after Sunday 4 April 2027")
+    expect output_of("TZ=LINT-14 status").contains("after Monday 5 April 2027")
   })
 }
 
 test "a rescued item stays at least until its notice would have ended" with scenarios {
   with_posters_waiting(() => {
-    _ = caretaker("setup --idle-days 1 --notice-days 60")
-    expect caretaker("notice").contains("after Wednesday 5 May 2027")
+    _ = output_of("setup --idle-days 1 --notice-days 60")
+    expect output_of("notice").contains("after Wednesday 5 May 2027")
     drag("Leaving Soon/Posters", "Posters")
-    _ = caretaker("tidy")
-    expect caretaker("status").contains("Posters: last used 6 March 2027, stays until 6 May 2027")
+    _ = output_of("tidy")
+    expect output_of("status").contains("Posters: last used 6 March 2027, stays until 6 May 2027")
   })
 }
 
 // Posters is on a notice that was issued at 9 in the morning, and has 30 days to run.
 fn with_posters_listed(story: fn()) {
   with_posters_waiting(() => {
-    expect caretaker("notice").contains("after Monday 5 April 2027")
+    expect output_of("notice").contains("after Monday 5 April 2027")
     story()
   })
 }
@@ -425,13 +424,13 @@ fn with_posters_listed(story: fn()) {
 test "an item is deleted once the notice's last day is over, and not a second sooner"
     with scenarios {
   with_posters_listed(() => {
-    _ = caretaker("setup --notice-days 1")
+    _ = output_of("setup --notice-days 1")
     pass_days(30)
     wait_until("2027-04-05T23:59:59Z")
-    _ = caretaker("notice")
-    expect caretaker("tidy") == ""
+    _ = output_of("notice")
+    expect output_of("tidy") == ""
     wait_until("2027-04-06T00:00:00Z")
-    expect caretaker("tidy") == "Deleted: Posters\n"
+    expect output_of("tidy") == "Deleted: Posters\n"
     expect listing("Leaving Soon") == "" and listing() == "Rota"
     expect listing(".leaving-soon/checking") + listing(".leaving-soon/deleting") == ""
   })
@@ -440,12 +439,12 @@ test "an item is deleted once the notice's last day is over, and not a second so
 test "time in the waiting area doesn't count until there's a notice" with scenarios {
   with_posters_waiting(() => {
     pass_days(100)
-    expect caretaker("tidy") == ""
-    _ = caretaker("notice")
+    expect output_of("tidy") == ""
+    _ = output_of("notice")
     pass_days(30)
-    expect caretaker("tidy") == ""
+    expect output_of("tidy") == ""
     pass_days(1)
-    expect caretaker("tidy") == "Deleted: Posters\n"
+    expect output_of("tidy") == "Deleted: Posters\n"
   })
 }
 
@@ -453,7 +452,7 @@ test "an item that waits a second time needs a second notice" with scenarios {
   with_posters_listed(() => {
     drag("Leaving Soon/Posters", "Posters")
     for _ in 0..4 {
-      expect not caretaker("tidy").contains("Deleted")
+      expect not output_of("tidy").contains("Deleted")
       pass_days(200)
     }
 
@@ -465,7 +464,7 @@ test "an edit rescues an item even after its date" with scenarios {
   with_posters_listed(() => {
     pass_days(40)
     put("Leaving Soon/Posters/quiz.pdf")
-    expect caretaker("tidy") == "Put back in the shared folder: Posters\n" + rescued("Posters")
+    expect output_of("tidy") == "Put back in the shared folder: Posters\n" + rescued("Posters")
   })
 }
 
@@ -479,7 +478,7 @@ test "an edit that keeps a file's size and date still rescues it" with scenarios
     })
 
     pass_days(31)
-    expect caretaker("tidy") == "Put back in the shared folder: Posters\n" + rescued("Posters")
+    expect output_of("tidy") == "Put back in the shared folder: Posters\n" + rescued("Posters")
     expect read_file("hall/Posters/quiz.pdf") == "WORDS"
   })
 }
@@ -488,7 +487,7 @@ test "an item that can't be read through isn't deleted, and stays in view" with 
   with_posters_listed(() => {
     by_hand(() => file_details.chmod("hall/Leaving Soon/Posters/quiz.pdf", 0))
     pass_days(31)
-    expect run_command("tidy hall").exit_code == 1
+    expect run_on_hall("tidy").exit_code == 1
     expect listing("Leaving Soon/Posters") == "jumble.pdf, quiz.pdf"
   })
 }
@@ -513,7 +512,7 @@ test "an item with another disk or other records in it is neither moved nor dele
       "it has a Leaving Soon folder of its own"
     }
 
-    expect caretaker("tidy") == "Left for now, as {why}: Posters\nLeft for now, as {why}: Rota\n"
+    expect output_of("tidy") == "Left for now, as {why}: Posters\nLeft for now, as {why}: Rota\n"
     expect listing() == "Rota" and listing("Leaving Soon") == "Posters"
   })
 }
@@ -526,10 +525,10 @@ test "a folder with a read-only folder in it is deleted" with scenarios {
       file_details.chmod("hall/Posters/CD", 0o555)
     })
 
-    _ = caretaker("tidy")
-    _ = caretaker("notice")
+    _ = output_of("tidy")
+    _ = output_of("notice")
     pass_days(31)
-    expect caretaker("tidy") == "Deleted: Posters\n" and listing(".leaving-soon/deleting") == ""
+    expect output_of("tidy") == "Deleted: Posters\n" and listing(".leaving-soon/deleting") == ""
   })
 }
 
@@ -539,28 +538,28 @@ test "a folder that's used each December is spared until it misses one" with sce
     put("Panto/2025.pdf", days_old: 445)
     put("Carols/2025.pdf", days_old: 445)
     put("Carols/2026.pdf", days_old: 80)
-    expect caretaker("status")
+    expect output_of("status")
       .contains("stays until 1 February 2028 (used around December each year)")
-    _ = caretaker("tidy")
+    _ = output_of("tidy")
     expect listing() == "Carols, Rota"
     pass_days(336)
-    _ = caretaker("tidy")
+    _ = output_of("tidy")
     expect listing() == "Carols"
     pass_days(1)
-    expect caretaker("tidy") == "Moved to Leaving Soon: Carols\n"
+    expect output_of("tidy") == "Moved to Leaving Soon: Carols\n"
   })
 }
 
 test "a season is learned from a file that's saved over, even across a rescue" with scenarios {
   in_hall(() => {
     put("Fete/poster.pdf")
-    _ = caretaker("tidy")
+    _ = output_of("tidy")
     pass_days(200)
-    _ = caretaker("tidy")
+    _ = output_of("tidy")
     pass_days(170)
     put("Leaving Soon/Fete/poster.pdf")
-    _ = caretaker("tidy")
-    expect caretaker("status").contains("stays until 1 May 2029 (used around March each year)")
+    _ = output_of("tidy")
+    expect output_of("status").contains("stays until 1 May 2029 (used around March each year)")
   })
 }
 
@@ -570,9 +569,9 @@ test "impossible dates neither spare an item nor spoil the records" with scenari
     put("Camera/2.jpg", days_old: -4015)
     put("Camera/3.jpg", days_old: -5_000_000)
     put("ancient", days_old: 5_000_000)
-    _ = caretaker("tidy")
+    _ = output_of("tidy")
     pass_days(180)
-    _ = caretaker("tidy")
+    _ = output_of("tidy")
     expect listing("Leaving Soon") == "Camera, Posters, Rota, ancient"
   })
 }
@@ -585,9 +584,9 @@ test "a clock that jumps deletes nothing, and all is well once it's put right" w
     result = run_command("{each("tidy", "notice")} hall")
     expect result.exit_code == 1 and result.stdout == "" and result.stderr.contains("the clock")
     move_clock(24h * -days)
-    expect caretaker("tidy") == ""
+    expect output_of("tidy") == ""
     pass_days(31)
-    expect caretaker("tidy") == "Deleted: Posters\n"
+    expect output_of("tidy") == "Deleted: Posters\n"
   })
 }
 
@@ -596,11 +595,11 @@ test "a clock that was refused for a jump is still refused after a restart" with
     move_clock(24h * 40)
     expect run_command("{each("tidy", "notice")} hall").exit_code == 1
     boot("second")
-    result = run_command("tidy hall")
+    result = run_on_hall("tidy")
     expect result.stdout == "" and result.exit_code == 1 and result.stderr.contains("put forward")
-    _ = caretaker("setup --trust-clock")
+    _ = output_of("setup --trust-clock")
     boot("third")
-    expect not caretaker("tidy").contains("Deleted")
+    expect not output_of("tidy").contains("Deleted")
   })
 }
 
@@ -643,13 +642,13 @@ test "whatever is done to the clock, a notice lasts 30 real days" (history: Cloc
 test "trusting the clock takes a new notice, which keeps the old one's promise" with scenarios {
   with_posters_listed(() => {
     move_clock(48h)
-    _ = caretaker("setup --trust-clock --notice-days 3")
-    expect caretaker("status").contains("Posters: not on a notice yet")
-    expect caretaker("notice").contains("after Monday 5 April 2027")
+    _ = output_of("setup --trust-clock --notice-days 3")
+    expect output_of("status").contains("Posters: not on a notice yet")
+    expect output_of("notice").contains("after Monday 5 April 2027")
     pass_days(28)
-    expect caretaker("tidy") == ""
+    expect output_of("tidy") == ""
     pass_days(1)
-    expect caretaker("tidy") == "Deleted: Posters\n"
+    expect output_of("tidy") == "Deleted: Posters\n"
   })
 }
 
@@ -660,13 +659,13 @@ test "a clock that was years behind at the first tidy doesn't make everything id
     put("Photos/fete.jpg", days_old: 3)
     put("Photos/clock was wrong.jpg", days_old: -9000)
     move_clock(24h * -9000)
-    by_hand(() => io.remove_tree("hall/.leaving-soon"))
-    for command in ["setup", "tidy"] { _ = caretaker(command) }
+    remove(".leaving-soon")
+    for command in ["setup", "tidy"] { _ = output_of(command) }
 
     move_clock(24h * 9000)
-    _ = caretaker("setup --trust-clock")
-    expect caretaker("tidy") == "Moved to Leaving Soon: Posters\n"
-    expect caretaker("status") == """
+    _ = output_of("setup --trust-clock")
+    expect output_of("tidy") == "Moved to Leaving Soon: Posters\n"
+    expect output_of("status") == """
       In the shared folder:
         Carols: last used 11 December 2026, stays until 1 February 2028 (used around December each year)
         Photos: last used 1 March 2027, stays until 28 August 2027
@@ -675,18 +674,18 @@ test "a clock that was years behind at the first tidy doesn't make everything id
         Posters: not on a notice yet
 
       """
-    expect caretaker("notice").contains("Posters (last used January 2026)")
+    expect output_of("notice").contains("Posters (last used January 2026)")
   })
 }
 
 test "a notice for the printer starts only once lp has accepted it" with scenarios {
   with_posters_waiting(() => {
     Exec.register("lp", each(Script { steps: [:read_to_end], code: 1 }, Script { runnable: false }))
-    expect run_command("notice --print hall").exit_code == 1
-    expect caretaker("status").contains("Posters: not on a notice yet")
+    expect run_on_hall("notice --print").exit_code == 1
+    expect output_of("status").contains("Posters: not on a notice yet")
     Exec.register("lp", Script { steps: [:read_to_end] })
-    expect caretaker("notice --print") == ""
-    expect caretaker("status").contains("Posters: to be deleted after Monday 5 April 2027")
+    expect output_of("notice --print") == ""
+    expect output_of("status").contains("Posters: to be deleted after Monday 5 April 2027")
   })
 }
 
@@ -694,12 +693,12 @@ test "a notice that's still printing at midnight lasts its full period from then
   with_posters_waiting(() => {
     Exec.register("lp", Script { steps: [:read_to_end, :sleep(40s)] })
     wait_until("2027-03-06T23:59:50Z")
-    _ = caretaker("notice --print")
+    _ = output_of("notice --print")
     pass_days(29)
     wait_until("2027-04-06T00:00:29Z")
-    expect caretaker("tidy") == ""
+    expect output_of("tidy") == ""
     wait(2s)
-    expect caretaker("tidy") == "Deleted: Posters\n"
+    expect output_of("tidy") == "Deleted: Posters\n"
   })
 }
 
@@ -708,24 +707,24 @@ test "a notice that was still printing at midnight gives the same date when it's
   with_posters_waiting(() => {
     Exec.register("lp", Script { steps: [:read_to_end, :sleep(40s)] })
     wait_until("2027-03-06T23:59:50Z")
-    _ = caretaker("notice --print")
-    expect caretaker("notice").contains("after Monday 5 April 2027")
+    _ = output_of("notice --print")
+    expect output_of("notice").contains("after Monday 5 April 2027")
     pass_days(29)
     wait_until("2027-04-06T03:00:00Z")
-    expect caretaker("tidy") == "Deleted: Posters\n"
+    expect output_of("tidy") == "Deleted: Posters\n"
   })
 }
 
 test "the waiting area has a sign, which isn't an item" with scenarios {
   with_posters_waiting(() => {
-    expect caretaker("tidy") == "" and not caretaker("notice").contains("About")
+    expect output_of("tidy") == "" and not output_of("notice").contains("About")
     expect read_file("hall/Leaving Soon/About Leaving Soon.txt") is some(sign)
       and sign.contains("drag it back")
   })
 }
 
 test "it works on a disk with no modes, links or case, such as a memory stick" with scenarios {
-  scenarios.run(main, autostart: false, () => {
+  on_computer(() => {
     main_host().edit_disk(disk => {
       disk.fixed_mode = 0o755
       disk.supports_links = false
@@ -733,8 +732,8 @@ test "it works on a disk with no modes, links or case, such as a memory stick" w
     })
 
     put("Posters/jumble.pdf", days_old: 400)
-    for command in ["setup", "tidy", "notice"] { _ = caretaker(command) }
+    for command in ["setup", "tidy", "notice"] { _ = output_of(command) }
     pass_days(31)
-    expect caretaker("tidy") == "Deleted: Posters\n"
+    expect output_of("tidy") == "Deleted: Posters\n"
   })
 }

@@ -5,9 +5,9 @@ import io
 import time
 import zone
 import server/scenarios { read_file, run_command }
-import ./busy_hall
-import ./hall { boot, by_hand, caretaker, drag, listing, pass_days, put, standing }
-import ./main
+import ./hall {
+  boot, by_hand, drag, listing, on_computer, outlook, output_of, pass_days, put, split_folder, tidy,
+}
 
 table Name | file: Str {
   folder   | "folder/a"
@@ -95,9 +95,7 @@ fn print_notice(edit things: Map<Name, Thing>, within: Str, today: Int, days: In
     date = last_day.map(day => date_in("%A %-d %B %Y", day))
     path = within + name.name
     expect heading_over(path, result.stdout) == date.map(day => "To be deleted after {day}:")
-    if date is some(day) {
-      expect standing(path) == "  {path}: to be deleted after {day}"
-    }
+    if date is some(day) { expect outlook(path) == "to be deleted after {day}" }
 
     if chosen_day is not none and last_day is not none and last_day != chosen_day {
       is_too_soon = true
@@ -153,12 +151,12 @@ test "an item that's saved over passes nothing to another that's saved next" wit
 
 // `within` is the split folder that the items are in, or is empty for the top.
 fn compare(turns: Turns, within: Str) {
-  scenarios.run(main.main, autostart: false, () => {
+  on_computer(() => {
     boot("first")
     for name in Name.all { put(within + name.file, days_old: 20) }
-    _ = caretaker("setup --idle-days 4 --notice-days 5")
-    if within != "" { busy_hall.split_folder(within) }
-    _ = caretaker("tidy")
+    _ = output_of("setup --idle-days 4 --notice-days 5")
+    if within != "" { split_folder(within) }
+    _ = tidy()
     var things = Map.of(Name.all, name => (name, Thing { place: :waiting }))
     var today = 0, notice_days = 5, holder = copy within
     for number, turn in turns {
@@ -180,13 +178,13 @@ fn compare(turns: Turns, within: Str) {
           things[name].was_dragged = true
         }
         :set_notice_days(days) => {
-          _ = caretaker("setup --notice-days {days}")
+          _ = output_of("setup --notice-days {days}")
           notice_days = days
         }
       }
 
       if turn.tidies {
-        _ = caretaker("tidy")
+        _ = tidy()
         for name in Name.all { things[name].tidy(today) }
         holder = if names_in(things, :waiting) == "" { "" } else { within }
       }

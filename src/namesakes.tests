@@ -1,8 +1,8 @@
 // A name ties an item to a waiting thing only where that came from, or if nothing else shows where
 // it went.
 import server/scenarios
-import ./busy_hall { on_day, outlook, remove, rescued, run, tidy, with_things_listed }
-import ./hall { drag, listing, put, set_mode }
+import ./busy_hall { with_things_listed }
+import ./hall { drag, listing, on_day, outlook, put, remove, rescued, run_on_hall, set_mode, tidy }
 
 test "a copy earns the longer life only where its original came from" with scenarios {
   with_things_listed(["Posters", "Rotas"], () => {
@@ -73,7 +73,7 @@ test "a namesake doesn't cost a thing its reward while it can't be found" with s
     expect tidy() == ""
     drag("Leaving Soon/Posters/dance.pdf", "Club/private/dance.pdf")
     set_mode("Club/private", 0)
-    expect run("tidy").exit_code == 1
+    expect run_on_hall("tidy").exit_code == 1
     set_mode("Club/private", 0o755)
     expect tidy() == rescued("Club") and not outlook("dance.pdf").contains("earned")
   })

@@ -2,8 +2,10 @@
 import file_details
 import io
 import server/scenarios { main_host, write_file }
-import ./busy_hall { in_empty_hall, on_day, output_of, put_dated, records, remove, run, tidy }
-import ./hall { by_hand, drag, listing, put, set_mode }
+import ./hall {
+  by_hand, drag, in_empty_hall, listing, on_day, output_of, put, put_dated, records, remove,
+  run_on_hall, set_mode, tidy,
+}
 
 const commands: List<(Text, Text?)> = [
   ("tidy", none),
@@ -26,7 +28,7 @@ fn every_path() -> List<Text> {
 fn expect_every_command_refused(advice: Str) {
   before = (every_path(), records())
   for (command, name) in commands {
-    result = run(command, name)
+    result = run_on_hall(command, name)
     expect (result.exit_code, result.stdout) == (1, "") and result.stderr.contains(advice)
     expect (every_path(), records()) == before
   }

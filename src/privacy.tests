@@ -3,8 +3,10 @@ import file_details
 import io
 import sim
 import server/scenarios
-import ./busy_hall { in_empty_hall, on_day, output_of, put_dated, run, split_folder, tidy }
-import ./hall { by_hand, drag, listing, put, set_mode }
+import ./hall {
+  by_hand, drag, in_empty_hall, listing, on_day, output_of, put, put_dated, run_on_hall, set_mode,
+  split_folder, tidy,
+}
 
 data Permissions { user: Int = 0, group: Int = 0, mode: Int }
 
@@ -121,7 +123,7 @@ test "a holder whose name has passed to another split folder exposes the things 
     set_permissions("Accounts", second.permissions())
     split_folder("Accounts")
     for _ in 0..2 {
-      result = run("tidy")
+      result = run_on_hall("tidy")
       has_moved = listing(holder) == "2020.ods, sums"
       now = permissions(holder) else panic("2020.ods is waiting")
       expect now.shows_only_what(first.permissions())
@@ -145,7 +147,7 @@ test "a holder that's swapped for an open one at any point in a tidy gets nothin
     (_, swapped) = sim.pause_at_file_operation(
       operation,
       1m,
-      () => run("tidy"),
+      () => run_on_hall("tidy"),
       _ => {
         drag(holder, "Leaving Soon/.taken")
         put("{holder}/.mine")
@@ -167,7 +169,12 @@ test "a private thing whose last check is cut short stays private, though its ho
     with_accounts(0o700, () => {
       for command in ["tidy", "notice"] { _ = output_of(command) }
       on_day("2030-02-10")
-      _ = sim.pause_at_file_operation(operation, 1m, () => run("tidy"), caller => sim.kill(caller))
+      _ = sim.pause_at_file_operation(
+        operation,
+        1m,
+        () => run_on_hall("tidy"),
+        caller => sim.kill(caller),
+      )
       if permissions(".leaving-soon/checking/.things/Accounts/2020.ods") is none { return }
       times_hidden += 1
       drag(holder, "Leaving Soon/.taken")
@@ -191,7 +198,7 @@ test "nothing moves into a holder that can't be made private, and each tidy says
     scenarios.main_host().edit_disk(disk => { disk.fixed_mode = 0o755 })
     put("{holder}/.keep")
     for _ in 0..2 {
-      result = run("tidy")
+      result = run_on_hall("tidy")
       expect (result.exit_code, result.stdout) == (1, "") and listing(holder) == ""
       expect result.stderr.contains("couldn't set the permissions of the holder Accounts")
     }
@@ -217,7 +224,7 @@ test "things join another folder's in a holder, unless that's the more private" 
     set_mode("Accounts", second)
     split_folder("Accounts")
     if first == 0o700 {
-      expect run("tidy").stderr.contains("has things from a more private folder")
+      expect run_on_hall("tidy").stderr.contains("has things from a more private folder")
       on_day("2030-02-10")
     }
 

@@ -1,7 +1,8 @@
 // Once an item has a season, it keeps it for as long as it's used then.
 import server/scenarios { write_file }
-import ./busy_hall { in_empty_hall, on_day, outlook, output_of, put_dated, split_folder, tidy }
-import ./hall { drag, put, wait_until }
+import ./hall {
+  drag, in_empty_hall, on_day, outlook, output_of, put, put_dated, split_folder, tidy, wait_until,
+}
 
 const used_each_june =
   "last used 10 June 2030, stays until 1 August 2031 (used around June each year)"

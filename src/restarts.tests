@@ -4,18 +4,16 @@ import zone
 import server/scenarios {
   check_concurrent, move_clock, read_file, remove_file, run_command, start_command, wait,
 }
-import ./hall { boot, caretaker, listing, pass_days, put, restart_at, wait_until }
-import ./main
-
-const london = "GMT0BST,M3.5.0/1,M10.5.0"
-
-fn in_london(command: Str) -> Text { caretaker("TZ={london} {command}") }
+import ./hall {
+  london, boot, listing, on_london_computer, output_of, pass_days, put, records, restart_at,
+  run_on_hall, tidy, wait_until,
+}
 
 fn with_notice_of(issued: Str, story: fn()) {
-  scenarios.run(main.main, autostart: false, () => {
+  on_london_computer(() => {
     restart_at(issued)
     put("Posters/jumble.pdf", days_old: 400)
-    for command in ["setup", "tidy", "notice"] { _ = in_london(command) }
+    for command in ["setup", "tidy", "notice"] { _ = output_of(command) }
     story()
   })
 }
@@ -25,28 +23,26 @@ fn with_notice_of(issued: Str, story: fn()) {
 fn with_january_notice(story: fn()) {
   with_notice_of("2030-01-10T12:00:00Z", () => {
     restart_at("2030-01-11T12:00:00Z")
-    expect in_london("tidy") == ""
+    expect tidy() == ""
     wait(2m)
     story()
   })
 }
 
 fn expect_last_day(day: Str) {
-  expect in_london("status").lines().last() == "  Posters: to be deleted after {day}"
+  expect output_of("status").lines().last() == "  Posters: to be deleted after {day}"
 }
 
 fn expect_deletion_a_minute_after(moment: Str) {
   wait_until(moment)
-  expect in_london("tidy") == ""
+  expect tidy() == ""
   wait(1m)
-  expect in_london("tidy") == "Deleted: Posters\n"
+  expect tidy() == "Deleted: Posters\n"
 }
 
 fn longer_by(days: Str) -> Text {
   "The computer was off for a long time, so notices run {days} longer.\n"
 }
-
-fn records() -> Text? { read_file("hall/.leaving-soon/records.json") }
 
 test "a clock that gains 40 days across a restart deletes nothing" with scenarios {
   with_january_notice(() => {
@@ -54,7 +50,7 @@ test "a clock that gains 40 days across a restart deletes nothing" with scenario
     before = records()
     expect_last_day("Wednesday 13 March 2030")
     expect records() == before
-    expect in_london("tidy") == longer_by("32 days")
+    expect tidy() == longer_by("32 days")
     expect listing("Leaving Soon") == "Posters"
   })
 }
@@ -63,11 +59,11 @@ test "a gap lengthens a notice once, whichever command meets it" with scenarios 
   with_january_notice(() => {
     restart_at("2030-02-20T12:00:00Z")
     first = each("tidy", "notice", "setup")
-    printed = in_london(first)
+    printed = output_of(first)
     expect printed.contains("was off") == (first == "tidy")
     expect printed.contains("13 March") == (first == "notice")
-    expect in_london("tidy") == ""
-    expect in_london("notice").contains("after Wednesday 13 March 2030")
+    expect tidy() == ""
+    expect output_of("notice").contains("after Wednesday 13 March 2030")
     expect_deletion_a_minute_after("2030-03-13T23:59:00Z")
   })
 }
@@ -79,7 +75,7 @@ test "8 unseen days count in full, and a minute more adds a day" with scenarios 
   )
   with_january_notice(() => {
     restart_at(now)
-    expect in_london("tidy") == printed
+    expect tidy() == printed
     expect_last_day(last_day)
   })
 }
@@ -102,7 +98,7 @@ test "the time that Linux has been running counts, even if it gives no boot ID" 
     pass_days(days_up)
     restart_at("2030-02-20T12:00:00Z")
     if each(true, false) { remove_file("/proc/sys/kernel/random/boot_id") }
-    expect in_london("tidy") == printed
+    expect tidy() == printed
   })
 }
 
@@ -123,7 +119,7 @@ test "a notice that's lengthened into or out of summer time still ends at midnig
   )
   with_notice_of(issued, () => {
     restart_at(restarted)
-    expect in_london("tidy") == longer_by("32 days")
+    expect tidy() == longer_by("32 days")
     expect_last_day(last_day)
     expect_deletion_a_minute_after(last_minute)
   })
@@ -132,7 +128,7 @@ test "a notice that's lengthened into or out of summer time still ends at midnig
 test "the hour that summer time skips isn't taken from a notice's period" with scenarios {
   with_notice_of("2030-02-10T23:29:30Z", () => {
     restart_at("2030-03-22T23:29:00Z")
-    expect in_london("tidy") == longer_by("32 days")
+    expect tidy() == longer_by("32 days")
     expect_last_day("Saturday 13 April 2030")
     expect_deletion_a_minute_after("2030-04-13T23:29:00Z")
   })
@@ -140,11 +136,11 @@ test "the hour that summer time skips isn't taken from a notice's period" with s
 
 test "a gap doesn't lengthen a notice that's issued after it" with scenarios {
   with_january_notice(() => {
-    _ = in_london("setup --trust-clock")
+    _ = output_of("setup --trust-clock")
     restart_at("2030-02-20T12:00:00Z")
-    if each(true, false) { expect in_london("tidy") == "" }
-    _ = in_london("notice")
-    expect in_london("tidy") == ""
+    if each(true, false) { expect tidy() == "" }
+    _ = output_of("notice")
+    expect tidy() == ""
     expect_last_day("Friday 22 March 2030")
   })
 }
@@ -153,8 +149,8 @@ test "a clock that looks wrong moves no date, and setup doesn't make it look rig
   with_january_notice(() => {
     restart_at(each("2031-02-20T12:00:00Z", "2030-01-01T12:00:00Z"))
     before = records()
-    _ = in_london("setup")
-    expect run_command("tidy hall").exit_code == 1 and records() == before
+    _ = output_of("setup")
+    expect run_on_hall("tidy").exit_code == 1 and records() == before
     expect_last_day("Saturday 9 February 2030")
   })
 }
@@ -162,7 +158,7 @@ test "a clock that looks wrong moves no date, and setup doesn't make it look rig
 test "the later date is saved even if nothing can be printed" with scenarios {
   with_january_notice(() => {
     restart_at("2030-02-20T12:00:00Z")
-    process = start_command("TZ={london} {each("tidy", "notice")} hall")
+    process = start_command("{each("tidy", "notice")} hall")
     process.close_output()
     expect process.wait_for_exit(1m) != 0
     restart_at("2030-01-12T12:00:00Z")
@@ -174,9 +170,9 @@ test "whatever fails in the run that meets a gap, it counts once" with scenarios
   first = each("tidy", "notice", "setup")
   with_january_notice(() => {
     restart_at("2030-02-20T06:00:00Z")
-    _ = simulate(() => run_command("TZ={london} {first} hall"))
+    _ = simulate(() => run_on_hall("{first}"))
     restart_at("2030-02-20T12:00:00Z")
-    _ = in_london("tidy")
+    _ = tidy()
     expect_last_day("Wednesday 13 March 2030")
   })
 }
@@ -206,7 +202,7 @@ test "however the computer is restarted, just 8 days of each gap count towards a
       shown = last_day.plus_days(extra_days) else panic("it's soon")
       if command is not :status { (last_day, gap_hours) = (shown, 0) }
 
-      _ = in_london(command.name)
+      _ = output_of(command.name)
       is_due = command is :tidy and local.to_local(Clock.now()).date > last_day
       expect listing("Leaving Soon") == if is_due { "" } else { "Posters" }
       if is_due { return }

@@ -2,10 +2,11 @@
 import io
 import sim
 import server/scenarios { check_concurrent, read_file }
-import ./busy_hall {
-  in_busy_hall, on_day, outlook, output_of, put_dated, run, split_folder, tidy, unused_panto,
+import ./busy_hall { in_busy_hall, unused_panto }
+import ./hall {
+  by_hand, change_time, drag, listing, on_day, outlook, output_of, put, put_dated,
+  rescued_on_10_february, run_on_hall, split_folder, tidy,
 }
-import ./hall { by_hand, change_time, drag, listing, put }
 
 // The next tidy has to delete Posters/Quiz, put back dance.pdf and remove their holder, and then
 // make one for Rotas/summer.ods.
@@ -21,8 +22,6 @@ fn before_busy_tidy(story: fn()) {
   })
 }
 
-const earned = "last used 10 February 2030, stays until 5 February 2031 (earned 360 days)"
-
 fn is_in_both_places(path: Str) -> Bool {
   read_file("hall/{path}") is not none and read_file("hall/Leaving Soon/{path}") is not none
 }
@@ -32,7 +31,7 @@ test "whatever fails in a tidy of split folders, the next one ends in the same p
   set_time_limit(120s)
   before_busy_tidy(() => {
     before = change_time("Rotas/summer.ods")
-    _ = simulate(() => run("tidy"))
+    _ = simulate(() => run_on_hall("tidy"))
 
     // A power cut can undo its move and keep the change time, which looks just like a drag back.
     seems_rescued = change_time("Rotas/summer.ods") is some(after) and after != before
@@ -41,11 +40,13 @@ test "whatever fails in a tidy of split folders, the next one ends in the same p
     has_two_rotas = is_in_both_places("Rotas/summer.ods")
     spare = if is_in_both_places("Posters/dance.pdf") { "dance (rescued).pdf, " } else { "" }
     _ = tidy()
-    expect outlook("Rotas/summer.ods") == if seems_rescued { earned } else { "not on a notice yet" }
+    expect outlook("Rotas/summer.ods")
+      == if seems_rescued { rescued_on_10_february } else { "not on a notice yet" }
     expect listing("Leaving Soon") == if seems_rescued and not has_two_rotas { "" } else { "Rotas" }
     expect listing() == "Posters, Rotas" and listing("Posters") == "{spare}dance.pdf, panto.pdf"
     expect read_file("hall/Posters/dance.pdf") == "edited"
-    expect outlook("Posters/dance.pdf") == earned and outlook("Posters/panto.pdf") == unused_panto
+    expect outlook("Posters/dance.pdf") == rescued_on_10_february
+      and outlook("Posters/panto.pdf") == unused_panto
     expect listing(".leaving-soon/checking") + listing(".leaving-soon/deleting") == ""
   })
 }
@@ -53,7 +54,8 @@ test "whatever fails in a tidy of split folders, the next one ends in the same p
 test "a holder that gets the inode of a thing whose deletion wasn't recorded is still a holder"
     with scenarios {
   before_busy_tidy(() => {
-    result = simulate(replay: "error(Disk.sync_yielding, 10, failed(other))", () => run("tidy"))
+    result =
+      simulate(replay: "error(Disk.sync_yielding, 10, failed(other))", () => run_on_hall("tidy"))
     expect result.stderr.contains("couldn't delete Posters/Quiz")
     expect listing("Leaving Soon") == "Rotas"  // So it was erased all the same.
     _ = tidy()
@@ -66,7 +68,7 @@ test "whatever fails in a split or a join, doing it again finishes it" with scen
   in_busy_hall(() => {
     if command == "join" { split_folder("Posters") }
     on_day("2030-01-11")
-    _ = simulate(() => run(command, "Posters"))
+    _ = simulate(() => run_on_hall(command, "Posters"))
     _ = output_of(command, "Posters")
     expect outlook(if command == "join" { "Posters" } else { "Posters/panto.pdf" }) == unused_panto
   })
@@ -110,7 +112,8 @@ test "nothing that's rescued or put in a holder at any point in a tidy is delete
   act = each(Act.all)
   operation = each(1..=400)
   before_busy_tidy(() => {
-    (_, was_done) = sim.pause_at_file_operation(operation, 1m, () => run("tidy"), _ => attempt(act))
+    (_, was_done) =
+      sim.pause_at_file_operation(operation, 1m, () => run_on_hall("tidy"), _ => attempt(act))
     if operation == 1 { expect was_done == true }
     if operation == 400 { expect was_done is none }  // So no point was left out.
     if was_done != true { return }
@@ -129,8 +132,12 @@ test "renaming a split folder while its things are being moved rescues none" wit
   operation = each(1..=300)
   in_busy_hall(() => {
     split_folder("Posters")
-    (_, renamed) =
-      sim.pause_at_file_operation(operation, 1m, () => run("tidy"), _ => drag("Posters", "Art"))
+    (_, renamed) = sim.pause_at_file_operation(
+      operation,
+      1m,
+      () => run_on_hall("tidy"),
+      _ => drag("Posters", "Art"),
+    )
     if operation == 300 { expect renamed is none }  // So no point was left out.
     if renamed is none { return }
     expect not tidy().contains("Rescued") and listing("Art") == "panto.pdf"

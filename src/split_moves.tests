@@ -1,11 +1,11 @@
 // People rename, file and remove split folders, and move things in and out of them.
 import sim
 import server/scenarios
-import ./busy_hall {
-  in_busy_hall, on_day, outlook, output_of, put_dated, remove, rescued, run, split_folder, tidy,
-  unused_panto, with_things_listed,
+import ./busy_hall { in_busy_hall, unused_panto, with_things_listed }
+import ./hall {
+  drag, idle_from, listing, on_day, outlook, output_of, pass_days, put, put_dated, remove, rescued,
+  rescued_on_11_january, run_on_hall, set_mode, split_folder, tidy,
 }
-import ./hall { drag, idle_from, listing, pass_days, put, set_mode }
 
 test "a renamed split folder stays split, and its waiting things keep their place" with scenarios {
   with_things_listed(["Posters"], () => {
@@ -31,11 +31,11 @@ fn with_quiz_rescued(folders: [Str], story: fn()) {
   })
 }
 
-const earned = "last used 11 January 2030, stays until 6 January 2031 (earned 360 days)"
 const new = "last used 11 January 2030, stays until 10 July 2030"
 
 fn expect_lives_in(folder: Str) {
-  expect outlook("{folder}/Quiz") == earned and outlook("{folder}/panto.pdf") == unused_panto
+  expect outlook("{folder}/Quiz") == rescued_on_11_january
+    and outlook("{folder}/panto.pdf") == unused_panto
 }
 
 test "a split folder can exchange names with another folder" with scenarios {
@@ -64,7 +64,7 @@ test "it stays split if it's renamed while it can't be opened" with scenarios {
   with_quiz_rescued(["Posters"], () => {
     set_mode("Posters", 0)
     drag("Posters", "Publicity")
-    expect run("tidy").exit_code == 1
+    expect run_on_hall("tidy").exit_code == 1
     set_mode("Publicity", 0o755)
     expect tidy() == ""
     expect_lives_in("Publicity")
@@ -90,7 +90,7 @@ test "it stays split when it's restored from a copy" with scenarios {
     drag("Copy", "Posters")
     expect tidy() == ""
     drag("Posters", "Publicity")
-    expect outlook("Publicity/Quiz") == earned
+    expect outlook("Publicity/Quiz") == rescued_on_11_january
   })
 }
 
@@ -108,12 +108,12 @@ test "filing a split folder ends the split, and passes on its things' lives" wit
     put(if is_unreadable { "Posters/other.pdf" } else { "Posters/panto.pdf" })
     if is_unreadable {
       set_mode("Old/private", 0)
-      expect run("tidy").exit_code == 1
+      expect run_on_hall("tidy").exit_code == 1
       set_mode("Old/private", 0o755)
     }
 
-    expect outlook(item) == earned and tidy() == ""
-    expect outlook(item) == earned and outlook("Posters") == new
+    expect outlook(item) == rescued_on_11_january and tidy() == ""
+    expect outlook(item) == rescued_on_11_january and outlook("Posters") == new
     expect not outlook("Rotas/january.ods").contains("earned")
   })
 }
@@ -122,7 +122,7 @@ test "a thing that has left a split folder passes nothing on when that's filed" 
   with_quiz_rescued(["Posters"], () => {
     drag("Posters/Quiz", "Quiz")
     drag("Posters", "Rotas/Posters")
-    expect tidy() == "" and outlook("Quiz") == earned and outlook("Rotas") == new
+    expect tidy() == "" and outlook("Quiz") == rescued_on_11_january and outlook("Rotas") == new
   })
 }
 
@@ -167,10 +167,13 @@ test "what's moved at any point in a tidy keeps its life, and its neighbours the
   )
   operation = each(1..=200)
   with_quiz_rescued(["Posters"], () => {
-    (_, moved) = sim.pause_at_file_operation(operation, 1m, () => run("tidy"), _ => drag(from, to))
+    (_, moved) =
+      sim.pause_at_file_operation(operation, 1m, () => run_on_hall("tidy"), _ => drag(from, to))
     if operation == 200 { expect moved is none }  // So no point was left out.
     if moved is none { return }
-    expect tidy() == "" and outlook(quiz) == earned and outlook(panto) == unused_panto
+    expect tidy() == ""
+      and outlook(quiz) == rescued_on_11_january
+      and outlook(panto) == unused_panto
   })
 }
 

@@ -1,10 +1,17 @@
 import file_details
 import server/scenarios { move_clock }
-import ./busy_hall {
-  expect_refusal, in_busy_hall, in_empty_hall, on_day, outlook, output_of, put_dated, records, run,
-  split_folder, tidy, unused_panto, with_things_listed,
+import ./busy_hall { in_busy_hall, unused_panto, with_things_listed }
+import ./hall {
+  boot, by_hand, drag, in_empty_hall, listing, on_day, outlook, output_of, put, put_dated, records,
+  rescued, rescued_on_11_january, restart_at, run_on_hall, set_mode, split_folder, tidy,
 }
-import ./hall { boot, by_hand, drag, listing, put, restart_at, set_mode }
+
+fn expect_refusal(command: Str, name: Str, reason: Str) {
+  before = records()
+  result = run_on_hall(command, name)
+  expect (result.exit_code, result.stdout) == (1, "") and result.stderr.contains(reason)
+  expect records() == before
+}
 
 test "each thing in a split folder goes by its own files" with scenarios {
   in_busy_hall(() => {
@@ -68,7 +75,7 @@ test "a wrong clock is refused, and a restart doesn't hide a jump" with scenario
     move_clock(-24h)
     expect_refusal(command, "Posters", "the clock is earlier")
     move_clock(72h)
-    expect run(command, "Posters").exit_code == 1
+    expect run_on_hall(command, "Posters").exit_code == 1
     boot("second")
     expect_refusal(command, "Posters", "put forward")
   })
@@ -106,7 +113,7 @@ test "each thing has the lifetime that its folder had earned, tidied since or no
     on_day("2030-01-11")
     drag("Leaving Soon/Forms", "Forms")
     if each(true, false) {
-      expect tidy() == "Rescued, and may now sit unused for 360 days: Forms\n"
+      expect tidy() == rescued("Forms")
       on_day("2030-01-12")
     }
 
@@ -135,7 +142,7 @@ test "a split leaves the next tidy to follow what has happened to other items" w
     drag("Posters", "Old posters")
     put("Posters/b")
     split_folder("Posters")
-    expect tidy() == "Rescued, and may now sit unused for 360 days: Forms\n"
+    expect tidy() == rescued("Forms")
     expect outlook("Old posters").ends_with("(earned 360 days)")
   })
 }
@@ -143,8 +150,6 @@ test "a split leaves the next tidy to follow what has happened to other items" w
 fn join_posters() {
   expect output_of("join", "Posters") == "Posters is judged as a whole.\n"
 }
-
-const earned = "last used 11 January 2030, stays until 6 January 2031 (earned 360 days)"
 
 test "a joined folder has the best of its things' lives, tidied since or not" with scenarios {
   with_things_listed(["Posters"], () => {
@@ -155,9 +160,11 @@ test "a joined folder has the best of its things' lives, tidied since or not" wi
 
     if each(true, false) { _ = tidy() }
     join_posters()
-    expect outlook("Posters") == earned
+    expect outlook("Posters") == rescued_on_11_january
     on_day("2030-01-12")
-    expect tidy() == "" and outlook("Posters") == earned and listing("Leaving Soon") == ""
+    expect tidy() == ""
+      and outlook("Posters") == rescued_on_11_january
+      and listing("Leaving Soon") == ""
 
     before = records()
     on_day("2030-01-13")
