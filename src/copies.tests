@@ -1,11 +1,10 @@
 // A rescue earns its reward even if the hall, or the item, has been copied.
 import file_details
 import io
-import sim
 import server/scenarios { read_file }
 import ./hall {
-  by_hand, drag, edit_in_place, in_empty_hall, on_day, outlook, output_of, put, put_dated, rescued,
-  rescued_on_10_february, run_on_hall, set_mode, split_folder, tidy,
+  by_hand, drag, edit_in_place, in_empty_hall, on_day, outlook, output_of, pause_tidy_at_each, put,
+  put_dated, rescued, rescued_on_10_february, run_on_hall, set_mode, split_folder, tidy,
 }
 
 // Replaces the hall with a copy of itself, as `cp -a` would make.
@@ -171,21 +170,14 @@ test "whatever fails in the tidy that deletes its original, a copy keeps what it
 
 test "so does one that's taken at any point in that tidy" with scenarios {
   set_time_limit(120s)
-  operation = each(1..=200)
   before_deleting_posters(() => {
-    (_, was_copied) = sim.pause_at_file_operation(
-      operation,
-      1m,
-      () => run_on_hall("tidy"),
-      _ => {
-        is_there = read_file("hall/Leaving Soon/Posters/Drafts/a") is not none
-        if is_there { put("Posters/Drafts/a") }
-        is_there
-      },
-    )
+    paused = pause_tidy_at_each(450, () => {
+      is_there = read_file("hall/Leaving Soon/Posters/Drafts/a") is not none
+      if is_there { put("Posters/Drafts/a") }
+      is_there
+    })
 
-    if operation == 200 { expect was_copied == false }  // So no point was left out.
-    if was_copied == true { expect outlook("Posters") == rescued_on_10_february }
+    if paused.outcome == true { expect outlook("Posters") == rescued_on_10_february }
   })
 }
 

@@ -1,10 +1,9 @@
 // Crashes, failing disks, overlapping runs, and people who act in the middle of a tidy.
 import io
-import sim
 import server/scenarios { check_concurrent, read_file, run_command, start_command }
 import ./hall {
-  boot, by_hand, change_time, drag, listing, on_computer, outlook, output_of, pass_days, put,
-  records, rescued, run_on_hall, tidy,
+  boot, by_hand, change_time, drag, listing, on_computer, outlook, output_of, pass_days,
+  pause_tidy_at, pause_tidy_at_each, put, records, rescued, run_on_hall, tidy,
 }
 
 // The next tidy has one of each job: to delete Due, put back Edited, reward Dragged and move Idle.
@@ -133,15 +132,12 @@ fn rescue_due(how: Rescue) -> Bool {
 
 test "a rescue at any point in the tidy that would delete it succeeds" with scenarios {
   how = each(Rescue.all)
-  operation = each(1..=120)
   before_busy_tidy(() => {
-    (_, was_there) =
-      sim.pause_at_file_operation(operation, 1m, () => run_on_hall("tidy"), _ => rescue_due(how))
-    if operation == 1 { expect was_there == true }
-    if operation == 120 { expect was_there == false }  // So no point was left out.
+    paused = pause_tidy_at_each(250, () => rescue_due(how))
+    if paused.point == 1 { expect paused.outcome == true }
 
     _ = tidy()
-    if was_there == true {
+    if paused.outcome == true {
       expect listing("Due") == "a, b"
       expect read_file("hall/Due/a") == if how is :drag_back { "words" } else { "mine!" }
       expect output_of("status").contains("Due: last used 1 April 2027, stays until 26 March 2028")
@@ -156,22 +152,16 @@ test "a rescue at any point in the tidy that would delete it succeeds" with scen
 test "a file that's added to a hidden item rescues it, until the last survey has listed it"
     with scenarios {
   last_listing = 97  // the file operation at which that survey lists Due
-  operation = each(1..=last_listing)
   before_busy_tidy(() => {
-    (_, was_hidden) = sim.pause_at_file_operation(
-      operation,
-      1m,
-      () => run_on_hall("tidy"),
-      _ => {
-        is_hidden = listing(".leaving-soon/checking") == "Due"
-        if is_hidden { put(".leaving-soon/checking/Due/c", text: "") }
-        is_hidden
-      },
-    )
+    paused = pause_tidy_at(each(1..=last_listing), _ => {
+      is_hidden = listing(".leaving-soon/checking") == "Due"
+      if is_hidden { put(".leaving-soon/checking/Due/c", text: "") }
+      is_hidden
+    })
 
-    if operation == last_listing { expect was_hidden == true }
+    if paused.point == last_listing { expect paused.outcome == true }
     _ = tidy()
-    if was_hidden == true { expect listing() == "Dragged, Due, Edited" }
+    if paused.outcome == true { expect listing() == "Dragged, Due, Edited" }
   })
 }
 
@@ -179,39 +169,27 @@ test "a file that's added to a hidden item rescues it, until the last survey has
 // one into a folder in the bin seems to work, and is then deleted.
 test "an item doesn't lie in the bin, where it can be saved to, while others are checked"
     with scenarios {
-  operation = each(1..=230)
   on_computer(() => {
     for path in ["First/a", "Second/a"] { put(path, days_old: 400) }
     for command in ["setup", "tidy", "notice"] { _ = output_of(command) }
     pass_days(31)
-    (result, places) = sim.pause_at_file_operation(
-      operation,
-      1m,
-      () => run_on_hall("tidy"),
-      _ => (listing(".leaving-soon/deleting"), listing(".leaving-soon/checking")),
-    )
+    paused = pause_tidy_at_each(230, () => {
+      (listing(".leaving-soon/deleting"), listing(".leaving-soon/checking"))
+    })
 
-    if operation == 230 { expect places is none }  // So no point was left out.
-    expect places != ("First", "Second")
-    expect result.stdout == "Deleted: First\nDeleted: Second\n"
+    expect paused.outcome != ("First", "Second")
+    expect paused.tidy.stdout == "Deleted: First\nDeleted: Second\n"
   })
 }
 
 test "an item that's used while it's being moved isn't left waiting" with scenarios {
-  operation = each(1..=250)
   before_busy_tidy(() => {
-    (_, had_moved) = sim.pause_at_file_operation(
-      operation,
-      1m,
-      () => run_on_hall("tidy"),
-      _ => {
-        has_moved = listing("Leaving Soon").contains("Idle")
-        if has_moved { drag("Leaving Soon/Idle", "Idle") } else { put("Idle/b") }
-        has_moved
-      },
-    )
+    had_moved = pause_tidy_at_each(250, () => {
+      has_moved = listing("Leaving Soon").contains("Idle")
+      if has_moved { drag("Leaving Soon/Idle", "Idle") } else { put("Idle/b") }
+      has_moved
+    }).outcome
 
-    if operation == 250 { expect had_moved is none }  // So no point was left out.
     _ = tidy()
     if had_moved is not none { expect listing() == "Dragged, Edited, Idle" }
     if had_moved == true {
@@ -226,21 +204,16 @@ test "an item that's saved to after it's chosen, and before its turn, isn't move
     on_computer(() => {
       for path in ["Posters/a", "Rota/a"] { put(path, days_old: 400) }
       _ = output_of("setup")
-      (result, was_saved) = sim.pause_at_file_operation(
-        operation,
-        1m,
-        () => run_on_hall("tidy"),
-        _ => {
-          saved = records() else panic("it's set up")
-          is_chosen = saved.contains(`"moving"`) and listing() == "Posters, Rota"
-          if is_chosen { put("Rota/a", text: "mine!") }
-          is_chosen
-        },
-      )
+      paused = pause_tidy_at(operation, _ => {
+        saved = records() else panic("it's set up")
+        is_chosen = saved.contains(`"moving"`) and listing() == "Posters, Rota"
+        if is_chosen { put("Rota/a", text: "mine!") }
+        is_chosen
+      })
 
-      if was_saved != true { return }
+      if paused.outcome != true { return }
       times_saved += 1
-      expect result.stdout == "Moved to Leaving Soon: Posters\n" and listing() == "Rota"
+      expect paused.tidy.stdout == "Moved to Leaving Soon: Posters\n" and listing() == "Rota"
       expect tidy() == ""
       expect outlook("Rota") == "last used 1 March 2027, stays until 28 August 2027"
     })

@@ -1,11 +1,10 @@
 // An item that's moved into another folder takes its life with it.
 import file_details
 import io
-import sim
 import server/scenarios { read_file, run_command, write_file }
 import ./hall {
   by_hand, drag, edit_in_place, idle_from, listing, make_folder, on_computer, outlook, output_of,
-  pass_days, put, restart_on, run_on_hall, set_mode, tidy,
+  pass_days, pause_tidy_at_each, put, restart_on, run_on_hall, set_mode, tidy,
 }
 
 fn file(name: Str, folder: Str) {
@@ -173,21 +172,13 @@ test "whatever fails in the tidy after an item is filed, its life is passed on" 
 test "an item that's filed at any point in a tidy keeps its life" with scenarios {
   set_time_limit(120s)
   (folder, top) = each(("Archive", "Archive"), ("Rota", "Rota"), ("Leaving Soon/Quiz", "Quiz"))
-  operation = each(1..=130)
   on_computer(() => {
     for path in ["Posters/a", "Quiz/a"] { put(path, days_old: 900) }
     for path in ["Archive/a", "Rota/a"] { put(path) }
     _ = output_of("setup")
     rescue(["Posters"])
-    (_, filed) = sim.pause_at_file_operation(
-      operation,
-      1m,
-      () => run_on_hall("tidy"),
-      _ => drag("Posters", "{folder}/Posters"),
-    )
-
-    if operation == 130 { expect filed is none }  // So no point was left out.
-    if filed is none { return }
+    paused = pause_tidy_at_each(130, () => drag("Posters", "{folder}/Posters"))
+    if paused.outcome is none { return }
     _ = tidy()
     expect outlook(top).ends_with("(earned 360 days)")
   })

@@ -2,6 +2,7 @@
 // these helpers, to play the caretaker and the people who share the folder.
 import file_details
 import io
+import sim
 import system { FileTime }
 import time
 import zone
@@ -121,6 +122,24 @@ pub fn output_of(command: Str, name: Str? = none) -> Text {
 }
 
 pub fn tidy() -> Text { output_of("tidy") }
+
+// `outcome` is what was done in the pause. It's none if the tidy ended before that point.
+pub data PausedTidy<T> { point: Int, tidy: CommandResult, outcome: T? }
+
+// Runs a tidy, and does something just before the file operation with this number. `act` is given
+// the process, as `sim.kill` takes it.
+pub fn pause_tidy_at<T: Copy>(point: Int, act: concurrent fn(Int) -> T) -> PausedTidy<T> {
+  (result, outcome) = sim.pause_at_file_operation(point, 1m, () => run_on_hall("tidy"), act)
+  PausedTidy { point, tidy: result, outcome }
+}
+
+// Has the test run once for each file operation of a tidy, and does something just before that one.
+// The tidy has to end before the last of `points`, which shows that no point was left out.
+pub fn pause_tidy_at_each<T: Copy>(points: Int, act: concurrent fn() -> T) -> PausedTidy<T> {
+  paused = pause_tidy_at(each(1..=points), _ => act())
+  if paused.point == points { expect paused.outcome is none }
+  paused
+}
 
 pub fn split_folder(name: Str) {
   expect output_of("split", name) == "Things in {name.trim_suffix("/")} are judged one by one.\n"

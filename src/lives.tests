@@ -1,11 +1,10 @@
 // What an item has earned has to follow it from one record to the next.
 import file_details
 import io
-import sim
 import server/scenarios { run_command }
 import ./hall {
-  boot, by_hand, drag, on_computer, outlook, output_of, pass_days, put, remove, rescued,
-  run_on_hall, set_mode, tidy,
+  boot, by_hand, drag, on_computer, outlook, output_of, pass_days, pause_tidy_at_each, put, remove,
+  rescued, run_on_hall, set_mode, tidy,
 }
 
 // Fete has earned 360 days, and is used each March. Its file was saved over, so only the records
@@ -158,19 +157,11 @@ test "a rescue at any point in a tidy keeps the notice's date, and earns its rew
     with scenarios {
   set_time_limit(120s)
   (to, name) = each(("Fete", "Fete"), ("Fair", "Fair"), ("Rota/Fete", "Rota"))
-  operation = each(1..=90)
   with_fete_waiting(() => {
     _ = output_of("setup --notice-days 1000")
     expect output_of("notice").contains("after Monday 3 February 2031")
-    (_, dragged) = sim.pause_at_file_operation(
-      operation,
-      1m,
-      () => run_on_hall("tidy"),
-      _ => drag("Leaving Soon/Fete", to),
-    )
-
-    if operation == 90 { expect dragged is none }  // So no point was left out.
-    if dragged is none { return }
+    paused = pause_tidy_at_each(90, () => drag("Leaving Soon/Fete", to))
+    if paused.outcome is none { return }
     _ = tidy()
     expect outlook(name).ends_with("stays until 4 February 2031 (earned 720 days)")
   })

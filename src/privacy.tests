@@ -4,8 +4,8 @@ import io
 import sim
 import server/scenarios
 import ./hall {
-  by_hand, drag, in_empty_hall, listing, on_day, output_of, put, put_dated, run_on_hall, set_mode,
-  split_folder, tidy,
+  by_hand, drag, in_empty_hall, listing, on_day, output_of, pause_tidy_at, pause_tidy_at_each, put,
+  put_dated, run_on_hall, set_mode, split_folder, tidy,
 }
 
 data Permissions { user: Int = 0, group: Int = 0, mode: Int }
@@ -139,23 +139,16 @@ test "a holder whose name has passed to another split folder exposes the things 
 test "a holder that's swapped for an open one at any point in a tidy gets nothing private"
     with scenarios {
   set_time_limit(120s)
-  operation = each(1..=330)
   with_accounts(0o700, () => {
     for command in ["tidy", "notice"] { _ = output_of(command) }
     put("{holder}/.keep")
     on_day("2030-02-10")
-    (_, swapped) = sim.pause_at_file_operation(
-      operation,
-      1m,
-      () => run_on_hall("tidy"),
-      _ => {
-        drag(holder, "Leaving Soon/.taken")
-        put("{holder}/.mine")
-        set_permissions(holder, Permissions { user: 1, mode: 0o777 })
-      },
-    )
+    _ = pause_tidy_at_each(330, () => {
+      drag(holder, "Leaving Soon/.taken")
+      put("{holder}/.mine")
+      set_permissions(holder, Permissions { user: 1, mode: 0o777 })
+    })
 
-    if operation == 330 { expect swapped is none }  // So no point was left out.
     expect listing(holder) == "" or permissions(holder) == Permissions { mode: 0o700 }
   })
 }
@@ -169,12 +162,7 @@ test "a private thing whose last check is cut short stays private, though its ho
     with_accounts(0o700, () => {
       for command in ["tidy", "notice"] { _ = output_of(command) }
       on_day("2030-02-10")
-      _ = sim.pause_at_file_operation(
-        operation,
-        1m,
-        () => run_on_hall("tidy"),
-        caller => sim.kill(caller),
-      )
+      _ = pause_tidy_at(operation, process => sim.kill(process))
       if permissions(".leaving-soon/checking/.things/Accounts/2020.ods") is none { return }
       times_hidden += 1
       drag(holder, "Leaving Soon/.taken")

@@ -5,7 +5,7 @@ import server/scenarios {
   check_concurrent, move_clock, read_file, remove_file, run_command, start_command, wait,
 }
 import ./hall {
-  london, boot, listing, on_london_computer, output_of, pass_days, put, records, restart_at,
+  boot, listing, london, on_london_computer, output_of, pass_days, put, records, restart_at,
   run_on_hall, tidy, wait_until,
 }
 

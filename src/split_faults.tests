@@ -1,11 +1,10 @@
 // Crashes, failing disks, overlapping runs and people's moves, where a folder is split.
 import io
-import sim
 import server/scenarios { check_concurrent, read_file }
 import ./busy_hall { in_busy_hall, unused_panto }
 import ./hall {
-  by_hand, change_time, drag, listing, on_day, outlook, output_of, put, put_dated,
-  rescued_on_10_february, run_on_hall, split_folder, tidy,
+  by_hand, change_time, drag, listing, on_day, outlook, output_of, pause_tidy_at_each, put,
+  put_dated, rescued_on_10_february, run_on_hall, split_folder, tidy,
 }
 
 // The next tidy has to delete Posters/Quiz, put back dance.pdf and remove their holder, and then
@@ -110,13 +109,10 @@ fn attempt(act: Act) -> Bool {
 test "nothing that's rescued or put in a holder at any point in a tidy is deleted" with scenarios {
   set_time_limit(120s)
   act = each(Act.all)
-  operation = each(1..=400)
   before_busy_tidy(() => {
-    (_, was_done) =
-      sim.pause_at_file_operation(operation, 1m, () => run_on_hall("tidy"), _ => attempt(act))
-    if operation == 1 { expect was_done == true }
-    if operation == 400 { expect was_done is none }  // So no point was left out.
-    if was_done != true { return }
+    paused = pause_tidy_at_each(400, () => attempt(act))
+    if paused.point == 1 { expect paused.outcome == true }
+    if paused.outcome != true { return }
     _ = tidy()
 
     // If the tidy had the holder open, it can take the thing from it, and then rescues it to the
@@ -129,17 +125,10 @@ test "nothing that's rescued or put in a holder at any point in a tidy is delete
 
 test "renaming a split folder while its things are being moved rescues none" with scenarios {
   set_time_limit(120s)
-  operation = each(1..=300)
   in_busy_hall(() => {
     split_folder("Posters")
-    (_, renamed) = sim.pause_at_file_operation(
-      operation,
-      1m,
-      () => run_on_hall("tidy"),
-      _ => drag("Posters", "Art"),
-    )
-    if operation == 300 { expect renamed is none }  // So no point was left out.
-    if renamed is none { return }
+    paused = pause_tidy_at_each(300, () => drag("Posters", "Art"))
+    if paused.outcome is none { return }
     expect not tidy().contains("Rescued") and listing("Art") == "panto.pdf"
   })
 }

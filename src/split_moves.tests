@@ -1,10 +1,9 @@
 // People rename, file and remove split folders, and move things in and out of them.
-import sim
 import server/scenarios
 import ./busy_hall { in_busy_hall, unused_panto, with_things_listed }
 import ./hall {
-  drag, idle_from, listing, on_day, outlook, output_of, pass_days, put, put_dated, remove, rescued,
-  rescued_on_11_january, run_on_hall, set_mode, split_folder, tidy,
+  drag, idle_from, listing, on_day, outlook, output_of, pass_days, pause_tidy_at_each, put,
+  put_dated, remove, rescued, rescued_on_11_january, run_on_hall, set_mode, split_folder, tidy,
 }
 
 test "a renamed split folder stays split, and its waiting things keep their place" with scenarios {
@@ -165,12 +164,9 @@ test "what's moved at any point in a tidy keeps its life, and its neighbours the
     ("Posters/Quiz", "Quiz", "Quiz", "Posters/panto.pdf"),
     ("Posters", "Art", "Art/Quiz", "Art/panto.pdf"),
   )
-  operation = each(1..=200)
   with_quiz_rescued(["Posters"], () => {
-    (_, moved) =
-      sim.pause_at_file_operation(operation, 1m, () => run_on_hall("tidy"), _ => drag(from, to))
-    if operation == 200 { expect moved is none }  // So no point was left out.
-    if moved is none { return }
+    paused = pause_tidy_at_each(200, () => drag(from, to))
+    if paused.outcome is none { return }
     expect tidy() == ""
       and outlook(quiz) == rescued_on_11_january
       and outlook(panto) == unused_panto
