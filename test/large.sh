@@ -28,19 +28,7 @@ PYTHON
 [ "$("$PROGRAM" tidy hall | grep -c '^Moved')" = 1002 ]
 [ "$("$PROGRAM" notice hall | grep -c 'last used September 2001')" = 1002 ]
 
-# Date the notice long ago, and forget the last run, which that would contradict.
-python3 - <<'PYTHON'
-import json
-
-with open("hall/.leaving-soon/records.json") as file:
-    records = json.load(file)
-del records["last_run"]
-for record in records["waiting"].values():
-    record["stage"]["listed"].update(issued="2020-01-01T00:00:00Z", ends="2020-02-01T00:00:00Z")
-with open("hall/.leaving-soon/records.json", "w") as file:
-    json.dump(records, file)
-PYTHON
-
+python3 "$(dirname "$0")/backdate_notice.py"
 [ "$("$PROGRAM" tidy hall | grep -c '^Deleted')" = 1002 ]
 [ "$(ls hall)" = 'Leaving Soon' ]
 [ -z "$(ls -A hall/.leaving-soon/deleting)" ]
