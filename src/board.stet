@@ -71,7 +71,7 @@ pub fn issue_notice(
   claim if end_of_chosen failed { Share.save never called and print never called }
   claim before Share.save(_, saved) {
     if print failed {
-      last Share.load_by_clock returned records and identical(saved, records.0)
+      last Share.load_or_refuse_clock returned records and identical(saved, records.0)
     }
   }
 
@@ -82,9 +82,11 @@ pub fn issue_notice(
   }
 
   now = clock.now
-  (former, extra_days) = share.load_by_clock(clock, local)
+  (former, extra_days) = share.load_or_refuse_clock(clock, local)
   chosen_end = end_of_chosen(chosen_day, local, now)
-  if extra_days > 0 { share.save(former) }  // As in `begin_run`, but not for a day that's refused.
+
+  // Dates that a gap has moved are saved before they're printed, but not if the day was refused.
+  if extra_days > 0 { share.save(former) }
 
   prove last Share.load returned was and former.changes_only_dates(was)
   var ledger = copy former

@@ -8,7 +8,7 @@ pub type Outcome = not_due | changed | discarded
 
 // Discards a waiting item if its notice has run out and it's just as it was. The last check is made
 // out of sight, where only a program that was already inside it can save a change. Whatever this
-// leaves there has to be returned, with `Share.return_hidden`.
+// leaves there has to be returned, with `Share.return_from_checking`.
 pub fn discard_if_unclaimed(share: Share, name: Str, record: Waiting, now: Moment) -> Outcome {
   // The item was on a notice, and both its full period and its printed date have passed.
   claim before Share.discard(_, gone) {
@@ -18,14 +18,13 @@ pub fn discard_if_unclaimed(share: Share, name: Str, record: Waiting, now: Momen
       and now >= notice.ends
   }
 
-  // After it was hidden, and in that place, it had the same stamp and contents as when it was
-  // moved.
+  // Once it was out of sight, and in that place, it had the stamp and contents in its record.
   claim before Share.discard(_, _) {
-    Share.hide(_, name) returned _
-      and after Share.hide(_, _) returned _ {
-        last survey.contents(share.hidden, names.when_hidden(name)) returned record.contents
-          and survey.check_closed(share.hidden, names.when_hidden(name)) returned _
-          and last survey.survey(share.hidden, names.when_hidden(name)) returned seen
+    Share.move_to_checking(_, name) returned _
+      and after Share.move_to_checking(_, _) returned _ {
+        last survey.contents(share.checking, names.in_checking(name)) returned record.contents
+          and survey.check_closed(share.checking, names.in_checking(name)) returned _
+          and last survey.survey(share.checking, names.in_checking(name)) returned seen
           and seen.stamp == record.item.stamp
       }
   }
@@ -39,16 +38,16 @@ pub fn discard_if_unclaimed(share: Share, name: Str, record: Waiting, now: Momen
   if not record.is_due(now) { return :not_due }
   holder = share.identify_holder_of(name)
   survey.check_closed(share.area, name)
-  share.hide(name)
-  path = names.when_hidden(name)
-  if survey.contents(share.hidden, path) != record.contents { return :changed }
+  share.move_to_checking(name)
+  path = names.in_checking(name)
+  if survey.contents(share.checking, path) != record.contents { return :changed }
 
   // Whoever has dragged out its holder meanwhile meant to keep it.
   if share.identify_holder_of(name) != holder { return :changed }
 
   // Reading it all takes a while, and a program that was already inside the folder can still write.
-  survey.check_closed(share.hidden, path)
-  if survey.survey(share.hidden, path).stamp != record.item.stamp { return :changed }
+  survey.check_closed(share.checking, path)
+  if survey.survey(share.checking, path).stamp != record.item.stamp { return :changed }
   binned = share.discard(name)
   share.erase(binned) catch _ {}  // Emptying the bin tries again, and reports what's still wrong.
   :discarded

@@ -147,16 +147,16 @@ test "a rescue at any point in the tidy that would delete it succeeds" with scen
   })
 }
 
-// A program whose working folder is the item can still reach it while it's hidden. An empty file
-// doesn't change the hash of the contents, so only the survey that follows can notice one.
-test "a file that's added to a hidden item rescues it, until the last survey has listed it"
+// A program whose working folder is the item can still reach it during its last check. An empty
+// file doesn't change the hash of the contents, so only the survey that follows can notice one.
+test "a file that's added during an item's last check rescues it, until the survey has listed it"
     with scenarios {
   last_listing = 97  // the file operation at which that survey lists Due
   before_busy_tidy(() => {
     paused = pause_tidy_at(each(1..=last_listing), _ => {
-      is_hidden = listing(".leaving-soon/checking") == "Due"
-      if is_hidden { put(".leaving-soon/checking/Due/c", text: "") }
-      is_hidden
+      is_in_check = listing(".leaving-soon/checking") == "Due"
+      if is_in_check { put(".leaving-soon/checking/Due/c", text: "") }
+      is_in_check
     })
 
     if paused.point == last_listing { expect paused.outcome == true }

@@ -202,9 +202,12 @@ pub type Ledger {
   claim every method except [list_waiting] { @has_no_new_notice(old self) }
 
   // Only the clock or a chosen day moves a notice's date, and no gap is passed over without that.
-  claim every method except [list_waiting, postpone_notices, begin_run, follow_clock] {
-    @has_same_notices(old self)
-  }
+  claim every method except [
+    list_waiting,
+    postpone_notices,
+    follow_or_refuse_clock,
+    follow_clock_if_right,
+  ] { @has_same_notices(old self) }
 
   claim every method {
     @last_run?.now == (old @last_run)?.now
@@ -249,8 +252,8 @@ pub fn Ledger.recover_seasons(edit self) {
 pub fn Ledger.set_policy(edit self, policy: Policy) { @policy = policy }
 
 // Fails if there's reason to think that the clock is wrong, or was at the last run. A jump is noted
-// in the records, since a restart would hide it. Otherwise it's `follow_clock`.
-pub fn Ledger.begin_run(edit self, clock: Reading, local: Zone) -> Size {
+// in the records, since a restart would hide it. Otherwise it follows the clock, as below.
+pub fn Ledger.follow_or_refuse_clock(edit self, clock: Reading, local: Zone) -> Size {
   claim fails == (old @last_run is some(last) and clock_check.doubt(last, clock) is not none)
   claim if succeeds { @makes_up_for_gap(old self, clock) }
   claim @has_same_items(old self)
@@ -260,12 +263,12 @@ pub fn Ledger.begin_run(edit self, clock: Reading, local: Zone) -> Size {
     fail doubt
   }
 
-  @follow_clock(clock, local)
+  @follow_clock_if_right(clock, local)
 }
 
 // Makes this the last run, and lengthens the notices for the time that has passed unseen. Returns
 // the number of days by which any have moved. It does nothing if the clock looks wrong.
-pub fn Ledger.follow_clock(edit self, clock: Reading, local: Zone) -> Size {
+pub fn Ledger.follow_clock_if_right(edit self, clock: Reading, local: Zone) -> Size {
   claim if old @last_run is some(last) and clock_check.doubt(last, clock) is not none {
     identical(self, old self)
   } else {
@@ -315,7 +318,7 @@ pub fn Ledger.observe_area(edit self, area: Look) {
         and if _rest.has(other) { identical(each, was) } else { each.follows(was, other, area) }
     }
 
-    if not area.hides(name) { record.observe(area.found.get(name)) }
+    if not area.blocks(name) { record.observe(area.found.get(name)) }
   }
 }
 
@@ -397,7 +400,7 @@ pub fn Ledger.observe_home(edit self, look: Look, area: Look, now: Moment) -> Li
 
   // Nor is a life lost while its item can't be surveyed, or someone has put it in the waiting area.
   claim every former, was in old @home {
-    if look.hides(former) or area.identities().has(was.identity) {
+    if look.blocks(former) or area.identities().has(was.identity) {
       @home.get(former) is some(item) and item.life.keeps(was.life)
     }
   }
@@ -485,7 +488,7 @@ fn Ledger.out_of_sight(
   former_lives: Map<u64, Life>,
 ) -> Map<Text, Item> {
   claim every name, was in @home {
-    if look.hides(name) or area.identities().has(was.identity) {
+    if look.blocks(name) or area.identities().has(was.identity) {
       result.get(name) is some(item) and item.life.keeps(was.life)
     }
   }
@@ -500,7 +503,7 @@ fn Ledger.out_of_sight(
   unentered = @splits_still_about(look, area).difference(look.entered)
   var kept = @home
   kept.retain((name, item) => {
-    look.hides(name) or in_area.has(item.identity) or unentered.has(names.top_of(name))
+    look.blocks(name) or in_area.has(item.identity) or unentered.has(names.top_of(name))
   })
 
   for name, blocked in look.blocked {

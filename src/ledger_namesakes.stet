@@ -81,6 +81,6 @@ fn Ledger.lives_by_namesake(self, look: Look, area: Look) -> Map<Text, List<Life
 // The deleted items that may have a copy where this look couldn't see.
 fn Ledger.deleted_with_unseen_copies(self, look: Look) -> Map<Text, Deleted> {
   @deleted.filter((origin, original) => {
-    @former_name(origin, original.split) is some(name) and look.hides(name)
+    @former_name(origin, original.split) is some(name) and look.blocks(name)
   })
 }

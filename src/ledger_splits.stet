@@ -105,7 +105,7 @@ pub proof fn joining_keeps_lives(
 
 // Whether anything in the waiting area would go back into this split folder.
 pub fn Ledger.has_things_waiting(self, folder: Str, area: Look) -> Bool {
-  unseen = @waiting.keys().filter(name => area.hides(name))
+  unseen = @waiting.keys().filter(name => area.blocks(name))
   (area.found.keys() + area.blocked.keys() + unseen).any(name => @folder_for(name) == folder)
 }
 

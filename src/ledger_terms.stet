@@ -100,7 +100,7 @@ pub proof fn changing_dates_again(earlier: Ledger, ledger: Ledger, later: Ledger
 
 // An item that a look finds gone or changed is claimed, and any other is at the stage that it was.
 spec fn Waiting.follows(self, was: Waiting, name: Str, area: Look) -> Bool {
-  is_untouched = area.hides(name) or area.found.get(name)?.stamp == was.item.stamp
+  is_untouched = area.blocks(name) or area.found.get(name)?.stamp == was.item.stamp
   @item.stamp == was.item.stamp
     and @contents == was.contents
     and @item.life.keeps(was.item.life)
@@ -276,7 +276,7 @@ pub spec fn Ledger.owes(self, life: Life, name: Str, seen: Survey, area: Look) -
   @passes_lives_to(life, name, seen) and every origin, was in @waiting {
     if was.item.identity == seen.identity
         and not area.found.has(origin)
-        and not area.hides(origin) {
+        and not area.blocks(origin) {
       life.rewards(was.item.life, @policy)
     }
   }
@@ -285,7 +285,7 @@ pub spec fn Ledger.owes(self, life: Life, name: Str, seen: Survey, area: Look) -
 // Each item that the look didn't find in the waiting area is claimed.
 pub spec fn Ledger.has_claimed_missing(self, earlier: Ledger, area: Look) -> Bool {
   every name, was in earlier.waiting {
-    if not area.found.has(name) and not area.hides(name) {
+    if not area.found.has(name) and not area.blocks(name) {
       @waiting.get(name) is some(record)
         and record.stage is :claimed
         and record.item.identity == was.item.identity

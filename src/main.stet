@@ -48,8 +48,8 @@ claim before Share.discard(_, gone) {
 claim before Share.discard(_, gone) {
   last Share.load returned saved
     and saved.waiting.get(gone) is some(record)
-    and last survey.contents(_, names.when_hidden(gone)) returned record.contents
-    and last survey.survey(_, names.when_hidden(gone)) returned seen
+    and last survey.contents(_, names.in_checking(gone)) returned record.contents
+    and last survey.survey(_, names.in_checking(gone)) returned seen
     and seen.stamp == record.item.stamp
 }
 
@@ -89,17 +89,21 @@ claim before Share.move_to_area(share, name, _, _) {
 // There's one road to deletion, and one to a notice period, so the claims along each cover every
 // command. No move may replace anything. (The program that is run is lp, as package.stet says.)
 claim never uses Share.discard except [deletion.discard_if_unclaimed]
-claim never uses Share.hide except [deletion.discard_if_unclaimed]
+claim never uses Share.move_to_checking except [deletion.discard_if_unclaimed]
 claim never uses notice.Notice.new except [board.issue_notice]
 claim never uses io.Folder.open_to_edit except [Share.open, Share.create]
-claim never uses io.Folder.remove_folder_if_empty except [Share.remove_holder, Share.return_hidden]
+
+claim never uses io.Folder.remove_folder_if_empty except [
+  Share.remove_holder,
+  Share.return_from_checking,
+]
 
 // Each of these says where it moves things from and to. Only `discard` moves any into the bin.
 claim never uses io.Folder.rename_new except [
   Share.move_to_area,
   Share.put_back,
-  Share.hide,
-  Share.return_hidden,
+  Share.move_to_checking,
+  Share.return_from_checking,
   Share.discard,
   share.make_area,
   Share.make_holder,
@@ -156,7 +160,7 @@ fn set_up(share: Share, options: Setup, local: Zone) {
   if options.trust_clock or ledger.last_run is none {
     ledger.trust_clock(clock)
   } else {
-    _ = ledger.follow_clock(clock, local)
+    _ = ledger.follow_clock_if_right(clock, local)
   }
 
   share.save(ledger)

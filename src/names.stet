@@ -61,10 +61,10 @@ pub fn renamed(name: Str, new_names: Map<Text, Text>) -> Text {
 }
 
 // Things have their last check below this, so that a holder there isn't taken for an item.
-pub const hidden_things = ".things"
+pub const checked_things = ".things"
 
-pub fn when_hidden(name: Str) -> Text {
-  if name.has('/') { "{hidden_things}/{name}" } else { name }
+pub fn in_checking(name: Str) -> Text {
+  if name.has('/') { "{checked_things}/{name}" } else { name }
 }
 
 // A name for a record that has lost its own. It's hidden, so no item can have it.

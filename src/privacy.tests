@@ -157,14 +157,14 @@ test "a private thing whose last check is cut short stays private, though its ho
     with scenarios {
   set_time_limit(120s)
   is_replaced = each(true, false)
-  var times_hidden = 0
+  var times_in_check = 0
   for operation in 1..=130 {
     with_accounts(0o700, () => {
       for command in ["tidy", "notice"] { _ = output_of(command) }
       on_day("2030-02-10")
       _ = pause_tidy_at(operation, process => sim.kill(process))
       if permissions(".leaving-soon/checking/.things/Accounts/2020.ods") is none { return }
-      times_hidden += 1
+      times_in_check += 1
       drag(holder, "Leaving Soon/.taken")
       if is_replaced {
         put("{holder}/.mine")
@@ -177,7 +177,7 @@ test "a private thing whose last check is cut short stays private, though its ho
     })
   }
 
-  expect times_hidden > 0
+  expect times_in_check > 0
 }
 
 test "nothing moves into a holder that can't be made private, and each tidy says so"

@@ -29,8 +29,8 @@ const sign_text = """
 // A shared folder, which this run has to itself until the value is dropped.
 pub type Share {
   pub readonly top: io.Folder,
-  pub readonly area: io.Folder,    // the waiting area
-  pub readonly hidden: io.Folder,  // where an item has its last check
+  pub readonly area: io.Folder,      // the waiting area
+  pub readonly checking: io.Folder,  // where an item has its last check
   // What's here has passed that check, and may be partly deleted already, so it never comes back.
   bin: io.Folder,
   private: io.Folder,
@@ -43,14 +43,14 @@ pub fn Share.open(path: Path) -> Share {
     io.Folder.open_to_edit returned result.top
       and io.Folder.subfolder(result.top, "Leaving Soon") returned result.area
       and io.Folder.subfolder(result.top, ".leaving-soon") returned result.private
-      and io.Folder.subfolder(result.private, "checking") returned result.hidden
+      and io.Folder.subfolder(result.private, "checking") returned result.checking
       and io.Folder.subfolder(result.private, "deleting") returned result.bin
   }
 
   // Every command comes this way, and changes nothing in records that someone else can change.
   claim if succeeds { check_private(result.private) returned _ }
   claim if check_private failed {
-    make_area never called and own_folder never called and Share.return_hidden never called
+    make_area never called and own_folder never called and Share.return_from_checking never called
   }
 
   top = io.Folder.open_to_edit(path)
@@ -67,10 +67,10 @@ pub fn Share.open(path: Path) -> Share {
   check_private(private)
   if not top.exists(names.waiting_area) { make_area(top, private) }
   area = top.subfolder(names.waiting_area)
-  hidden = own_folder(private, "checking")
+  checking = own_folder(private, "checking")
   bin = own_folder(private, "deleting")
-  share = Share { top, area, hidden, bin, private, lock }
-  share.return_hidden()  // A run may have been cut short.
+  share = Share { top, area, checking, bin, private, lock }
+  share.return_from_checking()  // A run may have been cut short.
   share
 }
 
@@ -170,9 +170,10 @@ pub fn Share.load(self) -> Ledger {
   ledger
 }
 
-// Loads the records for a run that goes by the clock, and fails if the clock looks wrong. Also
-// returns the number of days by which that has lengthened the notices.
-pub fn Share.load_by_clock(self, clock: Reading, local: Zone) -> (Ledger, Size) {
+// Loads the records for a run that goes by the clock, and also returns the number of days by which
+// that has lengthened the notices. It fails if the clock looks wrong, and saves only to note a
+// jump.
+pub fn Share.load_or_refuse_clock(self, clock: Reading, local: Zone) -> (Ledger, Size) {
   claim if succeeds { Share.save never called }
   claim if succeeds {
     last Share.load returned was
@@ -183,7 +184,7 @@ pub fn Share.load_by_clock(self, clock: Reading, local: Zone) -> (Ledger, Size) 
   }
 
   var ledger = @load()
-  extra_days = ledger.begin_run(clock, local) catch doubt {
+  extra_days = ledger.follow_or_refuse_clock(clock, local) catch doubt {
     if doubt is :jumped { @save(ledger) }
     fail doubt
   }
@@ -192,10 +193,10 @@ pub fn Share.load_by_clock(self, clock: Reading, local: Zone) -> (Ledger, Size) 
 }
 
 // The same, but the later dates are saved before anyone is told of them.
-pub fn Share.begin_run(self, clock: Reading, local: Zone) -> (Ledger, Size) {
+pub fn Share.load_and_save_later_dates(self, clock: Reading, local: Zone) -> (Ledger, Size) {
   claim if succeeds and result.1 == 0 { Share.save never called }
 
-  (ledger, extra_days) = @load_by_clock(clock, local)
+  (ledger, extra_days) = @load_or_refuse_clock(clock, local)
   if extra_days > 0 { @save(ledger) }
   (ledger, extra_days)
 }
@@ -281,10 +282,11 @@ pub fn Share.put_back(self, name: Str, folder: Str?) -> Text {
   move_to_free_name(@area, name, @top, names.inside(folder, names.base_of(name)))
 }
 
-pub fn Share.hide(self, name: Str) {
+// Takes a waiting item out of sight, for its last check.
+pub fn Share.move_to_checking(self, name: Str) {
   claim before io.Folder.rename_new(source, moved, new_name, _, into) {
-    into == @hidden
-      and new_name == names.when_hidden(name)
+    into == @checking
+      and new_name == names.in_checking(name)
       and if names.folder_of(name) is some(holder) {
         io.Folder.subfolder(@area, holder) returned source and moved == names.base_of(name)
       } else {
@@ -292,25 +294,26 @@ pub fn Share.hide(self, name: Str) {
       }
   }
 
-  if names.folder_of(name) is some(holder) { return @hide_thing(name, holder) }
-  @area.rename_new(name, names.when_hidden(name), into: @hidden)
+  if names.folder_of(name) is some(holder) { return @move_thing_to_checking(name, holder) }
+  @area.rename_new(name, names.in_checking(name), into: @checking)
 }
 
-pub fn Share.return_hidden(self) {
+// Returns to the waiting area whatever is in `checking`.
+pub fn Share.return_from_checking(self) {
   claim before io.Folder.rename_new(source, _, _, _, into) {
-    source == @hidden
+    source == @checking
       and (into == @area or any io.Folder.subfolder(parent, _) returned folder {
         parent == @area and into == folder
       })
   }
 
-  claim before io.Folder.remove_folder_if_empty(folder, _, _) { folder == @hidden }
+  claim before io.Folder.remove_folder_if_empty(folder, _, _) { folder == @checking }
 
-  for name in @hidden.list_names() {
-    if name == names.hidden_things {
-      @return_hidden_things()
+  for name in @checking.list_names() {
+    if name == names.checked_things {
+      @return_checked_things()
     } else {
-      _ = move_to_free_name(@hidden, name, @area, name)
+      _ = move_to_free_name(@checking, name, @area, name)
     }
   }
 }
@@ -318,17 +321,17 @@ pub fn Share.return_hidden(self) {
 // Returns the name that it has in the bin.
 pub fn Share.discard(self, name: Str) -> Text {
   claim before io.Folder.rename_new(source, moved, _, _, into) {
-    source == @hidden and moved == names.when_hidden(name) and into == @bin
+    source == @checking and moved == names.in_checking(name) and into == @bin
   }
 
-  move_to_free_name(@hidden, names.when_hidden(name), @bin, names.base_of(name))
+  move_to_free_name(@checking, names.in_checking(name), @bin, names.base_of(name))
 }
 
 // Lists what's in the bin. An earlier run may have stopped before its syncs, and a power cut
 // mustn't bring back what that run erased, or return half of an item to the waiting area.
 pub fn Share.discarded(self) -> List<Text> {
   @bin.sync()
-  @hidden.sync()
+  @checking.sync()
   @bin.list_names()
 }
 

@@ -93,19 +93,19 @@ pub fn Share.remove_holder(self, name: Str) -> Bool {
 
 // A thing has its last check in a folder with its holder's permissions, which says who may see it
 // afterwards, whatever has become of the holder.
-fn Share.hide_thing(self, name: Str, holder_name: Str) {
-  place = "{names.hidden_things}/{holder_name}"
-  if not @hidden.exists(place) { @hidden.make_folders(place, mode: 0o700) }
+fn Share.move_thing_to_checking(self, name: Str, holder_name: Str) {
+  place = "{names.checked_things}/{holder_name}"
+  if not @checking.exists(place) { @checking.make_folders(place, mode: 0o700) }
   holder = @area.subfolder(holder_name)
-  access.copy_to(@hidden.subfolder(place), holder, access.of(holder).mode | 0o700)
-  holder.rename_new(names.base_of(name), names.when_hidden(name), into: @hidden)
+  access.copy_to(@checking.subfolder(place), holder, access.of(holder).mode | 0o700)
+  holder.rename_new(names.base_of(name), names.in_checking(name), into: @checking)
 }
 
 // A thing that can't go back to its holder goes to the top of the waiting area, and so is rescued.
 // A private one takes its folder along.
-fn Share.return_hidden_things(self) {
-  for holder in @hidden.list_names(names.hidden_things) {
-    place = "{names.hidden_things}/{holder}"
+fn Share.return_checked_things(self) {
+  for holder in @checking.list_names(names.checked_things) {
+    place = "{names.checked_things}/{holder}"
     is_back = @return_things(place, @area.subfolder(holder)) catch io.Error {
       reason: :missing | :not_folder | :link | :denied,
       ..,
@@ -113,23 +113,23 @@ fn Share.return_hidden_things(self) {
       false
     }
 
-    if not (is_back or @hidden.list_names(place).is_empty() or @return_things(place, @area)) {
-      _ = move_to_free_name(@hidden, place, @area, names.alternative(holder, 1))
+    if not (is_back or @checking.list_names(place).is_empty() or @return_things(place, @area)) {
+      _ = move_to_free_name(@checking, place, @area, names.alternative(holder, 1))
       continue
     }
 
-    @hidden.sync(place)  // This is for the reason that `discarded` gives.
-    _ = @hidden.remove_folder_if_empty(place)
+    @checking.sync(place)  // This is for the reason that `discarded` gives.
+    _ = @checking.remove_folder_if_empty(place)
   }
 
-  _ = @hidden.remove_folder_if_empty(names.hidden_things)
+  _ = @checking.remove_folder_if_empty(names.checked_things)
 }
 
 // Returns false, and moves nothing, if that folder may show them to more people.
 fn Share.return_things(self, place: Str, to: io.Folder) -> Bool {
-  if not access.of(to).shows_only_what(access.of(@hidden.subfolder(place))) { return false }
-  for thing in @hidden.list_names(place) {
-    _ = move_to_free_name(@hidden, "{place}/{thing}", to, thing)
+  if not access.of(to).shows_only_what(access.of(@checking.subfolder(place))) { return false }
+  for thing in @checking.list_names(place) {
+    _ = move_to_free_name(@checking, "{place}/{thing}", to, thing)
   }
 
   true

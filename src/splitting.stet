@@ -18,7 +18,7 @@ pub fn split(share: Share, given: Str, local: Zone, clock: Reading) {
     last Share.load returned was and saved.has_no_new_notice(was)
   }
 
-  var ledger = share.load_by_clock(clock, local).0
+  var ledger = share.load_or_refuse_clock(clock, local).0
   (name, whole) = chosen_folder(share, given)
   var current = copy ledger
   (area, home) = share.observe(edit current, clock.now)
@@ -59,7 +59,7 @@ pub fn join(share: Share, given: Str, local: Zone, clock: Reading) {
     }
   }
 
-  var ledger = share.load_by_clock(clock, local).0
+  var ledger = share.load_or_refuse_clock(clock, local).0
   (name, whole) = chosen_folder(share, given)
   if ledger.splits.has(name) {
     var current = copy ledger

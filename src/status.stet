@@ -15,14 +15,14 @@ pub fn report(share: Share, local: Zone, clock: Reading) -> Text {
 
   now = clock.now
   var ledger = share.load()
-  _ = ledger.follow_clock(clock, local)
+  _ = ledger.follow_clock_if_right(clock, local)
   (area, home) = share.observe(edit ledger, now)
 
   split_folders = home.entered.keys().map(name => (name, copy "judged one by one"))
 
   // What's on the board has its day here too, even if it can't be looked through just now.
   unseen_on_notice = ledger.waiting
-    .filter((name, record) => record.stage is :listed(_) and area.hides(name))
+    .filter((name, record) => record.stage is :listed(_) and area.blocks(name))
     .map((name, record) => (copy name, fate(record.stage, local)))
 
   at_home = section("In the shared folder", home, split_folders, name => {

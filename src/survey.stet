@@ -325,7 +325,7 @@ pub data Look {
 fn Look.has(self, name: Str) -> Bool { @found.has(name) or @blocked.has(name) }
 
 // Whether this item, or the folder that it would be a thing in, couldn't be surveyed.
-pub fn Look.hides(self, name: Str) -> Bool {
+pub fn Look.blocks(self, name: Str) -> Bool {
   @blocked.has(name) or @blocked.has(names.top_of(name))
 }
 

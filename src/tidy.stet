@@ -21,7 +21,7 @@ pub fn run(take share: Share, local: Zone, clock: Reading) -> Bool {
     last Share.load returned was and saved.has_no_new_notice(was)
   }
 
-  (ledger, extra_days) = share.begin_run(clock, local)
+  (ledger, extra_days) = share.load_and_save_later_dates(clock, local)
   if extra_days > 0 {
     extra = extra_days.with_noun("day", "days")
     Console.print("The computer was off for a long time, so notices run {extra} longer.")
@@ -118,8 +118,8 @@ fn Round.delete_unclaimed(edit self, edit area: Look) {
       and record.stage is :listed(notice)
       and old @now >= notice.ends
       and old @now >= notice.issued + 24h * (notice.days + notice.extra_days)
-      and last survey.contents(_, names.when_hidden(gone)) returned record.contents
-      and last survey.survey(_, names.when_hidden(gone)) returned seen
+      and last survey.contents(_, names.in_checking(gone)) returned record.contents
+      and last survey.survey(_, names.in_checking(gone)) returned seen
       and seen.stamp == record.item.stamp
   }
 
@@ -130,7 +130,7 @@ fn Round.delete_unclaimed(edit self, edit area: Look) {
 
     record = @ledger.waiting.get(name) else continue
     outcome = deletion.discard_if_unclaimed(@share, name, record, @now) catch failure {
-      @share.return_hidden()
+      @share.return_from_checking()
       match failure {
         Obstacle(obstacle) => @report_obstacle(name, obstacle)
         io.Error(cause) => @report_trouble("delete", name, cause)
@@ -142,7 +142,7 @@ fn Round.delete_unclaimed(edit self, edit area: Look) {
     match outcome {
       :not_due => {}
       :changed => {
-        @share.return_hidden()
+        @share.return_from_checking()
         @ledger.mark_claimed(name)
       }
       :discarded => {
@@ -193,7 +193,8 @@ fn Round.clear_holders(edit self, area: Look) -> Set<Text> {
     and identical(@ledger.waiting, old @ledger.waiting)
   claim identical(@ledger.strays, old @ledger.strays) and @ledger.policy == old @ledger.policy
 
-  if not area.entered.is_empty() { @share.return_hidden() }  // Last checks leave empty folders.
+  // Last checks leave empty folders.
+  if not area.entered.is_empty() { @share.return_from_checking() }
   var remaining = Set<Text>()
   for name in area.entered {
     if not @remove_holder(name) { remaining.add(name) }
