@@ -5,10 +5,11 @@ import json { Json }
 import zone { Zone }
 import ./clock_check { Reading }
 import ./life { Days, Life, Policy }
+import ./looks { Look, Traces }
 import ./names
 import ./notice { Notice }
 import ./seasons
-import ./survey { Look, Survey, Traces }
+import ./survey { Survey }
 import ./tracer { Change, Tracer }
 
 pub data Item {

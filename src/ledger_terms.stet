@@ -380,10 +380,10 @@ pub spec fn Ledger.accounts_for_lives(self, share: Share) -> Bool {
   last Share.load returned loaded
     and if Ledger.observe_home called {
       last Ledger.observe_home(_, home, _, _) returned _
-        and any survey.look_at(folder, _, _) returned look {
+        and any looks.look_at(folder, _, _) returned look {
           folder == share.top and identical(look, home)
         }
-        and any survey.look_at(folder, _, _) returned area {
+        and any looks.look_at(folder, _, _) returned area {
           folder == share.area
             and @follows_items(loaded, area, home)
             and @follows_filing(loaded, home)

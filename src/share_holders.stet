@@ -3,11 +3,10 @@ part of share
 
 pub fn Share.look_at_area(self, ledger: Ledger, sought: Sought = Sought {}) -> Look {
   holders = ledger.holder_names().filter(name => {
-    survey.is_folder(@area, name)
-      and ledger.is_holder(name, survey.identify_if_allowed(@area, name))
+    looks.is_folder(@area, name) and ledger.is_holder(name, survey.identify_if_allowed(@area, name))
   })
 
-  survey.look_at(@area, Set.of(holders), sought)
+  looks.look_at(@area, Set.of(holders), sought)
 }
 
 pub fn Share.identify_holder_of(self, name: Str) -> u64? {
@@ -137,7 +136,7 @@ fn Share.return_things(self, place: Str, to: io.Folder) -> Bool {
 
 // Since a move was begun, people may have done anything to its split folder or its holder.
 fn sync_if_reachable(parent: io.Folder, name: Str) {
-  if survey.is_folder(parent, name) {
+  if looks.is_folder(parent, name) {
     parent.sync(name) catch io.Error { reason: :denied, .. } {}
   }
 }

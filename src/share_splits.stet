@@ -26,7 +26,7 @@ fn Share.follow_splits(self, edit ledger: Ledger) {
 
   taken = new_names.values()
   for name in ledger.splits.keys().filter(name => not new_names.has(name)) {
-    has_namesake = survey.folder_names(@top).has(name) and not taken.has(name)
+    has_namesake = looks.folder_names(@top).has(name) and not taken.has(name)
     if not (has_namesake and @accept_stand_in(edit ledger, name)) {
       new_names[name] = names.aside(u64(ledger.splits[name].number))
     }
@@ -36,7 +36,7 @@ fn Share.follow_splits(self, edit ledger: Ledger) {
 }
 
 fn Share.find_split(self, split: Split) -> Text? {
-  survey.folder_names(@top).first_where(name => @has_split_at(name, split))
+  looks.folder_names(@top).first_where(name => @has_split_at(name, split))
 }
 
 // Fails with :changed if another folder has taken its name since the records were loaded.
@@ -59,7 +59,7 @@ fn Share.has_split_at(self, name: Str, split: Split) -> Bool {
 fn Share.accept_stand_in(self, edit ledger: Ledger, name: Str) -> Bool {
   identity = survey.identify_if_allowed(@top, name) else return true
   if ledger.knows(identity) { return false }
-  things = survey.thing_names(@top, name) catch obstacle {
+  things = looks.thing_names(@top, name) catch obstacle {
     if obstacle is :unreadable(cause) and cause.reason is not :denied { fail cause }
     return true
   }
@@ -75,6 +75,6 @@ fn Share.accept_stand_in(self, edit ledger: Ledger, name: Str) -> Bool {
 
 fn Share.has_anywhere(self, split: Split) -> Bool {
   sought = Sought { identities: Set.of([split.identity]), inodes: Set.of([some(split.inode)]) }
-  survey.look_at(@top, Set(), sought).item_with(split.identity) is not none
-    or survey.look_at(@area, Set(), sought).item_with(split.identity) is not none
+  looks.look_at(@top, Set(), sought).item_with(split.identity) is not none
+    or looks.look_at(@area, Set(), sought).item_with(split.identity) is not none
 }

@@ -3,11 +3,12 @@
 import error
 import zone { Zone }
 import ./clock_check { Reading }
+import ./ledger { Ledger, joining_keeps_lives }
+import ./looks
 import ./names
 import ./share { Share }
 import ./survey { Survey }
 import ./words { shown }
-import ./ledger { Ledger, joining_keeps_lives }
 
 pub fn split(share: Share, given: Str, local: Zone, clock: Reading) {
   claim before Share.save(folder, saved) {
@@ -28,7 +29,7 @@ pub fn split(share: Share, given: Str, local: Zone, clock: Reading) {
 
   if not ledger.splits.has(name) {
     if home.found.get(name)?.identity != whole.identity { fail has_changed(name) }
-    things = survey.things_in(share.top, name) catch obstacle { fail blocked(name, obstacle) }
+    things = looks.things_in(share.top, name) catch obstacle { fail blocked(name, obstacle) }
     ledger.observe_area(area)
     ledger.split(name, whole, current.home[name].life, things, clock.now)
     share.save(ledger)
@@ -86,7 +87,7 @@ pub fn join(share: Share, given: Str, local: Zone, clock: Reading) {
 // Fails unless the caretaker has named a folder at the top that can be looked through.
 fn chosen_folder(share: Share, given: Str) -> (Text, Survey) {
   name = given.trim_suffix("/")
-  if not survey.folder_names(share.top).has(name) {
+  if not looks.folder_names(share.top).has(name) {
     fail error.other(
       if name.has('/') {
         "{given} is a path, and not the name of a folder at the top"

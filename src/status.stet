@@ -4,10 +4,10 @@ import zone { Zone }
 import ./clock_check { Reading }
 import ./ledger { Stage }
 import ./life { Life, Policy }
+import ./looks { Look }
 import ./names
 import ./seasons
 import ./share { Share }
-import ./survey { Look }
 import ./words { date, last_day, shown }
 
 pub fn report(share: Share, local: Zone, clock: Reading) -> Text {

@@ -1,4 +1,5 @@
 import system { FakeDisk, FileTime }
+import ./looks
 
 with Fs, Disk, FileInfo, FileControl = FakeDisk.new()
 
@@ -75,7 +76,7 @@ test "links aren't followed, and aren't items" {
   before = survey(top, "Fete")
   put("outside", "changed", year(50))
   expect survey(top, "Fete") == before
-  expect item_names(top) == ["Fete"]
+  expect looks.item_names(top) == ["Fete"]
 }
 
 test "an item that can't be seen whole isn't judged" {
@@ -96,7 +97,7 @@ test "a folder that's tidied separately isn't judged" {
   expect survey(top, "Fete") fails :own_records
 }
 
-fn look_in_fete(top: io.Folder) -> Look { look_at(top, Set.of(["Fete"])) }
+fn look_in_fete(top: io.Folder) -> looks.Look { looks.look_at(top, Set.of(["Fete"])) }
 
 test "a folder that's entered has an item for each thing that would be judged at the top" {
   top = hall()

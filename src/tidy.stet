@@ -7,9 +7,10 @@ import ./ledger {
   Ledger, deleting_keeps_claims, following_keeps_lives, keeping_lives_again,
   observing_gives_what_is_owed,
 }
+import ./looks { Look }
 import ./names
 import ./share { Share }
-import ./survey { Look, Obstacle }
+import ./survey { Obstacle }
 import ./words { shown }
 
 type Round { share: Share, ledger: Ledger, now: Moment, had_trouble: Bool = false }
