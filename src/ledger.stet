@@ -5,11 +5,11 @@ import json { Json }
 import zone { Zone }
 import ./clock_check { Reading }
 import ./life { Days, Life, Policy }
-import ./looks { Look, Traces }
+import ./looks { Clues, Look, Traces }
 import ./names
 import ./notice { Notice }
 import ./seasons
-import ./survey { Survey }
+import ./survey { ClaimedParts, Sought, Survey }
 import ./tracer { Change, Tracer }
 
 pub data Item {
@@ -389,6 +389,25 @@ pub fn Ledger.list_waiting(edit self, issued: Moment, new_end: Moment) {
 // didn't put there, such as a copy that someone saved beside the original.
 pub fn Ledger.should_put_back(self, name: Str) -> Bool {
   @waiting.get(name)?.stage is none | some(:claimed)
+}
+
+pub fn Ledger.clues(self) -> Clues {
+  Clues {
+    sought: @sought(),
+    claimed_parts: @claimed_parts(),
+    split_folders: Set.of(@split_identities()),
+  }
+}
+
+fn Ledger.claimed_parts(self) -> ClaimedParts {
+  var parts = ClaimedParts {}
+  for _, record in @waiting {
+    if record.stage is not :claimed { continue }
+    parts.inodes.extend(record.parts.keys())
+    parts.identities.extend(record.parts.values())
+  }
+
+  parts
 }
 
 // Brings the records up to date with what's at the top of the shared folder. Returns the names of

@@ -204,6 +204,8 @@ pub fn Ledger.move_split_to_copy(edit self, folder: Str, identity: u64, inode: I
   @splits[folder].inode = inode
 }
 
+fn Ledger.split_identities(self) -> List<u64> { @splits.map((_, split) => split.identity) }
+
 // The split folders that haven't been filed or removed.
 fn Ledger.splits_still_about(self, look: Look, area: Look) -> Set<Text> {
   unentered = look.blocked_identities().union(area.identities())

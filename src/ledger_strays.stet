@@ -1,29 +1,16 @@
 // Follows an item that has left its place at the top, since it may have been filed in a folder.
 part of ledger
 
-import ./survey { Sought }
-
 // The record of an item that a look didn't find under this name.
 pub data Stray { name: Text, item: Item }
 
-// What a look has to search for, to find any item that has been filed, or part of one that's
-// been claimed.
-pub fn Ledger.sought(self) -> Sought {
+// The items and the split folders, any of which may have been filed.
+fn Ledger.sought(self) -> Sought {
   items = @home.values() + @strays.map((_, stray) => stray.item)
-  splits = @splits.map((_, split) => split.identity)
-  var sought = Sought {
-    identities: Set.of(items.map(item => item.identity) + splits),
+  Sought {
+    identities: Set.of(items.map(item => item.identity) + @split_identities()),
     inodes: Set.of(items.map(item => item.inode) + @splits.map((_, split) => some(split.inode))),
-    splits: Set.of(splits),
   }
-
-  for _, record in @waiting {
-    if record.stage is not :claimed { continue }
-    sought.part_inodes.extend(record.parts.keys())
-    sought.part_identities.extend(record.parts.values())
-  }
-
-  sought
 }
 
 spec fn has_stray(strays: Map<u64, Stray>, identity: u64, life: Life) -> Bool {

@@ -3,7 +3,7 @@ import file_details
 import io
 import ./mounts
 import ./names
-import ./survey { Obstacle, Sought, Survey }
+import ./survey { ClaimedParts, Obstacle, Sought, Survey }
 
 // Returns the names of the files and folders to judge. Links, pipes and devices are left alone.
 pub fn item_names(folder: io.Folder) -> List<Text> {
@@ -28,9 +28,7 @@ pub fn thing_names(parent: io.Folder, name: Str) -> List<Text> {
 // Surveys each thing in a folder, under the name that it has once the folder is split.
 pub fn things_in(parent: io.Folder, name: Str) -> Map<Text, Survey> {
   (inner, things) = enter(parent, name, [])
-  Map.of_pairs(
-    things.map(thing => (names.inside(name, thing), survey.search(inner, thing, Sought {}).0))
-  )
+  Map.of_pairs(things.map(thing => (names.inside(name, thing), survey.search(inner, thing))))
 }
 
 // An item that couldn't be surveyed. It has no identity if it couldn't even be opened.
@@ -107,14 +105,21 @@ pub fn Look.traces(self) -> Traces {
   traces
 }
 
+// What the records have for a look to go by, for each of its three searches.
+pub data Clues {
+  sought: Sought = Sought {},                     // to find the items that have been filed
+  claimed_parts: ClaimedParts = ClaimedParts {},  // to tell what's rescued from what's new
+  split_folders: Set<u64> = Set(),                // to know one under any name, by its identity
+}
+
 // `to_enter` names the folders whose things are to be surveyed one by one.
-pub fn look_at(folder: io.Folder, to_enter: Set<Text>, sought: Sought = Sought {}) -> Look {
+pub fn look_at(folder: io.Folder, to_enter: Set<Text>, clues: Clues = Clues {}) -> Look {
   mounted = mounts.points_in(folder)
   var look = Look {}
-  look.add_unseen(folder, to_enter, mounted, sought)
+  look.add_unseen(folder, to_enter, mounted, clues)
 
   // Meanwhile, something may have left a folder that wasn't yet listed for one that was.
-  if not look.entered.is_empty() { look.add_unseen(folder, to_enter, mounted, sought) }
+  if not look.entered.is_empty() { look.add_unseen(folder, to_enter, mounted, clues) }
   look
 }
 
@@ -123,11 +128,11 @@ fn Look.add_unseen(
   folder: io.Folder,
   to_enter: Set<Text>,
   mounted: [Text],
-  sought: Sought,
+  clues: Clues,
 ) {
   for name in item_names(folder) {
     if not to_enter.has(name) {
-      @add(folder, name, mounted, sought)
+      @add(folder, name, mounted, clues)
       continue
     }
 
@@ -137,20 +142,25 @@ fn Look.add_unseen(
     }
 
     @entered.add(name)
-    for thing in things { @add(inner, names.inside(name, thing), mounted, sought) }
+    for thing in things { @add(inner, names.inside(name, thing), mounted, clues) }
   }
 }
 
 // `parent` is the folder that the item is directly in.
-fn Look.add(edit self, parent: io.Folder, name: Str, mounted: [Text], sought: Sought) {
+fn Look.add(edit self, parent: io.Folder, name: Str, mounted: [Text], clues: Clues) {
   if @has(name) { return }
   if mounts.touch(mounted, name) { return @block(parent, name, :other_disk) }
-  seen = survey.survey_with_filed(parent, names.base_of(name), sought) catch obstacle {
+  seen = survey.search(
+    parent,
+    names.base_of(name),
+    clues.sought,
+    clues.claimed_parts,
+  ) catch obstacle {
     return @block(parent, name, obstacle)
   }
 
   // A split folder that has come here during this run mustn't be taken for an item.
-  if sought.splits.has(seen.identity) and not name.has('/') and is_folder(parent, name) {
+  if clues.split_folders.has(seen.identity) and not name.has('/') and is_folder(parent, name) {
     return @block(parent, name, :just_moved)
   }
 

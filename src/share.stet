@@ -11,7 +11,7 @@ import zone { Zone }
 import ./access
 import ./clock_check { Reading }
 import ./ledger { Ledger }
-import ./looks { Look }
+import ./looks { Clues, Look }
 import ./mounts
 import ./names
 import ./survey { Sought }
@@ -203,7 +203,7 @@ pub fn Share.load_and_save_later_dates(self, clock: Reading, local: Zone) -> (Le
 }
 
 pub fn Share.look_at_home(self, ledger: Ledger) -> Look {
-  looks.look_at(@top, Set.of(ledger.splits.keys()), ledger.sought())
+  looks.look_at(@top, Set.of(ledger.splits.keys()), ledger.clues())
 }
 
 // Brings the records up to date with both places, without moving anything. Returns the looks at the

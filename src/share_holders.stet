@@ -1,12 +1,12 @@
 // The folders in the waiting area that hold the things from split folders.
 part of share
 
-pub fn Share.look_at_area(self, ledger: Ledger, sought: Sought = Sought {}) -> Look {
+pub fn Share.look_at_area(self, ledger: Ledger, clues: Clues = Clues {}) -> Look {
   holders = ledger.holder_names().filter(name => {
     looks.is_folder(@area, name) and ledger.is_holder(name, survey.identify_if_allowed(@area, name))
   })
 
-  looks.look_at(@area, Set.of(holders), sought)
+  looks.look_at(@area, Set.of(holders), clues)
 }
 
 pub fn Share.identify_holder_of(self, name: Str) -> u64? {

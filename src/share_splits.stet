@@ -75,6 +75,7 @@ fn Share.accept_stand_in(self, edit ledger: Ledger, name: Str) -> Bool {
 
 fn Share.has_anywhere(self, split: Split) -> Bool {
   sought = Sought { identities: Set.of([split.identity]), inodes: Set.of([some(split.inode)]) }
-  looks.look_at(@top, Set(), sought).item_with(split.identity) is not none
-    or looks.look_at(@area, Set(), sought).item_with(split.identity) is not none
+  clues = Clues { sought }
+  looks.look_at(@top, Set(), clues).item_with(split.identity) is not none
+    or looks.look_at(@area, Set(), clues).item_with(split.identity) is not none
 }

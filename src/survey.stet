@@ -27,17 +27,6 @@ pub data Survey {
   filed: Map<u64, Survey> = Map(),  // the sought items in it, at any depth, by identity
 }
 
-// The items to look for inside others. It takes opening something to learn its identity, so that's
-// done only if it has one of these inode numbers, or one of them isn't known. `splits` has the
-// identities of the split folders. The last two are of the parts of claimed items.
-pub data Sought {
-  identities: Set<u64> = Set(),
-  inodes: Set<Int?> = Set(),
-  splits: Set<u64> = Set(),
-  part_inodes: Set<Int> = Set(),
-  part_identities: Set<u64> = Set(),
-}
-
 // A date in the future comes from a wrong clock, and says nothing about seasons until it has come.
 pub fn Survey.months_up_to(self, now: Moment) -> List<Month> {
   @months.keys().filter(month => month <= seasons.month_of(now))
@@ -120,15 +109,6 @@ fn identity_of(parent: io.Folder, entry: Entry) -> u64 {
   }
 }
 
-fn Sought.includes(self, parent: io.Folder, entry: Entry) -> Bool {
-  if not (@inodes.has(entry.metadata.inode) or @inodes.has(none)) { return false }
-  identity = identity_of(parent, entry) catch io.Error { reason: :denied | :not_file, .. } {
-    return false  // What can't be opened can't be traced.
-  }
-
-  @identities.has(identity)
-}
-
 // A link can't be opened, but it's never edited either, so its date stands for its time of birth.
 fn identity_of_part(parent: io.Folder, entry: Entry) -> u64? {
   unix.Metadata { kind, inode, modified, .. } = entry.metadata
@@ -137,13 +117,6 @@ fn identity_of_part(parent: io.Folder, entry: Entry) -> u64? {
   }
 
   identity_of(parent, entry) catch io.Error { reason: :denied | :busy | :missing, .. } { none }
-}
-
-// Whether this has only been given the inode number of a part of a claimed item.
-fn Sought.rules_out(self, parent: io.Folder, entry: Entry) -> Bool {
-  @part_inodes.has(entry.metadata.inode)
-    and identity_of_part(parent, entry) is some(identity)
-    and not @part_identities.has(identity)
 }
 
 // Returns the identities of the item and all that's in it, by inode number.
@@ -158,21 +131,55 @@ pub fn parts(parent: io.Folder, name: Str) -> Map<Int, u64> {
   found
 }
 
+// The items to look for inside others, where they may have been filed. It takes opening something
+// to learn its identity, so that's done only if it has one of these inode numbers, or one isn't
+// known.
+pub data Sought { identities: Set<u64> = Set(), inodes: Set<Int?> = Set() }
+
+fn Sought.includes(self, parent: io.Folder, entry: Entry) -> Bool {
+  if not (@inodes.has(entry.metadata.inode) or @inodes.has(none)) { return false }
+  identity = identity_of(parent, entry) catch io.Error { reason: :denied | :not_file, .. } {
+    return false  // What can't be opened can't be traced.
+  }
+
+  @identities.has(identity)
+}
+
+// The parts of the items that have been claimed, whose marks could make something look rescued.
+pub data ClaimedParts { identities: Set<u64> = Set(), inodes: Set<Int> = Set() }
+
+// Whether this is something else, which has only been given the inode number of one of them.
+fn ClaimedParts.rules_out(self, parent: io.Folder, entry: Entry) -> Bool {
+  @inodes.has(entry.metadata.inode)
+    and identity_of_part(parent, entry) is some(identity)
+    and not @identities.has(identity)
+}
+
 pub fn survey(parent: io.Folder, name: Str) -> Survey {
   mounted = mounts.points_in(parent) catch error { fail Obstacle.unreadable(error) }
   if mounts.touch(mounted, name) { fail Obstacle.other_disk }
-  survey_with_filed(parent, name, Sought {})
+  search(parent, name)
 }
 
-pub fn survey_with_filed(parent: io.Folder, name: Str, sought: Sought) -> Survey {
-  (seen, paths) = search(parent, name, sought)
-  filed =
-    Map.of(paths.map(path => search(parent, path, sought).0), inner => (inner.identity, inner))
-  Survey { ..seen, filed }
+// Surveys an item, and each sought one that's filed in it. The caller has to check for mounts.
+pub fn search(
+  parent: io.Folder,
+  name: Str,
+  sought: Sought = Sought {},
+  claimed: ClaimedParts = ClaimedParts {},
+) -> Survey {
+  (seen, paths) = gather(parent, name, sought, claimed)
+  filed = paths.map(path => gather(parent, path, sought, claimed).0)
+  Survey { ..seen, filed: Map.of(filed, inner => (inner.identity, inner)) }
 }
 
 // Surveys an item, and also returns the paths of the sought ones that it holds.
-pub fn search(parent: io.Folder, name: Str, sought: Sought) -> (Survey, List<Text>) {
+fn gather(
+  parent: io.Folder,
+  name: Str,
+  sought: Sought,
+  claimed: ClaimedParts,
+) -> (Survey, List<Text>) {
   var own_inode = 0, filed_paths = List<Text>(), own_months = Set<Month>()
   var filed_here: Text? = none  // the outermost filed item that the walk is in
   var identity: u64 = 0, stamp = xxh.Xxh64.new(), marks = List<u64>(), months = Set<Month>()
@@ -191,7 +198,7 @@ pub fn search(parent: io.Folder, name: Str, sought: Sought) -> (Survey, List<Tex
 
     unix.Metadata { kind, size, inode, modified, changed, .. } = entry.metadata
     inner_name = entry.path.cut_last('/').1
-    if not sought.rules_out(parent, entry) {
+    if not claimed.rules_out(parent, entry) {
       marks.push(hash_of([inode, modified.seconds, modified.subsecond_nanos]))
       marks.push(xxh.xxh64("{inode}/{inner_name else name}"))
     }

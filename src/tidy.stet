@@ -264,7 +264,7 @@ fn Round.forget_missing(edit self, area: Look, home: Look) {
   if @ledger.strays.is_empty() or not home.blocked.is_empty() { return }
 
   // This is a new look, since something may have been filed in a waiting item during this tidy.
-  @ledger.forget_strays(@share.look_at_area(@ledger, @ledger.sought()))
+  @ledger.forget_strays(@share.look_at_area(@ledger, @ledger.clues()))
 }
 
 fn Round.move_idle(edit self, home: Look, holders: Set<Text>) {
