@@ -12,6 +12,10 @@ import ./seasons
 import ./survey { ClaimedParts, Sought, Survey }
 import ./tracer { Change, Tracer }
 
+// The stamp in a record whose item hasn't been surveyed as it now is. No survey is expected to give
+// it, so the next one counts as use.
+const unknown_stamp: u64 = 0
+
 pub data Item {
   identity: u64,
   inode: Int? = none,  // If it's known, this makes the item quicker to find inside a folder.
@@ -530,8 +534,8 @@ fn Ledger.out_of_sight(
     identity = blocked.identity else continue
     life = former_lives.get(identity) else continue
 
-    // If it's been renamed, it has no stamp yet, and so counts as used once it can be surveyed.
-    edit item = kept.get_or_insert(name, Item { identity, stamp: 0, life })
+    // If it's been renamed, that's use, which is dated once it can be surveyed.
+    edit item = kept.get_or_insert(name, Item { identity, stamp: unknown_stamp, life })
     if item.identity != identity { item.inode = none }
     item.identity = identity
     item.life.inherit(life)

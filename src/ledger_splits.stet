@@ -240,8 +240,9 @@ pub fn Ledger.end_splits(edit self, look: Look, area: Look) {
     if look.item_with(identity) is some(place) {
       @home[place].life.inherit_all(lives + [life])
     } else {
-      // It may be in something that couldn't be looked through.
-      var item = Item { identity, inode, stamp: 0, life }
+      // It may be in something that couldn't be looked through. It has no stamp, since a split
+      // folder is only surveyed thing by thing.
+      var item = Item { identity, inode, stamp: unknown_stamp, life }
       item.life.inherit_all(lives)
       @strays[identity] = Stray { name, item }
     }

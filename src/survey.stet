@@ -1,8 +1,24 @@
 // Looks through an item, which is a file or a whole folder, without changing it or following links.
+//
+// The program knows an item in several ways, since each survives different things. A "move" here
+// includes a rename, an "edit" is made in place, and a "copy" keeps the files' dates.
+//
+//              Move  Edit  Copy  It's used to
+//   identity   yes   yes   no    follow the item, under any name or into another folder
+//   stamp      yes   no    yes   tell whether it has been used
+//   contents   yes   no    yes   catch an edit that keeps a file's size and date, before deleting
+//   marks      some  some  no    find something that has been taken out of a waiting item
+//   parts      yes   yes   no    rule out something new that has the same marks by chance
+//   makeup     yes   no    no    tell when the parts have to be read again
+//   placement  no    no    no    tell whether a move that was cut short was made
+//
+// Each file and folder in an item has two marks. One survives a rename, and the other an edit.
+// Saving a new file over the old one, as many editors do, loses both, and that file's identity.
+// A makeup leaves out an edit of an item that's a single file, and a placement one inside a folder.
+part survey_entries
+
 import file_details
-import file_trees
 import io
-import system
 import unix
 import xxh
 import ./mounts
@@ -10,16 +26,13 @@ import ./names
 import ./seasons { Month }
 
 pub data Survey {
-  identity: u64,  // survives a rename, a move and most edits
+  identity: u64,  // a hash of its inode number and its time of birth
   inode: Int,
-  // A hash of the names, sizes and modification times of what matters in the item. It leaves out
-  // all that a move changes: the item's own name, change times, and the times of folders.
+  // A hash of the names, sizes and modification times of what matters in the item.
   stamp: u64,
   newest: Moment,          // when its newest file was modified
   months: Set<Month>,      // when any of its files were
   own_months: Set<Month>,  // the same, but for the files of items that are filed in it
-  // Each thing in it has two, by which to recognize it somewhere else. One survives a rename, and
-  // the other an edit.
   marks: List<u64>,
   // A hash that changes if it or anything in it is replaced, even by a copy with the same inode.
   makeup: u64,
@@ -49,74 +62,6 @@ pub Obstacle is Shown {
       :just_moved => "it has only just been moved"
     }
   }
-}
-
-// A file, a folder or a link in an item. `path` begins with the item's name.
-data Entry {
-  path: Str,
-  metadata: unix.Metadata,
-  walked: read file_trees.WalkEntry? = none,  // This is quicker to open than a long path.
-}
-
-fn Entry.is_litter(self) -> Bool {
-  @metadata.kind is :file and @path.cut_last('/').1 is some(name) and names.is_litter(name)
-}
-
-// Visits the item and all that's in it, always in the same order.
-fn each_entry(parent: io.Folder, name: Str, visit: fn(Entry) fails io.Error) {
-  {
-    device = file_details.metadata_of(parent).device
-    top = file_details.metadata_in(parent, name) else fail parent.error(name, :missing)
-    if top.kind is :folder and top.device != device { fail Obstacle.other_disk }
-    visit(Entry { path: name, metadata: top })
-    if top.kind is not :folder { return }
-
-    file_trees.walk_in(parent.subfolder(name), found => {
-      if found.event is :failed(reason) { fail file_trees.error_at(found, reason) }
-      if found.event is :leaving(..) { return :enter }
-      metadata = file_trees.metadata_of(found) else return :skip
-      if metadata.kind is :folder and metadata.device != device { fail Obstacle.other_disk }
-      if found.name == names.private_folder.bytes { fail Obstacle.own_records }
-      path = "{name}/{system.decode_file_name(found.relative_path)}"
-      visit(Entry { path, metadata, walked: found })
-      :enter
-    })
-  } catch io.Error(error) {
-    fail Obstacle.unreadable(error)
-  }
-}
-
-fn hash_of(numbers: [Int]) -> u64 {
-  var hash = xxh.Xxh64.new()
-  for number in numbers { hash.add(u64.wrap(number).le_bytes()) }
-  hash.digest()
-}
-
-// Inode numbers are reused at once, so this adds the time of birth where the disk keeps one.
-fn identity_of(parent: io.Folder, entry: Entry) -> u64 {
-  handle = match entry.metadata.kind {
-    :folder | :file if entry.walked is some(walked) =>
-      (file_trees.open_entry(walked) else fail parent.error(entry.path, :missing)).into_handle()
-    :folder => parent.subfolder(entry.path).into_handle()
-    :file => parent.open(entry.path).into_handle()
-    else => fail parent.error(entry.path, :not_file)
-  }
-
-  match unix.FileInfo.id_of(handle) {
-    :ok(id) => hash_of([entry.metadata.inode, id.created else 0])
-    :unsupported => hash_of([entry.metadata.inode, 0])
-    :failed(reason) => fail parent.error(entry.path, reason)
-  }
-}
-
-// A link can't be opened, but it's never edited either, so its date stands for its time of birth.
-fn identity_of_part(parent: io.Folder, entry: Entry) -> u64? {
-  unix.Metadata { kind, inode, modified, .. } = entry.metadata
-  if kind is not :file | :folder {
-    return hash_of([inode, modified.seconds, modified.subsecond_nanos])
-  }
-
-  identity_of(parent, entry) catch io.Error { reason: :denied | :busy | :missing, .. } { none }
 }
 
 // Returns the identities of the item and all that's in it, by inode number.
@@ -180,69 +125,76 @@ fn gather(
   sought: Sought,
   claimed: ClaimedParts,
 ) -> (Survey, List<Text>) {
-  var own_inode = 0, filed_paths = List<Text>(), own_months = Set<Month>()
-  var filed_here: Text? = none  // the outermost filed item that the walk is in
-  var identity: u64 = 0, stamp = xxh.Xxh64.new(), marks = List<u64>(), months = Set<Month>()
-  var makeup = xxh.Xxh64.new()
-  var file_names = Set<Text>(), newest_file: Moment? = none, newest_folder: Moment? = none
+  var identity: u64 = 0, inode = 0, stamp = xxh.Xxh64.new(), makeup = xxh.Xxh64.new()
+  var marks = List<u64>(), file_names = Set<Text>(), dates = Dates {}, filed = FiledItems {}
   each_entry(parent, name, entry => {
     if entry.is_litter() { return }
-    if filed_here is some(path) and not entry.path.starts_with("{path}/") { filed_here = none }
     if entry.path == name {
-      identity = identity_of(parent, entry)
-      own_inode = entry.metadata.inode
-    } else if sought.includes(parent, entry) {
-      filed_paths.push(entry.path)
-      if filed_here is none { filed_here = entry.path }
-    }
-
-    unix.Metadata { kind, size, inode, modified, changed, .. } = entry.metadata
-    inner_name = entry.path.cut_last('/').1
-    if not claimed.rules_out(parent, entry) {
-      marks.push(hash_of([inode, modified.seconds, modified.subsecond_nanos]))
-      marks.push(xxh.xxh64("{inode}/{inner_name else name}"))
-    }
-
-    // A move sets the item's own change time, but not those of what's in it.
-    token = if entry.path == name {
-      identity
+      (identity, inode) = (identity_of(parent, entry), entry.metadata.inode)
+      makeup.add(identity.le_bytes())  // A move sets the item's own change time, but no other.
     } else {
-      hash_of([inode, changed.seconds, changed.subsecond_nanos])
+      filed.visit(entry.path, is_sought: sought.includes(parent, entry))
+      makeup.add(placement_of(entry.metadata).le_bytes())
     }
 
-    makeup.add(token.le_bytes())
-    if kind is :file and inner_name is some(file_name) { file_names.add(file_name) }
-
-    stamp.add(entry.path.bytes[name.size..])
-    stamp.add("\0{kind.name}\0")
-    when = modified.moment()
-    if kind is :folder {
-      newest_folder = max(newest_folder else when, when)
-    } else {
-      stamp.add(hash_of([size, modified.seconds, modified.subsecond_nanos]).le_bytes())
-      newest_file = max(newest_file else when, when)
-      months.add(seasons.month_of(when))
-      if filed_here is none { own_months.add(seasons.month_of(when)) }
-    }
+    entry.add_to_stamp(edit stamp, name)
+    dates.add(entry.metadata, is_filed: filed.current is not none)
+    if not claimed.rules_out(parent, entry) { marks.extend(entry.marks()) }
+    if entry.metadata.kind is :file and entry.inner_name() is some(inner) { file_names.add(inner) }
   })
 
-  // Litter changes a folder's own time, so that only counts if there's no file to go by.
-  newest =
-    newest_file else newest_folder else fail Obstacle.unreadable(parent.error(name, :changed))
+  newest = dates.newest() else fail Obstacle.unreadable(parent.error(name, :changed))
   seen = Survey {
     identity,
-    inode: own_inode,
+    inode,
     stamp: stamp.digest(),
     newest,
-    months,
-    own_months,
+    months: dates.months,
+    own_months: dates.own_months,
     marks,
     makeup: makeup.digest(),
     file_names,
   }
 
-  (seen, filed_paths)
+  (seen, filed.paths)
 }
+
+// The sought items that a walk has met.
+type FiledItems {
+  paths: List<Text> = [],
+  current: Text? = none,  // the outermost one that the walk is in
+}
+
+fn FiledItems.visit(edit self, path: Str, is_sought: Bool) {
+  if @current is some(outer) and not path.starts_with("{outer}/") { @current = none }
+  if not is_sought { return }
+  @paths.push(path)
+  if @current is none { @current = path }
+}
+
+// The dates that a walk has met.
+type Dates {
+  newest_file: Moment? = none,
+  newest_folder: Moment? = none,
+  months: Set<Month> = Set(),
+  own_months: Set<Month> = Set(),
+}
+
+fn Dates.add(edit self, metadata: unix.Metadata, is_filed: Bool) {
+  when = metadata.modified.moment()
+  if metadata.kind is :folder {
+    @newest_folder = max(@newest_folder else when, when)
+    return
+  }
+
+  @newest_file = max(@newest_file else when, when)
+  month = seasons.month_of(when)
+  @months.add(month)
+  if not is_filed { @own_months.add(month) }
+}
+
+// Litter changes a folder's own time, so that only counts if there's no file to go by.
+fn Dates.newest(self) -> Moment? { @newest_file else @newest_folder }
 
 // Hashes every file that matters, to catch an edit that keeps the file's size and its date, as some
 // photo and music taggers do.
@@ -267,8 +219,7 @@ pub fn placement(parent: io.Folder, name: Str) -> u64? {
     none
   }
 
-  unix.Metadata { inode, changed, .. } = try metadata
-  hash_of([inode, changed.seconds, changed.subsecond_nanos])
+  placement_of(try metadata)
 }
 
 // Fails if Linux says that some program could write to a file in the item at any moment. It only

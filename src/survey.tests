@@ -1,3 +1,4 @@
+// Surveys of items, and looks at the folder that they're in.
 import system { FakeDisk, FileTime }
 import ./looks
 
