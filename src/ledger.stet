@@ -1,5 +1,5 @@
 // All that the program remembers about a shared folder, and how it learns from each look at it.
-part ledger_namesakes, ledger_splits, ledger_strays, ledger_terms
+part ledger_holders, ledger_namesakes, ledger_splits, ledger_strays, ledger_terms
 
 import json { Json }
 import zone { Zone }
@@ -643,4 +643,15 @@ pub fn Ledger.end_move(edit self, name: Str, has_arrived: Bool) {
 
 pub fn Ledger.moving(self) -> List<Text> {
   @waiting.filter_map((name, record) => if record.stage is :moving { copy name } else { none })
+}
+
+// Whether this is the identity of a split folder, or of an item that hasn't been claimed.
+pub fn Ledger.knows(self, identity: u64?) -> Bool {
+  @has_at_home(identity)
+    or @waiting.any((_, each) => each.item.identity == identity and each.stage is not :claimed)
+}
+
+fn Ledger.has_at_home(self, identity: u64?) -> Bool {
+  @splits.any((_, split) => split.identity == identity)
+    or @home.any((_, item) => item.identity == identity)
 }

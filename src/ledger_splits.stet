@@ -103,12 +103,6 @@ pub proof fn joining_keeps_lives(
   }
 }
 
-// Whether anything in the waiting area would go back into this split folder.
-pub fn Ledger.has_things_waiting(self, folder: Str, area: Look) -> Bool {
-  unseen = @waiting.keys().filter(name => area.blocks(name))
-  (area.found.keys() + area.blocked.keys() + unseen).any(name => @folder_for(name) == folder)
-}
-
 // Clears the records of a folder and its things, and returns the lives of those that have these
 // identities. The others are of items that have gone elsewhere since the last tidy, so they're set
 // aside for the next one to follow.
@@ -204,6 +198,15 @@ pub fn Ledger.move_split_to_copy(edit self, folder: Str, identity: u64, inode: I
   @splits[folder].inode = inode
 }
 
+// Returns the present name of the split folder with this number, unless it's gone or missing.
+pub fn Ledger.split_folder(self, number: Size) -> Text? {
+  for folder, split in @splits {
+    if split.number == number and names.is_item(folder) { return folder }
+  }
+
+  none
+}
+
 fn Ledger.split_identities(self) -> List<u64> { @splits.map((_, split) => split.identity) }
 
 // The split folders that haven't been filed or removed.
@@ -257,61 +260,4 @@ spec fn Ledger.changes_only_where_filed(self, earlier: Ledger, look: Look) -> Bo
         seen.identity == split.identity or seen.filed.has(split.identity)
       })
   }
-}
-
-// The names under which a folder in the waiting area may be a holder.
-pub fn Ledger.holder_names(self) -> List<Text> {
-  Set.of(@holders.keys() + @splits.keys()).keys().filter(name => not @waiting.has(name))
-}
-
-pub fn Ledger.keep_holders(edit self, remaining: Set<Text>) {
-  claim identical(self, Ledger { ..old self, holders: @holders })
-
-  @holders.retain((name, _) => remaining.has(name))
-}
-
-// A folder with a holder's name is one, unless someone has given that name to a folder that's
-// known. But some disks give a holder that a tidy makes the identity of an item that it has just
-// erased.
-pub fn Ledger.is_holder(self, name: Str, identity: u64?) -> Bool {
-  if @holders.has(name) { not @has_at_home(identity) } else { not @knows(identity) }
-}
-
-// Whether this is the identity of a split folder, or of an item that hasn't been claimed.
-pub fn Ledger.knows(self, identity: u64?) -> Bool {
-  @has_at_home(identity)
-    or @waiting.any((_, each) => each.item.identity == identity and each.stage is not :claimed)
-}
-
-fn Ledger.has_at_home(self, identity: u64?) -> Bool {
-  @splits.any((_, split) => split.identity == identity)
-    or @home.any((_, item) => item.identity == identity)
-}
-
-// Returns the split folder that something in the waiting area goes back into, or none for the top.
-pub fn Ledger.folder_for(self, name: Str) -> Text? {
-  holder = try names.folder_of(name)
-  number = @waiting.get(name)?.split else @holders.get(holder) else try @splits.get(holder)?.number
-  @split_folder(number)
-}
-
-// Returns the present name of the split folder with this number, unless it's gone or missing.
-pub fn Ledger.split_folder(self, number: Size) -> Text? {
-  for folder, split in @splits {
-    if split.number == number and names.is_item(folder) { return folder }
-  }
-
-  none
-}
-
-// The numbers of the split folders that a holder is for. It's *mixed* if there are several, as when
-// one has taken the name of another whose things are still waiting.
-pub fn Ledger.sources_of(self, holder: Str) -> List<Size> {
-  of_things = @waiting.filter_map((name, record) => {
-    if names.folder_of(name) == holder { record.split } else { none }
-  })
-
-  if not of_things.is_empty() { return Set.of(of_things).keys().sorted() }
-  if @holders.get(holder) is some(number) and @split_folder(number) is not none { return [number] }
-  if @splits.get(holder) is some(split) { [split.number] } else { [] }
 }

@@ -106,7 +106,7 @@ claim never uses io.Folder.rename_new except [
   Share.return_from_checking,
   Share.discard,
   share.make_area,
-  Share.make_holder,
+  Share.make_holder_for,
 ]
 
 // The functions of ours that are let off here have claims of their own on what they change.
@@ -120,7 +120,7 @@ claim never uses files except [
   io.Folder.remove_folder_if_empty,
   access.copy_to,
   share.make_area,
-  Share.make_holder,
+  Share.make_holder_for,
   Share.save,
   Share.erase,
   Share.remove_holder,

@@ -10,7 +10,7 @@ import unix
 import zone { Zone }
 import ./access
 import ./clock_check { Reading }
-import ./ledger { Ledger }
+import ./ledger { Holder, Ledger }
 import ./looks { Clues, Look }
 import ./mounts
 import ./names
@@ -202,6 +202,14 @@ pub fn Share.load_and_save_later_dates(self, clock: Reading, local: Zone) -> (Le
   (ledger, extra_days)
 }
 
+pub fn Share.look_at_area(self, ledger: Ledger, clues: Clues = Clues {}) -> Look {
+  holders = ledger.holder_names().filter(name => {
+    looks.is_folder(@area, name) and ledger.is_holder(name, survey.identify_if_allowed(@area, name))
+  })
+
+  looks.look_at(@area, Set.of(holders), clues)
+}
+
 pub fn Share.look_at_home(self, ledger: Ledger) -> Look {
   looks.look_at(@top, Set.of(ledger.splits.keys()), ledger.clues())
 }
@@ -246,8 +254,8 @@ pub fn Share.save(self, ledger: Ledger) {
   @private.save(records_file, json.encode(ledger), mode: 0o600)
 }
 
-// For a thing, `is_mixed` says whether its holder is also for another split folder's things.
-pub fn Share.move_to_area(self, name: Str, ledger: Ledger, is_mixed: Bool) {
+// Moves an item to where it waits. For a thing, that's its holder, which has to be among `holders`.
+pub fn Share.move_to_area(self, name: Str, ledger: Ledger, holders: Map<Text, Holder>) {
   claim before io.Folder.rename_new(source, moved, _, _, into) {
     if names.folder_of(name) is some(folder) {
       // It's moved only to a holder that has just been given the permissions of where it's from.
@@ -263,15 +271,10 @@ pub fn Share.move_to_area(self, name: Str, ledger: Ledger, is_mixed: Bool) {
     }
   }
 
-  split = names.folder_of(name) else return @top.rename_new(name, name, into: @area)
-
-  // Both stay open throughout, so that nobody can put a folder of their own in either's place.
-  (folder, holder) = (@open_split(split, ledger.splits[split]), @area.subfolder(split))
-  if not @fit_holder(holder, folder, is_mixed) {
-    fail error.other("{holder.name} has things from a more private folder")
-  }
-
-  folder.rename_new(names.base_of(name), names.base_of(name), into: holder)
+  route = @open_route(name, ledger, holders)
+  from = route?.split_folder else @top
+  to = route?.holder else @area
+  from.rename_new(names.base_of(name), names.base_of(name), into: to)
 }
 
 // Moves an item into this split folder, or else to the top, and returns the name that it has there.
@@ -295,8 +298,9 @@ pub fn Share.move_to_checking(self, name: Str) {
       }
   }
 
-  if names.folder_of(name) is some(holder) { return @move_thing_to_checking(name, holder) }
-  @area.rename_new(name, names.in_checking(name), into: @checking)
+  holder = @open_holder_for_check(name)
+  from = holder else @area
+  from.rename_new(names.base_of(name), names.in_checking(name), into: @checking)
 }
 
 // Returns to the waiting area whatever is in `checking`.
@@ -410,5 +414,12 @@ pub fn Share.settle_moves(self, edit ledger: Ledger) {
   for name in moving {
     placement = survey.placement(@top, names.renamed(name, new_names))
     ledger.end_move(name, placement != ledger.waiting[name].placement)
+  }
+}
+
+// Since a move was begun, people may have done anything to its split folder or its holder.
+fn sync_if_reachable(parent: io.Folder, name: Str) {
+  if looks.is_folder(parent, name) {
+    parent.sync(name) catch io.Error { reason: :denied, .. } {}
   }
 }

@@ -1,20 +1,13 @@
 // The folders in the waiting area that hold the things from split folders.
 part of share
 
-pub fn Share.look_at_area(self, ledger: Ledger, clues: Clues = Clues {}) -> Look {
-  holders = ledger.holder_names().filter(name => {
-    looks.is_folder(@area, name) and ledger.is_holder(name, survey.identify_if_allowed(@area, name))
-  })
-
-  looks.look_at(@area, Set.of(holders), clues)
-}
-
 pub fn Share.identify_holder_of(self, name: Str) -> u64? {
   survey.identify_if_allowed(@area, try names.folder_of(name))
 }
 
-// Like the waiting area, a holder only appears once it has its permissions.
-pub fn Share.make_holder(self, name: Str) {
+// Makes the holder that this item needs, if any. Like the waiting area, it only appears once it has
+// its permissions.
+pub fn Share.make_holder_for(self, item: Str) {
   claim before io.Folder.rename_new(source, moved, _, _, into) {
     source == @private and moved == "new holder" and into == @area
   }
@@ -27,12 +20,28 @@ pub fn Share.make_holder(self, name: Str) {
     io.Folder.rename_new,
   ]
 
+  name = names.folder_of(item) else return
   if @area.exists(name) { return }
   folder = @top.subfolder(name)
   holder = own_folder(@private, "new holder")
   _ = @fit_holder(holder, folder, is_mixed: false)
   holder.sync()
   @private.rename_new("new holder", name, into: @area)
+}
+
+// Both ends of a thing's move. They stay open throughout, so that nobody can put a folder of their
+// own in either's place.
+type Route { split_folder: io.Folder, holder: io.Folder }
+
+// Returns none for an item at the top. Fails if the holder can't be made private enough.
+fn Share.open_route(self, item: Str, ledger: Ledger, holders: Map<Text, Holder>) -> Route? {
+  name = try names.folder_of(item)
+  (split_folder, holder) = (@open_split(name, ledger.splits[name]), @area.subfolder(name))
+  if not @fit_holder(holder, split_folder, holders[name].is_mixed()) {
+    fail error.other("{holder.name} has things from a more private folder")
+  }
+
+  Route { split_folder, holder }
 }
 
 // Gives a holder its split folder's owner and permissions, so that nothing private comes into view,
@@ -49,14 +58,13 @@ fn Share.fit_holder(self, holder: io.Folder, folder: io.Folder, is_mixed: Bool) 
 }
 
 // Brings a holder's permissions up to date. A mixed one gets those of its most private folder.
-pub fn Share.refit_holder(self, name: Str, ledger: Ledger) {
-  sources = ledger.sources_of(name)
-  for number in sources {
+pub fn Share.refit_holder(self, holder: Holder, ledger: Ledger) {
+  for number in holder.sources {
     folder = ledger.split_folder(number) else continue
     _ = @fit_holder(
-      @area.subfolder(name),
+      @area.subfolder(holder.name),
       @open_split(folder, ledger.splits[folder]),
-      is_mixed: sources.size > 1,
+      holder.is_mixed(),
     ) catch io.Error { reason: :missing | :changed, .. } {
       continue  // One of them has just been moved, which the next tidy will follow.
     }
@@ -90,14 +98,16 @@ pub fn Share.remove_holder(self, name: Str) -> Bool {
   @area.remove_folder_if_empty(name)
 }
 
-// A thing has its last check in a folder with its holder's permissions, which says who may see it
-// afterwards, whatever has become of the holder.
-fn Share.move_thing_to_checking(self, name: Str, holder_name: Str) {
-  place = "{names.checked_things}/{holder_name}"
+// Opens a thing's holder, and makes the folder in which it has its last check. That gets the
+// holder's permissions, which say who may see it afterwards, whatever has become of the holder.
+// Returns none for an item at the top.
+fn Share.open_holder_for_check(self, item: Str) -> io.Folder? {
+  name = try names.folder_of(item)
+  place = "{names.checked_things}/{name}"
   if not @checking.exists(place) { @checking.make_folders(place, mode: 0o700) }
-  holder = @area.subfolder(holder_name)
+  holder = @area.subfolder(name)
   access.copy_to(@checking.subfolder(place), holder, access.of(holder).mode | 0o700)
-  holder.rename_new(names.base_of(name), names.in_checking(name), into: @checking)
+  holder
 }
 
 // A thing that can't go back to its holder goes to the top of the waiting area, and so is rescued.
@@ -132,11 +142,4 @@ fn Share.return_things(self, place: Str, to: io.Folder) -> Bool {
   }
 
   true
-}
-
-// Since a move was begun, people may have done anything to its split folder or its holder.
-fn sync_if_reachable(parent: io.Folder, name: Str) {
-  if looks.is_folder(parent, name) {
-    parent.sync(name) catch io.Error { reason: :denied, .. } {}
-  }
 }

@@ -4,7 +4,7 @@ import zone { Zone }
 import ./clock_check { Reading }
 import ./deletion
 import ./ledger {
-  Ledger, deleting_keeps_claims, following_keeps_lives, keeping_lives_again,
+  Holder, Ledger, deleting_keeps_claims, following_keeps_lives, keeping_lives_again,
   observing_gives_what_is_owed,
 }
 import ./looks { Look }
@@ -205,19 +205,23 @@ fn Round.clear_holders(edit self, area: Look) -> Set<Text> {
   remaining
 }
 
-// Nobody can keep a holder open to view by putting records of their own in it.
-fn Round.refit_holders(edit self, area: Look, entered: Set<Text>) {
+// Gives each holder its split folder's permissions again, since people may have changed either's.
+fn Round.refit_holders(edit self, area: Look, holders: Set<Text>) {
   claim identical(self, Round { ..old self, had_trouble: @had_trouble })
 
   for name in @ledger.holder_names() {
-    has_records = area.blocked.get(name) is some(blocked)
-      and blocked.obstacle is :own_records
-      and @ledger.is_holder(name, blocked.identity)
-    if not (entered.has(name) or has_records) { continue }
-    @share.refit_holder(name, @ledger) catch cause {
+    if not (holders.has(name) or @is_holder_with_records(name, area)) { continue }
+    @share.refit_holder(@ledger.holder(name), @ledger) catch cause {
       @report_trouble("set the permissions of the holder", name, cause)
     }
   }
+}
+
+// Such a holder is otherwise left alone, but nobody may keep one open to view by that means.
+fn Round.is_holder_with_records(self, name: Str, area: Look) -> Bool {
+  area.blocked.get(name) is some(blocked)
+    and blocked.obstacle is :own_records
+    and @ledger.is_holder(name, blocked.identity)
 }
 
 fn Round.remove_holder(edit self, name: Str) -> Bool {
@@ -314,12 +318,12 @@ fn Round.move_idle(edit self, home: Look, holders: Set<Text>) {
   }
 
   @share.save(@ledger)
-  mixed = names.folders_of(idle).filter(holder => @ledger.sources_of(holder).size > 1)
+  destinations = @ledger.holders_of(idle)
   for name in idle {
     invariant @ledger.has_no_new_notice(old @ledger) and @ledger.keeps_lives(old @ledger)
 
     proof keeping_lives_again(old @ledger, @ledger)
-    @move_if_still_idle(name, home.found[name].stamp, mixed) catch cause {
+    @move_if_still_idle(name, home.found[name].stamp, destinations) catch cause {
       @report_trouble("move", name, cause)
     }
   }
@@ -334,7 +338,7 @@ fn Round.move_idle(edit self, home: Look, holders: Set<Text>) {
   @share.save(@ledger)
 
   // A holder may have been made for things that didn't move after all.
-  for holder in names.folders_of(idle) { _ = @remove_holder(holder) }
+  for holder, _ in destinations { _ = @remove_holder(holder) }
 }
 
 // An earlier item of its name, or of its holder's, has to go before this one can wait.
@@ -345,7 +349,7 @@ fn Round.has_room_for(self, name: Str, holders: Set<Text>) -> Bool {
 }
 
 // Reading every idle item can take an hour, and someone may have started on this one meanwhile.
-fn Round.move_if_still_idle(edit self, name: Str, stamp: u64, mixed_holders: Set<Text>) {
+fn Round.move_if_still_idle(edit self, name: Str, stamp: u64, holders: Map<Text, Holder>) {
   claim @ledger.has_no_new_notice(old @ledger) and @ledger.keeps_lives(old @ledger)
 
   is_untouched = {
@@ -357,8 +361,8 @@ fn Round.move_if_still_idle(edit self, name: Str, stamp: u64, mixed_holders: Set
   }
 
   if not is_untouched { return @ledger.end_move(name, false) }
-  if names.folder_of(name) is some(holder) { @share.make_holder(holder) }
-  @share.move_to_area(name, @ledger, is_mixed: mixed_holders.has(names.top_of(name)))
+  @share.make_holder_for(name)
+  @share.move_to_area(name, @ledger, holders)
   @ledger.end_move(name, true)
   say("Moved to Leaving Soon", name)
 }
