@@ -414,9 +414,14 @@ fn Ledger.claimed_parts(self) -> ClaimedParts {
   parts
 }
 
-// Brings the records up to date with what's at the top of the shared folder. Returns the names of
-// the items there that have earned a longer life.
-pub fn Ledger.observe_home(edit self, look: Look, area: Look, now: Moment) -> List<Text> {
+// What a look at the shared folder has shown of the waiting items.
+pub data Rescues {
+  rewarded: List<Text>,      // the items at home that have earned a longer life
+  found_by_name: Set<Text>,  // the waiting items that have a namesake there
+}
+
+// Brings the records up to date with what's at the top of the shared folder.
+pub fn Ledger.observe_home(edit self, look: Look, area: Look, now: Moment) -> Rescues {
   claim identical(@waiting, old @waiting) and @policy == old @policy
   claim every name, seen in look.found {
     @home.get(name) is some(item) and (old self).leads_to(item, name, seen, now)
@@ -440,15 +445,16 @@ pub fn Ledger.observe_home(edit self, look: Look, area: Look, now: Moment) -> Li
   claim @has_strays_of(old self, look)
 
   former_lives = tracer.lives_by_identity(@home.values())
-  var home = @out_of_sight(look, area, former_lives), rescued = List<Text>()
-  rescues = Tracer.new(@waiting, @lives_by_namesake(look, area))
+  var home = @out_of_sight(look, area, former_lives), rewarded = List<Text>()
+  namesakes = @namesakes(look, area)
+  (by_disk, by_name) = (Tracer.new(@waiting), @lives_by_name(namesakes))
   for name, seen in look.found {
     invariant every done, found in look.found {
       _rest.has(done) or (home.get(done) is some(item) and @leads_to(item, done, found, now))
     }
 
-    (item, is_rescued) = @follow(name, seen, former_lives, rescues, now)
-    if is_rescued { rescued.push(name) }
+    (item, is_rescued) = @follow(name, seen, former_lives, by_disk, by_name, now)
+    if is_rescued { rewarded.push(name) }
     home[name] = item
   }
 
@@ -457,7 +463,7 @@ pub fn Ledger.observe_home(edit self, look: Look, area: Look, now: Moment) -> Li
   @always_blocked = Set.of(look.blocked.keys().filter(name => @is_first_look_at(name)))
   @deleted = @deleted_with_unseen_copies(look)
   @has_looked = true
-  rescued
+  Rescues { rewarded, found_by_name: Set.of(namesakes.map(namesake => namesake.origin)) }
 }
 
 // Drops the records of claimed items that are back, or gone for good. Call it after `observe_home`,
@@ -550,10 +556,15 @@ fn Ledger.follow(
   name: Str,
   seen: Survey,
   former_lives: Map<u64, Life>,
-  rescues: Tracer,
+  by_disk: Tracer,
+  by_name: Map<Text, List<Life>>,
   now: Moment,
 ) -> (Item, Bool) {
-  proved require identical(rescues.waiting, @waiting)
+  proved require identical(by_disk.waiting, @waiting)
+  proved require every origin, was in @waiting {
+    if @is_named_for(origin, name, seen) { gives(by_name, name, was.item.life) }
+  }
+
   proved require every _, was in @home {
     former_lives.get(was.identity) is some(life) and life.keeps(was.life)
   }
@@ -563,7 +574,8 @@ fn Ledger.follow(
   var item = @recognize(name, seen, former_lives.get(seen.identity), now)
   prove @passes_lives_to(item.life, name, seen)
   change = @change_in(name, seen)
-  origins = rescues.origins(name, seen, change)
+  var origins = by_disk.origins(seen, change)
+  if change is not :unchanged and by_name.get(name) is some(lives) { origins.extend(lives) }
   is_rescued = item.reward(origins, change, @policy, now)
   prove @passes_lives_to(item.life, name, seen)
   prove @rewards_rescues_in(item.life, name, seen)

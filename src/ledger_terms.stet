@@ -187,10 +187,8 @@ pub spec fn Ledger.passes_lives_to(self, life: Life, name: Str, seen: Survey) ->
 // or a file in it has. If it holds parts of others, this only speaks for one of them.
 spec fn Ledger.rewards_rescues_in(self, life: Life, name: Str, seen: Survey) -> Bool {
   (every origin, was in @waiting {
-    if was.stage is :claimed
-        and (was.item.identity == seen.identity
-          or (((origin == name and was.split is none) or seen.file_names.has(origin))
-            and @home.get(name)?.stamp != seen.stamp)) {
+    if (was.stage is :claimed and was.item.identity == seen.identity)
+        or @is_named_for(origin, name, seen) {
       life.rewards(was.item.life, @policy)
     }
   })
@@ -199,6 +197,14 @@ spec fn Ledger.rewards_rescues_in(self, life: Life, name: Str, seen: Survey) -> 
         was.is_traced_to(seen) and life.rewards(was.item.life, @policy)
       }
     }
+}
+
+// Whether an item at home is new or changed, and it or a file in it has this claimed item's name.
+spec fn Ledger.is_named_for(self, origin: Str, name: Str, seen: Survey) -> Bool {
+  @waiting.get(origin) is some(was)
+    and was.stage is :claimed
+    and ((origin == name and was.split is none) or seen.file_names.has(origin))
+    and @home.get(name)?.stamp != seen.stamp
 }
 
 // If it has been changed, renamed or rescued, then this is a month in which it was used.

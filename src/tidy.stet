@@ -239,10 +239,9 @@ fn Round.reward_rescues(edit self, area: Look, home: Look) -> List<Text> {
     @ledger.home.get(name) is some(item) and (old @ledger).leads_to(item, name, seen, @now)
   }
 
-  found_by_name = Set.of(@ledger.namesakes(home, area).map(namesake => namesake.origin))
-  rescued = @ledger.observe_home(home, area, @now)
-  @ledger.forget_departed(area, home, found_by_name)
-  rescued
+  rescues = @ledger.observe_home(home, area, @now)
+  @ledger.forget_departed(area, home, rescues.found_by_name)
+  rescues.rewarded
 }
 
 fn Round.report_rescues(self, rescued: [Text]) {

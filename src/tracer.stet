@@ -1,5 +1,6 @@
-// Works out which waiting items something in the shared folder came from. People rename what they
-// drag back, drop it into another folder, copy it, or take just one file.
+// Works out which waiting items something in the shared folder came from, by its identity and its
+// marks. People rename what they drag back, drop it into another folder, or take just one file.
+// What has only a name to go by is traced in ledger_namesakes.stet.
 import ./ledger { Item, Waiting }
 import ./life { Life }
 import ./survey { Survey }
@@ -8,8 +9,7 @@ pub type Tracer {
   pub readonly waiting: read Map<Text, Waiting>,
   by_identity: Map<u64, Life>,
   claimed_by_identity: Map<u64, Life>,
-  claimed_by_mark: Map<u64, Str>,      // This leads to names in `waiting`.
-  by_namesake: Map<Text, List<Life>>,  // Its keys are names in the shared folder.
+  claimed_by_mark: Map<u64, Str>,  // This leads to names in `waiting`.
 }
   claim every _, record in @waiting {
     if record.stage is :claimed {
@@ -63,7 +63,7 @@ fn index_marks(waiting: Map<Text, Waiting>) -> Map<u64, Str> {
   names
 }
 
-pub fn Tracer.new(waiting: Map<Text, Waiting>, take by_namesake: Map<Text, List<Life>>) -> Tracer {
+pub fn Tracer.new(waiting: Map<Text, Waiting>) -> Tracer {
   claim identical(result.waiting, waiting)
 
   claimed =
@@ -73,7 +73,6 @@ pub fn Tracer.new(waiting: Map<Text, Waiting>, take by_namesake: Map<Text, List<
     by_identity: lives_by_identity(waiting.map((_, record) => record.item)),
     claimed_by_identity: lives_by_identity(claimed),
     claimed_by_mark: index_marks(waiting),
-    by_namesake,
   }
 }
 
@@ -82,12 +81,9 @@ pub type Change = new | changed | unchanged
 
 // Returns the lives of the items that this one is a rescue of. Even an unchanged one may be, since
 // it may have been dragged back during the last tidy, after that had looked at the waiting area.
-pub fn Tracer.origins(self, name: Str, seen: Survey, change: Change) -> List<Life> {
-  claim every origin, record in @waiting {
-    if record.stage is :claimed
-        and (record.item.identity == seen.identity
-          or (((origin == name and record.split is none) or seen.file_names.has(origin))
-            and change is not :unchanged)) {
+pub fn Tracer.origins(self, seen: Survey, change: Change) -> List<Life> {
+  claim every _, record in @waiting {
+    if record.stage is :claimed and record.item.identity == seen.identity {
       any life in result { life.keeps(record.item.life) }
     }
   }
@@ -105,14 +101,6 @@ pub fn Tracer.origins(self, name: Str, seen: Survey, change: Change) -> List<Lif
   var lives = @lives_by_marks(seen)
   if @claimed_by_identity.get(seen.identity) is some(life) { lives.push(life) }
   if change is :new and @by_identity.get(seen.identity) is some(life) { lives.push(life) }
-  if change is :unchanged { return lives }
-
-  lives.append(@lives_by_file_names(seen))
-  if @by_namesake.get(name) is some(others) { lives.extend(others) }
-  if @waiting.get(name) is some(record) and record.split is none and record.stage is :claimed {
-    lives.push(record.item.life)
-  }
-
   lives
 }
 
@@ -138,20 +126,6 @@ fn Tracer.lives_by_marks(self, seen: Survey) -> List<Life> {
   }
 
   names.map(origin => @waiting[origin].item.life)
-}
-
-// Most programs save a new file in place of the old one, which leaves only its name to go by.
-fn Tracer.lives_by_file_names(self, seen: Survey) -> List<Life> {
-  claim every origin, record in @waiting {
-    if record.stage is :claimed and seen.file_names.has(origin) {
-      any life in result { life.keeps(record.item.life) }
-    }
-  }
-
-  seen.file_names.filter_map(name => {
-    record = try @waiting.get(name)
-    if record.stage is :claimed { record.item.life } else { none }
-  })
 }
 
 // Hard links give two items the same identity, which then has all that either had.
