@@ -217,9 +217,9 @@ fn Ledger.splits_still_about(self, look: Look, area: Look) -> Set<Text> {
   }))
 }
 
-// Ends the splits of folders that have been filed or removed. Call it after `follow_strays`, which
-// passes on the lives of the things that can be traced by themselves.
-pub fn Ledger.end_splits(edit self, look: Look, area: Look) {
+// Ends the splits of folders that have been filed or removed. Each passes on its own life, and
+// those of its things that are still astray.
+fn Ledger.end_splits(edit self, look: Look, area: Look) {
   claim identical(@waiting, old @waiting) and @policy == old @policy
   claim every name, was in old @home {
     @home.get(name) is some(item) and item.stamp == was.stamp and item.life.keeps(was.life)

@@ -76,9 +76,8 @@ spec fn Stray.is_in(self, identity: u64, name: Str, seen: Survey) -> Bool {
   seen.filed.has(identity) or (seen.identity == identity and @name == name)
 }
 
-// Gives each folder the lives of the items that have been filed in it. Call it after
-// `observe_home`, which finds out which have strayed.
-pub fn Ledger.follow_strays(edit self, look: Look, now: Moment) {
+// Gives each folder the lives of the items that have been filed in it.
+fn Ledger.follow_strays(edit self, look: Look, now: Moment) {
   claim identical(self, Ledger { ..old self, home: @home, strays: @strays })
   claim @has_adopted_strays(old self, look)
 
@@ -101,7 +100,7 @@ pub fn Ledger.follow_strays(edit self, look: Look, now: Moment) {
   }
 }
 
-pub spec fn Ledger.has_adopted_strays(self, earlier: Ledger, look: Look) -> Bool {
+spec fn Ledger.has_adopted_strays(self, earlier: Ledger, look: Look) -> Bool {
   every name, was in earlier.home {
     @home.get(name) is some(item) and item.has_adopted(was, name, look, earlier.strays)
   }

@@ -309,60 +309,73 @@ pub proof fn deleting_keeps_claims(loaded: Ledger, earlier: Ledger, later: Ledge
   claim later.has_claimed_missing(loaded, area)
 }
 
-// `ready` is the records as a tidy has them once it has dealt with the waiting area.
+// Each item that the look found has a record of that, with every life that has come to it.
+pub spec fn Ledger.has_observed(self, earlier: Ledger, look: Look) -> Bool {
+  every name, seen in look.found {
+    @home.get(name) is some(item)
+      and item.stamp == seen.stamp
+      and earlier.passes_lives_to(item.life, name, seen)
+      and earlier.rewards_return(item.life, seen)
+      and earlier.files_lives_in(item.life, name, look)
+  }
+}
+
+// It's rewarded for each claimed item that it is.
+pub spec fn Ledger.rewards_return(self, life: Life, seen: Survey) -> Bool {
+  every _, was in @waiting {
+    if was.stage is :claimed and was.item.identity == seen.identity {
+      life.rewards(was.item.life, @policy)
+    }
+  }
+}
+
+// The four are the records before `observe_home`, and after each of its steps.
+proof fn following_observes_all(
+  earlier: Ledger,
+  with_strays: Ledger,
+  adopted: Ledger,
+  ended: Ledger,
+  look: Look,
+  now: Moment,
+) {
+  require every name, seen in look.found {
+    with_strays.home.get(name) is some(item) and earlier.leads_to(item, name, seen, now)
+  }
+
+  require with_strays.has_strays_of(earlier, look), adopted.has_adopted_strays(with_strays, look)
+  require every name, was in adopted.home {
+    ended.home.get(name) is some(item) and item.stamp == was.stamp and item.life.keeps(was.life)
+  }
+
+  claim ended.has_observed(earlier, look)
+
+  prove adopted.has_observed(earlier, look)
+}
+
+// `ready` is the records as a tidy has them once it has dealt with the waiting area. Any that keep
+// the lives which it then observes have all that the loaded ones were owed.
 pub proof fn observing_gives_what_is_owed(
   loaded: Ledger,
   ready: Ledger,
   observed: Ledger,
   area: Look,
   home: Look,
-  now: Moment,
 ) {
-  require identical(ready.home, loaded.home), ready.policy == loaded.policy
-  require ready.has_claimed_missing(loaded, area)
-  require every name, seen in home.found {
-    observed.home.get(name) is some(item) and ready.leads_to(item, name, seen, now)
-  }
-
-  claim every name, seen in home.found {
-    observed.home.get(name) is some(item) and loaded.owes(item.life, name, seen, area)
-  }
-}
-
-// A tidy observes the shared folder and then follows the strays. Any records that keep the lives
-// which it has by then have all that the loaded ones were owed.
-pub proof fn following_keeps_lives(
-  loaded: Ledger,
-  observed: Ledger,
-  followed: Ledger,
-  area: Look,
-  home: Look,
-) {
-  require observed.has_strays_of(loaded, home), followed.has_adopted_strays(observed, home)
-  require every name, seen in home.found {
-    observed.home.get(name) is some(item) and loaded.owes(item.life, name, seen, area)
-  }
-
+  require identical(ready.home, loaded.home), identical(ready.strays, loaded.strays)
+  require ready.policy == loaded.policy, ready.has_claimed_missing(loaded, area)
+  require observed.has_observed(ready, home)
   claim every later: Ledger {
-    every earlier: Ledger {
-      if later.keeps_lives(followed) and loaded.has_same_items(earlier) {
-        later.follows_items(earlier, area, home) and later.follows_filing(earlier, home)
-      }
+    if later.keeps_lives(observed) {
+      later.follows_items(loaded, area, home) and later.follows_filing(loaded, home)
     }
   }
 
   prove every name, seen in home.found {
-    followed.home.get(name) is some(item) and loaded.owes(item.life, name, seen, area)
+    observed.home.get(name) is some(item) and loaded.owes(item.life, name, seen, area)
   }
 
   prove every name, _ in home.found {
-    followed.home.get(name) is some(item) and loaded.files_lives_in(item.life, name, home)
-  }
-
-  prove every later: Ledger {
-    if later.keeps_lives(followed) {
-      later.follows_items(loaded, area, home) and later.follows_filing(loaded, home)
-    }
+    observed.home.get(name) is some(item) and loaded.files_lives_in(item.life, name, home)
   }
 }
 

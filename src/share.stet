@@ -231,16 +231,6 @@ pub fn Share.observe(self, edit ledger: Ledger, now: Moment) -> (Look, Look) {
   ledger.observe_area(area)
   home = @look_at_home(ledger)
   _ = ledger.observe_home(home, area, now)
-  prove every name, seen in home.found {
-    ledger.home.get(name) is some(item) and (old ledger).passes_lives_to(item.life, name, seen)
-  }
-
-  ledger.follow_strays(home, now)
-  prove every name, seen in home.found {
-    ledger.home.get(name) is some(item) and (old ledger).passes_lives_to(item.life, name, seen)
-  }
-
-  ledger.end_splits(home, area)
   (area, home)
 }
 

@@ -4,8 +4,7 @@ import zone { Zone }
 import ./clock_check { Reading }
 import ./deletion
 import ./ledger {
-  Holder, Ledger, deleting_keeps_claims, following_keeps_lives, keeping_lives_again,
-  observing_gives_what_is_owed,
+  Holder, Ledger, Rescues, deleting_keeps_claims, keeping_lives_again, observing_gives_what_is_owed,
 }
 import ./looks { Look }
 import ./names
@@ -67,21 +66,11 @@ pub fn run(take share: Share, local: Zone, clock: Reading) -> Bool {
   round.report_obstacles(home)
   spec ready = round.ledger
   prove ready.has_no_new_notice(loaded)
-  rescued = round.reward_rescues(area, home)
-  proof observing_gives_what_is_owed(loaded, ready, round.ledger, first_look, home, round.now)
-  prove round.ledger.has_no_new_notice(loaded)  // The proof is ten times as slow without this.
-  spec observed = round.ledger
-  prove every name, seen in home.found { round.ledger.home.get(name)?.stamp == seen.stamp }
-  round.follow_strays(home)
-  prove every name, seen in home.found { round.ledger.home.get(name)?.stamp == seen.stamp }
-  proof following_keeps_lives(loaded, observed, round.ledger, first_look, home)
+  rescues = round.ledger.observe_home(home, area, round.now)
+  round.forget_missing(area, home, rescues)
+  round.report_rescues(rescues.rewarded)
+  proof observing_gives_what_is_owed(loaded, ready, round.ledger, first_look, home)
   prove last Share.load returned was and round.ledger.has_no_new_notice(was)
-  spec followed = round.ledger
-  round.forget_missing(area, home)
-  round.report_rescues(rescued)
-  prove every name, seen in home.found { round.ledger.home.get(name)?.stamp == seen.stamp }
-  prove last Share.load returned was and round.ledger.has_no_new_notice(was)
-  proof keeping_lives_again(followed, round.ledger)
   prove every later: Ledger {
     if later.keeps_lives(round.ledger) { later.accounts_for_lives(round.share) }
   }
@@ -231,19 +220,6 @@ fn Round.remove_holder(edit self, name: Str) -> Bool {
   }
 }
 
-fn Round.reward_rescues(edit self, area: Look, home: Look) -> List<Text> {
-  claim @ledger.has_no_new_notice(old @ledger)
-  claim last Ledger.observe_home(_, look, _, _) returned _ and identical(look, home)
-  claim @ledger.has_strays_of(old @ledger, home)
-  claim every name, seen in home.found {
-    @ledger.home.get(name) is some(item) and (old @ledger).leads_to(item, name, seen, @now)
-  }
-
-  rescues = @ledger.observe_home(home, area, @now)
-  @ledger.forget_departed(area, home, rescues.found_by_name)
-  rescues.rewarded
-}
-
 fn Round.report_rescues(self, rescued: [Text]) {
   for name in rescued {
     days = @ledger.home[name].life.days(@ledger.policy)
@@ -251,19 +227,11 @@ fn Round.report_rescues(self, rescued: [Text]) {
   }
 }
 
-fn Round.follow_strays(edit self, home: Look) {
-  claim identical(@ledger.waiting, old @ledger.waiting)
-  claim @ledger.has_adopted_strays(old @ledger, home)
+// Gives up the claimed items and the strays that are no longer about.
+fn Round.forget_missing(edit self, area: Look, home: Look, rescues: Rescues) {
+  claim identical(@ledger.home, old @ledger.home) and @ledger.has_no_new_notice(old @ledger)
 
-  @ledger.follow_strays(home, @now)
-}
-
-// Gives up the split folders and the strays that are no longer about.
-fn Round.forget_missing(edit self, area: Look, home: Look) {
-  claim identical(@ledger.waiting, old @ledger.waiting) and @ledger.keeps_lives(old @ledger)
-  claim every name, was in old @ledger.home { @ledger.home.get(name)?.stamp == was.stamp }
-
-  @ledger.end_splits(home, area)
+  @ledger.forget_departed(area, home, rescues)
   if @ledger.strays.is_empty() or not home.blocked.is_empty() { return }
 
   // This is a new look, since something may have been filed in a waiting item during this tidy.
