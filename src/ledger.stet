@@ -378,7 +378,7 @@ pub fn Ledger.should_put_back(self, name: Str) -> Bool {
 
 pub fn Ledger.begin_move(edit self, name: Str, seen: Survey, contents: u64, placement: u64) {
   require not @waiting.has(name)
-  claim @waiting.get(name)?.item == (old @home).get(name)
+  claim @waiting.get(name)?.item == (old @home).get(name) and @carries_on_from(old self)
 
   item = @home.swap_remove(name) else panic("only an item at home is moved")
   split = @splits.get(names.top_of(name))?.number

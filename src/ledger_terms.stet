@@ -119,11 +119,17 @@ pub spec fn Ledger.keeps_lives(self, earlier: Ledger) -> Bool {
     and every name, was in earlier.waiting { @remembers(name, was.item.life) }
 }
 
-pub proof fn keeping_lives_again(earlier: Ledger, ledger: Ledger) {
-  require ledger.keeps_lives(earlier)
-  claim every later: Ledger {
-    if later.keeps_lives(ledger) { later.keeps_lives(earlier) }
-  }
+// No notice has been added or cut short, and no life has been lost.
+pub spec fn Ledger.carries_on_from(self, earlier: Ledger) -> Bool {
+  @has_no_new_notice(earlier) and @keeps_lives(earlier)
+}
+
+pub proof fn carrying_on_again(earlier: Ledger, ledger: Ledger, later: Ledger) {
+  about ledger.carries_on_from(earlier), later.carries_on_from(ledger)
+
+  require ledger.carries_on_from(earlier), later.carries_on_from(ledger)
+
+  claim later.carries_on_from(earlier)
 }
 
 // The same as `keeps_lives`, though those in a folder that has been renamed may be under its new

@@ -166,7 +166,7 @@ pub fn Share.load(self) -> Ledger {
   spec on_disk = ledger
   ledger.recover_seasons()
   @settle_moves(edit ledger)
-  prove ledger.keeps_lives(on_disk) and ledger.has_no_new_notice(on_disk)
+  prove ledger.carries_on_from(on_disk)
   @follow_splits(edit ledger)
   ledger
 }
@@ -368,7 +368,7 @@ fn move_to_free_name(from: io.Folder, name: Str, to: io.Folder, wanted: Str) -> 
 // Learns the identities of what's in each waiting item, so that nothing new is taken for part of
 // it.
 pub fn Share.identify_parts(self, edit ledger: Ledger) {
-  claim ledger.has_no_new_notice(old ledger) and ledger.keeps_lives(old ledger)
+  claim ledger.carries_on_from(old ledger)
 
   unknown = ledger.waiting.filter_map((name, record) => {
     if record.parts.is_empty() and record.stage is not :claimed { copy name } else { none }
@@ -385,7 +385,7 @@ pub fn Share.identify_parts(self, edit ledger: Ledger) {
 // may have been made all the same. Unless the item is untouched at home, it counts as moved,
 // because someone may have rescued it since.
 pub fn Share.settle_moves(self, edit ledger: Ledger) {
-  claim ledger.has_no_new_notice(old ledger) and ledger.keeps_lives(old ledger)
+  claim ledger.carries_on_from(old ledger)
 
   moving = ledger.moving()
   if moving.is_empty() { return }

@@ -1,11 +1,11 @@
 // One round of tidying. Trouble with one item is reported, and doesn't stop the others.
+part tidy_moves
+
 import io
 import zone { Zone }
 import ./clock_check { Reading }
 import ./deletion
-import ./ledger {
-  Holder, Ledger, Rescues, deleting_keeps_claims, keeping_lives_again, observing_gives_what_is_owed,
-}
+import ./ledger { Holder, Ledger, Rescues, deleting_keeps_claims, observing_gives_what_is_owed }
 import ./looks { Look }
 import ./names
 import ./share { Share }
@@ -236,100 +236,4 @@ fn Round.forget_missing(edit self, area: Look, home: Look, rescues: Rescues) {
 
   // This is a new look, since something may have been filed in a waiting item during this tidy.
   @ledger.forget_strays(@share.look_at_area(@ledger, @ledger.clues()))
-}
-
-fn Round.move_idle(edit self, home: Look, holders: Set<Text>) {
-  proved require every name, seen in home.found { @ledger.home.get(name)?.stamp == seen.stamp }
-  claim before Share.save(folder, saved) {
-    identical(folder, old @share)
-      and saved.has_no_new_notice(old @ledger)
-      and saved.keeps_lives(old @ledger)
-  }
-
-  claim before Share.move_to_area(_, name, _, _) {
-    last Share.save(_, saved) returned _ and saved.is_moving_as_idle(name, old @now)
-  }
-
-  claim before Share.move_to_area(share, name, _, _) {
-    last Share.save(_, saved) returned _
-      and saved.waiting.get(name) is some(record)
-      and after Share.save(_, _) returned _ {
-        last survey.survey(share.top, name) returned seen and seen.stamp == record.item.stamp
-      }
-  }
-
-  var idle = List<Text>()
-  for name, seen in home.found {
-    invariant every chosen in idle { @ledger.is_moving_as_idle(chosen, @now) }
-    invariant every chosen in idle {
-      @ledger.waiting.get(chosen)?.item.stamp == home.found.get(chosen)?.stamp
-    }
-
-    invariant every other, found in home.found {
-      if _rest.has(other) { @ledger.home.get(other)?.stamp == found.stamp }
-    }
-
-    invariant @ledger.has_no_new_notice(old @ledger) and @ledger.keeps_lives(old @ledger)
-
-    if not @ledger.home[name].life.is_idle(@ledger.policy, @now) { continue }
-
-    if @ledger.waiting.has(name) or not @has_room_for(name, holders) { continue }
-    contents = survey.contents(@share.top, name) catch obstacle {
-      @report_obstacle(name, obstacle)
-      continue
-    }
-
-    placement = survey.placement(@share.top, name) else continue
-    @ledger.begin_move(name, seen, contents, placement)
-    idle.push(name)
-  }
-
-  @share.save(@ledger)
-  destinations = @ledger.holders_of(idle)
-  for name in idle {
-    invariant @ledger.has_no_new_notice(old @ledger) and @ledger.keeps_lives(old @ledger)
-
-    proof keeping_lives_again(old @ledger, @ledger)
-    @move_if_still_idle(name, home.found[name].stamp, destinations) catch cause {
-      @report_trouble("move", name, cause)
-    }
-  }
-
-  prove @ledger.has_no_new_notice(old @ledger) and @ledger.keeps_lives(old @ledger)
-  proof keeping_lives_again(old @ledger, @ledger)
-  @share.settle_moves(edit @ledger)
-  prove @ledger.has_no_new_notice(old @ledger) and @ledger.keeps_lives(old @ledger)
-  proof keeping_lives_again(old @ledger, @ledger)
-  @share.identify_parts(edit @ledger)
-  prove @ledger.has_no_new_notice(old @ledger) and @ledger.keeps_lives(old @ledger)
-  @share.save(@ledger)
-
-  // A holder may have been made for things that didn't move after all.
-  for holder, _ in destinations { _ = @remove_holder(holder) }
-}
-
-// An earlier item of its name, or of its holder's, has to go before this one can wait.
-fn Round.has_room_for(self, name: Str, holders: Set<Text>) -> Bool {
-  holder = names.folder_of(name) else return not @share.area.exists(name)
-  not @ledger.waiting.has(holder)
-    and not @share.area.exists(if holders.has(holder) { name } else { holder })
-}
-
-// Reading every idle item can take an hour, and someone may have started on this one meanwhile.
-fn Round.move_if_still_idle(edit self, name: Str, stamp: u64, holders: Map<Text, Holder>) {
-  claim @ledger.has_no_new_notice(old @ledger) and @ledger.keeps_lives(old @ledger)
-
-  is_untouched = {
-    survey.check_closed(@share.top, name)
-    survey.survey(@share.top, name).stamp == stamp
-  } catch obstacle {
-    @report_obstacle(name, obstacle)
-    false
-  }
-
-  if not is_untouched { return @ledger.end_move(name, false) }
-  @share.make_holder_for(name)
-  @share.move_to_area(name, @ledger, holders)
-  @ledger.end_move(name, true)
-  say("Moved to Leaving Soon", name)
 }
