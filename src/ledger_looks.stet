@@ -8,13 +8,9 @@ part of ledger
 
 // Brings the records up to date with what's in the waiting area.
 pub fn Ledger.observe_area(edit self, area: Look) {
-  claim @has_claimed_missing(old self, area)
+  claim @has_moved_nothing(old self) and @has_claimed_missing(old self, area)
   claim every name, record in @waiting {
     (old @waiting).get(name) is some(was) and record.follows(was, name, area)
-  }
-
-  claim every name, was in old @waiting {
-    @waiting.get(name) is some(record) and record.item.life.keeps(was.item.life)
   }
 
   for name, edit record in @waiting {

@@ -16,6 +16,14 @@ pub spec fn Ledger.has_no_new_notice(self, earlier: Ledger) -> Bool {
   }
 }
 
+pub proof fn adding_no_notice_again(earlier: Ledger, ledger: Ledger, later: Ledger) {
+  about ledger.has_no_new_notice(earlier), later.has_no_new_notice(ledger)
+
+  require ledger.has_no_new_notice(earlier), later.has_no_new_notice(ledger)
+
+  claim later.has_no_new_notice(earlier)
+}
+
 // The same, except that items which had no notice may have one that was issued at this time.
 pub spec fn Ledger.has_new_notices_from(self, issued: Moment, earlier: Ledger) -> Bool {
   every name, record in @waiting {
@@ -61,6 +69,34 @@ pub spec fn Ledger.makes_up_for_gap(self, earlier: Ledger, clock: Reading) -> Bo
       notice.extra_days == former.extra_days + clock_check.days_to_add(last_run, clock)
     }
   }
+}
+
+// Every item is where it was, with its hashes and its life. Some may have been claimed or given
+// later dates, but none has gained or lost a notice otherwise.
+pub spec fn Ledger.has_moved_nothing(self, earlier: Ledger) -> Bool {
+  identical(@home, earlier.home)
+    and identical(@strays, earlier.strays)
+    and @policy == earlier.policy
+    and @has_no_new_notice(earlier)
+    and (every name, was in earlier.waiting {
+      @waiting.get(name) is some(record) and record.item.life.keeps(was.item.life)
+    })
+    and every name, record in @waiting {
+      if record.stage is :unlisted {
+        earlier.waiting.get(name) is some(was)
+          and was.stage is :unlisted
+          and was.item.stamp == record.item.stamp
+          and was.contents == record.contents
+      }
+    }
+}
+
+pub proof fn moving_nothing_again(earlier: Ledger, ledger: Ledger, later: Ledger) {
+  about ledger.has_moved_nothing(earlier), later.has_moved_nothing(ledger)
+
+  require ledger.has_moved_nothing(earlier), later.has_moved_nothing(ledger)
+
+  claim later.has_moved_nothing(earlier)
 }
 
 // Nothing that's on a notice, or goes on the next one, can be deleted before this time.
@@ -306,15 +342,6 @@ pub spec fn Ledger.has_claimed_missing(self, earlier: Ledger, area: Look) -> Boo
   }
 }
 
-pub proof fn deleting_keeps_claims(loaded: Ledger, earlier: Ledger, later: Ledger, area: Look) {
-  require earlier.has_claimed_missing(loaded, area)
-  require every name, was in earlier.waiting {
-    if was.stage is :claimed { identical(later.waiting.get(name), some(was)) }
-  }
-
-  claim later.has_claimed_missing(loaded, area)
-}
-
 // Each item that the look found has a record of that, with every life that has come to it.
 pub spec fn Ledger.has_observed(self, earlier: Ledger, look: Look) -> Bool {
   every name, seen in look.found {
@@ -371,8 +398,10 @@ pub proof fn observing_gives_what_is_owed(
   require ready.policy == loaded.policy, ready.has_claimed_missing(loaded, area)
   require observed.has_observed(ready, home)
   claim every later: Ledger {
-    if later.keeps_lives(observed) {
-      later.follows_items(loaded, area, home) and later.follows_filing(loaded, home)
+    every earlier: Ledger {
+      if later.keeps_lives(observed) and loaded.has_same_items(earlier) {
+        later.follows_items(earlier, area, home) and later.follows_filing(earlier, home)
+      }
     }
   }
 
@@ -382,6 +411,12 @@ pub proof fn observing_gives_what_is_owed(
 
   prove every name, _ in home.found {
     observed.home.get(name) is some(item) and loaded.files_lives_in(item.life, name, home)
+  }
+
+  prove every later: Ledger {
+    if later.keeps_lives(observed) {
+      later.follows_items(loaded, area, home) and later.follows_filing(loaded, home)
+    }
   }
 }
 
@@ -400,6 +435,15 @@ pub spec fn Ledger.has_only_deleted_from(self, earlier: Ledger) -> Bool {
     }
 }
 
+// It has every life that the earlier records had, except those of the items that were discarded.
+pub spec fn Ledger.has_lost_only_deleted(self, earlier: Ledger) -> Bool {
+  identical(@home, earlier.home)
+    and identical(@strays, earlier.strays)
+    and every name, was in earlier.waiting {
+      @remembers(name, was.item.life) or Share.discard(_, name) returned _
+    }
+}
+
 // Whether these records are fit to be saved in place of the ones that were loaded.
 pub spec fn Ledger.accounts_for_lives(self, share: Share) -> Bool {
   last Share.load returned loaded
@@ -414,11 +458,7 @@ pub spec fn Ledger.accounts_for_lives(self, share: Share) -> Bool {
             and @follows_filing(loaded, home)
         }
     } else {
-      identical(@home, loaded.home)
-        and identical(@strays, loaded.strays)
-        and every name, was in loaded.waiting {
-          @remembers(name, was.item.life) or Share.discard(_, name) returned _
-        }
+      @has_lost_only_deleted(loaded)
     }
 }
 

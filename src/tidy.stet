@@ -5,7 +5,7 @@ import io
 import zone { Zone }
 import ./clock_check { Reading }
 import ./deletion
-import ./ledger { Holder, Ledger, Rescues, deleting_keeps_claims, observing_gives_what_is_owed }
+import ./ledger { Holder, Ledger, Rescues, observing_gives_what_is_owed }
 import ./looks { Look }
 import ./names
 import ./share { Share }
@@ -22,55 +22,25 @@ pub fn run(take share: Share, local: Zone, clock: Reading) -> Bool {
   }
 
   (ledger, extra_days) = share.load_and_save_later_dates(clock, local)
-  if extra_days > 0 {
-    extra = extra_days.with_noun("day", "days")
-    Console.print("The computer was off for a long time, so notices run {extra} longer.")
-  }
-
+  if extra_days > 0 { report_later_dates(extra_days) }
   spec loaded = ledger
   var round = Round { share, ledger, now: clock.now }
-  var area = round.share.look_at_area(round.ledger)
+
+  // First comes what's waiting.
+  var area = round.observe_area()
   spec first_look = area
-  round.report_obstacles(area)
-  round.ledger.observe_area(area)
-  prove round.ledger.has_no_new_notice(loaded)
-  prove last Share.load returned was and round.ledger.has_no_new_notice(was)
-  prove last Share.load returned was and round.ledger.makes_up_for_gap(was, clock)
-  prove last Share.load returned saved and every name, record in round.ledger.waiting {
-    if record.stage is :listed(notice) and saved.last_run is some(last_run) {
-      saved.waiting.get(name)?.stage is some(:listed(promise))
-        and notice.keeps(promise)
-        and notice.extra_days == promise.extra_days + clock_check.days_to_add(last_run, clock)
-    }
-  }
-
-  prove last Share.load returned was and every name, record in was.waiting {
-    round.ledger.waiting.get(name) is some(each) and each.item.life.keeps(record.item.life)
-  }
-
-  prove round.ledger.has_claimed_missing(loaded, first_look)
-  spec checked = round.ledger
+  prove last Share.load returned was
+    and round.ledger.has_moved_nothing(was)
+    and round.ledger.makes_up_for_gap(was, clock)
   round.delete_unclaimed(edit area)
-  proof deleting_keeps_claims(loaded, checked, round.ledger, first_look)
-  prove round.ledger.has_no_new_notice(loaded)
-  prove last Share.load returned was and round.ledger.has_no_new_notice(was)
-  prove last Share.load returned was and every name, record in was.waiting {
-    round.ledger.remembers(name, record.item.life) or Share.discard(_, name) returned _
-  }
-
-  prove round.ledger.accounts_for_lives(round.share)
   round.empty_bin()
   round.put_back(edit area)
   holders = round.clear_holders(area)
-  home = round.share.look_at_home(round.ledger)
-  round.report_obstacles(home)
+
+  // Then the shared folder, which now has all that was rescued.
   spec ready = round.ledger
-  prove ready.has_no_new_notice(loaded)
-  rescues = round.ledger.observe_home(home, area, round.now)
-  round.forget_missing(area, home, rescues)
-  round.report_rescues(rescues.rewarded)
+  home = round.observe_home(area)
   proof observing_gives_what_is_owed(loaded, ready, round.ledger, first_look, home)
-  prove last Share.load returned was and round.ledger.has_no_new_notice(was)
   prove every later: Ledger {
     if later.keeps_lives(round.ledger) { later.accounts_for_lives(round.share) }
   }
@@ -78,6 +48,11 @@ pub fn run(take share: Share, local: Zone, clock: Reading) -> Bool {
   round.refit_holders(area, holders)
   round.move_idle(home, holders)
   not round.had_trouble
+}
+
+fn report_later_dates(extra_days: Size) {
+  extra = extra_days.with_noun("day", "days")
+  Console.print("The computer was off for a long time, so notices run {extra} longer.")
 }
 
 fn say(what: Str, name: Str) { Console.print("{what}: {shown(name)}") }
@@ -99,10 +74,24 @@ fn Round.report_obstacles(edit self, look: Look) {
   for name, item in look.blocked { @report_obstacle(name, item.obstacle) }
 }
 
+// Looks at the waiting area, and notes what people have claimed.
+fn Round.observe_area(edit self) -> Look {
+  area = @share.look_at_area(@ledger)
+  @report_obstacles(area)
+  @ledger.observe_area(area)
+  area
+}
+
 // Deletes what nobody has claimed in time, and takes it out of `area`.
 fn Round.delete_unclaimed(edit self, edit area: Look) {
   claim @ledger.has_no_new_notice(old @ledger)
   claim @ledger.has_only_deleted_from(old @ledger)
+  claim every loaded: Ledger {
+    if (old @ledger).has_moved_nothing(loaded) {
+      @ledger.has_lost_only_deleted(loaded) and @ledger.has_no_new_notice(loaded)
+    }
+  }
+
   claim before Share.discard(_, gone) {
     (old @ledger).waiting.get(gone) is some(record)
       and record.stage is :listed(notice)
@@ -218,6 +207,28 @@ fn Round.remove_holder(edit self, name: Str) -> Bool {
     @report_trouble("remove the holder", name, cause)
     false
   }
+}
+
+// Looks at the shared folder, brings each item's life up to date, and reports the rescues.
+fn Round.observe_home(edit self, area: Look) -> Look {
+  claim if succeeds { @ledger.has_observed(old @ledger, result) }
+  claim @ledger.has_no_new_notice(old @ledger)
+  claim if succeeds {
+    last Ledger.observe_home(_, look, _, _) returned _ and identical(look, result)
+  }
+
+  claim if succeeds {
+    any looks.look_at(folder, _, _) returned look {
+      folder == @share.top and identical(look, result)
+    }
+  }
+
+  home = @share.look_at_home(@ledger)
+  @report_obstacles(home)
+  rescues = @ledger.observe_home(home, area, @now)
+  @forget_missing(area, home, rescues)
+  @report_rescues(rescues.rewarded)
+  home
 }
 
 fn Round.report_rescues(self, rescued: [Text]) {
