@@ -1,12 +1,14 @@
 // Prints the notice for the board, which is what starts an item's notice period.
+part board_terms
+
 import error
 import exec
 import io
 import time { Date }
 import zone { Zone }
 import ./clock_check { Reading }
-import ./ledger { Ledger, changing_dates_again }
-import ./life
+import ./ledger { Ledger }
+import ./life { Policy }
 import ./share { Share }
 import ./words { date, last_day, shown }
 
@@ -20,66 +22,18 @@ pub fn issue_notice(
   local: Zone,
   clock: Reading,
 ) {
-  // No period starts unless the notice is out, and it's counted from a time that's read after that.
-  claim before Ledger.list_waiting(_, issued, _) {
-    print returned _ and after print(_, _) returned _ { Clock.now returned issued }
-  }
-
-  claim before Share.save(_, saved) {
-    last Share.load returned loaded
-      and if print returned _ {
-        after print(_, _) returned _ {
-          last Clock.now returned issued and saved.has_new_notices_from(issued, loaded)
-        }
-      } else {
-        saved.has_no_new_notice(loaded)
-      }
-  }
-
+  claim before Ledger.list_waiting(_, issued, _) { was_read_after_printing(issued) }
+  claim before Share.save(_, saved) { has_only_printed_notices(saved) }
+  claim before Share.save(_, saved) { agrees_with_page(saved) }
   claim before Share.save(folder, saved) { saved.accounts_for_lives(folder) }
+  claim before Share.save(_, saved) { rescues_and_uses_nothing(saved) }
 
-  // The page that was printed was made from a line for each item that has a notice. Each ends at
-  // the time in its line, or later only if its full period needs that.
-  claim before Share.save(_, saved) {
-    if print returned _ {
-      last text(listed, _, _, _) returned page
-        and last print(page, _) returned _
-        and every name, record in saved.waiting {
-          if record.stage is :listed(promise) {
-            full_period = promise.issued + 24h * promise.days
-            any line in listed {
-              line.name == name and promise.ends == max(line.ends, full_period)
-            }
-          }
-        }
-    }
-  }
-
-  // A chosen day is in the saved records before it's on a page, and stays there once it is.
-  claim before print(_, _) {
-    last end_of_chosen returned chosen_end
-      and if chosen_end is some(end) {
-        last Share.save(_, saved) returned _ and saved.promises(end)
-      }
-  }
-
-  claim before Share.save(_, saved) {
-    if print returned _ and last end_of_chosen returned some(end) { saved.promises(end) }
-  }
-
-  // A day that's refused changes nothing, and one that can't be printed is taken back.
+  // A chosen day is in the saved records before it's on a page, and stays there once it is. One
+  // that's refused changes nothing, and one that can't be printed is taken back.
+  claim before print(_, _) { has_saved_chosen_day() }
+  claim before Share.save(_, saved) { keeps_printed_day(saved) }
   claim if end_of_chosen failed { Share.save never called and print never called }
-  claim before Share.save(_, saved) {
-    if print failed {
-      last Share.load_or_refuse_clock returned records and identical(saved, records.0)
-    }
-  }
-
-  // Nothing is rescued or used, beyond what any notice finds when it looks at the waiting area.
-  claim before Share.save(_, saved) {
-    (last Share.load returned loaded and saved.changes_only_dates(loaded))
-      or any Ledger.observe_area(seen, _) returned _ { saved.changes_only_dates(seen) }
-  }
+  claim before Share.save(_, saved) { takes_back_unprinted_day(saved) }
 
   now = clock.now
   (former, extra_days) = share.load_or_refuse_clock(clock, local)
@@ -88,83 +42,55 @@ pub fn issue_notice(
   // Dates that a gap has moved are saved before they're printed, but not if the day was refused.
   if extra_days > 0 { share.save(former) }
 
-  prove last Share.load returned was and former.changes_only_dates(was)
   var ledger = copy former
   ledger.observe_area(share.look_at_area(ledger))
-  prove ledger.has_no_new_notice(former)
-  prove last Share.load returned was and every name, record in was.waiting {
-    ledger.waiting.get(name) is some(each) and each.item.life.keeps(record.item.life)
-  }
-
-  spec observed = ledger
-  usual_day = local.to_local(now + life.length_of(ledger.policy.notice_days)).date
-  var new_end = end_of_day(local, usual_day)
+  usual_end = end_of_usual_period(ledger.policy, local, now)
   if chosen_end is some(end) {
-    new_end = max(new_end, end)
     ledger.postpone_notices(end)
-  }
-
-  prove ledger.changes_only_dates(observed)
-  prove ledger.has_no_new_notice(former)
-  prove last Share.load returned was and ledger.has_no_new_notice(was)
-  prove last Share.load returned was and every name, record in was.waiting {
-    ledger.waiting.get(name) is some(each) and each.item.life.keeps(record.item.life)
-  }
-
-  prove last Share.load returned was and every name, record in ledger.waiting {
-    if record.stage is :unlisted {
-      was.waiting.get(name) is some(each)
-        and each.stage is :unlisted
-        and each.item.stamp == record.item.stamp
-        and each.contents == record.contents
-    }
-  }
-
-  prove if chosen_end is some(end) {
-    every _, record in ledger.waiting {
-      if record.notice_end(new_end) is some(ends) { ends >= end }
-    }
-  }
-
-  listed = lines(ledger, new_end)
-  page = text(listed, place, local, now)
-  if chosen_end is some(end) {
-    var promised = copy ledger
-    promised.spare_unlisted(end)
-    prove last Share.load returned was and every name, record in was.waiting {
-      promised.waiting.get(name) is some(each) and each.item.life.keeps(record.item.life)
-    }
-
-    prove promised.accounts_for_lives(share)
-    proof changing_dates_again(observed, ledger, promised)
-    save_and_print(share, promised, former, page, output)
+    new_end = max(usual_end, end)
+    listed = lines(ledger, new_end)
+    save_and_print(share, promising(ledger, end), former, text(listed, place, local, now), output)
+    start_periods(edit ledger, Clock.now(), new_end)
+    share.save(ledger)
+    warn_of_later_days(listed, end, local)
   } else {
-    print(page, output)
+    // A crash before the save just means printing it again.
+    print(text(lines(ledger, usual_end), place, local, now), output)
+    start_periods(edit ledger, Clock.now(), usual_end)
+    share.save(ledger)
   }
+}
 
-  // A crash here just means printing it again.
-  issued = Clock.now()
-  spec printed = ledger
-  ledger.list_waiting(issued, new_end)
-  prove last Share.load returned was and ledger.has_new_notices_from(issued, was)
-  prove if chosen_end is some(end) { ledger.promises(end) }
-  prove every name, record in ledger.waiting {
-    if record.stage is :listed(promise) {
-      full_period = promise.issued + 24h * promise.days
-      any line in listed {
-        line.name == name and promise.ends == max(line.ends, full_period)
-      }
+// The records to keep while a chosen day is being printed. Those items that aren't on a notice yet
+// get no earlier day on their next one.
+fn promising(ledger: Ledger, end: Moment) -> Ledger {
+  proved require ledger.has_notices_until(end)
+  claim result.promises(end)
+  claim result.has_moved_nothing(ledger) and result.changes_only_dates(ledger)
+
+  var promised = copy ledger
+  promised.spare_unlisted(end)
+  promised
+}
+
+// Gives a notice to each item on the page that had none.
+fn start_periods(edit ledger: Ledger, issued: Moment, new_end: Moment) {
+  claim ledger.changes_only_dates(old ledger)
+  claim every loaded: Ledger {
+    if (old ledger).has_moved_nothing(loaded) {
+      ledger.has_new_notices_from(issued, loaded) and ledger.has_lost_only_deleted(loaded)
     }
   }
 
-  prove last Share.load returned was and every name, record in was.waiting {
-    ledger.waiting.get(name) is some(each) and each.item.life.keeps(record.item.life)
+  claim every listed: List<Line> {
+    if has_line_for_each(listed, old ledger, new_end) { ends_as_listed(ledger, listed) }
   }
 
-  prove ledger.accounts_for_lives(share)
-  proof changing_dates_again(observed, printed, ledger)
-  share.save(ledger)
-  if chosen_end is some(end) { warn_of_later_days(listed, end, local) }
+  claim every end: Moment {
+    if end <= new_end and (old ledger).has_notices_until(end) { ledger.promises(end) }
+  }
+
+  ledger.list_waiting(issued, new_end)
 }
 
 // The page may reach the board even if this run gets no further, so what it promises is saved
@@ -217,6 +143,10 @@ fn print(page: Str, output: Output) {
   }
 }
 
+fn end_of_usual_period(policy: Policy, local: Zone, now: Moment) -> Moment {
+  end_of_day(local, local.to_local(now + life.length_of(policy.notice_days)).date)
+}
+
 fn end_of_day(local: Zone, day: Date) -> Moment {
   next_day = day.plus_days(1) else panic("the year is before 9999")
   local.start_of_day(next_day)
@@ -225,11 +155,7 @@ fn end_of_day(local: Zone, day: Date) -> Moment {
 data Line { ends: Moment, name: Text, last_used: Moment }
 
 fn lines(ledger: Ledger, new_end: Moment) -> List<Line> {
-  claim every name, record in ledger.waiting {
-    if record.notice_end(new_end) is some(ends) {
-      any line in result { line.name == name and line.ends == ends }
-    }
-  }
+  claim has_line_for_each(result, ledger, new_end)
 
   ledger.waiting
     .filter_map((name, record) => {

@@ -328,6 +328,7 @@ pub fn Ledger.record_deletion(edit self, name: Str) {
 // Has every notice last at least until this time.
 pub fn Ledger.postpone_notices(edit self, until: Moment) {
   claim @has_same_items(old self) and @changes_only_dates(old self)
+  claim @has_moved_nothing(old self) and @has_notices_until(until)
   claim every name, record in @waiting {
     if record.stage is :listed(notice) {
       (old @waiting).get(name)?.stage is some(:listed(former))

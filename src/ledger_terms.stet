@@ -99,6 +99,13 @@ pub proof fn moving_nothing_again(earlier: Ledger, ledger: Ledger, later: Ledger
   claim later.has_moved_nothing(earlier)
 }
 
+// No notice ends before this time.
+pub spec fn Ledger.has_notices_until(self, until: Moment) -> Bool {
+  every _, record in @waiting {
+    if record.stage is :listed(notice) { notice.ends >= until }
+  }
+}
+
 // Nothing that's on a notice, or goes on the next one, can be deleted before this time.
 pub spec fn Ledger.promises(self, until: Moment) -> Bool {
   every _, record in @waiting {
@@ -130,7 +137,10 @@ pub spec fn Ledger.changes_only_dates(self, earlier: Ledger) -> Bool {
 }
 
 pub proof fn changing_dates_again(earlier: Ledger, ledger: Ledger, later: Ledger) {
+  about ledger.changes_only_dates(earlier), later.changes_only_dates(ledger)
+
   require ledger.changes_only_dates(earlier), later.changes_only_dates(ledger)
+
   claim later.changes_only_dates(earlier)
 }
 

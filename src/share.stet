@@ -180,6 +180,7 @@ pub fn Share.load_or_refuse_clock(self, clock: Reading, local: Zone) -> (Ledger,
     last Share.load returned was
       and result.0.has_same_items(was)
       and result.0.has_moved_nothing(was)
+      and result.0.changes_only_dates(was)
       and result.0.makes_up_for_gap(was, clock)
       and if was.last_run is some(last_run) { clock_check.doubt(last_run, clock) is none }
   }
