@@ -1,12 +1,11 @@
 // What the records know of holders, the folders in the waiting area where things from split folders
-// wait. A holder isn't an item, so it has no life, and only the name and the split that last used
-// it.
+// wait. A holder isn't an item and has no life, so all that's saved is which split last used it.
 part of ledger
 
 // `sources` are the numbers of the split folders that it's for.
 pub data Holder { name: Text, sources: List<Size> }
 
-// That happens when a split folder takes the name of another whose things are still waiting.
+// Whether it's for several, as when one has taken the name of another whose things are waiting.
 pub fn Holder.is_mixed(self) -> Bool { @sources.size > 1 }
 
 pub fn Ledger.holder(self, name: Str) -> Holder { Holder { name, sources: @sources_of(name) } }

@@ -53,8 +53,8 @@ pub fn Ledger.observe_home(edit self, look: Look, area: Look, now: Moment) -> Re
   claim identical(@waiting, old @waiting) and @policy == old @policy
   claim @has_observed(old self, look)
 
-  // Each step has only what the one before couldn't place. Items that aren't where they were become
-  // strays, and the things that are still astray then go with their split folder.
+  // Each step takes what the one before couldn't place. An item that isn't where it was becomes a
+  // stray, which may have been filed, and a thing that's still astray goes with its split folder.
   rescues = @follow_items(look, area, now)
   spec with_strays = self
   @follow_strays(look, now)

@@ -50,8 +50,8 @@ fn Ledger.has_arrival_at(self, name: Str, record: Waiting, look: Look) -> Bool {
   change is :new or (change is :changed and record.stage is :claimed)
 }
 
-// Finds the files that have the name of a claimed item from the top, wherever else that has been
-// found. A thing's name has its folder's in it, so no file has that.
+// Finds the files that have the name of a claimed item from the top, even if that has been found
+// elsewhere too. This never finds a thing, whose name is a path, so only an untraced one is sought.
 fn Ledger.namesakes_among_files(self, look: Look) -> List<Namesake> {
   claim every name, seen in look.found {
     every origin in seen.file_names {

@@ -172,8 +172,7 @@ pub fn Share.load(self) -> Ledger {
 }
 
 // Loads the records for a run that goes by the clock, and also returns the number of days by which
-// that has lengthened the notices. It fails if the clock looks wrong, and saves only to note a
-// jump.
+// that has lengthened the notices. It fails if the clock looks wrong. It saves only to note a jump.
 pub fn Share.load_or_refuse_clock(self, clock: Reading, local: Zone) -> (Ledger, Size) {
   claim if succeeds { Share.save never called }
   claim if succeeds {
@@ -197,6 +196,9 @@ pub fn Share.load_or_refuse_clock(self, clock: Reading, local: Zone) -> (Ledger,
 // The same, but the later dates are saved before anyone is told of them.
 pub fn Share.load_and_save_later_dates(self, clock: Reading, local: Zone) -> (Ledger, Size) {
   claim if succeeds and result.1 == 0 { Share.save never called }
+  claim if succeeds {
+    last Share.load returned was and result.0.has_moved_nothing(was)
+  }
 
   (ledger, extra_days) = @load_or_refuse_clock(clock, local)
   if extra_days > 0 { @save(ledger) }

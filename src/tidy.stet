@@ -32,6 +32,7 @@ pub fn run(take share: Share, local: Zone, clock: Reading) -> Bool {
   prove last Share.load returned was
     and round.ledger.has_moved_nothing(was)
     and round.ledger.makes_up_for_gap(was, clock)
+
   round.delete_unclaimed(edit area)
   round.empty_bin()
   round.put_back(edit area)
@@ -40,11 +41,16 @@ pub fn run(take share: Share, local: Zone, clock: Reading) -> Bool {
   // Then the shared folder, which now has all that was rescued.
   spec ready = round.ledger
   home = round.observe_home(area)
+
+  // From here on, any records that keep these lives are fit to be saved.
   proof observing_gives_what_is_owed(loaded, ready, round.ledger, first_look, home)
   prove every later: Ledger {
     if later.keeps_lives(round.ledger) { later.accounts_for_lives(round.share) }
   }
 
+  prove last Share.load returned was and round.ledger.has_no_new_notice(was)
+
+  // Last, what's idle moves.
   round.refit_holders(area, holders)
   round.move_idle(home, holders)
   not round.had_trouble
