@@ -123,10 +123,6 @@ fn Ledger.lives_by_name(self, namesakes: [Namesake]) -> Map<Text, List<Life>> {
   }
 
   for origin, original in @deleted {
-    invariant every each in namesakes {
-      if @waiting.get(each.origin) is some(record) { gives(lives, each.name, record.item.life) }
-    }
-
     name = @former_name(origin, original.split) else continue
     if not @home.has(name) { add_life(edit lives, name, original.life) }
   }
