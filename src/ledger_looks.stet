@@ -90,13 +90,16 @@ fn Ledger.follow_items(edit self, look: Look, area: Look, now: Moment) -> Rescue
 
   former_lives = tracer.lives_by_identity(@home.values())
   var home = @out_of_sight(look, area, former_lives), rewarded = List<Text>()
-  namesakes = @namesakes(look, area)
-  (by_disk, by_name) = (Tracer.new(@waiting), @lives_by_name(namesakes))
+  var found_by_name = Set<Text>()
+  (by_disk, index) = (Tracer.new(@waiting), @index_names(look, area))
   for name, seen in look.found {
     invariant every done, found in look.found {
       _rest.has(done) or (home.get(done) is some(item) and @leads_to(item, done, found, now))
     }
 
+    namesakes = @namesakes(name, seen, index)
+    found_by_name.extend(namesakes)
+    by_name = @lives_by_name(name, namesakes, index)
     (item, is_rescued) = @follow(name, seen, former_lives, by_disk, by_name, now)
     if is_rescued { rewarded.push(name) }
     home[name] = item
@@ -107,7 +110,7 @@ fn Ledger.follow_items(edit self, look: Look, area: Look, now: Moment) -> Rescue
   @always_blocked = Set.of(look.blocked.keys().filter(name => @is_first_look_at(name)))
   @deleted = @deleted_with_unseen_copies(look)
   @has_looked = true
-  Rescues { rewarded, found_by_name: Set.of(namesakes.map(namesake => namesake.origin)) }
+  Rescues { rewarded, found_by_name }
 }
 
 // Drops the records of claimed items that are gone for good, or are back and so have passed their
@@ -202,12 +205,14 @@ fn Ledger.follow(
   seen: Survey,
   former_lives: Map<u64, Life>,
   by_disk: Tracer,
-  by_name: Map<Text, List<Life>>,
+  by_name: [Life],
   now: Moment,
 ) -> (Item, Bool) {
   proved require identical(by_disk.waiting, @waiting)
   proved require every origin, was in @waiting {
-    if @is_named_for(origin, name, seen) { gives(by_name, name, was.item.life) }
+    if @is_named_for(origin, name, seen) {
+      any life in by_name { life.keeps(was.item.life) }
+    }
   }
 
   proved require every _, was in @home {
@@ -220,7 +225,7 @@ fn Ledger.follow(
   prove @passes_lives_to(item.life, name, seen)
   change = @change_in(name, seen)
   var origins = by_disk.origins(seen, change)
-  if change is not :unchanged and by_name.get(name) is some(lives) { origins.extend(lives) }
+  if change is not :unchanged { origins.extend(by_name) }
   is_rescued = item.reward(origins, change, @policy, now)
   prove @passes_lives_to(item.life, name, seen)
   prove @rewards_rescues_in(item.life, name, seen)

@@ -2,38 +2,94 @@
 // by. Whatever the disk itself can vouch for is traced in tracer.stet.
 part of ledger
 
-// The item at home called `name` is taken to be, or to hold, the waiting one called `origin`.
-pub data Namesake { name: Text, origin: Text }
-
 // What's remembered of a deleted item until a tidy has looked for a copy of it.
 pub data Deleted { life: Life, split: Size? }
 
-// A name counts for less the further it is from where its item came from, since items of one name
-// in different folders are usually unrelated. Only a new or changed item at home is a namesake.
-fn Ledger.namesakes(self, look: Look, area: Look) -> List<Namesake> {
-  claim every name, seen in look.found {
+// The items that a name at home could lead to. Each *origin* is a waiting item's name.
+type NameIndex {
+  arrivals: Map<Text, List<Text>>,  // origins, by the name that has turned up where each came from
+  untraced: Map<Text, List<Text>>,  // origins of which there's no other sign, by their base names
+  deleted: Map<Text, List<Life>>,   // by the name that a copy would have
+  known: Set<u64>,                  // the identities of the items that were at home already
+}
+
+// Returns the waiting items that an item at home is taken to be, or to hold, for its names alone. A
+// name counts for less away from where its item came from, since namesakes are usually unrelated.
+fn Ledger.namesakes(self, name: Str, seen: Survey, index: NameIndex) -> List<Text> {
+  claim if @has_indexed(index.arrivals, name, seen) {
     every origin, _ in @waiting {
-      if @is_named_for(origin, name, seen) { result.has(Namesake { name, origin }) }
+      if @is_named_for(origin, name, seen) { result.has(origin) }
     }
   }
 
-  in_place = @namesakes_in_place(look)
-  untraced = @untraced(in_place, look, area)
-  @namesakes_among_files(look) + in_place + @namesakes_anywhere(untraced, look)
+  change = @change_in(name, seen)
+  if change is :unchanged { return [] }
+
+  // A file counts for a claimed item from the top, even if that has been found elsewhere too. It
+  // never does for a thing, whose name is a path.
+  var origins = seen.file_names.filter(file => @is_claimed(file)).keys()
+
+  // The item's own name counts for whatever came from that place.
+  if index.arrivals.get(name) is some(arrived) { origins.extend(arrived) }
+  if index.untraced.is_empty() { return origins }
+
+  // For an untraced item, any file counts, and so does the name of anything that's really new.
+  var bases = seen.file_names.keys()
+  if change is :new and not index.known.has(seen.identity) { bases.push(names.base_of(name)) }
+  origins + bases.flat_map(base => index.untraced.get(base) else [])
+}
+
+// The lives that an item at home is rewarded for: its namesakes', and a deleted original's.
+fn Ledger.lives_by_name(self, name: Str, namesakes: [Text], index: NameIndex) -> List<Life> {
+  claim every origin in namesakes {
+    if @waiting.get(origin) is some(was) {
+      any life in result { life.keeps(was.item.life) }
+    }
+  }
+
+  namesakes.map(origin => @waiting[origin].item.life) + (index.deleted.get(name) else [])
+}
+
+fn Ledger.is_claimed(self, name: Str) -> Bool { @waiting.get(name)?.stage is some(:claimed) }
+
+fn Ledger.index_names(self, look: Look, area: Look) -> NameIndex {
+  claim every name, seen in look.found { @has_indexed(result.arrivals, name, seen) }
+
+  arrivals = @arrivals(look)
+  untraced = @untraced(Set.of(arrivals.values().join([])), look, area)
+  NameIndex {
+    arrivals,
+    untraced: untraced.group_by(origin => copy names.base_of(origin)),
+    deleted: @deleted_by_former_name(),
+    known: Set.of(@home.map((_, item) => item.identity)),
+  }
+}
+
+// If this item is new or changed, and has the name of a claimed one from the top, that's listed.
+spec fn Ledger.has_indexed(self, arrivals: Map<Text, List<Text>>, name: Str, seen: Survey) -> Bool {
+  if @waiting.get(name) is some(was)
+      and was.stage is :claimed
+      and was.split is none
+      and @home.get(name)?.stamp != seen.stamp {
+    arrivals.get(name) is some(origins) and origins.has(name)
+  }
 }
 
 // Finds what has arrived where a waiting item came from, under that item's name.
-fn Ledger.namesakes_in_place(self, look: Look) -> List<Namesake> {
-  claim every origin, record in @waiting {
-    if record.split is none and @has_arrival_at(origin, record, look) {
-      result.has(Namesake { name: origin, origin })
+fn Ledger.arrivals(self, look: Look) -> Map<Text, List<Text>> {
+  claim every name, seen in look.found { @has_indexed(result, name, seen) }
+
+  var arrivals = Map<Text, List<Text>>()
+  for origin, record in @waiting {
+    invariant every name, seen in look.found {
+      _rest.has(name) or @has_indexed(arrivals, name, seen)
     }
+
+    name = @former_name(origin, record.split) else continue
+    if @has_arrival_at(name, record, look) { arrivals.get_or_insert(name, []).push(origin) }
   }
 
-  @waiting.filter_map((origin, record) => {
-    name = try @former_name(origin, record.split)
-    if @has_arrival_at(name, record, look) { Namesake { name, origin } } else { none }
-  })
+  arrivals
 }
 
 // The name that a waiting item would have if it were back where it came from, if that's still
@@ -50,32 +106,8 @@ fn Ledger.has_arrival_at(self, name: Str, record: Waiting, look: Look) -> Bool {
   change is :new or (change is :changed and record.stage is :claimed)
 }
 
-// Finds the files that have the name of a claimed item from the top, even if that has been found
-// elsewhere too. This never finds a thing, whose name is a path, so only an untraced one is sought.
-fn Ledger.namesakes_among_files(self, look: Look) -> List<Namesake> {
-  claim every name, seen in look.found {
-    every origin in seen.file_names {
-      if @is_claimed(origin) and @change_in(name, seen) is not :unchanged {
-        result.has(Namesake { name, origin })
-      }
-    }
-  }
-
-  var namesakes = List<Namesake>()
-  for name, seen in look.found {
-    if @change_in(name, seen) is :unchanged { continue }
-    origins = seen.file_names.filter(origin => @is_claimed(origin))
-    namesakes.append(origins.map(origin => Namesake { name, origin }))
-  }
-
-  namesakes
-}
-
-fn Ledger.is_claimed(self, name: Str) -> Bool { @waiting.get(name)?.stage is some(:claimed) }
-
 // The claimed items that aren't back in place, and of which neither look found any other sign.
-fn Ledger.untraced(self, in_place: [Namesake], look: Look, area: Look) -> List<Text> {
-  are_back = Set.of(in_place.map(namesake => namesake.origin))
+fn Ledger.untraced(self, are_back: Set<Text>, look: Look, area: Look) -> List<Text> {
   elsewhere = @waiting.keys().filter(origin => @is_claimed(origin) and not are_back.has(origin))
   if elsewhere.is_empty() { return [] }
 
@@ -87,62 +119,14 @@ fn Ledger.untraced(self, in_place: [Namesake], look: Look, area: Look) -> List<T
   })
 }
 
-// Finds the new items, and the files in changed ones, that have the names of these waiting items.
-fn Ledger.namesakes_anywhere(self, origins: [Text], look: Look) -> List<Namesake> {
-  if origins.is_empty() { return [] }
-  by_base = origins.group_by(origin => copy names.base_of(origin))
-  known = Set.of(@home.map((_, item) => item.identity))
-  var namesakes = List<Namesake>()
-  for name, seen in look.found {
-    change = @change_in(name, seen)
-    if change is :unchanged { continue }
-    var bases = seen.file_names.keys()
-    if change is :new and not known.has(seen.identity) { bases.push(names.base_of(name)) }
-    for base in bases {
-      matches = by_base.get(base) else continue
-      for origin in matches { namesakes.push(Namesake { name, origin }) }
-    }
-  }
-
-  namesakes
-}
-
-// The lives that items at home are rewarded for by their names, including deleted originals'.
-fn Ledger.lives_by_name(self, namesakes: [Namesake]) -> Map<Text, List<Life>> {
-  claim every each in namesakes {
-    if @waiting.get(each.origin) is some(record) { gives(result, each.name, record.item.life) }
-  }
-
+fn Ledger.deleted_by_former_name(self) -> Map<Text, List<Life>> {
   var lives = Map<Text, List<Life>>()
-  for at, each in namesakes {
-    invariant every done in namesakes[..at] {
-      if @waiting.get(done.origin) is some(record) { gives(lives, done.name, record.item.life) }
-    }
-
-    add_life(edit lives, each.name, @waiting[each.origin].item.life)
-  }
-
   for origin, original in @deleted {
     name = @former_name(origin, original.split) else continue
-    if not @home.has(name) { add_life(edit lives, name, original.life) }
+    if not @home.has(name) { lives.get_or_insert(name, []).push(original.life) }
   }
 
   lives
-}
-
-fn add_life(edit lives: Map<Text, List<Life>>, name: Str, life: Life) {
-  claim gives(lives, name, life)
-  claim every other: Text {
-    every earlier: Life {
-      if gives(old lives, other, earlier) { gives(lives, other, earlier) }
-    }
-  }
-
-  lives.get_or_insert(name, []).push(life)
-}
-
-spec fn gives(lives: Map<Text, List<Life>>, name: Str, life: Life) -> Bool {
-  lives.get(name) is some(given) and any each in given { each.keeps(life) }
 }
 
 // The deleted items that may have a copy where this look couldn't see.
