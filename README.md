@@ -186,4 +186,4 @@ cuts, disk errors, overlapping runs, and a person who acts at each point of a ti
 user are untried.**
 
 With 5,000 items and 200,000 files, a tidy with nothing to do took under a second on a test machine.
-One that moved or deleted them all took 9 to 19 seconds, in under 75 MB of memory.
+One that moved them all took about 25 seconds, in under 80 MB of memory.
