@@ -1,5 +1,5 @@
-# A helper for the scripts. It dates every notice in the hall long ago, so that the next tidy deletes
-# what's listed, and forgets the last run, which that would contradict.
+# A helper for the scripts. It dates every notice in the hall long ago, so that the next tidy
+# deletes what's listed, and forgets the last run, which that would contradict.
 import json
 
 PATH = "hall/.leaving-soon/records.json"
